@@ -8,6 +8,8 @@
 .brand, .wordmark { font-family: var(--font-heading); font-size: 1.25rem; color: var(--primary-text) }
 .wordmark { display: flex; align-items: center; gap: .5rem; font-weight: 600 }
 .short-form { max-width: 28rem }
+.fields { display: grid; grid-template-columns: repeat(auto-fit, minmax(8rem, 1fr)); gap: 1rem }
+.weekdays { display: flex; flex-wrap: wrap; gap: .5rem .9rem }
 
 /* Each group has a color, which follows it from screen to screen. */
 .tint-1 { --tint: light-dark(#1c5fc4, #82b1ff) }

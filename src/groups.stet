@@ -10,13 +10,11 @@ pub type GroupName = state.GroupName
 pub data GroupLabel { key id: Text, name: GroupName, hue: Int }
 
 pub fn label(db: State, id: Str) -> GroupLabel {
-  group = find(db, id)
+  group = db.group(id)
   GroupLabel { id, name: group.name, hue: group.hue }
 }
 
-fn find(db: State, id: Str) -> Group {
-  db.groups.get(id) else fail calls.not_found("That group no longer exists.")
-}
+export query one(_: Staff, db: State, id: Text) -> GroupLabel { label(db, id) }
 
 export query list(_: Staff, db: State) -> List<GroupLabel> {
   db.groups.all().keys().map(id => label(db, id))
@@ -30,7 +28,7 @@ export mutation add(_: Staff, edit db: State, edit tx: Tx, name: GroupName) -> T
 }
 
 export mutation rename(_: Staff, edit db: State, id: Text, name: Edit<GroupName>) -> GroupName {
-  var group = find(db, id)
+  var group = db.group(id)
   group.name = name.over(group.name)
   check_name_is_free(db, id, group.name)
   db.groups.put(id, group)

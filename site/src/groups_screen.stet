@@ -1,4 +1,5 @@
 // The teacher's list of groups.
+import router
 import ../../src/groups
 import ./layout { GroupTag, Shell }
 
@@ -16,15 +17,18 @@ view GroupsScreen() at "/groups" in Shell {
   if @all_groups.is_empty() {
     <p class="empty">"Add your first group. Then enter its sessions, and choose who is in it."</p>
   }
-  for group in @all_groups { <h2><GroupTag group={group}/></h2> }
+  for group in @all_groups {
+    <h2><a href="/groups/{group.id}"><GroupTag group={group}/></a></h2>
+  }
 }
 
 view NewGroupForm() {
   <form
     class="row"
     on.submit={
-      _ = await Server.groups.add(form)
+      id = await Server.groups.add(form)
       form.reset()
+      router.push("/groups/{id}")
     }
   >
     <div>

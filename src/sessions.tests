@@ -1,0 +1,63 @@
+// A scene starts on Monday, March 1, 2027, at 4:00 in Quebec. The clocks go forward on March 14.
+import test_tabs { css }
+import server/scenarios
+import ./account { signed_in }
+import ./main { play }
+
+// An hour on a day in March 2027.
+pub fn march(day: Int, hour: Int = 12) -> Slot {
+  Slot {
+    date: time.Date.of(2027, 3, day) else panic("no such day"),
+    start: time.TimeOfDay.of(hour, 0, 0) else panic("no such hour"),
+    end: time.TimeOfDay.of(hour + 1, 0, 0) else panic("no such hour"),
+    room: "",
+  }
+}
+
+test "a run of lessons keeps its days and its hour when the clocks change"
+    with scenarios, test_tabs {
+  play(() => {
+    teacher = signed_in("admin")
+    tab = teacher.open_tab("/groups/{teacher.send(Server.groups.add("Oak"))}")
+    expect tab.is_visible("This group has no sessions yet.")
+    tab.click("Add sessions")
+    tab.type("Last lesson", "4")
+    tab.type("First date", "2027-03-11")
+    tab.type("Starts", "08:30")
+    tab.type("Ends", "10:00")
+    tab.click("Tue")
+    tab.click("Add to the schedule")
+
+    // The form now suggests the next lesson, a week after the last.
+    tab.click("Add sessions")
+    tab.click("Add to the schedule")
+    expect tab.texts(css("td:nth-child(2)"))
+      == ["Thu, Mar 11", "Tue, Mar 16", "Thu, Mar 18", "Tue, Mar 23", "Tue, Mar 30"]
+    expect tab.texts(css("td:nth-child(3)")).all(hours => hours == "8:30–10:00")
+  })
+}
+
+test "sessions that don't fit are refused with the reason, and none is added" with scenarios {
+  play(() => {
+    teacher = signed_in("admin")
+    oak = teacher.send(Server.groups.add("Oak"))
+    teacher.send(Server.sessions.add(oak, 3, none, march(15), []))
+
+    mistakes: List<(Lesson, Lesson, Slot, Text)> = [
+      (1, 3, march(1), "Oak already has a session for lesson 3."),
+      (1, 2, march(9), "Lesson 2 has to come before this group's lesson 3."),
+      (4, 4, march(15), "Lesson 4 has to come after this group's lesson 3."),
+      (2, 1, march(2), "The last lesson can't be before the first."),
+      (1, 1, march(1, hour: 3), "That time has already passed."),
+      (1, 1, march(14, hour: 2), "The clocks skip that time on Sun, Mar 14."),
+      (1, 1, Slot { ..march(2), end: march(2).start }, "A session has to end after it starts."),
+    ]
+
+    for (first, last, slot, reason) in mistakes {
+      expect teacher.send(Server.sessions.add(oak, first, last, slot, [])) fails e
+        and e.message == reason
+    }
+
+    expect teacher.send(Server.sessions.of_group(oak)).size == 1
+  })
+}
