@@ -22,6 +22,12 @@
 .group-tag { display: inline-flex; align-items: baseline; gap: .4em; color: var(--tint); font-weight: 600; overflow-wrap: anywhere }
 .group-tag::before { content: ""; flex: none; width: .6em; height: .6em; border-radius: 3px; background: currentColor }
 
+/* A card that's a link, in its group's color. */
+.tile { color: inherit; text-decoration: none; background: color-mix(in oklab, var(--tint) 7%, var(--card)); border-color: color-mix(in oklab, var(--tint) 25%, var(--card)); --gap: .4rem }
+.tile:hover { border-color: var(--tint) }
+.tile h2 { color: var(--tint) }
+.group-cards { display: grid; grid-template-columns: repeat(auto-fill, minmax(16rem, 1fr)); gap: 1rem }
+
 /* Signing in. */
 .welcome { display: grid; grid-template-columns: repeat(auto-fit, minmax(min(20rem, 100%), 1fr)); gap: 2rem 4rem; align-items: center; align-content: center; max-width: 60rem; min-height: 100dvh; margin-inline: auto; padding: 1.5rem }
 .welcome h1 { font-size: clamp(2rem, 5vw, 3.25rem); line-height: 1.1 }

@@ -1,7 +1,9 @@
 // The groups that follow the lessons.
 import calls { Edit }
+import text_search
 import unicode
 import server/backend { Staff, Tx }
+import ./account
 import ./state { Group, Hue, State }
 
 pub type GroupName = state.GroupName
@@ -14,10 +16,32 @@ pub fn label(db: State, id: Str) -> GroupLabel {
   GroupLabel { id, name: group.name, hue: group.hue }
 }
 
-export query one(_: Staff, db: State, id: Text) -> GroupLabel { label(db, id) }
+pub fn of_person(db: State, person_id: Str) -> GroupLabel? {
+  label(db, try db.regular_groups.get(person_id))
+}
 
-export query list(_: Staff, db: State) -> List<GroupLabel> {
-  db.groups.all().keys().map(id => label(db, id))
+pub data Member { key id: Text, name: Text }
+pub data GroupDetails { label: GroupLabel, members: List<Member>, session_count: Int }
+
+fn details(db: State, id: Str) -> GroupDetails {
+  GroupDetails {
+    label: label(db, id),
+    members: db.members_of(id)
+      .map(person_id => member(db, person_id))
+      .sorted_by(it => it.sort_key()),
+    session_count: db.sessions.count_under(id),
+  }
+}
+
+pub fn member(db: State, id: Str) -> Member { Member { id, name: account.name_of(db, id) } }
+
+// Ignores case and accents, so that Émile comes before Fatima.
+pub fn Member.sort_key(self) -> Text { text_search.fold(@name) }
+
+export query one(_: Staff, db: State, id: Text) -> GroupDetails { details(db, id) }
+
+export query list(_: Staff, db: State) -> List<GroupDetails> {
+  db.groups.all().keys().map(id => details(db, id))
 }
 
 export mutation add(_: Staff, edit db: State, edit tx: Tx, name: GroupName) -> Text {
@@ -33,6 +57,14 @@ export mutation rename(_: Staff, edit db: State, id: Text, name: Edit<GroupName>
   check_name_is_free(db, id, group.name)
   db.groups.put(id, group)
   group.name
+}
+
+export mutation delete(_: Staff, edit db: State, id: Text) {
+  if db.sessions.count_under(id) > 0 or not db.members_of(id).is_empty() {
+    fail calls.invalid("A group can't be deleted while it has members or sessions.")
+  }
+
+  db.groups.remove(id)
 }
 
 fn check_name_is_free(db: State, id: Str, name: Str) {

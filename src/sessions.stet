@@ -58,7 +58,7 @@ export mutation add(
 
   var date = slot.date
   for lesson in first_lesson..=last {
-    db.add_session(group_id, lesson, session_at(Slot { ..slot, date }, now))
+    db.add_session(group_id, lesson, session_at(Slot { ..slot, date }, now), now)
     date = next_meeting_day(date, slot.date.weekday(), also_on)
   }
 }

@@ -1,7 +1,11 @@
-// What the server saves, and the rules that it follows. Rows are held in memory, and each change is
-// synced to a log on disk before the reply is sent.
+// What the server saves. Each member of a group holds a *seat* in each of its sessions, and a
+// *booking* says which seat someone will sit in for a lesson. So attending as usual is a booking of
+// one's own seat, a makeup is a booking of someone else's, and a seat with no booking is free.
+part state/enrolment
 part state/order
 part state/planning
+part state/rules
+part state/seating
 
 import calls
 import server/members
@@ -24,11 +28,38 @@ pub data Group { name: GroupName, hue: Hue }
 
 pub data Session { starts: Moment, ends: Moment, room: Room } where starts < ends
 
+pub fn Session.has_started(self, now: Moment) -> Bool { @starts <= now }
+
+// A group's id, a lesson, and the id of the seat's regular holder.
+pub type SeatKey = (Text, Int, Text)
+
+// If its holder leaves the group, a seat lasts for as long as a colleague has it booked.
+pub data Seat { freed_at: Moment, has_holder_left: Bool = false }
+
+pub data Booking { group_id: Text, holder_id: Text }
+
+fn Booking.seat(self, lesson: Int) -> SeatKey { (@group_id, lesson, @holder_id) }
+
+pub data BookingIndexes { seat: store.Index<SeatKey>, session: store.Index<(Text, Int)> }
+
+pub BookingIndexes is store.Indexes<(Text, Int), Booking> {
+  fn add_keys(edit self, key: (Text, Int), booking: Booking) {
+    @seat.add_unique(booking.seat(key.1))  // No two people have the same seat.
+    @session.add((booking.group_id, key.1))
+  }
+}
+
 pub type State {
   // By user id. Show these to others, and not email addresses.
   pub names: store.Table<Text, UserName> = store.Table(),
   pub groups: store.Table<Text, Group> = store.Table(),             // by id
   pub sessions: store.Table<(Text, Int), Session> = store.Table(),  // by group and lesson
+  pub regular_groups: store.Table<Text, Text> = store.Table(),      // a group's id, by user id
+
+  // These tell who is away, so they're private to this module.
+  seats: store.Table<SeatKey, Seat> = store.Table(),
+  // By user id and lesson, so nobody has two seats for one lesson.
+  bookings: store.Table<(Text, Int), Booking, store.InMemory, BookingIndexes> = store.Table(),
 }
 
 pub State is store.Tables
@@ -39,6 +70,10 @@ pub fn State.group(self, id: Str) -> Group {
 
 pub fn State.session(self, group_id: Str, lesson: Int) -> Session {
   @sessions.get((group_id, lesson)) else fail calls.not_found("That session isn't on the schedule.")
+}
+
+pub fn State.members_of(self, group_id: Str) -> List<Text> {
+  @regular_groups.all().keys().filter(id => @regular_groups.get(id) == group_id)
 }
 
 pub const database = saved_state.Database<State>.new()
@@ -52,36 +87,4 @@ pub const store_options: saved_state.Options = saved_state.Options {
     // the rest, so say that in your README.
     top_role: Role.admin.rank(),
   },
-}
-
-pub State is saved_state.Stored {
-  keeps_members = true
-  keeps_jobs = true
-  staff_role = Role.teacher.rank()  // The lowest rank for an export that takes `Staff`.
-
-  // This runs after every change, whichever mutation, job or sign-up made it. If a rule is broken,
-  // nothing is saved. `stet prove` shows that no mutation can break a `keeps_rule`.
-  fn rules(before: State, after: State, edit tx: saved_state.Tx) {
-    State { names, groups, sessions } = after
-    is_teacher = tx.role >= Role.teacher.rank()
-
-    only_own_name = names.all_changes(before.names, (member_id, _, _) => member_id == tx.user_id)
-    tx.guard_rule("only a teacher can set someone else's name", only_own_name or is_teacher)
-
-    is_same_program = groups.all_changes(before.groups, (_, _, _) => false)
-      and sessions.all_changes(before.sessions, (_, _, _) => false)
-    kept_program =
-      tx.keeps_rule("only a teacher changes the program", is_same_program or is_teacher)
-    proved require kept_program
-  }
-
-  // These run after every change too, and on all the rows that a new release starts with.
-  fn invariants(before: State, after: State, edit checks: saved_state.Checks) {
-    groups_in_order = after.sessions.all_changes(before.sessions, (key, _, changed) => {
-      session = changed else return true
-      after.clash_in_group(key.0, key.1, session) is none
-    })
-
-    checks.guard_rule("a group's lessons are in order", groups_in_order)
-  }
 }

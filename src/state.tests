@@ -3,22 +3,71 @@
 
 const teacher = Role.teacher.rank()
 
-fn is_allowed(user_id: Str, role: Int = 0, make_edit: fn(edit State)) -> Bool {
-  before = State {}
-  var after = copy before, tx = saved_state.fake_tx(user_id, Moment.epoch(), role)
+fn day(number: Int) -> Moment { Moment.epoch() + 24h * number }
+
+fn session_on(number: Int) -> Session {
+  Session { starts: day(number), ends: day(number) + 1h, room: "" }
+}
+
+// Ann is in Oak, Bo in Elm and Cy in Fir. Lessons 1 and 2 are on these days:
+// Oak 1 and 8, Elm 3 and 10, and Fir 9 and 16. Bo and Cy have given up their seats in lesson 1.
+fn sample_state() -> State {
+  var db = State {}
+  for (person_id, group_id, first_day) in [("ann", "oak", 1), ("bo", "elm", 3), ("cy", "fir", 9)] {
+    db.groups.put(group_id, Group { name: group_id, hue: 1 })
+    db.set_group(person_id, group_id, day(0))
+    db.add_session(group_id, 1, session_on(first_day), day(0))
+    db.add_session(group_id, 2, session_on(first_day + 7), day(0))
+  }
+
+  for person_id in ["bo", "cy"] { db.bookings.remove((person_id, 1)) }
+  db
+}
+
+// Returns the name of the rule that stops `user_id` from making this edit, if any does.
+fn broken_rule(user_id: Str, role: Int = 0, today: Int = 0, make_edit: fn(edit State)) -> Text? {
+  before = sample_state()
+  var after = copy before, tx = saved_state.fake_tx(user_id, day(today), role)
   make_edit(edit after)
   saved_state.run_rules(before, after, edit tx)
-  tx.broken_rule is none
+  tx.broken_rule.map(rule => "{rule.text()}")
+}
+
+// Books a seat in lesson 1, with none of the mutations' checks.
+fn force(edit db: State, person_id: Str, group_id: Str, holder_id: Str) {
+  db.bookings.put((person_id, 1), Booking { group_id, holder_id })
 }
 
 test "only a teacher can set someone else's name" {
-  expect is_allowed("ann", db => db.names.put("ann", "Ann"))
-  expect not is_allowed("bo", db => db.names.put("ann", "Ann"))
-  expect is_allowed("bo", teacher, db => db.names.put("ann", "Ann"))
+  expect broken_rule("ann", db => db.names.put("ann", "Ann")) is none
+  expect broken_rule("bo", db => db.names.put("ann", "Ann")) is not none
+  expect broken_rule("bo", teacher, db => db.names.put("ann", "Ann")) is none
 }
 
 test "only a teacher changes the program" {
   role = each(0, teacher)
-  group = Group { name: "Oak", hue: 1 }
-  expect is_allowed("ann", role, db => db.groups.put("oak", group)) == (role == teacher)
+  rule: Text? = if role == teacher { none } else { "only a teacher changes the program" }
+  expect broken_rule("ann", role, db => db.groups.put("ash", Group { name: "Ash", hue: 1 })) == rule
+  expect broken_rule("ann", role, db => db.sessions.put(("oak", 1), session_on(2))) == rule
+  expect broken_rule("ann", role, db => db.regular_groups.put("ann", "elm")) == rule
+  expect broken_rule("ann", role, db => db.seats.put(("elm", 1, "ann"), Seat { freed_at: day(0) }))
+    == rule
+}
+
+test "a group's lessons are in order" {
+  expect broken_rule("eve", teacher, db => db.sessions.put(("elm", 1), session_on(each(10, 11))))
+    == "a group's lessons are in order"
+}
+
+test "everyone's lessons are in order" {
+  rule = "everyone's lessons are in order"
+  expect broken_rule("ann", db => force(edit db, "ann", "elm", "bo")) is none
+  expect broken_rule("ann", db => force(edit db, "ann", "fir", "cy")) == rule
+  expect broken_rule("eve", teacher, db => db.sessions.remove(("oak", 1))) == rule
+}
+
+test "everyone who is booked has a seat" {
+  expect broken_rule("ann", db => force(edit db, "ann", "elm", "ann")) is not none
+  expect broken_rule("ann", db => db.seats.remove(("oak", 1, "ann")))
+    == "everyone who is booked has a seat"
 }

@@ -1,11 +1,13 @@
 // One group, where the teacher enters its sessions.
+import avatar { Avatar }
 import editing { Draft }
 import fields
+import router
 import time
 import extra/data_table
 import widgets/dialog
 import ../../share/slots
-import ../../src/groups { GroupLabel }
+import ../../src/groups { GroupLabel, Member }
 import ../../src/sessions { SessionLabel }
 import ./layout { Field, Shell }
 import ./session_forms { AddSessionsDialog }
@@ -16,19 +18,58 @@ view GroupScreen(id: Text) at "/groups/{id}" in Shell {
   var is_renaming = false
   var is_adding = false
 
-  <title>{@group.name}</title>
+  <title>{@group.label.name}</title>
   <header>
-    <h1>{@group.name}</h1>
+    <h1>{@group.label.name}</h1>
+    if @schedule.is_empty() and @group.members.is_empty() {
+      <button
+        class="ghost"
+        on.click={
+          await Server.groups.delete(id)
+          router.replace("/groups")
+        }
+      >
+        "Delete group"
+      </button>
+    }
     <button class="ghost" on.click={@is_renaming = true}>"Rename"</button>
     <button class="primary" on.click={@is_adding = true}>"Add sessions"</button>
   </header>
-  <SessionTable schedule={@schedule}/>
+  <div class="columns">
+    <section class="wide">
+      <h2>"Sessions"</h2>
+      <SessionTable schedule={@schedule}/>
+    </section>
+    <MemberList members={@group.members}/>
+  </div>
   if @is_renaming {
-    <RenameDialog group={@group} on.close={@is_renaming = false}/>
+    <RenameDialog group={@group.label} on.close={@is_renaming = false}/>
   }
   if @is_adding {
-    <AddSessionsDialog group={@group} latest={@schedule.last()} on.close={@is_adding = false}/>
+    <AddSessionsDialog
+      group={@group.label}
+      latest={@schedule.last()}
+      on.close={@is_adding = false}
+    />
   }
+}
+
+view MemberList(members: List<Member>) {
+  <section>
+    <header>
+      <h2>"Members"</h2>
+      <a href="/people">"Choose members"</a>
+    </header>
+    if members.is_empty() { <p class="empty">"Nobody is in this group yet."</p> }
+    <ul class="list members">
+      for member in members {
+        <li>
+          <Avatar name={member.name}/>
+          <div><a href="/people/{member.id}">{member.name}</a></div>
+        </li>
+      }
+    </ul>
+  </section>
 }
 
 data SessionRow { lesson: Int, date: time.Date, hours: Text, room: Text }

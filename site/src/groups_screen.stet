@@ -1,7 +1,8 @@
 // The teacher's list of groups.
+import locale
 import router
-import ../../src/groups
-import ./layout { GroupTag, Shell }
+import ../../src/groups { GroupDetails }
+import ./layout { Shell }
 
 view GroupsScreen() at "/groups" in Shell {
   live all_groups = await Server.groups.list()
@@ -17,9 +18,20 @@ view GroupsScreen() at "/groups" in Shell {
   if @all_groups.is_empty() {
     <p class="empty">"Add your first group. Then enter its sessions, and choose who is in it."</p>
   }
-  for group in @all_groups {
-    <h2><a href="/groups/{group.id}"><GroupTag group={group}/></a></h2>
-  }
+  <div class="group-cards">
+    for group in @all_groups key group.label.id { <GroupCard group={group}/> }
+  </div>
+}
+
+view GroupCard(group: GroupDetails) {
+  <a class="card stack tile tint-{group.label.hue}" href="/groups/{group.label.id}">
+    <h2>{group.label.name}</h2>
+    <p>
+      "{group.members.size.with_noun("member", "members")} · "
+      "{group.session_count.with_noun("session", "sessions")}"
+    </p>
+    <small class="muted">{locale.list(group.members.map(member => member.name))}</small>
+  </a>
 }
 
 view NewGroupForm() {

@@ -18,6 +18,32 @@ fn State.clash_in_group(self, group_id: Str, lesson: Int, session: Session) -> I
   none
 }
 
+// The session in which the person has this lesson, whether that's their own group's or a makeup.
+fn State.attended(self, person_id: Str, lesson: Int) -> Session? {
+  booking = try @bookings.get((person_id, lesson))
+  @sessions.get((booking.group_id, lesson))
+}
+
+// Returns one of the person's other lessons that `session` would be on the wrong side of.
+fn State.clash(self, person_id: Str, lesson: Int, session: Session) -> Int? {
+  for key in @bookings.all().under(person_id).keys() {
+    other = @attended(person_id, key.1) else continue
+    if not are_in_order(lesson, session, key.1, other) { return key.1 }
+  }
+
+  none
+}
+
+// Whether the booking under this key, if there is one, is in order with the person's others.
+fn State.fits(self, key: (Text, Int)) -> Bool {
+  session = @attended(key.0, key.1) else return not @bookings.has(key)
+  @clash(key.0, key.1, session) is none
+}
+
+fn State.fits_everyone(self, session_key: (Text, Int)) -> Bool {
+  @bookings.all_with_key(it => it.session, session_key).keys().all(key => @fits(key))
+}
+
 fn side_word(lesson: Int, other_lesson: Int) -> Str {
   if lesson < other_lesson { "before" } else { "after" }
 }

@@ -1,0 +1,52 @@
+// Putting people in groups, which gives them a seat in each session that's still to come.
+part of state
+
+// Past sessions keep their lists. With no group, the person has no more lessons.
+pub fn State.set_group(edit self, person_id: Str, group_id: Text?, now: Moment) {
+  if @regular_groups.get(person_id) == group_id { return }
+  @cancel_coming_bookings(person_id, now)
+  @leave_group(person_id, now)
+  if group_id is some(id) { @join_group(person_id, id, now) }
+}
+
+fn State.cancel_coming_bookings(edit self, person_id: Str, now: Moment) {
+  for key in @bookings.all().under(person_id).keys() {
+    session = @attended(person_id, key.1) else continue
+    if not session.has_started(now) { @vacate(person_id, key.1, now) }
+  }
+}
+
+fn State.leave_group(edit self, person_id: Str, now: Moment) {
+  group_id = @regular_groups.get(person_id) else return
+  @regular_groups.remove(person_id)
+  for lesson in @coming_lessons(group_id, now) {
+    key: SeatKey = (group_id, lesson, person_id)
+    if @is_taken(key) {
+      _ = @seats.update(key, seat => { seat.has_holder_left = true })
+    } else {
+      @seats.remove(key)
+    }
+  }
+}
+
+fn State.join_group(edit self, person_id: Str, group_id: Str, now: Moment) {
+  _ = @group(group_id)
+  @regular_groups.put(person_id, group_id)
+  for lesson in @coming_lessons(group_id, now) { @give_seat(person_id, group_id, lesson, now) }
+}
+
+fn State.coming_lessons(self, group_id: Str, now: Moment) -> List<Int> {
+  sessions = @sessions.all().under(group_id).to_list()
+  sessions.filter(((_, session)) => not session.has_started(now)).map(((key, _)) => key.1)
+}
+
+// The seat is left free if they have this lesson elsewhere, or if it would be out of order.
+fn State.give_seat(edit self, person_id: Str, group_id: Str, lesson: Int, now: Moment) {
+  session = @session(group_id, lesson)
+  key: SeatKey = (group_id, lesson, person_id)
+  @seats.put(key, Seat { freed_at: now })
+  if @is_taken(key) or @bookings.has((person_id, lesson)) { return }
+  if @clash(person_id, lesson, session) is none {
+    @bookings.put((person_id, lesson), Booking { group_id, holder_id: person_id })
+  }
+}

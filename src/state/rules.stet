@@ -1,0 +1,52 @@
+// The rules in NOTES.md. They run after every change, whichever mutation made it, and if one is
+// broken, nothing is saved. `stet prove` also shows that no mutation can break a `keeps_rule`.
+part of state
+
+pub State is saved_state.Stored {
+  keeps_members = true
+  keeps_jobs = true
+  staff_role = Role.teacher.rank()  // The lowest rank for an export that takes `Staff`.
+
+  fn rules(before: State, after: State, edit tx: saved_state.Tx) {
+    State { names, groups, sessions, regular_groups, seats, bookings: _ } = after
+    is_teacher = tx.role >= Role.teacher.rank()
+
+    only_own_name = names.all_changes(before.names, (member_id, _, _) => member_id == tx.user_id)
+    tx.guard_rule("only a teacher can set someone else's name", only_own_name or is_teacher)
+
+    is_same_program = groups.all_changes(before.groups, (_, _, _) => false)
+      and sessions.all_changes(before.sessions, (_, _, _) => false)
+      and regular_groups.all_changes(before.regular_groups, (_, _, _) => false)
+      and seats.all_changes(before.seats, (_, old_seat, _) => old_seat is not none)
+    kept_program =
+      tx.keeps_rule("only a teacher changes the program", is_same_program or is_teacher)
+    proved require kept_program
+  }
+
+  // These also run on all the rows that a new release starts with.
+  fn invariants(before: State, after: State, edit checks: saved_state.Checks) {
+    State { sessions, seats, bookings, .. } = after
+
+    groups_in_order = sessions.all_changes(before.sessions, (key, _, changed) => {
+      session = changed else return true
+      after.clash_in_group(key.0, key.1, session) is none
+    })
+
+    checks.guard_rule("a group's lessons are in order", groups_in_order)
+
+    // Lessons can fall out of order by a new booking, or by a session that moves.
+    lessons_in_order = bookings.all_changes(before.bookings, (key, _, _) => after.fits(key))
+      and sessions.all_changes(before.sessions, (key, _, _) => after.fits_everyone(key))
+    checks.guard_rule("everyone's lessons are in order", lessons_in_order)
+
+    seats_exist = bookings.all_changes(before.bookings, (key, _, changed) => {
+      booking = changed else return true
+      seats.has(booking.seat(key.1))
+    })
+      and seats.all_changes(
+        before.seats,
+        (key, _, seat) => seat is not none or not after.is_taken(key),
+      )
+    checks.guard_rule("everyone who is booked has a seat", seats_exist)
+  }
+}
