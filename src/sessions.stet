@@ -1,5 +1,5 @@
 // The teacher's schedule, which says when each group has each lesson.
-import calls
+import calls { Seen }
 import time
 import server/backend { Now, Staff }
 import ../share/slots { Slot }
@@ -18,6 +18,13 @@ pub data SessionLabel { group: GroupLabel, lesson: Int, slot: Slot }
 pub fn label(db: State, group_id: Str, lesson: Int) -> SessionLabel {
   slot = slot_of(db.session(group_id, lesson))
   SessionLabel { group: groups.label(db, group_id), lesson, slot }
+}
+
+// Returns the session that someone was shown, unless it has changed since.
+pub fn as_seen(db: State, seen: Seen<SessionLabel>) -> SessionLabel {
+  current = label(db, seen.value.group.id, seen.value.lesson)
+  seen.check_unchanged(current)
+  current
 }
 
 fn slot_of(session: Session) -> Slot {

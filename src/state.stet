@@ -1,6 +1,7 @@
 // What the server saves. Each member of a group holds a *seat* in each of its sessions, and a
 // *booking* says which seat someone will sit in for a lesson. So attending as usual is a booking of
 // one's own seat, a makeup is a booking of someone else's, and a seat with no booking is free.
+part state/access
 part state/enrolment
 part state/order
 part state/planning
@@ -8,6 +9,7 @@ part state/rules
 part state/seating
 
 import calls
+import server/backend { User }
 import server/members
 import server/saved_state
 import server/store

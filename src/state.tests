@@ -71,3 +71,23 @@ test "everyone who is booked has a seat" {
   expect broken_rule("ann", db => db.seats.remove(("oak", 1, "ann")))
     == "everyone who is booked has a seat"
 }
+
+test "only a teacher changes where someone else sits" {
+  expect broken_rule("bo", db => db.bookings.remove(("ann", 1)))
+    == "only a teacher changes where someone else sits"
+  expect broken_rule("bo", teacher, db => db.bookings.remove(("ann", 1))) is none
+}
+
+test "nobody gets a seat that someone has, even from a teacher" {
+  expect broken_rule("bo", teacher, db => {
+    db.bookings.remove(("ann", 1))
+    force(edit db, "bo", "oak", "ann")
+  }) == "nobody gets a seat that someone has"
+}
+
+test "only a teacher corrects a session that has started" {
+  rule = "only a teacher corrects a session that has started"
+  expect broken_rule("ann", today: 1, db => db.bookings.remove(("ann", 1))) == rule
+  expect broken_rule("bo", today: 3, db => force(edit db, "bo", "elm", "bo")) == rule
+  expect broken_rule("eve", teacher, today: 3, db => force(edit db, "bo", "elm", "bo")) is none
+}

@@ -8,7 +8,7 @@ pub State is saved_state.Stored {
   staff_role = Role.teacher.rank()  // The lowest rank for an export that takes `Staff`.
 
   fn rules(before: State, after: State, edit tx: saved_state.Tx) {
-    State { names, groups, sessions, regular_groups, seats, bookings: _ } = after
+    State { names, groups, sessions, regular_groups, seats, bookings } = after
     is_teacher = tx.role >= Role.teacher.rank()
 
     only_own_name = names.all_changes(before.names, (member_id, _, _) => member_id == tx.user_id)
@@ -21,6 +21,29 @@ pub State is saved_state.Stored {
     kept_program =
       tx.keeps_rule("only a teacher changes the program", is_same_program or is_teacher)
     proved require kept_program
+
+    only_own_bookings = bookings.all_changes(before.bookings, (key, _, _) => key.0 == tx.user_id)
+    kept_own = tx.keeps_rule(
+      "only a teacher changes where someone else sits",
+      only_own_bookings or is_teacher,
+    )
+    proved require kept_own
+
+    // With the rule above, this is why a seat's holder can't take it back from a colleague.
+    only_free_seats = bookings.all_changes(before.bookings, (key, _, changed) => {
+      booking = changed else return true
+      not before.is_taken(booking.seat(key.1))
+    })
+
+    tx.guard_rule("nobody gets a seat that someone has", only_free_seats)
+
+    only_coming = bookings.all_changes(before.bookings, (key, _, _) => {
+      not before.has_begun(key.0, key.1, tx.now) and not after.has_begun(key.0, key.1, tx.now)
+    })
+
+    kept_past =
+      tx.keeps_rule("only a teacher corrects a session that has started", only_coming or is_teacher)
+    proved require kept_past
   }
 
   // These also run on all the rows that a new release starts with.

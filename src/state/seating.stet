@@ -1,7 +1,86 @@
-// Giving up seats, and taking them.
+// Giving up a seat, and taking it back.
 part of state
 
 fn State.is_taken(self, seat: SeatKey) -> Bool { @bookings.count_by(it => it.seat, seat) > 0 }
+
+// Whether the session that the person has booked for this lesson has started.
+fn State.has_begun(self, person_id: Str, lesson: Int, now: Moment) -> Bool {
+  @attended(person_id, lesson) is some(session) and session.has_started(now)
+}
+
+// What keeps someone from taking a seat.
+pub type Obstacle =
+  | not_their_seat
+  | seat_taken
+  | started
+  | already_attended
+  | out_of_order(other_lesson: Int)
+
+pub fn Obstacle.reason(self, lesson: Int) -> Text {
+  match self {
+    :not_their_seat => "Only its regular holder can take a seat back."
+    :seat_taken => "A colleague has taken this seat, so it can't be taken back."
+    :started => "That session has already started."
+    :already_attended => "The session booked for lesson {lesson} has already started."
+    :out_of_order(other) => "Lesson {lesson} has to come {side_word(lesson, other)} lesson {other}."
+  }
+}
+
+fn State.timing_obstacle(
+  self,
+  person_id: Str,
+  lesson: Int,
+  session: Session,
+  now: Moment,
+) -> Obstacle? {
+  if session.has_started(now) { return :started }
+  if @has_begun(person_id, lesson, now) { return :already_attended }
+  :out_of_order(try @clash(person_id, lesson, session))
+}
+
+// Gives up the learner's own seat, or cancels their makeup.
+pub fn State.give_up(edit self, learner: Learner, group_id: Str, lesson: Int, now: Moment) {
+  booking = @bookings.get((learner.id, lesson)) else return
+  if booking.group_id != group_id {
+    fail calls.invalid("Lesson {lesson} has been booked with another group since you saw it.")
+  }
+
+  if @session(group_id, lesson).has_started(now) {
+    fail calls.invalid(Obstacle.started.reason(lesson))
+  }
+
+  // Otherwise a teacher who takes lessons could clear their seat, and then take it back.
+  if booking.holder_id == learner.caller_id and learner.id != learner.caller_id {
+    fail calls.forbidden("You can't cancel a makeup that uses your own seat.")
+  }
+
+  @vacate(learner.id, lesson, now)
+}
+
+pub fn State.take_back_obstacle(
+  self,
+  learner: Learner,
+  group_id: Str,
+  lesson: Int,
+  now: Moment,
+) -> Obstacle? {
+  session = @session(group_id, lesson)
+  if not @holds_seat(learner, group_id, lesson) { return :not_their_seat }
+  if @is_taken((group_id, lesson, learner.id)) { return :seat_taken }
+  @timing_obstacle(learner.id, lesson, session, now)
+}
+
+// Puts the learner back in their own seat, in place of any makeup.
+pub fn State.take_back(edit self, learner: Learner, group_id: Str, lesson: Int, now: Moment) {
+  own = Booking { group_id, holder_id: learner.id }
+  if @bookings.get((learner.id, lesson)) == own { return }
+  if @take_back_obstacle(learner, group_id, lesson, now) is some(obstacle) {
+    fail calls.invalid(obstacle.reason(lesson))
+  }
+
+  @vacate(learner.id, lesson, now)
+  @bookings.put((learner.id, lesson), own)
+}
 
 // Frees the seat that the person has for this lesson.
 fn State.vacate(edit self, person_id: Str, lesson: Int, now: Moment) {

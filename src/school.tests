@@ -1,0 +1,64 @@
+// The small program that most scenes start from. Each group has lessons 1 to 3 at noon, on these
+// days of March. A scene starts early on the 1st.
+//
+//     Oak    1   8  15    Ann and Al
+//     Elm    3  10  17    Bo and Bea
+//     Fir    9  16  23    Cy
+import calls { ExportCall, Seen }
+import server/scenarios { TestClient }
+import ./account { joined, signed_in }
+import ./groups
+import ./people
+import ./seats
+import ./sessions { SessionLabel, march }
+
+pub data Employee { id: Text, client: TestClient }
+
+pub data School {
+  teacher: TestClient,
+  oak: Text,
+  elm: Text,
+  fir: Text,
+  ann: Employee,
+  al: Employee,
+  bo: Employee,
+  bea: Employee,
+  cy: Employee,
+}
+
+pub fn open_school() -> School {
+  teacher = signed_in("admin")
+  oak = add_group(teacher, "Oak", 1)
+  elm = add_group(teacher, "Elm", 3)
+  fir = add_group(teacher, "Fir", 9)
+  (ann, al) = (enrolled(teacher, "Ann", oak), enrolled(teacher, "Al", oak))
+  (bo, bea) = (enrolled(teacher, "Bo", elm), enrolled(teacher, "Bea", elm))
+  cy = enrolled(teacher, "Cy", fir)
+  School { teacher, oak, elm, fir, ann, al, bo, bea, cy }
+}
+
+pub fn add_group(teacher: TestClient, name: Str, first_day: Int) -> Text {
+  id = teacher.send(Server.groups.add(name))
+  teacher.send(Server.sessions.add(id, 1, 3, march(first_day), []))
+  id
+}
+
+pub fn enrolled(teacher: TestClient, name: Str, group_id: Text?) -> Employee {
+  client = joined(name)
+  id = client.send(Server.account.me()).id
+  teacher.send(Server.people.set_group(id, group_id))
+  Employee { id, client }
+}
+
+pub fn School.session(self, group_id: Str, lesson: Int) -> SessionLabel {
+  schedule = @teacher.send(Server.sessions.of_group(group_id))
+  schedule.first_where(session => session.lesson == lesson) else panic("no such session")
+}
+
+pub fn Employee.give_up(self, session: SessionLabel) {
+  @client.send(Server.seats.give_up(@id, Seen.of(session)))
+}
+
+pub fn Employee.take_back(self, session: SessionLabel) {
+  @client.send(Server.seats.take_back(@id, Seen.of(session)))
+}

@@ -1,0 +1,30 @@
+// What an employee does with a seat, or a teacher does for them. Each mutation takes the session as
+// it was shown, so that nobody decides by a time that has since changed.
+import calls { Seen }
+import server/backend { Tx, User }
+import ./sessions { SessionLabel }
+import ./state { State }
+
+export mutation give_up(
+  user: User,
+  edit db: State,
+  edit tx: Tx,
+  person_id: Text,
+  seen: Seen<SessionLabel>,
+) {
+  learner = db.learner(user, person_id)
+  session = sessions.as_seen(db, seen)
+  db.give_up(learner, session.group.id, session.lesson, tx.now)
+}
+
+export mutation take_back(
+  user: User,
+  edit db: State,
+  edit tx: Tx,
+  person_id: Text,
+  seen: Seen<SessionLabel>,
+) {
+  learner = db.learner(user, person_id)
+  session = sessions.as_seen(db, seen)
+  db.take_back(learner, session.group.id, session.lesson, tx.now)
+}
