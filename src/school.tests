@@ -4,7 +4,7 @@
 //     Oak    1   8  15    Ann and Al
 //     Elm    3  10  17    Bo and Bea
 //     Fir    9  16  23    Cy
-import calls { ExportCall, Seen }
+import calls { Seen }
 import server/scenarios { TestClient }
 import ./account { joined, signed_in }
 import ./groups
@@ -61,4 +61,8 @@ pub fn Employee.give_up(self, session: SessionLabel) {
 
 pub fn Employee.take_back(self, session: SessionLabel) {
   @client.send(Server.seats.take_back(@id, Seen.of(session)))
+}
+
+pub fn Employee.book(self, session: SessionLabel) {
+  @client.send(Server.seats.book_makeup(@id, Seen.of(session)))
 }

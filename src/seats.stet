@@ -28,3 +28,15 @@ export mutation take_back(
   session = sessions.as_seen(db, seen)
   db.take_back(learner, session.group.id, session.lesson, tx.now)
 }
+
+export mutation book_makeup(
+  user: User,
+  edit db: State,
+  edit tx: Tx,
+  person_id: Text,
+  seen: Seen<SessionLabel>,
+) {
+  learner = db.learner(user, person_id)
+  session = sessions.as_seen(db, seen)
+  db.book_makeup(learner, session.group.id, session.lesson, tx.now)
+}

@@ -1,9 +1,15 @@
 // These call the server directly, as anyone could. school.tests has the schedule.
-import server/scenarios { anonymous, wait }
+import tasks
+import server/scenarios { anonymous, kill, start, wait }
 import ./main { play }
-import ./school { open_school }
+import ./school { add_group, enrolled, open_school }
+import ./account
+import ./people
 
 with scenarios
+
+const no_chair = "There's no free chair left in that session."
+const seat_taken = "A colleague has taken this seat, so it can't be taken back."
 
 test "a seat can be given up and taken back until its session starts" {
   play(() => {
@@ -32,5 +38,144 @@ test "only its holder or a teacher gives up a seat, or takes it back" {
 
     expect school.bo.take_back(session) fails e
       and e.message == "Only its regular holder can take a seat back."
+  })
+}
+
+test "a session takes as many makeups as it has absentees" {
+  play(() => {
+    school = open_school()
+    elm = school.session(school.elm, 1)
+    expect school.ann.book(elm) fails e and e.message == no_chair
+    school.bo.give_up(elm)
+    school.ann.book(elm)
+    expect school.al.book(elm) fails e and e.message == no_chair
+    school.bea.give_up(elm)
+    school.ann.book(elm)  // A second press doesn't take a second chair.
+    school.al.book(elm)
+  })
+}
+
+test "a taken seat can't be taken back, even after a restart, until the colleague cancels" {
+  play(() => {
+    school = open_school()
+    elm = school.session(school.elm, 1)
+    school.bo.give_up(elm)
+    school.ann.book(elm)
+    kill()
+    start([])
+    expect school.bo.take_back(elm) fails e and e.message == seat_taken
+    expect school.teacher.send(Server.seats.take_back(school.bo.id, Seen.of(elm))) fails e
+      and e.message == seat_taken
+    school.ann.give_up(elm)
+    school.bo.take_back(elm)
+  })
+}
+
+test "a teacher who takes lessons can't cancel the makeup in their own seat" {
+  play(() => {
+    school = open_school()
+    elm = school.session(school.elm, 1)
+    teacher_id = school.teacher.send(Server.account.me()).id
+    school.teacher.send(Server.people.set_group(teacher_id, school.elm))
+    school.teacher.send(Server.seats.give_up(teacher_id, Seen.of(elm)))
+    school.ann.book(elm)
+    expect school.teacher.send(Server.seats.give_up(school.ann.id, Seen.of(elm))) fails e
+      and e.kind is :forbidden
+  })
+}
+
+test "when its holder and two colleagues all want a seat at once, one of them gets it" {
+  set_time_limit(120s)
+  play(() => {
+    school = open_school()
+    elm = school.session(school.elm, 1)
+    school.bo.give_up(elm)
+    rivals = [
+      (school.bo.client, Server.seats.take_back(school.bo.id, Seen.of(elm))),
+      (school.ann.client, Server.seats.book_makeup(school.ann.id, Seen.of(elm))),
+      (school.al.client, Server.seats.book_makeup(school.al.id, Seen.of(elm))),
+    ]
+    simulate(only: [], () => {
+      replies = tasks.map_index(3, i => rivals[i].0.post_call(rivals[i].1))
+      expect replies.count(reply => reply.status() == 200) == 1
+    })
+  })
+}
+
+test "a makeup falls after the previous lesson and before the next" {
+  play(() => {
+    school = open_school()
+    (oak, fir) = (school.session(school.oak, 2), school.session(school.fir, 1))
+    school.cy.give_up(fir)
+    expect school.ann.book(fir) fails e and e.message == "Lesson 1 has to come before lesson 2."
+    school.cy.take_back(fir)
+    school.al.give_up(oak)
+    expect school.cy.book(oak) fails e and e.message == "Lesson 2 has to come after lesson 1."
+  })
+}
+
+test "the order goes by makeups too, and a seat can't be taken back if that would break it" {
+  play(() => {
+    school = open_school()
+    (elm, fir) = (school.session(school.elm, 2), school.session(school.fir, 1))
+    school.bo.give_up(elm)
+    school.cy.give_up(fir)
+    school.ann.book(elm)
+    school.ann.book(fir)
+    expect school.ann.take_back(school.session(school.oak, 2)) fails e
+      and e.message == "Lesson 2 has to come after lesson 1."
+  })
+}
+
+test "with no seat in the next lesson, a makeup still comes before the one after that" {
+  play(() => {
+    school = open_school()
+    ash = add_group(school.teacher, "Ash", 16)
+    session = school.session(ash, 1)
+    enrolled(school.teacher, "Di", ash).give_up(session)
+    school.ann.give_up(school.session(school.oak, 2))
+    expect school.ann.book(session) fails e and e.message == "Lesson 1 has to come before lesson 3."
+  })
+}
+
+test "a makeup isn't for a newcomer, one's own group, or a lesson that has been had" {
+  play(() => {
+    school = open_school()
+    elm = school.session(school.elm, 1)
+    school.bo.give_up(elm)
+    expect enrolled(school.teacher, "Mal", none).book(elm) fails e
+      and e.message == "Lesson 1 isn't on the regular group's schedule."
+    expect school.bea.book(elm) fails e and e.message == "A makeup has to be with another group."
+    wait(24h)
+    expect school.ann.book(elm) fails e
+      and e.message == "The session booked for lesson 1 has already started."
+    wait(48h)
+    expect school.cy.book(elm) fails e and e.message == "That session has already started."
+  })
+}
+
+test "the seat freed first is lent first, unless another's holder has a makeup" {
+  play(() => {
+    school = open_school()
+    (oak, elm) = (school.session(school.oak, 1), school.session(school.elm, 1))
+    school.bea.give_up(elm)
+    wait(1m)
+    school.bo.give_up(elm)
+    school.ann.give_up(oak)
+    has_bo_a_makeup = each(false, true)
+    if has_bo_a_makeup { school.bo.book(oak) }
+    school.ann.book(elm)
+    expect (school.bea.take_back(elm) fails _) != has_bo_a_makeup
+  })
+}
+
+test "giving up a seat from an old screen doesn't cancel the makeup that has replaced it" {
+  play(() => {
+    school = open_school()
+    elm = school.session(school.elm, 1)
+    school.bo.give_up(elm)
+    school.ann.book(elm)
+    expect school.ann.give_up(school.session(school.oak, 1)) fails e
+      and e.message == "Lesson 1 has been booked with another group since you saw it."
   })
 }

@@ -3,6 +3,7 @@
 // one's own seat, a makeup is a booking of someone else's, and a seat with no booking is free.
 part state/access
 part state/enrolment
+part state/makeups
 part state/order
 part state/planning
 part state/rules

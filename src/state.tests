@@ -91,3 +91,15 @@ test "only a teacher corrects a session that has started" {
   expect broken_rule("bo", today: 3, db => force(edit db, "bo", "elm", "bo")) == rule
   expect broken_rule("eve", teacher, today: 3, db => force(edit db, "bo", "elm", "bo")) is none
 }
+
+test "a makeup uses a seat that another group already had" {
+  expect broken_rule("eve", teacher, db => {
+    if each(true, false) {
+      db.seats.put(("elm", 1, "nobody"), Seat { freed_at: day(0) })
+      force(edit db, "ann", "elm", "nobody")
+    } else {
+      db.regular_groups.put("ann", "elm")
+      force(edit db, "ann", "elm", "bo")
+    }
+  }) == "a makeup uses a seat that another group already had"
+}

@@ -37,6 +37,14 @@ pub State is saved_state.Stored {
 
     tx.guard_rule("nobody gets a seat that someone has", only_free_seats)
 
+    only_lent_seats = bookings.all_changes(before.bookings, (key, _, changed) => {
+      booking = changed else return true
+      booking.holder_id == key.0
+        or (before.seats.has(booking.seat(key.1)) and regular_groups.get(key.0) != booking.group_id)
+    })
+
+    tx.guard_rule("a makeup uses a seat that another group already had", only_lent_seats)
+
     only_coming = bookings.all_changes(before.bookings, (key, _, _) => {
       not before.has_begun(key.0, key.1, tx.now) and not after.has_begun(key.0, key.1, tx.now)
     })

@@ -12,6 +12,9 @@ fn State.has_begun(self, person_id: Str, lesson: Int, now: Moment) -> Bool {
 pub type Obstacle =
   | not_their_seat
   | seat_taken
+  | not_their_lesson
+  | own_group
+  | no_chair
   | started
   | already_attended
   | out_of_order(other_lesson: Int)
@@ -20,6 +23,9 @@ pub fn Obstacle.reason(self, lesson: Int) -> Text {
   match self {
     :not_their_seat => "Only its regular holder can take a seat back."
     :seat_taken => "A colleague has taken this seat, so it can't be taken back."
+    :not_their_lesson => "Lesson {lesson} isn't on the regular group's schedule."
+    :own_group => "A makeup has to be with another group."
+    :no_chair => "There's no free chair left in that session."
     :started => "That session has already started."
     :already_attended => "The session booked for lesson {lesson} has already started."
     :out_of_order(other) => "Lesson {lesson} has to come {side_word(lesson, other)} lesson {other}."

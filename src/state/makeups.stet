@@ -1,0 +1,48 @@
+// Making up a lesson in a seat that someone in another group has freed.
+part of state
+
+// The page's choices and the booking itself both go by this. `:no_chair` comes last, so it means
+// that the session would do if someone gave up a seat.
+pub fn State.makeup_obstacle(
+  self,
+  learner: Learner,
+  group_id: Str,
+  lesson: Int,
+  now: Moment,
+) -> Obstacle? {
+  session = @session(group_id, lesson)
+  regular_id = @regular_groups.get(learner.id) else return :not_their_lesson
+  if not @sessions.has((regular_id, lesson)) { return :not_their_lesson }
+  if group_id == regular_id { return :own_group }
+  if @timing_obstacle(learner.id, lesson, session, now) is some(obstacle) { return obstacle }
+  if @free_seats(group_id, lesson).is_empty() { :no_chair } else { none }
+}
+
+pub fn State.free_chair_count(self, _learner: Learner, group_id: Str, lesson: Int) -> Int {
+  @free_seats(group_id, lesson).size
+}
+
+fn State.free_seats(self, group_id: Str, lesson: Int) -> List<SeatKey> {
+  @seats.all().under((group_id, lesson)).keys().filter(key => not @is_taken(key))
+}
+
+// Any seat that the learner had for this lesson is freed in the same change, so they never lose one
+// without getting the other.
+pub fn State.book_makeup(edit self, learner: Learner, group_id: Str, lesson: Int, now: Moment) {
+  if @place(learner, lesson) == Place { group_id, is_makeup: true } { return }
+  if @makeup_obstacle(learner, group_id, lesson, now) is some(obstacle) {
+    fail calls.invalid(obstacle.reason(lesson))
+  }
+
+  seat = @free_seats(group_id, lesson).min_by(key => @lending_order(key))
+    else panic("makeup_obstacle has found a free seat")
+  @vacate(learner.id, lesson, now)
+  @bookings.put((learner.id, lesson), Booking { group_id, holder_id: seat.2 })
+}
+
+// A seat whose holder has no makeup is lent last, since they're the likeliest to want it back.
+// Otherwise, the first to be freed is the first to go.
+fn State.lending_order(self, key: SeatKey) -> (Bool, Moment) {
+  seat = @seats.get(key) else panic("a free seat exists")
+  (not @bookings.has((key.2, key.1)), seat.freed_at)
+}
