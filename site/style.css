@@ -22,11 +22,26 @@
 .group-tag { display: inline-flex; align-items: baseline; gap: .4em; color: var(--tint); font-weight: 600; overflow-wrap: anywhere }
 .group-tag::before { content: ""; flex: none; width: .6em; height: .6em; border-radius: 3px; background: currentColor }
 
-/* A card that's a link, in its group's color. */
-.tile { color: inherit; text-decoration: none; background: color-mix(in oklab, var(--tint) 7%, var(--card)); border-color: color-mix(in oklab, var(--tint) 25%, var(--card)); --gap: .4rem }
+.tinted, .tile { background: color-mix(in oklab, var(--tint) 7%, var(--card)); border-color: color-mix(in oklab, var(--tint) 25%, var(--card)) }
+
+/* A card that's a link. */
+.tile { color: inherit; text-decoration: none; --gap: .4rem }
 .tile:hover { border-color: var(--tint) }
 .tile h2 { color: var(--tint) }
 .group-cards { display: grid; grid-template-columns: repeat(auto-fill, minmax(16rem, 1fr)); gap: 1rem }
+
+.leaf { display: grid; flex: none; width: 3em; overflow: hidden; border: 1px solid var(--tint); border-radius: .5em; background: var(--card); text-align: center }
+.leaf span { background: var(--tint); color: var(--card); font-size: .68em; font-weight: 700; letter-spacing: .06em; text-transform: uppercase }
+.leaf b { font: 600 1.3em/1.5 var(--font-heading) }
+.when { margin-inline-end: .4em }
+
+/* Someone's lessons. */
+.next-lesson { display: flex; align-items: center; gap: 1.25rem }
+.next-lesson .leaf { font-size: 1.45rem }
+.next-lesson h2 { font-size: 1.5rem }
+.lessons strong { margin-inline-end: .5rem }
+.away .leaf { --tint: var(--muted-foreground); border-style: dashed }
+.away .when { text-decoration: line-through }
 
 /* Signing in. */
 .welcome { display: grid; grid-template-columns: repeat(auto-fit, minmax(min(20rem, 100%), 1fr)); gap: 2rem 4rem; align-items: center; align-content: center; max-width: 60rem; min-height: 100dvh; margin-inline: auto; padding: 1.5rem }

@@ -13,6 +13,7 @@ pub view AddSessionsDialog(group: GroupLabel, latest: SessionLabel?, on.close) {
   <dialog.Dialog aria-label="New sessions" on.close={on.close()}>
     <form
       on.submit={
+        // allow(unchecked-edit): The latest session is only a suggestion, and isn't replaced.
         await Server.sessions.add(group.id, form)
         on.close()
       }

@@ -1,0 +1,66 @@
+// Someone's lessons: the next one, all that are to come, and those that are over.
+import ../../src/timetable { Plan, Timetable }
+import ./session_parts { DateLeaf, SessionLine }
+
+pub view LessonList(timetable: Timetable) {
+  live coming = timetable.plans.filter(plan => not plan.is_past)
+  live past = timetable.plans.filter(plan => plan.is_past)
+
+  if @coming.first_where(plan => plan.status is :regular | :makeup) is some(next) {
+    <NextLesson plan={next}/>
+  }
+  if @coming.is_empty() {
+    if timetable.group is not none {
+      <p class="empty">"No more lessons are on the schedule yet."</p>
+    }
+  } else {
+    <section>
+      <h2>"Coming up"</h2>
+      <ul class="list lessons coming">
+        for plan in @coming { <LessonRow plan={plan}/> }
+      </ul>
+    </section>
+  }
+  if not @past.is_empty() {
+    <details>
+      <summary>"Earlier lessons ({@past.size})"</summary>
+      <ul class="list lessons past">
+        for plan in @past { <LessonRow plan={plan}/> }
+      </ul>
+    </details>
+  }
+}
+
+view NextLesson(plan: Plan) {
+  <div class="card tinted next-lesson tint-{plan.session.group.hue}">
+    <DateLeaf session={plan.session}/>
+    <div>
+      <h2>
+        "Next: lesson {plan.lesson}" if plan.status is :makeup { ", as a makeup" }
+      </h2>
+      <p><SessionLine session={plan.session}/></p>
+    </div>
+  </div>
+}
+
+view LessonRow(plan: Plan) {
+  <li class.away={plan.status is :needs_makeup | :missed}>
+    <DateLeaf session={plan.session}/>
+    <div>
+      <strong>"Lesson {plan.lesson}"</strong>
+      <StatusBadge plan={plan}/>
+      <small><SessionLine session={plan.session}/></small>
+    </div>
+  </li>
+}
+
+pub view StatusBadge(plan: Plan) {
+  match plan.status {
+    :regular => {}
+    :makeup => <span class="badge success">
+      if plan.is_past { "Made up" } else { "Makeup" }
+    </span>
+    :needs_makeup => <span class="badge warning">"Needs a makeup"</span>
+    :missed => <span class="badge danger">"Missed"</span>
+  }
+}

@@ -1,0 +1,108 @@
+// One employee's lessons, with the sessions in which each could be made up.
+import server/backend { Now, User }
+import ./account
+import ./groups { GroupLabel }
+import ./sessions { SessionLabel }
+import ./state { Learner, State }
+
+// A lesson is `missed` once their own group has had it, and no other session would keep it in
+// order.
+pub type Status = regular | makeup | needs_makeup | missed
+
+pub data Choice { session: SessionLabel, free_chairs: Int }
+
+// A seat of their own that the learner isn't using, in a session that's still to come. `refusal`
+// says why they can't take it back.
+pub data ReleasedSeat { session: SessionLabel, refusal: Text? }
+
+pub data Plan {
+  key lesson: Int,
+  status: Status,
+  session: SessionLabel,  // the one that they attend, or else their own group's
+  is_past: Bool,
+  released: ReleasedSeat?,
+  choices: List<Choice>,
+  full_count: Int,  // how many more sessions would be choices if they had a free chair
+}
+
+pub data Timetable { person_id: Text, name: Text, group: GroupLabel?, plans: List<Plan> }
+
+export query mine(user: User, now: Now, db: State) -> Timetable {
+  timetable(db, db.learner(user, user.id), now)
+}
+
+export query of(user: User, now: Now, db: State, person_id: Text) -> Timetable {
+  timetable(db, db.learner(user, person_id), now)
+}
+
+fn timetable(db: State, learner: Learner, now: Moment) -> Timetable {
+  Timetable {
+    person_id: learner.id,
+    name: account.name_of(db, learner.id),
+    group: groups.of_person(db, learner.id),
+    plans: plans(db, learner, now),
+  }
+}
+
+pub fn plans(db: State, learner: Learner, now: Moment) -> List<Plan> {
+  var lessons = db.booked_lessons(learner)
+  if db.regular_groups.get(learner.id) is some(group_id) {
+    for key in db.sessions.all().under(group_id).keys() {
+      if db.place(learner, key.1) is none { lessons.push(key.1) }
+    }
+  }
+
+  lessons.sorted().filter_map(lesson => plan(db, learner, lesson, now))
+}
+
+fn plan(db: State, learner: Learner, lesson: Int, now: Moment) -> Plan? {
+  place = db.place(learner, lesson)
+  group_id = place?.group_id else try db.regular_groups.get(learner.id)
+  has_started = db.session(group_id, lesson).has_started(now)
+  fitting = fitting_sessions(db, learner, lesson, now).filter(it => it.session.group.id != group_id)
+  status = status_of(place?.is_makeup, is_still_possible: not has_started or not fitting.is_empty())
+
+  // They didn't miss what their group did before they joined it.
+  if status is :missed and not db.holds_seat(learner, group_id, lesson) { return none }
+
+  Plan {
+    lesson,
+    status,
+    session: sessions.label(db, group_id, lesson),
+    is_past: has_started and status is not :needs_makeup,
+    released: released_seat(db, learner, lesson, now),
+    choices: fitting.filter(choice => choice.free_chairs > 0),
+    full_count: fitting.count(choice => choice.free_chairs == 0),
+  }
+}
+
+table status_of(is_makeup: Bool?, is_still_possible: Bool) -> Status {
+  some(false) | _     => :regular
+  some(true)  | _     => :makeup
+  none        | true  => :needs_makeup
+  none        | false => :missed
+}
+
+// The other groups' sessions that keep the learner's lessons in order, soonest first.
+fn fitting_sessions(db: State, learner: Learner, lesson: Int, now: Moment) -> List<Choice> {
+  var found = List<Choice>()
+  for group_id in db.groups.all().keys() {
+    if not db.sessions.has((group_id, lesson)) { continue }
+    if db.makeup_obstacle(learner, group_id, lesson, now) is none | some(:no_chair) {
+      session = sessions.label(db, group_id, lesson)
+      found.push(Choice { session, free_chairs: db.free_chair_count(learner, group_id, lesson) })
+    }
+  }
+
+  found.sorted_by(choice => (choice.session.slot.date, choice.session.slot.start))
+}
+
+fn released_seat(db: State, learner: Learner, lesson: Int, now: Moment) -> ReleasedSeat? {
+  group_id = try db.regular_groups.get(learner.id)
+  session = try db.sessions.get((group_id, lesson))
+  if session.has_started(now) or db.place(learner, lesson)?.group_id == group_id { return none }
+  ReleasedSeat {
+    session: sessions.label(db, group_id, lesson),
+    refusal: db.take_back_obstacle(learner, group_id, lesson, now).map(it => it.reason(lesson)),
+  }
+}
