@@ -7,6 +7,7 @@
 
 .brand, .wordmark { font-family: var(--font-heading); font-size: 1.25rem; color: var(--primary-text) }
 .wordmark { display: flex; align-items: center; gap: .5rem; font-weight: 600 }
+.back { display: flex; align-items: center; gap: .35rem; color: var(--primary-text) }
 .short-form { max-width: 28rem }
 .fields { display: grid; grid-template-columns: repeat(auto-fit, minmax(8rem, 1fr)); gap: 1rem }
 .weekdays { display: flex; flex-wrap: wrap; gap: .5rem .9rem }
@@ -40,6 +41,8 @@
 .next-lesson .leaf { font-size: 1.45rem }
 .next-lesson h2 { font-size: 1.5rem }
 .lessons strong { margin-inline-end: .5rem }
+.lesson > .stack { align-content: start }
+.released { border-style: dashed; box-shadow: none }
 .away .leaf { --tint: var(--muted-foreground); border-style: dashed }
 .away .when { text-decoration: line-through }
 

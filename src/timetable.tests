@@ -1,9 +1,9 @@
 // What an employee sees, read back from the page. school.tests has the schedule.
-import test_tabs { css }
+import test_tabs { BrowserTab, css }
 import server/scenarios { wait }
 import ./main { play }
 import ./people
-import ./school { enrolled, open_school }
+import ./school { Employee, add_group, enrolled, open_school }
 
 with scenarios
 
@@ -53,5 +53,103 @@ test "only a teacher sees someone else's lessons" {
     expect school.al.client.send(Server.timetable.of(school.ann.id)) fails e
       and e.kind is :not_found
     expect school.teacher.send(Server.timetable.of(school.ann.id)).plans.size == 3
+  })
+}
+
+fn open_lesson(employee: Employee, lesson: Int) -> BrowserTab {
+  employee.client.open_tab("/people/{employee.id}/lessons/{lesson}")
+}
+
+test "Ann gives up her seat, sees just the sessions that keep her in order, and takes a chair"
+    with test_tabs {
+  play(() => {
+    school = open_school()
+    ash = add_group(school.teacher, "Ash", 2)
+    enrolled(school.teacher, "Di", ash).give_up(school.session(ash, 2))
+    school.bo.give_up(school.session(school.elm, 2))
+    school.bea.give_up(school.session(school.elm, 2))
+    school.cy.give_up(school.session(school.fir, 2))  // This is after her lesson 3.
+
+    tab = school.ann.client.open_tab("/")
+    tab.click("Can't make it (lesson 2)")
+    tab.click("Give up my seat")
+    expect tab.texts(css(".choice p")) == [
+      "Tue, Mar 9, 12:00–13:00 Ash",
+      "1 free chair",
+      "Wed, Mar 10, 12:00–13:00 Elm",
+      "2 free chairs",
+    ]
+    expect tab.texts(css(".limit")) == [
+      "After your lesson 1 Mon, Mar 1, 12:00–13:00 Oak",
+      "Before your lesson 3 Mon, Mar 15, 12:00–13:00 Oak",
+    ]
+
+    tab.click("Take a chair with Elm")
+    expect tab.is_visible("Your makeup") and tab.texts(css(".choice .group-tag")) == ["Ash"]
+    tab.click("Cancel this makeup")
+    tab.click("Cancel it")
+    tab.click("All my lessons")
+    tab.click("See 2 choices (lesson 2)")
+    tab.click("Take my seat back")
+    expect tab.is_visible("Your regular seat")
+  })
+}
+
+test "with nothing to choose, the screen says whether a chair could still come free"
+    with test_tabs {
+  play(() => {
+    school = open_school()
+    expect open_lesson(school.ann, 1)
+      .is_visible("One session would fit, but it has no free chair yet.")
+    expect open_lesson(school.cy, 1)
+      .is_visible("2 sessions would fit, but none has a free chair yet.")
+    wait(72h)
+    expect open_lesson(school.cy, 1)
+      .is_visible("No other group has lesson 1 at a time that would fit.")
+  })
+}
+
+test "Bo can't take back a taken seat from a screen that still shows it free" with test_tabs {
+  play(() => {
+    school = open_school()
+    elm = school.session(school.elm, 1)
+    school.bo.give_up(elm)
+    tab = open_lesson(school.bo, 1)
+    tab.set_network(:offline)
+    school.ann.book(elm)
+    expect tab.is_visible("Your seat is still free.")
+    tab.click("Take my seat back")
+    tab.set_network(:ok)
+    wait(15s)
+    expect tab.has_text(css(".released"), "A colleague has taken this seat")
+    expect not tab.is_visible("Take my seat back")
+    expect school.ann.client.send(Server.timetable.mine()).plans[0].session == elm
+  })
+}
+
+test "whoever loses the last chair is told, and keeps their own seat" with test_tabs {
+  play(() => {
+    school = open_school()
+    school.bo.give_up(school.session(school.elm, 1))
+    (ann, al) = (open_lesson(school.ann, 1), open_lesson(school.al, 1))
+    al.set_network(:late_request(2s))
+    al.click("Take a chair with Elm")
+    ann.click("Take a chair with Elm")
+    wait(5s)
+    expect ann.is_visible("Your makeup") and al.is_visible("Your regular seat")
+    expect al.is_visible("There's no free chair left in that session.")
+  })
+}
+
+test "a makeup takes one chair, whatever the network does" with test_tabs {
+  play(() => {
+    school = open_school()
+    school.bo.give_up(school.session(school.elm, 1))
+    school.bea.give_up(school.session(school.elm, 1))
+    tab = open_lesson(school.ann, 1)
+    tab.set_network(each(:lost_request(1), :lost_reply(1), :repeat(5s)))
+    tab.click("Take a chair with Elm")
+    wait(45s)
+    expect tab.is_visible("Your makeup") and open_lesson(school.al, 1).is_visible("1 free chair")
   })
 }

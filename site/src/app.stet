@@ -7,6 +7,7 @@ import ./account_screen
 import ./group_screen
 import ./groups_screen
 import ./home_screen
+import ./lesson_screen
 import ./people_screen
 import ./reset_screens
 import ./sign_in { Welcome }

@@ -17,7 +17,7 @@ pub view LessonList(timetable: Timetable) {
     <section>
       <h2>"Coming up"</h2>
       <ul class="list lessons coming">
-        for plan in @coming { <LessonRow plan={plan}/> }
+        for plan in @coming { <LessonRow person_id={timetable.person_id} plan={plan}/> }
       </ul>
     </section>
   }
@@ -25,7 +25,7 @@ pub view LessonList(timetable: Timetable) {
     <details>
       <summary>"Earlier lessons ({@past.size})"</summary>
       <ul class="list lessons past">
-        for plan in @past { <LessonRow plan={plan}/> }
+        for plan in @past { <LessonRow person_id={timetable.person_id} plan={plan}/> }
       </ul>
     </details>
   }
@@ -43,7 +43,7 @@ view NextLesson(plan: Plan) {
   </div>
 }
 
-view LessonRow(plan: Plan) {
+view LessonRow(person_id: Str, plan: Plan) {
   <li class.away={plan.status is :needs_makeup | :missed}>
     <DateLeaf session={plan.session}/>
     <div>
@@ -51,7 +51,26 @@ view LessonRow(plan: Plan) {
       <StatusBadge plan={plan}/>
       <small><SessionLine session={plan.session}/></small>
     </div>
+    if not plan.is_past {
+      <a
+        class="button"
+        class.primary={plan.status is :needs_makeup and not plan.choices.is_empty()}
+        href="/people/{person_id}/lessons/{plan.lesson}"
+        aria-label="{link_text(plan)} (lesson {plan.lesson})"
+      >
+        {link_text(plan)}
+      </a>
+    }
   </li>
+}
+
+fn link_text(plan: Plan) -> Text {
+  match plan.status {
+    :regular => "Can't make it"
+    :makeup => "Change"
+    _ if plan.choices.is_empty() => "Find a makeup"
+    else => "See {plan.choices.size.with_noun("choice", "choices")}"
+  }
 }
 
 pub view StatusBadge(plan: Plan) {

@@ -1,0 +1,85 @@
+// The sessions that a lesson can be made up in, on a line from the previous lesson to the next.
+import calls
+import icons { Icon }
+import widgets/toasts
+import ../../src/seats
+import ../../src/timetable { Choice, Plan, Timetable }
+import ./session_parts { DateLeaf, SessionLine }
+
+pub view MakeupChoices(timetable: Timetable, plan: Plan) {
+  live booked = timetable.plans.filter(it => it.status is :regular | :makeup)
+
+  <div class="stack wide">
+    <hgroup>
+      <h2>
+        if plan.status is :makeup {
+          "Or switch to another group"
+        } else {
+          "Make it up with another group"
+        }
+      </h2>
+      <p>
+        "These sessions keep your lessons in order."
+        if plan.status is :regular | :makeup { " Taking a chair frees the one that you have now." }
+      </p>
+    </hgroup>
+    <ol class="timeline">
+      if @booked.last_where(it => it.lesson < plan.lesson) is some(previous) {
+        <Limit side="After" plan={previous}/>
+      }
+      for choice in plan.choices key choice.session.group.id {
+        <ChoiceRow person_id={timetable.person_id} choice={choice}/>
+      }
+      if plan.choices.is_empty() { <li class="no-choice"><NoChoice plan={plan}/></li> }
+      if @booked.first_where(it => it.lesson > plan.lesson) is some(next) {
+        <Limit side="Before" plan={next}/>
+      }
+    </ol>
+  </div>
+}
+
+view Limit(side: Str, plan: Plan) {
+  <li class="limit">
+    <strong>"{side} your lesson {plan.lesson}"</strong>
+    " "
+    <small><SessionLine session={plan.session}/></small>
+  </li>
+}
+
+view ChoiceRow(person_id: Str, choice: Choice) {
+  live session = choice.session
+  live decision = calls.deciding_on(@session)
+
+  <li class="choice tint-{@session.group.hue}">
+    <div class="card tinted row">
+      <DateLeaf session={@session}/>
+      <div>
+        <p><SessionLine session={@session}/></p>
+        <p class="free-chairs success">
+          <Icon name={icons.armchair}/>
+          {choice.free_chairs.with_noun("free chair", "free chairs")}
+        </p>
+      </div>
+      <button
+        class="primary"
+        aria-label="Take a chair with {@session.group.name}"
+        on.click={
+          await Server.seats.book_makeup(person_id, @decision.seen)
+          toasts.show("The makeup is booked.", kind: :success)
+        }
+      >
+        "Take a chair"
+      </button>
+    </div>
+  </li>
+}
+
+view NoChoice(plan: Plan) {
+  <p>
+    match plan.full_count {
+      0 => "No other group has lesson {plan.lesson} at a time that would fit."
+      1 => "One session would fit, but it has no free chair yet."
+      else => "{plan.full_count} sessions would fit, but none has a free chair yet."
+    }
+  </p>
+}
