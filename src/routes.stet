@@ -6,6 +6,7 @@ import ./account_mail
 import ./groups
 import ./people
 import ./reset
+import ./rosters
 import ./seats
 import ./sessions
 import ./state { database }
@@ -24,6 +25,7 @@ pub fn add(edit router: backend.Router) {
   groups.add_routes(edit router)
   people.add_routes(edit router)
   reset.add_routes(edit router)
+  rosters.add_routes(edit router)
   seats.add_routes(edit router)
   sessions.add_routes(edit router)
   timetable.add_routes(edit router)

@@ -9,6 +9,7 @@ import server/scenarios { TestClient }
 import ./account { joined, signed_in }
 import ./groups
 import ./people
+import ./rosters
 import ./seats
 import ./sessions { SessionLabel, march }
 
@@ -53,6 +54,11 @@ pub fn enrolled(teacher: TestClient, name: Str, group_id: Text?) -> Employee {
 pub fn School.session(self, group_id: Str, lesson: Int) -> SessionLabel {
   schedule = @teacher.send(Server.sessions.of_group(group_id))
   schedule.first_where(session => session.lesson == lesson) else panic("no such session")
+}
+
+// The names on a session's list.
+pub fn School.list(self, group_id: Str, lesson: Int) -> List<Text> {
+  @teacher.send(Server.rosters.one(group_id, lesson)).attending.map(it => it.member.name)
 }
 
 pub fn Employee.give_up(self, session: SessionLabel) {

@@ -2,6 +2,7 @@
 // *booking* says which seat someone will sit in for a lesson. So attending as usual is a booking of
 // one's own seat, a makeup is a booking of someone else's, and a seat with no booking is free.
 part state/access
+part state/attendance
 part state/enrolment
 part state/makeups
 part state/order
@@ -10,7 +11,7 @@ part state/rules
 part state/seating
 
 import calls
-import server/backend { User }
+import server/backend { Staff, User }
 import server/members
 import server/saved_state
 import server/store

@@ -10,6 +10,7 @@ import ./home_screen
 import ./lesson_screen
 import ./people_screen
 import ./reset_screens
+import ./session_screen
 import ./sign_in { Welcome }
 
 // The page's settings, which an ordinary app leaves as they are.

@@ -38,7 +38,7 @@ view GroupScreen(id: Text) at "/groups/{id}" in Shell {
   <div class="columns">
     <section class="wide">
       <h2>"Sessions"</h2>
-      <SessionTable schedule={@schedule}/>
+      <SessionTable group_id={id} schedule={@schedule}/>
     </section>
     <MemberList members={@group.members}/>
   </div>
@@ -76,7 +76,7 @@ data SessionRow { lesson: Int, date: time.Date, hours: Text, room: Text }
 
 SessionRow is fields.Fields
 
-view SessionTable(schedule: List<SessionLabel>) {
+view SessionTable(group_id: Str, schedule: List<SessionLabel>) {
   live rows = schedule.map(session => SessionRow {
     lesson: session.lesson,
     date: session.slot.date,
@@ -85,7 +85,7 @@ view SessionTable(schedule: List<SessionLabel>) {
   })
 
   live columns = [
-    data_table.column("lesson", "Lesson"),
+    data_table.column("lesson", "Lesson", width: 120),
     data_table.column("date", "Date"),
     data_table.column("hours", "Time", sortable: false),
     data_table.column("room", "Room"),
@@ -95,6 +95,9 @@ view SessionTable(schedule: List<SessionLabel>) {
   <data_table.Table table={@table} label="Sessions" empty="This group has no sessions yet.">
     view cell(row, field) {
       match field {
+        "lesson" => <a class="row-link" href="/groups/{group_id}/lessons/{row.lesson}">
+          "Lesson {row.lesson}"
+        </a>
         "date" => "{slots.day_text(row.date)}"
         else => "{@table.cell_text(row, field)}"
       }

@@ -30,3 +30,13 @@ pub fn State.booked_lessons(self, learner: Learner) -> List<Int> {
 pub fn State.holds_seat(self, learner: Learner, group_id: Str, lesson: Int) -> Bool {
   @seats.has((group_id, lesson, learner.id))
 }
+
+pub data SeatUse { holder_id: Text, has_holder_left: Bool, occupant_id: Text? }
+
+pub fn State.seats_in(self, _staff: Staff, group_id: Str, lesson: Int) -> List<SeatUse> {
+  @seats.all().under((group_id, lesson)).map(row => SeatUse {
+    holder_id: row.key().2,
+    has_holder_left: row.value().has_holder_left,
+    occupant_id: @bookings.find(it => it.seat, row.key()).map(((key, _)) => key.0),
+  })
+}

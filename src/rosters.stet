@@ -1,0 +1,79 @@
+// Each session's actual list, which only teachers see.
+import calls { Seen }
+import server/backend { Now, Staff, Tx, User }
+import ./account
+import ./groups { GroupLabel, Member }
+import ./sessions { SessionLabel }
+import ./state { SeatUse, State }
+
+// `seat_of` is none if the seat's holder has left the group.
+pub data Visit { regular_group: GroupLabel?, seat_of: Text? }
+
+pub data Attendee { member: Member, visit: Visit? }
+pub data Absentee { member: Member, makeup: SessionLabel?, is_seat_free: Bool }
+
+pub data Roster {
+  session: SessionLabel,
+  has_started: Bool,
+  attending: List<Attendee> = [],
+  away: List<Absentee> = [],
+}
+
+export query one(staff: Staff, now: Now, db: State, group_id: Text, lesson: Int) -> Roster {
+  roster(db, staff, group_id, lesson, now)
+}
+
+pub fn roster(db: State, staff: Staff, group_id: Str, lesson: Int, now: Moment) -> Roster {
+  var list = Roster {
+    session: sessions.label(db, group_id, lesson),
+    has_started: db.session(group_id, lesson).has_started(now),
+  }
+
+  for seat in db.seats_in(staff, group_id, lesson) {
+    if seat.occupant_id is some(id) { list.attending.push(attendee(db, id, seat)) }
+    if seat.occupant_id != seat.holder_id and not seat.has_holder_left {
+      list.away.push(absentee(db, staff, lesson, seat))
+    }
+  }
+
+  list.attending.sort_by(it => it.member.sort_key())
+  list.away.sort_by(it => it.member.sort_key())
+  list
+}
+
+fn attendee(db: State, id: Str, seat: SeatUse) -> Attendee {
+  member = groups.member(db, id)
+  if id == seat.holder_id { return Attendee { member, visit: none } }
+  seat_of: Text? = if seat.has_holder_left { none } else { account.name_of(db, seat.holder_id) }
+  Attendee { member, visit: Visit { regular_group: groups.of_person(db, id), seat_of } }
+}
+
+fn absentee(db: State, staff: Staff, lesson: Int, seat: SeatUse) -> Absentee {
+  place = db.place(db.learner(User.of_staff(staff), seat.holder_id), lesson)
+  Absentee {
+    member: groups.member(db, seat.holder_id),
+    makeup: place.map(it => sessions.label(db, it.group_id, lesson)),
+    is_seat_free: seat.occupant_id is none,
+  }
+}
+
+export mutation mark_absent(
+  staff: Staff,
+  edit db: State,
+  edit tx: Tx,
+  person_id: Text,
+  seen: Seen<SessionLabel>,
+) {
+  session = sessions.as_seen(db, seen)
+  db.mark_absent(staff, person_id, session.group.id, session.lesson, tx.now)
+}
+
+export mutation mark_present(
+  staff: Staff,
+  edit db: State,
+  person_id: Text,
+  seen: Seen<SessionLabel>,
+) {
+  session = sessions.as_seen(db, seen)
+  db.mark_present(staff, person_id, session.group.id, session.lesson)
+}

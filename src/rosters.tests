@@ -1,0 +1,92 @@
+// The teacher's lists, read back from the page. school.tests has the schedule.
+import test_tabs { css }
+import server/scenarios { wait }
+import ./main { play }
+import ./people
+import ./school { enrolled, open_school }
+
+with scenarios, test_tabs
+
+test "a session's list has its visitors in place of its absentees, and follows their changes" {
+  play(() => {
+    school = open_school()
+    (oak, elm) = (school.session(school.oak, 1), school.session(school.elm, 1))
+    _ = (enrolled(school.teacher, "Fay", school.elm), enrolled(school.teacher, "Ed", school.elm))
+    tab = school.teacher.open_tab("/groups/{school.elm}/lessons/1")
+    expect tab.texts(css(".attending a")) == ["Bea", "Bo", "Ed", "Fay"]
+
+    school.bo.give_up(elm)
+    school.ann.book(elm)
+    school.bea.book(oak)
+    wait(5s)
+    expect tab.texts(css(".stats dd")) == ["3", "1", "2", "1"]
+    expect tab.texts(css(".attending a")) == ["Ann", "Ed", "Fay"]
+    expect tab.texts(css(".attending small")) == ["In Bo's seat, from Oak"]
+    expect tab.texts(css(".absent a")) == ["Bea", "Bo"]
+    expect tab.texts(css(".absent small"))
+      == ["Instead: Mon, Mar 1, 12:00–13:00 Oak", "No makeup booked"]
+    expect school.bo.client.send(Server.rosters.one(school.elm, 1)) fails e and e.kind is :forbidden
+  })
+}
+
+test "someone whom the teacher marks absent can make the lesson up" {
+  play(() => {
+    school = open_school()
+    (oak, elm) = (school.session(school.oak, 1), school.session(school.elm, 1))
+    school.bo.give_up(elm)
+    expect school.teacher.send(Server.rosters.mark_absent(school.ann.id, Seen.of(oak))) fails e
+      and e.message == "That session hasn't started yet."
+
+    wait(24h)
+    tab = school.teacher.open_tab("/groups/{school.oak}/lessons/1")
+    tab.click("Mark Al absent")
+    tab.click("Mark Ann absent")
+    tab.click("Mark Al present")
+    expect tab.texts(css(".attending a")) == ["Al"]
+    school.ann.book(elm)
+    expect school.teacher.send(Server.rosters.mark_present(school.ann.id, Seen.of(oak))) fails e
+      and e.message == "They have this lesson with another group."
+    expect school.teacher.send(Server.rosters.mark_present(school.bo.id, Seen.of(elm))) fails e
+      and e.message.contains("A colleague has taken this seat")
+  })
+}
+
+test "someone who changes group stays on past lists, and doesn't repeat a lesson" {
+  play(() => {
+    school = open_school()
+    wait(24h)
+    school.teacher.send(Server.people.set_group(school.ann.id, school.elm))
+    expect school.list(school.oak, 1) == ["Al", "Ann"] and school.list(school.oak, 2) == ["Al"]
+    expect school.list(school.elm, 1) == ["Bea", "Bo"]
+    expect school.list(school.elm, 2) == ["Ann", "Bea", "Bo"]
+  })
+}
+
+test "a visitor keeps the seat of someone who leaves, and it goes when they cancel" {
+  play(() => {
+    school = open_school()
+    elm = school.session(school.elm, 1)
+    school.bo.give_up(elm)
+    school.ann.book(elm)
+    school.teacher.send(Server.people.set_disabled(school.bo.id, true))
+    tab = school.teacher.open_tab("/groups/{school.elm}/lessons/1")
+    expect tab.texts(css(".attending small")) == ["In a former member's seat, from Oak"]
+    expect tab.texts(css(".stats dd")) == ["2", "1", "0", "0"]
+    expect school.list(school.elm, 2) == ["Bea"]
+    school.ann.give_up(elm)
+    expect school.al.book(elm) fails e and e.message.contains("no free chair")
+  })
+}
+
+test "leaving a group and rejoining it doesn't get a taken seat back" {
+  play(() => {
+    school = open_school()
+    elm = school.session(school.elm, 1)
+    school.bo.give_up(elm)
+    school.ann.book(elm)
+    school.teacher.send(Server.people.set_group(school.bo.id, none))
+    school.teacher.send(Server.people.set_group(school.bo.id, school.elm))
+    expect school.list(school.elm, 1) == ["Ann", "Bea"]
+      and school.list(school.elm, 2) == ["Bea", "Bo"]
+  })
+}
