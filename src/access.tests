@@ -46,7 +46,10 @@ fn set_up_users(name: Str) -> Customer {
   Customer {
     people: [user],
     staff: [copy admin, copy teacher],  // They may see every user's data.
-    staff_only: ["/_calls/people/*", "/_calls/groups/*", "/_calls/sessions/*", "/_calls/rosters/*"],
+    staff_only: [
+      "/_calls/people/*", "/_calls/groups/*", "/_calls/sessions/*", "/_calls/rosters/*",
+      "/_calls/overview/*",
+    ],
     refused: [(signed_out, "/_calls/account/me"), (teacher, only_for_admins)],
     leavers: [(leaver, admin.new_call(Server.people.set_disabled(leaver_id, true)))],
   }

@@ -4,6 +4,7 @@ import server/http
 import ./account
 import ./account_mail
 import ./groups
+import ./overview
 import ./people
 import ./reset
 import ./rosters
@@ -23,6 +24,7 @@ pub fn config() -> http.Config {
 pub fn add(edit router: backend.Router) {
   account.add_routes(edit router)
   groups.add_routes(edit router)
+  overview.add_routes(edit router)
   people.add_routes(edit router)
   reset.add_routes(edit router)
   rosters.add_routes(edit router)

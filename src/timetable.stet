@@ -36,23 +36,21 @@ export query of(user: User, now: Now, db: State, person_id: Text) -> Timetable {
 }
 
 fn timetable(db: State, learner: Learner, now: Moment) -> Timetable {
+  booked = db.booked_lessons(learner).filter_map(lesson => plan(db, learner, lesson, now))
   Timetable {
     person_id: learner.id,
     name: account.name_of(db, learner.id),
     group: groups.of_person(db, learner.id),
-    plans: plans(db, learner, now),
+    plans: (booked + unbooked_plans(db, learner, now)).sorted_by(it => it.lesson),
   }
 }
 
-pub fn plans(db: State, learner: Learner, now: Moment) -> List<Plan> {
-  var lessons = db.booked_lessons(learner)
-  if db.regular_groups.get(learner.id) is some(group_id) {
-    for key in db.sessions.all().under(group_id).keys() {
-      if db.place(learner, key.1) is none { lessons.push(key.1) }
-    }
-  }
-
-  lessons.sorted().filter_map(lesson => plan(db, learner, lesson, now))
+// The lessons of the learner's group that they have no seat in.
+pub fn unbooked_plans(db: State, learner: Learner, now: Moment) -> List<Plan> {
+  group_id = db.regular_groups.get(learner.id) else return []
+  var keys = db.sessions.all().under(group_id).keys()
+  keys.retain(key => db.place(learner, key.1) is none)
+  keys.filter_map(key => plan(db, learner, key.1, now))
 }
 
 fn plan(db: State, learner: Learner, lesson: Int, now: Moment) -> Plan? {

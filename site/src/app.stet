@@ -12,6 +12,7 @@ import ./people_screen
 import ./reset_screens
 import ./session_screen
 import ./sign_in { Welcome }
+import ./week_screen
 
 // The page's settings, which an ordinary app leaves as they are.
 const config = site.Config {}

@@ -1,4 +1,5 @@
 // An employee's first screen, and the same lessons as a teacher sees them.
+import router
 import ../../src/account
 import ../../src/timetable
 import ./layout { GroupTag, Shell }
@@ -6,13 +7,18 @@ import ./lesson_list { LessonList }
 
 view HomeScreen() at "/" in Shell {
   live mine = await Server.timetable.mine()
+  live me = await Server.account.me()
+
+  task send_teacher_on {
+    if @me.is_teacher and @mine.group is none { router.replace("/week") }
+  }
 
   <title>"My lessons"</title>
   <hgroup>
     <h1>"Bonjour, {@mine.name}"</h1>
     if @mine.group is some(group) { <p>"Your regular group is " <GroupTag group={group}/></p> }
   </hgroup>
-  if @mine.group is none {
+  if @mine.group is none and not @me.is_teacher {
     <p class="empty">"Your lessons will be here once the teacher has put you in a group."</p>
   }
   <LessonList timetable={@mine}/>

@@ -51,6 +51,10 @@ view TeacherNav() {
   live section = router.segments().first() else ""
 
   <nav>
+    <a href="/week" aria-current={if @section == "week" { "page" }}>
+      <Icon name={icons.calendar_days}/>
+      "Schedule"
+    </a>
     <a href="/groups" aria-current={if @section == "groups" { "page" }}>
       <Icon name={icons.shapes}/>
       "Groups"

@@ -1,0 +1,39 @@
+// The teacher's view of a week, and of who still has a lesson to make up.
+import time
+import server/backend { Now, Staff, User }
+import ./groups { Member }
+import ./quebec_time
+import ./rosters { Roster }
+import ./state { State }
+import ./timetable { Plan }
+
+pub data Week { monday: time.Date, today: time.Date, rosters: List<Roster> }
+
+// The week that has `day` in it, or else this one.
+export query week(staff: Staff, now: Now, db: State, day: time.Date?) -> Week {
+  today = quebec_time.local(now).date
+  monday = (day else today).monday()
+  var found = db.sessions.all().to_list()
+  found.retain(((_, session)) => quebec_time.local(session.starts).date.monday() == monday)
+  found.sort_by(((_, session)) => session.starts)
+  Week {
+    monday,
+    today,
+    rosters: found.map(((key, _)) => rosters.roster(db, staff, key.0, key.1, now)),
+  }
+}
+
+pub data Waiting { member: Member, plan: Plan }
+
+export query waiting(staff: Staff, now: Now, db: State) -> List<Waiting> {
+  var found = List<Waiting>()
+  for id in db.regular_groups.all().keys() {
+    for plan in timetable.unbooked_plans(db, db.learner(User.of_staff(staff), id), now) {
+      if plan.status is :needs_makeup {
+        found.push(Waiting { member: groups.member(db, id), plan })
+      }
+    }
+  }
+
+  found.sorted_by(it => (it.plan.session.slot.date, it.member.sort_key()))
+}
