@@ -1,7 +1,7 @@
 // The teacher's schedule, which says when each group has each lesson.
-import calls { Seen }
+import calls { Edit, Seen }
 import time
-import server/backend { Now, Staff }
+import server/backend { Now, Staff, Tx }
 import ../share/slots { Slot }
 import ./groups { GroupLabel }
 import ./quebec_time
@@ -73,7 +73,43 @@ export mutation add(
 fn next_meeting_day(after: time.Date, weekday: Weekday, also_on: [Weekday]) -> time.Date {
   var date = after
   loop {
-    date = date.plus_days(1) else fail calls.invalid("That date is too far off.")
+    date = days_after(date, 1)
     if date.weekday() == weekday or also_on.has(date.weekday()) { return date }
   }
+}
+
+fn days_after(date: time.Date, count: Int) -> time.Date {
+  date.plus_days(count) else fail calls.invalid("That date is too far off.")
+}
+
+export mutation change(
+  _: Staff,
+  edit db: State,
+  edit tx: Tx,
+  group_id: Text,
+  lesson: Int,
+  slot: Edit<Slot>,
+) -> Slot {
+  moved = session_at(slot.over(slot_of(db.session(group_id, lesson))), tx.now)
+  db.move_session(group_id, lesson, moved, tx.now)
+  slot_of(moved)
+}
+
+// Puts this session and the group's later ones back by a week, as for a holiday or a snowstorm.
+export mutation postpone(_: Staff, edit db: State, edit tx: Tx, seen: Seen<SessionLabel>) {
+  first = as_seen(db, seen)
+
+  // The last one moves first, so that the lessons are in order at each step.
+  for (group_id, lesson) in db.sessions.all().under(first.group.id).reversed().keys() {
+    if lesson < first.lesson { break }
+    slot = slot_of(db.session(group_id, lesson))
+    moved = session_at(Slot { ..slot, date: days_after(slot.date, 7) }, tx.now)
+    db.move_session(group_id, lesson, moved, tx.now)
+  }
+}
+
+// A session that has started can be canceled too, since it may not have taken place.
+export mutation cancel(_: Staff, edit db: State, seen: Seen<SessionLabel>) {
+  session = as_seen(db, seen)
+  db.cancel_session(session.group.id, session.lesson)
 }

@@ -1,8 +1,9 @@
 // A scene starts on Monday, March 1, 2027, at 4:00 in Quebec. The clocks go forward on March 14.
 import test_tabs { css }
-import server/scenarios
+import server/scenarios { wait }
 import ./account { signed_in }
 import ./main { play }
+import ./school { open_school }
 
 // An hour on a day in March 2027.
 pub fn march(day: Int, hour: Int = 12) -> Slot {
@@ -59,5 +60,84 @@ test "sessions that don't fit are refused with the reason, and none is added" wi
     }
 
     expect teacher.send(Server.sessions.of_group(oak)).size == 1
+  })
+}
+
+test "a session can't move to where it would put someone's makeup out of order"
+    with scenarios, test_tabs {
+  play(() => {
+    school = open_school()
+    elm = school.session(school.elm, 1)
+    school.bo.give_up(elm)
+    school.ann.book(elm)
+
+    // Neither the makeup nor her next lesson may pass the other.
+    sooner = Server.sessions.change(school.oak, 2, Edit.of(march(8), march(2)))
+    expect school.teacher.send(sooner) fails e
+      and e.message == "Ann has to have lesson 2 after lesson 1. Change their plans first."
+    tab = school.teacher.open_tab("/groups/{school.elm}/lessons/1")
+    tab.click("Change")
+    tab.click("Edit time or room")
+    tab.type("Date", "2027-03-08")
+    tab.type("Starts", "11:00")
+    tab.type("Ends", "12:01")
+    tab.click("Save")
+    expect tab.is_visible("Ann has to have lesson 1 before lesson 2. Change their plans first.")
+
+    tab.type("Ends", "12:00")
+    tab.type("Room", "4B")
+    tab.click("Save")
+    expect tab.is_visible("Mon, Mar 8, 11:00–12:00 · 4B")
+    expect tab.texts(css(".attending a")) == ["Ann", "Bea"]
+  })
+}
+
+test "nobody books a session by a time that has since changed" with scenarios {
+  play(() => {
+    school = open_school()
+    elm = school.session(school.elm, 1)
+    school.bo.give_up(elm)
+    _ = school.teacher.send(Server.sessions.change(school.elm, 1, Edit.of(march(3), march(4))))
+    expect school.ann.book(elm) fails e and e.code == "changed_elsewhere"
+    expect school.teacher.send(Server.sessions.postpone(Seen.of(elm))) fails e
+      and e.code == "changed_elsewhere"
+  })
+}
+
+test "postponing moves a session and the later ones, unless it has started"
+    with scenarios, test_tabs {
+  play(() => {
+    school = open_school()
+    tab = school.teacher.open_tab("/groups/{school.oak}/lessons/2")
+    tab.click("Change")
+    tab.click("Postpone by a week")
+    tab.click("Postpone")
+    tab.close()
+    wait(24h)
+    expect school.teacher.send(
+      Server.sessions.postpone(Seen.of(school.session(school.oak, 1)))
+    ) fails e and e.message == "That session has already started."
+    expect school.teacher.send(Server.sessions.of_group(school.oak)).map(it => it.slot)
+      == [march(1), march(15), march(22)]
+  })
+}
+
+test "a canceled session loses its visitors, and its members keep their makeups"
+    with scenarios, test_tabs {
+  play(() => {
+    school = open_school()
+    (oak, elm) = (school.session(school.oak, 1), school.session(school.elm, 1))
+    school.bo.give_up(elm)
+    school.ann.book(elm)
+    school.bo.book(oak)
+    tab = school.teacher.open_tab("/groups/{school.elm}/lessons/1")
+    tab.click("Change")
+    tab.click("Cancel session")
+    tab.click("Cancel it")
+    expect tab.texts(css("td a")) == ["Lesson 2", "Lesson 3"]
+    expect school.al.book(elm) fails e and e.message == "That session isn't on the schedule."
+
+    school.teacher.send(Server.sessions.add(school.elm, 1, none, march(4), []))
+    expect school.list(school.elm, 1) == ["Bea"] and school.list(school.oak, 1) == ["Al", "Bo"]
   })
 }

@@ -80,6 +80,10 @@ pub fn State.members_of(self, group_id: Str) -> List<Text> {
   @regular_groups.all().keys().filter(id => @regular_groups.get(id) == group_id)
 }
 
+fn State.bookings_in(self, group_id: Str, lesson: Int) -> List<(Text, Int)> {
+  @bookings.all_with_key(it => it.session, (group_id, lesson)).keys()
+}
+
 pub const database = saved_state.Database<State>.new()
 
 // Users sign in with an email address that they've shown is theirs. Their session is in a cookie.

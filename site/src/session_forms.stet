@@ -1,5 +1,10 @@
-// The forms in which the teacher enters sessions.
+// The forms in which the teacher enters sessions, and changes them.
+import calls
+import editing { Draft }
+import icons { Icon }
+import router
 import widgets/dialog
+import widgets/menus
 import ../../share/slots
 import ../../src/groups { GroupLabel }
 import ../../src/sessions { SessionLabel }
@@ -48,6 +53,74 @@ pub view AddSessionsDialog(group: GroupLabel, latest: SessionLabel?, on.close) {
       <footer>
         <button type="button" on.click={on.close()}>"Cancel"</button>
         <button class="primary">"Add to the schedule"</button>
+      </footer>
+    </form>
+  </dialog.Dialog>
+}
+
+pub view SessionMenu(session: SessionLabel, has_started: Bool) {
+  live decision = calls.deciding_on(session)
+  var is_editing = false
+
+  fn postpone() {
+    question = "Postpone {session.group.name} by a week?"
+    detail = "Lesson {session.lesson} and all of the group's later lessons move, with their lists."
+    if await dialog.confirm(question, detail: detail, accept: "Postpone") {
+      await Server.sessions.postpone(@decision.seen)
+    }
+  }
+
+  fn cancel() {
+    detail = "Its list is erased, and anyone who had a makeup in it will need another."
+    if await dialog.confirm(
+      "Cancel this session?",
+      detail: detail,
+      accept: "Cancel it",
+      decline: "Keep it",
+      is_destructive: true,
+    ) {
+      await Server.sessions.cancel(@decision.seen)
+      router.replace("/groups/{session.group.id}")
+    }
+  }
+
+  <menus.Menu>
+    view label() { "Change" <Icon name={icons.chevron_down}/> }
+    if not has_started {
+      <menus.MenuItem on.click={@is_editing = true}>"Edit time or room"</menus.MenuItem>
+      <menus.MenuItem on.click={await postpone()}>"Postpone by a week"</menus.MenuItem>
+    }
+    <menus.MenuItem on.click={await cancel()}>"Cancel session"</menus.MenuItem>
+  </menus.Menu>
+  if @is_editing {
+    <EditSessionDialog session={session} on.close={@is_editing = false}/>
+  }
+}
+
+view EditSessionDialog(session: SessionLabel, on.close) {
+  var draft = Draft.of(session.slot)
+
+  <dialog.Dialog aria-label="Edit this session" on.close={on.close()}>
+    <form
+      edits={edit @draft}
+      key="{session.group.id} {session.lesson}"
+      on.submit={
+        await Server.sessions.change(session.group.id, session.lesson, form)
+        on.close()
+      }
+    >
+      <h2>"Edit this session"</h2>
+      <div class="fields">
+        <Field label="Date" type="date" value={edit @draft.date} required/>
+        <Field label="Room" value={edit @draft.room}/>
+      </div>
+      <div class="fields">
+        <Field label="Starts" type="time" value={edit @draft.start} required/>
+        <Field label="Ends" type="time" value={edit @draft.end} required/>
+      </div>
+      <footer>
+        <button type="button" on.click={on.close()}>"Cancel"</button>
+        <button class="primary">"Save"</button>
       </footer>
     </form>
   </dialog.Dialog>

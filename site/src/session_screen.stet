@@ -4,6 +4,7 @@ import calls { Seen }
 import widgets/dialog
 import ../../src/rosters { Absentee, Attendee, Roster }
 import ./layout { GroupTag, Shell }
+import ./session_forms { SessionMenu }
 import ./session_parts { SessionLine }
 
 view SessionScreen(id: Text, lesson: Int) at "/groups/{id}/lessons/{lesson}" in Shell {
@@ -18,6 +19,7 @@ view SessionScreen(id: Text, lesson: Int) at "/groups/{id}/lessons/{lesson}" in 
     </hgroup>
     <div class="row no-print">
       <button on.click={Window.print()}>"Print"</button>
+      <SessionMenu session={@session} has_started={@roster.has_started}/>
     </div>
   </header>
   <dl class="stats">

@@ -40,8 +40,8 @@ fn State.fits(self, key: (Text, Int)) -> Bool {
   @clash(key.0, key.1, session) is none
 }
 
-fn State.fits_everyone(self, session_key: (Text, Int)) -> Bool {
-  @bookings.all_with_key(it => it.session, session_key).keys().all(key => @fits(key))
+fn State.fits_everyone(self, group_id: Str, lesson: Int) -> Bool {
+  @bookings_in(group_id, lesson).all(key => @fits(key))
 }
 
 fn side_word(lesson: Int, other_lesson: Int) -> Str {

@@ -12,6 +12,34 @@ pub fn State.add_session(edit self, group_id: Str, lesson: Int, session: Session
   for person_id in @members_of(group_id) { @give_seat(person_id, group_id, lesson, now) }
 }
 
+// Everyone on the session's list moves with it, so it has to suit them all.
+pub fn State.move_session(edit self, group_id: Str, lesson: Int, moved: Session, now: Moment) {
+  if @session(group_id, lesson).has_started(now) {
+    fail calls.invalid(Obstacle.started.reason(lesson))
+  }
+
+  @check_fits_group(group_id, lesson, moved)
+  @check_fits_list(group_id, lesson, moved)
+  @sessions.put((group_id, lesson), moved)
+}
+
+// Makeups that its members have booked with other groups stay.
+pub fn State.cancel_session(edit self, group_id: Str, lesson: Int) {
+  for key in @bookings_in(group_id, lesson) { @bookings.remove(key) }
+  for key in @seats.all().under((group_id, lesson)).keys() { @seats.remove(key) }
+  @sessions.remove((group_id, lesson))
+}
+
+fn State.check_fits_list(self, group_id: Str, lesson: Int, moved: Session) {
+  for key in @bookings_in(group_id, lesson) {
+    other = @clash(key.0, lesson, moved) else continue
+    name = @names.get(key.0) else "Someone"
+    fail calls.invalid(
+      "{name} has to have lesson {lesson} {side_word(lesson, other)} lesson {other}. Change their plans first."
+    )
+  }
+}
+
 fn State.check_fits_group(self, group_id: Str, lesson: Int, session: Session) {
   other = @clash_in_group(group_id, lesson, session) else return
   side = side_word(lesson, other)

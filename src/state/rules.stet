@@ -67,7 +67,7 @@ pub State is saved_state.Stored {
 
     // Lessons can fall out of order by a new booking, or by a session that moves.
     lessons_in_order = bookings.all_changes(before.bookings, (key, _, _) => after.fits(key))
-      and sessions.all_changes(before.sessions, (key, _, _) => after.fits_everyone(key))
+      and sessions.all_changes(before.sessions, (key, _, _) => after.fits_everyone(key.0, key.1))
     checks.guard_rule("everyone's lessons are in order", lessons_in_order)
 
     seats_exist = bookings.all_changes(before.bookings, (key, _, changed) => {
