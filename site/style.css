@@ -37,6 +37,8 @@
 .when { margin-inline-end: .4em }
 
 /* Someone's lessons. */
+.notice { display: flex; align-items: center; gap: .75rem }
+.notice p { flex: 1; margin: 0 }
 .next-lesson { display: flex; align-items: center; gap: 1.25rem }
 .next-lesson .leaf { font-size: 1.45rem }
 .next-lesson h2 { font-size: 1.5rem }

@@ -12,6 +12,7 @@ import ./account
 import ./account { UserName }
 import ./account_mail
 import ./groups { GroupLabel }
+import ./notices
 import ./roles
 import ./roles { Role }
 import ./state { database, State }
@@ -86,7 +87,21 @@ export mutation set_group(_: Staff, edit db: State, edit tx: Tx, id: Text, group
     fail calls.invalid("Enable their account before you put them in a group.")
   }
 
+  previous = db.regular_groups.get(id)
+  if previous == group_id { return }
   db.set_group(id, group_id, tx.now)
+  notices.tell(
+    edit db,
+    edit tx,
+    id,
+    group_notice(groups.of_person(db, id), had_one: previous is not none),
+  )
+}
+
+fn group_notice(group: GroupLabel?, had_one: Bool) -> Text {
+  name = group?.name else return "You're no longer in a group."
+  warning = if had_one { " Any makeups that you had booked are canceled." } else { "" }
+  "Your regular group is now {name}.{warning}"
 }
 
 export mutation set_role(staff: Staff, edit _db: State, edit tx: Tx, id: Text, role: Role) {

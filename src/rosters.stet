@@ -3,6 +3,7 @@ import calls { Seen }
 import server/backend { Now, Staff, Tx, User }
 import ./account
 import ./groups { GroupLabel, Member }
+import ./notices
 import ./sessions { SessionLabel }
 import ./state { SeatUse, State }
 
@@ -66,14 +67,17 @@ export mutation mark_absent(
 ) {
   session = sessions.as_seen(db, seen)
   db.mark_absent(staff, person_id, session.group.id, session.lesson, tx.now)
+  notices.tell(edit db, edit tx, person_id, session.taken_off_notice())
 }
 
 export mutation mark_present(
   staff: Staff,
   edit db: State,
+  edit tx: Tx,
   person_id: Text,
   seen: Seen<SessionLabel>,
 ) {
   session = sessions.as_seen(db, seen)
   db.mark_present(staff, person_id, session.group.id, session.lesson)
+  notices.tell(edit db, edit tx, person_id, session.put_on_notice())
 }

@@ -4,6 +4,8 @@ import server/http
 import ./account
 import ./account_mail
 import ./groups
+import ./notices
+import ./outbox
 import ./overview
 import ./people
 import ./reset
@@ -24,6 +26,7 @@ pub fn config() -> http.Config {
 pub fn add(edit router: backend.Router) {
   account.add_routes(edit router)
   groups.add_routes(edit router)
+  notices.add_routes(edit router)
   overview.add_routes(edit router)
   people.add_routes(edit router)
   reset.add_routes(edit router)
@@ -34,6 +37,7 @@ pub fn add(edit router: backend.Router) {
   backend.add_sign_out(edit router, database)
   router.background(() => account_mail.send_codes(database))
   router.background(() => account_mail.send_links(database))
+  router.background(() => outbox.deliver_all())
 }
 
 // Says who sent each request.

@@ -2,6 +2,7 @@
 // it was shown, so that nobody decides by a time that has since changed.
 import calls { Seen }
 import server/backend { Tx, User }
+import ./notices
 import ./sessions { SessionLabel }
 import ./state { State }
 
@@ -15,6 +16,7 @@ export mutation give_up(
   learner = db.learner(user, person_id)
   session = sessions.as_seen(db, seen)
   db.give_up(learner, session.group.id, session.lesson, tx.now)
+  notices.tell(edit db, edit tx, person_id, session.taken_off_notice())
 }
 
 export mutation take_back(
@@ -27,6 +29,7 @@ export mutation take_back(
   learner = db.learner(user, person_id)
   session = sessions.as_seen(db, seen)
   db.take_back(learner, session.group.id, session.lesson, tx.now)
+  notices.tell(edit db, edit tx, person_id, session.put_on_notice())
 }
 
 export mutation book_makeup(
@@ -39,4 +42,5 @@ export mutation book_makeup(
   learner = db.learner(user, person_id)
   session = sessions.as_seen(db, seen)
   db.book_makeup(learner, session.group.id, session.lesson, tx.now)
+  notices.tell(edit db, edit tx, person_id, session.put_on_notice())
 }

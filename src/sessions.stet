@@ -4,6 +4,7 @@ import time
 import server/backend { Now, Staff, Tx }
 import ../share/slots { Slot }
 import ./groups { GroupLabel }
+import ./notices
 import ./quebec_time
 import ./state { Session, State }
 
@@ -18,6 +19,19 @@ pub data SessionLabel { group: GroupLabel, lesson: Int, slot: Slot }
 pub fn label(db: State, group_id: Str, lesson: Int) -> SessionLabel {
   slot = slot_of(db.session(group_id, lesson))
   SessionLabel { group: groups.label(db, group_id), lesson, slot }
+}
+
+// As in "3 with Oak on Mon, Mar 15", to follow the word "lesson".
+fn SessionLabel.phrase(self) -> Text {
+  "{@lesson} with {@group.name} on {slots.day_text(@slot.date)}"
+}
+
+pub fn SessionLabel.put_on_notice(self) -> Text {
+  "The teacher has put you on the list for lesson {@phrase()}."
+}
+
+pub fn SessionLabel.taken_off_notice(self) -> Text {
+  "The teacher has taken you off the list for lesson {@phrase()}."
 }
 
 // Returns the session that someone was shown, unless it has changed since.
@@ -43,7 +57,7 @@ fn session_at(slot: Slot, now: Moment) -> Session {
 }
 
 export query of_group(_: Staff, db: State, group_id: Text) -> List<SessionLabel> {
-  db.sessions.all().under(group_id).keys().map(key => label(db, group_id, key.1))
+  db.lessons_of(group_id).map(lesson => label(db, group_id, lesson))
 }
 
 // Adds a run of lessons, or none of them if one doesn't fit. The first is at `slot`, and the rest
@@ -83,33 +97,58 @@ fn days_after(date: time.Date, count: Int) -> time.Date {
 }
 
 export mutation change(
-  _: Staff,
+  staff: Staff,
   edit db: State,
   edit tx: Tx,
   group_id: Text,
   lesson: Int,
   slot: Edit<Slot>,
 ) -> Slot {
-  moved = session_at(slot.over(slot_of(db.session(group_id, lesson))), tx.now)
+  current = label(db, group_id, lesson)
+  moved = session_at(slot.over(current.slot), tx.now)
   db.move_session(group_id, lesson, moved, tx.now)
-  slot_of(moved)
+
+  saved = slot_of(moved)
+  if saved != current.slot {
+    news = "Lesson {lesson} with {current.group.name} is now on {saved.when_and_where_text()}."
+    for id in people_concerned(db, staff, group_id, [lesson]) {
+      notices.tell(edit db, edit tx, id, news)
+    }
+  }
+
+  saved
 }
 
 // Puts this session and the group's later ones back by a week, as for a holiday or a snowstorm.
-export mutation postpone(_: Staff, edit db: State, edit tx: Tx, seen: Seen<SessionLabel>) {
-  first = as_seen(db, seen)
+export mutation postpone(staff: Staff, edit db: State, edit tx: Tx, seen: Seen<SessionLabel>) {
+  SessionLabel { group, lesson: first, .. } = as_seen(db, seen)
+  lessons = db.lessons_of(group.id).filter(lesson => lesson >= first)
 
   // The last one moves first, so that the lessons are in order at each step.
-  for (group_id, lesson) in db.sessions.all().under(first.group.id).reversed().keys() {
-    if lesson < first.lesson { break }
-    slot = slot_of(db.session(group_id, lesson))
+  for lesson in reverse lessons {
+    slot = slot_of(db.session(group.id, lesson))
     moved = session_at(Slot { ..slot, date: days_after(slot.date, 7) }, tx.now)
-    db.move_session(group_id, lesson, moved, tx.now)
+    db.move_session(group.id, lesson, moved, tx.now)
+  }
+
+  news = "{group.name}'s sessions from lesson {first} on are now a week later."
+  for id in people_concerned(db, staff, group.id, lessons) {
+    notices.tell(edit db, edit tx, id, news)
   }
 }
 
 // A session that has started can be canceled too, since it may not have taken place.
-export mutation cancel(_: Staff, edit db: State, seen: Seen<SessionLabel>) {
+export mutation cancel(staff: Staff, edit db: State, edit tx: Tx, seen: Seen<SessionLabel>) {
   session = as_seen(db, seen)
+  for id in people_concerned(db, staff, session.group.id, [session.lesson]) {
+    notices.tell(edit db, edit tx, id, "Lesson {session.phrase()} is canceled.")
+  }
+
   db.cancel_session(session.group.id, session.lesson)
+}
+
+// The group's members, and whoever has a makeup with it for one of these lessons.
+fn people_concerned(db: State, staff: Staff, group_id: Str, lessons: [Int]) -> Set<Text> {
+  seats = lessons.flat_map(lesson => db.seats_in(staff, group_id, lesson))
+  Set.of(db.members_of(group_id) + seats.filter_map(seat => seat.occupant_id))
 }

@@ -13,6 +13,7 @@ part state/seating
 import calls
 import server/backend { Staff, User }
 import server/members
+import server/private_rows { Private }
 import server/saved_state
 import server/store
 import ../share/slots { Room }
@@ -56,9 +57,10 @@ pub BookingIndexes is store.Indexes<(Text, Int), Booking> {
 pub type State {
   // By user id. Show these to others, and not email addresses.
   pub names: store.Table<Text, UserName> = store.Table(),
-  pub groups: store.Table<Text, Group> = store.Table(),             // by id
+  pub groups: store.Table<Text, Group> = store.Table(),  // by id
   pub sessions: store.Table<(Text, Int), Session> = store.Table(),  // by group and lesson
-  pub regular_groups: store.Table<Text, Text> = store.Table(),      // a group's id, by user id
+  pub regular_groups: store.Table<Text, Text> = store.Table(),  // a group's id, by user id
+  pub notices: store.Table<(Text, Text), Private<Text>> = store.Table(),  // by user id and id
 
   // These tell who is away, so they're private to this module.
   seats: store.Table<SeatKey, Seat> = store.Table(),
@@ -74,6 +76,10 @@ pub fn State.group(self, id: Str) -> Group {
 
 pub fn State.session(self, group_id: Str, lesson: Int) -> Session {
   @sessions.get((group_id, lesson)) else fail calls.not_found("That session isn't on the schedule.")
+}
+
+pub fn State.lessons_of(self, group_id: Str) -> List<Int> {
+  @sessions.all().under(group_id).keys().map(key => key.1)
 }
 
 pub fn State.members_of(self, group_id: Str) -> List<Text> {

@@ -21,6 +21,7 @@ fn sample_state() -> State {
   }
 
   for person_id in ["bo", "cy"] { db.bookings.remove((person_id, 1)) }
+  db.notices.put(("ann", "1"), Private("ann", Text("Welcome.")))
   db
 }
 
@@ -102,4 +103,9 @@ test "a makeup uses a seat that another group already had" {
       force(edit db, "ann", "elm", "bo")
     }
   }) == "a makeup uses a seat that another group already had"
+}
+
+test "only its reader dismisses a notice" {
+  expect broken_rule("ann", db => db.notices.remove(("ann", "1"))) is none
+  expect broken_rule("eve", teacher, db => db.notices.remove(("ann", "1"))) is not none
 }

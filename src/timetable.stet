@@ -48,9 +48,8 @@ fn timetable(db: State, learner: Learner, now: Moment) -> Timetable {
 // The lessons of the learner's group that they have no seat in.
 pub fn unbooked_plans(db: State, learner: Learner, now: Moment) -> List<Plan> {
   group_id = db.regular_groups.get(learner.id) else return []
-  var keys = db.sessions.all().under(group_id).keys()
-  keys.retain(key => db.place(learner, key.1) is none)
-  keys.filter_map(key => plan(db, learner, key.1, now))
+  lessons = db.lessons_of(group_id).filter(lesson => db.place(learner, lesson) is none)
+  lessons.filter_map(lesson => plan(db, learner, lesson, now))
 }
 
 fn plan(db: State, learner: Learner, lesson: Int, now: Moment) -> Plan? {

@@ -40,3 +40,12 @@ pub fn State.seats_in(self, _staff: Staff, group_id: Str, lesson: Int) -> List<S
     occupant_id: @bookings.find(it => it.seat, row.key()).map(((key, _)) => key.0),
   })
 }
+
+// Returns none if the row is someone else's.
+pub fn own<T>(user: User, stored: Private<T>) -> read T? {
+  from stored
+
+  claim if result is not none { stored.owner == user.id }
+
+  stored.read(private_rows.read_as(user.id))
+}

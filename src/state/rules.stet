@@ -8,11 +8,14 @@ pub State is saved_state.Stored {
   staff_role = Role.teacher.rank()  // The lowest rank for an export that takes `Staff`.
 
   fn rules(before: State, after: State, edit tx: saved_state.Tx) {
-    State { names, groups, sessions, regular_groups, seats, bookings } = after
+    State { names, groups, sessions, regular_groups, notices, seats, bookings } = after
     is_teacher = tx.role >= Role.teacher.rank()
 
     only_own_name = names.all_changes(before.names, (member_id, _, _) => member_id == tx.user_id)
     tx.guard_rule("only a teacher can set someone else's name", only_own_name or is_teacher)
+
+    only_own_notices = notices.all_old_rows(before.notices, notice => notice.owner == tx.user_id)
+    tx.guard_rule("only its reader dismisses a notice", only_own_notices)
 
     is_same_program = groups.all_changes(before.groups, (_, _, _) => false)
       and sessions.all_changes(before.sessions, (_, _, _) => false)

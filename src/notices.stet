@@ -1,0 +1,21 @@
+// Tells employees what a teacher has changed, so that nobody turns up at the wrong time.
+import server/backend { Tx, User }
+import server/private_rows { Private }
+import ./outbox
+import ./state { State }
+
+pub data Notice { key id: Text, text: Text }
+
+// Shows `text` on the person's first screen until they dismiss it, and mails it to them.
+pub fn tell(edit db: State, edit tx: Tx, person_id: Str, text: Str) {
+  if person_id == tx.user_id { return }
+  db.notices.insert((person_id, tx.new_id()), Private(person_id, Text(text)))
+  outbox.send(edit tx, person_id, "A change to your French lessons", text)
+}
+
+export query mine(user: User, db: State) -> List<Notice> {
+  rows = db.notices.all().under(user.id).to_list()
+  rows.filter_map(((key, stored)) => some(Notice { id: key.1, text: try state.own(user, stored) }))
+}
+
+export mutation dismiss(user: User, edit db: State, id: Text) { db.notices.remove((user.id, id)) }

@@ -1,0 +1,60 @@
+import calls { Edit, Seen }
+import test_tabs { css }
+import server/scenarios { checkpoint, wait }
+import ./account { mailed_line }
+import ./main { play }
+import ./school { Employee, open_school }
+import ./seats
+import ./sessions { march }
+
+with scenarios
+
+// Leaves out the first, which told them their group.
+fn notices_of(employee: Employee) -> List<Text> {
+  employee.client.send(Server.notices.mine())[1..].map(notice => notice.text)
+}
+
+test "a session's members and visitors are told when it changes, on the page and by mail"
+    with test_tabs {
+  play(() => {
+    school = open_school()
+    elm = school.session(school.elm, 1)
+    school.bo.give_up(elm)
+    school.ann.book(elm)
+    wait(1m)
+    since = checkpoint()
+    _ = school.teacher.send(Server.sessions.change(school.elm, 1, Edit.of(march(3), march(4))))
+
+    news = "Lesson 1 with Elm is now on Thu, Mar 4, 12:00–13:00."
+    expect notices_of(school.bo) == [news] and notices_of(school.al).is_empty()
+    expect mailed_line("Ann", since).starts_with("Lesson 1 with Elm is now on Thu, Mar 4")
+
+    tab = school.ann.client.open_tab("/")
+    tab.click("Dismiss: Your regular group is now Oak.")
+    expect tab.texts(css(".notice p")) == [news]
+  })
+}
+
+test "each person is told once of a postponement, even a visitor to a later lesson" {
+  play(() => {
+    school = open_school()
+    school.bo.give_up(school.session(school.elm, 3))
+    school.ann.book(school.session(school.elm, 3))
+    school.teacher.send(Server.sessions.postpone(Seen.of(school.session(school.elm, 1))))
+    school.teacher.send(Server.sessions.cancel(Seen.of(school.session(school.elm, 3))))
+    news: List<Text> = [
+      "Elm's sessions from lesson 1 on are now a week later.",
+      "Lesson 3 with Elm on Wed, Mar 24 is canceled.",
+    ]
+    expect notices_of(school.ann) == news and notices_of(school.bea) == news
+  })
+}
+
+test "an employee is told what a teacher does with their seat" {
+  play(() => {
+    school = open_school()
+    school.teacher.send(Server.seats.give_up(school.ann.id, Seen.of(school.session(school.oak, 1))))
+    expect notices_of(school.ann)
+      == ["The teacher has taken you off the list for lesson 1 with Oak on Mon, Mar 1."]
+  })
+}
