@@ -58,3 +58,23 @@ test "an employee is told what a teacher does with their seat" {
       == ["The teacher has taken you off the list for lesson 1 with Oak on Mon, Mar 1."]
   })
 }
+
+test "a freed chair is announced once, to just those who need it and could use it" {
+  play(() => {
+    school = open_school()
+    (elm, fir) = (school.session(school.elm, 1), school.session(school.fir, 1))
+    school.ann.give_up(school.session(school.oak, 1))
+    wait(1m)
+    since = checkpoint()
+    school.cy.give_up(fir)  // This is after Ann's lesson 2.
+    school.cy.take_back(fir)
+    school.bo.give_up(elm)
+    school.bo.take_back(elm)
+    school.bo.give_up(elm)
+    wait(2h)
+    school.bea.give_up(elm)
+    wait(1m)
+    expect mailed_line("Ann", since) == "You can make up lesson 1 with Elm on Wed, Mar 3."
+    expect since.outgoing_calls("MAIL").size == 1
+  })
+}

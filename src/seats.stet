@@ -15,7 +15,9 @@ export mutation give_up(
 ) {
   learner = db.learner(user, person_id)
   session = sessions.as_seen(db, seen)
+  openings = db.openings(session.lesson, tx.now)
   db.give_up(learner, session.group.id, session.lesson, tx.now)
+  db.announce_openings(edit tx, since: openings)
   notices.tell(edit db, edit tx, person_id, session.taken_off_notice())
 }
 
@@ -28,7 +30,9 @@ export mutation take_back(
 ) {
   learner = db.learner(user, person_id)
   session = sessions.as_seen(db, seen)
+  openings = db.openings(session.lesson, tx.now)
   db.take_back(learner, session.group.id, session.lesson, tx.now)
+  db.announce_openings(edit tx, since: openings)
   notices.tell(edit db, edit tx, person_id, session.put_on_notice())
 }
 
@@ -41,6 +45,8 @@ export mutation book_makeup(
 ) {
   learner = db.learner(user, person_id)
   session = sessions.as_seen(db, seen)
+  openings = db.openings(session.lesson, tx.now)
   db.book_makeup(learner, session.group.id, session.lesson, tx.now)
+  db.announce_openings(edit tx, since: openings)
   notices.tell(edit db, edit tx, person_id, session.put_on_notice())
 }

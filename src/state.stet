@@ -5,6 +5,7 @@ part state/access
 part state/attendance
 part state/enrolment
 part state/makeups
+part state/openings
 part state/order
 part state/planning
 part state/rules
@@ -17,6 +18,8 @@ import server/private_rows { Private }
 import server/saved_state
 import server/store
 import ../share/slots { Room }
+import ./outbox
+import ./quebec_time
 import ./roles { Role }
 
 // A form shows the message that follows each `where`.
@@ -66,6 +69,8 @@ pub type State {
   seats: store.Table<SeatKey, Seat> = store.Table(),
   // By user id and lesson, so nobody has two seats for one lesson.
   bookings: store.Table<(Text, Int), Booking, store.InMemory, BookingIndexes> = store.Table(),
+  // When a free chair was last announced, by user id, group and lesson.
+  alerted_at: store.Table<(Text, Text, Int), Moment> = store.Table(),
 }
 
 pub State is store.Tables

@@ -100,9 +100,9 @@ test "with nothing to choose, the screen says whether a chair could still come f
   play(() => {
     school = open_school()
     expect open_lesson(school.ann, 1)
-      .is_visible("One session would fit, but it has no free chair yet.")
+      .has_text(css(".no-choice"), "One session would fit, but it has no free chair yet.")
     expect open_lesson(school.cy, 1)
-      .is_visible("2 sessions would fit, but none has a free chair yet.")
+      .has_text(css(".no-choice"), "2 sessions would fit, but none has a free chair yet.")
     wait(72h)
     expect open_lesson(school.cy, 1)
       .is_visible("No other group has lesson 1 at a time that would fit.")

@@ -81,5 +81,12 @@ view NoChoice(plan: Plan) {
       1 => "One session would fit, but it has no free chair yet."
       else => "{plan.full_count} sessions would fit, but none has a free chair yet."
     }
+    if plan.full_count > 0 {
+      match plan.status {
+        :needs_makeup => " You'll get an email if a colleague frees one."
+        :regular => " Give up your seat, and you'll get an email if a colleague frees one."
+        else => {}
+      }
+    }
   </p>
 }

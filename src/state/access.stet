@@ -2,7 +2,7 @@
 // takes a Learner or a Staff, so an export can't forget to ask.
 part of state
 
-// Someone whose lessons the caller may see and change. Only `learner` makes one.
+// Someone whose lessons the caller may see and change. Other modules get one only from `learner`.
 pub check Learner { pub readonly id: Text, pub readonly caller_id: Text }
 
 pub fn State.learner(self, user: User, person_id: Str) -> Learner {

@@ -8,7 +8,8 @@ pub State is saved_state.Stored {
   staff_role = Role.teacher.rank()  // The lowest rank for an export that takes `Staff`.
 
   fn rules(before: State, after: State, edit tx: saved_state.Tx) {
-    State { names, groups, sessions, regular_groups, notices, seats, bookings } = after
+    State { names, groups, sessions, regular_groups, notices, seats, bookings, alerted_at: _ } =
+      after
     is_teacher = tx.role >= Role.teacher.rank()
 
     only_own_name = names.all_changes(before.names, (member_id, _, _) => member_id == tx.user_id)
