@@ -79,6 +79,8 @@ export mutation add(
 
   var date = slot.date
   for lesson in first_lesson..=last {
+    invariant db.only_fills_free_seats(old db)
+
     db.add_session(group_id, lesson, session_at(Slot { ..slot, date }, now), now)
     date = next_meeting_day(date, slot.date.weekday(), also_on)
   }

@@ -92,6 +92,10 @@ pub fn State.members_of(self, group_id: Str) -> List<Text> {
 }
 
 fn State.bookings_in(self, group_id: Str, lesson: Int) -> List<(Text, Int)> {
+  claim every person_id: Text {
+    if @bookings.row((person_id, lesson))?.group_id == group_id { result.has((person_id, lesson)) }
+  }
+
   @bookings.all_with_key(it => it.session, (group_id, lesson)).keys()
 }
 

@@ -1,6 +1,6 @@
 // One session's actual list, for the teacher to read or print.
 import avatar { Avatar }
-import calls { Seen }
+import calls
 import widgets/dialog
 import ../../src/rosters { Absentee, Attendee, Roster }
 import ./layout { GroupTag, Shell }
@@ -58,6 +58,7 @@ view SessionScreen(id: Text, lesson: Int) at "/groups/{id}/lessons/{lesson}" in 
 
 view AttendeeRow(roster: Roster, attendee: Attendee) {
   live member = attendee.member
+  live decision = calls.deciding_on(roster.session)
 
   fn mark_absent() {
     if attendee.visit is not none {
@@ -71,7 +72,7 @@ view AttendeeRow(roster: Roster, attendee: Attendee) {
       }
     }
 
-    await Server.rosters.mark_absent(@member.id, Seen.of(roster.session))
+    await Server.rosters.mark_absent(@member.id, @decision.seen)
   }
 
   <li>
@@ -104,6 +105,7 @@ view AttendeeRow(roster: Roster, attendee: Attendee) {
 
 view AbsenteeRow(roster: Roster, absentee: Absentee) {
   live member = absentee.member
+  live decision = calls.deciding_on(roster.session)
 
   <li>
     <Avatar name={@member.name}/>
@@ -121,7 +123,7 @@ view AbsenteeRow(roster: Roster, absentee: Absentee) {
       <button
         class="ghost small no-print"
         aria-label="Mark {@member.name} present"
-        on.click={await Server.rosters.mark_present(@member.id, Seen.of(roster.session))}
+        on.click={await Server.rosters.mark_present(@member.id, @decision.seen)}
       >
         "Mark present"
       </button>

@@ -3,6 +3,12 @@ part of state
 
 // Past sessions keep their lists. With no group, the person has no more lessons.
 pub fn State.set_group(edit self, person_id: Str, group_id: Text?, now: Moment) {
+  claim every key: (Text, Int) {
+    if @bookings.row(key) is some(booking) and (old @bookings).row(key) != booking {
+      every other_id: Text { (old @bookings).row((other_id, key.1)) != booking }
+    }
+  }
+
   if @regular_groups.get(person_id) == group_id { return }
   @cancel_coming_bookings(person_id, now)
   @leave_group(person_id, now)
@@ -10,6 +16,11 @@ pub fn State.set_group(edit self, person_id: Str, group_id: Text?, now: Moment) 
 }
 
 fn State.cancel_coming_bookings(edit self, person_id: Str, now: Moment) {
+  claim every key: (Text, Int) {
+    @bookings.row(key) == (old @bookings).row(key)
+      or (key.0 == person_id and @bookings.row(key) is none)
+  }
+
   for key in @bookings.all().under(person_id).keys() {
     session = @attended(person_id, key.1) else continue
     if not session.has_started(now) { @vacate(person_id, key.1, now) }
@@ -30,6 +41,12 @@ fn State.leave_group(edit self, person_id: Str, now: Moment) {
 }
 
 fn State.join_group(edit self, person_id: Str, group_id: Str, now: Moment) {
+  claim if old @is_valid() { @is_valid() }
+  claim @only_fills_free_seats(old self)
+  claim every key: (Text, Int) {
+    key.0 == person_id or @bookings.row(key) == (old @bookings).row(key)
+  }
+
   _ = @group(group_id)
   @regular_groups.put(person_id, group_id)
   for lesson in @coming_lessons(group_id, now) { @give_seat(person_id, group_id, lesson, now) }
@@ -42,11 +59,24 @@ fn State.coming_lessons(self, group_id: Str, now: Moment) -> List<Int> {
 
 // The seat is left free if they have this lesson elsewhere, or if it would be out of order.
 fn State.give_seat(edit self, person_id: Str, group_id: Str, lesson: Int, now: Moment) {
+  claim if old @is_valid() { @is_valid() }
+  claim @only_fills_free_seats(old self)
+
   session = @session(group_id, lesson)
   key: SeatKey = (group_id, lesson, person_id)
   @seats.put(key, Seat { freed_at: now })
   if @is_taken(key) or @bookings.has((person_id, lesson)) { return }
   if @clash(person_id, lesson, session) is none {
     @bookings.put((person_id, lesson), Booking { group_id, holder_id: person_id })
+  }
+}
+
+// Every booking in `earlier` is still there, and each new one is for a seat that was free.
+pub spec fn State.only_fills_free_seats(self, earlier: State) -> Bool {
+  every key: (Text, Int) {
+    @bookings.row(key) == earlier.bookings.row(key)
+      or (earlier.bookings.row(key) is none and every other_id: Text {
+        earlier.bookings.row((other_id, key.1)) != @bookings.row(key)
+      })
   }
 }

@@ -23,6 +23,10 @@ pub fn State.free_chair_count(self, _learner: Learner, group_id: Str, lesson: In
 }
 
 fn State.free_seats(self, group_id: Str, lesson: Int) -> List<SeatKey> {
+  claim every seat in result {
+    seat.0 == group_id and seat.1 == lesson and @seats.has(seat) and not @is_taken(seat)
+  }
+
   @seats.all().under((group_id, lesson)).keys().filter(key => not @is_taken(key))
 }
 

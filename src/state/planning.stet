@@ -2,6 +2,9 @@
 part of state
 
 pub fn State.add_session(edit self, group_id: Str, lesson: Int, session: Session, now: Moment) {
+  claim if old @is_valid() { @is_valid() }
+  claim @only_fills_free_seats(old self)
+
   group = @group(group_id)
   if @sessions.has((group_id, lesson)) {
     fail calls.invalid("{group.name} already has a session for lesson {lesson}.")
@@ -14,6 +17,8 @@ pub fn State.add_session(edit self, group_id: Str, lesson: Int, session: Session
 
 // Everyone on the session's list moves with it, so it has to suit them all.
 pub fn State.move_session(edit self, group_id: Str, lesson: Int, moved: Session, now: Moment) {
+  claim if old @is_valid() { @is_valid() }
+
   if @session(group_id, lesson).has_started(now) {
     fail calls.invalid(Obstacle.started.reason(lesson))
   }
@@ -25,12 +30,22 @@ pub fn State.move_session(edit self, group_id: Str, lesson: Int, moved: Session,
 
 // Makeups that its members have booked with other groups stay.
 pub fn State.cancel_session(edit self, group_id: Str, lesson: Int) {
+  claim if old @is_valid() { @is_valid() }
+
   for key in @bookings_in(group_id, lesson) { @bookings.remove(key) }
   for key in @seats.all().under((group_id, lesson)).keys() { @seats.remove(key) }
   @sessions.remove((group_id, lesson))
 }
 
 fn State.check_fits_list(self, group_id: Str, lesson: Int, moved: Session) {
+  claim if succeeds {
+    every person_id: Text {
+      if @bookings.row((person_id, lesson))?.group_id == group_id {
+        @clash(person_id, lesson, moved) is none
+      }
+    }
+  }
+
   for key in @bookings_in(group_id, lesson) {
     other = @clash(key.0, lesson, moved) else continue
     name = @names.get(key.0) else "Someone"

@@ -39,7 +39,8 @@ pub State is saved_state.Stored {
       not before.is_taken(booking.seat(key.1))
     })
 
-    tx.guard_rule("nobody gets a seat that someone has", only_free_seats)
+    kept_seats = tx.keeps_rule("nobody gets a seat that someone has", only_free_seats)
+    proved require kept_seats
 
     only_lent_seats = bookings.all_changes(before.bookings, (key, _, changed) => {
       booking = changed else return true
@@ -47,7 +48,9 @@ pub State is saved_state.Stored {
         or (before.seats.has(booking.seat(key.1)) and regular_groups.get(key.0) != booking.group_id)
     })
 
-    tx.guard_rule("a makeup uses a seat that another group already had", only_lent_seats)
+    kept_chairs =
+      tx.keeps_rule("a makeup uses a seat that another group already had", only_lent_seats)
+    proved require kept_chairs
 
     only_coming = bookings.all_changes(before.bookings, (key, _, _) => {
       not before.has_begun(key.0, key.1, tx.now) and not after.has_begun(key.0, key.1, tx.now)
@@ -56,6 +59,11 @@ pub State is saved_state.Stored {
     kept_past =
       tx.keeps_rule("only a teacher corrects a session that has started", only_coming or is_teacher)
     proved require kept_past
+
+    // No mutation puts anyone's lessons out of order. `invariants` checks that as it runs, too.
+    if not tx.skips_proof {
+      proved require if before.is_valid() { after.is_valid() }
+    }
   }
 
   // These also run on all the rows that a new release starts with.

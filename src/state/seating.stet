@@ -1,7 +1,13 @@
 // Giving up a seat, and taking it back.
 part of state
 
-fn State.is_taken(self, seat: SeatKey) -> Bool { @bookings.count_by(it => it.seat, seat) > 0 }
+fn State.is_taken(self, seat: SeatKey) -> Bool {
+  claim result == any person_id: Text {
+    @bookings.row((person_id, seat.1)) == Booking { group_id: seat.0, holder_id: seat.2 }
+  }
+
+  not @bookings.all_with_key(it => it.seat, seat).keys().is_empty()
+}
 
 // Whether the session that the person has booked for this lesson has started.
 fn State.has_begun(self, person_id: Str, lesson: Int, now: Moment) -> Bool {
