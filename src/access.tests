@@ -1,9 +1,15 @@
+import calls { Edit, Seen }
 import server/access_test { Customer }
-import server/scenarios { anonymous }
+import server/scenarios { TestClient, anonymous }
 import server/two_worlds
 import ./account { joined, signed_in }
+import ./groups
 import ./main { play }
 import ./people { invited }
+import ./rosters
+import ./school { Employee, add_group, enrolled, open_school }
+import ./seats
+import ./sessions { SessionLabel, march }
 
 // This fails if a user can see or change what's another's, or use what's only for staff. It finds
 // each export by itself.
@@ -12,6 +18,9 @@ test "each route keeps users apart" with scenarios {
   access_test.run(play, set_up_users, [
     :shared("/_calls/account/join"),
     :shared("/_calls/reset/*"),
+    // A timetable counts other groups' sessions and free chairs. The last test here shows that it
+    // doesn't tell whose those are.
+    :shared_reply("/_calls/timetable/*"),
   ])
 }
 
@@ -20,14 +29,53 @@ test "each route keeps users apart" with scenarios {
 test "only staff can tell what a member's email address is" with scenarios {
   set_time_limit(5m)
   two_worlds.run(play, worlds => {
-    (admin, (bo, _)) = (signed_in("admin"), invited("bo"))
+    (admin, (bo, bo_id)) = (signed_in("admin"), invited("bo"))
     _ = worlds.secretly_either(
       owner: admin,
       outsiders: [bo, anonymous()],
       () => admin.post_call(Server.people.invite("Ann", "ann@example.com", :employee)),
       () => admin.post_call(Server.people.invite("Ann", "amy@example.com", :employee)),
     )
+    schedule = admin.send(Server.sessions.of_group(add_group(admin, "Oak", 2)))
+    for outsider in [copy bo, anonymous()] { try_session_calls(outsider, bo_id, schedule[0]) }
   })
+}
+
+test "an employee can't tell who is away, or whose seat they've been given" with scenarios {
+  set_time_limit(5m)
+  two_worlds.run(play, worlds => {
+    school = open_school()
+    elm = school.session(school.elm, 1)
+    _ = worlds.secretly_either(
+      owner: school.teacher,
+      outsiders: [copy school.ann.client],
+      () => school.teacher.post_call(Server.seats.give_up(school.bo.id, Seen.of(elm))),
+      () => school.teacher.post_call(Server.seats.give_up(school.bea.id, Seen.of(elm))),
+    )
+    school.ann.book(elm)
+    school.ann.give_up(elm)
+    school.ann.take_back(school.session(school.oak, 1))
+    school.ann.book(elm)
+    try_session_calls(school.ann.client, school.bo.id, elm)
+  })
+}
+
+// `two_worlds` can't make up a session, so its scenes send these themselves.
+fn try_session_calls(client: TestClient, person_id: Str, session: SessionLabel) {
+  (seen, group_id) = (Seen.of(session), copy session.group.id)
+  _ = client.post_call(Server.sessions.change(group_id, 1, Edit.of(session.slot, march(4))))
+  for call in [
+    Server.seats.give_up(person_id, seen),
+    Server.seats.take_back(person_id, seen),
+    Server.seats.book_makeup(person_id, seen),
+    Server.rosters.mark_absent(person_id, seen),
+    Server.rosters.mark_present(person_id, seen),
+    Server.sessions.add(group_id, 4, none, march(30), []),
+    Server.sessions.postpone(seen),
+    Server.sessions.cancel(seen),
+  ] {
+    _ = client.post_call(call)
+  }
 }
 
 // List what a lower role may use after `except`, so that a route that's added later is refused too.
@@ -39,12 +87,12 @@ const only_for_admins = """
 // This is called for each of two users, on one server. If the test can't make an export work, it
 // prints a line to add here, and a release waits for that.
 fn set_up_users(name: Str) -> Customer {
-  (user, signed_out, admin) = (joined(name), joined("old-{name}"), signed_in("admin"))
+  (signed_out, admin) = (joined("old-{name}"), signed_in("admin"))
   expect signed_out.post("/_calls/sign_out", "").status() == 204
   ((teacher, _), (leaver, leaver_id)) =
     (invited("teacher-{name}", :teacher), invited("left-{name}", :teacher))
   Customer {
-    people: [user],
+    people: [learner_with_history(admin, name).client],
     staff: [copy admin, copy teacher],  // They may see every user's data.
     staff_only: [
       "/_calls/people/*", "/_calls/groups/*", "/_calls/sessions/*", "/_calls/rosters/*",
@@ -53,4 +101,21 @@ fn set_up_users(name: Str) -> Customer {
     refused: [(signed_out, "/_calls/account/me"), (teacher, only_for_admins)],
     leavers: [(leaver, admin.new_call(Server.people.set_disabled(leaver_id, true)))],
   }
+}
+
+// Sends one working request to each export that needs a session, for the test to copy.
+fn learner_with_history(teacher: TestClient, name: Str) -> Employee {
+  // Every employee may see a group's name, so these mustn't have the user's in them.
+  number = teacher.send(Server.groups.list()).size
+  (own_id, other_id) =
+    (add_group(teacher, "Own {number}", 2), add_group(teacher, "Other {number}", 3))
+  (learner, host) = (enrolled(teacher, name, own_id), enrolled(teacher, "host-{name}", other_id))
+  own = teacher.send(Server.sessions.of_group(own_id))
+  other = teacher.send(Server.sessions.of_group(other_id))
+  learner.give_up(own[0])
+  learner.take_back(own[0])
+  host.give_up(other[1])
+  learner.book(other[1])
+  _ = teacher.send(Server.sessions.change(own_id, 3, Edit.of(march(16), march(17))))
+  learner
 }

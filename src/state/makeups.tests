@@ -1,0 +1,91 @@
+// Random histories of a small program, compared after each step with a plain reading of the brief.
+
+type Three = Int where 0 <= it <= 2
+type Who = Int where 0 <= it <= 5
+type Day = Int where 1 <= it <= 12
+
+type Deed = give_up | take_back | book | join | schedule | cancel | wait
+
+data Step { deed: Deed, who: Who, group: Three, lesson: Three, day: Day }
+
+fn noon(day: Int) -> Moment { Moment.epoch() + 24h * day }
+
+fn hour_on(day: Int) -> Session {
+  Session { starts: noon(day), ends: noon(day) + 1h, room: "" }
+}
+
+// Three groups of two, whose lessons interleave. One of each has given up all their seats.
+fn small_program() -> State {
+  var db = State {}
+  for group in 0..3 {
+    db.groups.put("{group}", Group { name: "Group", hue: 1 })
+    for who in [group, group + 3] { db.set_group("{who}", "{group}", noon(0)) }
+    for lesson in 0..3 {
+      db.add_session("{group}", lesson, hour_on(1 + 2 * group + 3 * lesson), noon(0))
+      db.bookings.remove(("{group}", lesson))
+    }
+  }
+
+  db
+}
+
+fn take_step(edit db: State, step: Step, now: Moment) {
+  (id, group_id, lesson) = (Text("{step.who}"), Text("{step.group}"), step.lesson)
+  learner = Learner { id, caller_id: id }
+  match step.deed {
+    :give_up => db.give_up(learner, group_id, lesson, now)
+    :take_back => db.take_back(learner, group_id, lesson, now)
+    :book => db.book_makeup(learner, group_id, lesson, now)
+    :join => db.set_group(id, group_id, now)
+    :schedule if noon(step.day) <= now => {}
+    :schedule if db.sessions.has((group_id, lesson)) =>
+      db.move_session(group_id, lesson, hour_on(step.day), now)
+    :schedule => db.add_session(group_id, lesson, hour_on(step.day), now)
+    :cancel => db.cancel_session(group_id, lesson)
+    :wait => {}
+  }
+}
+
+// Whether the brief lets this person make up this lesson with this group.
+fn may_make_up(db: State, id: Str, group_id: Str, lesson: Int, now: Moment) -> Bool {
+  regular_id = db.regular_groups.get(id) else return false
+  if regular_id == group_id or not db.sessions.has((regular_id, lesson)) { return false }
+
+  var starts = List<Moment>()
+  for number in 0..3 {
+    booked = db.bookings.get((id, number)).map(it => db.session(it.group_id, number).starts)
+    if number == lesson {
+      wanted = db.session(group_id, lesson).starts
+      if wanted <= now or (booked else wanted) <= now { return false }
+      starts.push(wanted)
+    } else if booked is some(start) {
+      starts.push(start)
+    }
+  }
+
+  chairs = db.seats.count_under((group_id, lesson))
+  people =
+    db.bookings.all().to_list().count(((key, it)) => key.1 == lesson and it.group_id == group_id)
+  people < chairs and starts == starts.sorted() and Set.of(starts).size == starts.size
+}
+
+test "no history breaks a rule, and just the right makeups are offered" (steps: List<Step>) {
+  var db = small_program(), now = noon(0)
+  for step in steps {
+    if step.deed is :wait { now += 24h }
+    before = copy db
+    take_step(edit db, step, now) catch _ { db = copy before }
+    var tx = saved_state.fake_tx("teacher", now, Role.teacher.rank())
+    saved_state.run_rules(before, db, edit tx)
+    expect tx.broken_rule is none
+
+    seats = db.bookings.all().to_list().map(((key, it)) => (it.group_id, key.1, it.holder_id))
+    expect Set.of(seats).size == seats.size
+
+    learner = Learner { id: "{step.who}", caller_id: "{step.who}" }
+    for (group_id, lesson) in db.sessions.all().keys() {
+      expect (db.makeup_obstacle(learner, group_id, lesson, now) is none)
+        == may_make_up(db, learner.id, group_id, lesson, now)
+    }
+  }
+}
