@@ -3,14 +3,19 @@
 /* The blue of Quebec's flag. */
 @palette { color: #1c4fa1; gray: warm }
 
-:root { --font-heading: "Iowan Old Style", "Palatino Linotype", Charter, Georgia, serif; --radius: 10px }
+:root { --font-heading: "Iowan Old Style", "Palatino Linotype", Charter, Georgia, serif; --font-size: 15px; --radius: 10px }
 
 .brand, .wordmark { font-family: var(--font-heading); font-size: 1.25rem; color: var(--primary-text) }
 .wordmark { display: flex; align-items: center; gap: .5rem; font-weight: 600 }
 .back { display: flex; align-items: center; gap: .35rem; color: var(--primary-text) }
+.list > li { align-items: center }
+.list small { white-space: normal }
+.list a:not(.button), td a { color: inherit; font-weight: 500; text-decoration-color: var(--border) }
+@media print { .no-print { display: none } }
+
 .short-form { max-width: 28rem }
 .fields { display: grid; grid-template-columns: repeat(auto-fit, minmax(8rem, 1fr)); gap: 1rem }
-.weekdays { display: flex; flex-wrap: wrap; gap: .5rem .9rem }
+.weekdays { display: flex; flex-wrap: wrap; gap: .5rem .9rem; max-width: 22rem }
 
 /* Each group has a color, which follows it from screen to screen. */
 .tint-1 { --tint: light-dark(#1c5fc4, #82b1ff) }
@@ -38,13 +43,18 @@
 
 /* Someone's lessons. */
 .notice { display: flex; align-items: center; gap: .75rem }
-.notice p { flex: 1; margin: 0 }
+.notice > * { margin-block: 0 }
+.notice p { flex: 1 }
 .next-lesson { display: flex; align-items: center; gap: 1.25rem }
 .next-lesson .leaf { font-size: 1.45rem }
 .next-lesson h2 { font-size: 1.5rem }
 .lessons strong { margin-inline-end: .5rem }
-.lesson > .stack { align-content: start }
-.released { border-style: dashed; box-shadow: none }
+main:has(.lessons) { max-width: 52rem }
+.lesson { display: grid; gap: 2rem 3rem; align-items: start }
+.lesson .card { --gap: .75rem }
+@media (min-width: 52rem) { .lesson { grid-template-columns: 23rem 1fr } }
+.released { border: 1px dashed var(--input); box-shadow: none }
+@media (max-width: 30rem) { .lessons .leaf { display: none } }
 .away .leaf { --tint: var(--muted-foreground); border-style: dashed }
 .away .when { text-decoration: line-through }
 

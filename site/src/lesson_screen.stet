@@ -29,7 +29,7 @@ view LessonScreen(id: Text, lesson: Int) at "/people/{id}/lessons/{lesson}" in S
     if id != @me.id {
       <p class="alert">"You're acting for {@theirs.name}, and this is what they see."</p>
     }
-    <div class="columns lesson">
+    <div class="lesson">
       <div class="stack">
         if plan.status is :regular | :makeup { <SeatCard person_id={id} plan={plan}/> }
         if plan.released is some(seat) {

@@ -9,7 +9,7 @@ import ./session_parts { DateLeaf, SessionLine }
 pub view MakeupChoices(timetable: Timetable, plan: Plan) {
   live booked = timetable.plans.filter(it => it.status is :regular | :makeup)
 
-  <div class="stack wide">
+  <div class="stack">
     <hgroup>
       <h2>
         if plan.status is :makeup {

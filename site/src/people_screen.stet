@@ -25,7 +25,7 @@ view PeopleScreen() at "/people" in Shell {
     @everyone.map(person => PersonRow { person, group: person.group?.name else "No group" })
   live columns = [
     data_table.column("person.name", "Name"),
-    data_table.column("person.email", "Email"),
+    data_table.column("person.email", "Email", cell_class: "wide-only"),
     data_table.column("group", "Regular group", filter: true),
     data_table.column("person.role", "Role"),
     data_table.actions_column("Account"),
