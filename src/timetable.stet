@@ -19,7 +19,8 @@ pub data Plan {
   key lesson: Int,
   status: Status,
   session: SessionLabel,  // the one that they attend, or else their own group's
-  is_past: Bool,
+  is_settled: Bool,  // It's too late to change anything.
+  is_past: Bool,  // A session that's under way isn't, since a latecomer still needs its room.
   released: ReleasedSeat?,
   choices: List<Choice>,
   full_count: Int,  // how many more sessions would be choices if they had a free chair
@@ -55,18 +56,21 @@ pub fn unbooked_plans(db: State, learner: Learner, now: Moment) -> List<Plan> {
 fn plan(db: State, learner: Learner, lesson: Int, now: Moment) -> Plan? {
   place = db.place(learner, lesson)
   group_id = place?.group_id else try db.regular_groups.get(learner.id)
-  has_started = db.session(group_id, lesson).has_started(now)
+  session = db.session(group_id, lesson)
+  has_started = session.has_started(now)
   fitting = fitting_sessions(db, learner, lesson, now).filter(it => it.session.group.id != group_id)
   status = status_of(place?.is_makeup, is_still_possible: not has_started or not fitting.is_empty())
 
   // They didn't miss what their group did before they joined it.
   if status is :missed and not db.holds_seat(learner, group_id, lesson) { return none }
 
+  is_settled = has_started and status is not :needs_makeup
   Plan {
     lesson,
     status,
     session: sessions.label(db, group_id, lesson),
-    is_past: has_started and status is not :needs_makeup,
+    is_settled,
+    is_past: is_settled and session.ends <= now,
     released: released_seat(db, learner, lesson, now),
     choices: fitting.filter(choice => choice.free_chairs > 0),
     full_count: fitting.count(choice => choice.free_chairs == 0),

@@ -47,6 +47,15 @@ test "a newcomer sees nothing until they have a group, and hasn't missed what ca
   })
 }
 
+test "a session that's under way stays on the first screen, and can't be given up" with test_tabs {
+  play(() => {
+    school = open_school()
+    wait(8h + 10m)
+    tab = school.ann.client.open_tab("/")
+    expect tab.is_visible("Now: lesson 1") and not tab.is_visible("Can't make it (lesson 1)")
+  })
+}
+
 test "only a teacher sees someone else's lessons" {
   play(() => {
     school = open_school()

@@ -36,7 +36,8 @@ view NextLesson(plan: Plan) {
     <DateLeaf session={plan.session}/>
     <div>
       <h2>
-        "Next: lesson {plan.lesson}" if plan.status is :makeup { ", as a makeup" }
+        if plan.is_settled { "Now" } else { "Next" }
+        ": lesson {plan.lesson}" if plan.status is :makeup { ", as a makeup" }
       </h2>
       <p><SessionLine session={plan.session}/></p>
     </div>
@@ -51,7 +52,7 @@ view LessonRow(person_id: Str, plan: Plan) {
       <StatusBadge plan={plan}/>
       <small><SessionLine session={plan.session}/></small>
     </div>
-    if not plan.is_past {
+    if not plan.is_settled {
       <a
         class="button"
         class.primary={plan.status is :needs_makeup and not plan.choices.is_empty()}

@@ -41,7 +41,7 @@ view LessonScreen(id: Text, lesson: Int) at "/people/{id}/lessons/{lesson}" in S
           </div>
         }
       </div>
-      if not plan.is_past { <MakeupChoices timetable={@theirs} plan={plan}/> }
+      if not plan.is_settled { <MakeupChoices timetable={@theirs} plan={plan}/> }
     </div>
   } else {
     <h1>"Lesson {lesson} isn't on the schedule."</h1>
@@ -68,7 +68,7 @@ view SeatCard(person_id: Str, plan: Plan) {
       if plan.status is :makeup { "Your makeup" } else { "Your regular seat" }
     </h2>
     <p><SessionLine session={plan.session}/></p>
-    if plan.is_past {
+    if plan.is_settled {
       <p class="muted">"If you weren't there, ask the teacher to mark you absent."</p>
     } else if plan.status is :makeup {
       <button on.click={await cancel_makeup()}>"Cancel this makeup"</button>
