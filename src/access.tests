@@ -10,6 +10,7 @@ import ./rosters
 import ./school { Employee, add_group, enrolled, open_school }
 import ./seats
 import ./sessions { SessionLabel, march }
+import ./reset
 
 // This fails if a user can see or change what's another's, or use what's only for staff. It finds
 // each export by itself.
@@ -57,6 +58,7 @@ test "an employee can't tell who is away, or whose seat they've been given" with
     school.ann.take_back(school.session(school.oak, 1))
     school.ann.book(elm)
     try_session_calls(school.ann.client, school.bo.id, elm)
+    _ = school.ann.client.post_call(Server.reset.set_password("a-guess", "a-password"))
   })
 }
 
@@ -73,6 +75,7 @@ fn try_session_calls(client: TestClient, person_id: Str, session: SessionLabel) 
     Server.sessions.add(group_id, 4, none, march(30), []),
     Server.sessions.postpone(seen),
     Server.sessions.cancel(seen),
+    Server.sessions.cancel_from(seen),
   ] {
     _ = client.post_call(call)
   }

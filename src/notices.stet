@@ -1,5 +1,5 @@
 // Tells employees what a teacher has changed, so that nobody turns up at the wrong time.
-import server/backend { Tx, User }
+import server/backend { Staff, Tx, User }
 import server/private_rows { Private }
 import ./outbox
 import ./state { State }
@@ -11,6 +11,20 @@ pub fn tell(edit db: State, edit tx: Tx, person_id: Str, text: Str) {
   if person_id == tx.user_id { return }
   db.notices.insert((person_id, tx.new_id()), Private(person_id, Text(text)))
   outbox.send(edit tx, person_id, "A change to your French lessons", text)
+}
+
+// Tells the group's members, and whoever has a makeup with it for one of these lessons.
+pub fn tell_group(
+  edit db: State,
+  edit tx: Tx,
+  staff: Staff,
+  group_id: Str,
+  lessons: [Int],
+  text: Str,
+) {
+  seats = lessons.flat_map(lesson => db.seats_in(staff, group_id, lesson))
+  people = Set.of(db.members_of(group_id) + seats.filter_map(seat => seat.occupant_id))
+  for id in people { tell(edit db, edit tx, id, text) }
 }
 
 export query mine(user: User, db: State) -> List<Notice> {

@@ -1,7 +1,7 @@
 // The teacher's schedule, which says when each group has each lesson.
 import calls { Edit, Seen }
 import time
-import server/backend { Now, Staff, Tx }
+import server/backend { Staff, Tx }
 import ../share/slots { Slot }
 import ./groups { GroupLabel }
 import ./notices
@@ -63,9 +63,9 @@ export query of_group(_: Staff, db: State, group_id: Text) -> List<SessionLabel>
 // Adds a run of lessons, or none of them if one doesn't fit. The first is at `slot`, and the rest
 // follow on that day of each week, and on the days in `also_on`.
 export mutation add(
-  _: Staff,
-  now: Now,
+  staff: Staff,
   edit db: State,
+  edit tx: Tx,
   group_id: Text,
   first_lesson: Lesson,
   last_lesson: Lesson?,
@@ -81,9 +81,13 @@ export mutation add(
   for lesson in first_lesson..=last {
     invariant db.only_fills_free_seats(old db)
 
-    db.add_session(group_id, lesson, session_at(Slot { ..slot, date }, now), now)
+    db.add_session(group_id, lesson, session_at(Slot { ..slot, date }, tx.now), tx.now)
     date = next_meeting_day(date, slot.date.weekday(), also_on)
   }
+
+  added = if last == first_lesson { "lesson {last}" } else { "lessons {first_lesson} to {last}" }
+  news = "Your group now has {added}, starting {slots.day_text(slot.date)}."
+  notices.tell_group(edit db, edit tx, staff, group_id, [], news)
 }
 
 fn next_meeting_day(after: time.Date, weekday: Weekday, also_on: [Weekday]) -> time.Date {
@@ -113,9 +117,7 @@ export mutation change(
   saved = slot_of(moved)
   if saved != current.slot {
     news = "Lesson {lesson} with {current.group.name} is now on {saved.when_and_where_text()}."
-    for id in people_concerned(db, staff, group_id, [lesson]) {
-      notices.tell(edit db, edit tx, id, news)
-    }
+    notices.tell_group(edit db, edit tx, staff, group_id, [lesson], news)
   }
 
   saved
@@ -134,23 +136,26 @@ export mutation postpone(staff: Staff, edit db: State, edit tx: Tx, seen: Seen<S
   }
 
   news = "{group.name}'s sessions from lesson {first} on are now a week later."
-  for id in people_concerned(db, staff, group.id, lessons) {
-    notices.tell(edit db, edit tx, id, news)
-  }
+  notices.tell_group(edit db, edit tx, staff, group.id, lessons, news)
 }
 
 // A session that has started can be canceled too, since it may not have taken place.
 export mutation cancel(staff: Staff, edit db: State, edit tx: Tx, seen: Seen<SessionLabel>) {
   session = as_seen(db, seen)
-  for id in people_concerned(db, staff, session.group.id, [session.lesson]) {
-    notices.tell(edit db, edit tx, id, "Lesson {session.phrase()} is canceled.")
-  }
-
+  news = "Lesson {session.phrase()} is canceled."
+  notices.tell_group(edit db, edit tx, staff, session.group.id, [session.lesson], news)
   db.cancel_session(session.group.id, session.lesson)
 }
 
-// The group's members, and whoever has a makeup with it for one of these lessons.
-fn people_concerned(db: State, staff: Staff, group_id: Str, lessons: [Int]) -> Set<Text> {
-  seats = lessons.flat_map(lesson => db.seats_in(staff, group_id, lesson))
-  Set.of(db.members_of(group_id) + seats.filter_map(seat => seat.occupant_id))
+// Cancels this session and the group's later ones, as when they were entered on the wrong day.
+export mutation cancel_from(staff: Staff, edit db: State, edit tx: Tx, seen: Seen<SessionLabel>) {
+  SessionLabel { group, lesson: first, .. } = as_seen(db, seen)
+  if db.session(group.id, first).has_started(tx.now) {
+    fail calls.invalid("Sessions that have started can only be canceled one at a time.")
+  }
+
+  lessons = db.lessons_of(group.id).filter(lesson => lesson >= first)
+  news = "{group.name}'s sessions from lesson {first} on are canceled."
+  notices.tell_group(edit db, edit tx, staff, group.id, lessons, news)
+  for lesson in lessons { db.cancel_session(group.id, lesson) }
 }

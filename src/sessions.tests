@@ -133,11 +133,36 @@ test "a canceled session loses its visitors, and its members keep their makeups"
     tab = school.teacher.open_tab("/groups/{school.elm}/lessons/1")
     tab.click("Change")
     tab.click("Cancel session")
-    tab.click("Cancel it")
+    tab.click("Yes, cancel")
     expect tab.texts(css("td a")) == ["Lesson 2", "Lesson 3"]
     expect school.al.book(elm) fails e and e.message == "That session isn't on the schedule."
 
     school.teacher.send(Server.sessions.add(school.elm, 1, none, march(4), []))
     expect school.list(school.elm, 1) == ["Bea"] and school.list(school.oak, 1) == ["Al", "Bo"]
+  })
+}
+
+test "a run of sessions can be canceled at once and entered again, and the group is told"
+    with scenarios, test_tabs {
+  play(() => {
+    school = open_school()
+    wait(24h)
+    expect school.teacher.send(
+      Server.sessions.cancel_from(Seen.of(school.session(school.oak, 1)))
+    ) fails e and e.message.contains("one at a time")
+    tab = school.teacher.open_tab("/groups/{school.oak}/lessons/2")
+    tab.click("Change")
+    tab.click("Cancel this and later sessions")
+    tab.click("Yes, cancel")
+    expect tab.texts(css("td a")) == ["Lesson 1"]
+    tab.click("Groups")
+    expect tab.texts(css(".tile p"))
+      == ["2 members · 1 session", "2 members · 3 sessions", "1 member · 3 sessions"]
+
+    school.teacher.send(Server.sessions.add(school.oak, 2, 3, march(9), []))
+    expect school.ann.client.send(Server.notices.mine())[1..].map(it => it.text) == [
+      "Oak's sessions from lesson 2 on are canceled.",
+      "Your group now has lessons 2 to 3, starting Tue, Mar 9.",
+    ]
   })
 }

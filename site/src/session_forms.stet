@@ -71,17 +71,18 @@ pub view SessionMenu(session: SessionLabel, has_started: Bool) {
   }
 
   fn cancel() {
-    detail = "Its list is erased, and anyone who had a makeup in it will need another."
-    if await dialog.confirm(
-      "Cancel this session?",
-      detail: detail,
-      accept: "Cancel it",
-      decline: "Keep it",
-      is_destructive: true,
-    ) {
-      await Server.sessions.cancel(@decision.seen)
-      router.replace("/groups/{session.group.id}")
+    if not await confirm_canceling("Cancel this session?") { return }
+    await Server.sessions.cancel(@decision.seen)
+    router.replace("/groups/{session.group.id}")
+  }
+
+  fn cancel_from_here() {
+    if not await confirm_canceling("Cancel this session, and all the group's later ones?") {
+      return
     }
+
+    await Server.sessions.cancel_from(@decision.seen)
+    router.replace("/groups/{session.group.id}")
   }
 
   <menus.Menu>
@@ -91,10 +92,27 @@ pub view SessionMenu(session: SessionLabel, has_started: Bool) {
       <menus.MenuItem on.click={await postpone()}>"Postpone by a week"</menus.MenuItem>
     }
     <menus.MenuItem on.click={await cancel()}>"Cancel session"</menus.MenuItem>
+    if not has_started {
+      <menus.MenuItem on.click={await cancel_from_here()}>
+        "Cancel this and later sessions"
+      </menus.MenuItem>
+    }
   </menus.Menu>
   if @is_editing {
     <EditSessionDialog session={session} on.close={@is_editing = false}/>
   }
+}
+
+fn confirm_canceling(question: Str) -> Bool {
+  detail =
+    "A canceled session's list is erased, and anyone who had a makeup in it will need another."
+  await dialog.confirm(
+    question,
+    detail: detail,
+    accept: "Yes, cancel",
+    decline: "No",
+    is_destructive: true,
+  )
 }
 
 view EditSessionDialog(session: SessionLabel, on.close) {
