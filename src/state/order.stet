@@ -33,10 +33,11 @@ fn are_in_order(lesson: Int, session: Session, other_lesson: Int, other: Session
   other_lesson == lesson or session.ends <= other.starts
 }
 
-// Returns one of the group's other lessons that `session` would be on the wrong side of.
+// Returns the group's previous or next lesson, if `session` would be on the wrong side of it.
 fn State.clash_in_group(self, group_id: Str, lesson: Int, session: Session) -> Int? {
-  for key in @sessions.all().under(group_id).keys() {
-    other = @sessions.get(key) else continue
+  earlier = @sessions.all().under(group_id).before((group_id, lesson)).reversed()
+  later = @sessions.all().under(group_id).after((group_id, lesson))
+  for (key, other) in earlier.limit(1).to_list() + later.limit(1).to_list() {
     if not are_in_order(lesson, session, key.1, other) { return key.1 }
   }
 
@@ -49,19 +50,52 @@ fn State.attended(self, person_id: Str, lesson: Int) -> Session? {
   @sessions.get((booking.group_id, lesson))
 }
 
-// Returns one of the person's other lessons that `session` would be on the wrong side of.
+// Returns the person's previous or next lesson, if `session` would be on the wrong side of it.
 fn State.clash(self, person_id: Str, lesson: Int, session: Session) -> Int? {
-  claim (result is none) == every other_lesson: Int {
-    if @attended(person_id, other_lesson) is some(booked) {
-      are_in_order(lesson, session, other_lesson, booked)
+  // Looking at those two is as good as looking at them all.
+  claim if @is_valid() {
+    (result is none) == every other_lesson: Int {
+      if @attended(person_id, other_lesson) is some(booked) {
+        are_in_order(lesson, session, other_lesson, booked)
+      }
     }
   }
 
-  for key in @bookings.all().under(person_id).keys() {
-    other = @attended(person_id, key.1) else continue
-    if not are_in_order(lesson, session, key.1, other) { return key.1 }
+  if @previous_lesson(person_id, lesson) is some(previous)
+      and @attended(person_id, previous) is some(earlier)
+      and session.starts < earlier.ends {
+    return previous
   }
 
+  next = try @next_lesson(person_id, lesson)
+  later = try @attended(person_id, next)
+  if later.starts < session.ends { next } else { none }
+}
+
+fn State.previous_lesson(self, person_id: Str, lesson: Int) -> Int? {
+  claim if result is some(found) { found < lesson and @bookings.has((person_id, found)) }
+  claim every other: Int {
+    if other < lesson and @bookings.has((person_id, other)) {
+      result is some(found) and other <= found
+    }
+  }
+
+  for row in @bookings.all().under(person_id).before((person_id, lesson)).reversed() {
+    return row.key().1
+  }
+
+  none
+}
+
+fn State.next_lesson(self, person_id: Str, lesson: Int) -> Int? {
+  claim if result is some(found) { lesson < found and @bookings.has((person_id, found)) }
+  claim every other: Int {
+    if lesson < other and @bookings.has((person_id, other)) {
+      result is some(found) and found <= other
+    }
+  }
+
+  for row in @bookings.all().under(person_id).after((person_id, lesson)) { return row.key().1 }
   none
 }
 
