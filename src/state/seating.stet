@@ -11,6 +11,12 @@ fn State.is_taken(self, seat: SeatKey) -> Bool {
 
 // Whether the session that the person has booked for this lesson has started.
 fn State.has_begun(self, person_id: Str, lesson: Int, now: Moment) -> Bool {
+  // The rules and the code both call this, so only this claim would notice a mistake in it.
+  claim result
+    == (@bookings.row((person_id, lesson)) is some(booking)
+      and @sessions.row((booking.group_id, lesson)) is some(booked)
+      and booked.starts <= now)
+
   @attended(person_id, lesson) is some(session) and session.has_started(now)
 }
 
