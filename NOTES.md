@@ -17,9 +17,23 @@
 
 ## Who may see and do what
 - **A visitor** can sign in or create an account, and sees nothing else.
-- **An employee** sees their own lessons, and how many chairs are free in the sessions that would keep those in order. They never learn who is away or who took their seat. Until a teacher puts them in a group, they see no sessions at all.
+- **An employee** sees their own lessons, and how many chairs are free in the sessions that would keep those in order. They're never told who is away or who took their seat. Until a teacher puts them in a group, they see no sessions at all.
 - **A teacher** enters groups and sessions, invites employees and puts them in groups, and sees every session's list. They can do for any employee whatever that employee can.
 - **An admin** is a teacher who also gives out roles.
 
 ## Other rules
 - Every date and time is Quebec's (Eastern time), wherever the reader is.
+- A lesson may start at the very minute that the previous one ends.
+- An employee sees their choices before they give up their seat. Taking a chair frees their old one in the same step, and if the chair has gone, they keep the old one.
+- Of several free seats, a makeup takes one whose holder has the lesson elsewhere, and otherwise the one that was freed first.
+- Taking a seat back cancels that lesson's makeup, and is refused if it would put another makeup out of order. Canceling a makeup doesn't take the seat back.
+- A teacher can cancel an employee's makeup, but not one in the teacher's own seat. Canceling the session, or taking that employee out of their group, still ends it.
+- Someone who didn't come and hadn't said so can make the lesson up once a teacher marks them absent. That can be undone for a group's own member, but not for a visitor.
+- Sessions are entered for the future, start and end on one day, and are numbered from 1 to 999. A group has one session for each lesson. Different groups' sessions may overlap.
+- A session can't be moved or postponed once it has started, or if that would put someone's lessons out of order. The refusal names them.
+- Canceling a session erases its list, even if it's in the past. Makeups in it are canceled, and those that its members have elsewhere stay.
+- Changing someone's group cancels their coming seats and makeups, and so does disabling their account or withdrawing their invitation. A colleague who has one of their seats keeps it. Past lists don't change.
+- Someone who joins a group late may make up a lesson that it has already had, if another group's session fits.
+- A group can be deleted only when it has no members and no sessions.
+- Employees are told on their first screen, and by mail, when a teacher changes their group, their sessions or their seat.
+- When a colleague frees a chair in a session that was full, everyone who has no seat for that lesson and could use it gets a mail, at most once an hour for each session. The chair isn't held for them.
