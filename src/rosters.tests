@@ -25,6 +25,10 @@ test "a session's list has its visitors in place of its absentees, and follows t
     expect tab.texts(css(".absent a")) == ["Bea", "Bo"]
     expect tab.texts(css(".absent small"))
       == ["Instead: Mon, Mar 1, 12:00–13:00 Oak", "No makeup booked"]
+
+    school.ann.give_up(elm)
+    wait(5s)
+    expect tab.texts(css(".stats dd")) == ["2", "0", "2", "2"]
     expect school.bo.client.send(Server.rosters.one(school.elm, 1)) fails e and e.kind is :forbidden
   })
 }

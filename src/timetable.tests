@@ -162,3 +162,27 @@ test "a makeup takes one chair, whatever the network does" with test_tabs {
     expect tab.is_visible("Your makeup") and open_lesson(school.al, 1).is_visible("1 free chair")
   })
 }
+
+test "the limits shown are the nearest lessons that the employee has a seat in" with test_tabs {
+  play(() => {
+    school = open_school()
+    tab = open_lesson(school.ann, 3)
+    expect tab.texts(css(".limit strong")) == ["After your lesson 2"]
+    expect open_lesson(school.ann, 1).texts(css(".limit strong")) == ["Before your lesson 2"]
+    school.ann.give_up(school.session(school.oak, 2))
+    wait(5s)
+    expect tab.texts(css(".limit strong")) == ["After your lesson 1"]
+  })
+}
+
+test "a teacher books a makeup for an employee, from the session's list" with test_tabs {
+  play(() => {
+    school = open_school()
+    school.bo.give_up(school.session(school.elm, 1))
+    tab = school.teacher.open_tab("/groups/{school.oak}/lessons/1")
+    tab.click("Ann")
+    expect tab.is_visible("You're acting for Ann, and this is what they see.")
+    tab.click("Take a chair with Elm")
+    expect school.list(school.elm, 1) == ["Ann", "Bea"] and school.list(school.oak, 1) == ["Al"]
+  })
+}
