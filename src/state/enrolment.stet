@@ -3,6 +3,7 @@ part of state
 
 // Past sessions keep their lists. With no group, the person has no more lessons.
 pub fn State.set_group(edit self, person_id: Str, group_id: Text?, now: Moment) {
+  // Leaving a group and rejoining it is no way to get a taken seat back.
   claim every key: (Text, Int) {
     if @bookings.row(key) is some(booking) and (old @bookings).row(key) != booking {
       every other_id: Text { (old @bookings).row((other_id, key.1)) != booking }

@@ -18,6 +18,7 @@ spec fn State.is_in_order(self) -> Bool {
   }
 }
 
+// Every booking also has to have its session, or adding that later could break the order.
 pub spec fn State.is_valid(self) -> Bool {
   @is_in_order() and every key: (Text, Int) {
     if @bookings.row(key) is some(booking) { @sessions.row((booking.group_id, key.1)) is not none }

@@ -38,10 +38,15 @@ pub fn State.cancel_session(edit self, group_id: Str, lesson: Int) {
 }
 
 fn State.check_fits_list(self, group_id: Str, lesson: Int, moved: Session) {
-  claim if succeeds {
+  // Everyone on the list could have this lesson at `moved`, and keep all their others.
+  claim if succeeds and @is_valid() {
     every person_id: Text {
-      if @bookings.row((person_id, lesson))?.group_id == group_id {
-        @clash(person_id, lesson, moved) is none
+      every other_lesson: Int {
+        if @bookings.row((person_id, lesson))?.group_id == group_id
+            and @bookings.row((person_id, other_lesson)) is some(booking)
+            and @sessions.row((booking.group_id, other_lesson)) is some(booked) {
+          are_in_order(lesson, moved, other_lesson, booked)
+        }
       }
     }
   }
