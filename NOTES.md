@@ -4,6 +4,7 @@
 - **May someone whose seat was taken use another free chair in their own group's session?** The brief says that a lesson is made up with another group, so today they can't.
 - **What is "the previous lesson" of someone who missed that one too?** Today it's the nearest earlier lesson that they have a seat in, and the same goes for the next one. A lesson that they have no seat in sets no limit.
 - **May someone repeat a lesson?** Today nobody has two seats for one lesson. Someone who moves to a group that's behind skips the lessons that they've had, and their seat in those is free for others.
+- **May a teacher take back a seat that came free because they canceled its session, or took the colleague in it out of their group?** Today they can, since a lone teacher has to be able to do both. So a teacher could get round rule 2 by doing one and then undoing it, though the colleague is told of a canceled session or a change of group.
 
 ## Rules that always hold
 1. A makeup falls after the employee's previous lesson and before their next one. Those are the sessions that they actually attend, which may be makeups too.
@@ -27,7 +28,7 @@
 - An employee sees their choices before they give up their seat. Taking a chair frees their old one in the same step, and if the chair has gone, they keep the old one.
 - Of several free seats, a makeup takes one whose holder has the lesson elsewhere, and otherwise the one that was freed first.
 - Taking a seat back cancels that lesson's makeup, and is refused if it would put another makeup out of order. Canceling a makeup doesn't take the seat back.
-- A teacher can cancel an employee's makeup, but not one in the teacher's own seat. Canceling the session, or taking that employee out of their group, still ends it.
+- A teacher can end an employee's makeup, but not one in the teacher's own seat, whether by canceling it, taking back the employee's own seat, booking them another chair or marking them absent. Another teacher can. Canceling the session, or taking that employee out of their group, still ends it.
 - Someone who didn't come and hadn't said so can make the lesson up once a teacher marks them absent. That can be undone for a group's own member, but not for a visitor.
 - Sessions are entered for the future, start and end on one day, and are numbered from 1 to 999. A group has one session for each lesson. Different groups' sessions may overlap.
 - A session can't be moved or postponed once it has started, or if that would put someone's lessons out of order. The refusal names them.

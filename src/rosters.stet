@@ -66,7 +66,7 @@ export mutation mark_absent(
   seen: Seen<SessionLabel>,
 ) {
   session = sessions.as_seen(db, seen)
-  db.mark_absent(staff, person_id, session.group.id, session.lesson, tx.now)
+  db.mark_absent(staff, tx, person_id, session.group.id, session.lesson)
   notices.tell(edit db, edit tx, person_id, session.taken_off_notice())
 }
 

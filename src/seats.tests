@@ -2,13 +2,16 @@
 import tasks
 import server/scenarios { anonymous, kill, start, wait }
 import ./main { play }
-import ./school { add_group, enrolled, open_school }
+import ./school { Employee, School, add_group, enrolled, open_school }
 import ./account
-import ./people
+import ./people { invited }
+import ./rosters
+import ./timetable
 
 with scenarios
 
 const no_chair = "There's no free chair left in that session."
+const own_seat = "You can't cancel a makeup that uses your own seat."
 const seat_taken = "A colleague has taken this seat, so it can't be taken back."
 
 test "a seat can be given up and taken back until its session starts" {
@@ -71,16 +74,66 @@ test "a taken seat can't be taken back, even after a restart, until the colleagu
   })
 }
 
-test "a teacher who takes lessons can't cancel the makeup in their own seat" {
+// The teacher joins Elm and gives up lesson 1, and Ann takes that seat.
+fn lend_teachers_seat(school: School) -> Employee {
+  holder = Employee { id: school.teacher.send(Server.account.me()).id, client: school.teacher }
+  school.teacher.send(Server.people.set_group(holder.id, school.elm))
+  holder.give_up(school.session(school.elm, 1))
+  school.ann.book(school.session(school.elm, 1))
+  holder
+}
+
+test "a teacher can't move a colleague out of the teacher's own seat, though another teacher can" {
   play(() => {
     school = open_school()
-    elm = school.session(school.elm, 1)
-    teacher_id = school.teacher.send(Server.account.me()).id
-    school.teacher.send(Server.people.set_group(teacher_id, school.elm))
-    school.teacher.send(Server.seats.give_up(teacher_id, Seen.of(elm)))
-    school.ann.book(elm)
-    expect school.teacher.send(Server.seats.give_up(school.ann.id, Seen.of(elm))) fails e
+    holder = lend_teachers_seat(school)
+    (elm, fir) = (school.session(school.elm, 1), school.session(school.fir, 1))
+    school.cy.give_up(fir)
+    school.ann.give_up(school.session(school.oak, 2))  // Fir's lesson 1 now fits.
+    moving_ann = each(
+      Server.seats.give_up(school.ann.id, Seen.of(elm)),
+      Server.seats.take_back(school.ann.id, Seen.of(school.session(school.oak, 1))),
+      Server.seats.book_makeup(school.ann.id, Seen.of(fir)),
+    )
+    expect school.teacher.send(moving_ann) fails e
       and e.kind is :forbidden
+      and e.message == own_seat
+    expect holder.take_back(elm) fails e and e.message == seat_taken
+    expect school.list(school.elm, 1) == ["Ann", "Bea", "Bo"]
+
+    invited("di", :teacher).0.send(moving_ann)
+    holder.take_back(elm)
+  })
+}
+
+test "a teacher can't get their seat back by marking the colleague in it absent" {
+  play(() => {
+    school = open_school()
+    (holder, seen) = (lend_teachers_seat(school), Seen.of(school.session(school.elm, 1)))
+    wait(72h)
+    expect school.teacher.send(Server.rosters.mark_absent(school.ann.id, seen)) fails e
+      and e.message == own_seat
+    expect school.teacher.send(Server.rosters.mark_present(holder.id, seen)) fails e
+      and e.message == seat_taken
+
+    invited("di", :teacher).0.send(Server.rosters.mark_absent(school.ann.id, seen))
+    expect school.list(school.elm, 1) == ["Bea", "Bo"]
+  })
+}
+
+test "a makeup in a teacher's seat still ends with its session, or when the colleague leaves" {
+  play(() => {
+    school = open_school()
+    _ = lend_teachers_seat(school)
+    school.teacher.send(
+      each(
+        Server.sessions.cancel(Seen.of(school.session(school.elm, 1))),
+        Server.people.set_group(school.ann.id, school.fir),
+        Server.people.set_disabled(school.ann.id, true),
+      )
+    )
+    plans = school.teacher.send(Server.timetable.of(school.ann.id)).plans
+    expect not plans.any(plan => plan.status is :makeup)
   })
 }
 

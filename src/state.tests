@@ -27,7 +27,16 @@ fn sample_state() -> State {
 
 // Returns the name of the rule that stops `user_id` from making this edit, if any does.
 fn broken_rule(user_id: Str, role: Int = 0, today: Int = 0, make_edit: fn(edit State)) -> Text? {
-  before = sample_state()
+  broken_rule_in(sample_state(), user_id, role, today, make_edit)
+}
+
+fn broken_rule_in(
+  before: State,
+  user_id: Str,
+  role: Int = 0,
+  today: Int = 0,
+  make_edit: fn(edit State),
+) -> Text? {
   var after = copy before, tx = saved_state.fake_tx(user_id, day(today), role)
   make_edit(edit after)
   saved_state.run_rules(before, after, edit tx)
@@ -37,6 +46,13 @@ fn broken_rule(user_id: Str, role: Int = 0, today: Int = 0, make_edit: fn(edit S
 // Books a seat in lesson 1, with none of the mutations' checks.
 fn force(edit db: State, person_id: Str, group_id: Str, holder_id: Str) {
   db.bookings.put((person_id, 1), Booking { group_id, holder_id })
+}
+
+// Ann is making up lesson 1 in Bo's seat.
+fn state_with_makeup() -> State {
+  var db = sample_state()
+  force(edit db, "ann", "elm", "bo")
+  db
 }
 
 test "only a teacher can set someone else's name" {
@@ -84,6 +100,20 @@ test "nobody gets a seat that someone has, even from a teacher" {
     db.bookings.remove(("ann", 1))
     force(edit db, "bo", "oak", "ann")
   }) == "nobody gets a seat that someone has"
+}
+
+test "a seat's holder can't move a colleague out of it, even as a teacher" {
+  (lent, user_id) = (state_with_makeup(), each("bo", "eve"))
+  rule: Text? = if user_id == "bo" {
+    "a seat's holder can't move a colleague out of it"
+  } else {
+    none
+  }
+
+  expect broken_rule_in(lent, user_id, teacher, db => db.bookings.remove(("ann", 1))) == rule
+  expect broken_rule_in(lent, user_id, teacher, db => force(edit db, "ann", "oak", "ann")) == rule
+  expect broken_rule_in(lent, user_id, teacher, db => db.cancel_session("elm", 1)) is none
+  expect broken_rule_in(lent, user_id, teacher, db => db.set_group("ann", none, day(0))) is none
 }
 
 test "only a teacher corrects a session that has started" {

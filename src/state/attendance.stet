@@ -5,16 +5,17 @@ part of state
 pub fn State.mark_absent(
   edit self,
   _staff: Staff,
+  tx: saved_state.Tx,
   person_id: Str,
   group_id: Str,
   lesson: Int,
-  now: Moment,
 ) {
-  if not @session(group_id, lesson).has_started(now) {
+  if not @session(group_id, lesson).has_started(tx.now) {
     fail calls.invalid("That session hasn't started yet.")
   }
 
-  if @bookings.get((person_id, lesson))?.group_id == group_id { @vacate(person_id, lesson, now) }
+  if @bookings.get((person_id, lesson))?.group_id != group_id { return }
+  @vacate_for(Learner { id: person_id, caller_id: tx.user_id }, lesson, tx.now)
 }
 
 // For someone who sat in their own seat after all.

@@ -40,7 +40,7 @@ pub fn State.book_makeup(edit self, learner: Learner, group_id: Str, lesson: Int
 
   seat = @free_seats(group_id, lesson).min_by(key => @lending_order(key))
     else panic("makeup_obstacle has found a free seat")
-  @vacate(learner.id, lesson, now)
+  @vacate_for(learner, lesson, now)
   @bookings.put((learner.id, lesson), Booking { group_id, holder_id: seat.2 })
 }
 

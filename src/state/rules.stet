@@ -33,7 +33,20 @@ pub State is saved_state.Stored {
     )
     proved require kept_own
 
-    // With the rule above, this is why a seat's holder can't take it back from a colleague.
+    // A holder who is a teacher may still cancel the session, or change the colleague's group.
+    spares_visitors = bookings.all_changes(before.bookings, (key, ended, _) => {
+      booking = ended else return true
+      booking.holder_id != tx.user_id
+        or key.0 == tx.user_id
+        or not sessions.has((booking.group_id, key.1))
+        or regular_groups.get(key.0) != before.regular_groups.get(key.0)
+    })
+
+    kept_visitors =
+      tx.keeps_rule("a seat's holder can't move a colleague out of it", spares_visitors)
+    proved require kept_visitors
+
+    // With the two rules above, this is why a seat's holder can't take it back from a colleague.
     only_free_seats = bookings.all_changes(before.bookings, (key, _, changed) => {
       booking = changed else return true
       not before.is_taken(booking.seat(key.1))

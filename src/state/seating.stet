@@ -67,12 +67,7 @@ pub fn State.give_up(edit self, learner: Learner, group_id: Str, lesson: Int, no
     fail calls.invalid(Obstacle.started.reason(lesson))
   }
 
-  // Otherwise a teacher who takes lessons could clear their seat, and then take it back.
-  if booking.holder_id == learner.caller_id and learner.id != learner.caller_id {
-    fail calls.forbidden("You can't cancel a makeup that uses your own seat.")
-  }
-
-  @vacate(learner.id, lesson, now)
+  @vacate_for(learner, lesson, now)
 }
 
 pub fn State.take_back_obstacle(
@@ -96,8 +91,19 @@ pub fn State.take_back(edit self, learner: Learner, group_id: Str, lesson: Int, 
     fail calls.invalid(obstacle.reason(lesson))
   }
 
-  @vacate(learner.id, lesson, now)
+  @vacate_for(learner, lesson, now)
   @bookings.put((learner.id, lesson), own)
+}
+
+// Frees the learner's seat, unless it's one that the caller has lent them. Otherwise a teacher who
+// takes lessons could move a colleague out of their seat, and then take it back.
+fn State.vacate_for(edit self, learner: Learner, lesson: Int, now: Moment) {
+  holder_id = @bookings.get((learner.id, lesson))?.holder_id
+  if holder_id == learner.caller_id and learner.id != learner.caller_id {
+    fail calls.forbidden("You can't cancel a makeup that uses your own seat.")
+  }
+
+  @vacate(learner.id, lesson, now)
 }
 
 // Frees the seat that the person has for this lesson.
