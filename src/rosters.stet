@@ -78,6 +78,6 @@ export mutation mark_present(
   seen: Seen<SessionLabel>,
 ) {
   session = sessions.as_seen(db, seen)
-  db.mark_present(staff, person_id, session.group.id, session.lesson)
+  db.mark_present(staff, tx, person_id, session.group.id, session.lesson)
   notices.tell(edit db, edit tx, person_id, session.put_on_notice())
 }

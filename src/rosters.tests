@@ -55,6 +55,21 @@ test "someone whom the teacher marks absent can make the lesson up" {
   })
 }
 
+test "someone can be marked present once the session has started, even if they've since left" {
+  play(() => {
+    school = open_school()
+    oak = school.session(school.oak, 1)
+    marking = Server.rosters.mark_present(school.ann.id, Seen.of(oak))
+    school.ann.give_up(oak)
+    expect school.teacher.send(marking) fails e and e.message == "That session hasn't started yet."
+
+    wait(24h)
+    school.teacher.send(Server.people.set_group(school.ann.id, none))
+    school.teacher.send(marking)
+    expect school.list(school.oak, 1) == ["Al", "Ann"]
+  })
+}
+
 test "someone who changes group stays on past lists, and doesn't repeat a lesson" {
   play(() => {
     school = open_school()

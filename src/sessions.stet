@@ -80,6 +80,7 @@ export mutation add(
   var date = slot.date
   for lesson in first_lesson..=last {
     invariant db.only_fills_free_seats(old db)
+    invariant db.only_seats_members(old db, tx.now)
 
     db.add_session(group_id, lesson, session_at(Slot { ..slot, date }, tx.now), tx.now)
     date = next_meeting_day(date, slot.date.weekday(), also_on)
@@ -157,5 +158,9 @@ export mutation cancel_from(staff: Staff, edit db: State, edit tx: Tx, seen: See
   lessons = db.lessons_of(group.id).filter(lesson => lesson >= first)
   news = "{group.name}'s sessions from lesson {first} on are canceled."
   notices.tell_group(edit db, edit tx, staff, group.id, lessons, news)
-  for lesson in lessons { db.cancel_session(group.id, lesson) }
+  for lesson in lessons {
+    invariant db.only_cancels_sessions(old db)
+
+    db.cancel_session(group.id, lesson)
+  }
 }

@@ -96,6 +96,8 @@ fn State.bookings_in(self, group_id: Str, lesson: Int) -> List<(Text, Int)> {
     if @bookings.row((person_id, lesson))?.group_id == group_id { result.has((person_id, lesson)) }
   }
 
+  claim every key in result { key.1 == lesson and @bookings.row(key)?.group_id == group_id }
+
   @bookings.all_with_key(it => it.session, (group_id, lesson)).keys()
 }
 

@@ -48,6 +48,10 @@ fn force(edit db: State, person_id: Str, group_id: Str, holder_id: Str) {
   db.bookings.put((person_id, 1), Booking { group_id, holder_id })
 }
 
+fn add_chair(edit db: State, group_id: Str, lesson: Int, holder_id: Str) {
+  db.seats.put((group_id, lesson, holder_id), Seat { freed_at: day(0) })
+}
+
 // Ann is making up lesson 1 in Bo's seat.
 fn state_with_makeup() -> State {
   var db = sample_state()
@@ -67,8 +71,10 @@ test "only a teacher changes the program" {
   expect broken_rule("ann", role, db => db.groups.put("ash", Group { name: "Ash", hue: 1 })) == rule
   expect broken_rule("ann", role, db => db.sessions.put(("oak", 1), session_on(2))) == rule
   expect broken_rule("ann", role, db => db.regular_groups.put("ann", "elm")) == rule
-  expect broken_rule("ann", role, db => db.seats.put(("elm", 1, "ann"), Seat { freed_at: day(0) }))
-    == rule
+
+  var joined = sample_state()
+  joined.regular_groups.put("di", "elm")
+  expect broken_rule_in(joined, "di", role, db => add_chair(edit db, "elm", 1, "di")) == rule
 }
 
 test "a group's lessons are in order" {
@@ -85,8 +91,11 @@ test "everyone's lessons are in order" {
 
 test "everyone who is booked has a seat" {
   expect broken_rule("ann", db => force(edit db, "ann", "elm", "ann")) is not none
-  expect broken_rule("ann", db => db.seats.remove(("oak", 1, "ann")))
-    == "everyone who is booked has a seat"
+  expect broken_rule("ann", db => db.seats.remove(("oak", 1, "ann"))) is not none
+  expect broken_rule("eve", teacher, db => {
+    db.regular_groups.remove("ann")
+    db.seats.remove(("oak", 1, "ann"))
+  }) == "everyone who is booked has a seat"
 }
 
 test "only a teacher changes where someone else sits" {
@@ -133,6 +142,51 @@ test "a makeup uses a seat that another group already had" {
       force(edit db, "ann", "elm", "bo")
     }
   }) == "a makeup uses a seat that another group already had"
+}
+
+test "someone with no group has no makeup" {
+  var db = sample_state()
+  db.set_group("ann", none, day(0))
+  expect broken_rule_in(db, "ann", after => force(edit after, "ann", "elm", "bo"))
+    == "a makeup uses a seat that another group already had"
+}
+
+test "a person's own seat is in their own group, or was when its session started" {
+  rule = "a person's own seat is in their own group"
+  expect broken_rule("eve", teacher, today: each(0, 3), db => {
+    add_chair(edit db, "elm", 1, "ann")
+    force(edit db, "ann", "elm", "ann")
+  }) == rule
+
+  var left = sample_state()
+  left.set_group("bo", none, day(3))
+  expect broken_rule_in(left, "eve", teacher, today: 2, db => force(edit db, "bo", "elm", "bo"))
+    == rule
+  expect broken_rule_in(left, "eve", teacher, today: 3, db => force(edit db, "bo", "elm", "bo"))
+    is none
+}
+
+test "a session gains a chair only for a member, before it starts" {
+  rule = "a session gains a chair only for a member, before it starts"
+  var joined = sample_state()
+  joined.regular_groups.put("di", "elm")
+  expect broken_rule_in(joined, "eve", teacher, db => add_chair(edit db, "elm", 1, "di")) is none
+  expect broken_rule_in(
+    joined,
+    "eve",
+    teacher,
+    db => add_chair(edit db, "elm", 1, each("ann", "nobody")),
+  ) == rule
+  expect broken_rule_in(joined, "eve", teacher, db => add_chair(edit db, "elm", 3, "di")) == rule
+  expect broken_rule_in(joined, "eve", teacher, today: 3, db => add_chair(edit db, "elm", 1, "di"))
+    == rule
+}
+
+test "a member loses a seat only with its session" {
+  rule = "a member loses a seat only with its session"
+  (role, leavers) = (each(0, teacher), Seat { freed_at: day(0), has_holder_left: true })
+  expect broken_rule("ann", role, db => db.seats.remove(("elm", 1, "bo"))) == rule
+  expect broken_rule("ann", role, db => db.seats.put(("elm", 1, "bo"), leavers)) == rule
 }
 
 test "only its reader dismisses a notice" {

@@ -10,16 +10,20 @@ pub fn State.mark_absent(
   group_id: Str,
   lesson: Int,
 ) {
-  if not @session(group_id, lesson).has_started(tx.now) {
-    fail calls.invalid("That session hasn't started yet.")
-  }
-
+  @check_has_started(group_id, lesson, tx.now)
   if @bookings.get((person_id, lesson))?.group_id != group_id { return }
   @vacate_for(Learner { id: person_id, caller_id: tx.user_id }, lesson, tx.now)
 }
 
 // For someone who sat in their own seat after all.
-pub fn State.mark_present(edit self, _staff: Staff, person_id: Str, group_id: Str, lesson: Int) {
+pub fn State.mark_present(
+  edit self,
+  _staff: Staff,
+  tx: saved_state.Tx,
+  person_id: Str,
+  group_id: Str,
+  lesson: Int,
+) {
   own = Booking { group_id, holder_id: person_id }
   if @bookings.get((person_id, lesson)) is some(booking) {
     if booking == own { return }
@@ -28,9 +32,16 @@ pub fn State.mark_present(edit self, _staff: Staff, person_id: Str, group_id: St
 
   if not @seats.has(own.seat(lesson)) { fail calls.invalid("They have no seat in that session.") }
   if @is_taken(own.seat(lesson)) { fail calls.invalid(Obstacle.seat_taken.reason(lesson)) }
+  @check_has_started(group_id, lesson, tx.now)
   if @clash(person_id, lesson, @session(group_id, lesson)) is some(other) {
     fail calls.invalid(Obstacle.out_of_order(other).reason(lesson))
   }
 
   @bookings.put((person_id, lesson), own)
+}
+
+fn State.check_has_started(self, group_id: Str, lesson: Int, now: Moment) {
+  if not @session(group_id, lesson).has_started(now) {
+    fail calls.invalid("That session hasn't started yet.")
+  }
 }

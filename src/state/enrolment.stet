@@ -22,6 +22,11 @@ fn State.cancel_coming_bookings(edit self, person_id: Str, now: Moment) {
       or (key.0 == person_id and @bookings.row(key) is none)
   }
 
+  claim every key: SeatKey {
+    @seats.row(key)?.has_holder_left == (old @seats).row(key)?.has_holder_left
+      or ((old @seats).row(key)?.has_holder_left == true and @seats.row(key) is none)
+  }
+
   for key in @bookings.all().under(person_id).keys() {
     session = @attended(person_id, key.1) else continue
     if not session.has_started(now) { @vacate(person_id, key.1, now) }
@@ -29,6 +34,13 @@ fn State.cancel_coming_bookings(edit self, person_id: Str, now: Moment) {
 }
 
 fn State.leave_group(edit self, person_id: Str, now: Moment) {
+  claim every key: SeatKey {
+    @seats.row(key) == (old @seats).row(key)
+      or (key.2 == person_id
+        and (old @regular_groups).row(person_id) == key.0
+        and (old @seats).row(key) is not none)
+  }
+
   group_id = @regular_groups.get(person_id) else return
   @regular_groups.remove(person_id)
   for lesson in @coming_lessons(group_id, now) {
@@ -44,6 +56,7 @@ fn State.leave_group(edit self, person_id: Str, now: Moment) {
 fn State.join_group(edit self, person_id: Str, group_id: Str, now: Moment) {
   claim if old @is_valid() { @is_valid() }
   claim @only_fills_free_seats(old self)
+  claim @only_seats_members(old self, now)
   claim every key: (Text, Int) {
     key.0 == person_id or @bookings.row(key) == (old @bookings).row(key)
   }
@@ -54,6 +67,10 @@ fn State.join_group(edit self, person_id: Str, group_id: Str, now: Moment) {
 }
 
 fn State.coming_lessons(self, group_id: Str, now: Moment) -> List<Int> {
+  claim every lesson in result {
+    @sessions.row((group_id, lesson)) is some(coming) and now < coming.starts
+  }
+
   sessions = @sessions.all().under(group_id).to_list()
   sessions.filter(((_, session)) => not session.has_started(now)).map(((key, _)) => key.1)
 }
@@ -79,5 +96,16 @@ pub spec fn State.only_fills_free_seats(self, earlier: State) -> Bool {
       or (earlier.bookings.row(key) is none and every other_id: Text {
         earlier.bookings.row((other_id, key.1)) != @bookings.row(key)
       })
+  }
+}
+
+// Every seat that isn't as it was in `earlier` is a member's, in a session that's still to come.
+pub spec fn State.only_seats_members(self, earlier: State, now: Moment) -> Bool {
+  every key: SeatKey {
+    @seats.row(key) == earlier.seats.row(key)
+      or (@seats.row(key)?.has_holder_left == false
+        and @regular_groups.row(key.2) == key.0
+        and @sessions.row((key.0, key.1)) is some(session)
+        and now < session.starts)
   }
 }

@@ -15,19 +15,25 @@ pub fn State.makeup_obstacle(
   if not @sessions.has((regular_id, lesson)) { return :not_their_lesson }
   if group_id == regular_id { return :own_group }
   if @timing_obstacle(learner.id, lesson, session, now) is some(obstacle) { return obstacle }
-  if @free_seats(group_id, lesson).is_empty() { :no_chair } else { none }
+  if @free_seats(learner, group_id, lesson).is_empty() { :no_chair } else { none }
 }
 
-pub fn State.free_chair_count(self, _learner: Learner, group_id: Str, lesson: Int) -> Int {
-  @free_seats(group_id, lesson).size
+pub fn State.free_chair_count(self, learner: Learner, group_id: Str, lesson: Int) -> Int {
+  @free_seats(learner, group_id, lesson).size
 }
 
-fn State.free_seats(self, group_id: Str, lesson: Int) -> List<SeatKey> {
+// The seats that other people have freed.
+fn State.free_seats(self, learner: Learner, group_id: Str, lesson: Int) -> List<SeatKey> {
   claim every seat in result {
-    seat.0 == group_id and seat.1 == lesson and @seats.has(seat) and not @is_taken(seat)
+    seat.0 == group_id
+      and seat.1 == lesson
+      and seat.2 != learner.id
+      and @seats.has(seat)
+      and not @is_taken(seat)
   }
 
-  @seats.all().under((group_id, lesson)).keys().filter(key => not @is_taken(key))
+  keys = @seats.all().under((group_id, lesson)).keys()
+  keys.filter(key => key.2 != learner.id and not @is_taken(key))
 }
 
 // Any seat that the learner had for this lesson is freed in the same change, so they never lose one
@@ -38,7 +44,7 @@ pub fn State.book_makeup(edit self, learner: Learner, group_id: Str, lesson: Int
     fail calls.invalid(obstacle.reason(lesson))
   }
 
-  seat = @free_seats(group_id, lesson).min_by(key => @lending_order(key))
+  seat = @free_seats(learner, group_id, lesson).min_by(key => @lending_order(key))
     else panic("makeup_obstacle has found a free seat")
   @vacate_for(learner, lesson, now)
   @bookings.put((learner.id, lesson), Booking { group_id, holder_id: seat.2 })

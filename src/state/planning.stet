@@ -4,6 +4,7 @@ part of state
 pub fn State.add_session(edit self, group_id: Str, lesson: Int, session: Session, now: Moment) {
   claim if old @is_valid() { @is_valid() }
   claim @only_fills_free_seats(old self)
+  claim if now < session.starts { @only_seats_members(old self, now) }
 
   group = @group(group_id)
   if @sessions.has((group_id, lesson)) {
@@ -31,10 +32,46 @@ pub fn State.move_session(edit self, group_id: Str, lesson: Int, moved: Session,
 // Makeups that its members have booked with other groups stay.
 pub fn State.cancel_session(edit self, group_id: Str, lesson: Int) {
   claim if old @is_valid() { @is_valid() }
+  claim @only_cancels_sessions(old self)
 
-  for key in @bookings_in(group_id, lesson) { @bookings.remove(key) }
-  for key in @seats.all().under((group_id, lesson)).keys() { @seats.remove(key) }
+  @remove_bookings_in(group_id, lesson)
+  _ = @seats.remove_range(:under((group_id, lesson)))
   @sessions.remove((group_id, lesson))
+}
+
+fn State.remove_bookings_in(edit self, group_id: Str, lesson: Int) {
+  claim every key: (Text, Int) {
+    was = (old @bookings).row(key)
+    @bookings.row(key) == if key.1 == lesson and was?.group_id == group_id { none } else { was }
+  }
+
+  keys = @bookings_in(group_id, lesson)
+  for done, key in keys {
+    invariant every other: (Text, Int) {
+      @bookings.row(other)
+        == if keys[..done].has(other) { none } else { (old @bookings).row(other) }
+    }
+
+    @bookings.remove(key)
+  }
+}
+
+// No session has been added since `earlier`, and every seat and booking is as it was, or has gone
+// with its session.
+pub spec fn State.only_cancels_sessions(self, earlier: State) -> Bool {
+  every key: (Text, Int) {
+    @sessions.row(key) == earlier.sessions.row(key) or @sessions.row(key) is none
+  }
+    and every key: SeatKey {
+      @seats.row(key) == earlier.seats.row(key)
+        or (@seats.row(key) is none and @sessions.row((key.0, key.1)) is none)
+    }
+    and every key: (Text, Int) {
+      @bookings.row(key) == earlier.bookings.row(key)
+        or (@bookings.row(key) is none
+          and earlier.bookings.row(key) is some(booking)
+          and @sessions.row((booking.group_id, key.1)) is none)
+    }
 }
 
 fn State.check_fits_list(self, group_id: Str, lesson: Int, moved: Session) {

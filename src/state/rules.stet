@@ -57,13 +57,46 @@ pub State is saved_state.Stored {
 
     only_lent_seats = bookings.all_changes(before.bookings, (key, _, changed) => {
       booking = changed else return true
-      booking.holder_id == key.0
-        or (before.seats.has(booking.seat(key.1)) and regular_groups.get(key.0) != booking.group_id)
+      if booking.holder_id == key.0 { return true }  // The next rule covers these.
+      before.seats.has(booking.seat(key.1))
+        and regular_groups.get(key.0) is some(regular_id)
+        and regular_id != booking.group_id
     })
 
     kept_chairs =
       tx.keeps_rule("a makeup uses a seat that another group already had", only_lent_seats)
     proved require kept_chairs
+
+    // Someone who has since changed group can still be marked present in the seat that they had.
+    only_own_group = bookings.all_changes(before.bookings, (key, _, changed) => {
+      booking = changed else return true
+      booking.holder_id != key.0
+        or regular_groups.get(key.0) == booking.group_id
+        or (before.seats.has(booking.seat(key.1)) and after.has_begun(key.0, key.1, tx.now))
+    })
+
+    kept_group = tx.keeps_rule("a person's own seat is in their own group", only_own_group)
+    proved require kept_group
+
+    only_for_members = seats.all_changes(before.seats, (key, old_seat, _) => {
+      if old_seat is not none { return true }
+      regular_groups.get(key.2) == key.0
+        and sessions.get((key.0, key.1)) is some(session)
+        and tx.now < session.starts
+    })
+
+    kept_room =
+      tx.keeps_rule("a session gains a chair only for a member, before it starts", only_for_members)
+    proved require kept_room
+
+    // A seat that's marked as a leaver's goes with its booking, so marking one counts too.
+    spares_members = seats.all_changes(before.seats, (key, old_seat, seat) => {
+      is_lost = old_seat?.has_holder_left == false and seat?.has_holder_left != false
+      not is_lost or regular_groups.get(key.2) != key.0 or not sessions.has((key.0, key.1))
+    })
+
+    kept_holders = tx.keeps_rule("a member loses a seat only with its session", spares_members)
+    proved require kept_holders
 
     only_coming = bookings.all_changes(before.bookings, (key, _, _) => {
       not before.has_begun(key.0, key.1, tx.now) and not after.has_begun(key.0, key.1, tx.now)

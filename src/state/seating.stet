@@ -78,7 +78,8 @@ pub fn State.take_back_obstacle(
   now: Moment,
 ) -> Obstacle? {
   session = @session(group_id, lesson)
-  if not @holds_seat(learner, group_id, lesson) { return :not_their_seat }
+  is_member = @regular_groups.get(learner.id) == group_id
+  if not is_member or not @holds_seat(learner, group_id, lesson) { return :not_their_seat }
   if @is_taken((group_id, lesson, learner.id)) { return :seat_taken }
   @timing_obstacle(learner.id, lesson, session, now)
 }
