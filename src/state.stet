@@ -10,6 +10,7 @@ part state/order
 part state/planning
 part state/rules
 part state/seating
+part state/validity
 
 import calls
 import server/backend { Staff, User }

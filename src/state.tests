@@ -80,6 +80,8 @@ test "only a teacher changes the program" {
 test "a group's lessons are in order" {
   expect broken_rule("eve", teacher, db => db.sessions.put(("elm", 1), session_on(each(10, 11))))
     == "a group's lessons are in order"
+  expect broken_rule("eve", teacher, db => db.sessions.put(("elm", 2), session_on(each(2, 3))))
+    == "a group's lessons are in order"
 }
 
 test "everyone's lessons are in order" {
@@ -96,6 +98,12 @@ test "everyone who is booked has a seat" {
     db.regular_groups.remove("ann")
     db.seats.remove(("oak", 1, "ann"))
   }) == "everyone who is booked has a seat"
+}
+
+test "the store refuses a second booking of one seat" {
+  (bookings, anns_seat) = (sample_state().bookings, Booking { group_id: "oak", holder_id: "ann" })
+  expect bookings.has_conflict(("bo", 1), anns_seat)
+  expect not bookings.has_conflict(("ann", 1), anns_seat)
 }
 
 test "only a teacher changes where someone else sits" {

@@ -3,6 +3,8 @@ part of state
 
 // Past sessions keep their lists. With no group, the person has no more lessons.
 pub fn State.set_group(edit self, person_id: Str, group_id: Text?, now: Moment) {
+  claim if old @is_valid() { @is_valid() }
+
   // Leaving a group and rejoining it is no way to get a taken seat back.
   claim every key: (Text, Int) {
     if @bookings.row(key) is some(booking) and (old @bookings).row(key) != booking {
@@ -17,6 +19,7 @@ pub fn State.set_group(edit self, person_id: Str, group_id: Text?, now: Moment) 
 }
 
 fn State.cancel_coming_bookings(edit self, person_id: Str, now: Moment) {
+  claim if old @is_valid() { @is_valid() }
   claim every key: (Text, Int) {
     @bookings.row(key) == (old @bookings).row(key)
       or (key.0 == person_id and @bookings.row(key) is none)
@@ -34,6 +37,7 @@ fn State.cancel_coming_bookings(edit self, person_id: Str, now: Moment) {
 }
 
 fn State.leave_group(edit self, person_id: Str, now: Moment) {
+  claim if old @is_valid() { @is_valid() }
   claim every key: SeatKey {
     @seats.row(key) == (old @seats).row(key)
       or (key.2 == person_id

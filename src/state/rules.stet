@@ -106,7 +106,8 @@ pub State is saved_state.Stored {
       tx.keeps_rule("only a teacher corrects a session that has started", only_coming or is_teacher)
     proved require kept_past
 
-    // No mutation puts anyone's lessons out of order. `invariants` checks that as it runs, too.
+    // Every mutation keeps the rows valid. `invariants` and the index of seats check that as it
+    // runs, too.
     if not tx.skips_proof {
       proved require if before.is_valid() { after.is_valid() }
     }
