@@ -11,6 +11,10 @@ pub data Week { monday: time.Date, today: time.Date, rosters: List<Roster> }
 
 // The week that has `day` in it, or else this one.
 export query week(staff: Staff, now: Now, db: State, day: time.Date?) -> Week {
+  claim if succeeds and db.is_valid() {
+    every list in result.rosters { rosters.is_accurate(db, list) }
+  }
+
   today = quebec_time.local(now).date
   monday = (day else today).monday()
   var found = db.sessions.all().to_list()

@@ -20,21 +20,60 @@ pub data Roster {
   away: List<Absentee> = [],
 }
 
+// It has everyone who is booked in its session, once and by their own name, and nobody else. The
+// same goes for those who are away.
+pub spec fn is_accurate(db: State, list: Roster) -> Bool {
+  (group_id, lesson) = (list.session.group.id, list.session.lesson)
+  every id: Text {
+    list.attending.count(it => it.member.id == id) == Int(db.is_booked_in(id, group_id, lesson))
+      and list.away.count(it => it.member.id == id) == Int(db.is_away_from(id, group_id, lesson))
+  }
+    and every it in list.attending { has_own_name(db, it.member) }
+    and every it in list.away { has_own_name(db, it.member) }
+}
+
+spec fn has_own_name(db: State, member: Member) -> Bool {
+  if db.names.row(member.id) is some(name) { member.name == name }
+}
+
 export query one(staff: Staff, now: Now, db: State, group_id: Text, lesson: Int) -> Roster {
+  claim if succeeds {
+    result.session.group.id == group_id and result.session.lesson == lesson
+  }
+
+  claim if succeeds and db.is_valid() { is_accurate(db, result) }
+
   roster(db, staff, group_id, lesson, now)
 }
 
 pub fn roster(db: State, staff: Staff, group_id: Str, lesson: Int, now: Moment) -> Roster {
+  claim if succeeds {
+    result.session.group.id == group_id and result.session.lesson == lesson
+  }
+
+  claim if succeeds and db.is_valid() { is_accurate(db, result) }
+
   var list = Roster {
     session: sessions.label(db, group_id, lesson),
     has_started: db.session(group_id, lesson).has_started(now),
   }
 
-  for seat in db.seats_in(staff, group_id, lesson) {
-    if seat.occupant_id is some(id) { list.attending.push(attendee(db, id, seat)) }
-    if seat.occupant_id != seat.holder_id and not seat.has_holder_left {
-      list.away.push(absentee(db, staff, lesson, seat))
+  seats = db.seats_in(staff, group_id, lesson)
+  for done, seat in seats {
+    invariant every id: Text {
+      list.attending.count(it => it.member.id == id)
+        == seats[..done].count(it => it.occupant_id == id)
     }
+
+    invariant every id: Text {
+      list.away.count(it => it.member.id == id) == seats[..done].count(it => it.absentee_id() == id)
+    }
+
+    invariant every it in list.attending { has_own_name(db, it.member) }
+    invariant every it in list.away { has_own_name(db, it.member) }
+
+    if seat.occupant_id is some(id) { list.attending.push(attendee(db, id, seat)) }
+    if seat.absentee_id() is not none { list.away.push(absentee(db, staff, lesson, seat)) }
   }
 
   list.attending.sort_by(it => it.member.sort_key())

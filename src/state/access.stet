@@ -33,12 +33,74 @@ pub fn State.holds_seat(self, learner: Learner, group_id: Str, lesson: Int) -> B
 
 pub data SeatUse { holder_id: Text, has_holder_left: Bool, occupant_id: Text? }
 
+pub fn SeatUse.absentee_id(self) -> Text? {
+  if @has_holder_left or @occupant_id == @holder_id { none } else { @holder_id }
+}
+
+pub spec fn State.is_booked_in(self, person_id: Str, group_id: Str, lesson: Int) -> Bool {
+  @bookings.row((person_id, lesson))?.group_id == group_id
+}
+
+// They hold a seat in this session, and aren't the one in it.
+pub spec fn State.is_away_from(self, person_id: Str, group_id: Str, lesson: Int) -> Bool {
+  @seats.row((group_id, lesson, person_id))?.has_holder_left == false
+    and @bookings.row((person_id, lesson)) != Booking { group_id, holder_id: person_id }
+}
+
 pub fn State.seats_in(self, _staff: Staff, group_id: Str, lesson: Int) -> List<SeatUse> {
-  @seats.all().under((group_id, lesson)).map(row => SeatUse {
-    holder_id: row.key().2,
-    has_holder_left: row.value().has_holder_left,
-    occupant_id: @bookings.find(it => it.seat, row.key()).map(((key, _)) => key.0),
-  })
+  claim if @is_valid() {
+    every id: Text {
+      result.count(seat => seat.occupant_id == id) == Int(@is_booked_in(id, group_id, lesson))
+    }
+  }
+
+  claim if @is_valid() {
+    every id: Text {
+      result.count(seat => seat.absentee_id() == id) == Int(@is_away_from(id, group_id, lesson))
+    }
+  }
+
+  keys = @seats.all().under((group_id, lesson)).keys()
+  var found = List<SeatUse>()
+  for done, key in keys {
+    invariant if @is_valid() {
+      every id: Text {
+        found.count(seat => seat.occupant_id == id) == Int(
+          @bookings.row((id, lesson)) is some(booking) and keys[..done].has(booking.seat(lesson))
+        )
+      }
+    }
+
+    invariant if @is_valid() {
+      every id: Text {
+        found.count(seat => seat.absentee_id() == id)
+          == Int(@is_away_from(id, group_id, lesson) and keys[..done].has((group_id, lesson, id)))
+      }
+    }
+
+    prove not keys[..done].has(key)
+    prove key.0 == group_id and key.1 == lesson
+    found.push(@use_of(key))
+  }
+
+  found
+}
+
+fn State.use_of(self, key: SeatKey) -> SeatUse {
+  claim result.holder_id == key.2 and result.has_holder_left == @seats.row(key)?.has_holder_left
+  claim if @is_valid() {
+    every id: Text {
+      (result.occupant_id == id)
+        == (@bookings.row((id, key.1)) == Booking { group_id: key.0, holder_id: key.2 })
+    }
+  }
+
+  seat = @seats.get(key) else panic("the seat exists")
+  SeatUse {
+    holder_id: key.2,
+    has_holder_left: seat.has_holder_left,
+    occupant_id: @bookings.find(it => it.seat, key).map(((booked, _)) => booked.0),
+  }
 }
 
 // Returns none if the row is someone else's.
