@@ -8,6 +8,7 @@ part state/makeups
 part state/openings
 part state/order
 part state/planning
+part state/rights
 part state/rules
 part state/seating
 part state/validity

@@ -36,8 +36,21 @@ export query of(user: User, now: Now, db: State, person_id: Text) -> Timetable {
   timetable(db, db.learner(user, person_id), now)
 }
 
+spec fn may_book(db: State, person_id: Str, lesson: Int, choice: Choice, now: Moment) -> Bool {
+  choice.session.lesson == lesson
+    and db.may_make_up(person_id, choice.session.group.id, lesson, now)
+}
+
+spec fn may_book_all(db: State, person_id: Str, shown: Plan, now: Moment) -> Bool {
+  every choice in shown.choices { may_book(db, person_id, shown.lesson, choice, now) }
+}
+
 fn timetable(db: State, learner: Learner, now: Moment) -> Timetable {
-  booked = db.booked_lessons(learner).filter_map(lesson => plan(db, learner, lesson, now))
+  claim if succeeds and db.is_valid() {
+    every shown in result.plans { may_book_all(db, learner.id, shown, now) }
+  }
+
+  booked = plans_for(db, learner, db.booked_lessons(learner), now)
   Timetable {
     person_id: learner.id,
     name: account.name_of(db, learner.id),
@@ -50,10 +63,27 @@ fn timetable(db: State, learner: Learner, now: Moment) -> Timetable {
 pub fn unbooked_plans(db: State, learner: Learner, now: Moment) -> List<Plan> {
   group_id = db.regular_groups.get(learner.id) else return []
   lessons = db.lessons_of(group_id).filter(lesson => db.place(learner, lesson) is none)
-  lessons.filter_map(lesson => plan(db, learner, lesson, now))
+  plans_for(db, learner, lessons, now)
+}
+
+fn plans_for(db: State, learner: Learner, lessons: [Int], now: Moment) -> List<Plan> {
+  claim if succeeds and db.is_valid() {
+    every shown in result { may_book_all(db, learner.id, shown, now) }
+  }
+
+  var plans = List<Plan>()
+  for lesson in lessons {
+    if plan(db, learner, lesson, now) is some(found) { plans.push(found) }
+  }
+
+  plans
 }
 
 fn plan(db: State, learner: Learner, lesson: Int, now: Moment) -> Plan? {
+  claim if succeeds and db.is_valid() and result is some(found) {
+    may_book_all(db, learner.id, found, now)
+  }
+
   place = db.place(learner, lesson)
   group_id = place?.group_id else try db.regular_groups.get(learner.id)
   session = db.session(group_id, lesson)
@@ -86,8 +116,20 @@ table status_of(is_makeup: Bool?, is_still_possible: Bool) -> Status {
 
 // The other groups' sessions that keep the learner's lessons in order, soonest first.
 fn fitting_sessions(db: State, learner: Learner, lesson: Int, now: Moment) -> List<Choice> {
+  claim if succeeds and db.is_valid() {
+    every choice in result {
+      (choice.free_chairs > 0) == may_book(db, learner.id, lesson, choice, now)
+    }
+  }
+
   var found = List<Choice>()
   for group_id in db.groups.all().keys() {
+    invariant if db.is_valid() {
+      every choice in found {
+        (choice.free_chairs > 0) == may_book(db, learner.id, lesson, choice, now)
+      }
+    }
+
     if not db.sessions.has((group_id, lesson)) { continue }
     if db.makeup_obstacle(learner, group_id, lesson, now) is none | some(:no_chair) {
       session = sessions.label(db, group_id, lesson)

@@ -10,6 +10,15 @@ pub fn State.makeup_obstacle(
   lesson: Int,
   now: Moment,
 ) -> Obstacle? {
+  claim succeeds == @sessions.has((group_id, lesson))
+  claim if succeeds and @is_valid() {
+    (result is none) == @may_make_up(learner.id, group_id, lesson, now)
+  }
+
+  claim if succeeds and result is some(:no_chair) {
+    not @has_chair_for(learner.id, group_id, lesson)
+  }
+
   session = @session(group_id, lesson)
   regular_id = @regular_groups.get(learner.id) else return :not_their_lesson
   if not @sessions.has((regular_id, lesson)) { return :not_their_lesson }
@@ -19,18 +28,18 @@ pub fn State.makeup_obstacle(
 }
 
 pub fn State.free_chair_count(self, learner: Learner, group_id: Str, lesson: Int) -> Int {
+  claim (result > 0) == @has_chair_for(learner.id, group_id, lesson)
+
   @free_seats(learner, group_id, lesson).size
 }
 
 // The seats that other people have freed.
 fn State.free_seats(self, learner: Learner, group_id: Str, lesson: Int) -> List<SeatKey> {
   claim every seat in result {
-    seat.0 == group_id
-      and seat.1 == lesson
-      and seat.2 != learner.id
-      and @seats.has(seat)
-      and not @is_taken(seat)
+    seat.0 == group_id and seat.1 == lesson and seat.2 != learner.id and @is_free(seat)
   }
+
+  claim result.is_empty() != @has_chair_for(learner.id, group_id, lesson)
 
   keys = @seats.all().under((group_id, lesson)).keys()
   keys.filter(key => key.2 != learner.id and not @is_taken(key))
@@ -39,6 +48,13 @@ fn State.free_seats(self, learner: Learner, group_id: Str, lesson: Int) -> List<
 // Any seat that the learner had for this lesson is freed in the same change, so they never lose one
 // without getting the other.
 pub fn State.book_makeup(edit self, learner: Learner, group_id: Str, lesson: Int, now: Moment) {
+  claim if old (@is_valid() and @may_make_up(learner.id, group_id, lesson, now)) {
+    succeeds or old @is_callers_visitor(learner, lesson)
+  }
+
+  claim if succeeds { @is_booked_in(learner.id, group_id, lesson) }
+  claim @bookings.differs_only_at(old @bookings, (learner.id, lesson))
+
   if @place(learner, lesson) == Place { group_id, is_makeup: true } { return }
   if @makeup_obstacle(learner, group_id, lesson, now) is some(obstacle) {
     fail calls.invalid(obstacle.reason(lesson))

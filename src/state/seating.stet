@@ -58,6 +58,13 @@ fn State.timing_obstacle(
 
 // Gives up the learner's own seat, or cancels their makeup.
 pub fn State.give_up(edit self, learner: Learner, group_id: Str, lesson: Int, now: Moment) {
+  claim if old (@is_valid() and @may_give_up(learner.id, group_id, lesson, now)) {
+    succeeds or old @is_callers_visitor(learner, lesson)
+  }
+
+  claim if succeeds { @bookings.row((learner.id, lesson)) is none }
+  claim @bookings.differs_only_at(old @bookings, (learner.id, lesson))
+
   booking = @bookings.get((learner.id, lesson)) else return
   if booking.group_id != group_id {
     fail calls.invalid("Lesson {lesson} has been booked with another group since you saw it.")
@@ -86,6 +93,16 @@ pub fn State.take_back_obstacle(
 
 // Puts the learner back in their own seat, in place of any makeup.
 pub fn State.take_back(edit self, learner: Learner, group_id: Str, lesson: Int, now: Moment) {
+  claim if old (@is_valid() and @may_take_back(learner.id, group_id, lesson, now)) {
+    succeeds or old @is_callers_visitor(learner, lesson)
+  }
+
+  claim if succeeds {
+    @bookings.row((learner.id, lesson)) == Booking { group_id, holder_id: learner.id }
+  }
+
+  claim @bookings.differs_only_at(old @bookings, (learner.id, lesson))
+
   own = Booking { group_id, holder_id: learner.id }
   if @bookings.get((learner.id, lesson)) == own { return }
   if @take_back_obstacle(learner, group_id, lesson, now) is some(obstacle) {
