@@ -1,0 +1,326 @@
+// Random histories, in which employees and teachers each call the real server as themselves. Every
+// answer, list and choice is compared with model.tests.
+import calls { CallErrorKind, Edit, Seen }
+import random { Rng }
+import time
+import server/scenarios { wait }
+import ../share/slots { Slot }
+import ./account { signed_in }
+import ./groups { GroupLabel }
+import ./main { play }
+import ./model {
+  Deed, Model, Refusal, Span, Step, minutes_per_day, minutes_per_week, teacher_count,
+}
+import ./overview
+import ./people { invited }
+import ./quebec_time
+import ./rosters
+import ./school { Employee, enrolled }
+import ./seats
+import ./sessions { SessionLabel, march }
+import ./timetable
+
+// These are in the order that a list has them.
+const names: List<Text> = ["Admin", "bo", "Cy", "Di", "Ed", "Fay", "Gil"]
+const group_count = 3
+const lesson_count = 3
+const history_length = 150
+
+// A scene starts at 4:00.
+const empty_school = Model { now: 4 * 60 }
+
+// Exchanges are the likeliest, and sessions are added faster than they're canceled.
+table weight(deed: Deed) -> F64 {
+  :book                             => 10.0
+  :give_up or :move or :add         => 6.0
+  :take_back                        => 5.0
+  :mark_absent or :mark_present or :join or :postpone or :wait => 2.0
+  :leave or :cancel or :cancel_from => 0.5
+}
+
+// Every session is on a Monday morning, so they often touch or overlap, even once postponed.
+fn draw_span(edit rng: Rng, now: Int) -> Span {
+  week = now / minutes_per_week + rng.below(2)
+  starts = week * minutes_per_week + 8 * 60 + 30 * rng.below(8)
+  Span { starts, ends: starts + [30, 31, 60, 90][rng.below(4)] }
+}
+
+fn draw_step(edit rng: Rng, school: Model, deed: Deed) -> Step {
+  person = rng.below(names.size)
+  caller = [
+    person,
+    person,
+    rng.below(teacher_count),
+    rng.below(teacher_count),
+    rng.below(names.size),
+  ][rng.below(5)]
+  (group, lesson) = (rng.below(group_count), 1 + rng.below(lesson_count))
+  var span = draw_span(edit rng, school.now)
+  if deed is :wait {
+    // Everyone is signed out after 30 days.
+    starts = school.sessions.values().map(it => it.starts)
+    span.starts = starts.filter(it => school.now < it < 4 * minutes_per_week).min() else school.now
+  }
+
+  Step { deed, caller, person, group, lesson, span }
+}
+
+// Each group's lessons are an hour apart, and start half an hour after the previous group's. The
+// teachers give up all their seats.
+fn opening_steps() -> List<Step> {
+  var steps = List<Step>()
+  for group in 0..group_count {
+    for lesson in 1..=lesson_count {
+      starts = 7 * 60 + 60 * lesson + 30 * group
+      span = Span { starts, ends: starts + 30 }
+      steps.push(Step { deed: :add, caller: 0, person: 0, group, lesson, span })
+    }
+  }
+
+  for person in 0..names.size {
+    steps.push(Step { ..steps[0], deed: :join, person, group: person % group_count })
+  }
+
+  for teacher in 0..teacher_count {
+    for lesson in 1..=lesson_count {
+      steps.push(Step { ..steps[0], deed: :give_up, person: teacher, group: teacher, lesson })
+    }
+  }
+
+  steps
+}
+
+// How close a session would come to the person's other lessons.
+type Fit = apart | touching | overlapping | reversed
+
+// What a step puts to the test.
+data Case { deed: Deed, refusal: Refusal? = none, fit: Fit? = none }
+
+fn case_of(school: Model, step: Step) -> Case {
+  var found = Case { deed: step.deed, refusal: school.refusal(step) }
+  if step.deed is :book and found.refusal is none | some(:out_of_order) {
+    found.fit = school.shortest_break(step.person, step.group, step.lesson).map(fit_of)
+  }
+
+  found
+}
+
+// No session is shorter than half an hour.
+table fit_of(break_minutes: Int) -> Fit {
+  1..      => :apart
+  0        => :touching
+  -29..=-1 => :overlapping
+  else     => :reversed
+}
+
+fn draw_deed(edit rng: Rng) -> Deed {
+  Deed.all[rng.weighted(Deed.all.map(weight)) else panic("there are weights")]
+}
+
+// A blind step is nearly always refused for a dull reason. So this draws many, and takes either one
+// that changes something, or the one whose case has been the rarest so far.
+fn draw_history(seed: Int) -> List<Step> {
+  var rng = random.new(seed), steps = opening_steps(), school = empty_school
+  for step in steps { school = school.after(step) }
+
+  var tally = Map<Case, Int>()
+  while steps.size < history_length {
+    chosen = if rng.chance(0.5) {
+      deed = draw_deed(edit rng)
+      drawn = List.filled_by(40, _ => draw_step(edit rng, school, deed))
+      drawn.first_where(it => school.after_trying(it) != school).map(it => copy it)
+    } else {
+      drawn = List.filled_by(200, _ => draw_step(edit rng, school, draw_deed(edit rng)))
+      drawn.min_by(it => tally.get(case_of(school, it)) else 0).map(it => copy it)
+    }
+
+    step = chosen else continue
+    tally.get_or_insert(case_of(school, step), 0) += 1
+    school = school.after_trying(step)
+    steps.push(step)
+  }
+
+  steps
+}
+
+fn slot_of(span: Span) -> Slot {
+  Slot {
+    date: march(1).date.plus_days(span.starts / minutes_per_day) else panic("no such day"),
+    start: time.TimeOfDay.from_ms_since_midnight(span.starts % minutes_per_day * 60_000),
+    end: time.TimeOfDay.from_ms_since_midnight(span.ends % minutes_per_day * 60_000),
+    room: "",
+  }
+}
+
+// The server's people and groups, by the model's numbers.
+data Cast { people: List<Employee>, groups: List<GroupLabel> }
+
+fn sign_up_cast() -> Cast {
+  (admin, (teacher, teacher_id)) = (signed_in("admin"), invited(names[1], :teacher))
+  for group in 0..group_count { _ = admin.send(Server.groups.add("Group {group}")) }
+  teachers: List<Employee> = [
+    Employee { id: admin.send(Server.account.me()).id, client: admin },
+    Employee { id: teacher_id, client: teacher },
+  ]
+
+  Cast {
+    people: teachers + names[teacher_count..].map(name => enrolled(admin, name, none)),
+    groups: admin.send(Server.groups.list()).map(it => it.label),
+  }
+}
+
+fn Cast.label(self, school: Model, group: Int, lesson: Int) -> SessionLabel {
+  slot = school.sessions.get((group, lesson)).map(slot_of) else march(1)
+  SessionLabel { group: @groups[group], lesson, slot }
+}
+
+fn Cast.send(self, school: Model, step: Step) {
+  (client, id) = (@people[step.caller].client, @people[step.person].id)
+  session = @label(school, step.group, step.lesson)
+  (seen, group_id, slot) = (Seen.of(session), session.group.id, slot_of(step.span))
+  match step.deed {
+    :give_up => client.send(Server.seats.give_up(id, seen))
+    :take_back => client.send(Server.seats.take_back(id, seen))
+    :book => client.send(Server.seats.book_makeup(id, seen))
+    :mark_absent => client.send(Server.rosters.mark_absent(id, seen))
+    :mark_present => client.send(Server.rosters.mark_present(id, seen))
+    :join => client.send(Server.people.set_group(id, group_id))
+    :leave => client.send(Server.people.set_group(id, none))
+    :add => client.send(Server.sessions.add(group_id, step.lesson, none, slot, []))
+    :move =>
+      _ = client.send(Server.sessions.change(group_id, step.lesson, Edit.of(session.slot, slot)))
+    :postpone => client.send(Server.sessions.postpone(seen))
+    :cancel => client.send(Server.sessions.cancel(seen))
+    :cancel_from => client.send(Server.sessions.cancel_from(seen))
+    :wait => {
+      until = quebec_time.instant(slot.date, slot.start) else panic("no such time")
+      if until > Clock.now() { wait(until - Clock.now(), jumps: 1) }
+    }
+  }
+}
+
+fn Cast.answer(self, school: Model, step: Step) -> CallErrorKind? {
+  @send(school, step) catch e { return e.kind }
+  none
+}
+
+table kind_of(refusal: Refusal) -> CallErrorKind {
+  :not_a_teacher or :in_callers_seat => :forbidden
+  :not_their_lessons or :no_session  => :not_found
+  else                               => :invalid
+}
+
+fn Cast.check_lists(self, school: Model) {
+  days = Set.of(school.sessions.values().map(span => slot_of(span).date)).keys()
+  lists = days.flat_map(day => @people[0].client.send(Server.overview.week(day)).rosters)
+  expect lists.size == school.sessions.size
+  for (group, lesson) in school.sessions.keys() {
+    list = lists.first_where(it => it.session == @label(school, group, lesson))
+      else panic("a session is missing, or at the wrong time")
+    chairs = school.chairs_in(group, lesson)
+    var attending = List<(Text, Bool, Text?)>(), away = List<(Text, Bool, SessionLabel?)>()
+    for person, name in names {
+      for chair in chairs {
+        if chair.occupant == person {
+          is_visitor = chair.holder != person
+          seat_of: Text? = if is_visitor and not chair.has_holder_left {
+            names[chair.holder]
+          } else {
+            none
+          }
+
+          attending.push((name, is_visitor, seat_of))
+        } else if chair.holder == person and not chair.has_holder_left {
+          makeup = school.chair_of(person, lesson).map(it => @label(school, it.group, lesson))
+          away.push((name, chair.occupant is none, makeup))
+        }
+      }
+    }
+
+    expect list.attending.map(it => (it.member.name, it.visit is not none, it.visit?.seat_of))
+      == attending
+    expect list.away.map(it => (it.member.name, it.is_seat_free, it.makeup)) == away
+    expect list.has_started == school.has_started(group, lesson)
+  }
+}
+
+// The person's own screen shows where they sit, and offers just what they'd be granted.
+fn Cast.check_timetable(self, school: Model, step: Step) {
+  person = step.person
+  plans = @people[person].client.send(Server.timetable.mine()).plans
+  for lesson in 1..=lesson_count {
+    plan = plans.first_where(it => it.lesson == lesson)
+    chair = school.chair_of(person, lesson)
+    if chair is some(booked) {
+      expect plan?.session == @label(school, booked.group, lesson)
+      expect plan?.status
+        == if booked.holder == person { timetable.Status.regular } else { :makeup }
+    } else {
+      expect plan?.status is none | some(:needs_makeup | :missed)
+    }
+
+    var choices = List<timetable.Choice>(), may_take_back = false
+    for group in 0..group_count {
+      if chair?.group == group { continue }
+      asking = Step { ..step, deed: :book, caller: person, group, lesson }
+      if school.refusal(Step { ..asking, deed: :take_back }) is none { may_take_back = true }
+      if school.refusal(asking) is none {
+        free_chairs = school.chairs_in(group, lesson).count(it => it.occupant is none)
+        choices.push(timetable.Choice { session: @label(school, group, lesson), free_chairs })
+      }
+    }
+
+    choices.sort_by(it => (it.session.slot.date, it.session.slot.start))
+    expect (plan?.choices else []) == choices
+    expect (plan?.released is some(seat) and seat.refusal is none) == may_take_back
+  }
+}
+
+test "in any history, the server grants, lists and offers just what the model does" (seed: u32)
+    with scenarios {
+  set_time_limit(5m)
+  play(() => {
+    cast = sign_up_cast()
+    var school = empty_school
+    for step in draw_history(seed) {
+      wait(10ms)  // so that no two steps free a seat at the same instant
+      expect (step, cast.answer(school, step)) == (step, school.refusal(step).map(kind_of))
+      school = school.after_trying(step)
+      cast.check_lists(school)
+      cast.check_timetable(school, step)
+    }
+  })
+}
+
+// Otherwise a change to the drawing could leave the test above with nothing to find.
+test "the histories reach the cases that matter" {
+  var reached = Set<Case>()
+  for seed in 0..12 {
+    var school = empty_school
+    for step in draw_history(seed) {
+      (found, next) = (case_of(school, step), school.after_trying(step))
+      if next != school or found.refusal is not none { _ = reached.add(found) }
+      school = next
+    }
+  }
+
+  wanted: List<Case> = [
+    Case { deed: :book, fit: :touching },
+    Case { deed: :book, refusal: :out_of_order, fit: :overlapping },
+    Case { deed: :book, refusal: :in_callers_seat },
+    Case { deed: :book, refusal: :not_their_lessons },
+    Case { deed: :give_up, refusal: :in_callers_seat },
+    Case { deed: :take_back, refusal: :in_callers_seat },
+    Case { deed: :take_back, refusal: :seat_taken },
+    Case { deed: :take_back, refusal: :out_of_order },
+    Case { deed: :mark_absent, refusal: :in_callers_seat },
+    Case { deed: :mark_present, refusal: :seat_taken },
+    Case { deed: :mark_present, refusal: :out_of_order },
+    Case { deed: :move, refusal: :out_of_order },
+    Case { deed: :postpone, refusal: :out_of_order },
+  ]
+  expect wanted.filter(it => not reached.has(it)) == []
+  expect Deed.all.filter(
+    deed => not reached.keys().any(it => it.deed == deed and it.refusal is none)
+  ) == []
+}

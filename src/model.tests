@@ -1,0 +1,292 @@
+// A slow, plain reading of NOTES.md, which histories.tests compares with the server. It shares no
+// code with the server. People and groups are numbers, and a time is minutes on Quebec's clock
+// since March 1 began.
+
+pub const minutes_per_day = 24 * 60
+pub const minutes_per_week = 7 * minutes_per_day
+
+// The first two people are teachers, who take lessons too.
+pub const teacher_count = 2
+
+pub data Span { starts: Int, ends: Int }
+
+pub type Deed =
+  | give_up
+  | take_back
+  | book
+  | mark_absent
+  | mark_present
+  | join
+  | leave
+  | add
+  | move
+  | postpone
+  | cancel
+  | cancel_from
+  | wait
+
+// Each deed uses just the fields that it needs. A wait lasts until `span` starts.
+pub data Step { deed: Deed, caller: Int, person: Int, group: Int, lesson: Int, span: Span }
+
+pub type Refusal =
+  | not_a_teacher
+  | not_their_lessons
+  | no_session
+  | already_scheduled
+  | started
+  | not_started
+  | no_own_seat
+  | seat_taken
+  | not_a_makeup
+  | no_chair
+  | booked_elsewhere
+  | in_callers_seat
+  | out_of_order
+  | group_out_of_order
+
+pub data Chair { group: Int, lesson: Int, holder: Int, occupant: Int?, has_holder_left: Bool }
+
+pub data Model {
+  now: Int,
+  groups: Map<Int, Int> = Map(),            // by person
+  sessions: Map<(Int, Int), Span> = Map(),  // by group and lesson
+  chairs: List<Chair> = [],                 // The one that was freed last is at the end.
+}
+
+// Fails with the reason, if the step is to be refused.
+pub fn Model.after(self, step: Step) -> Model {
+  if step.caller >= teacher_count {
+    if step.deed is not :give_up | :take_back | :book | :wait { fail Refusal.not_a_teacher }
+    if step.deed is not :wait and step.caller != step.person { fail Refusal.not_their_lessons }
+  }
+
+  needs_session = step.deed is not :join | :leave | :add | :wait
+  if needs_session and not @sessions.has((step.group, step.lesson)) { fail Refusal.no_session }
+
+  var next = copy self
+  match step.deed {
+    :give_up => next.give_up(step)
+    :take_back => next.take_back(step)
+    :book => next.book(step)
+    :mark_absent => next.mark_absent(step)
+    :mark_present => next.mark_present(step)
+    :join => next.set_group(step.person, step.group)
+    :leave => next.set_group(step.person, none)
+    :add => next.add(step)
+    :move => next.move(step)
+    :postpone => next.postpone(step)
+    :cancel => next.cancel(step.group, step.lesson, step.lesson)
+    :cancel_from if @has_started(step.group, step.lesson) => fail Refusal.started
+    :cancel_from => next.cancel(step.group, step.lesson, 999)
+    :wait => next.now = step.span.starts
+  }
+
+  next
+}
+
+// A step that's refused changes nothing.
+pub fn Model.after_trying(self, step: Step) -> Model {
+  @after(step) catch _ { copy self }
+}
+
+pub fn Model.refusal(self, step: Step) -> Refusal? {
+  _ = @after(step) catch reason { return reason }
+  none
+}
+
+pub fn Model.chairs_in(self, group: Int, lesson: Int) -> List<Chair> {
+  @chairs.filter(it => it.group == group and it.lesson == lesson)
+}
+
+pub fn Model.chair_of(self, person: Int, lesson: Int) -> Chair? {
+  @chairs.first_where(it => it.lesson == lesson and it.occupant == person)
+}
+
+fn Model.span(self, group: Int, lesson: Int) -> Span {
+  @sessions.get((group, lesson)) else panic("no such session")
+}
+
+pub fn Model.has_started(self, group: Int, lesson: Int) -> Bool {
+  @span(group, lesson).starts <= @now
+}
+
+// The minutes from the end of each of these lessons to the start of each later one.
+fn gaps(lessons: [(Int, Span)]) -> List<Int> {
+  lessons.flat_map(((lesson, span)) => {
+    lessons.filter(other => other.0 > lesson).map(other => other.1.starts - span.ends)
+  })
+}
+
+fn Model.lessons_of(self, person: Int) -> List<(Int, Span)> {
+  @chairs.filter(it => it.occupant == person).map(it => (it.lesson, @span(it.group, it.lesson)))
+}
+
+// The shortest break that the person would have with this session in their timetable. It's negative
+// if their lessons would overlap or be out of order.
+pub fn Model.shortest_break(self, person: Int, group: Int, lesson: Int) -> Int? {
+  var lessons = @lessons_of(person).filter(it => it.0 != lesson)
+  lessons.push((lesson, @span(group, lesson)))
+  gaps(lessons).min()
+}
+
+fn Model.would_fit(self, person: Int, group: Int, lesson: Int) -> Bool {
+  not (@shortest_break(person, group, lesson) is some(minutes) and minutes < 0)
+}
+
+fn Model.check_order(self, group: Int) {
+  lessons = @sessions.keys().filter(key => key.0 == group).map(key => (key.1, @span(group, key.1)))
+  if gaps(lessons).any(minutes => minutes < 0) { fail Refusal.group_out_of_order }
+  for person in @chairs.filter(it => it.group == group).filter_map(it => it.occupant) {
+    if gaps(@lessons_of(person)).any(minutes => minutes < 0) { fail Refusal.out_of_order }
+  }
+}
+
+fn Model.stand_up(edit self, person: Int, lesson: Int) {
+  chair = @chair_of(person, lesson) else return
+  @chairs.retain(it => it != chair)
+  if not chair.has_holder_left { @chairs.push(Chair { ..chair, occupant: none }) }
+}
+
+fn Model.sit_down(edit self, person: Int, chair: Chair) {
+  at = @chairs.find(chair) else panic("no such chair")
+  @chairs[at].occupant = person
+}
+
+fn Model.unseat(edit self, step: Step) {
+  if step.caller != step.person and @chair_of(step.person, step.lesson)?.holder == step.caller {
+    fail Refusal.in_callers_seat
+  }
+
+  @stand_up(step.person, step.lesson)
+}
+
+fn Model.own_chair(self, step: Step) -> Chair {
+  @chairs_in(step.group, step.lesson).first_where(it => it.holder == step.person)
+    else fail Refusal.no_own_seat
+}
+
+fn Model.check_timing(self, step: Step) {
+  Step { person, group, lesson, .. } = step
+  booked_group = @chair_of(person, lesson)?.group else group
+  if @has_started(group, lesson) or @has_started(booked_group, lesson) { fail Refusal.started }
+  if not @would_fit(person, group, lesson) { fail Refusal.out_of_order }
+}
+
+fn Model.give_up(edit self, step: Step) {
+  chair = @chair_of(step.person, step.lesson) else return
+  if chair.group != step.group { fail Refusal.booked_elsewhere }
+  if @has_started(step.group, step.lesson) { fail Refusal.started }
+  @unseat(step)
+}
+
+fn Model.take_back(edit self, step: Step) {
+  chair = @own_chair(step)
+  if chair.occupant == step.person { return }
+  if chair.occupant is not none { fail Refusal.seat_taken }
+  @check_timing(step)
+  @unseat(step)
+  @sit_down(step.person, chair)
+}
+
+fn Model.book(edit self, step: Step) {
+  Step { person, group, lesson, .. } = step
+  if @chair_of(person, lesson) is some(had) and had.group == group and had.holder != person {
+    return
+  }
+
+  regular = @groups.get(person) else fail Refusal.not_a_makeup
+  if regular == group or not @sessions.has((regular, lesson)) { fail Refusal.not_a_makeup }
+  @check_timing(step)
+
+  free = @chairs_in(group, lesson).filter(it => it.occupant is none)
+  first_freed = free.first() else fail Refusal.no_chair
+  chair = free.first_where(it => @chair_of(it.holder, lesson) is not none) else first_freed
+  @unseat(step)
+  @sit_down(person, chair)
+}
+
+fn Model.mark_absent(edit self, step: Step) {
+  if not @has_started(step.group, step.lesson) { fail Refusal.not_started }
+  if @chair_of(step.person, step.lesson)?.group == step.group { @unseat(step) }
+}
+
+fn Model.mark_present(edit self, step: Step) {
+  Step { person, group, lesson, .. } = step
+  chair = @own_chair(step)
+  if chair.occupant == person { return }
+  if chair.occupant is not none { fail Refusal.seat_taken }
+  if not @has_started(group, lesson) { fail Refusal.not_started }
+  if @chair_of(person, lesson) is not none { fail Refusal.booked_elsewhere }
+  if not @would_fit(person, group, lesson) { fail Refusal.out_of_order }
+  @sit_down(person, chair)
+}
+
+fn Model.set_group(edit self, person: Int, group: Int?) {
+  if @groups.get(person) == group { return }
+  coming = @sessions.keys().filter(key => not @has_started(key.0, key.1)).sorted()
+  for (host, lesson) in coming {
+    if @chair_of(person, lesson)?.group == host { @stand_up(person, lesson) }
+  }
+
+  for edit chair in @chairs {
+    if chair.holder == person and coming.has((chair.group, chair.lesson)) {
+      chair.has_holder_left = true
+    }
+  }
+
+  @chairs.retain(it => not it.has_holder_left or it.occupant is not none)
+  _ = @groups.swap_remove(person)
+  joined = group else return
+  @groups[person] = joined
+  for (host, lesson) in coming {
+    if host == joined { @give_chair(person, joined, lesson) }
+  }
+}
+
+fn Model.give_chair(edit self, holder: Int, group: Int, lesson: Int) {
+  if @chairs.find_where(it => (it.group, it.lesson, it.holder) == (group, lesson, holder))
+      is some(at) {
+    @chairs[at].has_holder_left = false
+    return
+  }
+
+  can_come = @chair_of(holder, lesson) is none and @would_fit(holder, group, lesson)
+  occupant: Int? = if can_come { holder } else { none }
+  @chairs.push(Chair { group, lesson, holder, occupant, has_holder_left: false })
+}
+
+fn Model.add(edit self, step: Step) {
+  Step { group, lesson, span, .. } = step
+  if @sessions.has((group, lesson)) { fail Refusal.already_scheduled }
+  if span.starts <= @now { fail Refusal.started }
+  @sessions[(group, lesson)] = span
+  @check_order(group)
+  for person in @groups.keys().sorted() {
+    if @groups.get(person) == group { @give_chair(person, group, lesson) }
+  }
+}
+
+fn Model.move(edit self, step: Step) {
+  if @has_started(step.group, step.lesson) or step.span.starts <= @now { fail Refusal.started }
+  @sessions[(step.group, step.lesson)] = step.span
+  @check_order(step.group)
+}
+
+fn Model.postpone(edit self, step: Step) {
+  if @has_started(step.group, step.lesson) { fail Refusal.started }
+  for (group, lesson) in @sessions.keys() {
+    if group != step.group or lesson < step.lesson { continue }
+    Span { starts, ends } = @span(group, lesson)
+    @sessions[(group, lesson)] = Span {
+      starts: starts + minutes_per_week,
+      ends: ends + minutes_per_week,
+    }
+  }
+
+  @check_order(step.group)
+}
+
+fn Model.cancel(edit self, group: Int, first_lesson: Int, last_lesson: Int) {
+  @sessions.retain((key, _) => key.0 != group or not (first_lesson <= key.1 <= last_lesson))
+  @chairs.retain(it => it.group != group or not (first_lesson <= it.lesson <= last_lesson))
+}
