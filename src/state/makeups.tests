@@ -1,12 +1,24 @@
 // Random histories of a small program, compared after each step with a plain reading of the brief.
+// Unlike those in histories.tests, these need no server, so a step can come at the very instant
+// that a session starts, and a history that fails is shrunk.
 
 type Three = Int where 0 <= it <= 2
 type Who = Int where 0 <= it <= 5
 type Day = Int where 1 <= it <= 12
+type HalfHours = Int where 1 <= it <= 3
 
 type Deed = give_up | take_back | book | join | schedule | cancel | wait
 
-data Step { deed: Deed, who: Who, group: Three, lesson: Three, day: Day }
+// A session starts `delay` half hours after noon.
+data Step {
+  deed: Deed,
+  who: Who,
+  group: Three,
+  lesson: Three,
+  day: Day,
+  delay: Three,
+  length: HalfHours,
+}
 
 fn noon(day: Int) -> Moment { Moment.epoch() + 24h * day }
 
@@ -32,15 +44,17 @@ fn small_program() -> State {
 fn take_step(edit db: State, step: Step, now: Moment) {
   (id, group_id, lesson) = (Text("{step.who}"), Text("{step.group}"), step.lesson)
   learner = Learner { id, caller_id: id }
+  starts = noon(step.day) + 30m * step.delay
+  session = Session { starts, ends: starts + 30m * step.length, room: "" }
   match step.deed {
     :give_up => db.give_up(learner, group_id, lesson, now)
     :take_back => db.take_back(learner, group_id, lesson, now)
     :book => db.book_makeup(learner, group_id, lesson, now)
     :join => db.set_group(id, group_id, now)
-    :schedule if noon(step.day) <= now => {}
+    :schedule if starts <= now => {}
     :schedule if db.sessions.has((group_id, lesson)) =>
-      db.move_session(group_id, lesson, hour_on(step.day), now)
-    :schedule => db.add_session(group_id, lesson, hour_on(step.day), now)
+      db.move_session(group_id, lesson, session, now)
+    :schedule => db.add_session(group_id, lesson, session, now)
     :cancel => db.cancel_session(group_id, lesson)
     :wait => {}
   }
@@ -51,22 +65,23 @@ fn may_make_up(db: State, id: Str, group_id: Str, lesson: Int, now: Moment) -> B
   regular_id = db.regular_groups.get(id) else return false
   if regular_id == group_id or not db.sessions.has((regular_id, lesson)) { return false }
 
-  var starts = List<Moment>()
+  var timetable = List<Session>()
   for number in 0..3 {
-    booked = db.bookings.get((id, number)).map(it => db.session(it.group_id, number).starts)
+    booked = db.bookings.get((id, number)).map(it => db.session(it.group_id, number))
     if number == lesson {
-      wanted = db.session(group_id, lesson).starts
-      if wanted <= now or (booked else wanted) <= now { return false }
-      starts.push(wanted)
-    } else if booked is some(start) {
-      starts.push(start)
+      wanted = db.session(group_id, lesson)
+      if wanted.starts <= now or (booked else wanted).starts <= now { return false }
+      timetable.push(wanted)
+    } else if booked is some(session) {
+      timetable.push(session)
     }
   }
 
   chairs = db.seats.count_under((group_id, lesson))
   people =
     db.bookings.all().to_list().count(((key, it)) => key.1 == lesson and it.group_id == group_id)
-  people < chairs and starts == starts.sorted() and Set.of(starts).size == starts.size
+  times = timetable.flat_map(it => [it.starts, it.ends])
+  people < chairs and times == times.sorted()
 }
 
 test "no history breaks a rule, and just the right makeups are offered" (steps: List<Step>) {
@@ -75,7 +90,12 @@ test "no history breaks a rule, and just the right makeups are offered" (steps: 
     if step.deed is :wait { now += 24h }
     before = copy db
     take_step(edit db, step, now) catch _ { db = copy before }
-    var tx = saved_state.fake_tx("teacher", now, Role.teacher.rank())
+    var tx = if step.deed is :give_up | :take_back | :book {
+      saved_state.fake_tx("{step.who}", now)
+    } else {
+      saved_state.fake_tx("teacher", now, Role.teacher.rank())
+    }
+
     saved_state.run_rules(before, db, edit tx)
     expect tx.broken_rule is none
 
