@@ -19,7 +19,7 @@ test "each route keeps users apart" with scenarios {
   access_test.run(play, set_up_users, [
     :shared("/_calls/account/join"),
     :shared("/_calls/reset/*"),
-    // A timetable counts other groups' sessions and free chairs. The last test here shows that it
+    // A timetable counts other groups' sessions and free chairs. The tests below show that it
     // doesn't tell whose those are.
     :shared_reply("/_calls/timetable/*"),
   ])
@@ -46,6 +46,7 @@ test "an employee can't tell who is away, or whose seat they've been given" with
   set_time_limit(5m)
   two_worlds.run(play, worlds => {
     school = open_school()
+    _ = invited("di")  // This shows `two_worlds` how a password is set.
     elm = school.session(school.elm, 1)
     _ = worlds.secretly_either(
       owner: school.teacher,
@@ -59,6 +60,39 @@ test "an employee can't tell who is away, or whose seat they've been given" with
     school.ann.book(elm)
     try_session_calls(school.ann.client, school.bo.id, elm)
     _ = school.ann.client.post_call(Server.reset.set_password("a-guess", "a-password"))
+  })
+}
+
+test "a seat's holder can't tell who has taken it" with scenarios {
+  set_time_limit(5m)
+  two_worlds.run(play, worlds => {
+    school = open_school()
+    _ = invited("di")  // This shows `two_worlds` how a password is set.
+    elm = school.session(school.elm, 1)
+    school.bo.give_up(elm)
+    _ = worlds.secretly_either(
+      owner: school.teacher,
+      outsiders: [copy school.bo.client],
+      () => school.teacher.post_call(Server.seats.book_makeup(school.ann.id, Seen.of(elm))),
+      () => school.teacher.post_call(Server.seats.book_makeup(school.al.id, Seen.of(elm))),
+    )
+    for id in [school.bo.id, school.ann.id] { try_session_calls(school.bo.client, id, elm) }
+  })
+}
+
+test "someone who is in no group isn't told when a session is" with scenarios {
+  set_time_limit(5m)
+  two_worlds.run(play, worlds => {
+    admin = signed_in("admin")
+    (oak, (mal, mal_id)) = (add_group(admin, "Oak", 2), invited("mal"))
+    session = admin.send(Server.sessions.of_group(oak))[0]
+    _ = worlds.secretly_either(
+      owner: admin,
+      outsiders: [copy mal],
+      () => admin.post_call(Server.sessions.change(oak, 1, Edit.of(march(2), march(5)))),
+      () => admin.post_call(Server.sessions.change(oak, 1, Edit.of(march(2), march(6)))),
+    )
+    try_session_calls(mal, mal_id, session)
   })
 }
 
