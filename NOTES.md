@@ -10,7 +10,7 @@
 1. A makeup falls after the employee's previous lesson and before their next one. Those are the sessions that they actually attend, which may be makeups too.
 2. Once a colleague has taken a released seat, its regular holder can't take it back, even from a screen that still shows it free, and even if the holder is a teacher.
 3. No two people have the same seat, and nobody has two seats for one lesson.
-4. A makeup uses a seat that someone in another group has freed, in a session of the same lesson. It never adds a chair to the room.
+4. A makeup uses a seat that someone in another group has freed, in a session of the same lesson. It never adds a chair to the room: a session gains one only for a member of its group, and a person's own seat is in their own group.
 5. A group's own lessons are in order.
 6. Only the employee or a teacher changes where that employee sits.
 7. Once a session has started, only a teacher can correct its list.
@@ -29,7 +29,7 @@
 - Of several free seats, a makeup takes one whose holder has the lesson elsewhere, and otherwise the one that was freed first.
 - Taking a seat back cancels that lesson's makeup, and is refused if it would put another makeup out of order. Canceling a makeup doesn't take the seat back.
 - A teacher can end an employee's makeup, but not one in the teacher's own seat, whether by canceling it, taking back the employee's own seat, booking them another chair or marking them absent. Another teacher can. Canceling the session, or taking that employee out of their group, still ends it.
-- Someone who didn't come and hadn't said so can make the lesson up once a teacher marks them absent. That can be undone for a group's own member, but not for a visitor.
+- Someone who didn't come and hadn't said so can make the lesson up once a teacher marks them absent. That can be undone for the seat's own holder, even one who has since left the group, but not for a visitor. Nobody is marked absent or present before the session starts.
 - Sessions are entered for the future, start and end on one day, and are numbered from 1 to 999. A group has one session for each lesson. Different groups' sessions may overlap.
 - A session can't be moved or postponed once it has started, or if that would put someone's lessons out of order. The refusal names them.
 - Canceling a session erases its list, even if it's in the past. Makeups in it are canceled, and those that its members have elsewhere stay.

@@ -9,20 +9,32 @@ Open http://127.0.0.1:8081 and sign in with those. Add groups and their sessions
 NOTES.md has the rules, and who may do what.
 
 ## What's proved, and what's tested
-`stet prove` shows these for every change that the server can make, taking Stet's store on trust:
-- Everyone's lessons stay in order. Each one that they're booked in ends before any later one starts, or just as it does, even when a session moves or they change group.
-- Nobody is given a seat that someone already has, and only its occupant or a teacher can free it. So an employee can't take back a seat that a colleague has taken.
-- A makeup uses a seat that another group's session of that lesson already had.
-- Only a teacher adds seats, changes groups, sessions or who is in a group, or changes the list of a session that has started.
+`stet prove` shows these for every change that the server can make, taking Stet's store and sign-in on trust. Each is checked as the server runs, too.
+- Everyone's lessons stay in order. Each one that they're booked in ends before any later one starts, or just as it does, even when a session moves or they change group. So do a group's own.
+- Everyone who is booked has a seat, and no two people have the same one.
+- Nobody is given a seat that someone already has, and only its occupant or a teacher can free it. If that teacher is its holder, they can free it only by canceling the session, or taking the colleague out of their group. NOTES.md asks about that exception.
+- A makeup uses a seat that another group's session of that lesson already had. Any other booking is of the person's own seat, in their own group, or in a session that has started and already had that seat.
+- A session gains a chair only for a member of its group, before it starts. A member loses a seat only if its session is canceled or they leave the group.
+- Only a teacher adds seats, changes groups, sessions or who is in a group, or changes who is booked in a session that has started.
 
-These are checked on every change, and not proved: no two people have one seat, everyone who is booked has a seat, and a group's own lessons are in order.
+It also shows these of the functions that answer a request:
+- A teacher's list, alone or in the week, has everyone who is booked in that session, once and by their own name, and nobody else. The same goes for those who are away. Its order, and what it says beside each name, are only tested.
+- An employee can give up their seat before its session starts, take it back while it's free and fits, and book any makeup that fits and has a free chair. None of those changes another booking. The checks that come first, of who is asking and what they saw, aren't part of that proof.
+- Every choice in a timetable is a makeup that the employee can book. That none is left out, and the number of free chairs, are only tested.
 
-The rest is only tested, by `stet test --scripts`. That includes that every makeup which fits is offered and can be booked, that a teacher can't cancel a makeup in their own seat, that an employee isn't told who is away, Quebec's clock, the mail, and all that the page shows.
+The proofs follow the rows from an empty server. Rows that another release saved are only checked when the server starts, and only for their order and their seats. The proofs don't show that a list or a timetable is sent at all, or that a call never panics.
+
+Two rules are checked on every change, and not proved: only a teacher sets someone else's name, and only its reader dismisses a notice.
+
+The rest is only tested, by `stet test --scripts`:
+- Random histories run on the real server, as employees and as teachers, and each answer, list and choice is compared with a plain model. They cover which of a teacher's changes are accepted, which free seat is lent, and that a leaver's chair goes.
+- Pairs of scenes that differ in one secret show that no reply tells an employee who is away or who took their seat, or tells someone with no group when a session is. They don't compare mail.
+- Examples cover races for a seat, Quebec's clock, the notices, the mail, and all that the page shows.
 
 ## Reading the code
-- src/state.stet has the saved data. In src/state/, rules.stet has the rules, access.stet says who may see what, and the other files change the rows.
+- src/state.stet has the saved data. In src/state/, rules.stet and validity.stet have the rules, rights.stet says what has to be granted, access.stet says who may see what, and the other files change the rows.
 - The other files in src/ export what the screens in site/src/ call. share/ is for both.
-- src/school.tests has the small program that most tests start from.
+- src/school.tests has the small program that most tests start from. src/histories.tests draws the random histories, and src/model.tests is their model.
 
 The page uses Stet's look, data tables, dialogs, menus, toasts, avatars and icons. A group is picked from a select and not a combobox, since there are only a few. The week is a calendar of cards and not a data table, since it has no rows to sort.
 
