@@ -92,6 +92,21 @@ test "a session can't move to where it would put someone's makeup out of order"
   })
 }
 
+test "a session can't be added where it would put a member's makeup out of order" with scenarios {
+  play(() => {
+    school = open_school()
+    fir = school.session(school.fir, 1)
+    school.teacher.send(Server.sessions.cancel_from(Seen.of(school.session(school.oak, 2))))
+    school.cy.give_up(fir)
+    school.ann.book(fir)  // This is on the 9th, and Oak has no next lesson yet.
+
+    expect school.teacher.send(Server.sessions.add(school.oak, 2, 3, march(8), [])) fails e
+      and e.message == "Ann has to have lesson 2 after lesson 1. Change their plans first."
+    school.teacher.send(Server.sessions.add(school.oak, 2, 3, march(10), []))
+    expect school.list(school.oak, 2) == ["Al", "Ann"]
+  })
+}
+
 test "nobody books a session by a time that has since changed" with scenarios {
   play(() => {
     school = open_school()
