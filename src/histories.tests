@@ -316,6 +316,7 @@ test "the histories reach the cases that matter" {
     Case { deed: :mark_absent, refusal: :in_callers_seat },
     Case { deed: :mark_present, refusal: :seat_taken },
     Case { deed: :mark_present, refusal: :out_of_order },
+    Case { deed: :add, refusal: :out_of_order },
     Case { deed: :move, refusal: :out_of_order },
     Case { deed: :postpone, refusal: :out_of_order },
   ]

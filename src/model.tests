@@ -250,7 +250,10 @@ fn Model.give_chair(edit self, holder: Int, group: Int, lesson: Int) {
     return
   }
 
-  can_come = @chair_of(holder, lesson) is none and @would_fit(holder, group, lesson)
+  // Only a lesson that has started can keep them out. `check_order` sees to the rest.
+  var lessons = @lessons_of(holder).filter(it => it.1.starts <= @now)
+  lessons.push((lesson, @span(group, lesson)))
+  can_come = @chair_of(holder, lesson) is none and gaps(lessons).all(minutes => minutes >= 0)
   occupant: Int? = if can_come { holder } else { none }
   @chairs.push(Chair { group, lesson, holder, occupant, has_holder_left: false })
 }
@@ -260,10 +263,11 @@ fn Model.add(edit self, step: Step) {
   if @sessions.has((group, lesson)) { fail Refusal.already_scheduled }
   if span.starts <= @now { fail Refusal.started }
   @sessions[(group, lesson)] = span
-  @check_order(group)
   for person in @groups.keys().sorted() {
     if @groups.get(person) == group { @give_chair(person, group, lesson) }
   }
+
+  @check_order(group)
 }
 
 fn Model.move(edit self, step: Step) {

@@ -74,7 +74,10 @@ test "only a teacher changes the program" {
 
   var joined = sample_state()
   joined.regular_groups.put("di", "elm")
-  expect broken_rule_in(joined, "di", role, db => add_chair(edit db, "elm", 1, "di")) == rule
+  expect broken_rule_in(joined, "di", role, db => {
+    add_chair(edit db, "elm", 1, "di")
+    force(edit db, "di", "elm", "di")
+  }) == rule
 }
 
 test "a group's lessons are in order" {
@@ -178,7 +181,11 @@ test "a session gains a chair only for a member, before it starts" {
   rule = "a session gains a chair only for a member, before it starts"
   var joined = sample_state()
   joined.regular_groups.put("di", "elm")
-  expect broken_rule_in(joined, "eve", teacher, db => add_chair(edit db, "elm", 1, "di")) is none
+  expect broken_rule_in(joined, "eve", teacher, db => {
+    add_chair(edit db, "elm", 1, "di")
+    force(edit db, "di", "elm", "di")
+  }) is none
+
   expect broken_rule_in(
     joined,
     "eve",
@@ -188,6 +195,20 @@ test "a session gains a chair only for a member, before it starts" {
   expect broken_rule_in(joined, "eve", teacher, db => add_chair(edit db, "elm", 3, "di")) == rule
   expect broken_rule_in(joined, "eve", teacher, today: 3, db => add_chair(edit db, "elm", 1, "di"))
     == rule
+}
+
+test "a new seat is free only if its holder has that lesson elsewhere, or has started a later one" {
+  rule = "a new seat is free only if its holder can't use it"
+  var joined = sample_state()
+  joined.regular_groups.put("ann", "fir")
+  expect broken_rule_in(joined, "eve", teacher, db => add_chair(edit db, "fir", 1, "ann")) is none
+
+  // Her lesson 2 is on day 8, and Fir's lesson 1 is on day 9.
+  joined.bookings.remove(("ann", 1))
+  expect broken_rule_in(joined, "eve", teacher, today: 7, db => add_chair(edit db, "fir", 1, "ann"))
+    == rule
+  expect broken_rule_in(joined, "eve", teacher, today: 8, db => add_chair(edit db, "fir", 1, "ann"))
+    is none
 }
 
 test "a member loses a seat only with its session" {

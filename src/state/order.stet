@@ -57,6 +57,25 @@ fn State.clash(self, person_id: Str, lesson: Int, session: Session) -> Int? {
   if later.starts < session.ends { next } else { none }
 }
 
+// Whether the person has already started a lesson that this one would be out of order with. No
+// change to their plans can then make it fit.
+fn State.is_too_late_for(self, person_id: Str, lesson: Int, session: Session, now: Moment) -> Bool {
+  // The rules and the code both call this, so only this claim would notice a mistake in it.
+  claim result == any other_lesson: Int {
+    @bookings.row((person_id, other_lesson)) is some(booking)
+      and @sessions.row((booking.group_id, other_lesson)) is some(had)
+      and had.starts <= now
+      and not are_in_order(lesson, session, other_lesson, had)
+  }
+
+  @bookings.all().under(person_id).keys().any(((_, other_lesson)) => {
+    had = @attended(person_id, other_lesson) else return false
+    is_in_the_way = (other_lesson < lesson and session.starts < had.ends)
+      or (lesson < other_lesson and had.starts < session.ends)
+    had.has_started(now) and is_in_the_way
+  })
+}
+
 // The nearest earlier lesson among a person's bookings, or a group's sessions.
 fn previous_lesson<V: Copy + Owned, By: store.Indexes<(Text, Int), V>>(
   rows: store.Table<(Text, Int), V, store.InMemory, By>,

@@ -89,6 +89,16 @@ pub State is saved_state.Stored {
       tx.keeps_rule("a session gains a chair only for a member, before it starts", only_for_members)
     proved require kept_room
 
+    // Otherwise the lessons could be kept in order by lending a seat that nobody gave up.
+    seats_holders = seats.all_changes(before.seats, (key, old_seat, _) => {
+      if old_seat is not none or bookings.has((key.2, key.1)) { return true }
+      sessions.get((key.0, key.1)) is some(session)
+        and after.is_too_late_for(key.2, key.1, session, tx.now)
+    })
+
+    kept_seated = tx.keeps_rule("a new seat is free only if its holder can't use it", seats_holders)
+    proved require kept_seated
+
     // A seat that's marked as a leaver's goes with its booking, so marking one counts too.
     spares_members = seats.all_changes(before.seats, (key, old_seat, seat) => {
       is_lost = old_seat?.has_holder_left == false and seat?.has_holder_left != false
