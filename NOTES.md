@@ -15,6 +15,7 @@
 6. Only the employee or a teacher changes where that employee sits.
 7. Once a session has started, only a teacher can correct its list.
 8. Only a teacher changes groups, sessions and who is in which group.
+9. A member starts out in their seat, unless they have that lesson elsewhere, or have already started a lesson that it would be out of order with.
 
 ## Who may see and do what
 - **A visitor** can sign in or create an account, and sees nothing else.
@@ -31,7 +32,7 @@
 - A teacher can end an employee's makeup, but not one in the teacher's own seat, whether by canceling it, taking back the employee's own seat, booking them another chair or marking them absent. Another teacher can. Canceling the session, or taking that employee out of their group, still ends it.
 - Someone who didn't come and hadn't said so can make the lesson up once a teacher marks them absent. That can be undone for the seat's own holder, even one who has since left the group, but not for a visitor. Nobody is marked absent or present before the session starts.
 - Sessions are entered for the future, start and end on one day, and are numbered from 1 to 999. A group has one session for each lesson. Different groups' sessions may overlap.
-- A session can't be moved or postponed once it has started, or if that would put someone's lessons out of order. The refusal names them.
+- A session can't be moved or postponed once it has started, or if that would put someone's lessons out of order. Nor can one be added where it would be out of order with a member's coming makeup. The refusal names them.
 - Canceling a session erases its list, even if it's in the past. Makeups in it are canceled, and those that its members have elsewhere stay.
 - Changing someone's group cancels their coming seats and makeups, and so does disabling their account or withdrawing their invitation. A colleague who has one of their seats keeps it. Past lists don't change.
 - Someone who joins a group late may make up a lesson that it has already had, if another group's session fits.

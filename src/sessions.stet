@@ -81,6 +81,7 @@ export mutation add(
   for lesson in first_lesson..=last {
     invariant db.only_fills_free_seats(old db)
     invariant db.only_seats_members(old db, tx.now)
+    invariant db.seats_new_holders(old db, tx.now)
 
     db.add_session(group_id, lesson, session_at(Slot { ..slot, date }, tx.now), tx.now)
     date = next_meeting_day(date, slot.date.weekday(), also_on)

@@ -4,6 +4,7 @@ part of state
 // Past sessions keep their lists. With no group, the person has no more lessons.
 pub fn State.set_group(edit self, person_id: Str, group_id: Text?, now: Moment) {
   claim if old @is_valid() { @is_valid() }
+  claim if succeeds { @seats_new_holders(old self, now) }
 
   // Leaving a group and rejoining it is no way to get a taken seat back.
   claim every key: (Text, Int) {
@@ -61,13 +62,18 @@ fn State.join_group(edit self, person_id: Str, group_id: Str, now: Moment) {
   claim if old @is_valid() { @is_valid() }
   claim @only_fills_free_seats(old self)
   claim @only_seats_members(old self, now)
+  claim if succeeds { @seats_new_holders(old self, now) }
   claim every key: (Text, Int) {
     key.0 == person_id or @bookings.row(key) == (old @bookings).row(key)
   }
 
   _ = @group(group_id)
   @regular_groups.put(person_id, group_id)
-  for lesson in @coming_lessons(group_id, now) { @give_seat(person_id, group_id, lesson, now) }
+  for lesson in @coming_lessons(group_id, now) {
+    invariant @seats_new_holders(old self, now)
+
+    @give_seat(person_id, group_id, lesson, now)
+  }
 }
 
 fn State.coming_lessons(self, group_id: Str, now: Moment) -> List<Int> {
@@ -79,18 +85,23 @@ fn State.coming_lessons(self, group_id: Str, now: Moment) -> List<Int> {
   sessions.filter(((_, session)) => not session.has_started(now)).map(((key, _)) => key.1)
 }
 
-// The seat is left free if they have this lesson elsewhere, or if it would be out of order.
+// The seat is left free if they have this lesson elsewhere, or it's too late for them to have it.
+// Fails if only a makeup that's still to come is in the way.
 fn State.give_seat(edit self, person_id: Str, group_id: Str, lesson: Int, now: Moment) {
   claim if old @is_valid() { @is_valid() }
   claim @only_fills_free_seats(old self)
+  claim if succeeds { @seats_new_holders(old self, now) }
 
   session = @session(group_id, lesson)
   key: SeatKey = (group_id, lesson, person_id)
   @seats.put(key, Seat { freed_at: now })
   if @is_taken(key) or @bookings.has((person_id, lesson)) { return }
-  if @clash(person_id, lesson, session) is none {
-    @bookings.put((person_id, lesson), Booking { group_id, holder_id: person_id })
+  if @clash(person_id, lesson, session) is some(other) {
+    if @is_too_late_for(person_id, lesson, session, now) { return }
+    fail calls.invalid(@clash_reason(person_id, lesson, other))
   }
+
+  @bookings.put((person_id, lesson), Booking { group_id, holder_id: person_id })
 }
 
 // Every booking in `earlier` is still there, and each new one is for a seat that was free.
@@ -111,5 +122,17 @@ pub spec fn State.only_seats_members(self, earlier: State, now: Moment) -> Bool 
         and @regular_groups.row(key.2) == key.0
         and @sessions.row((key.0, key.1)) is some(session)
         and now < session.starts)
+  }
+}
+
+// A seat that `earlier` didn't have is free only if its holder has the lesson elsewhere, or it's
+// too late for them to have it.
+pub spec fn State.seats_new_holders(self, earlier: State, now: Moment) -> Bool {
+  every key: SeatKey {
+    if earlier.seats.row(key) is none and @is_free(key) {
+      @bookings.row((key.2, key.1)) is not none
+        or (@sessions.row((key.0, key.1)) is some(session)
+          and @has_gone_past(key.2, key.1, session, now))
+    }
   }
 }

@@ -57,16 +57,26 @@ fn State.clash(self, person_id: Str, lesson: Int, session: Session) -> Int? {
   if later.starts < session.ends { next } else { none }
 }
 
-// Whether the person has already started a lesson that this one would be out of order with. No
-// change to their plans can then make it fit.
-fn State.is_too_late_for(self, person_id: Str, lesson: Int, session: Session, now: Moment) -> Bool {
-  // The rules and the code both call this, so only this claim would notice a mistake in it.
-  claim result == any other_lesson: Int {
+// The person has already started a lesson that this one would be out of order with. No change to
+// their plans can then make it fit.
+spec fn State.has_gone_past(
+  self,
+  person_id: Str,
+  lesson: Int,
+  session: Session,
+  now: Moment,
+) -> Bool {
+  any other_lesson: Int {
     @bookings.row((person_id, other_lesson)) is some(booking)
       and @sessions.row((booking.group_id, other_lesson)) is some(had)
       and had.starts <= now
       and not are_in_order(lesson, session, other_lesson, had)
   }
+}
+
+fn State.is_too_late_for(self, person_id: Str, lesson: Int, session: Session, now: Moment) -> Bool {
+  // The rules and the code both call this, so only this claim would notice a mistake in it.
+  claim result == @has_gone_past(person_id, lesson, session, now)
 
   @bookings.all().under(person_id).keys().any(((_, other_lesson)) => {
     had = @attended(person_id, other_lesson) else return false

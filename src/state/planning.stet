@@ -5,6 +5,7 @@ pub fn State.add_session(edit self, group_id: Str, lesson: Int, session: Session
   claim if old @is_valid() { @is_valid() }
   claim @only_fills_free_seats(old self)
   claim if now < session.starts { @only_seats_members(old self, now) }
+  claim if succeeds { @seats_new_holders(old self, now) }
 
   group = @group(group_id)
   if @sessions.has((group_id, lesson)) {
@@ -13,7 +14,11 @@ pub fn State.add_session(edit self, group_id: Str, lesson: Int, session: Session
 
   @check_fits_group(group_id, lesson, session)
   @sessions.insert((group_id, lesson), session)
-  for person_id in @members_of(group_id) { @give_seat(person_id, group_id, lesson, now) }
+  for person_id in @members_of(group_id) {
+    invariant @seats_new_holders(old self, now)
+
+    @give_seat(person_id, group_id, lesson, now)
+  }
 }
 
 // Everyone on the session's list moves with it, so it has to suit them all.
@@ -90,11 +95,14 @@ fn State.check_fits_list(self, group_id: Str, lesson: Int, moved: Session) {
 
   for key in @bookings_in(group_id, lesson) {
     other = @clash(key.0, lesson, moved) else continue
-    name = @names.get(key.0) else "Someone"
-    fail calls.invalid(
-      "{name} has to have lesson {lesson} {side_word(lesson, other)} lesson {other}. Change their plans first."
-    )
+    fail calls.invalid(@clash_reason(key.0, lesson, other))
   }
+}
+
+// Tells a teacher whose lessons a session would put out of order.
+fn State.clash_reason(self, person_id: Str, lesson: Int, other: Int) -> Text {
+  name = @names.get(person_id) else "Someone"
+  "{name} has to have lesson {lesson} {side_word(lesson, other)} lesson {other}. Change their plans first."
 }
 
 fn State.check_fits_group(self, group_id: Str, lesson: Int, session: Session) {

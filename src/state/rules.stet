@@ -91,7 +91,7 @@ pub State is saved_state.Stored {
 
     // Otherwise the lessons could be kept in order by lending a seat that nobody gave up.
     seats_holders = seats.all_changes(before.seats, (key, old_seat, _) => {
-      if old_seat is not none or bookings.has((key.2, key.1)) { return true }
+      if old_seat is not none or after.is_taken(key) or bookings.has((key.2, key.1)) { return true }
       sessions.get((key.0, key.1)) is some(session)
         and after.is_too_late_for(key.2, key.1, session, tx.now)
     })
