@@ -1,8 +1,10 @@
 import calls { Edit, Seen }
 import test_tabs { css }
 import server/scenarios { checkpoint, wait }
-import ./account { mailed_line }
+import ./account { mailed_line, signed_in }
 import ./main { play }
+import ./people
+import ./rosters
 import ./school { Employee, open_school }
 import ./seats
 import ./sessions { march }
@@ -56,6 +58,40 @@ test "an employee is told what a teacher does with their seat" {
     school.teacher.send(Server.seats.give_up(school.ann.id, Seen.of(school.session(school.oak, 1))))
     expect notices_of(school.ann)
       == ["The teacher has taken you off the list for lesson 1 with Oak on Mon, Mar 1."]
+  })
+}
+
+test "an employee isn't told of a teacher's press that changed nothing" {
+  play(() => {
+    school = open_school()
+    (oak, elm) = (school.session(school.oak, 1), school.session(school.elm, 1))
+    school.bo.give_up(elm)
+    school.ann.book(elm)
+    wait(24h)
+    (employee, call) = each(
+      (school.bo, Server.seats.give_up(school.bo.id, Seen.of(elm))),
+      (school.bea, Server.seats.take_back(school.bea.id, Seen.of(elm))),
+      (school.ann, Server.seats.book_makeup(school.ann.id, Seen.of(elm))),
+      (school.ann, Server.rosters.mark_absent(school.ann.id, Seen.of(oak))),
+      (school.al, Server.rosters.mark_present(school.al.id, Seen.of(oak))),
+    )
+    school.teacher.send(call)
+    expect notices_of(employee) == []
+  })
+}
+
+test "someone who is taken out of their group is told that their makeups went too" {
+  play(() => {
+    school = open_school()
+    school.teacher.send(
+      each(
+        Server.people.set_group(school.ann.id, none),
+        Server.people.set_disabled(school.ann.id, true),
+      )
+    )
+    school.teacher.send(Server.people.set_disabled(school.ann.id, false))
+    expect notices_of(Employee { id: school.ann.id, client: signed_in("ann") })
+      == ["You're no longer in a group. Any makeups that you had booked are canceled."]
   })
 }
 
