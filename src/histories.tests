@@ -1,9 +1,9 @@
 // Random histories, in which employees and teachers each call the real server as themselves. Every
-// answer, list and choice is compared with model.tests.
+// answer, list, choice and mail is compared with model.tests.
 import calls { CallErrorKind, Edit, Seen }
 import random { Rng }
 import time
-import server/scenarios { wait }
+import server/scenarios { Checkpoint, checkpoint, wait }
 import ../share/slots { Slot }
 import ./account { signed_in }
 import ./groups { GroupLabel }
@@ -276,16 +276,33 @@ fn Cast.check_timetable(self, school: Model, step: Step) {
   }
 }
 
-test "in any history, the server grants, lists and offers just what the model does" (seed: u32)
-    with scenarios {
+fn mail_count(since: Checkpoint, person: Int, subject: Str) -> Int {
+  mails = since.outgoing_calls("MAIL {names[person].lower_ascii()}@example.com")
+  mails.count(mail => mail.header("subject") == subject)
+}
+
+// Each person is told once of a change that someone else has made to their lessons.
+fn check_notices(since: Checkpoint, before: Model, after: Model, step: Step) {
+  for person in 0..names.size {
+    has_news = person != step.caller and after.has_news_for(before, person)
+    expect (step, person, mail_count(since, person, "A change to your French lessons"))
+      == (step, person, Int(has_news))
+  }
+}
+
+test "in any history, the server grants, lists, offers and mails just what the model does" (
+  seed: u32,
+) with scenarios {
   set_time_limit(5m)
   play(() => {
     cast = sign_up_cast()
     var school = empty_school
     for step in draw_history(seed) {
-      wait(10ms)  // so that no two steps free a seat at the same instant
+      (before, since) = (copy school, checkpoint())
       expect (step, cast.answer(school, step)) == (step, school.refusal(step).map(kind_of))
       school = school.after_trying(step)
+      wait(1s)  // for the mail, and so that no two steps free a seat at the same instant
+      check_notices(since, before, school, step)
       cast.check_lists(school)
       cast.check_timetable(school, step)
     }

@@ -94,6 +94,23 @@ pub fn Model.refusal(self, step: Step) -> Refusal? {
   none
 }
 
+// Whether the person's group, one of its sessions, or where and when they sit has changed.
+pub fn Model.has_news_for(self, earlier: Model, person: Int) -> Bool {
+  group = @groups.get(person)
+  group != earlier.groups.get(person)
+    or @schedule_of(group) != earlier.schedule_of(group)
+    or @places_of(person) != earlier.places_of(person)
+}
+
+fn Model.schedule_of(self, group: Int?) -> Set<(Int, Span)> {
+  Set.of(@sessions.keys().filter(key => key.0 == group).map(key => (key.1, @span(key.0, key.1))))
+}
+
+fn Model.places_of(self, person: Int) -> Set<(Int, Int, Span)> {
+  chairs = @chairs.filter(it => it.occupant == person)
+  Set.of(chairs.map(it => (it.group, it.lesson, @span(it.group, it.lesson))))
+}
+
 pub fn Model.chairs_in(self, group: Int, lesson: Int) -> List<Chair> {
   @chairs.filter(it => it.group == group and it.lesson == lesson)
 }
