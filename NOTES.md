@@ -37,5 +37,5 @@
 - Changing someone's group cancels their coming seats and makeups, and so does disabling their account or withdrawing their invitation. A colleague who has one of their seats keeps it. Past lists don't change.
 - Someone who joins a group late may make up a lesson that it has already had, if another group's session fits.
 - A group can be deleted only when it has no members and no sessions.
-- Employees are told on their first screen, and by mail, when a teacher changes their group, their sessions or their seat.
+- Employees are told on their first screen, and by mail, when a teacher changes their group, their sessions or their seat. Someone whose account is disabled gets no mail, and sees the notice if it's enabled again.
 - When a colleague frees a chair in a session that was full, everyone who has no seat for that lesson and could use it gets a mail, at most once an hour for each session. The chair isn't held for them.

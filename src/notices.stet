@@ -2,7 +2,8 @@
 import server/backend { Staff, Tx, User }
 import server/private_rows { Private }
 import ./outbox
-import ./state { State }
+import ./sessions { SessionLabel }
+import ./state { Learner, Place, State }
 
 pub data Notice { key id: Text, text: Text }
 
@@ -11,6 +12,22 @@ pub fn tell(edit db: State, edit tx: Tx, person_id: Str, text: Str) {
   if person_id == tx.user_id { return }
   db.notices.insert((person_id, tx.new_id()), Private(person_id, Text(text)))
   outbox.send(edit tx, person_id, "A change to your French lessons", text)
+}
+
+// Tells the learner if their place for this session's lesson is no longer what it `was`. A press on
+// an old screen may have changed nothing.
+pub fn tell_if_moved(
+  edit db: State,
+  edit tx: Tx,
+  learner: Learner,
+  session: SessionLabel,
+  was: Place?,
+) {
+  place = db.place(learner, session.lesson)
+  if place == was { return }
+  change = if place is none { "taken you off" } else { "put you on" }
+  news = "The teacher has {change} the list for lesson {session.phrase()}."
+  tell(edit db, edit tx, learner.id, news)
 }
 
 // Tells the group's members, and whoever has a makeup with it for one of these lessons.

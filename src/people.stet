@@ -87,6 +87,10 @@ export mutation set_group(_: Staff, edit db: State, edit tx: Tx, id: Text, group
     fail calls.invalid("Enable their account before you put them in a group.")
   }
 
+  change_group(edit db, edit tx, id, group_id)
+}
+
+fn change_group(edit db: State, edit tx: Tx, id: Str, group_id: Text?) {
   previous = db.regular_groups.get(id)
   if previous == group_id { return }
   db.set_group(id, group_id, tx.now)
@@ -99,8 +103,8 @@ export mutation set_group(_: Staff, edit db: State, edit tx: Tx, id: Text, group
 }
 
 fn group_notice(group: GroupLabel?, had_one: Bool) -> Text {
-  name = group?.name else return "You're no longer in a group."
   warning = if had_one { " Any makeups that you had booked are canceled." } else { "" }
+  name = group?.name else return "You're no longer in a group.{warning}"
   "Your regular group is now {name}.{warning}"
 }
 
@@ -120,7 +124,7 @@ export mutation set_disabled(
 ) {
   if is_disabled {
     members.disable(edit tx, id, members.as_staff(staff), database)
-    db.set_group(id, none, tx.now)
+    change_group(edit db, edit tx, id, none)
   } else {
     members.enable(edit tx, id, members.as_staff(staff), database)
   }

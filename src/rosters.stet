@@ -104,9 +104,11 @@ export mutation mark_absent(
   person_id: Text,
   seen: Seen<SessionLabel>,
 ) {
+  learner = db.learner(User.of_staff(staff), person_id)
   session = sessions.as_seen(db, seen)
+  was = db.place(learner, session.lesson)
   db.mark_absent(staff, tx, person_id, session.group.id, session.lesson)
-  notices.tell(edit db, edit tx, person_id, session.taken_off_notice())
+  notices.tell_if_moved(edit db, edit tx, learner, session, was)
 }
 
 export mutation mark_present(
@@ -116,7 +118,9 @@ export mutation mark_present(
   person_id: Text,
   seen: Seen<SessionLabel>,
 ) {
+  learner = db.learner(User.of_staff(staff), person_id)
   session = sessions.as_seen(db, seen)
+  was = db.place(learner, session.lesson)
   db.mark_present(staff, tx, person_id, session.group.id, session.lesson)
-  notices.tell(edit db, edit tx, person_id, session.put_on_notice())
+  notices.tell_if_moved(edit db, edit tx, learner, session, was)
 }

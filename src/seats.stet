@@ -15,10 +15,11 @@ export mutation give_up(
 ) {
   learner = db.learner(user, person_id)
   session = sessions.as_seen(db, seen)
+  was = db.place(learner, session.lesson)
   openings = db.openings(session.lesson, tx.now)
   db.give_up(learner, session.group.id, session.lesson, tx.now)
   db.announce_openings(edit tx, since: openings)
-  notices.tell(edit db, edit tx, person_id, session.taken_off_notice())
+  notices.tell_if_moved(edit db, edit tx, learner, session, was)
 }
 
 export mutation take_back(
@@ -30,10 +31,11 @@ export mutation take_back(
 ) {
   learner = db.learner(user, person_id)
   session = sessions.as_seen(db, seen)
+  was = db.place(learner, session.lesson)
   openings = db.openings(session.lesson, tx.now)
   db.take_back(learner, session.group.id, session.lesson, tx.now)
   db.announce_openings(edit tx, since: openings)
-  notices.tell(edit db, edit tx, person_id, session.put_on_notice())
+  notices.tell_if_moved(edit db, edit tx, learner, session, was)
 }
 
 export mutation book_makeup(
@@ -45,8 +47,9 @@ export mutation book_makeup(
 ) {
   learner = db.learner(user, person_id)
   session = sessions.as_seen(db, seen)
+  was = db.place(learner, session.lesson)
   openings = db.openings(session.lesson, tx.now)
   db.book_makeup(learner, session.group.id, session.lesson, tx.now)
   db.announce_openings(edit tx, since: openings)
-  notices.tell(edit db, edit tx, person_id, session.put_on_notice())
+  notices.tell_if_moved(edit db, edit tx, learner, session, was)
 }

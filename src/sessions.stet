@@ -22,16 +22,8 @@ pub fn label(db: State, group_id: Str, lesson: Int) -> SessionLabel {
 }
 
 // As in "3 with Oak on Mon, Mar 15", to follow the word "lesson".
-fn SessionLabel.phrase(self) -> Text {
+pub fn SessionLabel.phrase(self) -> Text {
   "{@lesson} with {@group.name} on {slots.day_text(@slot.date)}"
-}
-
-pub fn SessionLabel.put_on_notice(self) -> Text {
-  "The teacher has put you on the list for lesson {@phrase()}."
-}
-
-pub fn SessionLabel.taken_off_notice(self) -> Text {
-  "The teacher has taken you off the list for lesson {@phrase()}."
 }
 
 // Returns the session that someone was shown, unless it has changed since.
