@@ -5,7 +5,7 @@ import ./account { mailed_line, signed_in }
 import ./main { play }
 import ./people
 import ./rosters
-import ./school { Employee, open_school }
+import ./school { Employee, enrolled, open_school }
 import ./seats
 import ./sessions { march }
 
@@ -112,5 +112,26 @@ test "a freed chair is announced once, to just those who need it and could use i
     wait(1m)
     expect mailed_line("Ann", since) == "You can make up lesson 1 with Elm on Wed, Mar 3."
     expect since.outgoing_calls("MAIL").size == 1
+  })
+}
+
+test "a chair that comes free by a change of group is announced too" {
+  play(() => {
+    school = open_school()
+    (oak, elm) = (school.session(school.oak, 1), school.session(school.elm, 1))
+    di = enrolled(school.teacher, "Di", school.oak)
+    school.bo.give_up(elm)
+    school.al.book(elm)
+    school.ann.give_up(oak)
+    wait(24h)
+    since = checkpoint()
+    school.teacher.send(
+      each(
+        Server.people.set_group(school.al.id, none),
+        Server.people.set_disabled(school.al.id, true),
+        Server.people.set_group(di.id, school.elm),  // Di has had lesson 1.
+      )
+    )
+    expect mailed_line("Ann", since) == "You can make up lesson 1 with Elm on Wed, Mar 3."
   })
 }
