@@ -192,11 +192,16 @@ fn Cast.send(self, school: Model, step: Step) {
     :postpone => client.send(Server.sessions.postpone(seen))
     :cancel => client.send(Server.sessions.cancel(seen))
     :cancel_from => client.send(Server.sessions.cancel_from(seen))
-    :wait => {
-      until = quebec_time.instant(slot.date, slot.start) else panic("no such time")
-      if until > Clock.now() { wait(until - Clock.now(), jumps: 1) }
-    }
+    // The seconds that the steps take add up, so an hour in the model is never less on the server.
+    :wait if step.span.starts > school.now =>
+      wait(instant_at(step.span.starts) - instant_at(school.now), jumps: 1)
+    :wait => {}
   }
+}
+
+fn instant_at(minutes: Int) -> Moment {
+  slot = slot_of(Span { starts: minutes, ends: minutes })
+  quebec_time.instant(slot.date, slot.start) else panic("no such time")
 }
 
 fn Cast.answer(self, school: Model, step: Step) -> CallErrorKind? {
@@ -290,19 +295,40 @@ fn check_notices(since: Checkpoint, before: Model, after: Model, step: Step) {
   }
 }
 
+// When each person was last mailed about each group's session of each lesson.
+type Alerts = Map<(Int, Int, Int), Int>
+
+fn check_alerts(since: Checkpoint, before: Model, after: Model, step: Step, edit sent: Alerts) {
+  for person in 0..names.size {
+    var lessons = List<Int>()
+    for (group, lesson) in after.openings_for(before, person) {
+      is_too_soon = sent.get((person, group, lesson)) is some(latest) and after.now < latest + 60
+      if is_too_soon or person == step.caller { continue }
+      sent[(person, group, lesson)] = after.now
+      lessons.push(lesson)
+    }
+
+    for lesson in 1..=lesson_count {
+      expect (step, person, mail_count(since, person, "A chair is free for lesson {lesson}"))
+        == (step, person, lessons.count(it => it == lesson))
+    }
+  }
+}
+
 test "in any history, the server grants, lists, offers and mails just what the model does" (
   seed: u32,
 ) with scenarios {
   set_time_limit(5m)
   play(() => {
     cast = sign_up_cast()
-    var school = empty_school
+    var school = empty_school, alerts = Alerts()
     for step in draw_history(seed) {
       (before, since) = (copy school, checkpoint())
       expect (step, cast.answer(school, step)) == (step, school.refusal(step).map(kind_of))
       school = school.after_trying(step)
-      wait(1s)  // for the mail, and so that no two steps free a seat at the same instant
+      wait(100ms)  // for the mail, and so that no two steps free a seat at the same instant
       check_notices(since, before, school, step)
+      check_alerts(since, before, school, step, edit alerts)
       cast.check_lists(school)
       cast.check_timetable(school, step)
     }

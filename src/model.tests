@@ -111,6 +111,18 @@ fn Model.places_of(self, person: Int) -> Set<(Int, Int, Span)> {
   Set.of(chairs.map(it => (it.group, it.lesson, @span(it.group, it.lesson))))
 }
 
+// The group and lesson of each session that was full, and now has a chair that the person needs and
+// could take.
+pub fn Model.openings_for(self, earlier: Model, person: Int) -> List<(Int, Int)> {
+  @sessions.keys().filter(((group, lesson)) => {
+    span = @span(group, lesson)
+    earlier.sessions.has((group, lesson))
+      and earlier.chairs_in(group, lesson).all(it => it.occupant is not none)
+      and @chair_of(person, lesson) is none
+      and @refusal(Step { deed: :book, caller: person, person, group, lesson, span }) is none
+  })
+}
+
 pub fn Model.chairs_in(self, group: Int, lesson: Int) -> List<Chair> {
   @chairs.filter(it => it.group == group and it.lesson == lesson)
 }
