@@ -38,4 +38,4 @@
 - Someone who joins a group late may make up a lesson that it has already had, if another group's session fits.
 - A group can be deleted only when it has no members and no sessions.
 - Employees are told on their first screen, and by mail, when a teacher changes their group, their sessions or their seat. Someone whose account is disabled gets no mail, and sees the notice if it's enabled again.
-- When a colleague frees a chair in a session that was full, everyone who has no seat for that lesson and could use it gets a mail, at most once an hour for each session. The chair isn't held for them.
+- When a chair comes free in a session that was full, whatever freed it, everyone who has no seat for that lesson and could use it gets a mail, at most once an hour for each session. The chair isn't held for them.

@@ -16,9 +16,7 @@ export mutation give_up(
   learner = db.learner(user, person_id)
   session = sessions.as_seen(db, seen)
   was = db.place(learner, session.lesson)
-  openings = db.openings(session.lesson, tx.now)
   db.give_up(learner, session.group.id, session.lesson, tx.now)
-  db.announce_openings(edit tx, since: openings)
   notices.tell_if_moved(edit db, edit tx, learner, session, was)
 }
 
@@ -32,9 +30,7 @@ export mutation take_back(
   learner = db.learner(user, person_id)
   session = sessions.as_seen(db, seen)
   was = db.place(learner, session.lesson)
-  openings = db.openings(session.lesson, tx.now)
   db.take_back(learner, session.group.id, session.lesson, tx.now)
-  db.announce_openings(edit tx, since: openings)
   notices.tell_if_moved(edit db, edit tx, learner, session, was)
 }
 
@@ -48,8 +44,6 @@ export mutation book_makeup(
   learner = db.learner(user, person_id)
   session = sessions.as_seen(db, seen)
   was = db.place(learner, session.lesson)
-  openings = db.openings(session.lesson, tx.now)
   db.book_makeup(learner, session.group.id, session.lesson, tx.now)
-  db.announce_openings(edit tx, since: openings)
   notices.tell_if_moved(edit db, edit tx, learner, session, was)
 }

@@ -5,35 +5,48 @@ part of state
 // However often a colleague changes their mind, a session's chair is announced only this often.
 const time_between_alerts = 1h
 
-// A person's id, and the id of a group that has a chair for them.
-type Opening = (Text, Text)
-
-// Other modules can hold this, but not look inside.
-pub type Openings { lesson: Int, found: Set<Opening> }
-
-pub fn State.openings(self, lesson: Int, now: Moment) -> Openings {
-  var found = Set<Opening>()
-  group_ids = @groups.all().keys().filter(id => @sessions.has((id, lesson)))
-  for id in @regular_groups.all().keys() {
-    if @bookings.has((id, lesson)) { continue }
-    for group_id in group_ids {
-      obstacle = @makeup_obstacle(Learner { id, caller_id: id }, group_id, lesson, now)
-      if obstacle is none { _ = found.add((id, group_id)) }
+// This runs as part of every change, so it doesn't matter which mutation freed the chair.
+fn State.announce_openings(edit self, edit tx: saved_state.Tx, earlier: State) {
+  for (group_id, lesson) in @sessions_with_seat_changes(earlier) {
+    if earlier.is_full(group_id, lesson) and @has_free_seat(group_id, lesson) {
+      @announce(edit tx, group_id, lesson) catch _ { panic("a seat has a session and a group") }
     }
   }
-
-  Openings { lesson, found }
 }
 
-pub fn State.announce_openings(edit self, edit tx: saved_state.Tx, since: Openings) {
-  lesson = since.lesson
-  fresh = @openings(lesson, tx.now).found.keys().filter(opening => not since.found.has(opening))
-  for (person_id, group_id) in fresh {
-    key = (person_id, group_id, lesson)
+// Each is a group's id and a lesson.
+fn State.sessions_with_seat_changes(self, earlier: State) -> Set<(Text, Int)> {
+  var found = Set<(Text, Int)>()
+  _ = @seats.all_changes(earlier.seats, (key, _, _) => {
+    _ = found.add((key.0, key.1))
+    true
+  })
+
+  _ = @bookings.all_changes(earlier.bookings, (key, ended, _) => {
+    if ended is some(booking) { _ = found.add((booking.group_id, key.1)) }
+    true
+  })
+
+  found
+}
+
+fn State.has_free_seat(self, group_id: Str, lesson: Int) -> Bool {
+  @seats.all().under((group_id, lesson)).keys().any(key => not @is_taken(key))
+}
+
+fn State.is_full(self, group_id: Str, lesson: Int) -> Bool {
+  @sessions.has((group_id, lesson)) and not @has_free_seat(group_id, lesson)
+}
+
+fn State.announce(edit self, edit tx: saved_state.Tx, group_id: Str, lesson: Int) {
+  for id in @regular_groups.all().keys() {
+    if id == tx.user_id or @bookings.has((id, lesson)) { continue }
+    obstacle = @makeup_obstacle(Learner { id, caller_id: id }, group_id, lesson, tx.now)
+    key: (Text, Text, Int) = (id, group_id, lesson)
     is_too_soon = @alerted_at.get(key) is some(latest) and tx.now < latest + time_between_alerts
-    if is_too_soon or person_id == tx.user_id { continue }
+    if obstacle is not none or is_too_soon { continue }
     @alerted_at.put(key, tx.now)
-    outbox.send(edit tx, person_id, "A chair is free for lesson {lesson}", @alert(group_id, lesson))
+    outbox.send(edit tx, id, "A chair is free for lesson {lesson}", @alert(group_id, lesson))
   }
 }
 

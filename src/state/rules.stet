@@ -7,6 +7,10 @@ pub State is saved_state.Stored {
   keeps_jobs = true
   staff_role = Role.teacher.rank()  // The lowest rank for an export that takes `Staff`.
 
+  fn add_to_change(before: State, edit after: State, edit tx: saved_state.Tx) {
+    after.announce_openings(edit tx, before)
+  }
+
   fn rules(before: State, after: State, edit tx: saved_state.Tx) {
     State { names, groups, sessions, regular_groups, notices, seats, bookings, alerted_at: _ } =
       after
