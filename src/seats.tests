@@ -6,6 +6,7 @@ import ./school { Employee, School, add_group, enrolled, open_school }
 import ./account
 import ./people { invited }
 import ./rosters
+import ./sessions { march }
 import ./timetable
 
 with scenarios
@@ -230,5 +231,16 @@ test "giving up a seat from an old screen doesn't cancel the makeup that has rep
     school.ann.book(elm)
     expect school.ann.give_up(school.session(school.oak, 1)) fails e
       and e.message == "Lesson 1 has been booked with another group since you saw it."
+  })
+}
+
+test "someone who has left their group gets the same answer, whatever time they guess" {
+  play(() => {
+    school = open_school()
+    oak = school.session(school.oak, 1)
+    school.teacher.send(Server.people.set_group(school.ann.id, none))
+    guess = SessionLabel { ..oak, slot: each(oak.slot, march(2)) }
+    expect school.ann.give_up(guess) fails e
+      and e.message == "Lesson 1 isn't on the regular group's schedule."
   })
 }
