@@ -80,7 +80,8 @@ test "a seat's holder can't tell who has taken it" with scenarios {
   })
 }
 
-test "someone who is in no group isn't told when a session is" with scenarios {
+test "someone who is in no group isn't told when a session is, even if they guess right"
+    with scenarios {
   set_time_limit(5m)
   two_worlds.run(play, worlds => {
     admin = signed_in("admin")
@@ -92,7 +93,9 @@ test "someone who is in no group isn't told when a session is" with scenarios {
       () => admin.post_call(Server.sessions.change(oak, 1, Edit.of(march(2), march(5)))),
       () => admin.post_call(Server.sessions.change(oak, 1, Edit.of(march(2), march(6)))),
     )
-    try_session_calls(mal, mal_id, session)
+    for day in [2, 5, 6] {
+      try_session_calls(mal, mal_id, SessionLabel { ..session, slot: march(day) })
+    }
   })
 }
 
