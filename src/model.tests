@@ -31,6 +31,7 @@ pub data Step { deed: Deed, caller: Int, person: Int, group: Int, lesson: Int, s
 pub type Refusal =
   | not_a_teacher
   | not_their_lessons
+  | no_group
   | no_session
   | already_scheduled
   | started
@@ -58,6 +59,10 @@ pub fn Model.after(self, step: Step) -> Model {
   if step.caller >= teacher_count {
     if step.deed is not :give_up | :take_back | :book | :wait { fail Refusal.not_a_teacher }
     if step.deed is not :wait and step.caller != step.person { fail Refusal.not_their_lessons }
+  }
+
+  if step.deed is :give_up | :take_back | :book and not @groups.has(step.person) {
+    fail Refusal.no_group
   }
 
   needs_session = step.deed is not :join | :leave | :add | :wait
@@ -223,7 +228,7 @@ fn Model.book(edit self, step: Step) {
     return
   }
 
-  regular = @groups.get(person) else fail Refusal.not_a_makeup
+  regular = @groups.get(person) else fail Refusal.no_group
   if regular == group or not @sessions.has((regular, lesson)) { fail Refusal.not_a_makeup }
   @check_timing(step)
 

@@ -4,7 +4,7 @@ import calls { Seen }
 import server/backend { Tx, User }
 import ./notices
 import ./sessions { SessionLabel }
-import ./state { State }
+import ./state { Learner, Obstacle, State }
 
 export mutation give_up(
   user: User,
@@ -14,7 +14,7 @@ export mutation give_up(
   seen: Seen<SessionLabel>,
 ) {
   learner = db.learner(user, person_id)
-  session = sessions.as_seen(db, seen)
+  session = as_seen_by(db, learner, seen)
   was = db.place(learner, session.lesson)
   db.give_up(learner, session.group.id, session.lesson, tx.now)
   notices.tell_if_moved(edit db, edit tx, learner, session, was)
@@ -28,7 +28,7 @@ export mutation take_back(
   seen: Seen<SessionLabel>,
 ) {
   learner = db.learner(user, person_id)
-  session = sessions.as_seen(db, seen)
+  session = as_seen_by(db, learner, seen)
   was = db.place(learner, session.lesson)
   db.take_back(learner, session.group.id, session.lesson, tx.now)
   notices.tell_if_moved(edit db, edit tx, learner, session, was)
@@ -42,8 +42,17 @@ export mutation book_makeup(
   seen: Seen<SessionLabel>,
 ) {
   learner = db.learner(user, person_id)
-  session = sessions.as_seen(db, seen)
+  session = as_seen_by(db, learner, seen)
   was = db.place(learner, session.lesson)
   db.book_makeup(learner, session.group.id, session.lesson, tx.now)
   notices.tell_if_moved(edit db, edit tx, learner, session, was)
+}
+
+// The group is checked first, or someone with none could find out when a session is by guessing.
+fn as_seen_by(db: State, learner: Learner, seen: Seen<SessionLabel>) -> SessionLabel {
+  if not db.regular_groups.has(learner.id) {
+    fail calls.invalid(Obstacle.not_their_lesson.reason(seen.value.lesson))
+  }
+
+  sessions.as_seen(db, seen)
 }
