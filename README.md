@@ -10,11 +10,12 @@ NOTES.md has the rules, and who may do what.
 
 ## What's proved, and what's tested
 `stet prove` shows these for every change that the server can make, taking Stet's store and sign-in on trust. Each is checked as the server runs, too.
-- Everyone's lessons stay in order. Each one that they're booked in ends before any later one starts, or just as it does, even when a session moves or they change group. So do a group's own.
+- Everyone's lessons stay in order. Each one that they're booked in ends before any later one starts, or just as it does, even when a session moves or they change group. So do a group's own. A lesson that someone isn't booked in sets no limit, which NOTES.md asks about.
 - Everyone who is booked has a seat, and no two people have the same one.
 - Nobody is given a seat that someone already has, and only its occupant or a teacher can free it. If that teacher is its holder, they can free it only by canceling the session, or taking the colleague out of their group. NOTES.md asks about that exception.
 - A makeup uses a seat that another group's session of that lesson already had. Any other booking is of the person's own seat, in their own group, or in a session that has started and already had that seat.
 - A session gains a chair only for a member of its group, before it starts. A member loses a seat only if its session is canceled or they leave the group.
+- A new seat is left free for others only if its holder has that lesson elsewhere, or has started a lesson that it would be out of order with. That every member gets a seat is only tested.
 - Only a teacher adds seats, changes groups, sessions or who is in a group, or changes who is booked in a session that has started.
 
 It also shows these of the functions that answer a request:
@@ -27,9 +28,9 @@ The proofs follow the rows from an empty server. Rows that another release saved
 Two rules are checked on every change, and not proved: only a teacher sets someone else's name, and only its reader dismisses a notice.
 
 The rest is only tested, by `stet test --scripts`:
-- Random histories run on the real server, as employees and as teachers, and each answer, list and choice is compared with a plain model. They cover which of a teacher's changes are accepted, which free seat is lent, and that a leaver's chair goes.
-- Pairs of scenes that differ in one secret show that no reply tells an employee who is away or who took their seat, or tells someone with no group when a session is. They don't compare mail.
-- Examples cover races for a seat, Quebec's clock, the notices, the mail, and all that the page shows.
+- Random histories run on the real server, as employees and as teachers, and each answer, list and choice is compared with a plain model, as is who gets mail. They cover which of a teacher's changes are accepted, that those leave everyone else's bookings alone, which free seat is lent, and that a leaver's chair goes. They don't disable accounts.
+- Pairs of scenes that differ in one secret show that no reply tells an employee who is away or who took their seat, or tells someone with no group when a session is, even if they guess right. They don't compare mail.
+- Examples cover races for a seat, Quebec's clock, the wording of notices and mail, and all that the page shows.
 
 ## Reading the code
 - src/state.stet has the saved data. In src/state/, rules.stet and validity.stet have the rules, rights.stet says what has to be granted, access.stet says who may see what, and the other files change the rows.
