@@ -1,17 +1,13 @@
 # Notes
 
 ## Open questions
-- **Should a lesson that someone has no seat in limit their makeups?** Today the previous and next lessons are the nearest ones that they have a seat in. So someone can give up lesson 1 on the 9th and make up lesson 2 on the 8th, after which they can never have lesson 1. The alternative is to refuse a makeup while the lesson before it has no seat and could still be had, which would hold up someone who is away for two lessons until a chair comes free for the first.
-- **May a teacher take back a seat that came free because they canceled its session, or took the colleague in it out of their group?** Today they can, since a lone teacher has to be able to do both. So a teacher who takes lessons can get round rule 2 by doing one and then undoing it, though the colleague is told. The alternatives are to require a second teacher for those changes, or to give teachers no seats.
 - **Should a chair that comes free again within the hour be announced later?** Today it isn't. So if one chair is announced and taken, and another comes free half an hour later, those still waiting get no mail, though their screen promises one. The alternative is to mail them when the hour is up, if it's still free.
-- **May someone whose seat was taken use another free chair in their own group's session?** The brief says that a lesson is made up with another group, so today they can't.
-- **May someone repeat a lesson?** Today nobody has two seats for one lesson. Someone who moves to a group that's behind skips the lessons that they've had, and their seat in those is free for others.
 
 ## Rules that always hold
-1. A makeup falls after the employee's previous lesson and before their next one. Those are the sessions that they actually attend, which may be makeups too.
-2. Once a colleague has taken a released seat, its regular holder can't take it back, even from a screen that still shows it free, and even if the holder is a teacher, apart from the open question above. They can once the colleague has left it.
-3. No two people have the same seat, and nobody has two seats for one lesson.
-4. A makeup uses a seat that someone in another group has freed, in a session of the same lesson. It never adds a chair to the room: a session gains one only for a member of its group, and a person's own seat is in their own group.
+1. A makeup falls after the employee's previous lesson and before their next one. So does a borrowed chair in their own group. Those lessons are the sessions that they actually attend, which may be makeups too, so a lesson with no seat sets no limit.
+2. Once a colleague has taken a released seat, its regular holder can't take it back, even from a screen that still shows it free, and even if the holder is a teacher. They can once the colleague has left it. The one exception is that a teacher may take back a seat that came free because they canceled its session or changed its visitor's group.
+3. No two people have the same seat, and nobody has two seats for one lesson, so nobody repeats a lesson. Someone who moves to a group that's behind skips the lessons that they've had, and their seat in those is free for others.
+4. A makeup uses a seat that someone in another group has freed, in a session of the same lesson. Someone may borrow a freed seat in their own group's session only if a colleague has taken theirs. No booking adds a chair to the room: a session gains one only for a member of its group, and a person's own seat is in their own group.
 5. A group's own lessons are in order.
 6. Only the employee or a teacher changes where that employee sits.
 7. Once a session has started, only a teacher can correct its list.
@@ -26,8 +22,12 @@
 
 ## Other rules
 - Every date and time is Quebec's (Eastern time), wherever the reader is.
+- A group's schedule shows the year of each session that's outside Quebec's present year.
 - A lesson may start at the very minute that the previous one ends.
 - An employee sees their choices before they give up their seat. Taking a chair frees their old one in the same step, and if the chair has gone, they keep the old one.
+- A choice *shuts out* another lesson of their group's if they have no seat in that lesson, some session of it that hasn't started keeps their lessons in order now, and none would once they took the chair. Any group's session counts, their own too, full or not. Such a choice names each of those lessons, and taking it asks them, or a teacher who acts for them, to confirm. A press from a screen that didn't name them all is refused.
+- While a colleague has someone's seat, their own group's session is among their choices, marked as such, or among those that would fit if it's full. While their own seat is free it isn't, and they take that back.
+- A borrowed chair in one's own group isn't called a makeup, even after a change of group. The timetable shows a regular lesson, and the teacher's list has them as attending, with whose seat they're in, and neither as away nor as a makeup. In all else it's held as a makeup is. If their own seat comes free again, they stay where they are, and it's free for others.
 - Of several free seats, a makeup takes one whose holder has the lesson elsewhere, and otherwise the one that was freed first.
 - Taking a seat back cancels that lesson's makeup, and is refused if it would put another makeup out of order. Canceling a makeup doesn't take the seat back.
 - A teacher can end an employee's makeup, but not one in the teacher's own seat, whether by canceling it, taking back the employee's own seat, booking them another chair or marking them absent. Another teacher can. Canceling the session, or taking that employee out of their group, still ends it.
