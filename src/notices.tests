@@ -1,11 +1,12 @@
 import calls { Edit, Seen }
 import test_tabs { css }
-import server/scenarios { checkpoint, wait }
+import server/scenarios { Checkpoint, checkpoint, kill, now, start, wait }
 import ./account { mailed_line, signed_in }
 import ./main { play }
 import ./people
+import ./quebec_time
 import ./rosters
-import ./school { Employee, enrolled, open_school }
+import ./school { Employee, School, enrolled, open_school }
 import ./seats
 import ./sessions { march }
 
@@ -133,5 +134,59 @@ test "a chair that comes free by a change of group is announced too" {
       )
     )
     expect mailed_line("Ann", since) == "You can make up lesson 1 with Elm on Wed, Mar 3."
+  })
+}
+
+// When each mail was sent to them, by Quebec's clock.
+fn mail_times(name: Str, since: Checkpoint) -> List<Text> {
+  scene_began = Moment.epoch() + Duration.from_ms(checkpoint().at - now())
+  since.outgoing_calls("MAIL {name.lower_ascii()}@example.com").map(mail => {
+    clock = quebec_time.local(scene_began + Duration.from_ms(mail.at)).time
+    "{clock.hour}:{clock.minute.zero_pad(2)}"
+  })
+}
+
+// Ann and Al are mailed about Bo's chair at 9:00, which is the checkpoint, and Ann takes it. This
+// returns at 9:30, when Bea has just given up hers.
+fn free_two_chairs(school: School) -> Checkpoint {
+  (oak, elm) = (school.session(school.oak, 1), school.session(school.elm, 1))
+  school.ann.give_up(oak)
+  school.al.give_up(oak)
+  wait(5h)
+  since = checkpoint()
+  school.bo.give_up(elm)
+  school.ann.book(elm)
+  wait(30m)
+  school.bea.give_up(elm)
+  since
+}
+
+test "a mail that the hourly limit holds back is sent when the hour is up, even after a restart" {
+  play(() => {
+    school = open_school()
+    since = free_two_chairs(school)
+    wait(15m)
+    if each(false, true) {
+      kill()
+      start([])
+    }
+
+    wait(20m)
+    wait(14h)
+    expect mail_times("Ann", since) == ["9:00"] and mail_times("Al", since) == ["9:00", "10:00"]
+    expect mailed_line("Al", since) == "You can make up lesson 1 with Elm on Wed, Mar 3."
+  })
+}
+
+test "a held mail is dropped if the chair has gone, and the next chair is announced at once" {
+  play(() => {
+    school = open_school()
+    (since, elm) = (free_two_chairs(school), school.session(school.elm, 1))
+    wait(15m)
+    school.bea.take_back(elm)
+    wait(25m)
+    school.bea.give_up(elm)
+    wait(2h)
+    expect mail_times("Al", since) == ["9:00", "10:10"]
   })
 }
