@@ -57,9 +57,10 @@ fn draw_step(edit rng: Rng, school: Model, deed: Deed) -> Step {
   (group, lesson) = (rng.below(group_count), 1 + rng.below(lesson_count))
   var span = draw_span(edit rng, school.now)
   if deed is :wait {
-    // Everyone is signed out after 30 days.
-    starts = school.sessions.values().map(it => it.starts)
-    span.starts = starts.filter(it => school.now < it < 4 * minutes_per_week).min() else school.now
+    // It lasts until a session starts or a mail is due. Everyone is signed out after 30 days.
+    ends = school.sessions.values().map(it => it.starts)
+      + school.owed.keys().map(it => school.quiet_until(it))
+    span.starts = ends.filter(it => school.now < it < 4 * minutes_per_week).min() else school.now
   }
 
   Step { deed, caller, person, group, lesson, span }
@@ -143,6 +144,49 @@ fn draw_history(seed: Int) -> List<Step> {
   steps
 }
 
+// Seats change hands far faster than in `weight`, and the schedule is seldom touched.
+table busy_weight(deed: Deed) -> F64 {
+  :give_up or :take_back            => 12.0
+  :book                             => 6.0
+  :wait                             => 1.0
+  :join or :move or :add or :cancel => 0.3
+  else                              => 0.0
+}
+
+// Most are about one lesson, and no wait is over half an hour.
+fn draw_busy_step(edit rng: Rng, school: Model) -> Step {
+  deed = Deed.all[rng.weighted(Deed.all.map(busy_weight)) else panic("there are weights")]
+  var step = draw_step(edit rng, school, deed)
+  if rng.chance(0.9) { step.lesson = 2 }
+  if deed is :wait {
+    step.span.starts = min(step.span.starts, school.now + 10 * (1 + rng.below(3)))
+  }
+
+  step
+}
+
+// A morning in which the hourly limit often holds mail back. Each step changes something, and one
+// that leads to a mail is taken if it's drawn.
+fn draw_busy_history(seed: Int) -> List<Step> {
+  var rng = random.new(seed), steps = opening_steps(), school = empty_school
+  for step in steps { school = school.after(step) }
+
+  while steps.size < history_length {
+    drawn = List.filled_by(40, _ => draw_busy_step(edit rng, school))
+    useful = drawn.filter(it => it.deed is :wait or school.after_trying(it) != school)
+    step = useful.first_where(it => {
+      next = school.after(it)
+      next.owed.size > school.owed.size or not next.mailed_since(school).is_empty()
+    })
+      else useful.first()
+      else continue
+    school = school.after(step)
+    steps.push(step)
+  }
+
+  steps
+}
+
 fn slot_of(span: Span) -> Slot {
   Slot {
     date: march(1).date.plus_days(span.starts / minutes_per_day) else panic("no such day"),
@@ -193,8 +237,10 @@ fn Cast.send(self, school: Model, step: Step) {
     :cancel => client.send(Server.sessions.cancel(seen))
     :cancel_from => client.send(Server.sessions.cancel_from(seen))
     // The seconds that the steps take add up, so an hour in the model is never less on the server.
-    :wait if step.span.starts > school.now =>
+    :wait if step.span.starts > school.now => {
       wait(instant_at(step.span.starts) - instant_at(school.now), jumps: 1)
+      wait(3s)  // for the server to notice what's due
+    }
     :wait => {}
   }
 }
@@ -295,23 +341,28 @@ fn check_notices(since: Checkpoint, before: Model, after: Model, step: Step) {
   }
 }
 
-// When each person was last mailed about each group's session of each lesson.
-type Alerts = Map<(Int, Int, Int), Int>
-
-fn check_alerts(since: Checkpoint, before: Model, after: Model, step: Step, edit sent: Alerts) {
+fn check_alerts(since: Checkpoint, before: Model, after: Model, step: Step) {
+  mailed = after.mailed_since(before)
   for person in 0..names.size {
-    var lessons = List<Int>()
-    for (group, lesson) in after.openings_for(before, person) {
-      is_too_soon = sent.get((person, group, lesson)) is some(latest) and after.now < latest + 60
-      if is_too_soon or person == step.caller { continue }
-      sent[(person, group, lesson)] = after.now
-      lessons.push(lesson)
-    }
-
     for lesson in 1..=lesson_count {
       expect (step, person, mail_count(since, person, "A chair is free for lesson {lesson}"))
-        == (step, person, lessons.count(it => it == lesson))
+        == (step, person, mailed.count(it => it.0 == person and it.2 == lesson))
     }
+  }
+}
+
+fn compare_with_model(history: [Step]) {
+  cast = sign_up_cast()
+  var school = empty_school
+  for step in history {
+    (before, since) = (copy school, checkpoint())
+    expect (step, cast.answer(school, step)) == (step, school.refusal(step).map(kind_of))
+    school = school.after_trying(step)
+    wait(100ms)  // for the mail, and so that no two steps free a seat at the same instant
+    check_notices(since, before, school, step)
+    check_alerts(since, before, school, step)
+    cast.check_lists(school)
+    cast.check_timetable(school, step)
   }
 }
 
@@ -319,20 +370,14 @@ test "in any history, the server grants, lists, offers and mails just what the m
   seed: u32,
 ) with scenarios {
   set_time_limit(5m)
-  play(() => {
-    cast = sign_up_cast()
-    var school = empty_school, alerts = Alerts()
-    for step in draw_history(seed) {
-      (before, since) = (copy school, checkpoint())
-      expect (step, cast.answer(school, step)) == (step, school.refusal(step).map(kind_of))
-      school = school.after_trying(step)
-      wait(100ms)  // for the mail, and so that no two steps free a seat at the same instant
-      check_notices(since, before, school, step)
-      check_alerts(since, before, school, step, edit alerts)
-      cast.check_lists(school)
-      cast.check_timetable(school, step)
-    }
-  })
+  play(() => compare_with_model(draw_history(seed)))
+}
+
+test "on a busy morning, the hourly limit delays word of a free chair, and never loses it" (
+  seed: u32,
+) with scenarios {
+  set_time_limit(5m)
+  play(() => compare_with_model(draw_busy_history(seed)))
 }
 
 // Otherwise a change to the drawing could leave the test above with nothing to find.
@@ -367,4 +412,21 @@ test "the histories reach the cases that matter" {
   expect Deed.all.filter(
     deed => not reached.keys().any(it => it.deed == deed and it.refusal is none)
   ) == []
+}
+
+test "the busy histories hold mail back, and then send some and drop some" {
+  var were_sent = List<Bool>()
+  for seed in 0..12 {
+    var school = empty_school
+    for step in draw_busy_history(seed) {
+      next = school.after(step)
+      for interest in school.owed.keys().filter(it => not next.owed.has(it)) {
+        were_sent.push(next.mailed_since(school).has(interest))
+      }
+
+      school = next
+    }
+  }
+
+  expect were_sent.count(it => it) >= 24 and were_sent.count(it => not it) >= 24
 }

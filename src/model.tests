@@ -47,11 +47,16 @@ pub type Refusal =
 
 pub data Chair { group: Int, lesson: Int, holder: Int, occupant: Int?, has_holder_left: Bool }
 
+// A person, and the group and lesson of a session that they'd like a chair in.
+pub type Interest = (Int, Int, Int)
+
 pub data Model {
   now: Int,
   groups: Map<Int, Int> = Map(),            // by person
   sessions: Map<(Int, Int), Span> = Map(),  // by group and lesson
   chairs: List<Chair> = [],                 // The one that was freed last is at the end.
+  mailed_at: Map<Interest, Int> = Map(),
+  owed: Set<Interest> = Set(),  // A chair has come free, and they haven't heard yet.
 }
 
 // Fails with the reason, if the step is to be refused.
@@ -86,6 +91,7 @@ pub fn Model.after(self, step: Step) -> Model {
     :wait => next.now = step.span.starts
   }
 
+  next.send_word(self, step.caller)
   next
 }
 
@@ -116,16 +122,44 @@ fn Model.places_of(self, person: Int) -> Set<(Int, Int, Span)> {
   Set.of(chairs.map(it => (it.group, it.lesson, @span(it.group, it.lesson))))
 }
 
-// The group and lesson of each session that was full, and now has a chair that the person needs and
-// could take.
-pub fn Model.openings_for(self, earlier: Model, person: Int) -> List<(Int, Int)> {
-  @sessions.keys().filter(((group, lesson)) => {
-    span = @span(group, lesson)
-    earlier.sessions.has((group, lesson))
-      and earlier.chairs_in(group, lesson).all(it => it.occupant is not none)
-      and @chair_of(person, lesson) is none
-      and @refusal(Step { deed: :book, caller: person, person, group, lesson, span }) is none
-  })
+// Whoever needs a chair that has come free in a full session is owed word of it, unless they freed
+// it. They get that as soon as an hour has passed since the last, if they could still use it.
+fn Model.send_word(edit self, earlier: Model, caller: Int) {
+  for (group, lesson) in earlier.sessions.keys() {
+    if earlier.chairs_in(group, lesson).any(it => it.occupant is none) { continue }
+    for person in @groups.keys() {
+      interest = (person, group, lesson)
+      if person != caller and @could_use(interest) { _ = @owed.add(interest) }
+    }
+  }
+
+  for interest in @owed.keys() {
+    if @now < @quiet_until(interest) { continue }
+    _ = @owed.swap_remove(interest)
+    if @could_use(interest) { @mailed_at[interest] = @now }
+  }
+}
+
+pub fn Model.quiet_until(self, interest: Interest) -> Int {
+  latest = @mailed_at.get(interest) else return @now
+  latest + 60
+}
+
+fn Model.could_use(self, interest: Interest) -> Bool {
+  (person, group, lesson) = interest
+  span = @sessions.get((group, lesson)) else return false
+  if @chair_of(person, lesson) is not none { return false }
+  var trial = copy self
+  trial.book(Step { deed: :book, caller: person, person, group, lesson, span }) catch _ {
+    return false
+  }
+
+  true
+}
+
+// Who has been mailed about which session since `earlier`.
+pub fn Model.mailed_since(self, earlier: Model) -> List<Interest> {
+  @mailed_at.keys().filter(it => @mailed_at.get(it) != earlier.mailed_at.get(it))
 }
 
 pub fn Model.chairs_in(self, group: Int, lesson: Int) -> List<Chair> {
