@@ -1,7 +1,7 @@
 # Notes
 
 ## Open questions
-- **Should a chair that comes free again within the hour be announced later?** Today it isn't. So if one chair is announced and taken, and another comes free half an hour later, those still waiting get no mail, though their screen promises one. The alternative is to mail them when the hour is up, if it's still free.
+There are none.
 
 ## Rules that always hold
 1. A makeup falls after the employee's previous lesson and before their next one. So does a borrowed chair in their own group. Those lessons are the sessions that they actually attend, which may be makeups too, so a lesson with no seat sets no limit.
@@ -13,6 +13,7 @@
 7. Once a session has started, only a teacher can correct its list.
 8. Only a teacher changes groups, sessions and who is in which group.
 9. A member starts out in their seat, unless they have that lesson elsewhere, or have already started a lesson that it would be out of order with.
+10. The hourly limit on mail delays word of a chair that's still free, and never loses it.
 
 ## Who may see and do what
 - **A visitor** can sign in or create an account, and sees nothing else.
@@ -41,3 +42,4 @@
 - A group can be deleted only when it has no members and no sessions.
 - Employees are told on their first screen, and by mail, when a teacher changes their group, their sessions or their seat. Someone whose account is disabled gets no mail, and sees the notice if it's enabled again.
 - When a chair comes free in a session that was full, whatever freed it, everyone who has no seat for that lesson and could use it gets a mail, at most once an hour for each session. The chair isn't held for them.
+- A mail that the hourly limit holds back is sent once the hour is up, even after a restart, if they then still have no seat for that lesson and could take a chair in that session. Otherwise it's dropped. One is sent however many were held back, and the next hour counts from it.

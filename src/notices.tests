@@ -1,6 +1,6 @@
 import calls { Edit, Seen }
 import test_tabs { css }
-import server/scenarios { Checkpoint, checkpoint, kill, now, start, wait }
+import server/scenarios { Checkpoint, checkpoint, kill, now, start, stored_rows, wait }
 import ./account { mailed_line, signed_in }
 import ./main { play }
 import ./people
@@ -96,7 +96,7 @@ test "someone who is taken out of their group is told that their makeups went to
   })
 }
 
-test "a freed chair is announced once, to just those who need it and could use it" {
+test "a freed chair is announced at most hourly, to just those who need it and could use it" {
   play(() => {
     school = open_school()
     (elm, fir) = (school.session(school.elm, 1), school.session(school.fir, 1))
@@ -108,11 +108,11 @@ test "a freed chair is announced once, to just those who need it and could use i
     school.bo.give_up(elm)
     school.bo.take_back(elm)
     school.bo.give_up(elm)
-    wait(2h)
+    wait(2h, jumps: 240)
     school.bea.give_up(elm)
     wait(1m)
     expect mailed_line("Ann", since) == "You can make up lesson 1 with Elm on Wed, Mar 3."
-    expect since.outgoing_calls("MAIL").size == 1
+    expect mail_times("Ann", since) == ["4:01", "5:01"] and since.outgoing_calls("MAIL").size == 2
   })
 }
 
@@ -137,7 +137,8 @@ test "a chair that comes free by a change of group is announced too" {
   })
 }
 
-// When each mail was sent to them, by Quebec's clock.
+// When each mail was sent to them, by Quebec's clock. A long `wait` moves that in jumps, so for the
+// minute to be right, those have to be shorter than one.
 fn mail_times(name: Str, since: Checkpoint) -> List<Text> {
   scene_began = Moment.epoch() + Duration.from_ms(checkpoint().at - now())
   since.outgoing_calls("MAIL {name.lower_ascii()}@example.com").map(mail => {
@@ -188,5 +189,40 @@ test "a held mail is dropped if the chair has gone, and the next chair is announ
     school.bea.give_up(elm)
     wait(2h)
     expect mail_times("Al", since) == ["9:00", "10:10"]
+  })
+}
+
+test "one mail stands for all that were held back, and the next hour counts from when it's sent" {
+  play(() => {
+    school = open_school()
+    (since, elm) = (free_two_chairs(school), school.session(school.elm, 1))
+    school.bea.take_back(elm)
+    school.bea.give_up(elm)
+    kill()
+    wait(50m)
+    start([])
+    wait(10m)
+    school.bea.take_back(elm)
+    school.bea.give_up(elm)
+    wait(5h, jumps: 600)
+    expect mail_times("Al", since) == ["9:00", "10:20", "11:20"]
+  })
+}
+
+test "a held mail is dropped if its reader has a seat again, or no group, or its session has gone" {
+  play(() => {
+    school = open_school()
+    _ = free_two_chairs(school)
+    school.teacher.send(
+      each(
+        Server.seats.take_back(school.al.id, Seen.of(school.session(school.oak, 1))),
+        Server.people.set_group(school.al.id, none),
+        Server.sessions.cancel(Seen.of(school.session(school.elm, 1))),
+      )
+    )
+    wait(1m)
+    since = checkpoint()
+    wait(2h)
+    expect mail_times("Al", since) == [] and stored_rows("held_alerts").is_empty()
   })
 }

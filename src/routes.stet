@@ -38,6 +38,7 @@ pub fn add(edit router: backend.Router) {
   router.background(() => account_mail.send_codes(database))
   router.background(() => account_mail.send_links(database))
   router.background(() => outbox.deliver_all())
+  router.background(() => state.send_held_alerts())
 }
 
 // Says who sent each request.

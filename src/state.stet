@@ -15,6 +15,7 @@ part state/validity
 
 import calls
 import server/backend { Staff, User }
+import server/jobs
 import server/members
 import server/private_rows { Private }
 import server/saved_state
@@ -59,6 +60,15 @@ pub BookingIndexes is store.Indexes<(Text, Int), Booking> {
   }
 }
 
+// The id of someone who is waiting for a chair, and its session's group and lesson.
+pub type AlertKey = (Text, Text, Int)
+
+pub data HeldAlertIndexes { due: store.Due }
+
+pub HeldAlertIndexes is store.Indexes<AlertKey, Moment> {
+  fn add_keys(edit self, _key: AlertKey, due: Moment) { @due.add(due) }
+}
+
 pub type State {
   // By user id. Show these to others, and not email addresses.
   pub names: store.Table<Text, UserName> = store.Table(),
@@ -71,8 +81,10 @@ pub type State {
   seats: store.Table<SeatKey, Seat> = store.Table(),
   // By user id and lesson, so nobody has two seats for one lesson.
   bookings: store.Table<(Text, Int), Booking, store.InMemory, BookingIndexes> = store.Table(),
-  // When a free chair was last announced, by user id, group and lesson.
-  alerted_at: store.Table<(Text, Text, Int), Moment> = store.Table(),
+  // When a free chair was last announced.
+  alerted_at: store.Table<AlertKey, Moment> = store.Table(),
+  // When an announcement that the hourly limit has held back is due.
+  held_alerts: store.Table<AlertKey, Moment, store.InMemory, HeldAlertIndexes> = store.Table(),
 }
 
 pub State is store.Tables

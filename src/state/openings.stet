@@ -40,14 +40,38 @@ fn State.is_full(self, group_id: Str, lesson: Int) -> Bool {
 
 fn State.announce(edit self, edit tx: saved_state.Tx, group_id: Str, lesson: Int) {
   for id in @regular_groups.all().keys() {
-    if id == tx.user_id or @bookings.has((id, lesson)) { continue }
-    obstacle = @makeup_obstacle(Learner { id, caller_id: id }, group_id, lesson, tx.now)
-    key: (Text, Text, Int) = (id, group_id, lesson)
-    is_too_soon = @alerted_at.get(key) is some(latest) and tx.now < latest + time_between_alerts
-    if obstacle is not none or is_too_soon { continue }
-    @alerted_at.put(key, tx.now)
-    outbox.send(edit tx, id, "A chair is free for lesson {lesson}", @alert(group_id, lesson))
+    if id != tx.user_id { @alert_if_waiting(edit tx, (id, group_id, lesson)) }
   }
+}
+
+// Runs until the server stops.
+pub fn send_held_alerts() {
+  jobs.when_due(database, db => db.held_alerts.times(it => it.due), send_held_alert)
+}
+
+fn send_held_alert(edit db: State, edit tx: saved_state.Tx, key: AlertKey) {
+  db.held_alerts.remove(key)
+  db.alert_if_waiting(edit tx, key) catch _ { panic("a session has a group") }
+}
+
+// If it's too soon after the last mail, this is tried again when the hour is up.
+fn State.alert_if_waiting(edit self, edit tx: saved_state.Tx, key: AlertKey) {
+  (id, group_id, lesson) = key
+  if not @is_waiting_for(id, group_id, lesson, tx.now) { return }
+  if @alerted_at.get(key) is some(latest) and tx.now < latest + time_between_alerts {
+    @held_alerts.put(key, latest + time_between_alerts)
+    return
+  }
+
+  @held_alerts.remove(key)  // One that's overdue would otherwise follow this.
+  @alerted_at.put(key, tx.now)
+  outbox.send(edit tx, id, "A chair is free for lesson {lesson}", @alert(group_id, lesson))
+}
+
+// They have no seat for this lesson, and could take a chair in this session.
+fn State.is_waiting_for(self, id: Str, group_id: Str, lesson: Int, now: Moment) -> Bool {
+  if @bookings.has((id, lesson)) or not @sessions.has((group_id, lesson)) { return false }
+  @makeup_obstacle(Learner { id, caller_id: id }, group_id, lesson, now) is none
 }
 
 fn State.alert(self, group_id: Str, lesson: Int) -> Text {

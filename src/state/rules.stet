@@ -12,8 +12,18 @@ pub State is saved_state.Stored {
   }
 
   fn rules(before: State, after: State, edit tx: saved_state.Tx) {
-    State { names, groups, sessions, regular_groups, notices, seats, bookings, alerted_at: _ } =
-      after
+    State {
+      names,
+      groups,
+      sessions,
+      regular_groups,
+      notices,
+      seats,
+      bookings,
+      alerted_at: _,
+      held_alerts: _,
+    } = after
+
     is_teacher = tx.role >= Role.teacher.rank()
 
     only_own_name = names.all_changes(before.names, (member_id, _, _) => member_id == tx.user_id)
