@@ -95,12 +95,26 @@ fn opening_steps() -> List<Step> {
 type Fit = apart | touching | overlapping | reversed
 
 // What a step puts to the test.
-data Case { deed: Deed, refusal: Refusal? = none, fit: Fit? = none }
+data Case {
+  deed: Deed,
+  refusal: Refusal? = none,
+  fit: Fit? = none,
+  is_borrowing_at_home: Bool = false,
+}
 
 fn case_of(school: Model, step: Step) -> Case {
   var found = Case { deed: step.deed, refusal: school.refusal(step) }
   if step.deed is :book and found.refusal is none | some(:out_of_order) {
     found.fit = school.shortest_break(step.person, step.group, step.lesson).map(fit_of)
+  }
+
+  // They have, or would then have, a colleague's seat in their own group.
+  if found.refusal is none {
+    found.is_borrowing_at_home = [copy school, school.after_trying(step)].any(it => {
+      it.chair_of(step.person, step.lesson) is some(chair)
+        and chair.holder != step.person
+        and not chair.is_makeup
+    })
   }
 
   found
@@ -269,7 +283,7 @@ fn Cast.check_lists(self, school: Model) {
     list = lists.first_where(it => it.session == @label(school, group, lesson))
       else panic("a session is missing, or at the wrong time")
     chairs = school.chairs_in(group, lesson)
-    var attending = List<(Text, Bool, Text?)>(), away = List<(Text, Bool, SessionLabel?)>()
+    var attending = List<(Text, Bool?, Text?)>(), away = List<(Text, Bool, SessionLabel?)>()
     for person, name in names {
       for chair in chairs {
         if chair.occupant == person {
@@ -280,17 +294,21 @@ fn Cast.check_lists(self, school: Model) {
             none
           }
 
-          attending.push((name, is_visitor, seat_of))
-        } else if chair.holder == person and not chair.has_holder_left {
+          attending.push((name, if is_visitor { some(chair.is_makeup) } else { none }, seat_of))
+        } else if chair.holder == person
+            and not chair.has_holder_left
+            and not chairs.any(it => it.occupant == person) {
           makeup = school.chair_of(person, lesson).map(it => @label(school, it.group, lesson))
           away.push((name, chair.occupant is none, makeup))
         }
       }
     }
 
-    expect list.attending.map(it => (it.member.name, it.visit is not none, it.visit?.seat_of))
+    expect list.attending.map(it => (it.member.name, it.visit?.is_makeup, it.visit?.seat_of))
       == attending
     expect list.away.map(it => (it.member.name, it.is_seat_free, it.makeup)) == away
+    expect list.makeup_count == chairs.count(it => it.is_makeup)
+    expect list.free_chairs == chairs.count(it => it.occupant is none)
     expect list.has_started == school.has_started(group, lesson)
   }
 }
@@ -304,8 +322,7 @@ fn Cast.check_timetable(self, school: Model, step: Step) {
     chair = school.chair_of(person, lesson)
     if chair is some(booked) {
       expect plan?.session == @label(school, booked.group, lesson)
-      expect plan?.status
-        == if booked.holder == person { timetable.Status.regular } else { :makeup }
+      expect plan?.status == if booked.is_makeup { timetable.Status.makeup } else { :regular }
     } else {
       expect plan?.status is none | some(:needs_makeup | :missed)
     }
@@ -382,8 +399,9 @@ test "on a busy morning, the hourly limit delays word of a free chair, and never
 
 // Otherwise a change to the drawing could leave the test above with nothing to find.
 test "the histories reach the cases that matter" {
+  set_time_limit(2m)
   var reached = Set<Case>()
-  for seed in 0..12 {
+  for seed in 0..30 {
     var school = empty_school
     for step in draw_history(seed) {
       (found, next) = (case_of(school, step), school.after_trying(step))
@@ -397,6 +415,10 @@ test "the histories reach the cases that matter" {
     Case { deed: :book, refusal: :out_of_order, fit: :overlapping },
     Case { deed: :book, refusal: :in_callers_seat },
     Case { deed: :book, refusal: :not_their_lessons },
+    Case { deed: :book, refusal: :own_seat_not_taken },
+    Case { deed: :book, fit: :apart, is_borrowing_at_home: true },
+    Case { deed: :give_up, is_borrowing_at_home: true },
+    Case { deed: :join, is_borrowing_at_home: true },
     Case { deed: :give_up, refusal: :in_callers_seat },
     Case { deed: :take_back, refusal: :in_callers_seat },
     Case { deed: :take_back, refusal: :seat_taken },

@@ -39,13 +39,21 @@ pub type Refusal =
   | no_own_seat
   | seat_taken
   | not_a_makeup
+  | own_seat_not_taken
   | no_chair
   | booked_elsewhere
   | in_callers_seat
   | out_of_order
   | group_out_of_order
 
-pub data Chair { group: Int, lesson: Int, holder: Int, occupant: Int?, has_holder_left: Bool }
+pub data Chair {
+  group: Int,
+  lesson: Int,
+  holder: Int,
+  occupant: Int?,
+  has_holder_left: Bool,
+  is_makeup: Bool = false,  // Its occupant was in another group when they took it.
+}
 
 // A person, and the group and lesson of a session that they'd like a chair in.
 pub type Interest = (Int, Int, Int)
@@ -212,12 +220,15 @@ fn Model.check_order(self, group: Int) {
 fn Model.stand_up(edit self, person: Int, lesson: Int) {
   chair = @chair_of(person, lesson) else return
   @chairs.retain(it => it != chair)
-  if not chair.has_holder_left { @chairs.push(Chair { ..chair, occupant: none }) }
+  if not chair.has_holder_left {
+    @chairs.push(Chair { ..chair, occupant: none, is_makeup: false })
+  }
 }
 
-fn Model.sit_down(edit self, person: Int, chair: Chair) {
+fn Model.sit_down(edit self, person: Int, chair: Chair, is_makeup: Bool = false) {
   at = @chairs.find(chair) else panic("no such chair")
   @chairs[at].occupant = person
+  @chairs[at].is_makeup = is_makeup
 }
 
 fn Model.unseat(edit self, step: Step) {
@@ -263,14 +274,19 @@ fn Model.book(edit self, step: Step) {
   }
 
   regular = @groups.get(person) else fail Refusal.no_group
-  if regular == group or not @sessions.has((regular, lesson)) { fail Refusal.not_a_makeup }
+  if not @sessions.has((regular, lesson)) { fail Refusal.not_a_makeup }
+  if regular == group {
+    occupant = @own_chair(step).occupant
+    if occupant is none or occupant == person { fail Refusal.own_seat_not_taken }
+  }
+
   @check_timing(step)
 
   free = @chairs_in(group, lesson).filter(it => it.occupant is none)
   first_freed = free.first() else fail Refusal.no_chair
   chair = free.first_where(it => @chair_of(it.holder, lesson) is not none) else first_freed
   @unseat(step)
-  @sit_down(person, chair)
+  @sit_down(person, chair, is_makeup: regular != group)
 }
 
 fn Model.mark_absent(edit self, step: Step) {
@@ -281,7 +297,7 @@ fn Model.mark_absent(edit self, step: Step) {
 fn Model.mark_present(edit self, step: Step) {
   Step { person, group, lesson, .. } = step
   chair = @own_chair(step)
-  if chair.occupant == person { return }
+  if @chair_of(person, lesson) is some(had) and had.group == group and not had.is_makeup { return }
   if chair.occupant is not none { fail Refusal.seat_taken }
   if not @has_started(group, lesson) { fail Refusal.not_started }
   if @chair_of(person, lesson) is not none { fail Refusal.booked_elsewhere }

@@ -14,8 +14,8 @@ pub fn tell(edit db: State, edit tx: Tx, person_id: Str, text: Str) {
   outbox.send(edit tx, person_id, "A change to your French lessons", text)
 }
 
-// Tells the learner if their place for this session's lesson is no longer what it `was`. A press on
-// an old screen may have changed nothing.
+// Tells the learner if they no longer have this session's lesson where it `was`. A press on an old
+// screen may have changed nothing.
 pub fn tell_if_moved(
   edit db: State,
   edit tx: Tx,
@@ -24,7 +24,7 @@ pub fn tell_if_moved(
   was: Place?,
 ) {
   place = db.place(learner, session.lesson)
-  if place == was { return }
+  if place?.group_id == was?.group_id { return }
   change = if place is none { "taken you off" } else { "put you on" }
   news = "The teacher has {change} the list for lesson {session.phrase()}."
   tell(edit db, edit tx, learner.id, news)

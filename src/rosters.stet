@@ -7,8 +7,8 @@ import ./notices
 import ./sessions { SessionLabel }
 import ./state { SeatUse, State }
 
-// `seat_of` is none if the seat's holder has left the group.
-pub data Visit { regular_group: GroupLabel?, seat_of: Text? }
+// Sitting in someone else's seat. `seat_of` is none if its holder has left the group.
+pub data Visit { is_makeup: Bool, regular_group: GroupLabel?, seat_of: Text? }
 
 pub data Attendee { member: Member, visit: Visit? }
 pub data Absentee { member: Member, makeup: SessionLabel?, is_seat_free: Bool }
@@ -18,6 +18,8 @@ pub data Roster {
   has_started: Bool,
   attending: List<Attendee> = [],
   away: List<Absentee> = [],
+  makeup_count: Int,
+  free_chairs: Int,
 }
 
 // It has everyone who is booked in its session, once and by their own name, and nobody else. The
@@ -53,12 +55,14 @@ pub fn roster(db: State, staff: Staff, group_id: Str, lesson: Int, now: Moment) 
 
   claim if succeeds and db.is_valid() { is_accurate(db, result) }
 
+  seats = db.seats_in(staff, group_id, lesson)
   var list = Roster {
     session: sessions.label(db, group_id, lesson),
     has_started: db.session(group_id, lesson).has_started(now),
+    makeup_count: seats.count(seat => seat.is_makeup),
+    free_chairs: seats.count(seat => seat.occupant_id is none),
   }
 
-  seats = db.seats_in(staff, group_id, lesson)
   for done, seat in seats {
     invariant every id: Text {
       list.attending.count(it => it.member.id == id)
@@ -85,7 +89,8 @@ fn attendee(db: State, id: Str, seat: SeatUse) -> Attendee {
   member = groups.member(db, id)
   if id == seat.holder_id { return Attendee { member, visit: none } }
   seat_of: Text? = if seat.has_holder_left { none } else { account.name_of(db, seat.holder_id) }
-  Attendee { member, visit: Visit { regular_group: groups.of_person(db, id), seat_of } }
+  visit = Visit { is_makeup: seat.is_makeup, regular_group: groups.of_person(db, id), seat_of }
+  Attendee { member, visit }
 }
 
 fn absentee(db: State, staff: Staff, lesson: Int, seat: SeatUse) -> Absentee {

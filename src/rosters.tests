@@ -3,6 +3,7 @@ import test_tabs { css }
 import server/scenarios { wait }
 import ./main { play }
 import ./people
+import ./timetable
 import ./school { enrolled, open_school }
 
 with scenarios, test_tabs
@@ -30,6 +31,56 @@ test "a session's list has its visitors in place of its absentees, and follows t
     wait(5s)
     expect tab.texts(css(".stats dd")) == ["2", "0", "2", "2"]
     expect school.bo.client.send(Server.rosters.one(school.elm, 1)) fails e and e.kind is :forbidden
+  })
+}
+
+test "someone in a colleague's seat in their own group is listed once, and stays if theirs comes free" {
+  play(() => {
+    school = open_school()
+    elm = school.displace_bo()
+    school.bo.book(elm)
+    tab = school.teacher.open_tab("/groups/{school.elm}/lessons/1")
+    expect tab.texts(css(".stats dd")) == ["2", "1", "1", "0"]
+    expect tab.texts(css(".attending a")) == ["Ann", "Bo"]
+      and tab.texts(css(".absent a")) == ["Bea"]
+    expect tab.texts(css(".attending small")) == ["In Bo's seat, from Oak", "In Bea's seat"]
+    expect tab.texts(css(".attending .badge")) == ["Makeup"]
+    expect school.bea.take_back(elm) fails e
+      and e.message.contains("A colleague has taken this seat")
+
+    school.ann.give_up(elm)
+    wait(5s)
+    expect tab.texts(css(".stats dd")) == ["1", "0", "1", "1"]
+    expect tab.texts(css(".attending small")) == ["In Bea's seat"]
+    expect school.teacher.open_tab("/week").texts(css(".count"))[1] == "1 on the list, 1 free"
+    choices = school.bea.client.send(Server.timetable.mine()).plans[0].choices
+    expect choices.filter(it => it.session == elm).map(it => it.free_chairs) == [1]
+
+    school.bea.book(elm)
+    wait(5s)
+    expect tab.texts(css(".stats dd")) == ["2", "0", "0", "0"]
+    expect tab.texts(css(".attending a")) == ["Bea", "Bo"]
+    expect tab.texts(css(".attending small")) == ["In Bo's seat", "In Bea's seat"]
+  })
+}
+
+test "a later change of group doesn't change which seats on a past list were makeups" {
+  play(() => {
+    school = open_school()
+    elm = school.displace_bo()
+    school.bo.book(elm)
+    wait(72h)
+    school.teacher.send(Server.people.set_group(school.ann.id, school.elm))
+    school.teacher.send(Server.people.set_group(school.bo.id, school.oak))
+    list = school.teacher.send(Server.rosters.one(school.elm, 1))
+    expect list.attending.map(it => it.visit?.is_makeup) == [some(true), some(false)]
+
+    school.teacher.send(Server.rosters.mark_present(school.bo.id, Seen.of(elm)))
+    tab = school.teacher.open_tab("/groups/{school.elm}/lessons/1")
+    tab.click("Mark Bo absent")
+    expect tab.is_visible("They're in a colleague's seat, and can't be put back in it.")
+    tab.click("Yes, absent")
+    expect tab.texts(css(".absent a")) == ["Bea", "Bo"]
   })
 }
 

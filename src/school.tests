@@ -61,6 +61,15 @@ pub fn School.list(self, group_id: Str, lesson: Int) -> List<Text> {
   @teacher.send(Server.rosters.one(group_id, lesson)).attending.map(it => it.member.name)
 }
 
+// Ann takes Bo's seat in Elm's lesson 1, and then Bea gives up hers. Returns that session.
+pub fn School.displace_bo(self) -> SessionLabel {
+  session = @session(@elm, 1)
+  @bo.give_up(session)
+  @ann.book(session)
+  @bea.give_up(session)
+  session
+}
+
 pub fn Employee.give_up(self, session: SessionLabel) {
   @client.send(Server.seats.give_up(@id, Seen.of(session)))
 }

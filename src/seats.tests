@@ -208,6 +208,57 @@ test "a makeup isn't for a newcomer, one's own group, or a lesson that has been 
   })
 }
 
+test "someone whose seat is free again takes that back, and not another in their own group" {
+  play(() => {
+    school = open_school()
+    elm = school.displace_bo()
+    school.ann.give_up(elm)
+    expect school.bo.book(elm) fails e
+      and e.message == "Your own seat is free, so take that back instead."
+    school.bo.take_back(elm)
+  })
+}
+
+test "a teacher can't move a member of their own group out of the teacher's seat either" {
+  play(() => {
+    school = open_school()
+    elm = school.session(school.elm, 1)
+    holder = Employee { id: school.teacher.send(Server.account.me()).id, client: school.teacher }
+    school.teacher.send(Server.people.set_group(holder.id, school.elm))
+    school.bo.give_up(elm)
+    school.ann.book(elm)
+    holder.give_up(elm)
+    school.bo.book(elm)
+    school.ann.take_back(school.session(school.oak, 1))
+    moving_bo = each(
+      Server.seats.give_up(school.bo.id, Seen.of(elm)),
+      Server.seats.take_back(school.bo.id, Seen.of(elm)),
+      Server.seats.book_makeup(school.bo.id, Seen.of(school.session(school.oak, 1))),
+    )
+    school.al.give_up(school.session(school.oak, 1))
+    expect school.teacher.send(moving_bo) fails e
+      and e.message == "You can't move a colleague out of your own seat."
+    expect holder.take_back(elm) fails e and e.message == seat_taken
+  })
+}
+
+test "when its holder, a member and a visitor all want a seat at once, one of them gets it" {
+  set_time_limit(120s)
+  play(() => {
+    school = open_school()
+    seen = Seen.of(school.displace_bo())
+    rivals = [
+      (school.bea.client, Server.seats.take_back(school.bea.id, seen)),
+      (school.bo.client, Server.seats.book_makeup(school.bo.id, seen)),
+      (school.al.client, Server.seats.book_makeup(school.al.id, seen)),
+    ]
+    simulate(only: [], () => {
+      replies = tasks.map_index(3, i => rivals[i].0.post_call(rivals[i].1))
+      expect replies.count(reply => reply.status() == 200) == 1
+    })
+  })
+}
+
 test "the seat freed first is lent first, unless another's holder has a makeup" {
   play(() => {
     school = open_school()

@@ -1,6 +1,7 @@
 // What the server saves. Each member of a group holds a *seat* in each of its sessions, and a
 // *booking* says which seat someone will sit in for a lesson. So attending as usual is a booking of
-// one's own seat, a makeup is a booking of someone else's, and a seat with no booking is free.
+// one's own seat, a makeup is a booking of a seat in another group, and a seat with no booking is
+// free. Someone whose own seat is taken may also borrow one in their own group.
 part state/access
 part state/attendance
 part state/enrolment

@@ -143,6 +143,9 @@ test "only a teacher corrects a session that has started" {
   expect broken_rule("eve", teacher, today: 3, db => force(edit db, "bo", "elm", "bo")) is none
 }
 
+const borrowing_rule =
+  "a borrowed seat was already there, and in one's own group replaces a taken one"
+
 test "a makeup uses a seat that another group already had" {
   expect broken_rule("eve", teacher, db => {
     if each(true, false) {
@@ -152,14 +155,22 @@ test "a makeup uses a seat that another group already had" {
       db.regular_groups.put("ann", "elm")
       force(edit db, "ann", "elm", "bo")
     }
-  }) == "a makeup uses a seat that another group already had"
+  }) == borrowing_rule
+}
+
+test "a seat is borrowed in one's own group only while a colleague has one's own" {
+  var db = sample_state()
+  db.set_group("bea", "elm", day(0))
+  db.bookings.remove(("bea", 1))
+  expect broken_rule_in(db, "bo", after => force(edit after, "bo", "elm", "bea")) == borrowing_rule
+  force(edit db, "ann", "elm", "bo")
+  expect broken_rule_in(db, "bo", after => force(edit after, "bo", "elm", "bea")) is none
 }
 
 test "someone with no group has no makeup" {
   var db = sample_state()
   db.set_group("ann", none, day(0))
-  expect broken_rule_in(db, "ann", after => force(edit after, "ann", "elm", "bo"))
-    == "a makeup uses a seat that another group already had"
+  expect broken_rule_in(db, "ann", after => force(edit after, "ann", "elm", "bo")) == borrowing_rule
 }
 
 test "a person's own seat is in their own group, or was when its session started" {

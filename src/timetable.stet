@@ -88,7 +88,8 @@ fn plan(db: State, learner: Learner, lesson: Int, now: Moment) -> Plan? {
   group_id = place?.group_id else try db.regular_groups.get(learner.id)
   session = db.session(group_id, lesson)
   has_started = session.has_started(now)
-  fitting = fitting_sessions(db, learner, lesson, now).filter(it => it.session.group.id != group_id)
+  fitting =
+    fitting_sessions(db, learner, lesson, now).filter(it => it.session.group.id != place?.group_id)
   status = status_of(place?.is_makeup, is_still_possible: not has_started or not fitting.is_empty())
 
   // They didn't miss what their group did before they joined it.
@@ -114,7 +115,8 @@ table status_of(is_makeup: Bool?, is_still_possible: Bool) -> Status {
   none        | false => :missed
 }
 
-// The other groups' sessions that keep the learner's lessons in order, soonest first.
+// The sessions that keep the learner's lessons in order, soonest first. Their own group's is one
+// only if a colleague has their seat.
 fn fitting_sessions(db: State, learner: Learner, lesson: Int, now: Moment) -> List<Choice> {
   claim if succeeds and db.is_valid() {
     every choice in result {

@@ -25,10 +25,10 @@ view SessionScreen(id: Text, lesson: Int) at "/groups/{id}/lessons/{lesson}" in 
   <dl class="stats">
     <div><dt>"On the list"</dt><dd>"{@roster.attending.size}"</dd></div>
     <div>
-      <dt>"Here for a makeup"</dt><dd>"{@roster.attending.count(it => it.visit is not none)}"</dd>
+      <dt>"Here for a makeup"</dt><dd>"{@roster.makeup_count}"</dd>
     </div>
     <div><dt>"Away"</dt><dd>"{@roster.away.size}"</dd></div>
-    <div><dt>"Free chairs"</dt><dd>"{@roster.away.count(it => it.is_seat_free)}"</dd></div>
+    <div><dt>"Free chairs"</dt><dd>"{@roster.free_chairs}"</dd></div>
   </dl>
   <div class="columns">
     <section>
@@ -61,8 +61,13 @@ view AttendeeRow(roster: Roster, attendee: Attendee) {
   live decision = calls.deciding_on(roster.session)
 
   fn mark_absent() {
-    if attendee.visit is not none {
-      detail = "This cancels their makeup, and can't be undone."
+    if attendee.visit is some(visit) {
+      detail = if visit.is_makeup {
+        "This cancels their makeup, and can't be undone."
+      } else {
+        "They're in a colleague's seat, and can't be put back in it."
+      }
+
       if not await dialog.confirm(
         "Was {@member.name} absent?",
         detail: detail,
@@ -86,11 +91,13 @@ view AttendeeRow(roster: Roster, attendee: Attendee) {
           } else {
             "In a former member's seat"
           }
-          if visit.regular_group is some(group) { ", from " <GroupTag group={group}/> }
+          if visit.is_makeup and visit.regular_group is some(group) {
+            ", from " <GroupTag group={group}/>
+          }
         </small>
       }
     </div>
-    if attendee.visit is not none { <span class="badge success">"Makeup"</span> }
+    if attendee.visit?.is_makeup == true { <span class="badge success">"Makeup"</span> }
     if roster.has_started {
       <button
         class="ghost small no-print"

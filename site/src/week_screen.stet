@@ -76,8 +76,8 @@ view Board(week: Week) {
 
 view SessionTile(roster: Roster) {
   live session = roster.session
-  live visitors = roster.attending.count(it => it.visit is not none)
-  live free = roster.away.count(it => it.is_seat_free)
+  live visitors = roster.makeup_count
+  live free = roster.free_chairs
 
   <a
     class="card stack tile tint-{@session.group.hue}"

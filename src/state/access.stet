@@ -15,12 +15,22 @@ pub fn State.learner(self, user: User, person_id: Str) -> Learner {
   Learner { id: person_id, caller_id: user.id }
 }
 
-// Where a learner has a lesson. It leaves out whose seat a makeup uses.
-pub data Place { group_id: Text, is_makeup: Bool }
+// Where a learner has a lesson. It leaves out whose seat they've borrowed.
+pub data Place { group_id: Text, is_makeup: Bool, is_borrowed: Bool }
 
 pub fn State.place(self, learner: Learner, lesson: Int) -> Place? {
   booking = try @bookings.get((learner.id, lesson))
-  Place { group_id: booking.group_id, is_makeup: booking.holder_id != learner.id }
+  Place {
+    group_id: booking.group_id,
+    is_makeup: not @is_regular_in(learner.id, booking.group_id, lesson),
+    is_borrowed: booking.holder_id != learner.id,
+  }
+}
+
+// Whether this is their own group's session. It goes by their seat, so that a change of group
+// doesn't change past lists.
+fn State.is_regular_in(self, person_id: Str, group_id: Str, lesson: Int) -> Bool {
+  @seats.get((group_id, lesson, person_id))?.has_holder_left == false
 }
 
 pub fn State.booked_lessons(self, learner: Learner) -> List<Int> {
@@ -31,20 +41,26 @@ pub fn State.holds_seat(self, learner: Learner, group_id: Str, lesson: Int) -> B
   @seats.has((group_id, lesson, learner.id))
 }
 
-pub data SeatUse { holder_id: Text, has_holder_left: Bool, occupant_id: Text? }
+pub data SeatUse {
+  holder_id: Text,
+  has_holder_left: Bool,
+  is_holder_attending: Bool,  // in this seat or another
+  occupant_id: Text?,
+  is_makeup: Bool,
+}
 
 pub fn SeatUse.absentee_id(self) -> Text? {
-  if @has_holder_left or @occupant_id == @holder_id { none } else { @holder_id }
+  if @has_holder_left or @is_holder_attending { none } else { @holder_id }
 }
 
 pub spec fn State.is_booked_in(self, person_id: Str, group_id: Str, lesson: Int) -> Bool {
   @bookings.row((person_id, lesson))?.group_id == group_id
 }
 
-// They hold a seat in this session, and aren't the one in it.
+// They hold a seat in this session, and aren't on its list.
 pub spec fn State.is_away_from(self, person_id: Str, group_id: Str, lesson: Int) -> Bool {
   @seats.row((group_id, lesson, person_id))?.has_holder_left == false
-    and @bookings.row((person_id, lesson)) != Booking { group_id, holder_id: person_id }
+    and not @is_booked_in(person_id, group_id, lesson)
 }
 
 pub fn State.seats_in(self, _staff: Staff, group_id: Str, lesson: Int) -> List<SeatUse> {
@@ -88,6 +104,7 @@ pub fn State.seats_in(self, _staff: Staff, group_id: Str, lesson: Int) -> List<S
 
 fn State.use_of(self, key: SeatKey) -> SeatUse {
   claim result.holder_id == key.2 and result.has_holder_left == @seats.row(key)?.has_holder_left
+  claim result.is_holder_attending == @is_booked_in(key.2, key.0, key.1)
   claim if @is_valid() {
     every id: Text {
       (result.occupant_id == id)
@@ -96,10 +113,13 @@ fn State.use_of(self, key: SeatKey) -> SeatUse {
   }
 
   seat = @seats.get(key) else panic("the seat exists")
+  occupant_id: Text? = @bookings.find(it => it.seat, key).map(((booked, _)) => booked.0)
   SeatUse {
     holder_id: key.2,
     has_holder_left: seat.has_holder_left,
-    occupant_id: @bookings.find(it => it.seat, key).map(((booked, _)) => booked.0),
+    is_holder_attending: @bookings.get((key.2, key.1))?.group_id == key.0,
+    occupant_id,
+    is_makeup: occupant_id is some(id) and not @is_regular_in(id, key.0, key.1),
   }
 }
 

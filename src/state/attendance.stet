@@ -26,7 +26,7 @@ pub fn State.mark_present(
 ) {
   own = Booking { group_id, holder_id: person_id }
   if @bookings.get((person_id, lesson)) is some(booking) {
-    if booking == own { return }
+    if booking.group_id == group_id and @is_regular_in(person_id, group_id, lesson) { return }
     fail calls.invalid("They have this lesson with another group.")
   }
 

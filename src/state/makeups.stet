@@ -1,4 +1,5 @@
-// Making up a lesson in a seat that someone in another group has freed.
+// Making up a lesson in a seat that someone in another group has freed. The same code lends a
+// seat in their own group to someone whose own is taken, though that isn't shown as a makeup.
 part of state
 
 // The page's choices and the booking itself both go by this. `:no_chair` comes last, so it means
@@ -22,7 +23,10 @@ pub fn State.makeup_obstacle(
   session = @session(group_id, lesson)
   regular_id = @regular_groups.get(learner.id) else return :not_their_lesson
   if not @sessions.has((regular_id, lesson)) { return :not_their_lesson }
-  if group_id == regular_id { return :own_group }
+  if group_id == regular_id and not @is_lent((group_id, lesson, learner.id)) {
+    return if @is_taken((group_id, lesson, learner.id)) { :own_group } else { :own_seat_free }
+  }
+
   if @timing_obstacle(learner.id, lesson, session, now) is some(obstacle) { return obstacle }
   if @free_seats(learner, group_id, lesson).is_empty() { :no_chair } else { none }
 }
@@ -55,7 +59,10 @@ pub fn State.book_makeup(edit self, learner: Learner, group_id: Str, lesson: Int
   claim if succeeds { @is_booked_in(learner.id, group_id, lesson) }
   claim @bookings.differs_only_at(old @bookings, (learner.id, lesson))
 
-  if @place(learner, lesson) == Place { group_id, is_makeup: true } { return }
+  if @place(learner, lesson) is some(had) and had.group_id == group_id and had.is_borrowed {
+    return
+  }
+
   if @makeup_obstacle(learner, group_id, lesson, now) is some(obstacle) {
     fail calls.invalid(obstacle.reason(lesson))
   }

@@ -63,7 +63,12 @@ fn take_step(edit db: State, step: Step, now: Moment) {
 // Whether the brief lets this person make up this lesson with this group.
 fn may_make_up(db: State, id: Str, group_id: Str, lesson: Int, now: Moment) -> Bool {
   regular_id = db.regular_groups.get(id) else return false
-  if regular_id == group_id or not db.sessions.has((regular_id, lesson)) { return false }
+  if not db.sessions.has((regular_id, lesson)) { return false }
+  is_displaced = db.bookings.all().to_list().any(((key, it)) => {
+    key.0 != id and key.1 == lesson and it == Booking { group_id, holder_id: id }
+  })
+
+  if regular_id == group_id and not is_displaced { return false }
 
   var timetable = List<Session>()
   for number in 0..3 {

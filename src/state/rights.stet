@@ -10,7 +10,7 @@ pub spec fn State.may_make_up(
   now: Moment,
 ) -> Bool {
   @regular_groups.row(person_id) is some(regular_id)
-    and regular_id != group_id
+    and (regular_id != group_id or @has_colleague_in((group_id, lesson, person_id)))
     and @sessions.row((regular_id, lesson)) is not none
     and @could_attend(person_id, group_id, lesson, now)
     and @has_chair_for(person_id, group_id, lesson)
@@ -49,6 +49,13 @@ pub spec fn State.has_chair_for(self, person_id: Str, group_id: Str, lesson: Int
 spec fn State.is_free(self, seat: SeatKey) -> Bool {
   @seats.row(seat) is not none and every person_id: Text {
     @bookings.row((person_id, seat.1)) != Booking { group_id: seat.0, holder_id: seat.2 }
+  }
+}
+
+spec fn State.has_colleague_in(self, seat: SeatKey) -> Bool {
+  any person_id: Text {
+    person_id != seat.2
+      and @bookings.row((person_id, seat.1)) == Booking { group_id: seat.0, holder_id: seat.2 }
   }
 }
 

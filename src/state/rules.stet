@@ -74,11 +74,13 @@ pub State is saved_state.Stored {
       if booking.holder_id == key.0 { return true }  // The next rule covers these.
       before.seats.has(booking.seat(key.1))
         and regular_groups.get(key.0) is some(regular_id)
-        and regular_id != booking.group_id
+        and (regular_id != booking.group_id or after.is_lent((regular_id, key.1, key.0)))
     })
 
-    kept_chairs =
-      tx.keeps_rule("a makeup uses a seat that another group already had", only_lent_seats)
+    kept_chairs = tx.keeps_rule(
+      "a borrowed seat was already there, and in one's own group replaces a taken one",
+      only_lent_seats,
+    )
     proved require kept_chairs
 
     // Someone who has since changed group can still be marked present in the seat that they had.

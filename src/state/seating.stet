@@ -9,6 +9,15 @@ fn State.is_taken(self, seat: SeatKey) -> Bool {
   not @bookings.all_with_key(it => it.seat, seat).keys().is_empty()
 }
 
+// Whether someone other than its holder has this seat.
+fn State.is_lent(self, seat: SeatKey) -> Bool {
+  // The rules and the code both call this, so only this claim would notice a mistake in it.
+  claim if @is_valid() { result == @has_colleague_in(seat) }
+
+  own = Booking { group_id: seat.0, holder_id: seat.2 }
+  @is_taken(seat) and @bookings.get((seat.2, seat.1)) != own
+}
+
 // Whether the session that the person has booked for this lesson has started.
 fn State.has_begun(self, person_id: Str, lesson: Int, now: Moment) -> Bool {
   // The rules and the code both call this, so only this claim would notice a mistake in it.
@@ -26,6 +35,7 @@ pub type Obstacle =
   | seat_taken
   | not_their_lesson
   | own_group
+  | own_seat_free
   | no_chair
   | started
   | already_attended
@@ -37,6 +47,7 @@ pub fn Obstacle.reason(self, lesson: Int) -> Text {
     :seat_taken => "A colleague has taken this seat, so it can't be taken back."
     :not_their_lesson => "Lesson {lesson} isn't on the regular group's schedule."
     :own_group => "A makeup has to be with another group."
+    :own_seat_free => "Your own seat is free, so take that back instead."
     :no_chair => "There's no free chair left in that session."
     :started => "That session has already started."
     :already_attended => "The session booked for lesson {lesson} has already started."
@@ -56,7 +67,7 @@ fn State.timing_obstacle(
   :out_of_order(try @clash(person_id, lesson, session))
 }
 
-// Gives up the learner's own seat, or cancels their makeup.
+// Gives up the learner's seat, whether it's their own or borrowed.
 pub fn State.give_up(edit self, learner: Learner, group_id: Str, lesson: Int, now: Moment) {
   claim if old (@is_valid() and @may_give_up(learner.id, group_id, lesson, now)) {
     succeeds or old @is_callers_visitor(learner, lesson)
@@ -118,7 +129,13 @@ pub fn State.take_back(edit self, learner: Learner, group_id: Str, lesson: Int, 
 fn State.vacate_for(edit self, learner: Learner, lesson: Int, now: Moment) {
   holder_id = @bookings.get((learner.id, lesson))?.holder_id
   if holder_id == learner.caller_id and learner.id != learner.caller_id {
-    fail calls.forbidden("You can't cancel a makeup that uses your own seat.")
+    fail calls.forbidden(
+      if @place(learner, lesson)?.is_makeup == true {
+        "You can't cancel a makeup that uses your own seat."
+      } else {
+        "You can't move a colleague out of your own seat."
+      }
+    )
   }
 
   @vacate(learner.id, lesson, now)
