@@ -19,6 +19,7 @@ pub data Plan {
   key lesson: Int,
   status: Status,
   session: SessionLabel,  // the one that they attend, or else their own group's
+  is_borrowed: Bool,  // They have someone else's seat.
   is_settled: Bool,  // It's too late to change anything.
   is_past: Bool,  // A session that's under way isn't, since a latecomer still needs its room.
   released: ReleasedSeat?,
@@ -100,6 +101,7 @@ fn plan(db: State, learner: Learner, lesson: Int, now: Moment) -> Plan? {
     lesson,
     status,
     session: sessions.label(db, group_id, lesson),
+    is_borrowed: place?.is_borrowed == true,
     is_settled,
     is_past: is_settled and session.ends <= now,
     released: released_seat(db, learner, lesson, now),

@@ -150,6 +150,54 @@ test "whoever loses the last chair is told, and keeps their own seat" with test_
   })
 }
 
+test "Bo's seat is taken, so he's offered Bea's in his own group, and it's a regular lesson"
+    with test_tabs {
+  play(() => {
+    school = open_school()
+    elm = school.session(school.elm, 1)
+    school.bo.give_up(elm)
+    tab = open_lesson(school.bo, 1)
+    expect tab.has_text(css(".no-choice"), "2 sessions would fit")  // Oak and Fir
+    school.ann.book(elm)
+    wait(5s)
+    expect tab.texts(css(".choice .group-tag")) == ["Oak"]
+
+    school.bea.give_up(elm)
+    wait(5s)
+    expect tab.texts(css(".choice p")) == [
+      "Mon, Mar 1, 12:00–13:00 Oak",
+      "1 free chair",
+      "Wed, Mar 3, 12:00–13:00 Elm Your own group",
+      "1 free chair",
+    ]
+
+    tab.click("Take a chair with Elm")
+    expect tab.is_visible("Your regular seat") and tab.is_visible("The chair is yours.")
+    expect not tab.screen().lower_ascii().contains("makeup")
+    expect tab.is_visible("If you can't come, free it for a colleague.")
+    tab.click("All my lessons")
+    expect tab.is_visible("Next: lesson 1") and tab.count(css(".coming .badge")) == 0
+    tab.click("Can't make it (lesson 1)")
+    tab.click("Give up my seat")
+    expect school.list(school.elm, 1) == ["Ann"]
+  })
+}
+
+test "Bo's own group counts as full if Al gets its last chair first" with test_tabs {
+  play(() => {
+    school = open_school()
+    elm = school.displace_bo()
+    tab = open_lesson(school.bo, 1)
+    tab.set_network(:late_request(2s))
+    tab.click("Take a chair with Elm")
+    school.al.book(elm)
+    wait(5s)
+    expect tab.is_visible("There's no free chair left in that session.")
+    expect school.list(school.elm, 1) == ["Al", "Ann"]
+    expect school.bo.client.send(Server.timetable.mine()).plans[0].full_count == 2  // Elm and Fir
+  })
+}
+
 test "a makeup takes one chair, whatever the network does" with test_tabs {
   play(() => {
     school = open_school()

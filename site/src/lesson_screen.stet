@@ -1,4 +1,4 @@
-// One lesson, where its seat is given up, taken back, or exchanged for one with another group.
+// One lesson, where its seat is given up, taken back, or exchanged for another.
 import calls
 import icons { Icon }
 import widgets/dialog
@@ -74,7 +74,8 @@ view SeatCard(person_id: Str, plan: Plan) {
       <button on.click={await cancel_makeup()}>"Cancel this makeup"</button>
     } else {
       <p class="muted">
-        "If you can't come, free it for a colleague. You can take it back unless someone has taken it."
+        "If you can't come, free it for a colleague."
+        if not plan.is_borrowed { " You can take it back unless someone has taken it." }
       </p>
       <button on.click={await Server.seats.give_up(person_id, @decision.seen)}>
         "Give up my seat"

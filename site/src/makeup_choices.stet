@@ -8,11 +8,14 @@ import ./session_parts { DateLeaf, SessionLine }
 
 pub view MakeupChoices(timetable: Timetable, plan: Plan) {
   live booked = timetable.plans.filter(it => it.status is :regular | :makeup)
+  live own_id = timetable.group?.id
 
   <div class="stack">
     <hgroup>
       <h2>
-        if plan.status is :makeup {
+        if plan.choices.any(it => it.session.group.id == @own_id) {
+          if plan.status is :makeup { "Or switch to another session" } else { "Take a free chair" }
+        } else if plan.status is :makeup {
           "Or switch to another group"
         } else {
           "Make it up with another group"
@@ -28,7 +31,7 @@ pub view MakeupChoices(timetable: Timetable, plan: Plan) {
         <Limit side="After" plan={previous}/>
       }
       for choice in plan.choices key choice.session.group.id {
-        <ChoiceRow person_id={timetable.person_id} choice={choice}/>
+        <ChoiceRow person_id={timetable.person_id} choice={choice} is_own_group={choice.session.group.id == @own_id}/>
       }
       if plan.choices.is_empty() { <li class="no-choice"><NoChoice plan={plan}/></li> }
       if @booked.first_where(it => it.lesson > plan.lesson) is some(next) {
@@ -46,7 +49,7 @@ view Limit(side: Str, plan: Plan) {
   </li>
 }
 
-view ChoiceRow(person_id: Str, choice: Choice) {
+view ChoiceRow(person_id: Str, choice: Choice, is_own_group: Bool) {
   live session = choice.session
   live decision = calls.deciding_on(@session)
 
@@ -54,7 +57,10 @@ view ChoiceRow(person_id: Str, choice: Choice) {
     <div class="card tinted row">
       <DateLeaf session={@session}/>
       <div>
-        <p><SessionLine session={@session}/></p>
+        <p>
+          <SessionLine session={@session}/>
+          if is_own_group { " " <span class="badge">"Your own group"</span> }
+        </p>
         <p class="free-chairs success">
           <Icon name={icons.armchair}/>
           {choice.free_chairs.with_noun("free chair", "free chairs")}
@@ -65,7 +71,7 @@ view ChoiceRow(person_id: Str, choice: Choice) {
         aria-label="Take a chair with {@session.group.name}"
         on.click={
           await Server.seats.book_makeup(person_id, @decision.seen)
-          toasts.show("The makeup is booked.", kind: :success)
+          toasts.show(if is_own_group { "The chair is yours." } else { "The makeup is booked." }, kind: :success)
         }
       >
         "Take a chair"
