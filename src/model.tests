@@ -131,13 +131,16 @@ fn Model.places_of(self, person: Int) -> Set<(Int, Int, Span)> {
 }
 
 // Whoever needs a chair that has come free in a full session is owed word of it, unless they freed
-// it. They get that as soon as an hour has passed since the last, if they could still use it.
+// it or have just left their own seat there. They get that as soon as an hour has passed since the
+// last, if they could still use it.
 fn Model.send_word(edit self, earlier: Model, caller: Int) {
   for (group, lesson) in earlier.sessions.keys() {
     if earlier.chairs_in(group, lesson).any(it => it.occupant is none) { continue }
     for person in @groups.keys() {
       interest = (person, group, lesson)
-      if person != caller and @could_use(interest) { _ = @owed.add(interest) }
+      had_own_seat =
+        earlier.chairs_in(group, lesson).any(it => it.holder == person and it.occupant == person)
+      if person != caller and not had_own_seat and @could_use(interest) { _ = @owed.add(interest) }
     }
   }
 
@@ -157,9 +160,10 @@ fn Model.could_use(self, interest: Interest) -> Bool {
   (person, group, lesson) = interest
   span = @sessions.get((group, lesson)) else return false
   if @chair_of(person, lesson) is not none { return false }
+  step = Step { deed: :book, caller: person, person, group, lesson, span }
   var trial = copy self
-  trial.book(Step { deed: :book, caller: person, person, group, lesson, span }) catch _ {
-    return false
+  trial.book(step) catch _ {
+    trial.take_back(step) catch _ { return false }
   }
 
   true

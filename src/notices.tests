@@ -226,3 +226,28 @@ test "a held mail is dropped if its reader has a seat again, or no group, or its
     expect mail_times("Al", since) == [] and stored_rows("held_alerts").is_empty()
   })
 }
+
+test "someone whose seat is taken is mailed when any chair in their own group comes free" {
+  play(() => {
+    school = open_school()
+    elm = school.session(school.elm, 1)
+    school.bo.give_up(elm)
+    school.ann.book(elm)
+    wait(1m)
+    since = checkpoint()
+    each(school.bea, school.ann).give_up(elm)
+    expect mailed_line("Bo", since) == "You can have lesson 1 with your own group on Wed, Mar 3."
+  })
+}
+
+test "someone whose seat a teacher gives up isn't mailed that it's free" {
+  play(() => {
+    school = open_school()
+    wait(1m)
+    since = checkpoint()
+    school.teacher.send(Server.seats.give_up(school.bo.id, Seen.of(school.session(school.elm, 1))))
+    wait(2h)
+    expect since.outgoing_calls("MAIL").map(mail => Text(mail.header("subject")))
+      == ["A change to your French lessons"]
+  })
+}

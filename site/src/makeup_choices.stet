@@ -31,7 +31,11 @@ pub view MakeupChoices(timetable: Timetable, plan: Plan) {
         <Limit side="After" plan={previous}/>
       }
       for choice in plan.choices key choice.session.group.id {
-        <ChoiceRow person_id={timetable.person_id} choice={choice} is_own_group={choice.session.group.id == @own_id}/>
+        <ChoiceRow
+          person_id={timetable.person_id}
+          choice={choice}
+          is_own_group={choice.session.group.id == @own_id}
+        />
       }
       if plan.choices.is_empty() { <li class="no-choice"><NoChoice plan={plan}/></li> }
       if @booked.first_where(it => it.lesson > plan.lesson) is some(next) {
@@ -71,7 +75,10 @@ view ChoiceRow(person_id: Str, choice: Choice, is_own_group: Bool) {
         aria-label="Take a chair with {@session.group.name}"
         on.click={
           await Server.seats.book_makeup(person_id, @decision.seen)
-          toasts.show(if is_own_group { "The chair is yours." } else { "The makeup is booked." }, kind: :success)
+          toasts.show(
+            if is_own_group { "The chair is yours." } else { "The makeup is booked." },
+            kind: :success,
+          )
         }
       >
         "Take a chair"

@@ -1,5 +1,5 @@
-// Mails the people who are waiting for a makeup when a chair comes free for them. It's part of this
-// module because it has to know who is away.
+// Mails the people who have no seat for a lesson when a chair comes free for them. It's part of
+// this module because it has to know who is away.
 part of state
 
 // However often a colleague changes their mind, a session's chair is announced only this often.
@@ -9,7 +9,9 @@ const time_between_alerts = 1h
 fn State.announce_openings(edit self, edit tx: saved_state.Tx, earlier: State) {
   for (group_id, lesson) in @sessions_with_seat_changes(earlier) {
     if earlier.is_full(group_id, lesson) and @has_free_seat(group_id, lesson) {
-      @announce(edit tx, group_id, lesson) catch _ { panic("a seat has a session and a group") }
+      @announce(edit tx, earlier, group_id, lesson) catch _ {
+        panic("a seat has a session and a group")
+      }
     }
   }
 }
@@ -38,9 +40,11 @@ fn State.is_full(self, group_id: Str, lesson: Int) -> Bool {
   @sessions.has((group_id, lesson)) and not @has_free_seat(group_id, lesson)
 }
 
-fn State.announce(edit self, edit tx: saved_state.Tx, group_id: Str, lesson: Int) {
+fn State.announce(edit self, edit tx: saved_state.Tx, earlier: State, group_id: Str, lesson: Int) {
   for id in @regular_groups.all().keys() {
-    if id != tx.user_id { @alert_if_waiting(edit tx, (id, group_id, lesson)) }
+    has_just_left_it = earlier.bookings.get((id, lesson)) == Booking { group_id, holder_id: id }
+    if id == tx.user_id or has_just_left_it { continue }
+    @alert_if_waiting(edit tx, (id, group_id, lesson))
   }
 }
 
@@ -65,16 +69,25 @@ fn State.alert_if_waiting(edit self, edit tx: saved_state.Tx, key: AlertKey) {
 
   @held_alerts.remove(key)  // One that's overdue would otherwise follow this.
   @alerted_at.put(key, tx.now)
-  outbox.send(edit tx, id, "A chair is free for lesson {lesson}", @alert(group_id, lesson))
+  outbox.send(edit tx, id, "A chair is free for lesson {lesson}", @alert(id, group_id, lesson))
 }
 
-// They have no seat for this lesson, and could take a chair in this session.
+// They have no seat for this lesson, and could take a chair in this session, which may be their
+// own.
 fn State.is_waiting_for(self, id: Str, group_id: Str, lesson: Int, now: Moment) -> Bool {
   if @bookings.has((id, lesson)) or not @sessions.has((group_id, lesson)) { return false }
-  @makeup_obstacle(Learner { id, caller_id: id }, group_id, lesson, now) is none
+  learner = Learner { id, caller_id: id }
+  @makeup_obstacle(learner, group_id, lesson, now) is none
+    or @take_back_obstacle(learner, group_id, lesson, now) is none
 }
 
-fn State.alert(self, group_id: Str, lesson: Int) -> Text {
+fn State.alert(self, id: Str, group_id: Str, lesson: Int) -> Text {
   day = slots.day_text(quebec_time.local(@session(group_id, lesson).starts).date)
-  "You can make up lesson {lesson} with {@group(group_id).name} on {day}.\nThe chair goes to whoever takes it first."
+  offer = if @regular_groups.get(id) == group_id {
+    "have lesson {lesson} with your own group"
+  } else {
+    "make up lesson {lesson} with {@group(group_id).name}"
+  }
+
+  "You can {offer} on {day}.\nThe chair goes to whoever takes it first."
 }
