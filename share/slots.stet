@@ -26,3 +26,12 @@ pub fn Slot.when_text(self) -> Text { "{day_text(@date)}, {@hours_text()}" }
 pub fn Slot.when_and_where_text(self) -> Text {
   if @room.is_blank() { @when_text() } else { "{@when_text()} · {@room}" }
 }
+
+// As in "lesson 1", or "lessons 1, 2 and 4".
+pub fn lessons_text(lessons: [Int]) -> Text {
+  last = lessons.last() else return "no lessons"
+  if lessons.size == 1 { return "lesson {last}" }
+  "lessons {lessons[..lessons.size - 1].map(it => "{it}").join(", ")} and {last}"
+}
+
+expect lessons_text([1]) == "lesson 1" and lessons_text([1, 2, 4]) == "lessons 1, 2 and 4"

@@ -100,12 +100,14 @@ data Case {
   refusal: Refusal? = none,
   fit: Fit? = none,
   is_borrowing_at_home: Bool = false,
+  shuts_out: Bool = false,
 }
 
 fn case_of(school: Model, step: Step) -> Case {
   var found = Case { deed: step.deed, refusal: school.refusal(step) }
   if step.deed is :book and found.refusal is none | some(:out_of_order) {
     found.fit = school.shortest_break(step.person, step.group, step.lesson).map(fit_of)
+    found.shuts_out = not school.shut_out_by(step).is_empty()
   }
 
   // They have, or would then have, a colleague's seat in their own group.
@@ -334,7 +336,11 @@ fn Cast.check_timetable(self, school: Model, step: Step) {
       if school.refusal(Step { ..asking, deed: :take_back }) is none { may_take_back = true }
       if school.refusal(asking) is none {
         free_chairs = school.chairs_in(group, lesson).count(it => it.occupant is none)
-        choices.push(timetable.Choice { session: @label(school, group, lesson), free_chairs })
+        choices.push(timetable.Choice {
+          session: @label(school, group, lesson),
+          free_chairs,
+          shuts_out: school.shut_out_by(asking),
+        })
       }
     }
 
@@ -412,6 +418,7 @@ test "the histories reach the cases that matter" {
 
   wanted: List<Case> = [
     Case { deed: :book, fit: :touching },
+    Case { deed: :book, fit: :apart, shuts_out: true },
     Case { deed: :book, refusal: :out_of_order, fit: :overlapping },
     Case { deed: :book, refusal: :in_callers_seat },
     Case { deed: :book, refusal: :not_their_lessons },

@@ -213,6 +213,23 @@ fn Model.would_fit(self, person: Int, group: Int, lesson: Int) -> Bool {
   not (@shortest_break(person, group, lesson) is some(minutes) and minutes < 0)
 }
 
+// The lessons that the person could no longer have once they had booked as `step` says.
+pub fn Model.shut_out_by(self, step: Step) -> List<Int> {
+  booked = @after_trying(step)
+  lessons = @sessions.keys().filter(key => key.0 == @groups.get(step.person)).map(key => key.1)
+  lessons.sorted().filter(lesson => {
+    lesson != step.lesson
+      and @chair_of(step.person, lesson) is none
+      and @has_fitting_session(step.person, lesson)
+      and not booked.has_fitting_session(step.person, lesson)
+  })
+}
+
+fn Model.has_fitting_session(self, person: Int, lesson: Int) -> Bool {
+  groups = @sessions.keys().filter(key => key.1 == lesson).map(key => key.0)
+  groups.any(group => not @has_started(group, lesson) and @would_fit(person, group, lesson))
+}
+
 fn Model.check_order(self, group: Int) {
   lessons = @sessions.keys().filter(key => key.0 == group).map(key => (key.1, @span(group, key.1)))
   if gaps(lessons).any(minutes => minutes < 0) { fail Refusal.group_out_of_order }

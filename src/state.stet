@@ -12,6 +12,7 @@ part state/planning
 part state/rights
 part state/rules
 part state/seating
+part state/shutting_out
 part state/validity
 
 import calls

@@ -3,13 +3,14 @@ import server/backend { Now, User }
 import ./account
 import ./groups { GroupLabel }
 import ./sessions { SessionLabel }
-import ./state { Learner, State }
+import ./state { Learner, OpenLesson, State }
 
 // A lesson is `missed` once their own group has had it, and no other session would keep it in
 // order.
 pub type Status = regular | makeup | needs_makeup | missed
 
-pub data Choice { session: SessionLabel, free_chairs: Int }
+// `shuts_out` has the other lessons that no session would fit once they had taken it.
+pub data Choice { session: SessionLabel, free_chairs: Int, shuts_out: List<Int> }
 
 // A seat of their own that the learner isn't using, in a session that's still to come. `refusal`
 // says why they can't take it back.
@@ -72,15 +73,17 @@ fn plans_for(db: State, learner: Learner, lessons: [Int], now: Moment) -> List<P
     every shown in result { may_book_all(db, learner.id, shown, now) }
   }
 
+  if lessons.is_empty() { return [] }
+  open = db.open_lessons(learner, now)
   var plans = List<Plan>()
   for lesson in lessons {
-    if plan(db, learner, lesson, now) is some(found) { plans.push(found) }
+    if plan(db, learner, open, lesson, now) is some(found) { plans.push(found) }
   }
 
   plans
 }
 
-fn plan(db: State, learner: Learner, lesson: Int, now: Moment) -> Plan? {
+fn plan(db: State, learner: Learner, open: [OpenLesson], lesson: Int, now: Moment) -> Plan? {
   claim if succeeds and db.is_valid() and result is some(found) {
     may_book_all(db, learner.id, found, now)
   }
@@ -89,8 +92,8 @@ fn plan(db: State, learner: Learner, lesson: Int, now: Moment) -> Plan? {
   group_id = place?.group_id else try db.regular_groups.get(learner.id)
   session = db.session(group_id, lesson)
   has_started = session.has_started(now)
-  fitting =
-    fitting_sessions(db, learner, lesson, now).filter(it => it.session.group.id != place?.group_id)
+  fitting = fitting_sessions(db, learner, open, lesson, now)
+    .filter(it => it.session.group.id != place?.group_id)
   status = status_of(place?.is_makeup, is_still_possible: not has_started or not fitting.is_empty())
 
   // They didn't miss what their group did before they joined it.
@@ -119,7 +122,13 @@ table status_of(is_makeup: Bool?, is_still_possible: Bool) -> Status {
 
 // The sessions that keep the learner's lessons in order, soonest first. Their own group's is one
 // only if a colleague has their seat.
-fn fitting_sessions(db: State, learner: Learner, lesson: Int, now: Moment) -> List<Choice> {
+fn fitting_sessions(
+  db: State,
+  learner: Learner,
+  open: [OpenLesson],
+  lesson: Int,
+  now: Moment,
+) -> List<Choice> {
   claim if succeeds and db.is_valid() {
     every choice in result {
       (choice.free_chairs > 0) == may_book(db, learner.id, lesson, choice, now)
@@ -136,8 +145,11 @@ fn fitting_sessions(db: State, learner: Learner, lesson: Int, now: Moment) -> Li
 
     if not db.sessions.has((group_id, lesson)) { continue }
     if db.makeup_obstacle(learner, group_id, lesson, now) is none | some(:no_chair) {
-      session = sessions.label(db, group_id, lesson)
-      found.push(Choice { session, free_chairs: db.free_chair_count(learner, group_id, lesson) })
+      found.push(Choice {
+        session: sessions.label(db, group_id, lesson),
+        free_chairs: db.free_chair_count(learner, group_id, lesson),
+        shuts_out: state.shut_out_by(open, lesson, db.session(group_id, lesson)),
+      })
     }
   }
 

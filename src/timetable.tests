@@ -1,9 +1,10 @@
 // What an employee sees, read back from the page. school.tests has the schedule.
+import calls { Seen }
 import test_tabs { BrowserTab, css }
 import server/scenarios { wait }
 import ./main { play }
 import ./people
-import ./school { Employee, add_group, enrolled, open_school }
+import ./school { Employee, School, add_group, enrolled, open_school }
 
 with scenarios
 
@@ -195,6 +196,68 @@ test "Bo's own group counts as full if Al gets its last chair first" with test_t
     expect tab.is_visible("There's no free chair left in that session.")
     expect school.list(school.elm, 1) == ["Al", "Ann"]
     expect school.bo.client.send(Server.timetable.mine()).plans[0].full_count == 2  // Elm and Fir
+  })
+}
+
+// On March 4, Oak and Elm each have a free chair for lesson 2, and Cy has no seat for lesson 1.
+fn leave_cy_one_session(school: School) {
+  wait(72h)
+  school.ann.give_up(school.session(school.oak, 2))
+  school.bo.give_up(school.session(school.elm, 2))
+  school.cy.give_up(school.session(school.fir, 1))
+}
+
+test "a chair that would cost Cy lesson 1 says so, and asks first, even of a teacher"
+    with test_tabs {
+  play(() => {
+    school = open_school()
+    leave_cy_one_session(school)
+    tab = each(school.cy.client, school.teacher).open_tab("/people/{school.cy.id}/lessons/2")
+    warning = "You could then no longer have lesson 1."
+    expect tab.texts(css(".choice p")) == [
+      "Mon, Mar 8, 12:00–13:00 Oak",
+      "1 free chair",
+      warning,
+      "Wed, Mar 10, 12:00–13:00 Elm",
+      "1 free chair",
+    ]
+
+    tab.click("Take a chair with Oak")
+    expect tab.has_text(css("dialog"), warning)
+    tab.click("Don't take it")
+    expect school.list(school.oak, 2) == ["Al"] and school.list(school.fir, 2) == ["Cy"]
+    tab.click("Take a chair with Oak")
+    tab.click("Take it anyway")
+    expect school.list(school.oak, 2) == ["Al", "Cy"] and school.list(school.fir, 2) == []
+  })
+}
+
+test "a lesson isn't shut out while a session of it would fit, even a full one" with test_tabs {
+  play(() => {
+    school = open_school()
+    school.ann.give_up(school.session(school.oak, 3))
+    school.cy.give_up(school.session(school.fir, 2))
+    tab = open_lesson(school.ann, 2)
+    expect tab.texts(css(".choice p")) == ["Tue, Mar 16, 12:00–13:00 Fir", "1 free chair"]
+    for group_id in [school.elm, school.fir] {
+      school.teacher.send(Server.sessions.cancel(Seen.of(school.session(group_id, 3))))
+    }
+
+    wait(5s)
+    expect tab.texts(css(".shuts-out")) == ["You could then no longer have lesson 3."]
+  })
+}
+
+test "a choice names each lesson that it shuts out" with test_tabs {
+  play(() => {
+    school = open_school()
+    ash = add_group(school.teacher, "Ash", 17)
+    enrolled(school.teacher, "Di", ash).give_up(school.session(ash, 1))
+    school.teacher.send(Server.sessions.cancel_from(Seen.of(school.session(ash, 2))))
+    school.teacher.send(Server.sessions.cancel(Seen.of(school.session(school.fir, 3))))
+    for lesson in 2..=3 { school.ann.give_up(school.session(school.oak, lesson)) }
+    expect open_lesson(school.ann, 1).texts(css(".shuts-out"))
+      == ["You could then no longer have lessons 2 and 3."]
   })
 }
 

@@ -5,5 +5,5 @@
 .choice > .card { padding: 1rem; gap: 1rem }
 .choice > .card > div { flex: 1 1 10rem }
 .choice p { margin: .15rem 0 }
-.free-chairs { display: flex; align-items: center; gap: .35rem; font-weight: 500 }
+.free-chairs, .shuts-out { display: flex; align-items: center; gap: .35rem; font-weight: 500 }
 .no-choice p { padding: 1.25rem; border: 1px dashed var(--input); border-radius: var(--radius); color: var(--muted-foreground) }

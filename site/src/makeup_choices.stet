@@ -1,7 +1,9 @@
 // The sessions that a lesson can be made up in, on a line from the previous lesson to the next.
 import calls
 import icons { Icon }
+import widgets/dialog
 import widgets/toasts
+import ../../share/slots
 import ../../src/seats
 import ../../src/timetable { Choice, Plan, Timetable }
 import ./session_parts { DateLeaf, SessionLine }
@@ -56,6 +58,27 @@ view Limit(side: Str, plan: Plan) {
 view ChoiceRow(person_id: Str, choice: Choice, is_own_group: Bool) {
   live session = choice.session
   live decision = calls.deciding_on(@session)
+  live warning = "You could then no longer have {slots.lessons_text(choice.shuts_out)}."
+
+  fn take_chair() {
+    if not choice.shuts_out.is_empty() {
+      question = "Take this chair with {@session.group.name}?"
+      if not await dialog.confirm(
+        question,
+        detail: @warning,
+        accept: "Take it anyway",
+        decline: "Don't take it",
+      ) {
+        return
+      }
+    }
+
+    await Server.seats.book_makeup(person_id, @decision.seen)
+    toasts.show(
+      if is_own_group { "The chair is yours." } else { "The makeup is booked." },
+      kind: :success,
+    )
+  }
 
   <li class="choice tint-{@session.group.hue}">
     <div class="card tinted row">
@@ -69,17 +92,14 @@ view ChoiceRow(person_id: Str, choice: Choice, is_own_group: Bool) {
           <Icon name={icons.armchair}/>
           {choice.free_chairs.with_noun("free chair", "free chairs")}
         </p>
+        if not choice.shuts_out.is_empty() {
+          <p class="shuts-out warning"><Icon name={icons.triangle_alert}/>{@warning}</p>
+        }
       </div>
       <button
         class="primary"
         aria-label="Take a chair with {@session.group.name}"
-        on.click={
-          await Server.seats.book_makeup(person_id, @decision.seen)
-          toasts.show(
-            if is_own_group { "The chair is yours." } else { "The makeup is booked." },
-            kind: :success,
-          )
-        }
+        on.click={await take_chair()}
       >
         "Take a chair"
       </button>

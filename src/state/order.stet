@@ -80,10 +80,13 @@ fn State.is_too_late_for(self, person_id: Str, lesson: Int, session: Session, no
 
   @bookings.all().under(person_id).keys().any(((_, other_lesson)) => {
     had = @attended(person_id, other_lesson) else return false
-    is_in_the_way = (other_lesson < lesson and session.starts < had.ends)
-      or (lesson < other_lesson and had.starts < session.ends)
-    had.has_started(now) and is_in_the_way
+    had.has_started(now) and is_in_the_way(lesson, session, other_lesson, had)
   })
+}
+
+fn is_in_the_way(lesson: Int, session: Session, other_lesson: Int, other: Session) -> Bool {
+  (other_lesson < lesson and session.starts < other.ends)
+    or (lesson < other_lesson and other.starts < session.ends)
 }
 
 // The nearest earlier lesson among a person's bookings, or a group's sessions.
