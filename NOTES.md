@@ -2,6 +2,7 @@
 
 ## Open questions
 - **Should someone be mailed when a colleague leaves their own seat?** Today they are, if the session was full and they have no seat for that lesson, since their screen had promised a mail for a chair in that session. The alternative is to mail them only about other people's chairs.
+- **Should taking one's own seat back also warn of a lesson that it shuts out?** Today it doesn't, since only choices do. So someone with no seat for lesson 1 can take back an early lesson 2, and not be told that no session of lesson 1 now fits.
 
 ## Rules that always hold
 1. A makeup falls after the employee's previous lesson and before their next one. So does a borrowed chair in their own group. Those lessons are the sessions that they actually attend, which may be makeups too, so a lesson with no seat sets no limit.

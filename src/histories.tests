@@ -241,7 +241,7 @@ fn Cast.send(self, school: Model, step: Step) {
   match step.deed {
     :give_up => client.send(Server.seats.give_up(id, seen))
     :take_back => client.send(Server.seats.take_back(id, seen))
-    :book => client.send(Server.seats.book_makeup(id, seen))
+    :book => client.send(Server.seats.book_makeup(id, seen, school.shut_out_by(step)))
     :mark_absent => client.send(Server.rosters.mark_absent(id, seen))
     :mark_present => client.send(Server.rosters.mark_present(id, seen))
     :join => client.send(Server.people.set_group(id, group_id))

@@ -2,6 +2,7 @@
 // it was shown, so that nobody decides by a time that has since changed.
 import calls { Seen }
 import server/backend { Tx, User }
+import ../share/slots
 import ./notices
 import ./sessions { SessionLabel }
 import ./state { Learner, Obstacle, State }
@@ -34,18 +35,38 @@ export mutation take_back(
   notices.tell_if_moved(edit db, edit tx, learner, session, was)
 }
 
+// `forgone` has the other lessons that they were warned of, and have agreed to lose.
 export mutation book_makeup(
   user: User,
   edit db: State,
   edit tx: Tx,
   person_id: Text,
   seen: Seen<SessionLabel>,
+  forgone: List<Int> = [],
 ) {
   learner = db.learner(user, person_id)
   session = as_seen_by(db, learner, seen)
   was = db.place(learner, session.lesson)
+  check_was_warned(db, learner, session, forgone, tx.now)
   db.book_makeup(learner, session.group.id, session.lesson, tx.now)
   notices.tell_if_moved(edit db, edit tx, learner, session, was)
+}
+
+// A choice may have come to shut out a lesson since the screen was drawn.
+fn check_was_warned(
+  db: State,
+  learner: Learner,
+  session: SessionLabel,
+  forgone: [Int],
+  now: Moment,
+) {
+  (group_id, lesson) = (session.group.id, session.lesson)
+  if db.makeup_obstacle(learner, group_id, lesson, now) is not none { return }  // It's no choice.
+  lost = state.shut_out_by(db.open_lessons(learner, now), lesson, db.session(group_id, lesson))
+  if lost.all(it => forgone.has(it)) { return }
+  fail calls.invalid(
+    "That chair would now rule out {slots.lessons_text(lost)}. Choose it again to confirm."
+  )
 }
 
 // The group is checked first, or someone with none could find out when a session is by guessing.

@@ -248,16 +248,63 @@ test "a lesson isn't shut out while a session of it would fit, even a full one" 
   })
 }
 
+test "a press from a screen that had no warning yet is refused, and the next one asks"
+    with test_tabs {
+  play(() => {
+    school = open_school()
+    wait(72h)
+    school.ann.give_up(school.session(school.oak, 2))
+    school.cy.give_up(school.session(school.fir, 1))
+    ash = add_group(school.teacher, "Ash", 5)
+    tab = open_lesson(school.cy, 2)
+    tab.set_network(:late_request(2s))
+    tab.click("Take a chair with Oak")
+    school.teacher.send(Server.sessions.cancel(Seen.of(school.session(ash, 1))))
+    wait(5s)
+    expect tab.is_visible("That chair would now rule out lesson 1. Choose it again to confirm.")
+    expect school.list(school.oak, 2) == ["Al"]
+
+    tab.set_network(:ok)
+    wait(5s)
+    tab.click("Take a chair with Oak")
+    tab.click("Take it anyway")
+    expect school.list(school.oak, 2) == ["Al", "Cy"]
+  })
+}
+
+// Ann has no seat for lesson 2 or 3, and Ash has a free chair for lesson 1 on the 17th. The only
+// session after that is Fir's lesson 3.
+fn offer_ann_a_late_lesson_1(school: School) -> BrowserTab {
+  ash = add_group(school.teacher, "Ash", 17)
+  enrolled(school.teacher, "Di", ash).give_up(school.session(ash, 1))
+  school.teacher.send(Server.sessions.cancel_from(Seen.of(school.session(ash, 2))))
+  for lesson in 2..=3 { school.ann.give_up(school.session(school.oak, lesson)) }
+  open_lesson(school.ann, 1)
+}
+
+test "agreeing to lose one lesson doesn't cover another that's shut out while the question is open"
+    with test_tabs {
+  play(() => {
+    school = open_school()
+    tab = offer_ann_a_late_lesson_1(school)
+    tab.click("Take a chair with Ash")
+    school.teacher.send(Server.sessions.cancel(Seen.of(school.session(school.fir, 3))))
+    wait(5s)
+    tab.click("Take it anyway")
+    expect tab.is_visible(
+      "That chair would now rule out lessons 2 and 3. Choose it again to confirm."
+    )
+  })
+}
+
 test "a choice names each lesson that it shuts out" with test_tabs {
   play(() => {
     school = open_school()
-    ash = add_group(school.teacher, "Ash", 17)
-    enrolled(school.teacher, "Di", ash).give_up(school.session(ash, 1))
-    school.teacher.send(Server.sessions.cancel_from(Seen.of(school.session(ash, 2))))
+    tab = offer_ann_a_late_lesson_1(school)
+    expect tab.texts(css(".shuts-out")) == ["You could then no longer have lesson 2."]
     school.teacher.send(Server.sessions.cancel(Seen.of(school.session(school.fir, 3))))
-    for lesson in 2..=3 { school.ann.give_up(school.session(school.oak, lesson)) }
-    expect open_lesson(school.ann, 1).texts(css(".shuts-out"))
-      == ["You could then no longer have lessons 2 and 3."]
+    wait(5s)
+    expect tab.texts(css(".shuts-out")) == ["You could then no longer have lessons 2 and 3."]
   })
 }
 

@@ -61,7 +61,8 @@ view ChoiceRow(person_id: Str, choice: Choice, is_own_group: Bool) {
   live warning = "You could then no longer have {slots.lessons_text(choice.shuts_out)}."
 
   fn take_chair() {
-    if not choice.shuts_out.is_empty() {
+    forgone = copy choice.shuts_out  // The choice may change while they read the question.
+    if not forgone.is_empty() {
       question = "Take this chair with {@session.group.name}?"
       if not await dialog.confirm(
         question,
@@ -73,7 +74,7 @@ view ChoiceRow(person_id: Str, choice: Choice, is_own_group: Bool) {
       }
     }
 
-    await Server.seats.book_makeup(person_id, @decision.seen)
+    await Server.seats.book_makeup(person_id, @decision.seen, forgone)
     toasts.show(
       if is_own_group { "The chair is yours." } else { "The makeup is booked." },
       kind: :success,
