@@ -1,7 +1,7 @@
 // The teacher's schedule, which says when each group has each lesson.
 import calls { Edit, Seen }
 import time
-import server/backend { Staff, Tx }
+import server/backend { Now, Staff, Tx }
 import ../share/slots { Slot }
 import ./groups { GroupLabel }
 import ./notices
@@ -51,6 +51,8 @@ fn session_at(slot: Slot, now: Moment) -> Session {
 export query of_group(_: Staff, db: State, group_id: Text) -> List<SessionLabel> {
   db.lessons_of(group_id).map(lesson => label(db, group_id, lesson))
 }
+
+export query present_year(_: Staff, now: Now) -> Int { quebec_time.local(now).date.year }
 
 // Adds a run of lessons, or none of them if one doesn't fit. The first is at `slot`, and the rest
 // follow on that day of each week, and on the days in `also_on`.

@@ -38,6 +38,30 @@ test "a run of lessons keeps its days and its hour when the clocks change"
   })
 }
 
+test "a schedule shows the year of just the sessions outside Quebec's present one"
+    with scenarios, test_tabs {
+  play(() => {
+    school = open_school()
+    next_year = Slot { ..march(22), date: time.Date.of(2028, 3, 22) else panic("no such day") }
+    school.teacher.send(Server.sessions.add(school.oak, 4, none, next_year, []))
+    in_2027: List<Text> = ["Mon, Mar 1", "Mon, Mar 8", "Mon, Mar 15", "Wed, Mar 22, 2028"]
+    expect dates_shown(school.oak) == in_2027
+
+    wait(24h * 305 + 19h)  // until 23:00 on December 31, which is already 2028 in UTC
+    expect dates_shown(school.oak) == in_2027
+    wait(2h)
+    expect dates_shown(school.oak)
+      == ["Mon, Mar 1, 2027", "Mon, Mar 8, 2027", "Mon, Mar 15, 2027", "Wed, Mar 22"]
+  })
+}
+
+fn dates_shown(group_id: Str) -> List<Text> {
+  tab = signed_in("admin").open_tab("/groups/{group_id}")
+  dates = tab.texts(css("td:nth-child(2)"))
+  tab.close()
+  dates
+}
+
 test "sessions that don't fit are refused with the reason, and none is added" with scenarios {
   play(() => {
     teacher = signed_in("admin")

@@ -15,6 +15,7 @@ import ./session_forms { AddSessionsDialog }
 view GroupScreen(id: Text) at "/groups/{id}" in Shell {
   live group = await Server.groups.one(id)
   live schedule = await Server.sessions.of_group(id)
+  live present_year = await Server.sessions.present_year()
   var is_renaming = false
   var is_adding = false
 
@@ -38,7 +39,7 @@ view GroupScreen(id: Text) at "/groups/{id}" in Shell {
   <div class="columns">
     <section class="wide">
       <h2>"Sessions"</h2>
-      <SessionTable group_id={id} schedule={@schedule}/>
+      <SessionTable group_id={id} schedule={@schedule} present_year={@present_year}/>
     </section>
     <MemberList members={@group.members}/>
   </div>
@@ -76,7 +77,7 @@ data SessionRow { lesson: Int, date: time.Date, hours: Text, room: Text }
 
 SessionRow is fields.Fields
 
-view SessionTable(group_id: Str, schedule: List<SessionLabel>) {
+view SessionTable(group_id: Str, schedule: List<SessionLabel>, present_year: Int) {
   live rows = schedule.map(session => SessionRow {
     lesson: session.lesson,
     date: session.slot.date,
@@ -98,7 +99,8 @@ view SessionTable(group_id: Str, schedule: List<SessionLabel>) {
         "lesson" => <a class="row-link" href="/groups/{group_id}/lessons/{row.lesson}">
           "Lesson {row.lesson}"
         </a>
-        "date" => "{slots.day_text(row.date)}"
+        "date" if row.date.year == present_year => "{slots.day_text(row.date)}"
+        "date" => "{slots.day_text(row.date)}, {row.date.year}"
         else => "{@table.cell_text(row, field)}"
       }
     }
