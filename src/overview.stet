@@ -32,7 +32,8 @@ pub data Waiting { member: Member, plan: Plan }
 export query waiting(staff: Staff, now: Now, db: State) -> List<Waiting> {
   var found = List<Waiting>()
   for id in db.regular_groups.all().keys() {
-    for plan in timetable.unbooked_plans(db, db.learner(User.of_staff(staff), id), now) {
+    // This list only says whether there's a choice, so it needs no warnings.
+    for plan in timetable.unbooked_plans(db, db.learner(User.of_staff(staff), id), [], now) {
       if plan.status is :needs_makeup {
         found.push(Waiting { member: groups.member(db, id), plan })
       }

@@ -52,29 +52,35 @@ fn timetable(db: State, learner: Learner, now: Moment) -> Timetable {
     every shown in result.plans { may_book_all(db, learner.id, shown, now) }
   }
 
-  booked = plans_for(db, learner, db.booked_lessons(learner), now)
+  open = db.open_lessons(learner, now)
+  booked = plans_for(db, learner, open, db.booked_lessons(learner), now)
   Timetable {
     person_id: learner.id,
     name: account.name_of(db, learner.id),
     group: groups.of_person(db, learner.id),
-    plans: (booked + unbooked_plans(db, learner, now)).sorted_by(it => it.lesson),
+    plans: (booked + unbooked_plans(db, learner, open, now)).sorted_by(it => it.lesson),
   }
 }
 
-// The lessons of the learner's group that they have no seat in.
-pub fn unbooked_plans(db: State, learner: Learner, now: Moment) -> List<Plan> {
+// The lessons of the learner's group that they have no seat in. Their choices warn of the lessons
+// in `open`.
+pub fn unbooked_plans(db: State, learner: Learner, open: [OpenLesson], now: Moment) -> List<Plan> {
   group_id = db.regular_groups.get(learner.id) else return []
   lessons = db.lessons_of(group_id).filter(lesson => db.place(learner, lesson) is none)
-  plans_for(db, learner, lessons, now)
+  plans_for(db, learner, open, lessons, now)
 }
 
-fn plans_for(db: State, learner: Learner, lessons: [Int], now: Moment) -> List<Plan> {
+fn plans_for(
+  db: State,
+  learner: Learner,
+  open: [OpenLesson],
+  lessons: [Int],
+  now: Moment,
+) -> List<Plan> {
   claim if succeeds and db.is_valid() {
     every shown in result { may_book_all(db, learner.id, shown, now) }
   }
 
-  if lessons.is_empty() { return [] }
-  open = db.open_lessons(learner, now)
   var plans = List<Plan>()
   for lesson in lessons {
     if plan(db, learner, open, lesson, now) is some(found) { plans.push(found) }
