@@ -1,6 +1,6 @@
 import calls { Edit, Seen }
 import test_tabs { css }
-import server/scenarios { Checkpoint, checkpoint, kill, now, start, stored_rows, wait }
+import server/scenarios { Checkpoint, checkpoint, kill, move_clock, now, start, stored_rows, wait }
 import ./account { mailed_line, signed_in }
 import ./main { play }
 import ./people
@@ -206,6 +206,21 @@ test "one mail stands for all that were held back, and the next hour counts from
     school.bea.give_up(elm)
     wait(5h, jumps: 600)
     expect mail_times("Al", since) == ["9:00", "10:20", "11:20"]
+  })
+}
+
+test "a chair that comes free just as a held mail is due leads to one mail, and not two" {
+  play(() => {
+    school = open_school()
+    _ = free_two_chairs(school)
+    elm = school.session(school.elm, 1)
+    school.bea.take_back(elm)
+    since = checkpoint()
+    move_clock(30m)
+    wait(each(0s, 1s, 3s))  // The server notices what's due within 2 s, so either may come first.
+    school.bea.give_up(elm)
+    wait(3h)
+    expect mail_times("Al", since).size == 1
   })
 }
 
