@@ -1,7 +1,7 @@
 # Notes
 
 ## Open questions
-- **Should someone be mailed when a colleague leaves their own seat?** Today they are, if the session was full and they have no seat for that lesson, since their screen had promised a mail for a chair in that session. The alternative is to mail them only about other people's chairs.
+- **Should a seat's holder be mailed when the colleague in it leaves?** Today they are, if the session was full and they have no seat for that lesson, since their screen had promised a mail for a chair in that session. The alternative is to mail them only about other people's chairs.
 - **Should taking one's own seat back also warn of a lesson that it shuts out?** Today it doesn't, since only choices do. So someone with no seat for lesson 1 can take back an early lesson 2, and not be told that no session of lesson 1 now fits.
 
 ## Rules that always hold
@@ -42,5 +42,5 @@
 - Someone who joins a group late may make up a lesson that it has already had, if another group's session fits.
 - A group can be deleted only when it has no members and no sessions.
 - Employees are told on their first screen, and by mail, when a teacher changes their group, their sessions or their seat. Someone whose account is disabled gets no mail, and sees the notice if it's enabled again.
-- When a chair comes free in a session that was full, whatever freed it, everyone who has no seat for that lesson and could use it gets a mail, at most once an hour for each session. That includes their own group's session, and their own seat once a colleague leaves it. The chair isn't held for them.
+- When a chair comes free in a session that was full, whatever freed it, everyone who has no seat for that lesson and could use it gets a mail, at most once an hour for each session. That includes their own group's session, and their own seat once a colleague leaves it, but not the person who freed the chair. The chair isn't held for them.
 - A mail that the hourly limit holds back is sent once the hour is up, even after a restart, if they then still have no seat for that lesson and could take a chair in that session. Otherwise it's dropped. One is sent however many were held back, and the next hour counts from it.

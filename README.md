@@ -1,6 +1,6 @@
 # Rattrapage
 
-A seat exchange for a workplace French program. Several groups follow the same numbered lessons on different days. An employee who has to miss a session gives up their seat, and takes one that someone in another group has freed, after their previous lesson and before their next. The teacher enters the sessions and groups, and gets each session's actual list.
+A seat exchange for a workplace French program. Several groups follow the same numbered lessons on different days. An employee who has to miss a session gives up their seat, and takes one that someone in another group has freed, after their previous lesson and before their next. If their seat is taken and they can come after all, they may have another free one in their own group. The teacher enters the sessions and groups, and gets each session's actual list.
 
     ADMIN_EMAIL=you@example.com ADMIN_PASSWORD=choose-a-password stet run --watch
 
@@ -10,27 +10,27 @@ NOTES.md has the rules, and who may do what.
 
 ## What's proved, and what's tested
 `stet prove` shows these for every change that the server can make, taking Stet's store and sign-in on trust. Each is checked as the server runs, too.
-- Everyone's lessons stay in order. Each one that they're booked in ends before any later one starts, or just as it does, even when a session moves or they change group. So do a group's own. A lesson that someone isn't booked in sets no limit, which NOTES.md asks about.
+- Everyone's lessons stay in order. Each one that they're booked in ends before any later one starts, or just as it does, even when a session moves or they change group. So do a group's own. A lesson that someone isn't booked in sets no limit.
 - Everyone who is booked has a seat, and no two people have the same one.
-- Nobody is given a seat that someone already has, and only its occupant or a teacher can free it. If that teacher is its holder, they can free it only by canceling the session, or taking the colleague out of their group. NOTES.md asks about that exception.
-- A makeup uses a seat that another group's session of that lesson already had. Any other booking is of the person's own seat, in their own group, or in a session that has started and already had that seat.
+- Nobody is given a seat that someone already has, and only its occupant or a teacher can free it. If that teacher is its holder, they can free it only by canceling the session, or changing the colleague's group.
+- A borrowed seat is one that a session of that lesson already had. It's in another group, unless a colleague has the borrower's own seat. Any other booking is of the person's own seat, in their own group, or in a session that has started and already had that seat.
 - A session gains a chair only for a member of its group, before it starts. A member loses a seat only if its session is canceled or they leave the group.
 - A new seat is left free for others only if its holder has that lesson elsewhere, or has started a lesson that it would be out of order with. That every member gets a seat is only tested.
 - Only a teacher adds seats, changes groups, sessions or who is in a group, or changes who is booked in a session that has started.
 
 It also shows these of the functions that answer a request:
-- A teacher's list, alone or in the week, has everyone who is booked in that session, once and by their own name, and nobody else. The same goes for those who are away. Its order, and what it says beside each name, are only tested.
-- An employee can give up their seat before its session starts, take it back while it's free and fits, and book any makeup that fits and has a free chair. None of those changes another booking. The checks that come first, of who is asking and what they saw, aren't part of that proof.
-- Every choice in a timetable is a makeup that the employee can book. That none is left out, and the number of free chairs, are only tested.
+- A teacher's list, alone or in the week, has everyone who is booked in that session, once and by their own name, and nobody else. The same goes for those who are away, who hold a seat there and aren't on the list. Its order, what it says beside each name, and its counts of makeups and free chairs are only tested.
+- An employee can give up their seat before its session starts, take it back while it's free and fits, and take a free chair in any session that fits, which may be their own group's if a colleague has their seat. None of those changes another booking. The checks that come first, of who is asking, what they saw and what they were warned of, aren't part of that proof.
+- Every choice in a timetable is a chair that the employee can book. That none is left out, the number of free chairs, and which lessons it shuts out are only tested.
 
 The proofs follow the rows from an empty server. Rows that another release saved are only checked when the server starts, and only for their order and their seats. The proofs don't show that a list or a timetable is sent at all, or that a call never panics.
 
 Two rules are checked on every change, and not proved: only a teacher sets someone else's name, and only its reader dismisses a notice.
 
 The rest is only tested, by `stet test --scripts`:
-- Random histories run on the real server, as employees and as teachers, and each answer, list and choice is compared with a plain model, as is who gets mail. They cover which of a teacher's changes are accepted, that those leave everyone else's bookings alone, which free seat is lent, and that a leaver's chair goes. They don't disable accounts.
+- Random histories run on the real server, as employees and as teachers, and each answer, list, choice and warning is compared with a plain model, as is who gets mail and when. Busy ones show that the hourly limit delays word of a free chair, and doesn't lose it. They cover which of a teacher's changes are accepted, that those leave everyone else's bookings alone, which free seat is lent, and that a leaver's chair goes. They don't disable accounts.
 - Pairs of scenes that differ in one secret show that no reply tells an employee who is away or who took their seat, or tells someone with no group when a session is, even if they guess right. They don't compare mail.
-- Examples cover races for a seat, Quebec's clock, the wording of notices and mail, and all that the page shows.
+- Examples cover races for a seat, a held mail across a restart, a press from a screen with no warning yet, Quebec's clock, the wording of notices and mail, and all that the page shows.
 
 ## Reading the code
 - src/state.stet has the saved data. In src/state/, rules.stet and validity.stet have the rules, rights.stet says what has to be granted, access.stet says who may see what, and the other files change the rows.
