@@ -20,7 +20,7 @@ NOTES.md has the rules, and who may do what.
 
 It also shows these of the functions that answer a request:
 - A teacher's list, alone or in the week, has everyone who is booked in that session, once and by their own name, and nobody else. The same goes for those who are away, who hold a seat there and aren't on the list. Its order, what it says beside each name, and its counts of makeups and free chairs are only tested.
-- An employee can give up their seat before its session starts, take it back while it's free and fits, and take a free chair in any session that fits, which may be their own group's if a colleague has their seat. None of those changes another booking. The checks that come first, of who is asking, what they saw and what they were warned of, aren't part of that proof.
+- An employee can give up their seat before its session starts, take it back while it's free and fits, and take a free chair in any session that fits, which may be their own group's if a colleague has their seat. None of those changes another booking. The checks of who is asking, what they saw and what they were warned of aren't part of that proof.
 - Every choice in a timetable is a chair that the employee can book. That none is left out, the number of free chairs, and which lessons it shuts out are only tested.
 
 The proofs follow the rows from an empty server. Rows that another release saved are only checked when the server starts, and only for their order and their seats. The proofs don't show that a list or a timetable is sent at all, or that a call never panics.

@@ -47,26 +47,19 @@ export mutation book_makeup(
   learner = db.learner(user, person_id)
   session = as_seen_by(db, learner, seen)
   was = db.place(learner, session.lesson)
-  check_was_warned(db, learner, session, forgone, tx.now)
+  open = db.open_lessons(learner, tx.now)
   db.book_makeup(learner, session.group.id, session.lesson, tx.now)
-  notices.tell_if_moved(edit db, edit tx, learner, session, was)
-}
 
-// A choice may have come to shut out a lesson since the screen was drawn.
-fn check_was_warned(
-  db: State,
-  learner: Learner,
-  session: SessionLabel,
-  forgone: [Int],
-  now: Moment,
-) {
-  (group_id, lesson) = (session.group.id, session.lesson)
-  if db.makeup_obstacle(learner, group_id, lesson, now) is not none { return }  // It's no choice.
-  lost = state.shut_out_by(db.open_lessons(learner, now), lesson, db.session(group_id, lesson))
-  if lost.all(it => forgone.has(it)) { return }
-  fail calls.invalid(
-    "That chair would now rule out {slots.lessons_text(lost)}. Choose it again to confirm."
-  )
+  // The screen may be older than a warning. This comes last, so that nobody is asked to confirm
+  // what would be refused anyway.
+  lost = state.shut_out_by(open, session.lesson, db.session(session.group.id, session.lesson))
+  if not lost.all(it => forgone.has(it)) {
+    fail calls.invalid(
+      "That chair would now rule out {slots.lessons_text(lost)}. Choose it again to confirm."
+    )
+  }
+
+  notices.tell_if_moved(edit db, edit tx, learner, session, was)
 }
 
 // The group is checked first, or someone with none could find out when a session is by guessing.

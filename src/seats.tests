@@ -107,6 +107,24 @@ test "a teacher can't move a colleague out of the teacher's own seat, though ano
   })
 }
 
+test "a teacher isn't asked to confirm a move out of their own seat, which is refused anyway" {
+  play(() => {
+    school = open_school()
+    _ = lend_teachers_seat(school)
+    fir = school.session(school.fir, 1)
+    school.cy.give_up(fir)
+    school.ann.give_up(school.session(school.oak, 2))
+    for group_id in [school.elm, school.fir] {
+      school.teacher.send(Server.sessions.cancel(Seen.of(school.session(group_id, 2))))
+    }
+
+    expect school.ann.book(fir) fails e and e.message.contains("rule out lesson 2")
+    expect school.teacher.send(Server.seats.book_makeup(school.ann.id, Seen.of(fir))) fails e
+      and e.message == own_seat
+    expect school.list(school.elm, 1) == ["Ann", "Bea", "Bo"]
+  })
+}
+
 test "a teacher can't get their seat back by marking the colleague in it absent" {
   play(() => {
     school = open_school()
