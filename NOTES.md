@@ -1,25 +1,27 @@
 # Notes
 
 ## Open questions
-- **Should a seat's holder be mailed when the colleague in it leaves?** Today they are, if the session was full and they have no seat for that lesson, since their screen had promised a mail for a chair in that session. The alternative is to mail them only about other people's chairs.
-- **Should taking one's own seat back also warn of a lesson that it shuts out?** Today it doesn't, since only choices do. So someone with no seat for lesson 1 can take back an early lesson 2, and not be told that no session of lesson 1 now fits.
+- **Should a day be closable once a group has started two lessons on it?** Today it isn't, since the ticket refuses to move a session whose group, or someone on whose list, has started a later lesson. But a closure would move that later lesson too, so nothing would be out of order. For now the teacher can postpone the later one, and then close the day.
+- **Should someone who comes off a former group's list be put in their new group's seat?** Say Ann moves from Oak to Elm after Oak's lesson 1 has started, and that session then moves. Today she comes off its list and is told so. Her seat in Elm's lesson 1 stays free until she takes it back, since the ticket only has the moved session's list catch up.
 
 ## Rules that always hold
 1. A makeup falls after the employee's previous lesson and before their next one. So does a borrowed chair in their own group. Those lessons are the sessions that they actually attend, which may be makeups too, so a lesson with no seat sets no limit.
-2. Once a colleague has taken a released seat, its regular holder can't take it back, even from a screen that still shows it free, and even if the holder is a teacher. They can once the colleague has left it. The one exception is that a teacher may take back a seat that came free because they canceled its session or changed its visitor's group.
+2. Once a colleague has taken a released seat, its regular holder can't take it back, even from a screen that still shows it free, and even if the holder is a teacher. They can once the colleague has left it. The one exception is that a teacher may take back a seat that came free because they canceled its session, changed its visitor's group, or ended the makeup by a closure or a postponement.
 3. No two people have the same seat, and nobody has two seats for one lesson, so nobody repeats a lesson. Someone who moves to a group that's behind skips the lessons that they've had, and their seat in those is free for others.
 4. A makeup uses a seat that someone in another group has freed, in a session of the same lesson. Someone may borrow a freed seat in their own group's session only if a colleague has taken theirs. No booking adds a chair to the room: a session gains one only for a member of its group, and a person's own seat is in their own group.
 5. A group's own lessons are in order.
 6. Only the employee or a teacher changes where that employee sits.
 7. Once a session has started, only a teacher can correct its list.
-8. Only a teacher changes groups, sessions and who is in which group.
+8. Only a teacher changes groups, sessions, closures and who is in which group.
 9. A member starts out in their seat, unless they have that lesson elsewhere, or have already started a lesson that it would be out of order with.
 10. The hourly limit on mail delays word of a chair that's still free, and never loses it.
+11. No session is ever on a closed day.
+12. A closure or a postponement loses no lesson, takes nobody out of a regular lesson of their present group, and cancels only the makeups that its preview named. It's done whole or not at all.
 
 ## Who may see and do what
 - **A visitor** can sign in or create an account, and sees nothing else.
-- **An employee** sees their own lessons, and how many chairs are free in the sessions that would keep those in order. They're never told who is away or who took their seat. Until a teacher puts them in a group, they see no sessions at all.
-- **A teacher** enters groups and sessions, invites employees and puts them in groups, and sees every session's list. They can do for any employee whatever that employee can.
+- **An employee** sees their own lessons, and how many chairs are free in the sessions that would keep those in order. They're never told who is away or who took their seat. Their first screen has the present and coming closures. Until a teacher puts them in a group, they see no sessions or closures at all.
+- **A teacher** enters groups, sessions and closures, invites employees and puts them in groups, and sees every session's list. They can do for any employee whatever that employee can.
 - **An admin** is a teacher who also gives out roles.
 
 ## Other rules
@@ -31,16 +33,29 @@
 - While a colleague has someone's seat, their own group's session is among their choices, marked as such, or among those that would fit if it's full. While their own seat is free it isn't, and they take that back.
 - A borrowed chair in one's own group isn't called a makeup, even after a change of group. The timetable shows a regular lesson, and the teacher's list has them as attending, with whose seat they're in, and neither as away nor as a makeup. In all else it's held as a makeup is. If their own seat comes free again, they stay where they are, and it's free for others.
 - Of several free seats, a makeup takes one whose holder has the lesson elsewhere, and otherwise the one that was freed first.
-- Taking a seat back cancels that lesson's makeup, and is refused if it would put another makeup out of order. Canceling a makeup doesn't take the seat back.
-- A teacher can end an employee's makeup, but not one in the teacher's own seat, whether by canceling it, taking back the employee's own seat, booking them another chair or marking them absent. Another teacher can. Canceling the session, or taking that employee out of their group, still ends it.
+- Taking a seat back cancels that lesson's makeup, and is refused if it would put another makeup out of order. Canceling a makeup doesn't take the seat back. Taking a seat back gives no warning of a lesson that it shuts out.
+- Giving up a seat in another group's session is refused if the person has none there. In their own group's, a second press changes nothing.
+- A teacher can end an employee's makeup, but not one in the teacher's own seat, whether by canceling it, taking back the employee's own seat, booking them another chair or marking them absent. Another teacher can. Canceling the session or taking that employee out of their group still ends it, and a closure or a postponement may.
 - Someone who didn't come and hadn't said so can make the lesson up once a teacher marks them absent. That can be undone for the seat's own holder, even one who has since left the group, but not for a visitor. Nobody is marked absent or present before the session starts.
 - Sessions are entered for the future, start and end on one day, and are numbered from 1 to 999. A group has one session for each lesson. Different groups' sessions may overlap.
-- A session can't be moved or postponed once it has started, or if that would put someone's lessons out of order. Nor can one be added where it would be out of order with a member's coming makeup. The refusal names them.
+- A session can't be moved by hand once it has started, or if that would put someone's lessons out of order. Nor can one be added where it would be out of order with a member's coming makeup. The refusal names them.
 - Canceling a session erases its list, even if it's in the past. Makeups in it are canceled, and those that its members have elsewhere stay.
-- Changing someone's group cancels their coming seats and makeups, and so does disabling their account or withdrawing their invitation. A colleague who has one of their seats keeps it. Past lists don't change.
+- Changing someone's group cancels their coming seats and makeups, and so does disabling their account or withdrawing their invitation. A colleague who has one of their seats keeps it. Past lists don't change, unless their session moves.
 - A lesson can be made up only while the employee's own group has a session for it.
 - Someone who joins a group late may make up a lesson that it has already had, if another group's session fits.
 - A group can be deleted only when it has no members and no sessions.
 - Employees are told on their first screen, and by mail, when a teacher changes their group, their sessions or their seat. Someone whose account is disabled gets no mail, and sees the notice if it's enabled again.
-- When a chair comes free in a session that was full, whatever freed it, everyone who has no seat for that lesson and could use it gets a mail, at most once an hour for each session. That includes their own group's session, and their own seat once a colleague leaves it, but not the person who freed the chair. The chair isn't held for them.
+- When a chair comes free in a session that was full, whatever freed it, everyone who has no seat for that lesson and could use it gets a mail, at most once an hour for each session. That includes their own group's session, and a seat's holder once a colleague leaves it, but not the person who freed the chair. The chair isn't held for them.
 - A mail that the hourly limit holds back is sent once the hour is up, even after a restart, if they then still have no seat for that lesson and could take a chair in that session. Otherwise it's dropped. One is sent however many were held back, and the next hour counts from it.
+
+### Closing days and postponing
+- A *closure* has a first and a last day, and a reason of up to 40 characters that isn't blank. It begins today or later, lasts at most 90 days, counting both ends, and may overlap another. Removing it moves nothing back. The teacher's week marks each closed day with its reasons.
+- A run of new sessions skips closed days. Starting a run on one, or moving a session to one, is refused with the reason.
+- A *slot* is a session's date, times and room. A closure takes every group's slots on its days, and a postponement takes one slot from one group. The group's lessons then take the slots that remain, in order. When those run out, the slots of the seven days that ended with the group's last session repeat, week after week, skipping closed days. The change is refused if the clocks skip a repeated slot's time, as a run of new sessions is.
+- Lists move with their lessons, so a seat that was given up stays given up, as does one whose holder was marked absent.
+- A session that started today moves too, and one from an earlier day never does. The whole change is refused if its group, or someone who is on its list before the change, has started a later lesson.
+- That session's list catches up with each change of group since it started. Whoever has left the group comes off it, and a colleague who has their seat keeps it. A visitor who has changed group loses that makeup, unless they joined this group. Whoever has joined gets a seat.
+- Makeups are judged once every session has moved. Each person keeps the lessons that have started, and those with their own group, even in a borrowed chair. Their other makeups are taken lowest lesson first, and each is kept if it's in order with all that's been kept. The rest are canceled, which doesn't take a seat back.
+- The exception is a lesson in which someone has just been given a seat by that catching up. Its makeup is judged before their others, and if it's canceled they start out in the new seat, as rule 9 says.
+- The teacher first sees each moved session's new slot, and each makeup that would be canceled, by person and lesson. If either list is different by the time that they confirm, nothing changes, and they're shown the new one.
+- The members of a group that moves, everyone on a moved session's list, and anyone who loses a makeup get one notice and one mail, apart from the teacher who made the change. It has the closure's reason, the new slot of the first moved lesson that they have a seat in, and each seat that they lost. If their group's first moved session is for an earlier lesson than that, it has that one too.
