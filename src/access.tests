@@ -22,9 +22,6 @@ test "each route keeps users apart" with scenarios {
     // A timetable counts other groups' sessions and free chairs. The tests below show that it
     // doesn't tell whose those are.
     :shared_reply("/_calls/timetable/*"),
-    // Someone with no seat for a lesson may name any group's session of it, as a second press of
-    // "Cancel this makeup" does. That changes nothing.
-    :shared_input("POST /_calls/seats/give_up", "seen"),
   ])
 }
 

@@ -273,7 +273,11 @@ fn Model.check_timing(self, step: Step) {
 }
 
 fn Model.give_up(edit self, step: Step) {
-  chair = @chair_of(step.person, step.lesson) else return
+  chair = @chair_of(step.person, step.lesson) else {
+    if @groups.get(step.person) != step.group { fail Refusal.no_own_seat }
+    return
+  }
+
   if chair.group != step.group { fail Refusal.booked_elsewhere }
   if @has_started(step.group, step.lesson) { fail Refusal.started }
   @unseat(step)

@@ -303,6 +303,17 @@ test "giving up a seat from an old screen doesn't cancel the makeup that has rep
   })
 }
 
+test "with no seat for a lesson, only the session of one's own group can be given up again" {
+  play(() => {
+    school = open_school()
+    oak = school.session(school.oak, 1)
+    school.ann.give_up(oak)
+    school.ann.give_up(oak)
+    expect school.ann.give_up(school.session(school.elm, 1)) fails e
+      and e.message == "There's no seat to give up in that session."
+  })
+}
+
 test "someone who has left their group gets the same answer, whatever time they guess" {
   play(() => {
     school = open_school()

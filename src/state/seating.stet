@@ -76,7 +76,11 @@ pub fn State.give_up(edit self, learner: Learner, group_id: Str, lesson: Int, no
   claim if succeeds { @bookings.row((learner.id, lesson)) is none }
   claim @bookings.differs_only_at(old @bookings, (learner.id, lesson))
 
-  booking = @bookings.get((learner.id, lesson)) else return
+  booking = @bookings.get((learner.id, lesson)) else {
+    if @regular_groups.get(learner.id) == group_id { return }  // A second press is harmless.
+    fail calls.invalid("There's no seat to give up in that session.")
+  }
+
   if booking.group_id != group_id {
     fail calls.invalid("Lesson {lesson} has been booked with another group since you saw it.")
   }
