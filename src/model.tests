@@ -387,16 +387,25 @@ fn Model.move(edit self, step: Step) {
 
 fn Model.postpone(edit self, step: Step) {
   if @has_started(step.group, step.lesson) { fail Refusal.started }
-  for (group, lesson) in @sessions.keys() {
-    if group != step.group or lesson < step.lesson { continue }
-    Span { starts, ends } = @span(group, lesson)
-    @sessions[(group, lesson)] = Span {
-      starts: starts + minutes_per_week,
-      ends: ends + minutes_per_week,
+  @slide(step.group, [@span(step.group, step.lesson)])
+  @check_order(step.group)
+}
+
+fn day_of(span: Span) -> Int { span.starts / minutes_per_day }
+
+fn Model.slide(edit self, group: Int, lost: [Span]) {
+  lessons = @sessions.keys().filter(key => key.0 == group).map(key => key.1).sorted()
+  had = lessons.map(lesson => @span(group, lesson))
+  last_day = had.map(day_of).max() else return
+  var slots = had.filter(it => not lost.has(it)), delay = 0
+  while slots.size < lessons.size {
+    delay += minutes_per_week
+    for span in had.filter(it => day_of(it) > last_day - 7) {
+      slots.push(Span { starts: span.starts + delay, ends: span.ends + delay })
     }
   }
 
-  @check_order(step.group)
+  for at, lesson in lessons { @sessions[(group, lesson)] = slots[at] }
 }
 
 fn Model.cancel(edit self, group: Int, first_lesson: Int, last_lesson: Int) {

@@ -13,7 +13,7 @@ import ./sessions { march }
 with scenarios
 
 // Leaves out the first, which told them their group.
-fn notices_of(employee: Employee) -> List<Text> {
+pub fn notices_of(employee: Employee) -> List<Text> {
   employee.client.send(Server.notices.mine())[1..].map(notice => notice.text)
 }
 
@@ -45,11 +45,13 @@ test "each person is told once of a postponement, even a visitor to a later less
     school.ann.book(school.session(school.elm, 3))
     school.teacher.send(Server.sessions.postpone(Seen.of(school.session(school.elm, 1))))
     school.teacher.send(Server.sessions.cancel(Seen.of(school.session(school.elm, 3))))
-    news: List<Text> = [
-      "Elm's sessions from lesson 1 on are now a week later.",
-      "Lesson 3 with Elm on Wed, Mar 24 is canceled.",
-    ]
-    expect notices_of(school.ann) == news and notices_of(school.bea) == news
+    cause = "Lesson 1 with Elm on Wed, Mar 3 is postponed."
+    rest = "12:00–13:00. Check the dates of your later lessons too."
+    canceled = "Lesson 3 with Elm on Wed, Mar 24 is canceled."
+    expect notices_of(school.ann)
+      == ["{cause} Your lesson 3 with Elm is now on Wed, Mar 24, {rest}", canceled]
+    expect notices_of(school.bea)
+      == ["{cause} Your lesson 1 with Elm is now on Wed, Mar 10, {rest}", canceled]
   })
 }
 

@@ -6,6 +6,7 @@
 //     Fir    9  16  23    Cy
 import calls { Seen }
 import server/scenarios { TestClient }
+import ../share/slots { Slot }
 import ./account { joined, signed_in }
 import ./groups
 import ./people
@@ -54,6 +55,14 @@ pub fn enrolled(teacher: TestClient, name: Str, group_id: Text?) -> Employee {
 pub fn School.session(self, group_id: Str, lesson: Int) -> SessionLabel {
   schedule = @teacher.send(Server.sessions.of_group(group_id))
   schedule.first_where(session => session.lesson == lesson) else panic("no such session")
+}
+
+pub fn School.slots(self, group_id: Str) -> List<Slot> {
+  @teacher.send(Server.sessions.of_group(group_id)).map(it => it.slot)
+}
+
+pub fn School.postpone(self, group_id: Str, lesson: Int) {
+  @teacher.send(Server.sessions.postpone(Seen.of(@session(group_id, lesson))))
 }
 
 // The names on a session's list.

@@ -6,6 +6,7 @@ import ../share/slots { Slot }
 import ./groups { GroupLabel }
 import ./notices
 import ./quebec_time
+import ./sliding
 import ./state { Session, State }
 
 pub type Lesson = Int where 1 <= it <= 999, "Enter a lesson number from 1 to 999."
@@ -33,12 +34,12 @@ pub fn as_seen(db: State, seen: Seen<SessionLabel>) -> SessionLabel {
   current
 }
 
-fn slot_of(session: Session) -> Slot {
+pub fn slot_of(session: Session) -> Slot {
   (start, end) = (quebec_time.local(session.starts), quebec_time.local(session.ends))
   Slot { date: start.date, start: start.time, end: end.time, room: session.room }
 }
 
-fn session_at(slot: Slot, now: Moment) -> Session {
+pub fn session_at(slot: Slot, now: Moment) -> Session {
   (some(starts), some(ends)) = (
     quebec_time.instant(slot.date, slot.start),
     quebec_time.instant(slot.date, slot.end),
@@ -94,7 +95,7 @@ fn next_meeting_day(after: time.Date, weekday: Weekday, also_on: [Weekday]) -> t
   }
 }
 
-fn days_after(date: time.Date, count: Int) -> time.Date {
+pub fn days_after(date: time.Date, count: Int) -> time.Date {
   date.plus_days(count) else fail calls.invalid("That date is too far off.")
 }
 
@@ -119,20 +120,11 @@ export mutation change(
   saved
 }
 
-// Puts this session and the group's later ones back by a week, as for a holiday or a snowstorm.
+// The group loses this session's slot, so this lesson and its later ones slide.
 export mutation postpone(staff: Staff, edit db: State, edit tx: Tx, seen: Seen<SessionLabel>) {
-  SessionLabel { group, lesson: first, .. } = as_seen(db, seen)
-  lessons = db.lessons_of(group.id).filter(lesson => lesson >= first)
-
-  // The last one moves first, so that the lessons are in order at each step.
-  for lesson in reverse lessons {
-    slot = slot_of(db.session(group.id, lesson))
-    moved = session_at(Slot { ..slot, date: days_after(slot.date, 7) }, tx.now)
-    db.move_session(group.id, lesson, moved, tx.now)
-  }
-
-  news = "{group.name}'s sessions from lesson {first} on are now a week later."
-  notices.tell_group(edit db, edit tx, staff, group.id, lessons, news)
+  session = as_seen(db, seen)
+  moves = sliding.moves_of(db, session.group.id, tx.now, lesson => lesson == session.lesson)
+  sliding.carry_out(edit db, edit tx, staff, moves, "Lesson {session.phrase()} is postponed.")
 }
 
 // A session that has started can be canceled too, since it may not have taken place.

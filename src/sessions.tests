@@ -149,7 +149,7 @@ test "postponing moves a session and the later ones, unless it has started"
     school = open_school()
     tab = school.teacher.open_tab("/groups/{school.oak}/lessons/2")
     tab.click("Change")
-    tab.click("Postpone by a week")
+    tab.click("Postpone this session")
     tab.click("Postpone")
     tab.close()
     wait(24h)

@@ -9,6 +9,7 @@ part state/makeups
 part state/openings
 part state/order
 part state/planning
+part state/rescheduling
 part state/rights
 part state/rules
 part state/seating

@@ -63,8 +63,8 @@ pub view SessionMenu(session: SessionLabel, has_started: Bool) {
   var is_editing = false
 
   fn postpone() {
-    question = "Postpone {session.group.name} by a week?"
-    detail = "Lesson {session.lesson} and all of the group's later lessons move, with their lists."
+    question = "Postpone lesson {session.lesson} with {session.group.name}?"
+    detail = "It and the group's later lessons each take the next slot, with their lists."
     if await dialog.confirm(question, detail: detail, accept: "Postpone") {
       await Server.sessions.postpone(@decision.seen)
     }
@@ -89,7 +89,7 @@ pub view SessionMenu(session: SessionLabel, has_started: Bool) {
     view label() { "Change" <Icon name={icons.chevron_down}/> }
     if not has_started {
       <menus.MenuItem on.click={@is_editing = true}>"Edit time or room"</menus.MenuItem>
-      <menus.MenuItem on.click={await postpone()}>"Postpone by a week"</menus.MenuItem>
+      <menus.MenuItem on.click={await postpone()}>"Postpone this session"</menus.MenuItem>
     }
     <menus.MenuItem on.click={await cancel()}>"Cancel session"</menus.MenuItem>
     if not has_started {

@@ -1,0 +1,89 @@
+// What happens when a group loses a *slot*, which is a session's date, times and room. Its lessons
+// slide into the slots that remain.
+import server/backend { Staff, Tx }
+import ../share/slots { Slot }
+import ./notices
+import ./sessions { SessionLabel }
+import ./state { Move, State }
+
+// The group's lessons take the slots that it keeps, in order, and then repeats of its last week's.
+pub fn moves_of(db: State, group_id: Str, now: Moment, is_lost: fn(Int) -> Bool) -> List<Move> {
+  lessons = db.lessons_of(group_id)
+  first_lost = lessons.find_where(lesson => is_lost(lesson)) else return []
+  schedule = lessons.map(lesson => sessions.slot_of(db.session(group_id, lesson)))
+  var open = List<Slot>()
+  for at in first_lost..lessons.size {
+    if not is_lost(lessons[at]) { open.push(schedule[at]) }
+  }
+
+  moving = lessons[first_lost..]
+  open.append(repeats(schedule, moving.size - open.size))
+  var moves = List<Move>()
+  for at, lesson in moving {
+    moves.push(Move { group_id, lesson, to: sessions.session_at(open[at], now) })
+  }
+
+  moves
+}
+
+// The slots of the seven days that end the schedule, week after week.
+fn repeats(schedule: [Slot], count: Int) -> List<Slot> {
+  last = schedule.last() else panic("a group that loses a slot has one")
+  var week = schedule.filter(slot => last.date.day_number() - slot.date.day_number() < 7)
+  var found = List<Slot>()
+  loop {
+    for edit slot in week {
+      if found.size == count { return found }
+      slot.date = sessions.days_after(slot.date, 7)
+      found.push(slot)
+    }
+  }
+}
+
+// Makes the moves, and sends one message to each person whom they touch. It begins with `cause`.
+pub fn carry_out(edit db: State, edit tx: Tx, staff: Staff, moves: [Move], cause: Str) {
+  db.slide(moves, tx.now)
+  moved = moves.map(move => sessions.label(db, move.group_id, move.lesson))
+  for id, news in news_by_person(db, staff, moved) {
+    notices.tell(edit db, edit tx, id, "{cause}{news.text()}")
+  }
+}
+
+data News {
+  group_first: SessionLabel? = none,  // their group's first session that moved
+  own_first: SessionLabel? = none,    // the first that moved of those that they have a seat in
+}
+
+fn news_by_person(db: State, staff: Staff, moved: [SessionLabel]) -> Map<Text, News> {
+  var news = Map<Text, News>(), groups_seen = Set<Text>()
+  for session in moved.sorted_by(it => it.lesson) {
+    if groups_seen.add(session.group.id) {
+      for id in db.members_of(session.group.id) {
+        news.get_or_insert(id, News {}).group_first = session
+      }
+    }
+
+    for seat in db.seats_in(staff, session.group.id, session.lesson) {
+      edit theirs = news.get_or_insert(seat.occupant_id else continue, News {})
+      if theirs.own_first is none { theirs.own_first = session }
+    }
+  }
+
+  news
+}
+
+fn News.text(self) -> Text {
+  var text = ""
+  if @group_first is some(away) and not (@own_first is some(own) and own.lesson <= away.lesson) {
+    text.add(" Lesson {away.lesson} with {away.group.name}, which you're away from, is now on ")
+    text.add("{away.slot.when_and_where_text()}.")
+  }
+
+  if @own_first is some(own) {
+    text.add(" Your lesson {own.lesson} with {own.group.name} is now on ")
+    text.add("{own.slot.when_and_where_text()}.")
+  }
+
+  if not text.is_empty() { text.add(" Check the dates of your later lessons too.") }
+  text
+}
