@@ -13,6 +13,7 @@
 .list a:not(.button), td a { color: inherit; font-weight: 500; text-decoration-color: var(--border) }
 @media print { .no-print { display: none } }
 
+dialog.preview { width: 44rem }
 .short-form { max-width: 28rem }
 .fields { display: grid; grid-template-columns: repeat(auto-fit, minmax(8rem, 1fr)); gap: 1rem }
 .weekdays { display: flex; flex-wrap: wrap; gap: .5rem .9rem; max-width: 22rem }

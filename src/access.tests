@@ -110,7 +110,7 @@ fn try_session_calls(client: TestClient, person_id: Str, session: SessionLabel) 
     Server.rosters.mark_absent(person_id, seen),
     Server.rosters.mark_present(person_id, seen),
     Server.sessions.add(group_id, 4, none, march(30), []),
-    Server.sessions.postpone(seen),
+    Server.sessions.postpone(seen, ""),
     Server.sessions.cancel(seen),
     Server.sessions.cancel_from(seen),
   ] {
@@ -157,5 +157,7 @@ fn learner_with_history(teacher: TestClient, name: Str) -> Employee {
   host.give_up(other[1])
   learner.book(other[1])
   _ = teacher.send(Server.sessions.change(own_id, 3, Edit.of(march(16), march(17))))
+  digest = teacher.send(Server.sessions.preview_postponing(other_id, 3)).digest
+  teacher.send(Server.sessions.postpone(Seen.of(other[2]), digest))
   learner
 }

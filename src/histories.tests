@@ -18,6 +18,7 @@ import ./rosters
 import ./school { Employee, enrolled }
 import ./seats
 import ./sessions { SessionLabel, march }
+import ./sliding { Preview }
 import ./timetable
 
 // These are in the order that a list has them.
@@ -249,7 +250,11 @@ fn Cast.send(self, school: Model, step: Step) {
     :add => client.send(Server.sessions.add(group_id, step.lesson, none, slot, []))
     :move =>
       _ = client.send(Server.sessions.change(group_id, step.lesson, Edit.of(session.slot, slot)))
-    :postpone => client.send(Server.sessions.postpone(seen))
+    :postpone => {
+      preview = client.send(Server.sessions.preview_postponing(group_id, step.lesson))
+      @check_preview(school, step, preview)
+      client.send(Server.sessions.postpone(seen, preview.digest))
+    }
     :cancel => client.send(Server.sessions.cancel(seen))
     :cancel_from => client.send(Server.sessions.cancel_from(seen))
     // The seconds that the steps take add up, so an hour in the model is never less on the server.
@@ -259,6 +264,12 @@ fn Cast.send(self, school: Model, step: Step) {
     }
     :wait => {}
   }
+}
+
+fn Cast.check_preview(self, school: Model, step: Step, preview: Preview) {
+  next = school.after_trying(step)
+  moved = next.sessions.keys().filter(key => next.sessions.get(key) != school.sessions.get(key))
+  expect (step, preview.moved) == (step, moved.sorted().map(key => @label(next, key.0, key.1)))
 }
 
 fn instant_at(minutes: Int) -> Moment {

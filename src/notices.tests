@@ -43,7 +43,7 @@ test "each person is told once of a postponement, even a visitor to a later less
     school = open_school()
     school.bo.give_up(school.session(school.elm, 3))
     school.ann.book(school.session(school.elm, 3))
-    school.teacher.send(Server.sessions.postpone(Seen.of(school.session(school.elm, 1))))
+    school.postpone(school.elm, 1)
     school.teacher.send(Server.sessions.cancel(Seen.of(school.session(school.elm, 3))))
     cause = "Lesson 1 with Elm on Wed, Mar 3 is postponed."
     rest = "12:00–13:00. Check the dates of your later lessons too."

@@ -4,7 +4,7 @@
 //     Oak    1   8  15    Ann and Al
 //     Elm    3  10  17    Bo and Bea
 //     Fir    9  16  23    Cy
-import calls { Seen }
+import calls { Seen, ExportCall }
 import server/scenarios { TestClient }
 import ../share/slots { Slot }
 import ./account { joined, signed_in }
@@ -62,7 +62,13 @@ pub fn School.slots(self, group_id: Str) -> List<Slot> {
 }
 
 pub fn School.postpone(self, group_id: Str, lesson: Int) {
-  @teacher.send(Server.sessions.postpone(Seen.of(@session(group_id, lesson))))
+  @teacher.send(@postponing(group_id, lesson))
+}
+
+// The call that confirms a postponement as its preview is now.
+pub fn School.postponing(self, group_id: Str, lesson: Int) -> ExportCall<()> {
+  preview = @teacher.send(Server.sessions.preview_postponing(group_id, lesson))
+  Server.sessions.postpone(Seen.of(@session(group_id, lesson)), preview.digest)
 }
 
 // The names on a session's list.

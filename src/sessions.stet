@@ -6,8 +6,8 @@ import ../share/slots { Slot }
 import ./groups { GroupLabel }
 import ./notices
 import ./quebec_time
-import ./sliding
-import ./state { Session, State }
+import ./sliding { Preview }
+import ./state { Move, Session, State }
 
 pub type Lesson = Int where 1 <= it <= 999, "Enter a lesson number from 1 to 999."
 
@@ -121,10 +121,31 @@ export mutation change(
 }
 
 // The group loses this session's slot, so this lesson and its later ones slide.
-export mutation postpone(staff: Staff, edit db: State, edit tx: Tx, seen: Seen<SessionLabel>) {
+fn postponing(db: State, group_id: Str, lesson: Int, now: Moment) -> List<Move> {
+  _ = db.session(group_id, lesson)
+  sliding.moves_of(db, group_id, now, other => other == lesson)
+}
+
+export query preview_postponing(
+  _: Staff,
+  now: Now,
+  db: State,
+  group_id: Text,
+  lesson: Int,
+) -> Preview {
+  sliding.preview(db, postponing(db, group_id, lesson, now), now)
+}
+
+export mutation postpone(
+  staff: Staff,
+  edit db: State,
+  edit tx: Tx,
+  seen: Seen<SessionLabel>,
+  digest: Text,
+) {
   session = as_seen(db, seen)
-  moves = sliding.moves_of(db, session.group.id, tx.now, lesson => lesson == session.lesson)
-  sliding.carry_out(edit db, edit tx, staff, moves, "Lesson {session.phrase()} is postponed.")
+  moves = postponing(db, session.group.id, session.lesson, tx.now)
+  sliding.confirm(edit db, edit tx, staff, moves, digest, "Lesson {session.phrase()} is postponed.")
 }
 
 // A session that has started can be canceled too, since it may not have taken place.

@@ -138,7 +138,8 @@ test "nobody books a session by a time that has since changed" with scenarios {
     school.bo.give_up(elm)
     _ = school.teacher.send(Server.sessions.change(school.elm, 1, Edit.of(march(3), march(4))))
     expect school.ann.book(elm) fails e and e.code == "changed_elsewhere"
-    expect school.teacher.send(Server.sessions.postpone(Seen.of(elm))) fails e
+    digest = school.teacher.send(Server.sessions.preview_postponing(school.elm, 1)).digest
+    expect school.teacher.send(Server.sessions.postpone(Seen.of(elm), digest)) fails e
       and e.code == "changed_elsewhere"
   })
 }
@@ -153,9 +154,8 @@ test "postponing moves a session and the later ones, unless it has started"
     tab.click("Postpone")
     tab.close()
     wait(24h)
-    expect school.teacher.send(
-      Server.sessions.postpone(Seen.of(school.session(school.oak, 1)))
-    ) fails e and e.message == "That session has already started."
+    expect school.postpone(school.oak, 1) fails e
+      and e.message == "That session has already started."
     expect school.teacher.send(Server.sessions.of_group(school.oak)).map(it => it.slot)
       == [march(1), march(15), march(22)]
   })

@@ -1,5 +1,8 @@
 // What happens when a group loses a *slot*, which is a session's date, times and room. Its lessons
 // slide into the slots that remain.
+import calls
+import codec
+import sha256 { Sha256 }
 import server/backend { Staff, Tx }
 import ../share/slots { Slot }
 import ./notices
@@ -40,11 +43,41 @@ fn repeats(schedule: [Slot], count: Int) -> List<Slot> {
   }
 }
 
-// Makes the moves, and sends one message to each person whom they touch. It begins with `cause`.
-pub fn carry_out(edit db: State, edit tx: Tx, staff: Staff, moves: [Move], cause: Str) {
+// What the teacher sees first. They confirm it by its `digest`, since it may be too long to send
+// back.
+pub data Preview { moved: List<SessionLabel>, digest: Text }
+
+// This makes the moves on a copy, so that it can't differ from the real change.
+pub fn preview(db: State, moves: [Move], now: Moment) -> Preview {
+  var trial = copy db
+
+  // allow(lost-edit): It's a dry run.
+  trial.slide(moves, now)
+  outcome(trial, moves)
+}
+
+fn outcome(after: State, moves: [Move]) -> Preview {
+  moved = moves.map(move => sessions.label(after, move.group_id, move.lesson))
+  var hash = Sha256()
+  for session in moved {
+    Slot { date, start, end, room } = session.slot
+    hash.add("{session.group.id} {session.lesson} {date} {start} {end} {room.size} {room}\n")
+  }
+
+  Preview { moved, digest: codec.hex(hash.digest()) }
+}
+
+// Makes the moves, unless they'd do something other than the preview that has this `digest`. Each
+// person whom they touch gets one message, which begins with `cause`.
+pub fn confirm(edit db: State, edit tx: Tx, staff: Staff, moves: [Move], digest: Str, cause: Str) {
   db.slide(moves, tx.now)
-  moved = moves.map(move => sessions.label(db, move.group_id, move.lesson))
-  for id, news in news_by_person(db, staff, moved) {
+  done = outcome(db, moves)
+  if done.digest != digest {
+    fail calls.invalid("Nothing was changed, since the preview was out of date. Check the new one.")
+      .with_code("changed_elsewhere")
+  }
+
+  for id, news in news_by_person(db, staff, done.moved) {
     notices.tell(edit db, edit tx, id, "{cause}{news.text()}")
   }
 }

@@ -1,4 +1,6 @@
 // Postponing. school.tests has the schedule.
+import calls { Edit }
+import test_tabs { css }
 import server/scenarios
 import ./main { play }
 import ./notices { notices_of }
@@ -7,6 +9,8 @@ import ./sessions { march }
 import ./groups
 
 with scenarios
+
+pub const outdated = "Nothing was changed, since the preview was out of date. Check the new one."
 
 pub fn in_a(day: Int) -> Slot { Slot { ..march(day), room: "A" } }
 pub fn in_b(day: Int) -> Slot { Slot { ..march(day, hour: 9), room: "B" } }
@@ -52,5 +56,29 @@ test "a seat that was given up stays given up, and its holder is told of that se
     expect notices_of(school.bo) == [
       "Lesson 2 with Elm on Wed, Mar 10 is postponed. Lesson 2 with Elm, which you're away from, is now on Wed, Mar 17, 12:00–13:00. Your lesson 3 with Elm is now on Wed, Mar 24, 12:00–13:00. Check the dates of your later lessons too.",
     ]
+  })
+}
+
+test "the teacher sees each new slot first, and again if one changes before they confirm"
+    with test_tabs {
+  play(() => {
+    school = open_school()
+    pine = add_pine(school)
+    tab = school.teacher.open_tab("/groups/{pine}/lessons/3")
+    tab.click("Change")
+    tab.click("Postpone this session")
+    expect tab.texts(css("dialog td")) == [
+      "Pine", "3", "Thu, Mar 11, 2027", "9:00–10:00", "B",
+      "Pine", "4", "Mon, Mar 15, 2027", "12:00–13:00", "A",
+    ]
+
+    _ = school.teacher.send(Server.sessions.change(pine, 4, Edit.of(in_b(11), in_b(12))))
+    tab.click("Postpone")
+    expect tab.is_visible(outdated)
+    expect tab.texts(css("dialog td:nth-child(3)")) == ["Fri, Mar 12, 2027", "Mon, Mar 15, 2027"]
+    expect school.slots(pine) == [in_a(1), in_b(4), in_a(8), in_b(12)]
+
+    tab.click("Postpone")
+    expect tab.is_visible("Fri, Mar 12, 9:00–10:00 · B") and tab.count(css("dialog")) == 0
   })
 }

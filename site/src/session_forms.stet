@@ -8,7 +8,9 @@ import widgets/menus
 import ../../share/slots
 import ../../src/groups { GroupLabel }
 import ../../src/sessions { SessionLabel }
+import ../../src/sliding { Preview }
 import ./layout { Field }
+import ./preview_dialog { PreviewDialog }
 
 // The form starts from a week after the group's `latest` session.
 pub view AddSessionsDialog(group: GroupLabel, latest: SessionLabel?, on.close) {
@@ -61,13 +63,10 @@ pub view AddSessionsDialog(group: GroupLabel, latest: SessionLabel?, on.close) {
 pub view SessionMenu(session: SessionLabel, has_started: Bool) {
   live decision = calls.deciding_on(session)
   var is_editing = false
+  var postponement: Preview? = none
 
-  fn postpone() {
-    question = "Postpone lesson {session.lesson} with {session.group.name}?"
-    detail = "It and the group's later lessons each take the next slot, with their lists."
-    if await dialog.confirm(question, detail: detail, accept: "Postpone") {
-      await Server.sessions.postpone(@decision.seen)
-    }
+  fn preview_postponing() {
+    @postponement = await Server.sessions.preview_postponing(session.group.id, session.lesson)
   }
 
   fn cancel() {
@@ -89,7 +88,7 @@ pub view SessionMenu(session: SessionLabel, has_started: Bool) {
     view label() { "Change" <Icon name={icons.chevron_down}/> }
     if not has_started {
       <menus.MenuItem on.click={@is_editing = true}>"Edit time or room"</menus.MenuItem>
-      <menus.MenuItem on.click={await postpone()}>"Postpone this session"</menus.MenuItem>
+      <menus.MenuItem on.click={await preview_postponing()}>"Postpone this session"</menus.MenuItem>
     }
     <menus.MenuItem on.click={await cancel()}>"Cancel session"</menus.MenuItem>
     if not has_started {
@@ -100,6 +99,16 @@ pub view SessionMenu(session: SessionLabel, has_started: Bool) {
   </menus.Menu>
   if @is_editing {
     <EditSessionDialog session={session} on.close={@is_editing = false}/>
+  }
+  if @postponement is some(preview) {
+    <PreviewDialog
+      question="Postpone lesson {session.lesson} with {session.group.name}?"
+      accept="Postpone"
+      preview={preview}
+      on.confirm={await Server.sessions.postpone(@decision.seen, value)}
+      on.outdated={await preview_postponing()}
+      on.close={@postponement = none}
+    />
   }
 }
 
