@@ -102,6 +102,7 @@ data Case {
   fit: Fit? = none,
   is_borrowing_at_home: Bool = false,
   shuts_out: Bool = false,
+  cancels_makeup: Bool = false,
 }
 
 fn case_of(school: Model, step: Step) -> Case {
@@ -109,6 +110,10 @@ fn case_of(school: Model, step: Step) -> Case {
   if step.deed is :book and found.refusal is none | some(:out_of_order) {
     found.fit = school.shortest_break(step.person, step.group, step.lesson).map(fit_of)
     found.shuts_out = not school.shut_out_by(step).is_empty()
+  }
+
+  if step.deed is :postpone {
+    found.cancels_makeup = not school.after_trying(step).makeups_lost_since(school).is_empty()
   }
 
   // They have, or would then have, a colleague's seat in their own group.
@@ -270,6 +275,8 @@ fn Cast.check_preview(self, school: Model, step: Step, preview: Preview) {
   next = school.after_trying(step)
   moved = next.sessions.keys().filter(key => next.sessions.get(key) != school.sessions.get(key))
   expect (step, preview.moved) == (step, moved.sorted().map(key => @label(next, key.0, key.1)))
+  expect (step, preview.canceled.map(it => (it.member.name, it.lesson)))
+    == (step, next.makeups_lost_since(school).map(it => (names[it.0], it.1)))
 }
 
 fn instant_at(minutes: Int) -> Moment {
@@ -446,7 +453,7 @@ test "the histories reach the cases that matter" {
     Case { deed: :mark_present, refusal: :out_of_order },
     Case { deed: :add, refusal: :out_of_order },
     Case { deed: :move, refusal: :out_of_order },
-    Case { deed: :postpone, refusal: :out_of_order },
+    Case { deed: :postpone, cancels_makeup: true },
   ]
   expect wanted.filter(it => not reached.has(it)) == []
   expect Deed.all.filter(

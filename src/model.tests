@@ -388,7 +388,29 @@ fn Model.move(edit self, step: Step) {
 fn Model.postpone(edit self, step: Step) {
   if @has_started(step.group, step.lesson) { fail Refusal.started }
   @slide(step.group, [@span(step.group, step.lesson)])
-  @check_order(step.group)
+  @judge_makeups()
+}
+
+fn Model.judge_makeups(edit self) {
+  for person, group in copy @groups {
+    theirs = @chairs.filter(it => it.occupant == person).sorted_by(it => it.lesson)
+    safe = theirs.filter(it => it.group == group or @has_started(it.group, it.lesson))
+    var kept = safe.map(it => (it.lesson, @span(it.group, it.lesson)))
+    for makeup in theirs.filter(it => not safe.has(it)) {
+      kept.push((makeup.lesson, @span(makeup.group, makeup.lesson)))
+      if gaps(kept).any(minutes => minutes < 0) {
+        _ = kept.pop()
+        @stand_up(person, makeup.lesson)
+      }
+    }
+  }
+}
+
+// Each person and lesson that had a makeup in `earlier`, and now has no seat.
+pub fn Model.makeups_lost_since(self, earlier: Model) -> List<(Int, Int)> {
+  booked =
+    earlier.chairs.filter(it => it.is_makeup).filter_map(it => some((try it.occupant, it.lesson)))
+  booked.filter(((person, lesson)) => @chair_of(person, lesson) is none).sorted()
 }
 
 fn day_of(span: Span) -> Int { span.starts / minutes_per_day }

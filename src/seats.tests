@@ -156,6 +156,16 @@ test "a makeup in a teacher's seat still ends with its session, or when the coll
   })
 }
 
+test "a postponement may end a makeup in the teacher's own seat" {
+  play(() => {
+    school = open_school()
+    holder = lend_teachers_seat(school)
+    school.postpone(school.elm, 1)
+    holder.take_back(school.session(school.elm, 1))
+    expect school.list(school.elm, 1) == ["Admin", "Bea", "Bo"]
+  })
+}
+
 test "when its holder and two colleagues all want a seat at once, one of them gets it" {
   set_time_limit(120s)
   play(() => {

@@ -127,13 +127,13 @@ fn postponing(db: State, group_id: Str, lesson: Int, now: Moment) -> List<Move> 
 }
 
 export query preview_postponing(
-  _: Staff,
+  staff: Staff,
   now: Now,
   db: State,
   group_id: Text,
   lesson: Int,
 ) -> Preview {
-  sliding.preview(db, postponing(db, group_id, lesson, now), now)
+  sliding.preview(db, staff, postponing(db, group_id, lesson, now), now)
 }
 
 export mutation postpone(

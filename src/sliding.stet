@@ -5,9 +5,10 @@ import codec
 import sha256 { Sha256 }
 import server/backend { Staff, Tx }
 import ../share/slots { Slot }
+import ./groups { Member }
 import ./notices
 import ./sessions { SessionLabel }
-import ./state { Move, State }
+import ./state { Loss, Move, State }
 
 // The group's lessons take the slots that it keeps, in order, and then repeats of its last week's.
 pub fn moves_of(db: State, group_id: Str, now: Moment, is_lost: fn(Int) -> Bool) -> List<Move> {
@@ -43,41 +44,54 @@ fn repeats(schedule: [Slot], count: Int) -> List<Slot> {
   }
 }
 
+pub data CanceledMakeup { member: Member, lesson: Int }
+
 // What the teacher sees first. They confirm it by its `digest`, since it may be too long to send
 // back.
-pub data Preview { moved: List<SessionLabel>, digest: Text }
+pub data Preview { moved: List<SessionLabel>, canceled: List<CanceledMakeup>, digest: Text }
 
 // This makes the moves on a copy, so that it can't differ from the real change.
-pub fn preview(db: State, moves: [Move], now: Moment) -> Preview {
+pub fn preview(db: State, staff: Staff, moves: [Move], now: Moment) -> Preview {
   var trial = copy db
 
   // allow(lost-edit): It's a dry run.
-  trial.slide(moves, now)
-  outcome(trial, moves)
+  losses = trial.slide(staff, moves, now)
+  outcome(trial, moves, losses)
 }
 
-fn outcome(after: State, moves: [Move]) -> Preview {
+fn outcome(after: State, moves: [Move], losses: [Loss]) -> Preview {
   moved = moves.map(move => sessions.label(after, move.group_id, move.lesson))
+  canceled = losses.map(it => CanceledMakeup {
+    member: groups.member(after, it.person_id),
+    lesson: it.lesson,
+  })
+
   var hash = Sha256()
   for session in moved {
     Slot { date, start, end, room } = session.slot
     hash.add("{session.group.id} {session.lesson} {date} {start} {end} {room.size} {room}\n")
   }
 
-  Preview { moved, digest: codec.hex(hash.digest()) }
+  for makeup in canceled { hash.add("{makeup.member.id} {makeup.lesson}\n") }
+
+  Preview {
+    moved,
+    canceled: canceled.sorted_by(it => it.member.sort_key()),
+    digest: codec.hex(hash.digest()),
+  }
 }
 
 // Makes the moves, unless they'd do something other than the preview that has this `digest`. Each
 // person whom they touch gets one message, which begins with `cause`.
 pub fn confirm(edit db: State, edit tx: Tx, staff: Staff, moves: [Move], digest: Str, cause: Str) {
-  db.slide(moves, tx.now)
-  done = outcome(db, moves)
+  losses = db.slide(staff, moves, tx.now)
+  done = outcome(db, moves, losses)
   if done.digest != digest {
     fail calls.invalid("Nothing was changed, since the preview was out of date. Check the new one.")
       .with_code("changed_elsewhere")
   }
 
-  for id, news in news_by_person(db, staff, done.moved) {
+  for id, news in news_by_person(db, staff, done.moved, losses) {
     notices.tell(edit db, edit tx, id, "{cause}{news.text()}")
   }
 }
@@ -85,9 +99,15 @@ pub fn confirm(edit db: State, edit tx: Tx, staff: Staff, moves: [Move], digest:
 data News {
   group_first: SessionLabel? = none,  // their group's first session that moved
   own_first: SessionLabel? = none,    // the first that moved of those that they have a seat in
+  lost_makeups: List<Int> = [],
 }
 
-fn news_by_person(db: State, staff: Staff, moved: [SessionLabel]) -> Map<Text, News> {
+fn news_by_person(
+  db: State,
+  staff: Staff,
+  moved: [SessionLabel],
+  losses: [Loss],
+) -> Map<Text, News> {
   var news = Map<Text, News>(), groups_seen = Set<Text>()
   for session in moved.sorted_by(it => it.lesson) {
     if groups_seen.add(session.group.id) {
@@ -100,6 +120,10 @@ fn news_by_person(db: State, staff: Staff, moved: [SessionLabel]) -> Map<Text, N
       edit theirs = news.get_or_insert(seat.occupant_id else continue, News {})
       if theirs.own_first is none { theirs.own_first = session }
     }
+  }
+
+  for loss in losses {
+    news.get_or_insert(loss.person_id, News {}).lost_makeups.push(loss.lesson)
   }
 
   news
@@ -118,5 +142,6 @@ fn News.text(self) -> Text {
   }
 
   if not text.is_empty() { text.add(" Check the dates of your later lessons too.") }
+  for lesson in @lost_makeups { text.add(" Your makeup of lesson {lesson} is canceled.") }
   text
 }

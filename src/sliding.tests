@@ -82,3 +82,38 @@ test "the teacher sees each new slot first, and again if one changes before they
     expect tab.is_visible("Fri, Mar 12, 9:00–10:00 · B") and tab.count(css("dialog")) == 0
   })
 }
+
+test "a makeup that a postponement puts out of order is named first, and then canceled"
+    with test_tabs {
+  play(() => {
+    school = open_school()
+    school.bo.give_up(school.session(school.elm, 2))
+    school.ann.book(school.session(school.elm, 2))
+    tab = school.teacher.open_tab("/groups/{school.elm}/lessons/2")
+    tab.click("Change")
+    tab.click("Postpone this session")
+    expect tab.texts(css("dialog h3")) == ["1 makeup is canceled", "2 sessions move"]
+    expect tab.texts(css(".canceled li")) == ["Ann, lesson 2"]
+    expect school.list(school.elm, 2) == ["Ann", "Bea"]
+
+    tab.click("Postpone")
+    expect school.list(school.elm, 2) == ["Bea"] and school.list(school.oak, 2) == ["Al"]
+    expect notices_of(school.ann)
+      == ["Lesson 2 with Elm on Wed, Mar 10 is postponed. Your makeup of lesson 2 is canceled."]
+  })
+}
+
+test "a borrowed chair in one's own group is kept, as a regular lesson, over an earlier makeup" {
+  play(() => {
+    school = open_school()
+    (elm, fir) = (school.session(school.elm, 2), school.session(school.fir, 1))
+    school.bo.give_up(elm)
+    school.ann.book(elm)
+    school.bea.give_up(elm)
+    school.bo.book(elm)
+    school.cy.give_up(fir)
+    school.bo.book(fir)
+    school.postpone(school.fir, 1)  // to the 16th, which is still before Bo's lesson 3
+    expect school.list(school.elm, 2) == ["Ann", "Bo"] and school.list(school.fir, 1) == []
+  })
+}

@@ -136,6 +136,14 @@ test "a seat's holder can't move a colleague out of it, even as a teacher" {
   expect broken_rule_in(lent, user_id, teacher, db => db.set_group("ann", none, day(0))) is none
 }
 
+test "moving sessions ends a makeup in the teacher's own seat only if it's then out of order" {
+  (new_day, rule) = each((7, some("a seat's holder can't move a colleague out of it")), (8, none))
+  expect broken_rule_in(state_with_makeup(), "bo", teacher, db => {
+    db.sessions.put(("elm", 1), session_on(new_day))
+    db.bookings.remove(("ann", 1))
+  }) == rule
+}
+
 test "only a teacher corrects a session that has started" {
   rule = "only a teacher corrects a session that has started"
   expect broken_rule("ann", today: 1, db => db.bookings.remove(("ann", 1))) == rule

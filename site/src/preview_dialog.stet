@@ -5,7 +5,7 @@ import extra/data_table
 import widgets/dialog
 import ../../share/slots
 import ../../src/sessions { SessionLabel }
-import ../../src/sliding { Preview }
+import ../../src/sliding { CanceledMakeup, Preview }
 
 // The preview isn't live, so that it can't change unnoticed just before a press. If the server
 // finds it out of date, this sends `on.outdated`.
@@ -29,6 +29,7 @@ pub view PreviewDialog(
   <dialog.Dialog class="preview" aria-label={question} on.close={on.close()}>
     <form on.submit={await confirm()}>
       <h2>{question}</h2>
+      <CanceledList canceled={preview.canceled}/>
       <MovedTable moved={preview.moved}/>
       <footer>
         <button type="button" on.click={on.close()}>"Cancel"</button>
@@ -36,6 +37,19 @@ pub view PreviewDialog(
       </footer>
     </form>
   </dialog.Dialog>
+}
+
+view CanceledList(canceled: List<CanceledMakeup>) {
+  if canceled.is_empty() {
+    <h3>"No makeup is canceled"</h3>
+  } else {
+    <h3 class="warning">{canceled.size.with_noun("makeup is canceled", "makeups are canceled")}</h3>
+    <ul class="canceled">
+      for makeup in canceled key "{makeup.member.id} {makeup.lesson}" {
+        <li>"{makeup.member.name}, lesson {makeup.lesson}"</li>
+      }
+    </ul>
+  }
 }
 
 data MovedRow { id: Text, group: Text, lesson: Int, date: time.Date, hours: Text, room: Text }

@@ -47,13 +47,18 @@ pub State is saved_state.Stored {
     )
     proved require kept_own
 
-    // A holder who is a teacher may still cancel the session, or change the colleague's group.
+    // A holder who is a teacher may still cancel the session, or change the colleague's group. So
+    // may they move sessions in a way that leaves the makeup out of order.
+    moves_sessions = not sessions.all_changes(before.sessions, (_, was, changed) => {
+      was is none or changed is none
+    })
+
     spares_visitors = bookings.all_changes(before.bookings, (key, ended, _) => {
       booking = ended else return true
-      booking.holder_id != tx.user_id
-        or key.0 == tx.user_id
-        or not sessions.has((booking.group_id, key.1))
-        or regular_groups.get(key.0) != before.regular_groups.get(key.0)
+      if booking.holder_id != tx.user_id or key.0 == tx.user_id { return true }
+      session = sessions.get((booking.group_id, key.1)) else return true
+      regular_groups.get(key.0) != before.regular_groups.get(key.0)
+        or (moves_sessions and after.clash(key.0, key.1, session) is not none)
     })
 
     kept_visitors =

@@ -149,7 +149,11 @@ fn State.vacate_for(edit self, learner: Learner, lesson: Int, now: Moment) {
 fn State.vacate(edit self, person_id: Str, lesson: Int, now: Moment) {
   booking = @bookings.get((person_id, lesson)) else return
   @bookings.remove((person_id, lesson))
-  key = booking.seat(lesson)
+  @free_seat(booking.seat(lesson), now)
+}
+
+// For a seat whose booking has just ended.
+fn State.free_seat(edit self, key: SeatKey, now: Moment) {
   if @seats.get(key)?.has_holder_left == true {
     @seats.remove(key)
   } else {
