@@ -3,6 +3,7 @@ import server/access_test { Customer }
 import server/scenarios { TestClient, anonymous }
 import server/two_worlds
 import ./account { joined, signed_in }
+import ./closures { Closing }
 import ./groups
 import ./main { play }
 import ./people { invited }
@@ -136,7 +137,7 @@ fn set_up_users(name: Str) -> Customer {
     staff: [copy admin, copy teacher],  // They may see every user's data.
     staff_only: [
       "/_calls/people/*", "/_calls/groups/*", "/_calls/sessions/*", "/_calls/rosters/*",
-      "/_calls/overview/*",
+      "/_calls/overview/*", "/_calls/closures/*",
     ],
     refused: [(signed_out, "/_calls/account/me"), (teacher, only_for_admins)],
     leavers: [(leaver, admin.new_call(Server.people.set_disabled(leaver_id, true)))],
@@ -159,5 +160,11 @@ fn learner_with_history(teacher: TestClient, name: Str) -> Employee {
   _ = teacher.send(Server.sessions.change(own_id, 3, Edit.of(march(16), march(17))))
   digest = teacher.send(Server.sessions.preview_postponing(other_id, 3)).digest
   teacher.send(Server.sessions.postpone(Seen.of(other[2]), digest))
+
+  // Every employee may see a closure too.
+  closing = Closing { first_day: march(30).date, last_day: none, reason: "Holiday" }
+  _ = teacher.send(
+    Server.closures.add(closing, teacher.send(Server.closures.preview(closing)).digest)
+  )
   learner
 }

@@ -3,6 +3,7 @@ import server/backend
 import server/http
 import ./account
 import ./account_mail
+import ./closures
 import ./groups
 import ./notices
 import ./outbox
@@ -25,6 +26,7 @@ pub fn config() -> http.Config {
 // A file's add_routes serves its queries and mutations.
 pub fn add(edit router: backend.Router) {
   account.add_routes(edit router)
+  closures.add_routes(edit router)
   groups.add_routes(edit router)
   notices.add_routes(edit router)
   overview.add_routes(edit router)

@@ -56,7 +56,7 @@ export query of_group(_: Staff, db: State, group_id: Text) -> List<SessionLabel>
 export query present_year(_: Staff, now: Now) -> Int { quebec_time.local(now).date.year }
 
 // Adds a run of lessons, or none of them if one doesn't fit. The first is at `slot`, and the rest
-// follow on that day of each week, and on the days in `also_on`.
+// follow on that day of each week, and on the days in `also_on`, unless those are closed.
 export mutation add(
   staff: Staff,
   edit db: State,
@@ -79,7 +79,7 @@ export mutation add(
     invariant db.seats_new_holders(old db, tx.now)
 
     db.add_session(group_id, lesson, session_at(Slot { ..slot, date }, tx.now), tx.now)
-    date = next_meeting_day(date, slot.date.weekday(), also_on)
+    date = next_meeting_day(db, date, slot.date.weekday(), also_on)
   }
 
   added = if last == first_lesson { "lesson {last}" } else { "lessons {first_lesson} to {last}" }
@@ -87,11 +87,17 @@ export mutation add(
   notices.tell_group(edit db, edit tx, staff, group_id, [], news)
 }
 
-fn next_meeting_day(after: time.Date, weekday: Weekday, also_on: [Weekday]) -> time.Date {
+fn next_meeting_day(
+  db: State,
+  after: time.Date,
+  weekday: Weekday,
+  also_on: [Weekday],
+) -> time.Date {
   var date = after
   loop {
     date = days_after(date, 1)
-    if date.weekday() == weekday or also_on.has(date.weekday()) { return date }
+    is_usual = date.weekday() == weekday or also_on.has(date.weekday())
+    if is_usual and not db.is_closed(date) { return date }
   }
 }
 
@@ -123,7 +129,7 @@ export mutation change(
 // The group loses this session's slot, so this lesson and its later ones slide.
 fn postponing(db: State, group_id: Str, lesson: Int, now: Moment) -> List<Move> {
   _ = db.session(group_id, lesson)
-  sliding.moves_of(db, group_id, now, other => other == lesson)
+  sliding.moves_of(db, group_id, [lesson], now)
 }
 
 export query preview_postponing(

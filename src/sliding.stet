@@ -10,18 +10,14 @@ import ./notices
 import ./sessions { SessionLabel }
 import ./state { Loss, Move, State }
 
-// The group's lessons take the slots that it keeps, in order, and then repeats of its last week's.
-pub fn moves_of(db: State, group_id: Str, now: Moment, is_lost: fn(Int) -> Bool) -> List<Move> {
+// The group loses the slots of the lessons in `lost`. Its lessons take those that it keeps, in
+// order, and then repeats of its last week's.
+pub fn moves_of(db: State, group_id: Str, lost: [Int], now: Moment) -> List<Move> {
+  first_lost = lost.min() else return []
   lessons = db.lessons_of(group_id)
-  first_lost = lessons.find_where(lesson => is_lost(lesson)) else return []
-  schedule = lessons.map(lesson => sessions.slot_of(db.session(group_id, lesson)))
-  var open = List<Slot>()
-  for at in first_lost..lessons.size {
-    if not is_lost(lessons[at]) { open.push(schedule[at]) }
-  }
-
-  moving = lessons[first_lost..]
-  open.append(repeats(schedule, moving.size - open.size))
+  moving = lessons.filter(lesson => lesson >= first_lost)
+  kept = slots_of(db, group_id, moving.filter(lesson => not lost.has(lesson)))
+  open = kept + repeats(db, slots_of(db, group_id, lessons), moving.size - kept.size)
   var moves = List<Move>()
   for at, lesson in moving {
     moves.push(Move { group_id, lesson, to: sessions.session_at(open[at], now) })
@@ -30,8 +26,12 @@ pub fn moves_of(db: State, group_id: Str, now: Moment, is_lost: fn(Int) -> Bool)
   moves
 }
 
-// The slots of the seven days that end the schedule, week after week.
-fn repeats(schedule: [Slot], count: Int) -> List<Slot> {
+fn slots_of(db: State, group_id: Str, lessons: [Int]) -> List<Slot> {
+  lessons.map(lesson => sessions.slot_of(db.session(group_id, lesson)))
+}
+
+// The slots of the seven days that end the schedule, week after week, without the closed days.
+fn repeats(db: State, schedule: [Slot], count: Int) -> List<Slot> {
   last = schedule.last() else panic("a group that loses a slot has one")
   var week = schedule.filter(slot => last.date.day_number() - slot.date.day_number() < 7)
   var found = List<Slot>()
@@ -39,7 +39,7 @@ fn repeats(schedule: [Slot], count: Int) -> List<Slot> {
     for edit slot in week {
       if found.size == count { return found }
       slot.date = sessions.days_after(slot.date, 7)
-      found.push(slot)
+      if not db.is_closed(slot.date) { found.push(slot) }
     }
   }
 }

@@ -4,6 +4,7 @@
 // free. Someone whose own seat is taken may also borrow one in their own group.
 part state/access
 part state/attendance
+part state/closed_days
 part state/enrolment
 part state/makeups
 part state/openings
@@ -17,6 +18,7 @@ part state/shutting_out
 part state/validity
 
 import calls
+import time
 import server/backend { Staff, User }
 import server/jobs
 import server/members
@@ -43,6 +45,12 @@ pub data Group { name: GroupName, hue: Hue }
 pub data Session { starts: Moment, ends: Moment, room: Room } where starts < ends
 
 pub fn Session.has_started(self, now: Moment) -> Bool { @starts <= now }
+
+pub type Reason = Text
+  where not it.is_blank() and it.char_count() <= 40, "Enter a reason of up to 40 characters."
+
+// Days on which no group meets, by Quebec's calendar.
+pub data Closure { first_day: time.Date, last_day: time.Date, reason: Reason }
 
 // A group's id, a lesson, and the id of the seat's regular holder.
 pub type SeatKey = (Text, Int, Text)
@@ -78,6 +86,7 @@ pub type State {
   pub groups: store.Table<Text, Group> = store.Table(),  // by id
   pub sessions: store.Table<(Text, Int), Session> = store.Table(),  // by group and lesson
   pub regular_groups: store.Table<Text, Text> = store.Table(),  // a group's id, by user id
+  pub closures: store.Table<Text, Closure> = store.Table(),  // by id
   pub notices: store.Table<(Text, Text), Private<Text>> = store.Table(),  // by user id and id
 
   // These tell who is away, so they're private to this module.

@@ -71,6 +71,7 @@ test "only a teacher changes the program" {
   expect broken_rule("ann", role, db => db.groups.put("ash", Group { name: "Ash", hue: 1 })) == rule
   expect broken_rule("ann", role, db => db.sessions.put(("oak", 1), session_on(2))) == rule
   expect broken_rule("ann", role, db => db.regular_groups.put("ann", "elm")) == rule
+  expect broken_rule("ann", role, db => db.closures.put("1", closure_of(4))) == rule
 
   var joined = sample_state()
   joined.regular_groups.put("di", "elm")
@@ -78,6 +79,24 @@ test "only a teacher changes the program" {
     add_chair(edit db, "elm", 1, "di")
     force(edit db, "di", "elm", "di")
   }) == rule
+}
+
+// A session that starts as a day does in UTC is on the evening before in Quebec.
+fn closure_of(number: Int) -> Closure {
+  date = time.date(day(number - 1))
+  Closure { first_day: date, last_day: date, reason: "Holiday" }
+}
+
+test "no session is on a closed day" {
+  rule = "no session is on a closed day"
+  expect broken_rule("eve", teacher, db => db.closures.put("1", closure_of(3))) == rule
+
+  var closed = sample_state()
+  closed.closures.put("1", closure_of(4))
+  expect broken_rule_in(closed, "eve", teacher, db => db.sessions.put(("elm", 1), session_on(4)))
+    == rule
+  expect broken_rule_in(closed, "eve", teacher, db => db.sessions.put(("elm", 1), session_on(5)))
+    is none
 }
 
 test "a group's lessons are in order" {

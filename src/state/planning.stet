@@ -12,6 +12,7 @@ pub fn State.add_session(edit self, group_id: Str, lesson: Int, session: Session
     fail calls.invalid("{group.name} already has a session for lesson {lesson}.")
   }
 
+  @check_is_open(session.day())
   @check_fits_group(group_id, lesson, session)
   @sessions.insert((group_id, lesson), session)
   for person_id in @members_of(group_id) {
@@ -29,6 +30,7 @@ pub fn State.move_session(edit self, group_id: Str, lesson: Int, moved: Session,
     fail calls.invalid(Obstacle.started.reason(lesson))
   }
 
+  @check_is_open(moved.day())
   @check_fits_group(group_id, lesson, moved)
   @check_fits_list(group_id, lesson, moved)
   @sessions.put((group_id, lesson), moved)

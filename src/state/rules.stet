@@ -17,6 +17,7 @@ pub State is saved_state.Stored {
       groups,
       sessions,
       regular_groups,
+      closures,
       notices,
       seats,
       bookings,
@@ -35,6 +36,7 @@ pub State is saved_state.Stored {
     is_same_program = groups.all_changes(before.groups, (_, _, _) => false)
       and sessions.all_changes(before.sessions, (_, _, _) => false)
       and regular_groups.all_changes(before.regular_groups, (_, _, _) => false)
+      and closures.all_changes(before.closures, (_, _, _) => false)
       and seats.all_changes(before.seats, (_, old_seat, _) => old_seat is not none)
     kept_program =
       tx.keeps_rule("only a teacher changes the program", is_same_program or is_teacher)
@@ -146,7 +148,19 @@ pub State is saved_state.Stored {
 
   // These also run on all the rows that a new release starts with.
   fn invariants(before: State, after: State, edit checks: saved_state.Checks) {
-    State { sessions, seats, bookings, .. } = after
+    State { sessions, closures, seats, bookings, .. } = after
+
+    closed_days_empty = sessions.all_new_values(
+      before.sessions,
+      it => it.day(),
+      day => not after.is_closed(day),
+    )
+      and closures.all_changes(before.closures, (_, _, changed) => {
+        closure = changed else return true
+        not sessions.all().values().any(session => closure.covers(session.day()))
+      })
+
+    checks.guard_rule("no session is on a closed day", closed_days_empty)
 
     groups_in_order = sessions.all_changes(before.sessions, (key, _, changed) => {
       session = changed else return true

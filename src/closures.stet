@@ -1,0 +1,69 @@
+// Holidays and snowstorms, for which a teacher calls off every group's sessions in one step.
+import calls
+import time
+import server/backend { Now, Staff, Tx }
+import ../share/slots
+import ./quebec_time
+import ./sliding { Preview }
+import ./state { Closure, Move, State }
+
+const max_days = 90
+
+pub type Reason = state.Reason
+
+// What a teacher enters. With no last day, it's just the first.
+pub data Closing { first_day: time.Date, last_day: time.Date?, reason: Reason }
+
+fn Closing.checked(self, now: Moment) -> Closure {
+  last_day = @last_day else @first_day
+  if @first_day < quebec_time.local(now).date {
+    fail calls.invalid("A closure has to begin today or later.", field: "first_day")
+  }
+
+  if last_day < @first_day {
+    fail calls.invalid("The last day can't be before the first.", field: "last_day")
+  }
+
+  if last_day.day_number() - @first_day.day_number() >= max_days {
+    fail calls.invalid("A closure can last at most {max_days} days.", field: "last_day")
+  }
+
+  Closure { first_day: @first_day, last_day, reason: @reason }
+}
+
+// Every group loses its slots on closed days.
+fn moves_off_closed_days(db: State, now: Moment) -> List<Move> {
+  var moves = List<Move>()
+  for id in db.groups.all().keys() {
+    lost = db.lessons_of(id).filter(lesson => db.is_closed(db.session(id, lesson).day()))
+    moves.append(sliding.moves_of(db, id, lost, now))
+  }
+
+  moves
+}
+
+export query preview(staff: Staff, now: Now, db: State, closing: Closing) -> Preview {
+  var trial = copy db
+
+  // allow(lost-edit): It's a dry run.
+  trial.closures.insert("", closing.checked(now))
+  sliding.preview(trial, staff, moves_off_closed_days(trial, now), now)
+}
+
+export mutation add(
+  staff: Staff,
+  edit db: State,
+  edit tx: Tx,
+  closing: Closing,
+  digest: Text,
+) -> Text {
+  (id, closure) = (tx.new_id(), closing.checked(tx.now))
+  db.closures.insert(id, closure)
+  cause = "Closed {slots.days_text(closure.first_day, closure.last_day)} ({closure.reason})."
+  moves = moves_off_closed_days(db, tx.now)
+  sliding.confirm(edit db, edit tx, staff, moves, digest, cause)
+  id
+}
+
+// Nothing moves back.
+export mutation remove(_: Staff, edit db: State, id: Text) { db.closures.remove(id) }

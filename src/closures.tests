@@ -1,0 +1,246 @@
+// The numbered cases are those of the ticket that added closures. school.tests has the schedule.
+import calls { Edit, ExportCall, Seen }
+import tasks
+import server/scenarios { Checkpoint, checkpoint, wait }
+import ../share/slots { Slot }
+import ./account { mailed_line }
+import ./main { play }
+import ./notices { notices_of }
+import ./school { School, add_group, open_school }
+import ./sessions { march }
+import ./sliding { add_pine, in_a, in_b, outdated }
+import ./timetable
+import ./seats
+
+with scenarios
+
+// Noon on a day in 2027.
+fn noon(month: Int, day: Int) -> Slot {
+  Slot { ..march(1), date: time.Date.of(2027, month, day) else panic("no such day") }
+}
+
+pub fn closing(first_day: Int, last_day: Int? = none, reason: Reason = "Holiday") -> Closing {
+  Closing { first_day: march(first_day).date, last_day: last_day.map(it => march(it).date), reason }
+}
+
+// Previews the closure and confirms it. Returns its id.
+pub fn close(school: School, days: Closing) -> Text {
+  digest = school.teacher.send(Server.closures.preview(days)).digest
+  school.teacher.send(Server.closures.add(days, digest))
+}
+
+// This waits for earlier mail to go.
+fn quiet_checkpoint() -> Checkpoint {
+  wait(1m)
+  checkpoint()
+}
+
+// How many notices and mails Ann, Al, Bo, Bea and Cy have each had.
+fn message_counts(school: School, since: Checkpoint) -> List<(Int, Int)> {
+  wait(1m)
+  [
+    ("ann", school.ann),
+    ("al", school.al),
+    ("bo", school.bo),
+    ("bea", school.bea),
+    ("cy", school.cy),
+  ].map(((name, it)) => (notices_of(it).size, since.outgoing_calls("MAIL {name}@example.com").size))
+}
+
+fn canceled(shown: Preview) -> List<(Text, Int)> {
+  shown.canceled.map(it => (it.member.name, it.lesson))
+}
+
+test "case 1: a closed day moves just its group, and stays empty until it's reopened" {
+  play(() => {
+    school = open_school()
+    since = quiet_checkpoint()
+    id = close(school, closing(8))
+    expect school.slots(school.oak) == [march(1), march(15), march(22)]
+    expect message_counts(school, since) == [(1, 1), (1, 1), (0, 0), (0, 0), (0, 0)]
+    expect notices_of(school.al) == [
+      "Closed Mon, Mar 8, 2027 (Holiday). Your lesson 2 with Oak is now on Mon, Mar 15, 12:00–13:00. Check the dates of your later lessons too.",
+    ]
+    expect mailed_line("Al", since).starts_with("Closed Mon, Mar 8, 2027 (Holiday). Your lesson 2")
+
+    moving_elm = Server.sessions.change(school.elm, 2, Edit.of(march(10), march(8)))
+    expect school.teacher.send(moving_elm) fails e
+      and e.message == "Mon, Mar 8 is closed (Holiday)."
+    expect school.ann.client.send(Server.closures.remove(id)) fails e and e.kind is :forbidden
+    school.teacher.send(Server.closures.remove(id))
+    expect school.teacher.send(moving_elm) == march(8)
+    expect school.slots(school.oak) == [march(1), march(15), march(22)]
+  })
+}
+
+test "case 2: all groups move together, so a makeup that's still in order is kept" {
+  play(() => {
+    school = open_school()
+    school.bo.give_up(school.session(school.elm, 2))
+    school.ann.book(school.session(school.elm, 2))
+    since = quiet_checkpoint()
+    shown = school.teacher.send(Server.closures.preview(closing(8, 12)))
+    expect shown.moved.size == 7 and shown.canceled.is_empty()
+    _ = school.teacher.send(Server.closures.add(closing(8, 12), shown.digest))
+
+    expect school.slots(school.oak) == [march(1), march(15), march(22)]
+    expect school.slots(school.elm) == [march(3), march(17), march(24)]
+    expect school.slots(school.fir) == [march(16), march(23), march(30)]
+    expect school.list(school.elm, 2) == ["Ann", "Bea"]
+    expect message_counts(school, since) == [(1, 1), (1, 1), (1, 1), (1, 1), (1, 1)]
+    expect notices_of(school.ann) == [
+      "Closed Mon, Mar 8 to Fri, Mar 12, 2027 (Holiday). Your lesson 2 with Elm is now on Wed, Mar 17, 12:00–13:00. Check the dates of your later lessons too.",
+    ]
+  })
+}
+
+test "case 3: a makeup that's booked after the preview has to be shown before it's canceled" {
+  play(() => {
+    school = open_school()
+    first = school.teacher.send(Server.closures.preview(closing(10)))
+    expect first.moved.map(it => (it.group.name, it.lesson, it.slot))
+      == [("Elm", 2, march(17)), ("Elm", 3, march(24))]
+    expect first.canceled.is_empty()
+    school.bo.give_up(school.session(school.elm, 2))
+    school.ann.book(school.session(school.elm, 2))
+    since = quiet_checkpoint()
+
+    expect school.teacher.send(Server.closures.add(closing(10), first.digest)) fails e
+      and e.message == outdated
+    expect school.slots(school.elm) == [march(3), march(10), march(17)]
+    expect school.list(school.elm, 2) == ["Ann", "Bea"]
+    expect message_counts(school, since).all(it => it == (0, 0))
+
+    second = school.teacher.send(Server.closures.preview(closing(10)))
+    expect second.moved == first.moved and canceled(second) == [("Ann", 2)]
+    _ = school.teacher.send(Server.closures.add(closing(10), second.digest))
+    expect school.ann.client.send(Server.timetable.mine()).plans.map(it => it.status)
+      == [:regular, :needs_makeup, :regular]
+    expect notices_of(school.ann)
+      == ["Closed Wed, Mar 10, 2027 (Holiday). Your makeup of lesson 2 is canceled."]
+    expect message_counts(school, since) == [(1, 1), (0, 0), (1, 2), (1, 1), (0, 0)]
+    expect since.outgoing_calls("MAIL bo@example.com")
+      .any(mail => mail.header("subject") == "A chair is free for lesson 2")
+    school.ann.take_back(school.session(school.oak, 2))
+    expect school.list(school.elm, 2) == ["Bea"]
+  })
+}
+
+test "case 4: of two makeups that no longer go together, the lower lesson's is kept" {
+  play(() => {
+    school = open_school()
+    (elm, fir) = (school.session(school.elm, 3), school.session(school.fir, 2))
+    school.bo.give_up(elm)
+    school.ann.book(elm)
+    school.cy.give_up(fir)
+    school.ann.book(fir)
+    _ = close(school, closing(16))
+    expect school.slots(school.fir) == [march(9), march(23), march(30)]
+    expect school.list(school.fir, 2) == ["Ann"] and school.list(school.elm, 3) == ["Bea"]
+    expect notices_of(school.ann) == [
+      "Closed Tue, Mar 16, 2027 (Holiday). Your lesson 2 with Fir is now on Tue, Mar 23, 12:00–13:00. Check the dates of your later lessons too. Your makeup of lesson 3 is canceled.",
+    ]
+  })
+}
+
+test "case 5: each day of the week keeps its own times and room" {
+  play(() => {
+    school = open_school()
+    pine = add_pine(school)
+    _ = close(school, closing(4))
+    expect school.slots(pine) == [in_a(1), in_a(8), in_b(11), in_a(15)]
+    school.postpone(pine, 2)
+    expect school.slots(pine) == [in_a(1), in_b(11), in_a(15), in_b(18)]
+  })
+}
+
+test "case 6: a postponement and a new run skip a closed day, and no run starts on one" {
+  play(() => {
+    school = open_school()
+    since = quiet_checkpoint()
+    _ = close(school, closing(22))
+    expect message_counts(school, since).all(it => it == (0, 0))
+    expect school.slots(school.oak) == [march(1), march(8), march(15)]
+    school.postpone(school.oak, 2)
+    expect school.slots(school.oak) == [march(1), march(15), march(29)]
+    expect school.slots(add_group(school.teacher, "Ash", 15)) == [march(15), march(29), noon(4, 5)]
+    expect add_group(school.teacher, "Yew", 22) fails e
+      and e.message == "Mon, Mar 22 is closed (Holiday)."
+  })
+}
+
+test "case 8: a closure lasts up to 90 days, has a reason, and is entered by a teacher" {
+  play(() => {
+    school = open_school()
+    longest = Closing { ..closing(8), last_day: noon(6, 5).date }
+    digest = school.teacher.send(Server.closures.preview(longest)).digest
+    mistakes: List<(Closing, Text)> = [
+      (Closing { ..longest, last_day: noon(6, 6).date }, "A closure can last at most 90 days."),
+      (closing(8, 7), "The last day can't be before the first."),
+      (
+        Closing { ..closing(8, 8), first_day: noon(2, 28).date },
+        "A closure has to begin today or later.",
+      ),
+    ]
+
+    for (days, reason) in mistakes {
+      expect school.teacher.send(Server.closures.preview(days)) fails e and e.message == reason
+      expect school.teacher.send(Server.closures.add(days, digest)) fails e and e.message == reason
+    }
+
+    call = Server.closures.add(longest, digest)
+    for reason in ["", " ", "é".repeat(41)] {
+      expect school.teacher.send(ExportCall {
+        ..call,
+        body: call.body.replace("Holiday", reason),
+      }) fails e and e.kind is :invalid
+    }
+
+    expect school.ann.client.send(call) fails e and e.kind is :forbidden
+    _ = school.teacher.send(
+      Server.closures.add(Closing { ..longest, reason: "é".repeat(40) }, digest)
+    )
+    expect school.slots(school.oak) == [march(1), noon(6, 7), noon(6, 14)]
+    expect school.slots(school.elm) == [march(3), noon(6, 9), noon(6, 16)]
+    expect school.slots(school.fir) == [noon(6, 8), noon(6, 15), noon(6, 22)]
+  })
+}
+
+test "a day that two closures cover has both reasons, and stays closed until both are removed" {
+  play(() => {
+    school = open_school()
+    holiday = close(school, closing(24, 26))
+    _ = close(school, closing(26, 29, "Repairs"))
+    adding = Server.sessions.add(school.oak, 4, none, march(26), [])
+    expect school.teacher.send(adding) fails e
+      and e.message == "Fri, Mar 26 is closed (Holiday, Repairs)."
+    school.teacher.send(Server.closures.remove(holiday))
+    expect school.teacher.send(adding) fails e and e.message == "Fri, Mar 26 is closed (Repairs)."
+  })
+}
+
+test "when a closure, a makeup that it would cancel and a postponement race, just one is made" {
+  set_time_limit(120s)
+  play(() => {
+    school = open_school()
+    elm = school.session(school.elm, 2)
+    school.bo.give_up(elm)
+    digest = school.teacher.send(Server.closures.preview(closing(10))).digest
+    postponing = school.postponing(school.elm, 2)
+    simulate(only: [], () => {
+      replies = tasks.map_index(3, i => match i {
+        0 => school.teacher.post_call(Server.closures.add(closing(10), digest))
+        1 => school.teacher.post_call(postponing)
+        else => school.ann.client.post_call(Server.seats.book_makeup(school.ann.id, Seen.of(elm)))
+      })
+
+      expect replies.count(reply => reply.status() == 200) == 1
+      expect (school.session(school.elm, 2).slot, school.list(school.elm, 2))
+        == if replies[2].status() == 200 {
+          (march(10), ["Ann", "Bea"])
+        } else {
+          (march(17), ["Bea"])
+        }
+    })
+  })
+}
