@@ -11,6 +11,22 @@ const max_days = 90
 
 pub type Reason = state.Reason
 
+// A closure as the screens show it.
+pub data ClosureLabel { key id: Text, first_day: time.Date, last_day: time.Date, reason: Text }
+
+// Those that last until `day` or later, soonest first.
+pub fn from_day(db: State, day: time.Date) -> List<ClosureLabel> {
+  rows = db.closures.all().to_list().filter(((_, closure)) => closure.last_day >= day)
+  labels = rows.map(((id, it)) => ClosureLabel {
+    id,
+    first_day: it.first_day,
+    last_day: it.last_day,
+    reason: it.reason,
+  })
+
+  labels.sorted_by(it => it.first_day)
+}
+
 // What a teacher enters. With no last day, it's just the first.
 pub data Closing { first_day: time.Date, last_day: time.Date?, reason: Reason }
 

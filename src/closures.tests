@@ -1,16 +1,18 @@
 // The numbered cases are those of the ticket that added closures. school.tests has the schedule.
 import calls { Edit, ExportCall, Seen }
 import tasks
+import test_tabs { css }
 import server/scenarios { Checkpoint, checkpoint, wait }
 import ../share/slots { Slot }
 import ./account { mailed_line }
 import ./main { play }
 import ./notices { notices_of }
-import ./school { School, add_group, open_school }
+import ./school { School, add_group, enrolled, open_school }
 import ./sessions { march }
 import ./sliding { add_pine, in_a, in_b, outdated }
 import ./timetable
 import ./seats
+import ./overview
 
 with scenarios
 
@@ -242,5 +244,85 @@ test "when a closure, a makeup that it would cancel and a postponement race, jus
           (march(17), ["Bea"])
         }
     })
+  })
+}
+
+test "case 3 on the page: a press on an old preview changes nothing, and brings up the new one"
+    with test_tabs {
+  play(() => {
+    school = open_school()
+    tab = school.teacher.open_tab("/week?day=2027-03-08")
+    tab.click("Close days")
+    tab.type("First day", "2027-03-10")
+    tab.type("Reason", " ")
+    tab.click("Preview")
+    expect tab.is_visible("Enter a reason of up to 40 characters.")
+    tab.type("Reason", "Holiday")
+    tab.type("Last day (optional)", "2027-03-09")
+    tab.click("Preview")
+    expect tab.is_visible("The last day can't be before the first.")
+    tab.type("Last day (optional)", "")
+    tab.click("Preview")
+    expect tab.is_visible("Close Wed, Mar 10, 2027 (Holiday)?")
+    expect tab.texts(css("dialog h3")) == ["No makeup is canceled", "2 sessions move"]
+    expect tab.texts(css("dialog td:nth-child(3)")) == ["Wed, Mar 17, 2027", "Wed, Mar 24, 2027"]
+
+    school.bo.give_up(school.session(school.elm, 2))
+    school.ann.book(school.session(school.elm, 2))
+    wait(5s)
+    tab.click("Close these days")
+    expect tab.is_visible(outdated) and tab.texts(css(".canceled li")) == ["Ann, lesson 2"]
+    expect tab.count(css(".closed")) == 0
+    tab.click("Close these days")
+    expect tab.count(css("dialog")) == 0 and tab.texts(css(".tile .group-tag")) == ["Oak", "Fir"]
+    expect tab.texts(css(".day:nth-child(3) .closed")) == ["Closed: Holiday"]
+
+    tab.click("Close days")
+    expect tab.value("Reason") == ""
+  })
+}
+
+test "the week marks each closed day, even with no session, and a closure can be removed there"
+    with test_tabs {
+  play(() => {
+    school = open_school()
+    _ = (close(school, closing(10, 10, "Snowstorm")), close(school, closing(8, 13)))
+    tab = school.teacher.open_tab("/week")
+    expect tab.count(css(".closed")) == 0
+    tab.click("Next week")
+    holiday = "Closed: Holiday"
+    expect tab.texts(css(".closed"))
+      == [holiday, holiday, holiday, "Closed: Snowstorm", holiday, holiday, holiday]
+    expect tab.texts(css(".day h2")).last() == "Sat, Mar 13"
+
+    tab.click("Remove Holiday, Mon, Mar 8 to Sat, Mar 13, 2027")
+    tab.click("Remove it")
+    expect tab.texts(css(".closed")) == ["Closed: Snowstorm"]
+    tab.close()
+
+    wait(24h * 15)
+    expect school.teacher.send(Server.overview.week(march(8).date)).closures.size == 1
+    for day in [1, 15] {
+      expect school.teacher.send(Server.overview.week(march(day).date)).closures.is_empty()
+    }
+  })
+}
+
+test "an employee with a group sees the present and coming closures, and one with none doesn't"
+    with test_tabs {
+  play(() => {
+    school = open_school()
+    _ = (close(school, closing(8)), close(school, closing(2, 4, "Repairs")))
+    expect enrolled(school.teacher, "Mal", none).client.send(Server.timetable.mine()).closures == []
+
+    wait(24h * 3 + 19h)  // until 23:00 on the 4th, which is already the 5th in UTC
+    tab = school.bo.client.open_tab("/")
+    expect tab.texts(css(".closures strong")) == ["Repairs", "Holiday"]
+    expect tab.texts(css(".closures small"))
+      == ["Tue, Mar 2 to Thu, Mar 4, 2027", "Mon, Mar 8, 2027"]
+    expect tab.count(css(".closures button")) == 0
+    wait(2h)
+    tab.reload()
+    expect tab.texts(css(".closures strong")) == ["Holiday"]
   })
 }

@@ -1,13 +1,19 @@
 // The teacher's view of a week, and of who still has a lesson to make up.
 import time
 import server/backend { Now, Staff, User }
+import ./closures { ClosureLabel }
 import ./groups { Member }
 import ./quebec_time
 import ./rosters { Roster }
 import ./state { State }
 import ./timetable { Plan }
 
-pub data Week { monday: time.Date, today: time.Date, rosters: List<Roster> }
+pub data Week {
+  monday: time.Date,
+  today: time.Date,
+  rosters: List<Roster>,
+  closures: List<ClosureLabel>,  // this week's, and any others that aren't over
+}
 
 // The week that has `day` in it, or else this one.
 export query week(staff: Staff, now: Now, db: State, day: time.Date?) -> Week {
@@ -24,6 +30,8 @@ export query week(staff: Staff, now: Now, db: State, day: time.Date?) -> Week {
     monday,
     today,
     rosters: found.map(((key, _)) => rosters.roster(db, staff, key.0, key.1, now)),
+    closures: closures.from_day(db, if monday < today { monday } else { today })
+      .filter(it => it.last_day >= today or it.first_day.monday() <= monday),
   }
 }
 

@@ -1,7 +1,9 @@
 // One employee's lessons, with the sessions in which each could be made up.
 import server/backend { Now, User }
 import ./account
+import ./closures { ClosureLabel }
 import ./groups { GroupLabel }
+import ./quebec_time
 import ./sessions { SessionLabel }
 import ./state { Learner, OpenLesson, State }
 
@@ -28,7 +30,13 @@ pub data Plan {
   full_count: Int,  // how many more sessions would be choices if they had a free chair
 }
 
-pub data Timetable { person_id: Text, name: Text, group: GroupLabel?, plans: List<Plan> }
+pub data Timetable {
+  person_id: Text,
+  name: Text,
+  group: GroupLabel?,
+  plans: List<Plan>,
+  closures: List<ClosureLabel>,  // the present and coming ones, if they have a group
+}
 
 export query mine(user: User, now: Now, db: State) -> Timetable {
   timetable(db, db.learner(user, user.id), now)
@@ -59,6 +67,11 @@ fn timetable(db: State, learner: Learner, now: Moment) -> Timetable {
     name: account.name_of(db, learner.id),
     group: groups.of_person(db, learner.id),
     plans: (booked + unbooked_plans(db, learner, open, now)).sorted_by(it => it.lesson),
+    closures: if db.regular_groups.has(learner.id) {
+      closures.from_day(db, quebec_time.local(now).date)
+    } else {
+      []
+    },
   }
 }
 

@@ -1,5 +1,6 @@
-// Someone's lessons: the next one, all that are to come, and those that are over.
+// Someone's lessons: the next one, the closed days, all that are to come, and those that are over.
 import ../../src/timetable { Plan, Timetable }
+import ./closure_parts { ClosureList }
 import ./session_parts { DateLeaf, SessionLine }
 
 pub view LessonList(timetable: Timetable) {
@@ -9,6 +10,7 @@ pub view LessonList(timetable: Timetable) {
   if @coming.first_where(plan => plan.status is :regular | :makeup) is some(next) {
     <NextLesson plan={next}/>
   }
+  <ClosureList closures={timetable.closures}/>
   if @coming.is_empty() {
     if timetable.group is not none {
       <p class="empty">"No more lessons are on the schedule yet."</p>

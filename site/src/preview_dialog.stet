@@ -1,4 +1,4 @@
-// What a postponement would do, for the teacher to confirm.
+// What a closure or a postponement would do, for the teacher to confirm.
 import fields
 import time
 import extra/data_table
@@ -27,10 +27,14 @@ pub view PreviewDialog(
   }
 
   <dialog.Dialog class="preview" aria-label={question} on.close={on.close()}>
-    <form on.submit={await confirm()}>
+    <div class="stack">
       <h2>{question}</h2>
       <CanceledList canceled={preview.canceled}/>
       <MovedTable moved={preview.moved}/>
+    </div>
+
+    // The table is outside the form, so that none of its controls can confirm.
+    <form on.submit={await confirm()}>
       <footer>
         <button type="button" on.click={on.close()}>"Cancel"</button>
         <button class="primary">{accept}</button>

@@ -2,6 +2,8 @@
 .day { display: grid; align-content: start; gap: .75rem }
 .day h2 { padding-bottom: .4rem; border-bottom: 2px solid var(--border); color: var(--muted-foreground); font: 600 .9rem var(--font-sans) }
 .day h2[aria-current] { border-color: var(--primary); color: var(--primary-text) }
+.closed { margin: 0; padding: .9rem; border: 1px dashed var(--input); border-radius: var(--radius); background: var(--muted); overflow-wrap: anywhere }
+.closed b { display: block }
 .tile { padding: .9rem }
 .tile h3 { font-size: 1.2rem }
 

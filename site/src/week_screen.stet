@@ -5,11 +5,15 @@ import time
 import ../../share/slots
 import ../../src/overview { Waiting, Week }
 import ../../src/rosters { Roster }
+import ./closure_parts { CloseDaysDialog, ClosureList }
 import ./layout { GroupTag, Shell }
 
 view WeekScreen(day: time.Date? = none) at "/week" in Shell {
   live week = await Server.overview.week(day)
   live waiting = await Server.overview.waiting()
+  var is_closing = false
+  live has_closed_day =
+    @week.closures.any(it => it.first_day.monday() <= @week.monday <= it.last_day)
 
   <title>"Schedule"</title>
   <header>
@@ -30,8 +34,10 @@ view WeekScreen(day: time.Date? = none) at "/week" in Shell {
         </a>
       }
     </nav>
+    <button on.click={@is_closing = true}><Icon name={icons.calendar_off}/>"Close days"</button>
   </header>
-  if @week.rosters.is_empty() {
+  if @is_closing { <CloseDaysDialog on.close={@is_closing = false}/> }
+  if @week.rosters.is_empty() and not @has_closed_day {
     <div class="empty">
       <p>"There are no sessions this week."</p>
       <a href="/groups">"Enter groups and their sessions"</a>
@@ -39,6 +45,7 @@ view WeekScreen(day: time.Date? = none) at "/week" in Shell {
   } else {
     <Board week={@week}/>
   }
+  <ClosureList closures={@week.closures} can_remove={true}/>
   <section>
     <h2>"Still to be made up"</h2>
     if @waiting.is_empty() { <p class="muted">"Nobody is looking for a makeup."</p> }
@@ -55,12 +62,17 @@ view Board(week: Week) {
     for offset in 0..7 {
       date = week.monday.plus_days(offset) else continue
       of_day = week.rosters.filter(roster => roster.session.slot.date == date)
+      closures = week.closures.filter(it => it.first_day <= date <= it.last_day)
+      is_idle = of_day.is_empty() and closures.is_empty()
       is_weekend = date.weekday() > 5
-      if is_weekend and of_day.is_empty() { continue }
-      <div class="day" class.idle={of_day.is_empty()}>
+      if is_weekend and is_idle { continue }
+      <div class="day" class.idle={is_idle}>
         <h2 aria-current={if date == week.today { "date" }}>
           {slots.day_text(date)}
         </h2>
+        for closure in closures {
+          <p class="closed"><b>"Closed: "</b>{closure.reason}</p>
+        }
         for roster in of_day key "{roster.session.group.id} {roster.session.lesson}" {
           <SessionTile roster={roster}/>
         }
