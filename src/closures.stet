@@ -48,11 +48,11 @@ fn Closing.checked(self, now: Moment) -> Closure {
 }
 
 // Every group loses its slots on closed days.
-fn moves_off_closed_days(db: State, now: Moment) -> List<Move> {
+fn moves_off_closed_days(db: State) -> List<Move> {
   var moves = List<Move>()
   for id in db.groups.all().keys() {
     lost = db.lessons_of(id).filter(lesson => db.is_closed(db.session(id, lesson).day()))
-    moves.append(sliding.moves_of(db, id, lost, now))
+    moves.append(sliding.moves_of(db, id, lost))
   }
 
   moves
@@ -63,7 +63,7 @@ export query preview(staff: Staff, now: Now, db: State, closing: Closing) -> Pre
 
   // allow(lost-edit): It's a dry run.
   trial.closures.insert("", closing.checked(now))
-  sliding.preview(trial, staff, moves_off_closed_days(trial, now), now)
+  sliding.preview(trial, staff, moves_off_closed_days(trial), now)
 }
 
 export mutation add(
@@ -76,7 +76,7 @@ export mutation add(
   (id, closure) = (tx.new_id(), closing.checked(tx.now))
   db.closures.insert(id, closure)
   cause = "Closed {slots.days_text(closure.first_day, closure.last_day)} ({closure.reason})."
-  moves = moves_off_closed_days(db, tx.now)
+  moves = moves_off_closed_days(db)
   sliding.confirm(edit db, edit tx, staff, moves, digest, cause)
   id
 }

@@ -171,6 +171,32 @@ test "case 6: a postponement and a new run skip a closed day, and no run starts 
   })
 }
 
+test "case 7: a day can be closed after its sessions have started, until it's over" {
+  play(() => {
+    school = open_school()
+    wait(10h)
+    _ = close(school, closing(1, reason: "Snowstorm"))
+    expect school.slots(school.oak) == [march(8), march(15), march(22)]
+    for lesson in 1..=3 { expect school.list(school.oak, lesson) == ["Al", "Ann"] }
+    school.ann.give_up(school.session(school.oak, 1))
+    expect school.list(school.oak, 1) == ["Al"]
+  })
+}
+
+test "case 7: from midnight in Quebec, the day before can't be closed or its session postponed" {
+  play(() => {
+    school = open_school()
+    wait(19h + 50m)
+    digest = school.teacher.send(Server.closures.preview(closing(1))).digest
+    postponing = school.postponing(school.oak, 1)
+    wait(10m)
+    expect school.teacher.send(Server.closures.add(closing(1), digest)) fails e
+      and e.message == "A closure has to begin today or later."
+    expect school.teacher.send(postponing) fails e
+      and e.message == "A session from an earlier day can't be postponed."
+  })
+}
+
 test "case 8: a closure lasts up to 90 days, has a reason, and is entered by a teacher" {
   play(() => {
     school = open_school()

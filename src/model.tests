@@ -36,6 +36,8 @@ pub type Refusal =
   | already_scheduled
   | started
   | not_started
+  | earlier_day
+  | later_lesson_started
   | no_own_seat
   | seat_taken
   | not_a_makeup
@@ -52,7 +54,8 @@ pub data Chair {
   holder: Int,
   occupant: Int?,
   has_holder_left: Bool,
-  is_makeup: Bool = false,  // Its occupant was in another group when they took it.
+  is_makeup: Bool = false,    // Its occupant was in another group when they took it.
+  is_outdated: Bool = false,  // Its occupant has changed group since its session started.
 }
 
 // A person, and the group and lesson of a session that they'd like a chair in.
@@ -242,7 +245,7 @@ fn Model.stand_up(edit self, person: Int, lesson: Int) {
   chair = @chair_of(person, lesson) else return
   @chairs.retain(it => it != chair)
   if not chair.has_holder_left {
-    @chairs.push(Chair { ..chair, occupant: none, is_makeup: false })
+    @chairs.push(Chair { ..chair, occupant: none, is_makeup: false, is_outdated: false })
   }
 }
 
@@ -338,6 +341,7 @@ fn Model.set_group(edit self, person: Int, group: Int?) {
   }
 
   for edit chair in @chairs {
+    if chair.occupant == person { chair.is_outdated = true }
     if chair.holder == person and coming.has((chair.group, chair.lesson)) {
       chair.has_holder_left = true
     }
@@ -385,32 +389,91 @@ fn Model.move(edit self, step: Step) {
   @check_order(step.group)
 }
 
-fn Model.postpone(edit self, step: Step) {
-  if @has_started(step.group, step.lesson) { fail Refusal.started }
-  @slide(step.group, [@span(step.group, step.lesson)])
-  @judge_makeups()
+fn Model.postpone(edit self, step: Step) { @lose_slots([(step.group, step.lesson)]) }
+
+// `lost` has the group and lesson of each session whose slot is lost.
+fn Model.lose_slots(edit self, lost: [(Int, Int)]) {
+  started = lost.filter(key => @has_started(key.0, key.1))
+  for (group, lesson) in started { @check_can_move_again(group, lesson) }
+  for group in Set.of(lost.map(key => key.0)) {
+    @slide(group, lost.filter(key => key.0 == group).map(key => @span(group, key.1)))
+  }
+
+  var newcomers = List<Interest>()
+  for (group, lesson) in started { newcomers.append(@catch_up(group, lesson)) }
+
+  // Rule 9 has a newcomer start out in their seat, if they lose their makeup of that lesson.
+  for (person, group, lesson) in newcomers {
+    @judge_makeups(person, only: lesson)
+    @give_chair(person, group, lesson)
+  }
+
+  for person in @groups.keys() { @judge_makeups(person) }
 }
 
-fn Model.judge_makeups(edit self) {
-  for person, group in copy @groups {
-    theirs = @chairs.filter(it => it.occupant == person).sorted_by(it => it.lesson)
-    safe = theirs.filter(it => it.group == group or @has_started(it.group, it.lesson))
-    var kept = safe.map(it => (it.lesson, @span(it.group, it.lesson)))
-    for makeup in theirs.filter(it => not safe.has(it)) {
-      kept.push((makeup.lesson, @span(makeup.group, makeup.lesson)))
-      if gaps(kept).any(minutes => minutes < 0) {
-        _ = kept.pop()
-        @stand_up(person, makeup.lesson)
-      }
+fn Model.check_can_move_again(self, group: Int, lesson: Int) {
+  if day_of(@span(group, lesson)) < @now / minutes_per_day { fail Refusal.earlier_day }
+  listed = @chairs_in(group, lesson).filter_map(it => it.occupant)
+  for (host, later) in @sessions.keys() {
+    if later <= lesson or not @has_started(host, later) { continue }
+    if host == group or listed.any(person => @chair_of(person, later)?.group == host) {
+      fail Refusal.later_lesson_started
     }
   }
 }
 
-// Each person and lesson that had a makeup in `earlier`, and now has no seat.
+// Returns the members who still need a chair.
+fn Model.catch_up(edit self, group: Int, lesson: Int) -> List<Interest> {
+  members = @groups.keys().filter(it => @groups.get(it) == group).sorted()
+  holders = @chairs_in(group, lesson).map(it => it.holder)
+  for edit chair in @chairs {
+    if (chair.group, chair.lesson) != (group, lesson) { continue }
+    chair.has_holder_left = not members.has(chair.holder)
+  }
+
+  for person in @chairs_in(group, lesson).filter_map(it => it.occupant).sorted() {
+    chair = @chair_of(person, lesson) else panic("they're on the list")
+    stays = if members.has(person) {
+      holders.has(person)
+    } else {
+      chair.is_makeup and not chair.is_outdated
+    }
+
+    if stays {
+      at = @chairs.find(chair) else panic("no such chair")
+      @chairs[at] = Chair { ..chair, is_makeup: not members.has(person), is_outdated: false }
+    } else {
+      @stand_up(person, lesson)
+    }
+  }
+
+  @chairs.retain(it => not it.has_holder_left or it.occupant is not none)
+  members.filter(it => not holders.has(it)).map(person => (person, group, lesson))
+}
+
+fn Model.judge_makeups(edit self, person: Int, only: Int? = none) {
+  group = @groups.get(person)
+  theirs = @chairs.filter(it => it.occupant == person).sorted_by(it => it.lesson)
+  safe = theirs.filter(it => it.group == group or @has_started(it.group, it.lesson))
+  var kept = safe.map(it => (it.lesson, @span(it.group, it.lesson)))
+  for makeup in theirs.filter(it => not safe.has(it) and (only is none or only == it.lesson)) {
+    kept.push((makeup.lesson, @span(makeup.group, makeup.lesson)))
+    if gaps(kept).any(minutes => minutes < 0) {
+      _ = kept.pop()
+      @stand_up(person, makeup.lesson)
+    }
+  }
+}
+
+// Each person and lesson that had a makeup in `earlier`, and is no longer on that list.
 pub fn Model.makeups_lost_since(self, earlier: Model) -> List<(Int, Int)> {
-  booked =
-    earlier.chairs.filter(it => it.is_makeup).filter_map(it => some((try it.occupant, it.lesson)))
-  booked.filter(((person, lesson)) => @chair_of(person, lesson) is none).sorted()
+  var lost = List<(Int, Int)>()
+  for chair in earlier.chairs.filter(it => it.is_makeup) {
+    person = chair.occupant else panic("a makeup is someone's")
+    if @chair_of(person, chair.lesson)?.group != chair.group { lost.push((person, chair.lesson)) }
+  }
+
+  lost.sorted()
 }
 
 fn day_of(span: Span) -> Int { span.starts / minutes_per_day }

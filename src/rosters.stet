@@ -16,6 +16,7 @@ pub data Absentee { member: Member, makeup: SessionLabel?, is_seat_free: Bool }
 pub data Roster {
   session: SessionLabel,
   has_started: Bool,
+  is_before_today: Bool,
   attending: List<Attendee> = [],
   away: List<Absentee> = [],
   makeup_count: Int,
@@ -59,6 +60,7 @@ pub fn roster(db: State, staff: Staff, group_id: Str, lesson: Int, now: Moment) 
   var list = Roster {
     session: sessions.label(db, group_id, lesson),
     has_started: db.session(group_id, lesson).has_started(now),
+    is_before_today: db.session(group_id, lesson).is_before_today(now),
     makeup_count: seats.count(seat => seat.is_makeup),
     free_chairs: seats.count(seat => seat.occupant_id is none),
   }

@@ -39,14 +39,19 @@ pub fn slot_of(session: Session) -> Slot {
   Slot { date: start.date, start: start.time, end: end.time, room: session.room }
 }
 
-pub fn session_at(slot: Slot, now: Moment) -> Session {
+pub fn session_of(slot: Slot) -> Session {
   (some(starts), some(ends)) = (
     quebec_time.instant(slot.date, slot.start),
     quebec_time.instant(slot.date, slot.end),
   ) else fail calls.invalid("The clocks skip that time on {slots.day_text(slot.date)}.")
   if ends <= starts { fail calls.invalid("A session has to end after it starts.") }
-  if starts <= now { fail calls.invalid("That time has already passed.") }
   Session { starts, ends, room: slot.room }
+}
+
+fn session_at(slot: Slot, now: Moment) -> Session {
+  session = session_of(slot)
+  if session.has_started(now) { fail calls.invalid("That time has already passed.") }
+  session
 }
 
 export query of_group(_: Staff, db: State, group_id: Text) -> List<SessionLabel> {
@@ -127,9 +132,9 @@ export mutation change(
 }
 
 // The group loses this session's slot, so this lesson and its later ones slide.
-fn postponing(db: State, group_id: Str, lesson: Int, now: Moment) -> List<Move> {
+fn postponing(db: State, group_id: Str, lesson: Int) -> List<Move> {
   _ = db.session(group_id, lesson)
-  sliding.moves_of(db, group_id, [lesson], now)
+  sliding.moves_of(db, group_id, [lesson])
 }
 
 export query preview_postponing(
@@ -139,7 +144,7 @@ export query preview_postponing(
   group_id: Text,
   lesson: Int,
 ) -> Preview {
-  sliding.preview(db, staff, postponing(db, group_id, lesson, now), now)
+  sliding.preview(db, staff, postponing(db, group_id, lesson), now)
 }
 
 export mutation postpone(
@@ -150,7 +155,7 @@ export mutation postpone(
   digest: Text,
 ) {
   session = as_seen(db, seen)
-  moves = postponing(db, session.group.id, session.lesson, tx.now)
+  moves = postponing(db, session.group.id, session.lesson)
   sliding.confirm(edit db, edit tx, staff, moves, digest, "Lesson {session.phrase()} is postponed.")
 }
 

@@ -144,7 +144,7 @@ test "nobody books a session by a time that has since changed" with scenarios {
   })
 }
 
-test "postponing moves a session and the later ones, unless it has started"
+test "postponing moves a session and the later ones, unless its day is over"
     with scenarios, test_tabs {
   play(() => {
     school = open_school()
@@ -155,7 +155,7 @@ test "postponing moves a session and the later ones, unless it has started"
     tab.close()
     wait(24h)
     expect school.postpone(school.oak, 1) fails e
-      and e.message == "That session has already started."
+      and e.message == "A session from an earlier day can't be postponed."
     expect school.teacher.send(Server.sessions.of_group(school.oak)).map(it => it.slot)
       == [march(1), march(15), march(22)]
   })

@@ -12,7 +12,7 @@ import ./state { Loss, Move, State }
 
 // The group loses the slots of the lessons in `lost`. Its lessons take those that it keeps, in
 // order, and then repeats of its last week's.
-pub fn moves_of(db: State, group_id: Str, lost: [Int], now: Moment) -> List<Move> {
+pub fn moves_of(db: State, group_id: Str, lost: [Int]) -> List<Move> {
   first_lost = lost.min() else return []
   lessons = db.lessons_of(group_id)
   moving = lessons.filter(lesson => lesson >= first_lost)
@@ -20,7 +20,7 @@ pub fn moves_of(db: State, group_id: Str, lost: [Int], now: Moment) -> List<Move
   open = kept + repeats(db, slots_of(db, group_id, lessons), moving.size - kept.size)
   var moves = List<Move>()
   for at, lesson in moving {
-    moves.push(Move { group_id, lesson, to: sessions.session_at(open[at], now) })
+    moves.push(Move { group_id, lesson, to: sessions.session_of(open[at]) })
   }
 
   moves
@@ -61,10 +61,9 @@ pub fn preview(db: State, staff: Staff, moves: [Move], now: Moment) -> Preview {
 
 fn outcome(after: State, moves: [Move], losses: [Loss]) -> Preview {
   moved = moves.map(move => sessions.label(after, move.group_id, move.lesson))
-  canceled = losses.map(it => CanceledMakeup {
-    member: groups.member(after, it.person_id),
-    lesson: it.lesson,
-  })
+  canceled = losses
+    .filter(it => it.is_makeup)
+    .map(it => CanceledMakeup { member: groups.member(after, it.person_id), lesson: it.lesson })
 
   var hash = Sha256()
   for session in moved {
@@ -99,7 +98,7 @@ pub fn confirm(edit db: State, edit tx: Tx, staff: Staff, moves: [Move], digest:
 data News {
   group_first: SessionLabel? = none,  // their group's first session that moved
   own_first: SessionLabel? = none,    // the first that moved of those that they have a seat in
-  lost_makeups: List<Int> = [],
+  losses: List<Loss> = [],
 }
 
 fn news_by_person(
@@ -123,7 +122,7 @@ fn news_by_person(
   }
 
   for loss in losses {
-    news.get_or_insert(loss.person_id, News {}).lost_makeups.push(loss.lesson)
+    news.get_or_insert(loss.person_id, News {}).losses.push(loss)
   }
 
   news
@@ -142,6 +141,15 @@ fn News.text(self) -> Text {
   }
 
   if not text.is_empty() { text.add(" Check the dates of your later lessons too.") }
-  for lesson in @lost_makeups { text.add(" Your makeup of lesson {lesson} is canceled.") }
+  for loss in @losses {
+    text.add(
+      if loss.is_makeup {
+        " Your makeup of lesson {loss.lesson} is canceled."
+      } else {
+        " You're no longer on your former group's list for lesson {loss.lesson}."
+      }
+    )
+  }
+
   text
 }

@@ -1,12 +1,15 @@
 // Postponing. school.tests has the schedule.
-import calls { Edit }
+import calls { Edit, Seen }
 import test_tabs { css }
-import server/scenarios
+import server/scenarios { wait }
 import ./main { play }
 import ./notices { notices_of }
-import ./school { School, open_school }
+import ./people
+import ./school { Employee, School, enrolled, open_school }
 import ./sessions { march }
+import ./closures { close, closing }
 import ./groups
+import ./rosters
 
 with scenarios
 
@@ -115,5 +118,100 @@ test "a borrowed chair in one's own group is kept, as a regular lesson, over an 
     school.bo.book(fir)
     school.postpone(school.fir, 1)  // to the 16th, which is still before Bo's lesson 3
     expect school.list(school.elm, 2) == ["Ann", "Bo"] and school.list(school.fir, 1) == []
+  })
+}
+
+test "a session is offered for postponing until its day is over" with test_tabs {
+  play(() => {
+    school = open_school()
+    (hours, is_offered) = each((19, true), (20, false))
+    wait(1h * hours)
+    tab = school.teacher.open_tab("/groups/{school.oak}/lessons/1")
+    tab.click("Change")
+    expect tab.is_visible("Postpone this session") == is_offered
+    expect not tab.is_visible("Edit time or room")
+  })
+}
+
+test "a session can't move once its group, or someone on its list, has started a later lesson" {
+  play(() => {
+    school = open_school()
+    school.teacher.send(Server.sessions.cancel(Seen.of(school.session(school.elm, 1))))
+    _ = school.teacher.send(Server.sessions.change(school.elm, 2, Edit.of(march(10), march(1, 13))))
+    is_visiting = each(true, false)
+    if is_visiting {
+      school.bo.give_up(school.session(school.elm, 2))
+      school.ann.book(school.session(school.elm, 2))
+    } else {
+      _ = school.teacher.send(
+        Server.sessions.change(school.oak, 2, Edit.of(march(8), march(1, 13)))
+      )
+    }
+
+    wait(8h + 50m)
+    postponing = school.postponing(school.oak, 1)
+    wait(10m)
+    who = if is_visiting { "Ann" } else { "Oak" }
+    reason = "{who} has started lesson 2, so lesson 1 with Oak can't move."
+    expect school.teacher.send(postponing) fails e and e.message == reason
+    expect close(school, closing(1)) fails e and e.message == reason
+    expect school.session(school.oak, 1).slot == march(1)
+  })
+}
+
+fn set_group(school: School, employee: Employee, group_id: Text?) {
+  school.teacher.send(Server.people.set_group(employee.id, group_id))
+}
+
+test "a list that had started loses those who have left its group, and gains those who have joined" {
+  play(() => {
+    school = open_school()
+    wait(10h)
+    set_group(school, school.ann, school.elm)
+    set_group(school, school.bo, school.oak)
+    school.postpone(school.oak, 1)
+    list = school.teacher.send(Server.rosters.one(school.oak, 1))
+    expect school.list(school.oak, 1) == ["Al", "Bo"] and list.away == [] and list.free_chairs == 0
+    expect notices_of(school.ann)[1..] == [
+      "Lesson 1 with Oak on Mon, Mar 1 is postponed. You're no longer on your former group's list for lesson 1.",
+    ]
+    school.ann.take_back(school.session(school.elm, 1))
+  })
+}
+
+test "a visitor to it stays, unless they've changed group, and has their own seat if they joined" {
+  play(() => {
+    school = open_school()
+    school.ann.give_up(school.session(school.oak, 1))
+    school.cy.book(school.session(school.oak, 1))
+    wait(10h)
+    (group_id, stays, free_chairs) = each<(Text?, Bool, Int)>(
+      (some(school.fir), true, 0),
+      (some(school.oak), true, 1),
+      (some(school.elm), false, 1),
+      (none, false, 1),
+    )
+    set_group(school, school.cy, group_id)
+    preview = school.teacher.send(Server.sessions.preview_postponing(school.oak, 1))
+    expect preview.canceled.is_empty() == stays
+    school.postpone(school.oak, 1)
+    expect school.list(school.oak, 1).has("Cy") == stays
+    expect school.teacher.send(Server.rosters.one(school.oak, 1)).free_chairs == free_chairs
+  })
+}
+
+test "a newcomer whose makeup of that lesson is canceled starts out in their new seat" {
+  play(() => {
+    school = open_school()
+    pine = add_pine(school)
+    wait(10h)
+    di = enrolled(school.teacher, "Di", pine)
+    school.bo.give_up(school.session(school.elm, 1))
+    di.book(school.session(school.elm, 1))
+
+    // Her makeup moves to the 10th, and Pine's lesson 2 to the 8th.
+    _ = close(school, closing(1, 3))
+    expect school.list(pine, 1) == ["Di"] and school.list(school.elm, 1) == ["Bea"]
+    expect notices_of(di).map(it => it.ends_with("Your makeup of lesson 1 is canceled.")) == [true]
   })
 }

@@ -4,6 +4,7 @@
 // free. Someone whose own seat is taken may also borrow one in their own group.
 part state/access
 part state/attendance
+part state/catching_up
 part state/closed_days
 part state/enrolment
 part state/makeups
@@ -45,6 +46,12 @@ pub data Group { name: GroupName, hue: Hue }
 pub data Session { starts: Moment, ends: Moment, room: Room } where starts < ends
 
 pub fn Session.has_started(self, now: Moment) -> Bool { @starts <= now }
+
+pub fn Session.day(self) -> time.Date { quebec_time.local(@starts).date }
+
+pub fn Session.is_before_today(self, now: Moment) -> Bool {
+  @has_started(now) and @day() != quebec_time.local(now).date
+}
 
 pub type Reason = Text
   where not it.is_blank() and it.char_count() <= 40, "Enter a reason of up to 40 characters."
@@ -88,6 +95,9 @@ pub type State {
   pub regular_groups: store.Table<Text, Text> = store.Table(),  // a group's id, by user id
   pub closures: store.Table<Text, Closure> = store.Table(),  // by id
   pub notices: store.Table<(Text, Text), Private<Text>> = store.Table(),  // by user id and id
+
+  // When each person's group last changed, by user id.
+  regrouped_at: store.Table<Text, Moment> = store.Table(),
 
   // These tell who is away, so they're private to this module.
   seats: store.Table<SeatKey, Seat> = store.Table(),

@@ -256,6 +256,14 @@ test "a member loses a seat only with its session" {
   expect broken_rule("ann", role, db => db.seats.put(("elm", 1, "bo"), leavers)) == rule
 }
 
+test "a session from an earlier day never moves" {
+  rule = "a session from an earlier day never moves"
+  expect broken_rule("eve", teacher, today: 1, db => db.sessions.put(("oak", 1), session_on(4)))
+    is none
+  expect broken_rule("eve", teacher, today: 2, db => db.sessions.put(("oak", 1), session_on(4)))
+    == rule
+}
+
 test "only its reader dismisses a notice" {
   expect broken_rule("ann", db => db.notices.remove(("ann", "1"))) is none
   expect broken_rule("eve", teacher, db => db.notices.remove(("ann", "1"))) is not none

@@ -60,7 +60,7 @@ pub view AddSessionsDialog(group: GroupLabel, latest: SessionLabel?, on.close) {
   </dialog.Dialog>
 }
 
-pub view SessionMenu(session: SessionLabel, has_started: Bool) {
+pub view SessionMenu(session: SessionLabel, has_started: Bool, is_before_today: Bool) {
   live decision = calls.deciding_on(session)
   var is_editing = false
   var postponement: Preview? = none
@@ -88,6 +88,8 @@ pub view SessionMenu(session: SessionLabel, has_started: Bool) {
     view label() { "Change" <Icon name={icons.chevron_down}/> }
     if not has_started {
       <menus.MenuItem on.click={@is_editing = true}>"Edit time or room"</menus.MenuItem>
+    }
+    if not is_before_today {
       <menus.MenuItem on.click={await preview_postponing()}>"Postpone this session"</menus.MenuItem>
     }
     <menus.MenuItem on.click={await cancel()}>"Cancel session"</menus.MenuItem>

@@ -19,7 +19,11 @@ view SessionScreen(id: Text, lesson: Int) at "/groups/{id}/lessons/{lesson}" in 
     </hgroup>
     <div class="row no-print">
       <button on.click={Window.print()}>"Print"</button>
-      <SessionMenu session={@session} has_started={@roster.has_started}/>
+      <SessionMenu
+        session={@session}
+        has_started={@roster.has_started}
+        is_before_today={@roster.is_before_today}
+      />
     </div>
   </header>
   <dl class="stats">

@@ -1,8 +1,6 @@
 // Keeping closed days empty.
 part of state
 
-pub fn Session.day(self) -> time.Date { quebec_time.local(@starts).date }
-
 fn Closure.covers(self, day: time.Date) -> Bool { @first_day <= day <= @last_day }
 
 pub fn State.is_closed(self, day: time.Date) -> Bool {

@@ -14,6 +14,7 @@ pub fn State.set_group(edit self, person_id: Str, group_id: Text?, now: Moment) 
   }
 
   if @regular_groups.get(person_id) == group_id { return }
+  @regrouped_at.put(person_id, now)
   @cancel_coming_bookings(person_id, now)
   @leave_group(person_id, now)
   if group_id is some(id) { @join_group(person_id, id, now) }
@@ -48,13 +49,15 @@ fn State.leave_group(edit self, person_id: Str, now: Moment) {
 
   group_id = @regular_groups.get(person_id) else return
   @regular_groups.remove(person_id)
-  for lesson in @coming_lessons(group_id, now) {
-    key: SeatKey = (group_id, lesson, person_id)
-    if @is_taken(key) {
-      _ = @seats.update(key, seat => { seat.has_holder_left = true })
-    } else {
-      @seats.remove(key)
-    }
+  for lesson in @coming_lessons(group_id, now) { @withdraw_seat((group_id, lesson, person_id)) }
+}
+
+// For a seat whose holder has left the group. A colleague who has it keeps it.
+fn State.withdraw_seat(edit self, key: SeatKey) {
+  if @is_taken(key) {
+    _ = @seats.update(key, seat => { seat.has_holder_left = true })
+  } else {
+    @seats.remove(key)
   }
 }
 

@@ -30,6 +30,10 @@ pub fn State.move_session(edit self, group_id: Str, lesson: Int, moved: Session,
     fail calls.invalid(Obstacle.started.reason(lesson))
   }
 
+  @reschedule(group_id, lesson, moved)
+}
+
+fn State.reschedule(edit self, group_id: Str, lesson: Int, moved: Session) {
   @check_is_open(moved.day())
   @check_fits_group(group_id, lesson, moved)
   @check_fits_list(group_id, lesson, moved)

@@ -19,6 +19,7 @@ pub State is saved_state.Stored {
       regular_groups,
       closures,
       notices,
+      regrouped_at: _,
       seats,
       bookings,
       alerted_at: _,
@@ -50,7 +51,8 @@ pub State is saved_state.Stored {
     proved require kept_own
 
     // A holder who is a teacher may still cancel the session, or change the colleague's group. So
-    // may they move sessions in a way that leaves the makeup out of order.
+    // may they move sessions in a way that leaves the makeup out of order, or makes its list catch
+    // up.
     moves_sessions = not sessions.all_changes(before.sessions, (_, was, changed) => {
       was is none or changed is none
     })
@@ -61,6 +63,7 @@ pub State is saved_state.Stored {
       session = sessions.get((booking.group_id, key.1)) else return true
       regular_groups.get(key.0) != before.regular_groups.get(key.0)
         or (moves_sessions and after.clash(key.0, key.1, session) is not none)
+        or (before.has_begun(key.0, key.1, tx.now) and not session.has_started(tx.now))
     })
 
     kept_visitors =
@@ -138,6 +141,13 @@ pub State is saved_state.Stored {
     kept_past =
       tx.keeps_rule("only a teacher corrects a session that has started", only_coming or is_teacher)
     proved require kept_past
+
+    spares_earlier_days = sessions.all_changes(before.sessions, (_, was, changed) => {
+      changed is none or not (was is some(session) and session.is_before_today(tx.now))
+    })
+
+    kept_days = tx.keeps_rule("a session from an earlier day never moves", spares_earlier_days)
+    proved require kept_days
 
     // Every mutation keeps the rows valid. `invariants` and the index of seats check that as it
     // runs, too.
