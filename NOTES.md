@@ -32,7 +32,7 @@
 - A choice *shuts out* another lesson of their group's if they have no seat in that lesson, some session of it that hasn't started keeps their lessons in order now, and none would once they took the chair. Any group's session counts, their own too, full or not. Such a choice names each of those lessons, and taking it asks them, or a teacher who acts for them, to confirm. A press from a screen that didn't name them all is refused.
 - While a colleague has someone's seat, their own group's session is among their choices, marked as such, or among those that would fit if it's full. While their own seat is free it isn't, and they take that back.
 - A borrowed chair in one's own group isn't called a makeup, even after a change of group. The timetable shows a regular lesson, and the teacher's list has them as attending, with whose seat they're in, and neither as away nor as a makeup. In all else it's held as a makeup is. If their own seat comes free again, they stay where they are, and it's free for others.
-- Of several free seats, a makeup takes one whose holder has the lesson elsewhere, and otherwise the one that was freed first.
+- Of several free seats, a makeup takes one whose holder has the lesson elsewhere, and otherwise the one that was freed first. Of those freed together, it takes the oldest account's.
 - Taking a seat back cancels that lesson's makeup, and is refused if it would put another makeup out of order. Canceling a makeup doesn't take the seat back. Taking a seat back gives no warning of a lesson that it shuts out.
 - Giving up a seat in another group's session is refused if the person has none there. In their own group's, a second press changes nothing.
 - A teacher can end an employee's makeup, but not one in the teacher's own seat, whether by canceling it, taking back the employee's own seat, booking them another chair or marking them absent. Another teacher can. Canceling the session or taking that employee out of their group still ends it, and a closure or a postponement may.

@@ -6,11 +6,13 @@ import time
 import server/scenarios { Checkpoint, checkpoint, wait }
 import ../share/slots { Slot }
 import ./account { signed_in }
+import ./closures { Closing }
 import ./groups { GroupLabel }
 import ./main { play }
 import ./model {
   Deed, Model, Refusal, Span, Step, minutes_per_day, minutes_per_week, teacher_count,
 }
+import ./notices
 import ./overview
 import ./people { invited }
 import ./quebec_time
@@ -37,6 +39,7 @@ table weight(deed: Deed) -> F64 {
   :take_back                        => 5.0
   :mark_absent or :mark_present or :join or :postpone or :wait => 2.0
   :leave or :cancel or :cancel_from => 0.5
+  :close or :reopen                 => 0.0  // The stormy histories have these.
 }
 
 // Every session is on a Monday morning, so they often touch or overlap, even once postponed.
@@ -103,6 +106,8 @@ data Case {
   is_borrowing_at_home: Bool = false,
   shuts_out: Bool = false,
   cancels_makeup: Bool = false,
+  adds_chair: Bool = false,
+  removes_chair: Bool = false,
 }
 
 fn case_of(school: Model, step: Step) -> Case {
@@ -112,8 +117,12 @@ fn case_of(school: Model, step: Step) -> Case {
     found.shuts_out = not school.shut_out_by(step).is_empty()
   }
 
-  if step.deed is :postpone {
-    found.cancels_makeup = not school.after_trying(step).makeups_lost_since(school).is_empty()
+  if step.deed is :postpone | :close {
+    next = school.after_trying(step)
+    (had, has) = (holdings(school), holdings(next))
+    found.cancels_makeup = not next.makeups_lost_since(school).is_empty()
+    found.adds_chair = has.any(it => not had.has(it))
+    found.removes_chair = had.any(it => not has.has(it))
   }
 
   // They have, or would then have, a colleague's seat in their own group.
@@ -126,6 +135,10 @@ fn case_of(school: Model, step: Step) -> Case {
   }
 
   found
+}
+
+fn holdings(school: Model) -> List<(Int, Int, Int)> {
+  school.chairs.map(it => (it.group, it.lesson, it.holder))
 }
 
 // No session is shorter than half an hour.
@@ -209,6 +222,50 @@ fn draw_busy_history(seed: Int) -> List<Step> {
   steps
 }
 
+// Sessions slide away so fast that they often have to be moved back.
+table stormy_weight(deed: Deed) -> F64 {
+  :book or :move                         => 8.0
+  :give_up or :join or :wait             => 4.0
+  :close or :postpone or :reopen or :add => 2.5
+  else                                   => 0.7
+}
+
+// It's about yesterday, today or one of the next few days.
+fn draw_stormy_step(edit rng: Rng, school: Model, deed: Deed) -> Step {
+  var step = draw_step(edit rng, school, deed)
+  if deed is :wait { return step }
+  day = max(0, school.now / minutes_per_day + [-1, 0, 0, 0, 1, 2, 4, 6][rng.below(8)])
+  starts = day * minutes_per_day + 8 * 60 + 30 * rng.below(24)
+  extra_days = if deed is :close { [0, 0, 1, 8][rng.below(4)] } else { 0 }
+  step.span = Span { starts, ends: starts + 30 + extra_days * minutes_per_day }
+  step
+}
+
+// Weeks in which days are closed and lessons postponed, often after a session has started. Of the
+// steps that are drawn, it takes the one whose case has been the rarest.
+fn draw_stormy_history(seed: Int) -> List<Step> {
+  var rng = random.new(seed), steps = opening_steps(), school = empty_school
+  for step in steps { school = school.after(step) }
+
+  var tally = Map<Case, Int>()
+  while steps.size < history_length {
+    deed = Deed.all[rng.weighted(Deed.all.map(stormy_weight)) else panic("there are weights")]
+    drawn = List.filled_by(30, _ => draw_stormy_step(edit rng, school, deed))
+    useful = drawn.filter(it => {
+      school.after_trying(it) != school
+        or school.refusal(it) is some(:closed | :earlier_day | :later_lesson_started)
+    })
+
+    step = useful.min_by(it => tally.get(case_of(school, it)) else 0) else continue
+    found = case_of(school, step)
+    tally.get_or_insert(found, 0) += if found.refusal is none { 1 } else { 4 }
+    school = school.after_trying(step)
+    steps.push(step)
+  }
+
+  steps
+}
+
 fn slot_of(span: Span) -> Slot {
   Slot {
     date: march(1).date.plus_days(span.starts / minutes_per_day) else panic("no such day"),
@@ -260,6 +317,16 @@ fn Cast.send(self, school: Model, step: Step) {
       @check_preview(school, step, preview)
       client.send(Server.sessions.postpone(seen, preview.digest))
     }
+    :close => {
+      last_day = slot_of(Span { ..step.span, starts: step.span.ends }).date
+      closing = Closing { first_day: slot.date, last_day, reason: "Snowstorm" }
+      preview = client.send(Server.closures.preview(closing))
+      @check_preview(school, step, preview)
+      _ = client.send(Server.closures.add(closing, preview.digest))
+    }
+    :reopen => for it in client.send(Server.overview.week(slot.date)).closures {
+      if it.first_day <= slot.date <= it.last_day { client.send(Server.closures.remove(it.id)) }
+    }
     :cancel => client.send(Server.sessions.cancel(seen))
     :cancel_from => client.send(Server.sessions.cancel_from(seen))
     // The seconds that the steps take add up, so an hour in the model is never less on the server.
@@ -296,7 +363,7 @@ table kind_of(refusal: Refusal) -> CallErrorKind {
 }
 
 fn Cast.check_lists(self, school: Model) {
-  days = Set.of(school.sessions.values().map(span => slot_of(span).date)).keys()
+  days = Set.of(school.sessions.values().map(span => slot_of(span).date.monday())).keys()
   lists = days.flat_map(day => @people[0].client.send(Server.overview.week(day)).rosters)
   expect lists.size == school.sessions.size
   for (group, lesson) in school.sessions.keys() {
@@ -382,6 +449,25 @@ fn check_notices(since: Checkpoint, before: Model, after: Model, step: Step) {
   }
 }
 
+// After a closure or a postponement, a notice has its reader's first new slot and lost makeups.
+fn Cast.check_wording(self, before: Model, after: Model, step: Step) {
+  for person in 0..names.size {
+    if person == step.caller or not after.has_news_for(before, person) { continue }
+    text = @people[person].client.send(Server.notices.mine()).last()?.text else panic("no notice")
+    expect text.contains("Snowstorm") == (step.deed is :close)
+    moved = after.places_of(person).keys().filter(it => before.sessions.get((it.0, it.1)) != it.2)
+    if moved.min_by(it => it.1) is some((group, lesson, span)) {
+      when = slot_of(span).when_text()
+      expect text.contains("Your lesson {lesson} with Group {group} is now on {when}.")
+    }
+
+    for lesson in 1..=lesson_count {
+      expect text.contains("Your makeup of lesson {lesson} is canceled.")
+        == after.makeups_lost_since(before).has((person, lesson))
+    }
+  }
+}
+
 fn check_alerts(since: Checkpoint, before: Model, after: Model, step: Step) {
   mailed = after.mailed_since(before)
   for person in 0..names.size {
@@ -402,6 +488,7 @@ fn compare_with_model(history: [Step]) {
     wait(100ms)  // for the mail, and so that no two steps free a seat at the same instant
     check_notices(since, before, school, step)
     check_alerts(since, before, school, step)
+    if step.deed is :close | :postpone { cast.check_wording(before, school, step) }
     cast.check_lists(school)
     cast.check_timetable(school, step)
   }
@@ -419,6 +506,13 @@ test "on a busy morning, the hourly limit delays word of a free chair, and never
 ) with scenarios {
   set_time_limit(5m)
   play(() => compare_with_model(draw_busy_history(seed)))
+}
+
+test "in stormy weeks, the server previews, moves, cancels and tells just what the model does" (
+  seed: u32,
+) with scenarios {
+  set_time_limit(5m)
+  play(() => compare_with_model(draw_stormy_history(seed)))
 }
 
 // Otherwise a change to the drawing could leave the test above with nothing to find.
@@ -458,7 +552,7 @@ test "the histories reach the cases that matter" {
   expect wanted.filter(it => not reached.has(it)) == []
   expect Deed.all.filter(
     deed => not reached.keys().any(it => it.deed == deed and it.refusal is none)
-  ) == []
+  ) == [:close, :reopen]
 }
 
 test "the busy histories hold mail back, and then send some and drop some" {
@@ -476,4 +570,34 @@ test "the busy histories hold mail back, and then send some and drop some" {
   }
 
   expect were_sent.count(it => it) >= 24 and were_sent.count(it => not it) >= 24
+}
+
+test "the stormy histories cancel makeups, catch lists up, and meet each refusal" {
+  set_time_limit(2m)
+  var reached = Set<Case>()
+  for seed in 0..30 {
+    var school = empty_school
+    for step in draw_stormy_history(seed) {
+      _ = reached.add(Case { ..case_of(school, step), is_borrowing_at_home: false })
+      school = school.after_trying(step)
+    }
+  }
+
+  var wanted: List<Case> = [
+    Case { deed: :add, refusal: :closed },
+    Case { deed: :move, refusal: :closed },
+    Case { deed: :reopen },
+  ]
+  for deed in [Deed.close, :postpone] {
+    wanted.extend([
+      Case { deed, cancels_makeup: true },
+      Case { deed, adds_chair: true },
+      Case { deed, removes_chair: true },
+      Case { deed, cancels_makeup: true, adds_chair: true, removes_chair: true },
+      Case { deed, refusal: :earlier_day },
+      Case { deed, refusal: :later_lesson_started },
+    ])
+  }
+
+  expect wanted.filter(it => not reached.has(it)) == []
 }

@@ -21,11 +21,13 @@ pub type Deed =
   | add
   | move
   | postpone
+  | close
+  | reopen
   | cancel
   | cancel_from
   | wait
 
-// Each deed uses just the fields that it needs. A wait lasts until `span` starts.
+// Each deed uses just the fields that it needs. A wait lasts until `span` starts. A closure has the days that `span` touches, and reopening removes those that have its first day.
 pub data Step { deed: Deed, caller: Int, person: Int, group: Int, lesson: Int, span: Span }
 
 pub type Refusal =
@@ -37,6 +39,7 @@ pub type Refusal =
   | started
   | not_started
   | earlier_day
+  | closed
   | later_lesson_started
   | no_own_seat
   | seat_taken
@@ -66,6 +69,7 @@ pub data Model {
   groups: Map<Int, Int> = Map(),            // by person
   sessions: Map<(Int, Int), Span> = Map(),  // by group and lesson
   chairs: List<Chair> = [],                 // The one that was freed last is at the end.
+  closures: List<(Int, Int)> = [],  // Each has its first and last day.
   mailed_at: Map<Interest, Int> = Map(),
   owed: Set<Interest> = Set(),  // A chair has come free, and they haven't heard yet.
 }
@@ -81,7 +85,7 @@ pub fn Model.after(self, step: Step) -> Model {
     fail Refusal.no_group
   }
 
-  needs_session = step.deed is not :join | :leave | :add | :wait
+  needs_session = step.deed is not :join | :leave | :add | :close | :reopen | :wait
   if needs_session and not @sessions.has((step.group, step.lesson)) { fail Refusal.no_session }
 
   var next = copy self
@@ -96,6 +100,8 @@ pub fn Model.after(self, step: Step) -> Model {
     :add => next.add(step)
     :move => next.move(step)
     :postpone => next.postpone(step)
+    :close => next.close(day_of(step.span), step.span.ends / minutes_per_day)
+    :reopen => next.closures.retain(((first, last)) => not (first <= day_of(step.span) <= last))
     :cancel => next.cancel(step.group, step.lesson, step.lesson)
     :cancel_from if @has_started(step.group, step.lesson) => fail Refusal.started
     :cancel_from => next.cancel(step.group, step.lesson, 999)
@@ -128,7 +134,7 @@ fn Model.schedule_of(self, group: Int?) -> Set<(Int, Span)> {
   Set.of(@sessions.keys().filter(key => key.0 == group).map(key => (key.1, @span(key.0, key.1))))
 }
 
-fn Model.places_of(self, person: Int) -> Set<(Int, Int, Span)> {
+pub fn Model.places_of(self, person: Int) -> Set<(Int, Int, Span)> {
   chairs = @chairs.filter(it => it.occupant == person)
   Set.of(chairs.map(it => (it.group, it.lesson, @span(it.group, it.lesson))))
 }
@@ -375,6 +381,7 @@ fn Model.add(edit self, step: Step) {
   Step { group, lesson, span, .. } = step
   if @sessions.has((group, lesson)) { fail Refusal.already_scheduled }
   if span.starts <= @now { fail Refusal.started }
+  if @is_closed(span) { fail Refusal.closed }
   @sessions[(group, lesson)] = span
   for person in @groups.keys().sorted() {
     if @groups.get(person) == group { @give_chair(person, group, lesson) }
@@ -385,14 +392,26 @@ fn Model.add(edit self, step: Step) {
 
 fn Model.move(edit self, step: Step) {
   if @has_started(step.group, step.lesson) or step.span.starts <= @now { fail Refusal.started }
+  if @is_closed(step.span) { fail Refusal.closed }
   @sessions[(step.group, step.lesson)] = step.span
   @check_order(step.group)
 }
 
 fn Model.postpone(edit self, step: Step) { @lose_slots([(step.group, step.lesson)]) }
 
+fn Model.close(edit self, first_day: Int, last_day: Int) {
+  if first_day < @now / minutes_per_day { fail Refusal.earlier_day }
+  @closures.push((first_day, last_day))
+  @lose_slots(@sessions.keys().filter(key => @is_closed(@span(key.0, key.1))).sorted())
+}
+
+fn Model.is_closed(self, span: Span) -> Bool {
+  @closures.any(((first, last)) => first <= day_of(span) <= last)
+}
+
 // `lost` has the group and lesson of each session whose slot is lost.
 fn Model.lose_slots(edit self, lost: [(Int, Int)]) {
+  were_free = @chairs.filter(it => it.occupant is none)
   started = lost.filter(key => @has_started(key.0, key.1))
   for (group, lesson) in started { @check_can_move_again(group, lesson) }
   for group in Set.of(lost.map(key => key.0)) {
@@ -409,6 +428,9 @@ fn Model.lose_slots(edit self, lost: [(Int, Int)]) {
   }
 
   for person in @groups.keys() { @judge_makeups(person) }
+
+  // Of the chairs that this frees at one instant, the oldest account's is lent first.
+  @chairs.sort_by(it => if it.occupant is none and not were_free.has(it) { it.holder } else { -1 })
 }
 
 fn Model.check_can_move_again(self, group: Int, lesson: Int) {
@@ -486,7 +508,8 @@ fn Model.slide(edit self, group: Int, lost: [Span]) {
   while slots.size < lessons.size {
     delay += minutes_per_week
     for span in had.filter(it => day_of(it) > last_day - 7) {
-      slots.push(Span { starts: span.starts + delay, ends: span.ends + delay })
+      repeat = Span { starts: span.starts + delay, ends: span.ends + delay }
+      if not @is_closed(repeat) { slots.push(repeat) }
     }
   }
 
