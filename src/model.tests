@@ -27,7 +27,8 @@ pub type Deed =
   | cancel_from
   | wait
 
-// Each deed uses just the fields that it needs. A wait lasts until `span` starts. A closure has the days that `span` touches, and reopening removes those that have its first day.
+// Each deed uses just the fields that it needs. A wait lasts until `span` starts. A closure has the
+// days that `span` touches, and reopening removes those that have its first day.
 pub data Step { deed: Deed, caller: Int, person: Int, group: Int, lesson: Int, span: Span }
 
 pub type Refusal =
@@ -69,7 +70,7 @@ pub data Model {
   groups: Map<Int, Int> = Map(),            // by person
   sessions: Map<(Int, Int), Span> = Map(),  // by group and lesson
   chairs: List<Chair> = [],                 // The one that was freed last is at the end.
-  closures: List<(Int, Int)> = [],  // Each has its first and last day.
+  closures: List<(Int, Int)> = [],          // Each has its first and last day.
   mailed_at: Map<Interest, Int> = Map(),
   owed: Set<Interest> = Set(),  // A chair has come free, and they haven't heard yet.
 }

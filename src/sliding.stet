@@ -63,6 +63,7 @@ fn outcome(after: State, moves: [Move], losses: [Loss]) -> Preview {
   moved = moves.map(move => sessions.label(after, move.group_id, move.lesson))
   canceled = losses
     .filter(it => it.is_makeup)
+    .sorted_by(it => (it.lesson, it.person_id))
     .map(it => CanceledMakeup { member: groups.member(after, it.person_id), lesson: it.lesson })
 
   var hash = Sha256()
@@ -141,7 +142,7 @@ fn News.text(self) -> Text {
   }
 
   if not text.is_empty() { text.add(" Check the dates of your later lessons too.") }
-  for loss in @losses {
+  for loss in @losses.sorted_by(it => it.lesson) {
     text.add(
       if loss.is_makeup {
         " Your makeup of lesson {loss.lesson} is canceled."

@@ -2,6 +2,16 @@
 // moves, its list has to catch up.
 part of state
 
+// Takes those who have changed group off these sessions' lists, and returns them.
+fn State.drop_leavers(edit self, started: [(Text, Int)], now: Moment) -> List<Loss> {
+  var losses = List<Loss>()
+  for (group_id, lesson) in started { losses.append(@leavers_in(group_id, lesson)) }
+  for (group_id, lesson) in started { @restore_holders(group_id, lesson) }
+  for loss in losses { @vacate(loss.person_id, loss.lesson, now) }
+  for (group_id, lesson) in started { @withdraw_leavers_seats(group_id, lesson) }
+  losses
+}
+
 // Those on the list who aren't members, and weren't meant to be visitors: each has left this group,
 // or has changed their own since the session started.
 fn State.leavers_in(self, group_id: Str, lesson: Int) -> List<Loss> {
@@ -35,12 +45,29 @@ fn State.withdraw_leavers_seats(edit self, group_id: Str, lesson: Int) {
   }
 }
 
-fn State.newcomers_to(self, group_id: Str, lesson: Int) -> List<Text> {
-  @members_of(group_id).filter(id => not @seats.has((group_id, lesson, id)))
+// The seats that members lack in these sessions, since they joined after those had started.
+fn State.missing_seats(self, started: [(Text, Int)]) -> List<SeatKey> {
+  var found = List<SeatKey>()
+  for (group_id, lesson) in started {
+    for id in @members_of(group_id) {
+      seat: SeatKey = (group_id, lesson, id)
+      if not @seats.has(seat) and not @is_taken(seat) { found.push(seat) }
+    }
+  }
+
+  found
 }
 
-// One who was on the list as a visitor moves to their own seat.
+fn State.seat_newcomers(edit self, missing: [SeatKey], now: Moment) {
+  for (group_id, lesson, id) in missing { @seat_newcomer(id, group_id, lesson, now) }
+}
+
+// One who is on the list as a visitor moves to their own seat.
 fn State.seat_newcomer(edit self, person_id: Str, group_id: Str, lesson: Int, now: Moment) {
-  if @bookings.get((person_id, lesson))?.group_id == group_id { @vacate(person_id, lesson, now) }
   @give_seat(person_id, group_id, lesson, now)
+  is_visiting = @bookings.get((person_id, lesson))?.group_id == group_id
+  if is_visiting and not @is_taken((group_id, lesson, person_id)) {
+    @vacate(person_id, lesson, now)
+    @bookings.put((person_id, lesson), Booking { group_id, holder_id: person_id })
+  }
 }

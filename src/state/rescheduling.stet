@@ -3,55 +3,44 @@ part of state
 
 pub data Move { group_id: Text, lesson: Int, to: Session }
 
+fn Move.key(self) -> (Text, Int) { (@group_id, @lesson) }
+
 // A session whose list someone has been taken off. If it wasn't a makeup, it was a former group's.
 pub data Loss { person_id: Text, group_id: Text, lesson: Int, is_makeup: Bool }
+
+// A booking, and the person and lesson that are its key.
+type Makeup = ((Text, Int), Booking)
 
 // Each move is to a later time, and each group's are in the order of its lessons. The makeups are
 // set aside meanwhile, so that they're judged only once every session has moved.
 pub fn State.slide(edit self, _staff: Staff, moves: [Move], now: Moment) -> List<Loss> {
-  started = moves.filter(it => @session(it.group_id, it.lesson).has_started(now))
-  for move in started { @check_can_restart(move.group_id, move.lesson, now) }
+  if moves.is_empty() { return [] }
+  started = @started_sessions(moves, now)
+  newcomers = @missing_seats(started)
+  leavers = @drop_leavers(started, now)
+  makeups = @set_makeups_aside(started, now)
+  @move_all(moves, now)
 
-  var losses = List<Loss>()
-  for move in started {
-    leavers = @leavers_in(move.group_id, move.lesson)
-    @restore_holders(move.group_id, move.lesson)
-    for leaver in leavers { @vacate(leaver.person_id, move.lesson, now) }
-    @withdraw_leavers_seats(move.group_id, move.lesson)
-    losses.append(leavers)
+  // A newcomer starts out in their seat unless they keep a makeup of its lesson, so that one is
+  // judged before their others.
+  first = makeups.filter(((key, _)) => newcomers.any(seat => (seat.2, seat.1) == key))
+  rest = makeups.filter(((key, _)) => not newcomers.any(seat => (seat.2, seat.1) == key))
+  canceled_first = @keep_those_in_order(first, now)
+  @seat_newcomers(newcomers, now)
+  canceled = @keep_those_in_order(rest, now)
+  leavers + canceled_first + canceled
+}
+
+// The group and lesson of each that has started. Fails if one of those can't move.
+fn State.started_sessions(self, moves: [Move], now: Moment) -> List<(Text, Int)> {
+  var found = List<(Text, Int)>()
+  for move in moves {
+    if not @session(move.group_id, move.lesson).has_started(now) { continue }
+    @check_can_restart(move.group_id, move.lesson, now)
+    found.push(move.key())
   }
 
-  makeups = @unsettled_makeups(started, now)
-  for (key, _) in makeups { @bookings.remove(key) }
-
-  // The last one moves first, so that the lessons are in order at each step.
-  for move in reverse moves { @reschedule(move.group_id, move.lesson, move.to) }
-
-  // A newcomer starts out in their seat unless they keep a makeup of its lesson, so that's judged
-  // first.
-  for move in started {
-    for id in @newcomers_to(move.group_id, move.lesson) {
-      if makeups.first_where(it => it.0 == (id, move.lesson)) is some((key, booking)) {
-        @keep_if_in_order(key, booking, now)
-      }
-
-      @seat_newcomer(id, move.group_id, move.lesson, now)
-    }
-  }
-
-  for (key, booking) in makeups {
-    @keep_if_in_order(key, booking, now)
-    if @bookings.get(key) != booking {
-      losses.push(Loss {
-        person_id: key.0,
-        group_id: booking.group_id,
-        lesson: key.1,
-        is_makeup: true,
-      })
-    }
-  }
-
-  losses.sorted_by(it => (it.lesson, it.person_id))
+  found
 }
 
 // A session that started today may not have taken place, so it can be held again.
@@ -75,27 +64,48 @@ fn State.check_can_restart(self, group_id: Str, lesson: Int, now: Moment) {
   }
 }
 
-// The makeups that are to come, or will be once the `started` sessions have moved. Each person's
-// lowest lesson comes first. A borrowed chair in one's own group isn't a makeup.
-fn State.unsettled_makeups(self, started: [Move], now: Moment) -> List<((Text, Int), Booking)> {
-  var found = List<((Text, Int), Booking)>()
+// Unbooks the makeups that are to come, or will be once the `started` sessions have moved, and
+// returns them with each person's lowest lesson first. A borrowed chair in one's own group isn't
+// one.
+fn State.set_makeups_aside(edit self, started: [(Text, Int)], now: Moment) -> List<Makeup> {
+  var found = List<Makeup>()
   for row in @bookings.all() {
     (key, booking) = (row.key(), row.value())
     if booking.holder_id == key.0 or @regular_groups.get(key.0) == booking.group_id { continue }
-    is_restarting = started.any(it => it.group_id == booking.group_id and it.lesson == key.1)
-    if is_restarting or not @has_begun(key.0, key.1, now) { found.push((key, booking)) }
+    if started.has((booking.group_id, key.1)) or not @has_begun(key.0, key.1, now) {
+      found.push((key, booking))
+    }
   }
 
+  for (key, _) in found { @bookings.remove(key) }
   found
 }
 
-// Puts back a makeup that was set aside, or else frees its seat.
-fn State.keep_if_in_order(edit self, key: (Text, Int), booking: Booking, now: Moment) {
-  if @bookings.has(key) { return }  // It has been judged.
-  (person_id, lesson) = key
-  if @clash(person_id, lesson, @session(booking.group_id, lesson)) is none {
-    @bookings.put(key, booking)
-  } else {
-    @free_seat(booking.seat(lesson), now)
+// The last one moves first, so that the lessons are in order at each step.
+fn State.move_all(edit self, moves: [Move], now: Moment) {
+  for move in reverse moves {
+    is_later = @session(move.group_id, move.lesson).starts < move.to.starts and now < move.to.starts
+    if not is_later {
+      panic("a lesson slides to a later slot, which hasn't started")
+    }
+
+    @reschedule(move.group_id, move.lesson, move.to)
   }
+}
+
+// Books each makeup again if it's in order with all that's been kept, and returns the others.
+fn State.keep_those_in_order(edit self, makeups: [Makeup], now: Moment) -> List<Loss> {
+  var canceled = List<Loss>()
+  for ((person_id, lesson), booking) in makeups {
+    seat = booking.seat(lesson)
+    if not @seats.has(seat) or @is_taken(seat) { panic("a seat waits for its makeup to be judged") }
+    if @clash(person_id, lesson, @session(booking.group_id, lesson)) is none {
+      @bookings.insert((person_id, lesson), booking)
+    } else {
+      @free_seat(seat, now)
+      canceled.push(Loss { person_id, group_id: booking.group_id, lesson, is_makeup: true })
+    }
+  }
+
+  canceled
 }
