@@ -49,10 +49,23 @@ fn Closing.checked(self, now: Moment) -> Closure {
 
 // Every group loses its slots on closed days.
 fn moves_off_closed_days(db: State) -> List<Move> {
+  claim if succeeds {
+    every key: (Text, Int) {
+      db.is_on_open_day(key) or any move in result { move.key() == key }
+    }
+  }
+
+  closed = db.sessions_on_closed_days()
   var moves = List<Move>()
-  for id in db.groups.all().keys() {
-    lost = db.lessons_of(id).filter(lesson => db.is_closed(db.session(id, lesson).day()))
-    moves.append(sliding.moves_of(db, id, lost))
+  group_ids = Set.of(closed.map(key => key.0)).keys()
+  for done, id in group_ids {
+    invariant every key in closed {
+      if group_ids[..done].has(key.0) {
+        any move in moves { move.key() == key }
+      }
+    }
+
+    moves.append(sliding.moves_of(db, id, closed.filter(key => key.0 == id).map(key => key.1)))
   }
 
   moves

@@ -13,6 +13,14 @@ import ./state { Loss, Move, State }
 // The group loses the slots of the lessons in `lost`. Its lessons take those that it keeps, in
 // order, and then repeats of its last week's.
 pub fn moves_of(db: State, group_id: Str, lost: [Int]) -> List<Move> {
+  claim if succeeds {
+    every lesson in lost {
+      if db.sessions.has((group_id, lesson)) {
+        any move in result { move.key() == (group_id, lesson) }
+      }
+    }
+  }
+
   first_lost = lost.min() else return []
   lessons = db.lessons_of(group_id)
   moving = lessons.filter(lesson => lesson >= first_lost)
@@ -20,6 +28,8 @@ pub fn moves_of(db: State, group_id: Str, lost: [Int]) -> List<Move> {
   open = kept + repeats(db, slots_of(db, group_id, lessons), moving.size - kept.size)
   var moves = List<Move>()
   for at, lesson in moving {
+    invariant moves.size == at and every i in 0..at { moves[i].key() == (group_id, moving[i]) }
+
     moves.push(Move { group_id, lesson, to: sessions.session_of(open[at]) })
   }
 
@@ -60,6 +70,14 @@ pub fn preview(db: State, staff: Staff, moves: [Move], now: Moment) -> Preview {
 }
 
 fn outcome(after: State, moves: [Move], losses: [Loss]) -> Preview {
+  claim if succeeds {
+    every loss in losses {
+      if loss.is_makeup {
+        any it in result.canceled { it.member.id == loss.person_id and it.lesson == loss.lesson }
+      }
+    }
+  }
+
   moved = moves.map(move => sessions.label(after, move.group_id, move.lesson))
   canceled = losses
     .filter(it => it.is_makeup)

@@ -120,6 +120,8 @@ pub fn State.session(self, group_id: Str, lesson: Int) -> Session {
 }
 
 pub fn State.lessons_of(self, group_id: Str) -> List<Int> {
+  claim every lesson: Int { result.has(lesson) == @sessions.has((group_id, lesson)) }
+
   @sessions.all().under(group_id).keys().map(key => key.1)
 }
 

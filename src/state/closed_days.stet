@@ -4,11 +4,16 @@ part of state
 fn Closure.covers(self, day: time.Date) -> Bool { @first_day <= day <= @last_day }
 
 pub fn State.is_closed(self, day: time.Date) -> Bool {
-  for row in @closures.all() {
-    if row.value().covers(day) { return true }
-  }
+  claim result == @has_closure_on(day)
 
-  false
+  @closures.all().values().any(closure => closure.covers(day))
+}
+
+// The group and lesson of each.
+pub fn State.sessions_on_closed_days(self) -> List<(Text, Int)> {
+  claim every key: (Text, Int) { result.has(key) != @is_on_open_day(key) }
+
+  @sessions.all().keys().filter(key => @sessions.get(key) is some(it) and @is_closed(it.day()))
 }
 
 fn State.check_is_open(self, day: time.Date) {

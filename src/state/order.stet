@@ -37,6 +37,8 @@ fn State.attended(self, person_id: Str, lesson: Int) -> Session? {
 
 // Returns the person's previous or next lesson, if `session` would be on the wrong side of it.
 fn State.clash(self, person_id: Str, lesson: Int, session: Session) -> Int? {
+  claim if result is not none { @has_lesson_in_the_way(person_id, lesson, session) }
+
   // Looking at those two is as good as looking at them all.
   claim if @is_valid() {
     (result is none) == every other_lesson: Int {
@@ -81,6 +83,24 @@ fn State.is_too_late_for(self, person_id: Str, lesson: Int, session: Session, no
   @bookings.all().under(person_id).keys().any(((_, other_lesson)) => {
     had = @attended(person_id, other_lesson) else return false
     had.has_started(now) and is_in_the_way(lesson, session, other_lesson, had)
+  })
+}
+
+// The person has a seat in a lesson that this one would be out of order with.
+spec fn State.has_lesson_in_the_way(self, person_id: Str, lesson: Int, session: Session) -> Bool {
+  any other_lesson: Int {
+    @bookings.row((person_id, other_lesson)) is some(booking)
+      and @sessions.row((booking.group_id, other_lesson)) is some(booked)
+      and not are_in_order(lesson, session, other_lesson, booked)
+  }
+}
+
+fn State.is_out_of_order(self, person_id: Str, lesson: Int, session: Session) -> Bool {
+  claim result == @has_lesson_in_the_way(person_id, lesson, session)
+
+  @bookings.all().under(person_id).keys().any(((_, other_lesson)) => {
+    booked = @attended(person_id, other_lesson) else return false
+    is_in_the_way(lesson, session, other_lesson, booked)
   })
 }
 

@@ -6,6 +6,7 @@ pub fn State.add_session(edit self, group_id: Str, lesson: Int, session: Session
   claim @only_fills_free_seats(old self)
   claim if now < session.starts { @only_seats_members(old self, now) }
   claim if succeeds { @seats_new_holders(old self, now) }
+  claim if old @are_closed_days_empty() { @are_closed_days_empty() }
 
   group = @group(group_id)
   if @sessions.has((group_id, lesson)) {
@@ -34,6 +35,8 @@ pub fn State.move_session(edit self, group_id: Str, lesson: Int, moved: Session,
 }
 
 fn State.reschedule(edit self, group_id: Str, lesson: Int, moved: Session) {
+  claim if old (@is_valid() and @sessions.has((group_id, lesson))) { @is_valid() }
+
   @check_is_open(moved.day())
   @check_fits_group(group_id, lesson, moved)
   @check_fits_list(group_id, lesson, moved)

@@ -3,10 +3,12 @@ part of state
 
 pub data Move { group_id: Text, lesson: Int, to: Session }
 
-fn Move.key(self) -> (Text, Int) { (@group_id, @lesson) }
+pub fn Move.key(self) -> (Text, Int) { (@group_id, @lesson) }
 
 // A session whose list someone has been taken off. If it wasn't a makeup, it was a former group's.
 pub data Loss { person_id: Text, group_id: Text, lesson: Int, is_makeup: Bool }
+
+fn Loss.key(self) -> (Text, Int) { (@person_id, @lesson) }
 
 // A booking, and the person and lesson that are its key.
 type Makeup = ((Text, Int), Booking)
@@ -14,6 +16,53 @@ type Makeup = ((Text, Int), Booking)
 // Each move is to a later time, and each group's are in the order of its lessons. The makeups are
 // set aside meanwhile, so that they're judged only once every session has moved.
 pub fn State.slide(edit self, _staff: Staff, moves: [Move], now: Moment) -> List<Loss> {
+  claim if succeeds and old @is_valid() { @is_valid() }
+  claim if succeeds { @only_moves_sessions(old self, now) }
+  claim if succeeds { @only_adds_members_seats(old self, now) }
+  claim if succeeds { @seats_new_holders(old self, now) }
+  claim if succeeds { @only_books_new_seats(old self) }
+
+  // Nobody is taken out of a lesson with their present group.
+  claim if succeeds {
+    every key: (Text, Int) {
+      if (old @bookings).row(key) is some(had) and @regular_groups.row(key.0) == had.group_id {
+        @is_booked_in(key.0, had.group_id, key.1)
+      }
+    }
+  }
+
+  // Everyone who comes off a list is in the result, which is what the preview is made from.
+  claim if succeeds {
+    every key: (Text, Int) {
+      if (old @bookings).row(key) is some(had) and not @is_booked_in(key.0, had.group_id, key.1) {
+        any loss in result { loss.key() == key and (old self).is_rightly_marked(loss) }
+      }
+    }
+  }
+
+  // A booking ends only if its session had started and is now to come, or it's now out of order.
+  claim if succeeds {
+    every key: (Text, Int) {
+      if (old @bookings).row(key) is some(had)
+          and @bookings.row(key) != had
+          and @sessions.row((had.group_id, key.1)) is some(session) {
+        ((old @sessions).row((had.group_id, key.1)) is some(was)
+            and was.starts <= now < session.starts)
+          or @has_lesson_in_the_way(key.0, key.1, session)
+      }
+    }
+  }
+
+  claim if succeeds {
+    if moves.is_empty() {
+      identical(self, old self)
+    } else {
+      @has_moved(old self, moves[0].key(), now)
+    }
+  }
+
+  claim if succeeds { @only_moves_to_open_days(old self, moves) }
+
   if moves.is_empty() { return [] }
   started = @started_sessions(moves, now)
   newcomers = @missing_seats(started)
@@ -33,6 +82,20 @@ pub fn State.slide(edit self, _staff: Staff, moves: [Move], now: Moment) -> List
 
 // The group and lesson of each that has started. Fails if one of those can't move.
 fn State.started_sessions(self, moves: [Move], now: Moment) -> List<(Text, Int)> {
+  claim if succeeds {
+    every key in result {
+      @sessions.row(key) is some(session)
+        and session.starts <= now
+        and any move in moves { move.key() == key }
+    }
+  }
+
+  claim if succeeds {
+    every move in moves {
+      @sessions.row(move.key()) is some(session) and not session.is_before_today(now)
+    }
+  }
+
   var found = List<(Text, Int)>()
   for move in moves {
     if not @session(move.group_id, move.lesson).has_started(now) { continue }
@@ -68,6 +131,16 @@ fn State.check_can_restart(self, group_id: Str, lesson: Int, now: Moment) {
 // returns them with each person's lowest lesson first. A borrowed chair in one's own group isn't
 // one.
 fn State.set_makeups_aside(edit self, started: [(Text, Int)], now: Moment) -> List<Makeup> {
+  claim if old @is_valid() { @is_valid() }
+  claim every (key, booking) in result {
+    (old @bookings).row(key) == booking and @regular_groups.row(key.0) != booking.group_id
+  }
+
+  claim every key: (Text, Int) {
+    @bookings.row(key)
+      == if result.any(it => it.0 == key) { none } else { (old @bookings).row(key) }
+  }
+
   var found = List<Makeup>()
   for row in @bookings.all() {
     (key, booking) = (row.key(), row.value())
@@ -83,6 +156,18 @@ fn State.set_makeups_aside(edit self, started: [(Text, Int)], now: Moment) -> Li
 
 // The last one moves first, so that the lessons are in order at each step.
 fn State.move_all(edit self, moves: [Move], now: Moment) {
+  claim if old @is_valid() { @is_valid() }
+  claim if succeeds {
+    every move in moves { @has_moved(old self, move.key(), now) }
+  }
+
+  claim every key: (Text, Int) {
+    @sessions.row(key) == (old @sessions).row(key)
+      or (@has_moved(old self, key, now) and any move in moves { move.key() == key })
+  }
+
+  claim if succeeds { @only_moves_to_open_days(old self, moves) }
+
   for move in reverse moves {
     is_later = @session(move.group_id, move.lesson).starts < move.to.starts and now < move.to.starts
     if not is_later {
@@ -95,6 +180,24 @@ fn State.move_all(edit self, moves: [Move], now: Moment) {
 
 // Books each makeup again if it's in order with all that's been kept, and returns the others.
 fn State.keep_those_in_order(edit self, makeups: [Makeup], now: Moment) -> List<Loss> {
+  claim if old @is_valid() { @is_valid() }
+  claim @keeps_members_seats(old self)
+  claim every key: (Text, Int) {
+    @bookings.row(key) == (old @bookings).row(key)
+      or ((old @bookings).row(key) is none
+        and @bookings.row(key) is some(booking)
+        and makeups.has((key, booking)))
+  }
+
+  claim if succeeds {
+    every (key, booking) in makeups {
+      @bookings.row(key) == booking
+        or (@sessions.row((booking.group_id, key.1)) is some(session)
+          and @has_lesson_in_the_way(key.0, key.1, session)
+          and any loss in result { loss.key() == key and loss.is_makeup })
+    }
+  }
+
   var canceled = List<Loss>()
   for ((person_id, lesson), booking) in makeups {
     seat = booking.seat(lesson)
@@ -108,4 +211,90 @@ fn State.keep_those_in_order(edit self, makeups: [Makeup], now: Moment) -> List<
   }
 
   canceled
+}
+
+fn State.has_moved_any_session(self, earlier: State) -> Bool {
+  claim result == any key: (Text, Int) {
+    earlier.sessions.row(key) is some(was)
+      and @sessions.row(key) is some(it)
+      and it.starts != was.starts
+  }
+
+  @sessions.all().keys().any(key => {
+    earlier.sessions.get(key) is some(was)
+      and @sessions.get(key) is some(it)
+      and it.starts != was.starts
+  })
+}
+
+// It's marked as a makeup, unless they were booked in a session in which they held a seat.
+spec fn State.is_rightly_marked(self, loss: Loss) -> Bool {
+  loss.is_makeup
+    or (@bookings.row(loss.key()) is some(had)
+      and @seats.row((had.group_id, loss.lesson, loss.person_id))?.has_holder_left == false)
+}
+
+// The session is later than it was in `earlier`, and is still to come.
+pub spec fn State.has_moved(self, earlier: State, key: (Text, Int), now: Moment) -> Bool {
+  earlier.sessions.row(key) is some(was)
+    and @sessions.row(key) is some(session)
+    and was.starts < session.starts
+    and now < session.starts
+}
+
+// No session has been lost or added since `earlier`, and none has moved from an earlier day.
+pub spec fn State.only_moves_sessions(self, earlier: State, now: Moment) -> Bool {
+  every key: (Text, Int) {
+    @sessions.row(key) == earlier.sessions.row(key)
+      or (@has_moved(earlier, key, now)
+        and earlier.sessions.row(key) is some(was)
+        and not was.is_before_today(now))
+  }
+}
+
+// Each of these sessions, and any other that has changed since `earlier`, is on an open day.
+pub spec fn State.only_moves_to_open_days(self, earlier: State, moves: [Move]) -> Bool {
+  every move in moves { @is_on_open_day(move.key()) } and every key: (Text, Int) {
+    @sessions.row(key) == earlier.sessions.row(key) or @is_on_open_day(key)
+  }
+}
+
+// No seat has been added since `earlier`, and no member has lost theirs.
+pub spec fn State.keeps_members_seats(self, earlier: State) -> Bool {
+  every key: SeatKey {
+    if earlier.seats.row(key) is some(seat) {
+      seat.has_holder_left
+        or @regular_groups.row(key.2) != key.0
+        or @seats.row(key)?.has_holder_left == false
+    } else {
+      @seats.row(key) is none
+    }
+  }
+}
+
+// The same, except that a member may have gained a seat in a session that's still to come.
+pub spec fn State.only_adds_members_seats(self, earlier: State, now: Moment) -> Bool {
+  every key: SeatKey {
+    if earlier.seats.row(key) is some(seat) {
+      seat.has_holder_left
+        or @regular_groups.row(key.2) != key.0
+        or @seats.row(key)?.has_holder_left == false
+    } else {
+      @seats.row(key) is none
+        or (@regular_groups.row(key.2) == key.0
+          and @sessions.row((key.0, key.1)) is some(session)
+          and now < session.starts)
+    }
+  }
+}
+
+// Each booking that `earlier` didn't have is of a member's own seat, which nobody had.
+pub spec fn State.only_books_new_seats(self, earlier: State) -> Bool {
+  every key: (Text, Int) {
+    if @bookings.row(key) is some(booking) and earlier.bookings.row(key) != booking {
+      booking.holder_id == key.0
+        and @regular_groups.row(key.0) == booking.group_id
+        and not earlier.has_occupant(booking.seat(key.1))
+    }
+  }
 }

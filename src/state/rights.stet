@@ -52,6 +52,12 @@ spec fn State.is_free(self, seat: SeatKey) -> Bool {
   }
 }
 
+spec fn State.has_occupant(self, seat: SeatKey) -> Bool {
+  any person_id: Text {
+    @bookings.row((person_id, seat.1)) == Booking { group_id: seat.0, holder_id: seat.2 }
+  }
+}
+
 spec fn State.has_colleague_in(self, seat: SeatKey) -> Bool {
   any person_id: Text {
     person_id != seat.2

@@ -53,16 +53,12 @@ pub State is saved_state.Stored {
     // A holder who is a teacher may still cancel the session, or change the colleague's group. So
     // may they move sessions in a way that leaves the makeup out of order, or makes its list catch
     // up.
-    moves_sessions = not sessions.all_changes(before.sessions, (_, was, changed) => {
-      was is none or changed is none
-    })
-
     spares_visitors = bookings.all_changes(before.bookings, (key, ended, _) => {
       booking = ended else return true
       if booking.holder_id != tx.user_id or key.0 == tx.user_id { return true }
       session = sessions.get((booking.group_id, key.1)) else return true
       regular_groups.get(key.0) != before.regular_groups.get(key.0)
-        or (moves_sessions and after.clash(key.0, key.1, session) is not none)
+        or (after.has_moved_any_session(before) and after.is_out_of_order(key.0, key.1, session))
         or (before.has_begun(key.0, key.1, tx.now) and not session.has_started(tx.now))
     })
 
@@ -153,6 +149,7 @@ pub State is saved_state.Stored {
     // runs, too.
     if not tx.skips_proof {
       proved require if before.is_valid() { after.is_valid() }
+      proved require if before.are_closed_days_empty() { after.are_closed_days_empty() }
     }
   }
 

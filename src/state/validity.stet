@@ -6,7 +6,9 @@ pub spec fn State.is_valid(self) -> Bool {
   @is_in_order() and @are_groups_in_order() and @is_everyone_seated() and @is_no_seat_shared()
 }
 
-pub proof fn new_state_is_valid() { claim State {}.is_valid() }
+pub proof fn new_state_is_valid() {
+  claim State {}.is_valid() and State {}.are_closed_days_empty()
+}
 
 spec fn State.is_in_order(self) -> Bool {
   every person_id: Text {
@@ -55,5 +57,20 @@ spec fn State.is_no_seat_shared(self) -> Bool {
         other_id == key.0
       }
     }
+  }
+}
+
+// This isn't part of `is_valid`, since a closure is saved just before its sessions slide away.
+pub spec fn State.are_closed_days_empty(self) -> Bool {
+  every key: (Text, Int) { @is_on_open_day(key) }
+}
+
+pub spec fn State.is_on_open_day(self, key: (Text, Int)) -> Bool {
+  if @sessions.row(key) is some(session) { not @has_closure_on(session.day()) }
+}
+
+spec fn State.has_closure_on(self, day: time.Date) -> Bool {
+  any id: Text {
+    @closures.row(id) is some(closure) and closure.first_day <= day <= closure.last_day
   }
 }
