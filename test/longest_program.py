@@ -1,5 +1,5 @@
 #!/usr/bin/env python3
-# Gives the built server the most lessons that a group can have, and exchanges a seat among them.
+# Gives the built server the most lessons that a group can have, exchanges a seat, and moves them all.
 import json, os, subprocess, time, urllib.request, uuid
 
 URL = os.environ["URL"]
@@ -40,12 +40,21 @@ def exchange_a_seat():
     year = time.gmtime().tm_year + 2
     visitor, oak = add_group("oak", f"{year}-03-01")
     host, elm = add_group("elm", f"{year}-03-10")
-    call("sessions/postpone", seen=oak[0])
+    preview = call("sessions/preview_postponing", group_id=oak[0]["group"]["id"], lesson=1)
+    call("sessions/postpone", seen=oak[0], digest=preview["digest"])
     call("seats/give_up", person_id=host, seen=elm[500])
     plan = call("timetable/of", person_id=visitor)["plans"][500]
     call("seats/book_makeup", person_id=visitor, seen=plan["choices"][0]["session"])
     roster = call("rosters/one", group_id=elm[500]["group"]["id"], lesson=501)
     assert [it["member"]["name"] for it in roster["attending"]] == ["elm"] * 9 + ["oak"]
+
+    # The longest closure moves every session.
+    closing = {"first_day": f"{year}-03-01", "last_day": f"{year}-05-29", "reason": "Strike"}
+    preview = call("closures/preview", closing=closing)
+    assert len(preview["moved"]) == 2 * 999
+    call("closures/add", closing=closing, digest=preview["digest"])
+    schedules = [call("sessions/of_group", group_id=it[0]["group"]["id"]) for it in (oak, elm)]
+    assert schedules[0] + schedules[1] == preview["moved"]
 
 
 settings = {"ADMIN_EMAIL": "admin@example.com", "ADMIN_PASSWORD": "a-password", "SMTP": "log"}
