@@ -290,7 +290,7 @@ test "case 3 on the page: a press on an old preview changes nothing, and brings 
     tab.type("Last day (optional)", "")
     tab.click("Preview")
     expect tab.is_visible("Close Wed, Mar 10, 2027 (Holiday)?")
-    expect tab.texts(css("dialog h3")) == ["No makeup is canceled", "2 sessions move"]
+    expect tab.texts(css("dialog h3")) == ["2 sessions move", "No makeup is canceled"]
     expect tab.texts(css("dialog td:nth-child(3)")) == ["Wed, Mar 17, 2027", "Wed, Mar 24, 2027"]
 
     school.bo.give_up(school.session(school.elm, 2))

@@ -95,7 +95,7 @@ test "a makeup that a postponement puts out of order is named first, and then ca
     tab = school.teacher.open_tab("/groups/{school.elm}/lessons/2")
     tab.click("Change")
     tab.click("Postpone this session")
-    expect tab.texts(css("dialog h3")) == ["1 makeup is canceled", "2 sessions move"]
+    expect tab.texts(css("dialog h3")) == ["2 sessions move", "1 makeup is canceled"]
     expect tab.texts(css(".canceled li")) == ["Ann, lesson 2"]
     expect school.list(school.elm, 2) == ["Ann", "Bea"]
 

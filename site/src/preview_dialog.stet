@@ -29,8 +29,8 @@ pub view PreviewDialog(
   <dialog.Dialog class="preview" aria-label={question} on.close={on.close()}>
     <div class="stack">
       <h2>{question}</h2>
-      <CanceledList canceled={preview.canceled}/>
       <MovedTable moved={preview.moved}/>
+      <CanceledList canceled={preview.canceled}/>
     </div>
 
     // The table is outside the form, so that none of its controls can confirm.
