@@ -1,8 +1,8 @@
 # Notes
 
 ## Open questions
-- **Should a day be closable once a group has started two lessons on it?** Today it isn't, since the ticket refuses to move a session whose group, or someone on whose list, has started a later lesson. But a closure would move that later lesson too, so nothing would be out of order. For now the teacher can postpone the later one, and then close the day.
-- **Should someone who comes off a former group's list be put in their new group's seat?** Say Ann moves from Oak to Elm after Oak's lesson 1 has started, and that session then moves. Today she comes off its list and is told so. Her seat in Elm's lesson 1 stays free until she takes it back, since the ticket only has the moved session's list catch up.
+- **Should "I can come after all" cancel the makeup of another lesson that's in its way?** Say Ann has lesson 1 on March 9 and lesson 2 on the 10th, both as makeups, and can come on the 8th after all. Her own lesson 2 would then be before her lesson 1, which rule 1 forbids. Today it leaves that lesson as it is and says why, since the ticket only replaces makeups of the lessons on those days.
+- **Should it ask before it borrows a chair that shuts out another lesson?** Today it doesn't, since the ticket wants one step, and taking back one's own seat in the same session gives no warning either. Taking that chair from the lesson's own screen still asks.
 
 ## Rules that always hold
 1. A makeup falls after the employee's previous lesson and before their next one. So does a borrowed chair in their own group. Those lessons are the sessions that they actually attend, which may be makeups too, so a lesson with no seat sets no limit.
@@ -17,6 +17,8 @@
 10. The hourly limit on mail delays word of a chair that's still free, and never loses it.
 11. No session is ever on a closed day.
 12. A closure or a postponement loses no lesson, takes nobody out of a regular lesson of their present group, and cancels only the makeups that its preview named. It's done whole or not at all.
+13. Once "I'm away" is accepted, the person is on the list of no session on those days that has yet to start.
+14. After "I'm away" or "I can come after all", what the screen says has changed is exactly what did.
 
 ## Who may see and do what
 - **A visitor** can sign in or create an account, and sees nothing else.
@@ -48,13 +50,21 @@
 - When a chair comes free in a session that was full, whatever freed it, everyone who has no seat for that lesson and could use it gets a mail, at most once an hour for each session. That includes their own group's session, so a seat's holder is mailed when a colleague leaves it. The person who freed the chair isn't. The chair isn't held for them.
 - A mail that the hourly limit holds back is sent once the hour is up, even after a restart, if they then still have no seat for that lesson and could take a chair in that session. Otherwise it's dropped. One is sent however many were held back, and the next hour counts from it.
 
+### Away for several days
+- An employee enters a first and a last day on their first screen, or a teacher does on that person's. Both days count, with no last day it's just the first, and a last day before the first is refused. The days aren't remembered. Both buttons pass over sessions that have started.
+- "I'm away" gives up every seat that they have on those days, their own or borrowed. If one of those is the own seat of the teacher who presses, the whole press is refused, as rules 2 and 13 require.
+- "I can come after all" puts them in each of their group's sessions on those days, in place of any makeup of that lesson, however the seat was given up. They get their own seat, or another free chair there if a colleague has it. Someone who is already on the list stays where they are. Order is judged with all the makeups that it replaces gone.
+- It leaves a lesson as it is, and still does the others, if a colleague has their seat and no chair is free, if it would be out of order with a lesson that they keep, if their makeup of it has started, or if that makeup is in the own seat of the teacher who presses. The screen lists those apart, each with its reason.
+- The screen names each lesson that changed, with its group and date, and any makeup that it replaced, or says that none did. After a teacher's press, the person gets one notice and one mail that name the same, or none if nothing changed.
+- That mail also stands for word of any borrowed chair that they were taken out of, so they aren't mailed that it's free, and that session's hour counts from it. Everyone else hears of freed chairs as usual.
+
 ### Closing days and postponing
 - A *closure* has a first and a last day, and a reason of up to 40 characters that isn't blank. It begins today or later, lasts at most 90 days, counting both ends, and may overlap another. Removing it moves nothing back. The teacher's week marks each closed day with its reasons.
 - A run of new sessions skips closed days. Starting a run on one, or moving a session to one, is refused with the reason.
 - A *slot* is a session's date, times and room. A closure takes every group's slots on its days, and a postponement takes one slot from one group. The group's lessons then take the slots that remain, in order. When those run out, the slots of the seven days that ended with the group's last session repeat, week after week, skipping closed days. The change is refused if the clocks skip a repeated slot's time, as a run of new sessions is.
 - Lists move with their lessons, so a seat that was given up stays given up, as does one whose holder was marked absent.
-- A session that started today moves too, and one from an earlier day never does. The whole change is refused if its group, or someone who is on its list before the change, has started a later lesson.
-- That session's list catches up with each change of group since it started. Whoever has left the group comes off it, and a colleague who has their seat keeps it. A visitor who has changed group loses that makeup, unless they joined this group. Whoever has joined gets a seat.
+- A session that started today moves too, and one from an earlier day never does. The whole change is refused if its group, or someone who is on its list before the change, has started a later lesson. So a day can't be closed once a group has started two lessons on it, unless the teacher first postpones the later one.
+- That session's list catches up with each change of group since it started. Whoever has left the group comes off it, and a colleague who has their seat keeps it. A visitor who has changed group loses that makeup, unless they joined this group. Whoever has joined gets a seat. Someone who comes off a former group's list takes their new group's seat back themselves.
 - Makeups are judged once every session has moved. Each person keeps the lessons that have started, and those with their own group, even in a borrowed chair. Their other makeups are taken lowest lesson first, and each is kept if it's in order with all that's been kept. The rest are canceled, which doesn't take a seat back.
 - The exception is a lesson in which someone has just been given a seat by that catching up. Its makeup is judged before their others, and if it's canceled they start out in the new seat, as rule 9 says.
 - The teacher first sees each moved session's new slot, and each makeup that would be canceled, by person and lesson. If either list is different by the time that they confirm, nothing changes, and they're shown the new one.
