@@ -56,7 +56,7 @@
 - "I can come after all" puts them in each of their group's sessions on those days, in place of any makeup of that lesson, however the seat was given up. They get their own seat, or another free chair there if a colleague has it. Someone who is already on the list stays where they are. Order is judged with all the makeups that it replaces gone.
 - It leaves a lesson as it is, and still does the others, if a colleague has their seat and no chair is free, if it would be out of order with a lesson that they keep, if their makeup of it has started, or if that makeup is in the own seat of the teacher who presses. The screen lists those apart, each with its reason.
 - The screen names each lesson that changed, with its group and date, and any makeup that it replaced, or says that none did. After a teacher's press, the person gets one notice and one mail that name the same, or none if nothing changed.
-- That mail also stands for word of any borrowed chair that they were taken out of, so they aren't mailed that it's free, and that session's hour counts from it. Everyone else hears of freed chairs as usual.
+- So someone whom a teacher enters as away isn't also mailed that the chairs they've just left are free, even borrowed ones. Everyone else hears of those as usual.
 
 ### Closing days and postponing
 - A *closure* has a first and a last day, and a reason of up to 40 characters that isn't blank. It begins today or later, lasts at most 90 days, counting both ends, and may overlap another. Removing it moves nothing back. The teacher's week marks each closed day with its reasons.

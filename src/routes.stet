@@ -15,6 +15,7 @@ import ./seats
 import ./sessions
 import ./state { database }
 import ./timetable
+import ./vacations
 
 // To keep one user from filling the server, add `calls_per_tenant` (`stet doc OVERLOAD`).
 pub fn config() -> http.Config {
@@ -36,6 +37,7 @@ pub fn add(edit router: backend.Router) {
   seats.add_routes(edit router)
   sessions.add_routes(edit router)
   timetable.add_routes(edit router)
+  vacations.add_routes(edit router)
   backend.add_sign_out(edit router, database)
   router.background(() => account_mail.send_codes(database))
   router.background(() => account_mail.send_links(database))

@@ -16,6 +16,7 @@ part state/rights
 part state/rules
 part state/seating
 part state/shutting_out
+part state/time_away
 part state/validity
 
 import calls

@@ -131,8 +131,7 @@ pub fn State.take_back(edit self, learner: Learner, group_id: Str, lesson: Int, 
 // Frees the learner's seat, unless it's one that the caller has lent them. Otherwise a teacher who
 // takes lessons could move a colleague out of their seat, and then take it back.
 fn State.vacate_for(edit self, learner: Learner, lesson: Int, now: Moment) {
-  holder_id = @bookings.get((learner.id, lesson))?.holder_id
-  if holder_id == learner.caller_id and learner.id != learner.caller_id {
+  if @is_in_callers_seat(learner, lesson) {
     fail calls.forbidden(
       if @place(learner, lesson)?.is_makeup == true {
         "You can't cancel a makeup that uses your own seat."
@@ -143,6 +142,11 @@ fn State.vacate_for(edit self, learner: Learner, lesson: Int, now: Moment) {
   }
 
   @vacate(learner.id, lesson, now)
+}
+
+fn State.is_in_callers_seat(self, learner: Learner, lesson: Int) -> Bool {
+  holder_id = @bookings.get((learner.id, lesson))?.holder_id
+  holder_id == learner.caller_id and learner.id != learner.caller_id
 }
 
 // Frees the seat that the person has for this lesson.
