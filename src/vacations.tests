@@ -176,3 +176,22 @@ test "a teacher can't enter someone as away from the teacher's own seat, so noth
     expect changed(school.teacher.send(press)) == [(1, 1, none), (2, 10, none)]
   })
 }
+
+test "someone who is entered as away isn't also mailed that the chair they'd borrowed is free" {
+  play(() => {
+    school = open_school()
+    elm = school.session(school.elm, 2)
+    lend(school.bo, school.ann, elm)
+    since = quiet_checkpoint()
+    _ = school.teacher.send(Server.vacations.go_away(school.ann.id, in_march(8, 15)))
+    wait(2h)
+    expect subjects("ann", since) == ["A change to your French lessons"]
+    expect subjects("bo", since) == ["A chair is free for lesson 2"]
+
+    // The days aren't remembered, so she hears of the next one.
+    school.bo.take_back(elm)
+    school.bea.give_up(elm)
+    wait(1m)
+    expect subjects("ann", since)[1..] == ["A chair is free for lesson 2"]
+  })
+}

@@ -14,6 +14,8 @@ fn State.announce_openings(edit self, edit tx: saved_state.Tx, earlier: State) {
       }
     }
   }
+
+  for id in @going_away.all().keys() { @going_away.remove(id) }
 }
 
 // Each is a group's id and a lesson.
@@ -43,7 +45,7 @@ fn State.is_full(self, group_id: Str, lesson: Int) -> Bool {
 fn State.announce(edit self, edit tx: saved_state.Tx, earlier: State, group_id: Str, lesson: Int) {
   for id in @regular_groups.all().keys() {
     has_just_left_it = earlier.bookings.get((id, lesson)) == Booking { group_id, holder_id: id }
-    if id == tx.user_id or has_just_left_it { continue }
+    if id == tx.user_id or has_just_left_it or @going_away.has(id) { continue }
     @alert_if_waiting(edit tx, (id, group_id, lesson))
   }
 }

@@ -24,6 +24,7 @@ pub State is saved_state.Stored {
       bookings,
       alerted_at: _,
       held_alerts: _,
+      going_away: _,
     } = after
 
     is_teacher = tx.role >= Role.teacher.rank()

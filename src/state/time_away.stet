@@ -9,6 +9,7 @@ fn Period.has_coming(self, session: Session, now: Moment) -> Bool {
 }
 
 pub fn State.go_away(edit self, learner: Learner, period: Period, now: Moment) {
+  @going_away.put(learner.id, true)  // so that they aren't offered the chairs that this frees
   for lesson in @booked_lessons(learner) {
     session = @attended(learner.id, lesson) else continue
     if not period.has_coming(session, now) { continue }
