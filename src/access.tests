@@ -12,6 +12,7 @@ import ./school { Employee, add_group, enrolled, open_school }
 import ./seats
 import ./sessions { SessionLabel, march }
 import ./reset
+import ./vacations { in_march }
 
 // This fails if a user can see or change what's another's, or use what's only for staff. It finds
 // each export by itself.
@@ -117,6 +118,12 @@ fn try_session_calls(client: TestClient, person_id: Str, session: SessionLabel) 
   ] {
     _ = client.post_call(call)
   }
+
+  days = in_march(session.slot.date.day)
+  _ = client.post_call(Server.vacations.come_back(person_id, days))
+  _ = client.post_call(Server.vacations.go_away(person_id, days))
+  closing = Closing { first_day: days.first_day, last_day: none, reason: "Holiday" }
+  _ = client.post_call(Server.closures.add(closing, ""))
 }
 
 // List what a lower role may use after `except`, so that a route that's added later is refused too.
@@ -155,6 +162,8 @@ fn learner_with_history(teacher: TestClient, name: Str) -> Employee {
   other = teacher.send(Server.sessions.of_group(other_id))
   learner.give_up(own[0])
   learner.take_back(own[0])
+  _ = learner.client.send(Server.vacations.go_away(learner.id, in_march(2, 9)))
+  _ = learner.client.send(Server.vacations.come_back(learner.id, in_march(2, 9)))
   host.give_up(other[1])
   learner.book(other[1])
   _ = teacher.send(Server.sessions.change(own_id, 3, Edit.of(march(16), march(17))))

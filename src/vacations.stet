@@ -21,7 +21,10 @@ fn Days.checked(self) -> Period {
 // The list that someone has come off for a lesson, and the one that they've been put on.
 pub data Change { key lesson: Int, left: SessionLabel?, joined: SessionLabel? }
 
-pub data Outcome { changes: List<Change> }
+// A session of their group's that they couldn't be put back in.
+pub data Refusal { session: SessionLabel, reason: Text }
+
+pub data Outcome { changes: List<Change>, refusals: List<Refusal> = [] }
 
 export mutation go_away(
   user: User,
@@ -34,8 +37,27 @@ export mutation go_away(
   before = copy db
   db.go_away(learner, days.checked(), tx.now)
   changes = changes_between(before, db, learner)
-  tell_of(edit db, edit tx, learner, changes)
+  tell_of(edit db, edit tx, learner, "taken you off", changes)
   Outcome { changes }
+}
+
+export mutation come_back(
+  user: User,
+  edit db: State,
+  edit tx: Tx,
+  person_id: Text,
+  days: Days,
+) -> Outcome {
+  learner = db.learner(user, person_id)
+  before = copy db
+  refusals = db.come_back(learner, days.checked(), tx.now).map(it => Refusal {
+    session: sessions.label(db, it.group_id, it.lesson),
+    reason: it.obstacle.reason(it.lesson),
+  })
+
+  changes = changes_between(before, db, learner)
+  tell_of(edit db, edit tx, learner, "put you on", changes)
+  Outcome { changes, refusals }
 }
 
 // This compares the rows, so it can't differ from what was done.
@@ -54,13 +76,17 @@ fn session_of(db: State, learner: Learner, lesson: Int) -> SessionLabel? {
   sessions.label(db, place.group_id, lesson)
 }
 
-fn tell_of(edit db: State, edit tx: Tx, learner: Learner, changes: [Change]) {
+fn tell_of(edit db: State, edit tx: Tx, learner: Learner, deed: Str, changes: [Change]) {
   if changes.is_empty() { return }
-  lessons = changes.filter_map(it => it.left).map(it => "lesson {it.phrase()}")
-  notices.tell(
-    edit db,
-    edit tx,
-    learner.id,
-    "The teacher has taken you off the list for {lessons.join("; ")}.",
-  )
+  lessons = changes.map(it => it.phrase()).join("; ")
+  notices.tell(edit db, edit tx, learner.id, "The teacher has {deed} the list for {lessons}.")
+}
+
+fn Change.phrase(self) -> Text {
+  session = @joined else @left else panic("a change has a session")
+  if @joined is not none and @left is some(makeup) {
+    return "lesson {session.phrase()}, in place of lesson {makeup.phrase()}"
+  }
+
+  "lesson {session.phrase()}"
 }

@@ -1,6 +1,7 @@
 // The numbered cases are those of the ticket that added vacations. school.tests has the schedule.
 import calls { Edit, Seen }
-import server/scenarios { Checkpoint, checkpoint, last_as_reply, wait }
+import tasks
+import server/scenarios { Checkpoint, checkpoint, wait }
 import ../share/slots { Slot }
 import ./account { mailed_line }
 import ./main { play }
@@ -20,6 +21,14 @@ pub fn in_march(first_day: Int, last_day: Int? = none) -> Days {
 
 fn away(employee: Employee, days: Days) -> Outcome {
   employee.client.send(Server.vacations.go_away(employee.id, days))
+}
+
+fn back(employee: Employee, days: Days) -> Outcome {
+  employee.client.send(Server.vacations.come_back(employee.id, days))
+}
+
+fn reasons(outcome: Outcome) -> List<(Int, Text)> {
+  outcome.refusals.map(it => (it.session.lesson, it.reason))
 }
 
 // Each change's lesson, and the days of March of the sessions that were left and joined.
@@ -73,6 +82,16 @@ test "case 1: being away gives up each seat on those days, both ends included" {
   })
 }
 
+test "case 2: coming after all takes back just the seats on those days" {
+  play(() => {
+    school = open_school()
+    _ = away(school.ann, in_march(8, 15))
+    outcome = back(school.ann, in_march(8, 14))
+    expect changed(outcome) == [(2, none, 8)] and reasons(outcome) == []
+    expect school.list(school.oak, 2) == ["Al", "Ann"] and seated_on(school.ann) == [1, 8, none]
+  })
+}
+
 test "case 3: being away goes by the day of the seat that they have, even a borrowed one" {
   play(() => {
     school = open_school()
@@ -80,6 +99,17 @@ test "case 3: being away goes by the day of the seat that they have, even a borr
     expect changed(away(school.ann, in_march(8))) == []
     expect changed(away(school.ann, in_march(9, 14))) == [(2, 10, none)]
     expect seated_on(school.ann) == [1, none, 15]
+  })
+}
+
+test "case 4: coming after all replaces a makeup" {
+  play(() => {
+    school = open_school()
+    lend(school.bo, school.ann, school.session(school.elm, 2))
+    outcome = back(school.ann, in_march(1, 31))
+    expect changed(outcome) == [(2, 10, 8)] and reasons(outcome) == []
+    expect school.list(school.oak, 2) == ["Al", "Ann"] and school.list(school.elm, 2) == ["Bea"]
+    expect free_chairs(school, school.elm, 2) == 1
   })
 }
 
@@ -136,6 +166,12 @@ test "case 8: days that are backward are refused, and so is a colleague's press"
     expect school.al.client.send(Server.vacations.go_away(school.ann.id, in_march(8, 15))) fails e
       and e.kind is :not_found
     expect seated_on(school.ann) == [1, 8, 15]
+
+    _ = away(school.ann, in_march(8, 15))
+    expect back(school.ann, in_march(15, 8)) fails e and e.kind is :invalid
+    expect school.al.client.send(Server.vacations.come_back(school.ann.id, in_march(8, 15))) fails e
+      and e.kind is :not_found
+    expect seated_on(school.ann) == [1, none, none]
   })
 }
 
@@ -193,5 +229,121 @@ test "someone who is entered as away isn't also mailed that the chair they'd bor
     school.bea.give_up(elm)
     wait(1m)
     expect subjects("ann", since)[1..] == ["A chair is free for lesson 2"]
+  })
+}
+
+test "a teacher's press to come after all names each lesson, and the makeup that it replaces" {
+  play(() => {
+    school = open_school()
+    lend(school.bo, school.ann, school.session(school.elm, 2))
+    school.ann.give_up(school.session(school.oak, 3))
+    since = quiet_checkpoint()
+    for _ in 0..2 {
+      _ = school.teacher.send(Server.vacations.come_back(school.ann.id, in_march(1, 31)))
+    }
+
+    wait(2h)
+    expect notices_of(school.ann) == [
+      "The teacher has put you on the list for lesson 2 with Oak on Mon, Mar 8, in place of lesson 2 with Elm on Wed, Mar 10; lesson 3 with Oak on Mon, Mar 15.",
+    ]
+    expect subjects("ann", since) == ["A change to your French lessons"]
+    expect subjects("bo", since) == ["A chair is free for lesson 2"]
+  })
+}
+
+test "a seat that a colleague has taken stays theirs, and another is borrowed if one is free" {
+  play(() => {
+    school = open_school()
+    oak = school.session(school.oak, 2)
+    _ = away(school.ann, in_march(8, 15))
+    school.bo.book(oak)
+    outcome = back(school.ann, in_march(8, 15))
+    expect changed(outcome) == [(3, none, 15)]
+    expect reasons(outcome) == [(2, "A colleague has taken this seat, so it can't be taken back.")]
+
+    school.al.give_up(oak)
+    expect changed(back(school.ann, in_march(8, 15))) == [(2, none, 8)]
+    expect school.list(school.oak, 2) == ["Ann", "Bo"]
+
+    // She's on the list already, so she stays in Al's seat when hers comes free.
+    school.bo.give_up(oak)
+    expect back(school.ann, in_march(8, 15)) == Outcome { changes: [] }
+    expect school.al.take_back(oak) fails _
+  })
+}
+
+test "makeups that are in each other's way are replaced together, be they late or early" {
+  play(() => {
+    school = open_school()
+    for lesson in [3, 2, 1] {
+      lend(school.cy, school.ann, school.session(school.fir, lesson))
+    }
+
+    for lesson in [1, 2, 3] { school.cy.book(school.session(school.oak, lesson)) }
+
+    // Ann and Cy have each other's seats, so Cy borrows Di's.
+    di = enrolled(school.teacher, "Di", school.fir)
+    _ = away(di, in_march(1, 31))
+    expect changed(back(school.cy, in_march(1, 31))) == [(1, 1, 9), (2, 8, 16), (3, 15, 23)]
+    expect changed(back(school.ann, in_march(1, 31))) == [(1, 9, 1), (2, 16, 8), (3, 23, 15)]
+  })
+}
+
+test "a lesson isn't put back if a makeup that stays would then be out of order" {
+  play(() => {
+    school = open_school()
+    lend(school.bo, school.ann, school.session(school.elm, 2))
+    lend(school.cy, school.ann, school.session(school.fir, 1))
+    school.ann.give_up(school.session(school.oak, 3))
+    outcome = back(school.ann, in_march(8, 15))
+    expect changed(outcome) == [(3, none, 15)]
+    expect reasons(outcome) == [(2, "Lesson 2 has to come after lesson 1.")]
+    expect seated_on(school.ann) == [9, 10, 15]
+  })
+}
+
+test "coming after all passes over a session that has started, and a lesson that they've had" {
+  play(() => {
+    school = open_school()
+    _ = away(school.ann, in_march(1, 8))
+    school.bo.book(school.session(school.oak, 1))
+    wait(8h + 30m)
+    expect changed(back(school.ann, in_march(1, 31))) == [(2, none, 8)]
+    outcome = back(school.bo, in_march(1, 31))
+    expect changed(outcome) == []
+    expect reasons(outcome) == [(1, "The session booked for lesson 1 has already started.")]
+  })
+}
+
+test "a teacher's press to come after all leaves a makeup in the teacher's own seat" {
+  play(() => {
+    school = open_school()
+    tess = anns_host(school)
+    school.ann.give_up(school.session(school.oak, 3))
+    outcome = tess.client.send(Server.vacations.come_back(school.ann.id, in_march(1, 31)))
+    expect changed(outcome) == [(3, none, 15)]
+    expect reasons(outcome) == [(2, "You can't move a colleague out of your own seat.")]
+    expect seated_on(school.ann) == [1, 10, 15]
+  })
+}
+
+test "if a holder comes back just as a colleague books, one gets the seat and both are told right" {
+  play(() => {
+    school = open_school()
+    oak = school.session(school.oak, 2)
+    _ = away(school.ann, in_march(8, 15))
+    simulate(only: [], () => {
+      were_seated = tasks.map_index(2, i => {
+        if i == 0 {
+          return changed(back(school.ann, in_march(8, 15))).has((2, none, 8))
+        }
+
+        school.bo.client.post_call(Server.seats.book_makeup(school.bo.id, Seen.of(oak))).status()
+          == 200
+      })
+
+      expect were_seated[0] != were_seated[1]
+      expect school.list(school.oak, 2) == ["Al", if were_seated[0] { "Ann" } else { "Bo" }]
+    })
   })
 }

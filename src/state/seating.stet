@@ -39,6 +39,7 @@ pub type Obstacle =
   | no_chair
   | started
   | already_attended
+  | in_callers_seat
   | out_of_order(other_lesson: Int)
 
 pub fn Obstacle.reason(self, lesson: Int) -> Text {
@@ -51,6 +52,7 @@ pub fn Obstacle.reason(self, lesson: Int) -> Text {
     :no_chair => "There's no free chair left in that session."
     :started => "That session has already started."
     :already_attended => "The session booked for lesson {lesson} has already started."
+    :in_callers_seat => "You can't move a colleague out of your own seat."
     :out_of_order(other) => "Lesson {lesson} has to come {side_word(lesson, other)} lesson {other}."
   }
 }
@@ -136,7 +138,7 @@ fn State.vacate_for(edit self, learner: Learner, lesson: Int, now: Moment) {
       if @place(learner, lesson)?.is_makeup == true {
         "You can't cancel a makeup that uses your own seat."
       } else {
-        "You can't move a colleague out of your own seat."
+        Obstacle.in_callers_seat.reason(lesson)
       }
     )
   }
