@@ -59,6 +59,7 @@ main:has(.lessons) { max-width: 52rem }
 @media (max-width: 30rem) { .lessons .leaf { display: none } }
 .away .leaf { --tint: var(--muted-foreground); border-style: dashed }
 .away .when { text-decoration: line-through }
+.vacation .card { --gap: .5rem }
 
 /* Signing in. */
 .welcome { display: grid; grid-template-columns: repeat(auto-fit, minmax(min(20rem, 100%), 1fr)); gap: 2rem 4rem; align-items: center; align-content: center; max-width: 60rem; min-height: 100dvh; margin-inline: auto; padding: 1.5rem }

@@ -1,6 +1,7 @@
 // The numbered cases are those of the ticket that added vacations. school.tests has the schedule.
 import calls { Edit, Seen }
 import tasks
+import test_tabs { BrowserTab, css }
 import server/scenarios { Checkpoint, checkpoint, wait }
 import ../share/slots { Slot }
 import ./account { mailed_line }
@@ -345,5 +346,78 @@ test "if a holder comes back just as a colleague books, one gets the seat and bo
       expect were_seated[0] != were_seated[1]
       expect school.list(school.oak, 2) == ["Al", if were_seated[0] { "Ann" } else { "Bo" }]
     })
+  })
+}
+
+fn press_for(tab: BrowserTab, button: Str, first_day: Str, last_day: Str = "") {
+  tab.type("First day", first_day)
+  tab.type("Last day (optional)", last_day)
+  tab.click(button)
+}
+
+fn report(tab: BrowserTab) -> List<Text> { tab.texts(css(".vacation :is(h3, li)")) }
+
+test "the first screen names each lesson that a press changed, or says that none did"
+    with test_tabs {
+  play(() => {
+    school = open_school()
+    tab = school.ann.client.open_tab("/")
+    press_for(tab, "I'm away", "2027-03-08", "2027-03-15")
+    expect report(tab) == [
+      "2 lessons changed",
+      "Gave up lesson 2: Mon, Mar 8, 12:00–13:00 Oak",
+      "Gave up lesson 3: Mon, Mar 15, 12:00–13:00 Oak",
+    ]
+    expect tab.texts(css(".coming .badge")) == ["Needs a makeup", "Needs a makeup"]
+    tab.click("I'm away")
+    expect report(tab) == ["Nothing changed"]
+
+    press_for(tab, "I can come after all", "2027-03-08")
+    expect report(tab) == ["1 lesson changed", "Back in lesson 2: Mon, Mar 8, 12:00–13:00 Oak"]
+
+    press_for(tab, "I'm away", "2027-03-15", "2027-03-08")
+    expect tab.is_visible("The last day can't be before the first.") and report(tab) == []
+    expect seated_on(school.ann) == [1, 8, none]
+  })
+}
+
+test "a teacher presses on someone's own screen, and sees what was replaced and what couldn't be"
+    with test_tabs {
+  play(() => {
+    school = open_school()
+    lend(school.bo, school.ann, school.session(school.elm, 2))
+    tab = school.teacher.open_tab("/people/{school.ann.id}")
+    press_for(tab, "I'm away", "2027-03-15")
+    school.bea.book(school.session(school.oak, 3))
+    press_for(tab, "I can come after all", "2027-03-01", "2027-03-31")
+    expect report(tab) == [
+      "1 lesson changed",
+      "Back in lesson 2: Mon, Mar 8, 12:00–13:00 Oak The makeup with Elm on Wed, Mar 10 is canceled.",
+      "Couldn't be put back",
+      "Lesson 3: Mon, Mar 15, 12:00–13:00 Oak A colleague has taken this seat, so it can't be taken back.",
+    ]
+    expect seated_on(school.ann) == [1, 8, none] and notices_of(school.ann).size == 2
+  })
+}
+
+test "if the reply is lost, the screen still names what the press changed" with test_tabs {
+  play(() => {
+    tab = open_school().ann.client.open_tab("/")
+    tab.set_network(:lost_reply(1))
+    press_for(tab, "I'm away", "2027-03-08")
+    wait(20s)
+    expect report(tab) == ["1 lesson changed", "Gave up lesson 2: Mon, Mar 8, 12:00–13:00 Oak"]
+  })
+}
+
+test "Enter in a date field presses neither button, and someone with no group has no form"
+    with test_tabs {
+  play(() => {
+    school = open_school()
+    tab = school.ann.client.open_tab("/")
+    tab.type("First day", "2027-03-08")
+    tab.press_in("First day", "enter")
+    expect report(tab) == [] and seated_on(school.ann) == [1, 8, 15]
+    expect not enrolled(school.teacher, "Di", none).client.open_tab("/").is_visible("I'm away")
   })
 }

@@ -1,7 +1,9 @@
-// Someone's lessons: the next one, the closed days, all that are to come, and those that are over.
+// Someone's lessons: the next one, the closed days, the form for a vacation, all that are to come,
+// and those that are over.
 import ../../src/timetable { Plan, Timetable }
 import ./closure_parts { ClosureList }
 import ./session_parts { DateLeaf, SessionLine }
+import ./vacation_form { VacationForm }
 
 pub view LessonList(timetable: Timetable) {
   live coming = timetable.plans.filter(plan => not plan.is_past)
@@ -11,6 +13,7 @@ pub view LessonList(timetable: Timetable) {
     <NextLesson plan={next}/>
   }
   <ClosureList closures={timetable.closures}/>
+  if timetable.group is not none { <VacationForm person_id={timetable.person_id}/> }
   if @coming.is_empty() {
     if timetable.group is not none {
       <p class="empty">"No more lessons are on the schedule yet."</p>
