@@ -22,6 +22,7 @@ import ./seats
 import ./sessions { SessionLabel, march }
 import ./sliding { Preview }
 import ./timetable
+import ./vacations { Change, Days, Outcome }
 
 // These are in the order that a list has them.
 const names: List<Text> = ["Admin", "bo", "Cy", "Di", "Ed", "Fay", "Gil"]
@@ -40,6 +41,7 @@ table weight(deed: Deed) -> F64 {
   :mark_absent or :mark_present or :join or :postpone or :wait => 2.0
   :leave or :cancel or :cancel_from => 0.5
   :close or :reopen                 => 0.0  // The stormy histories have these.
+  :go_away or :come_back            => 0.0  // The vacation histories have these.
 }
 
 // Every session is on a Monday morning, so they often touch or overlap, even once postponed.
@@ -108,6 +110,10 @@ data Case {
   cancels_makeup: Bool = false,
   adds_chair: Bool = false,
   removes_chair: Bool = false,
+  changes_several: Bool = false,
+  // Why the button for one lesson would refuse a seat that this step does, or doesn't, put back.
+  overcomes: Refusal? = none,
+  is_stopped_by: Refusal? = none,
 }
 
 fn case_of(school: Model, step: Step) -> Case {
@@ -125,6 +131,21 @@ fn case_of(school: Model, step: Step) -> Case {
     found.removes_chair = had.any(it => not has.has(it))
   }
 
+  if step.deed is :go_away | :come_back and found.refusal is none {
+    next = school.after(step)
+    found.cancels_makeup = not next.makeups_lost_since(school).is_empty()
+    found.changes_several = changed_lessons(school, next, step.person).size > 1
+    for (group, lesson) in school.sessions_during(step) {
+      if step.deed is :go_away or group != school.groups.get(step.person) { continue }
+      if school.chair_of(step.person, lesson)?.group == group { continue }
+      alone = school.refusal(Step { ..step, deed: :take_back, group, lesson }) else continue
+      is_back = next.chair_of(step.person, lesson)?.group == group
+      if is_back { found.overcomes = alone } else { found.is_stopped_by = alone }
+    }
+
+    return found
+  }
+
   // They have, or would then have, a colleague's seat in their own group.
   if found.refusal is none {
     found.is_borrowing_at_home = [copy school, school.after_trying(step)].any(it => {
@@ -135,6 +156,11 @@ fn case_of(school: Model, step: Step) -> Case {
   }
 
   found
+}
+
+fn changed_lessons(before: Model, after: Model, person: Int) -> List<Int> {
+  lessons = List.filled_by(lesson_count, i => i + 1)
+  lessons.filter(it => before.chair_of(person, it)?.group != after.chair_of(person, it)?.group)
 }
 
 fn holdings(school: Model) -> List<(Int, Int, Int)> {
@@ -266,6 +292,51 @@ fn draw_stormy_history(seed: Int) -> List<Step> {
   steps
 }
 
+table vacation_weight(deed: Deed) -> F64 {
+  :book                  => 14.0
+  :go_away or :come_back => 7.0
+  :give_up               => 3.0
+  else                   => 0.4
+}
+
+// It's about a few days near today, which are sometimes backward.
+fn draw_vacation_step(edit rng: Rng, school: Model, deed: Deed) -> Step {
+  var step = draw_stormy_step(edit rng, school, deed)
+  if deed is :go_away | :come_back {
+    step.span.ends = max(0, step.span.ends + minutes_per_day * [-1, 0, 1, 2, 4, 9][rng.below(6)])
+  }
+
+  step
+}
+
+// Each group has a lesson a day, and starts a day after the previous group. Of the steps that are
+// drawn, it takes the one whose case has been the rarest.
+fn draw_vacation_history(seed: Int) -> List<Step> {
+  var rng = random.new(seed), steps = opening_steps(), school = empty_school
+  for edit step in steps {
+    if step.deed is :add {
+      delay = minutes_per_day * (step.group + step.lesson - 1)
+      step.span = Span { starts: step.span.starts + delay, ends: step.span.ends + delay }
+    }
+
+    school = school.after(step)
+  }
+
+  var tally = Map<Case, Int>()
+  while steps.size < history_length {
+    deed = Deed.all[rng.weighted(Deed.all.map(vacation_weight)) else panic("there are weights")]
+    drawn = List.filled_by(30, _ => draw_vacation_step(edit rng, school, deed))
+    useful = drawn.filter(it => deed is :go_away | :come_back or school.after_trying(it) != school)
+    step = useful.min_by(it => tally.get(case_of(school, it)) else 0) else continue
+    found = case_of(school, step)
+    tally.get_or_insert(found, 0) += if found.refusal is none { 1 } else { 4 }
+    school = school.after_trying(step)
+    steps.push(step)
+  }
+
+  steps
+}
+
 fn slot_of(span: Span) -> Slot {
   Slot {
     date: march(1).date.plus_days(span.starts / minutes_per_day) else panic("no such day"),
@@ -301,10 +372,14 @@ fn Cast.send(self, school: Model, step: Step) {
   (client, id) = (@people[step.caller].client, @people[step.person].id)
   session = @label(school, step.group, step.lesson)
   (seen, group_id, slot) = (Seen.of(session), session.group.id, slot_of(step.span))
+  last_day = slot_of(Span { ..step.span, starts: step.span.ends }).date
+  days = Days { first_day: slot.date, last_day }
   match step.deed {
     :give_up => client.send(Server.seats.give_up(id, seen))
     :take_back => client.send(Server.seats.take_back(id, seen))
     :book => client.send(Server.seats.book_makeup(id, seen, school.shut_out_by(step)))
+    :go_away => @check_outcome(school, step, client.send(Server.vacations.go_away(id, days)))
+    :come_back => @check_outcome(school, step, client.send(Server.vacations.come_back(id, days)))
     :mark_absent => client.send(Server.rosters.mark_absent(id, seen))
     :mark_present => client.send(Server.rosters.mark_present(id, seen))
     :join => client.send(Server.people.set_group(id, group_id))
@@ -318,7 +393,6 @@ fn Cast.send(self, school: Model, step: Step) {
       client.send(Server.sessions.postpone(seen, preview.digest))
     }
     :close => {
-      last_day = slot_of(Span { ..step.span, starts: step.span.ends }).date
       closing = Closing { first_day: slot.date, last_day, reason: "Snowstorm" }
       preview = client.send(Server.closures.preview(closing))
       @check_preview(school, step, preview)
@@ -344,6 +418,28 @@ fn Cast.check_preview(self, school: Model, step: Step, preview: Preview) {
   expect (step, preview.moved) == (step, moved.sorted().map(key => @label(next, key.0, key.1)))
   expect (step, preview.canceled.map(it => (it.member.name, it.lesson)))
     == (step, next.makeups_lost_since(school).map(it => (names[it.0], it.1)))
+}
+
+// It names each lesson that changed, and each of their group's sessions that they're still not in.
+fn Cast.check_outcome(self, school: Model, step: Step, outcome: Outcome) {
+  (next, person) = (school.after_trying(step), step.person)
+  changes = changed_lessons(school, next, person).map(lesson => Change {
+    lesson,
+    left: school.chair_of(person, lesson).map(it => @label(school, it.group, lesson)),
+    joined: next.chair_of(person, lesson).map(it => @label(next, it.group, lesson)),
+  })
+
+  expect (step, outcome.changes) == (step, changes)
+  missing = (school.sessions_during(step) catch _ { panic("the days are backward") }).filter(
+    ((group, lesson)) => {
+      step.deed is :come_back
+        and group == next.groups.get(person)
+        and next.chair_of(person, lesson)?.group != group
+    }
+  )
+
+  expect (step, outcome.refusals.map(it => it.session))
+    == (step, missing.map(key => @label(next, key.0, key.1)))
 }
 
 fn instant_at(minutes: Int) -> Moment {
@@ -515,6 +611,12 @@ test "in stormy weeks, the server previews, moves, cancels and tells just what t
   play(() => compare_with_model(draw_stormy_history(seed)))
 }
 
+test "with vacations, the server changes, reports and mails just what the model does" (seed: u32)
+    with scenarios {
+  set_time_limit(5m)
+  play(() => compare_with_model(draw_vacation_history(seed)))
+}
+
 // Otherwise a change to the drawing could leave the test above with nothing to find.
 test "the histories reach the cases that matter" {
   set_time_limit(2m)
@@ -552,7 +654,7 @@ test "the histories reach the cases that matter" {
   expect wanted.filter(it => not reached.has(it)) == []
   expect Deed.all.filter(
     deed => not reached.keys().any(it => it.deed == deed and it.refusal is none)
-  ) == [:close, :reopen]
+  ) == [:go_away, :come_back, :close, :reopen]
 }
 
 test "the busy histories hold mail back, and then send some and drop some" {
@@ -600,4 +702,30 @@ test "the stormy histories cancel makeups, catch lists up, and meet each refusal
   }
 
   expect wanted.filter(it => not reached.has(it)) == []
+}
+
+test "the vacation histories meet each thing that's in the way of coming back, and each refusal" {
+  set_time_limit(2m)
+  var reached = Set<Case>()
+  for seed in 0..20 {
+    var school = empty_school
+    for step in draw_vacation_history(seed) {
+      _ = reached.add(case_of(school, step))
+      school = school.after_trying(step)
+    }
+  }
+
+  cases = reached.keys()
+  for deed in [Deed.go_away, :come_back] {
+    expect reached.has(Case { deed, cancels_makeup: true, changes_several: true })
+    expect reached.has(Case { deed, refusal: :backward_days })
+    expect reached.has(Case { deed, refusal: :not_their_lessons })
+  }
+
+  expect reached.has(Case { deed: :go_away, refusal: :in_callers_seat })
+  expect [Refusal.seat_taken, :out_of_order].filter(
+    it => not cases.any(found => found.overcomes == it)
+  ) == []
+  stoppers = [Refusal.seat_taken, :out_of_order, :started, :in_callers_seat]
+  expect stoppers.filter(it => not cases.any(found => found.is_stopped_by == it)) == []
 }

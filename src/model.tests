@@ -14,6 +14,8 @@ pub type Deed =
   | give_up
   | take_back
   | book
+  | go_away
+  | come_back
   | mark_absent
   | mark_present
   | join
@@ -27,8 +29,9 @@ pub type Deed =
   | cancel_from
   | wait
 
-// Each deed uses just the fields that it needs. A wait lasts until `span` starts. A closure has the
-// days that `span` touches, and reopening removes those that have its first day.
+// Each deed uses just the fields that it needs. A wait lasts until `span` starts. A closure or a
+// vacation has the days from `span`'s start to its end, and reopening removes the closures that
+// have its first day.
 pub data Step { deed: Deed, caller: Int, person: Int, group: Int, lesson: Int, span: Span }
 
 pub type Refusal =
@@ -40,6 +43,7 @@ pub type Refusal =
   | started
   | not_started
   | earlier_day
+  | backward_days
   | closed
   | later_lesson_started
   | no_own_seat
@@ -78,7 +82,7 @@ pub data Model {
 // Fails with the reason, if the step is to be refused.
 pub fn Model.after(self, step: Step) -> Model {
   if step.caller >= teacher_count {
-    if step.deed is not :give_up | :take_back | :book | :wait { fail Refusal.not_a_teacher }
+    if step.deed is not :give_up | :take_back | :book | :go_away | :come_back | :wait { fail Refusal.not_a_teacher }
     if step.deed is not :wait and step.caller != step.person { fail Refusal.not_their_lessons }
   }
 
@@ -86,7 +90,7 @@ pub fn Model.after(self, step: Step) -> Model {
     fail Refusal.no_group
   }
 
-  needs_session = step.deed is not :join | :leave | :add | :close | :reopen | :wait
+  needs_session = step.deed is not :go_away | :come_back | :join | :leave | :add | :close | :reopen | :wait
   if needs_session and not @sessions.has((step.group, step.lesson)) { fail Refusal.no_session }
 
   var next = copy self
@@ -94,6 +98,8 @@ pub fn Model.after(self, step: Step) -> Model {
     :give_up => next.give_up(step)
     :take_back => next.take_back(step)
     :book => next.book(step)
+    :go_away => next.go_away(step)
+    :come_back => next.come_back(step)
     :mark_absent => next.mark_absent(step)
     :mark_present => next.mark_present(step)
     :join => next.set_group(step.person, step.group)
@@ -109,7 +115,7 @@ pub fn Model.after(self, step: Step) -> Model {
     :wait => next.now = step.span.starts
   }
 
-  next.send_word(self, step.caller)
+  next.send_word(self, step)
   next
 }
 
@@ -141,16 +147,17 @@ pub fn Model.places_of(self, person: Int) -> Set<(Int, Int, Span)> {
 }
 
 // Whoever needs a chair that has come free in a full session is owed word of it, unless they freed
-// it or have just left their own seat there. They get that as soon as an hour has passed since the
-// last, if they could still use it.
-fn Model.send_word(edit self, earlier: Model, caller: Int) {
+// it, have just left their own seat there or are being entered as away. They get that as soon as an
+// hour has passed since the last, if they could still use it.
+fn Model.send_word(edit self, earlier: Model, step: Step) {
   for (group, lesson) in earlier.sessions.keys() {
     if earlier.chairs_in(group, lesson).any(it => it.occupant is none) { continue }
     for person in @groups.keys() {
       interest = (person, group, lesson)
       had_own_seat =
         earlier.chairs_in(group, lesson).any(it => it.holder == person and it.occupant == person)
-      if person != caller and not had_own_seat and @could_use(interest) { _ = @owed.add(interest) }
+      if step.deed is :go_away and person == step.person { continue }
+      if person != step.caller and not had_own_seat and @could_use(interest) { _ = @owed.add(interest) }
     }
   }
 
@@ -322,6 +329,47 @@ fn Model.book(edit self, step: Step) {
   chair = free.first_where(it => @chair_of(it.holder, lesson) is not none) else first_freed
   @unseat(step)
   @sit_down(person, chair, is_makeup: regular != group)
+}
+
+// The group and lesson of each session on the step's days that has yet to start.
+pub fn Model.sessions_during(self, step: Step) -> List<(Int, Int)> {
+  (first_day, last_day) = (day_of(step.span), step.span.ends / minutes_per_day)
+  if last_day < first_day { fail Refusal.backward_days }
+  @sessions.keys().sorted().filter(((group, lesson)) => {
+    not @has_started(group, lesson) and first_day <= day_of(@span(group, lesson)) <= last_day
+  })
+}
+
+fn Model.go_away(edit self, step: Step) {
+  for (group, lesson) in @sessions_during(step) {
+    if @chair_of(step.person, lesson)?.group == group { @unseat(Step { ..step, lesson }) }
+  }
+}
+
+// Tries every set of lessons, and keeps the largest that can all be put back together.
+fn Model.come_back(edit self, step: Step) {
+  var sets: List<List<Step>> = [[]]
+  for (group, lesson) in @sessions_during(step) {
+    had = @chair_of(step.person, lesson)
+    if group != @groups.get(step.person) or had?.group == group { continue }
+    if had is some(makeup) and @has_started(makeup.group, lesson) { continue }
+    sets.append(sets.map(it => it + [Step { ..step, group, lesson }]))
+  }
+
+  for lessons in sets.sorted_by(it => -it.size) {
+    self = @after_rejoining(lessons) catch _ { continue }
+    return
+  }
+}
+
+fn Model.after_rejoining(self, lessons: [Step]) -> Model {
+  var next = copy self
+  for step in lessons { next.unseat(step) }
+  for step in lessons {
+    if next.own_chair(step).occupant is none { next.take_back(step) } else { next.book(step) }
+  }
+
+  next
 }
 
 fn Model.mark_absent(edit self, step: Step) {
