@@ -20,9 +20,14 @@ pub view VacationForm(person_id: Str) {
     <h2>"Away for a vacation?"</h2>
 
     // An earlier outcome would otherwise pass for that of a press that's refused.
-    <form on.submit={@outcome = none; await send(form)}>
+    <form
+      on.submit={
+        @outcome = none
+        await send(form)
+      }
+    >
       // Enter presses a form's first button, and mustn't choose between the two.
-      <button hidden disabled></button>
+      <button hidden disabled>"Neither"</button>
       <div class="fields">
         <Field label="First day" name="first_day" type="date" required/>
         <Field label="Last day (optional)" name="last_day" type="date"/>
