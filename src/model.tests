@@ -82,7 +82,10 @@ pub data Model {
 // Fails with the reason, if the step is to be refused.
 pub fn Model.after(self, step: Step) -> Model {
   if step.caller >= teacher_count {
-    if step.deed is not :give_up | :take_back | :book | :go_away | :come_back | :wait { fail Refusal.not_a_teacher }
+    if step.deed is not :give_up | :take_back | :book | :go_away | :come_back | :wait {
+      fail Refusal.not_a_teacher
+    }
+
     if step.deed is not :wait and step.caller != step.person { fail Refusal.not_their_lessons }
   }
 
@@ -90,7 +93,8 @@ pub fn Model.after(self, step: Step) -> Model {
     fail Refusal.no_group
   }
 
-  needs_session = step.deed is not :go_away | :come_back | :join | :leave | :add | :close | :reopen | :wait
+  needs_session =
+    step.deed is not :go_away | :come_back | :join | :leave | :add | :close | :reopen | :wait
   if needs_session and not @sessions.has((step.group, step.lesson)) { fail Refusal.no_session }
 
   var next = copy self
@@ -157,7 +161,9 @@ fn Model.send_word(edit self, earlier: Model, step: Step) {
       had_own_seat =
         earlier.chairs_in(group, lesson).any(it => it.holder == person and it.occupant == person)
       if step.deed is :go_away and person == step.person { continue }
-      if person != step.caller and not had_own_seat and @could_use(interest) { _ = @owed.add(interest) }
+      if person != step.caller and not had_own_seat and @could_use(interest) {
+        _ = @owed.add(interest)
+      }
     }
   }
 

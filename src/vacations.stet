@@ -33,6 +33,18 @@ export mutation go_away(
   person_id: Text,
   days: Days,
 ) -> Outcome {
+  // They're on the list of no session on those days that has yet to start.
+  claim if succeeds {
+    period = Period { first_day: days.first_day, last_day: days.last_day else days.first_day }
+    every lesson: Int {
+      not db.is_expected_during((person_id, lesson), period, tx.now)
+    }
+  }
+
+  claim if succeeds {
+    names_just_what_changed(result.changes, old db, db, person_id)
+  }
+
   learner = db.learner(user, person_id)
   before = copy db
   db.go_away(learner, days.checked(), tx.now)
@@ -48,6 +60,10 @@ export mutation come_back(
   person_id: Text,
   days: Days,
 ) -> Outcome {
+  claim if succeeds {
+    names_just_what_changed(result.changes, old db, db, person_id)
+  }
+
   learner = db.learner(user, person_id)
   before = copy db
   refusals = db.come_back(learner, days.checked(), tx.now).map(it => Refusal {
@@ -60,15 +76,51 @@ export mutation come_back(
   Outcome { changes, refusals }
 }
 
+// It has each lesson for which the person's booking has changed and no other, with the group
+// whose list they were on, and the one that they're on now.
+spec fn names_just_what_changed(
+  changes: [Change],
+  before: State,
+  after: State,
+  person_id: Str,
+) -> Bool {
+  every lesson: Int {
+    changes.any(it => it.lesson == lesson) == after.has_rebooked(before, person_id, lesson)
+  } and every it in changes { is_right(it, before, after, person_id) }
+}
+
+spec fn is_right(change: Change, before: State, after: State, person_id: Str) -> Bool {
+  change.left?.group.id == before.booked_group(person_id, change.lesson)
+    and change.joined?.group.id == after.booked_group(person_id, change.lesson)
+}
+
 // This compares the rows, so it can't differ from what was done.
 fn changes_between(before: State, after: State, learner: Learner) -> List<Change> {
-  var changes = List<Change>()
-  for lesson in Set.of(before.booked_lessons(learner) + after.booked_lessons(learner)) {
-    (left, joined) = (session_of(before, learner, lesson), session_of(after, learner, lesson))
-    if left != joined { changes.push(Change { lesson, left, joined }) }
+  claim if succeeds {
+    every lesson: Int {
+      result.any(it => it.lesson == lesson)
+        == (before.booked_group(learner.id, lesson) != after.booked_group(learner.id, lesson))
+    }
   }
 
-  changes.sorted_by(it => it.lesson)
+  claim if succeeds {
+    every it in result { is_right(it, before, after, learner.id) }
+  }
+
+  lessons = Set.of(before.booked_lessons(learner) + after.booked_lessons(learner)).keys().sorted()
+  var changes = List<Change>()
+  for done, lesson in lessons {
+    invariant every other: Int {
+      changes.any(it => it.lesson == other)
+        == (lessons[..done].has(other)
+          and before.booked_group(learner.id, other) != after.booked_group(learner.id, other))
+    }
+
+    (left, joined) = (session_of(before, learner, lesson), session_of(after, learner, lesson))
+    if left?.group.id != joined?.group.id { changes.push(Change { lesson, left, joined }) }
+  }
+
+  changes
 }
 
 fn session_of(db: State, learner: Learner, lesson: Int) -> SessionLabel? {

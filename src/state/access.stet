@@ -34,6 +34,8 @@ fn State.is_regular_in(self, person_id: Str, group_id: Str, lesson: Int) -> Bool
 }
 
 pub fn State.booked_lessons(self, learner: Learner) -> List<Int> {
+  claim every lesson: Int { result.has(lesson) == @bookings.has((learner.id, lesson)) }
+
   @bookings.all().under(learner.id).keys().map(key => key.1)
 }
 

@@ -9,8 +9,28 @@ fn Period.has_coming(self, session: Session, now: Moment) -> Bool {
 }
 
 pub fn State.go_away(edit self, learner: Learner, period: Period, now: Moment) {
+  claim if old @is_valid() { @is_valid() }
+
+  // It ends every booking of theirs in the period, and no other.
+  claim if succeeds {
+    every key: (Text, Int) {
+      is_ended = key.0 == learner.id and (old self).is_expected_during(key, period, now)
+      @bookings.row(key) == if is_ended { none } else { (old @bookings).row(key) }
+    }
+  }
+
+  claim if learner.id == learner.caller_id { succeeds }
+
   @going_away.put(learner.id, true)  // so that they aren't offered the chairs that this frees
-  for lesson in @booked_lessons(learner) {
+  lessons = @booked_lessons(learner)
+  for done, lesson in lessons {
+    invariant every key: (Text, Int) {
+      is_ended = key.0 == learner.id
+        and lessons[..done].has(key.1)
+        and (old self).is_expected_during(key, period, now)
+      @bookings.row(key) == if is_ended { none } else { (old @bookings).row(key) }
+    }
+
     session = @attended(learner.id, lesson) else continue
     if not period.has_coming(session, now) { continue }
 
@@ -31,16 +51,31 @@ pub data Blocked { group_id: Text, lesson: Int, obstacle: Obstacle }
 // Puts the learner in each of their group's sessions in the period that the rules allow, and
 // returns the others.
 pub fn State.come_back(edit self, learner: Learner, period: Period, now: Moment) -> List<Blocked> {
+  claim if old @is_valid() { @is_valid() }
+  claim if succeeds { @only_rejoins(old self, learner.id, period, now) }
+  claim if succeeds { @only_takes_free_seats(old self, learner, now) }
+  claim @keeps_members_seats(old self)
+
   group_id = @regular_groups.get(learner.id) else return []
   lessons = @lessons_of(group_id).filter(it => period.has_coming(@session(group_id, it), now))
 
   // A makeup that's yet to be replaced may be in another lesson's way. One that's later than its
   // own group's session only blocks later lessons, so going up clears those. One that's earlier
   // only blocks earlier lessons, so going down clears the rest.
-  for lesson in lessons { _ = @try_rejoining(learner, group_id, lesson, now) }
+  for lesson in lessons {
+    invariant @only_rejoins(old self, learner.id, period, now)
+    invariant @only_takes_free_seats(old self, learner, now)
+    invariant @keeps_members_seats(old self)
+
+    _ = @try_rejoining(learner, group_id, lesson, now)
+  }
 
   var blocked = List<Blocked>()
   for lesson in reverse lessons {
+    invariant @only_rejoins(old self, learner.id, period, now)
+    invariant @only_takes_free_seats(old self, learner, now)
+    invariant @keeps_members_seats(old self)
+
     obstacle = @try_rejoining(learner, group_id, lesson, now) else continue
     blocked.push(Blocked { group_id, lesson, obstacle })
   }
@@ -57,6 +92,19 @@ fn State.try_rejoining(
   lesson: Int,
   now: Moment,
 ) -> Obstacle? {
+  claim if old @is_valid() { @is_valid() }
+  claim @bookings.differs_only_at(old @bookings, (learner.id, lesson))
+  claim if succeeds {
+    (result is none) == @is_booked_in(learner.id, group_id, lesson)
+  }
+
+  claim if succeeds and (result is not none or old @is_booked_in(learner.id, group_id, lesson)) {
+    identical(self, old self)
+  }
+
+  claim if succeeds { @only_takes_free_seats(old self, learner, now) }
+  claim @keeps_members_seats(old self)
+
   if @bookings.get((learner.id, lesson))?.group_id == group_id { return none }
   if @is_in_callers_seat(learner, lesson) { return :in_callers_seat }
   match @take_back_obstacle(learner, group_id, lesson, now) {
@@ -70,4 +118,57 @@ fn State.try_rejoining(
   }
 
   none
+}
+
+// The person is on the list of a session of this lesson that's in the period, and has yet to start.
+pub spec fn State.is_expected_during(self, key: (Text, Int), period: Period, now: Moment) -> Bool {
+  @bookings.row(key) is some(booking)
+    and @sessions.row((booking.group_id, key.1)) is some(session)
+    and now < session.starts
+    and period.first_day <= session.day() <= period.last_day
+}
+
+// Nobody has lost a lesson since `earlier`. All that's changed is that this person has joined
+// sessions of their own group in the period.
+pub spec fn State.only_rejoins(
+  self,
+  earlier: State,
+  person_id: Str,
+  period: Period,
+  now: Moment,
+) -> Bool {
+  every key: (Text, Int) {
+    @bookings.row(key) == earlier.bookings.row(key)
+      or (key.0 == person_id
+        and @bookings.row(key) is some(booking)
+        and @regular_groups.row(key.0) == booking.group_id
+        and earlier.bookings.row(key)?.group_id != booking.group_id
+        and @is_expected_during(key, period, now))
+  }
+}
+
+// Each booking that `earlier` didn't have is of a seat that was free, and replaces none that had
+// started or was in the caller's seat. It's borrowed only if a colleague has the person's own.
+pub spec fn State.only_takes_free_seats(
+  self,
+  earlier: State,
+  learner: Learner,
+  now: Moment,
+) -> Bool {
+  every key: (Text, Int) {
+    if @bookings.row(key) is some(booking) and earlier.bookings.row(key) != booking {
+      earlier.is_free(booking.seat(key.1))
+        and not earlier.has_begun(key.0, key.1, now)
+        and not earlier.is_callers_visitor(learner, key.1)
+        and (booking.holder_id == key.0 or @has_occupant((booking.group_id, key.1, key.0)))
+    }
+  }
+}
+
+pub spec fn State.booked_group(self, person_id: Str, lesson: Int) -> Text? {
+  @bookings.row((person_id, lesson))?.group_id
+}
+
+pub spec fn State.has_rebooked(self, earlier: State, person_id: Str, lesson: Int) -> Bool {
+  @bookings.row((person_id, lesson)) != earlier.bookings.row((person_id, lesson))
 }
