@@ -1,5 +1,6 @@
 #!/usr/bin/env python3
-# Gives the built server the most lessons that a group can have, exchanges a seat, and moves them all.
+# Gives the built server the most lessons that a group can have, exchanges a seat, moves them all,
+# and gives them all up and takes them back.
 import json, os, subprocess, time, urllib.request, uuid
 
 URL = os.environ["URL"]
@@ -55,6 +56,13 @@ def exchange_a_seat():
     call("closures/add", closing=closing, digest=preview["digest"])
     schedules = [call("sessions/of_group", group_id=it[0]["group"]["id"]) for it in (oak, elm)]
     assert schedules[0] + schedules[1] == preview["moved"]
+
+    # The longest vacation has every lesson.
+    days = {"first_day": "0001-01-01", "last_day": "9999-12-31"}
+    for export, side in [("go_away", "left"), ("come_back", "joined")]:
+        outcome = call(f"vacations/{export}", person_id=visitor, days=days)
+        assert [it[side]["lesson"] for it in outcome["changes"]] == list(range(1, 1000))
+    assert [it["joined"] for it in outcome["changes"]] == schedules[0]
 
 
 settings = {"ADMIN_EMAIL": "admin@example.com", "ADMIN_PASSWORD": "a-password", "SMTP": "log"}
