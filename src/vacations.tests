@@ -421,3 +421,15 @@ test "Enter in a date field presses neither button, and someone with no group ha
     expect not enrolled(school.teacher, "Di", none).client.open_tab("/").is_visible("I'm away")
   })
 }
+
+test "one mail names all of the most lessons that a group can have" {
+  set_time_limit(2m)
+  play(() => {
+    school = open_school()
+    school.teacher.send(Server.sessions.add(school.fir, 4, 999, march(30), []))
+    since = quiet_checkpoint()
+    days = Days { ..in_march(1), last_day: time.Date.of(9999, 12, 31) }
+    _ = school.teacher.send(Server.vacations.go_away(school.cy.id, days))
+    expect mailed_line("Cy", since).split(';').list().size == 999
+  })
+}
