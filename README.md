@@ -1,10 +1,10 @@
 # Rattrapage
 
-A seat exchange for a workplace French program. Several groups follow the same numbered lessons on different days. An employee who has to miss a session gives up their seat, and takes one that someone in another group has freed, after their previous lesson and before their next. If their seat is taken and they can come after all, they may have another free one in their own group. The teacher enters the sessions and groups, and gets each session's actual list. For a holiday or a snowstorm, the teacher closes those days, and every group's lessons slide past them.
+A seat exchange for a workplace French program. Several groups follow the same numbered lessons on different days. An employee who has to miss a session gives up their seat, and takes one that someone in another group has freed, after their previous lesson and before their next. If their seat is taken and they can come after all, they may have another free one in their own group. For a vacation, they give up every seat on those days in one step, and can come back in one too. The teacher enters the sessions and groups, and gets each session's actual list. For a holiday or a snowstorm, the teacher closes those days, and every group's lessons slide past them.
 
     ADMIN_EMAIL=you@example.com ADMIN_PASSWORD=choose-a-password stet run --watch
 
-Open http://127.0.0.1:8081 and sign in with those. Add groups and their sessions under Groups. Under People, invite employees, or let them create their own accounts, and give each a group. Close days under Schedule, and postpone one session from its own page. `stet run` prints the mail that it would send. It needs Node 22.15 or later, as the tests do. Any admin can demote or disable another.
+Open http://127.0.0.1:8081 and sign in with those. Add groups and their sessions under Groups. Under People, invite employees, or let them create their own accounts, and give each a group. Close days under Schedule, and postpone one session from its own page. Enter someone's vacation on their lessons, under People. `stet run` prints the mail that it would send. It needs Node 22.15 or later, as the tests do. Any admin can demote or disable another.
 
 NOTES.md has the rules, and who may do what.
 
@@ -23,6 +23,9 @@ It also shows these of the functions that answer a request:
 - A teacher's list, alone or in the week, has everyone who is booked in that session, once and by their own name, and nobody else. The same goes for those who are away, who hold a seat there and aren't on the list. Its order, what it says beside each name, and its counts of makeups and free chairs are only tested.
 - An employee can give up their seat before its session starts, take it back while it's free and fits, and take a free chair in any session that fits, which may be their own group's if a colleague has their seat. None of those changes another booking. The checks of who is asking, what they saw and what they were warned of aren't part of that proof.
 - Every choice in a timetable is a chair that the employee can book. That none is left out, the number of free chairs, and which lessons it shuts out are only tested.
+- Once "I'm away" is accepted, the person is on the list of no session on those days that has yet to start, and no other booking has changed.
+- "I can come after all" takes no lesson away, and only puts that person in their own group's sessions on those days that have yet to start. That it puts back every lesson that the rules allow, and what it says of the others, are only tested.
+- The reply to either has each lesson whose booking changed and no other, with the group that they left and the one that they joined. Its dates, and how the screen, the notice and the mail word it, are only tested.
 - A closure or a postponement loses no session, moves none earlier, and takes nobody off the list of a session of their present group. It takes someone off another list only if that lesson is then out of order with one that they keep, or its session had started and is to be held again. Each makeup that it cancels is in the list that a preview is made of. That the change is accepted at all, which slot each lesson takes, which of two clashing makeups is kept, and how a list catches up are only tested. So is refusing a change whose lists differ from those that the teacher saw, which compares their digests on every call.
 
 The proofs follow the rows from an empty server. Rows that another release saved are only checked when the server starts, and only for their order and their seats. The proofs don't show that a list or a timetable is sent at all, or that a call never panics.
@@ -30,17 +33,18 @@ The proofs follow the rows from an empty server. Rows that another release saved
 Two rules are checked on every change, and not proved: only a teacher sets someone else's name, and only its reader dismisses a notice.
 
 The rest is only tested, by `stet test --scripts`:
-- Random histories run on the real server, as employees and as teachers, and each answer, list, choice and warning is compared with a plain model, as is who gets mail and when. Busy ones show that the hourly limit delays word of a free chair, and doesn't lose it. Stormy ones close days and postpone lessons, often after a session has started, and compare each preview, and the dates and makeups in each notice. The histories cover which of a teacher's changes are accepted, that those leave everyone else's bookings alone, which free seat is lent, and that a leaver's chair goes. They don't disable accounts.
+- Random histories run on the real server, as employees and as teachers, and each answer, list, choice and warning is compared with a plain model, as is who gets mail and when. Busy ones show that the hourly limit delays word of a free chair, and doesn't lose it. Stormy ones close days and postpone lessons, often after a session has started, and compare each preview, and the dates and makeups in each notice. Those with vacations compare each reply, with a model that tries every set of lessons that could be put back. The histories cover which of a teacher's changes are accepted, that those leave everyone else's bookings alone, which free seat is lent, and that a leaver's chair goes. They don't disable accounts.
 - Pairs of scenes that differ in one secret show that no reply tells an employee who is away or who took their seat, or tells someone with no group when a session is, even if they guess right. They don't compare mail.
-- Examples cover races for a seat or with a closure, a held mail across a restart, a press from a screen with no warning yet or an old preview, a closure's limits, Quebec's clock, the wording of notices and mail, and all that the page shows.
+- Examples cover races for a seat or with a closure, a vacation's lost reply, a held mail across a restart, a press from a screen with no warning yet or an old preview, a closure's limits, Quebec's clock, the wording of notices and mail, and all that the page shows.
 
 ## Reading the code
 - src/state.stet has the saved data. In src/state/, rules.stet and validity.stet have the rules, rights.stet says what has to be granted, access.stet says who may see what, and the other files change the rows.
 - src/sliding.stet works out the slots, the preview and the messages for a closure or a postponement. src/state/rescheduling.stet makes the moves, and judges the makeups.
+- src/vacations.stet has the two buttons for a vacation and their reply, and src/state/time_away.stet changes the seats.
 - The other files in src/ export what the screens in site/src/ call. share/ is for both.
 - src/school.tests has the small program that most tests start from. src/histories.tests draws the random histories, and src/model.tests is their model.
 
-The page uses Stet's look, data tables, dialogs, menus, toasts, avatars and icons. A group is picked from a select and not a combobox, since there are only a few. The week is a calendar of cards and not a data table, since it has no rows to sort. Closures and a preview's canceled makeups are plain lists, since each is a line of text.
+The page uses Stet's look, data tables, dialogs, menus, toasts, avatars and icons. A group is picked from a select and not a combobox, since there are only a few. The week is a calendar of cards and not a data table, since it has no rows to sort. Closures, a preview's canceled makeups and the lessons that a vacation changed are plain lists, since each is a line of text.
 
 ## Putting it online
 Stet's pages are experimental, and `stet doc KNOWN.pages` lists their known bugs.
