@@ -6,29 +6,37 @@ A seat exchange for a workplace French program. Several groups follow the same n
 
 Open http://127.0.0.1:8081 and sign in with those. Add groups and their sessions under Groups. Under People, invite employees, or let them create their own accounts, and give each a group. Close days under Schedule, and postpone one session from its own page. Enter someone's vacation on their lessons, under People. `stet run` prints the mail that it would send. It needs Node 22.15 or later, as the tests do. Any admin can demote or disable another.
 
-NOTES.md has the rules, and who may do what.
+NOTES.md has the rules, and who may do what. REVIEWS.md has the bugs that reviews have found.
 
 ## What's proved, and what's tested
 `stet prove` shows these for every change that the server can make, taking Stet's store and sign-in on trust. Each is checked as the server runs, too.
-- Everyone's lessons stay in order. Each one that they're booked in ends before any later one starts, or just as it does, even when a session moves or they change group. So do a group's own. A lesson that someone isn't booked in sets no limit.
+- Everyone's lessons stay in order, even when a session moves or they change group. Each lesson that they're booked in is over by the time that a later one starts. A lesson that they aren't booked in sets no limit. A group's own lessons stay in order too.
 - Everyone who is booked has a seat, and no two people have the same one.
-- Nobody is given a seat that someone already has, and only its occupant or a teacher can free it. If that teacher is its holder, they can free it only by canceling the session, by changing the colleague's group, or by moving sessions so that the colleague's lesson is out of order or is held again after it had started.
-- A borrowed seat is one that a session of that lesson already had. It's in another group, unless a colleague has the borrower's own seat. Any other booking is of the person's own seat, in their own group, or in a session that has started and already had that seat.
-- A session gains a chair only for a member of its group, before it starts. A member loses a seat only if its session is canceled or they leave the group.
+- Nobody is given a seat that someone is booked in, and only that person or a teacher can free it.
+- A teacher can get a colleague out of the teacher's own seat only by canceling the session, changing the colleague's group, or moving sessions. A move does so only if it puts that lesson out of order, or the session had started and is to be held again.
+- Borrowing a seat adds no chair to the room. Someone can borrow one in their own group only while a colleague has theirs, though they may stay in it afterward.
+- Someone is put in a seat of their own only in their own group, or in a session that has started and already had that seat. That a change of group takes them off their coming lists is only tested.
+- A session gains a chair only for a member of its group, before it starts. The chair remains that member's own seat until the session is canceled or they leave the group, even while it's given up or a colleague has it.
 - A new seat is left free for others only if its holder has that lesson elsewhere, or has started a lesson that it would be out of order with. That every member gets a seat is only tested.
 - Only a teacher adds seats, changes groups, sessions, closures or who is in a group, or changes who is booked in a session that has started.
-- No session is on a closed day, and none moves once its day is over. Which day an instant falls on in Quebec is only tested.
+- No session is on a closed day, and none moves once its day is over.
 
-It also shows these of the functions that answer a request:
-- A teacher's list, alone or in the week, has everyone who is booked in that session, once and by their own name, and nobody else. The same goes for those who are away, who hold a seat there and aren't on the list. Its order, what it says beside each name, and its counts of makeups and free chairs are only tested.
-- An employee can give up their seat before its session starts, take it back while it's free and fits, and take a free chair in any session that fits, which may be their own group's if a colleague has their seat. None of those changes another booking. The checks of who is asking, what they saw and what they were warned of aren't part of that proof.
+It also shows these of the functions that do a request's work:
+- A teacher's list, alone or in the week, has everyone who is booked in that session, once and by their own name, and nobody else. The same goes for its list of who is away. Its order, what it says beside each name, and its counts of makeups and free chairs are only tested.
+- For any of their group's lessons that they haven't started, an employee can give up their seat, take it back while it's free, or take a free chair in another session. The session has to be still to come, and keep their lessons in order. The chair may be in their own group, if a colleague has their seat. None of those changes another booking.
 - Every choice in a timetable is a chair that the employee can book. That none is left out, the number of free chairs, and which lessons it shuts out are only tested.
-- Once "I'm away" is accepted, the person is on the list of no session on those days that has yet to start, and no other booking has changed.
+- Once the server accepts "I'm away", the person is on the list of no session on those days that has yet to start, and no other booking has changed.
 - "I can come after all" takes no lesson away, and only puts that person in their own group's sessions on those days that have yet to start. That it puts back every lesson that the rules allow, and what it says of the others, are only tested.
-- The reply to either has each lesson whose booking changed and no other, with the group that they left and the one that they joined. Its dates, and how the screen, the notice and the mail word it, are only tested.
-- A closure or a postponement loses no session, moves none earlier, and takes nobody off the list of a session of their present group. It takes someone off another list only if that lesson is then out of order with one that they keep, or its session had started and is to be held again. Each makeup that it cancels is in the list that a preview is made of. That the change is accepted at all, which slot each lesson takes, which of two clashing makeups is kept, and how a list catches up are only tested. So is refusing a change whose lists differ from those that the teacher saw, which compares their digests on every call.
+- The server's reply to either button has each lesson whose booking changed and no other, with the group that they left and the one that they joined.
+- A closure or a postponement loses no session, moves none earlier, and takes nobody off a list of their present group. It takes someone off another group's list only if that lesson is then out of order with one that they keep, or its session had started and is to be held again. Which slot each lesson takes, which of two clashing makeups is kept, and how a list catches up with changes of group are only tested.
+- A preview names each makeup that its moves would cancel. That the teacher confirmed those same moves and makeups is checked on every call, and not proved.
 
-The proofs follow the rows from an empty server. Rows that another release saved are only checked when the server starts, and only for their order and their seats. The proofs don't show that a list or a timetable is sent at all, or that a call never panics.
+All of those share these gaps:
+- **The page is only tested,** as are notices and mail. After a press that got no answer, the page can show that press's reply in place of sending a later one (bug 1 in REVIEWS.md).
+- **The calendar is only tested.** That's which day a session falls on in Quebec, whether that day is over, and the dates and times in a reply.
+- **Reading a request is only tested.** That's checking who is asking, what they saw and what they were warned of, and passing on the days that they entered. So it isn't proved that a vacation reaches no further than those days.
+- The proofs don't show that a list or a timetable is sent at all, that a vacation, a closure or a postponement is accepted, or that a call never panics.
+- They follow the rows from an empty server. Rows that another release saved are only checked when the server starts, and only for their order, their seats and closed days.
 
 Two rules are checked on every change, and not proved: only a teacher sets someone else's name, and only its reader dismisses a notice.
 
