@@ -36,3 +36,31 @@ Each of these follows NOTES.md or the ticket, and could hurt someone.
 - **In scenes:** taking back a taken seat from an old screen, a makeup after the next lesson, a lost reply that names 400 lessons, and coming back after a change of group or a postponement.
 - **Size:** with 450 people in 45 groups of 999 lessons, the longest vacation took about 1 s, a timetable or a closure about 2 s, and "Still to be made up" 7 s once five people had given up every lesson. With 200 people and 100 lessons, nothing took over 0.6 s. A timetable was the same after the server was killed.
 - **Dates:** the years 1 and 9999 caused no panic. A session that's postponed to the evening of December 31, 9999 shows the wrong time, which no real user would meet.
+
+## January 8, 2027, a second look
+This one looked where the first didn't: the order of mail, accounts, two teachers at once, upgrades, damaged data and phones. It found one more bug, which takes a mail outage. The first three weren't tried again, and no code has changed since. The schedule is the same as above.
+
+### Bugs
+**4. After the mail relay has been down, someone's newest mail can give them the wrong date.**
+- *Input.* The relay is down for 20 minutes (in a scene, `set_peer("smtp", :down)`, `wait(20m)` and `:ok`). As that begins, the teacher moves Oak's lesson 2 to March 11. Five minutes after the relay is back, they move it to March 9.
+- *Right answer.* Ann's last mail says March 9, or she can tell which of the two is out of date. NOTES.md has her told by mail when a teacher changes her sessions, and someone who goes by that mail mustn't miss the lesson.
+- *What it did.* She got "Lesson 2 with Oak is now on Tue, Mar 9", and nearly three minutes later, "Lesson 2 with Oak is now on Thu, Mar 11". Nothing follows to correct it, and the teacher isn't told.
+- *Other changes do it too.* During an hour's outage, the teacher enters Ann as away on March 8, and then puts her back. In six of eight tries, with 1 to 34 minutes between the presses, her last mail was "The teacher has taken you off the list for lesson 2", while she was on it.
+- *On the built server,* a 70-second outage was enough to swap the mails of two postponements. They have the same subject, and the older one has the later Date header, so an inbox shows it as the newest. The notices on the first screen were in the right order. So was the mail to 60 people through a relay that was slow but never failed.
+
+### For the owner to decide
+None of these breaks NOTES.md or a ticket, and each could hurt someone.
+- **Should a holiday in a group's last week halve its pace?** Pine has nine lessons, on Mondays and Thursdays from March 1 to 29. The teacher closes March 29, and then March 8 to 21. Lessons 5 to 9 are then on Thursdays alone, and end on April 29. With the same two closures entered the other way round, Pine keeps its Mondays and ends on April 15. That's the rule of repeating the last seven days, and the preview has the dates, but nothing points out that a weekday has gone.
+- **Should a teacher be able to tell two people with one name apart?** Anyone may join under any name, and a stranger joined as "Ann". On a phone, People shows no addresses, so the two rows differ only in their group, and wouldn't differ at all before either had one. Putting the wrong one in a group lets a stranger see its dates and rooms, and take chairs.
+- **Should "Withdraw invitation" ask first?** Dee is in Oak and on its lists, but her invitation has expired. Her menu has no way to send it again, and one press on "Withdraw invitation" takes her off every coming list. Disabling her or changing her group would have asked. Invited afresh and put in Fir, she's a new person, and is booked for lessons that she's already had. Inviting the same address again without withdrawing is the way that keeps her.
+- **Should "Add sessions" say when a colleague has just added one?** Two teachers both mean to add Oak's lesson 4. When the first saves, the second's open form turns to lesson 5 on March 29 with no warning, and their press adds that.
+
+### Tried, and found right
+- **Accounts:** a teacher can't invite over or withdraw an invited admin, withdraw an account that's in use, or raise their own role. In 30 races between two admins who demoted each other, one was always left. Someone whose invitation has expired and who tries to join is told what to do. ADMIN_EMAIL doesn't promote an employee who has that address.
+- **Two people at once:** postponing or editing a session that a colleague has just postponed, and a chair or a makeup that changes while its question is open. Each was stopped, with a reason. A screen that was left open changed when its session started.
+- **Faults during a postponement:** with a lost reply, a full or failing disk, or a power cut just after, it was made once or not at all, and the page never said otherwise.
+- **Saved data:** the first release's data kept every list under this one, and its waiting mail went. A journal that was cut short, and a second server on the same folder, were both refused. One change of group made under the old release was missed by a closure on that same day, so the visitor kept his makeup, was told its new date, and stayed in order.
+- **Text:** `</script>` in a name on a screen that the server draws, a line with just a dot in a mailed group name, invisible names, and addresses with accents, an apostrophe or capitals.
+- **Vacations:** a press that was refused, or that changed nothing, didn't stop that person's next mail about a free chair.
+- **In Chromium:** five screens at a phone's width with a long group name, a list in its print layout, and 1,500 random steps by a teacher and two employees.
+- **Not tried:** backing up and restoring as README.md says, since `stet deploy docker` needs a tool that this copy of Stet lacks.
