@@ -20,7 +20,7 @@ pub fn in_march(first_day: Int, last_day: Int? = none) -> Days {
   Days { first_day: march(first_day).date, last_day: last_day.map(it => march(it).date) }
 }
 
-fn away(employee: Employee, days: Days) -> Outcome {
+pub fn away(employee: Employee, days: Days) -> Outcome {
   employee.client.send(Server.vacations.go_away(employee.id, days))
 }
 
@@ -349,13 +349,13 @@ test "if a holder comes back just as a colleague books, one gets the seat and bo
   })
 }
 
-fn press_for(tab: BrowserTab, button: Str, first_day: Str, last_day: Str = "") {
+pub fn press_for(tab: BrowserTab, button: Str, first_day: Str, last_day: Str = "") {
   tab.type("First day", first_day)
   tab.type("Last day (optional)", last_day)
   tab.click(button)
 }
 
-fn report(tab: BrowserTab) -> List<Text> { tab.texts(css(".vacation :is(h3, li)")) }
+pub fn report(tab: BrowserTab) -> List<Text> { tab.texts(css(".vacation :is(h3, li)")) }
 
 test "the first screen names each lesson that a press changed, or says that none did"
     with test_tabs {
