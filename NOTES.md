@@ -18,7 +18,7 @@
 11. No session is ever on a closed day.
 12. A closure or a postponement loses no lesson, takes nobody out of a regular lesson of their present group, and cancels only the makeups that its preview named. It's done whole or not at all.
 13. Once "I'm away" is accepted, the person is on the list of no session on those days that has yet to start.
-14. After "I'm away" or "I can come after all", what the screen says has changed is exactly what did.
+14. What the screen says that a press changed is exactly what that press changed. A press does what it says now, or says that it did nothing, and takes effect only once.
 
 ## Who may see and do what
 - **A visitor** can sign in or create an account, and sees nothing else.
@@ -29,6 +29,7 @@
 ## Other rules
 - Every date and time is Quebec's (Eastern time), wherever the reader is.
 - A group's schedule shows the year of each session that's outside Quebec's present year.
+- After a press that got no answer, the next one in the same form is held back once, and the screen says that it wasn't sent. The warning about the unanswered press may stay until it's dismissed.
 - A lesson may start at the very minute that the previous one ends.
 - An employee sees their choices before they give up their seat. Taking a chair frees their old one in the same step, and if the chair has gone, they keep the old one.
 - A choice *shuts out* another lesson of their group's if they have no seat in that lesson, some session of it that hasn't started keeps their lessons in order now, and none would once they took the chair. Any group's session counts, their own too, full or not. Such a choice names each of those lessons, and taking it asks them, or a teacher who acts for them, to confirm. A press from a screen that didn't name them all is refused.

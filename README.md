@@ -32,7 +32,7 @@ It also shows these of the functions that do a request's work:
 - A preview names each makeup that its moves would cancel. That the teacher confirmed those same moves and makeups is checked on every call, and not proved.
 
 All of those share these gaps:
-- **The page is only tested,** as are notices and mail. After a press that got no answer, the page can show that press's reply in place of sending a later one (bug 1 in REVIEWS.md).
+- **The page is only tested,** as are notices and mail.
 - **The calendar is only tested.** That's which day a session falls on in Quebec, whether that day is over, and the dates and times in a reply.
 - **Reading a request is only tested.** That's checking who is asking, what they saw and what they were warned of, and passing on the days that they entered. So it isn't proved that a vacation reaches no further than those days.
 - The proofs don't show that a list or a timetable is sent at all, that a vacation, a closure or a postponement is accepted, or that a call never panics.
@@ -43,6 +43,7 @@ Two rules are checked on every change, and not proved: only a teacher sets someo
 The rest is only tested, by `stet test --scripts`:
 - Random histories run on the real server, as employees and as teachers, and each answer, list, choice and warning is compared with a plain model, as is who gets mail and when. Busy ones show that the hourly limit delays word of a free chair, and doesn't lose it. Stormy ones close days and postpone lessons, often after a session has started, and compare each preview, and the dates and makeups in each notice. Those with vacations compare each reply, with a model that tries every set of lessons that could be put back. The histories cover which of a teacher's changes are accepted, that those leave everyone else's bookings alone, which free seat is lent, and that a leaver's chair goes. They don't disable accounts.
 - Pairs of scenes that differ in one secret show that no reply tells an employee who is away or who took their seat, or tells someone with no group when a session is, even if they guess right. They don't compare mail.
+- Each button whose work can be undone is pressed again after a press that was saved and never answered, and has to do its work or say that it didn't.
 - Examples cover races for a seat or with a closure, a vacation's lost reply, a held mail across a restart, a press from a screen with no warning yet or an old preview, a closure's limits, Quebec's clock, the wording of notices and mail, and all that the page shows.
 
 ## Reading the code

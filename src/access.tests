@@ -1,12 +1,13 @@
 import calls { Edit, Seen }
 import server/access_test { Customer }
-import server/scenarios { TestClient, anonymous }
+import server/scenarios { TestClient, anonymous, checkpoint, wait }
 import server/two_worlds
 import ./account { joined, signed_in }
 import ./closures { Closing }
 import ./groups
 import ./main { play }
 import ./people { invited }
+import ./quebec_time
 import ./rosters
 import ./school { Employee, add_group, enrolled, open_school }
 import ./seats
@@ -175,5 +176,18 @@ fn learner_with_history(teacher: TestClient, name: Str) -> Employee {
   _ = teacher.send(
     Server.closures.add(closing, teacher.send(Server.closures.preview(closing)).digest)
   )
+  correct_a_list(teacher, name, number)
   learner
+}
+
+// A list can be corrected only once its session has started.
+fn correct_a_list(teacher: TestClient, name: Str, number: Int) {
+  now = quebec_time.local(Moment.epoch() + Duration.from_ms(checkpoint().at))
+  group_id = teacher.send(Server.groups.add("Today {number}"))
+  teacher.send(Server.sessions.add(group_id, 1, none, march(1, hour: now.time.hour + 1), []))
+  latecomer = enrolled(teacher, "late-{name}", group_id)
+  wait(1h, jumps: 1)
+  seen = Seen.of(teacher.send(Server.sessions.of_group(group_id))[0])
+  teacher.send(Server.rosters.mark_absent(latecomer.id, seen))
+  teacher.send(Server.rosters.mark_present(latecomer.id, seen))
 }

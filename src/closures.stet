@@ -2,6 +2,7 @@
 import calls
 import time
 import server/backend { Now, Staff, Tx }
+import ../share/presses { PressId }
 import ../share/slots
 import ./quebec_time
 import ./sliding { Preview }
@@ -85,6 +86,7 @@ export mutation add(
   edit tx: Tx,
   closing: Closing,
   digest: Text,
+  _press: PressId = none,
 ) -> Text {
   (id, closure) = (tx.new_id(), closing.checked(tx.now))
   db.closures.insert(id, closure)

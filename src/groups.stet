@@ -3,6 +3,7 @@ import calls { Edit }
 import text_search
 import unicode
 import server/backend { Staff, Tx }
+import ../share/presses { PressId }
 import ./account
 import ./state { Group, Hue, State }
 
@@ -44,14 +45,26 @@ export query list(_: Staff, db: State) -> List<GroupDetails> {
   db.groups.all().keys().map(id => details(db, id))
 }
 
-export mutation add(_: Staff, edit db: State, edit tx: Tx, name: GroupName) -> Text {
+export mutation add(
+  _: Staff,
+  edit db: State,
+  edit tx: Tx,
+  name: GroupName,
+  _press: PressId = none,
+) -> Text {
   id = tx.new_id()
   check_name_is_free(db, id, name)
   db.groups.insert(id, Group { name, hue: least_used_hue(db) })
   id
 }
 
-export mutation rename(_: Staff, edit db: State, id: Text, name: Edit<GroupName>) -> GroupName {
+export mutation rename(
+  _: Staff,
+  edit db: State,
+  id: Text,
+  name: Edit<GroupName>,
+  _press: PressId = none,
+) -> GroupName {
   var group = db.group(id)
   group.name = name.over(group.name)
   check_name_is_free(db, id, group.name)

@@ -8,6 +8,7 @@ import calls
 import server/backend { After, Staff, Tx }
 import server/members
 import server/password_reset
+import ../share/presses { PressId }
 import ./account
 import ./account { UserName }
 import ./account_mail
@@ -58,7 +59,13 @@ export query list(staff: Staff) -> List<Person> {
 // Adds a member, and mails them a link. Until they've used it, inviting them again sends a new one.
 // Checking the mail settings needs a port, which a transaction can't use. So this returns `After`,
 // and Invitation's `save` is the transaction.
-export mutation invite(_: Staff, name: UserName, email: Text, role: Role) -> After<Invitation, ()> {
+export mutation invite(
+  _: Staff,
+  name: UserName,
+  email: Text,
+  role: Role,
+  _press: PressId = none,
+) -> After<Invitation, ()> {
   account_mail.check_can_send()
   After(Invitation { name, email, role })
 }
@@ -81,7 +88,14 @@ export mutation withdraw(staff: Staff, edit db: State, edit tx: Tx, id: Text) {
   db.set_group(id, none, tx.now)
 }
 
-export mutation set_group(_: Staff, edit db: State, edit tx: Tx, id: Text, group_id: Text?) {
+export mutation set_group(
+  _: Staff,
+  edit db: State,
+  edit tx: Tx,
+  id: Text,
+  group_id: Text?,
+  _press: PressId = none,
+) {
   member = tx.members.get(id) else fail calls.not_found("That person no longer has an account.")
   if member.disabled {
     fail calls.invalid("Enable their account before you put them in a group.")
@@ -108,7 +122,14 @@ fn group_notice(group: GroupLabel?, had_one: Bool) -> Text {
   "Your regular group is now {name}.{warning}"
 }
 
-export mutation set_role(staff: Staff, edit _db: State, edit tx: Tx, id: Text, role: Role) {
+export mutation set_role(
+  staff: Staff,
+  edit _db: State,
+  edit tx: Tx,
+  id: Text,
+  role: Role,
+  _press: PressId = none,
+) {
   roles.check_at_least(staff.role, :admin)
   members.set_role(edit tx, id, role.rank(), members.as_staff(staff), database)
 }
@@ -121,6 +142,7 @@ export mutation set_disabled(
   edit tx: Tx,
   id: Text,
   is_disabled: Bool,
+  _press: PressId = none,
 ) {
   if is_disabled {
     members.disable(edit tx, id, members.as_staff(staff), database)

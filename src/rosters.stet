@@ -1,6 +1,7 @@
 // Each session's actual list, which only teachers see.
 import calls { Seen }
 import server/backend { Now, Staff, Tx, User }
+import ../share/presses { PressId }
 import ./account
 import ./groups { GroupLabel, Member }
 import ./notices
@@ -110,6 +111,7 @@ export mutation mark_absent(
   edit tx: Tx,
   person_id: Text,
   seen: Seen<SessionLabel>,
+  _press: PressId = none,
 ) {
   learner = db.learner(User.of_staff(staff), person_id)
   session = sessions.as_seen(db, seen)
@@ -124,6 +126,7 @@ export mutation mark_present(
   edit tx: Tx,
   person_id: Text,
   seen: Seen<SessionLabel>,
+  _press: PressId = none,
 ) {
   learner = db.learner(User.of_staff(staff), person_id)
   session = sessions.as_seen(db, seen)

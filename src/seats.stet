@@ -2,6 +2,7 @@
 // it was shown, so that nobody decides by a time that has since changed.
 import calls { Seen }
 import server/backend { Tx, User }
+import ../share/presses { PressId }
 import ../share/slots
 import ./notices
 import ./sessions { SessionLabel }
@@ -13,6 +14,7 @@ export mutation give_up(
   edit tx: Tx,
   person_id: Text,
   seen: Seen<SessionLabel>,
+  _press: PressId = none,
 ) {
   learner = db.learner(user, person_id)
   session = as_seen_by(db, learner, seen)
@@ -27,6 +29,7 @@ export mutation take_back(
   edit tx: Tx,
   person_id: Text,
   seen: Seen<SessionLabel>,
+  _press: PressId = none,
 ) {
   learner = db.learner(user, person_id)
   session = as_seen_by(db, learner, seen)
@@ -43,6 +46,7 @@ export mutation book_makeup(
   person_id: Text,
   seen: Seen<SessionLabel>,
   forgone: List<Int> = [],
+  _press: PressId = none,
 ) {
   learner = db.learner(user, person_id)
   session = as_seen_by(db, learner, seen)

@@ -2,6 +2,7 @@
 import calls { Edit, Seen }
 import time
 import server/backend { Now, Staff, Tx }
+import ../share/presses { PressId }
 import ../share/slots { Slot }
 import ./groups { GroupLabel }
 import ./notices
@@ -71,6 +72,7 @@ export mutation add(
   last_lesson: Lesson?,
   slot: Slot,
   also_on: List<Weekday>,
+  _press: PressId = none,
 ) {
   last = last_lesson else first_lesson
   if last < first_lesson {
@@ -117,6 +119,7 @@ export mutation change(
   group_id: Text,
   lesson: Int,
   slot: Edit<Slot>,
+  _press: PressId = none,
 ) -> Slot {
   current = label(db, group_id, lesson)
   moved = session_at(slot.over(current.slot), tx.now)
@@ -153,6 +156,7 @@ export mutation postpone(
   edit tx: Tx,
   seen: Seen<SessionLabel>,
   digest: Text,
+  _press: PressId = none,
 ) {
   session = as_seen(db, seen)
   moves = postponing(db, session.group.id, session.lesson)
@@ -160,7 +164,13 @@ export mutation postpone(
 }
 
 // A session that has started can be canceled too, since it may not have taken place.
-export mutation cancel(staff: Staff, edit db: State, edit tx: Tx, seen: Seen<SessionLabel>) {
+export mutation cancel(
+  staff: Staff,
+  edit db: State,
+  edit tx: Tx,
+  seen: Seen<SessionLabel>,
+  _press: PressId = none,
+) {
   session = as_seen(db, seen)
   news = "Lesson {session.phrase()} is canceled."
   notices.tell_group(edit db, edit tx, staff, session.group.id, [session.lesson], news)
@@ -168,7 +178,13 @@ export mutation cancel(staff: Staff, edit db: State, edit tx: Tx, seen: Seen<Ses
 }
 
 // Cancels this session and the group's later ones, as when they were entered on the wrong day.
-export mutation cancel_from(staff: Staff, edit db: State, edit tx: Tx, seen: Seen<SessionLabel>) {
+export mutation cancel_from(
+  staff: Staff,
+  edit db: State,
+  edit tx: Tx,
+  seen: Seen<SessionLabel>,
+  _press: PressId = none,
+) {
   SessionLabel { group, lesson: first, .. } = as_seen(db, seen)
   if db.session(group.id, first).has_started(tx.now) {
     fail calls.invalid("Sessions that have started can only be canceled one at a time.")

@@ -2,6 +2,7 @@
 import calls
 import time
 import server/backend { Tx, User }
+import ../share/presses { PressId }
 import ./notices
 import ./sessions { SessionLabel }
 import ./state { Learner, Period, State }
@@ -32,6 +33,7 @@ export mutation go_away(
   edit tx: Tx,
   person_id: Text,
   days: Days,
+  _press: PressId = none,
 ) -> Outcome {
   // They're on the list of no session on those days that has yet to start.
   claim if succeeds {
@@ -59,6 +61,7 @@ export mutation come_back(
   edit tx: Tx,
   person_id: Text,
   days: Days,
+  _press: PressId = none,
 ) -> Outcome {
   claim if succeeds {
     names_just_what_changed(result.changes, old db, db, person_id)

@@ -1,6 +1,7 @@
 // Closed days: the form that enters them, and the list that shows them.
 import icons { Icon }
 import widgets/dialog
+import ../../share/presses
 import ../../share/slots
 import ../../src/closures { Closing, ClosureLabel }
 import ../../src/sliding { Preview }
@@ -37,7 +38,7 @@ pub view CloseDaysDialog(on.close) {
       accept="Close these days"
       preview={preview}
       on.confirm={
-        _ = await Server.closures.add(closing, value)
+        _ = await Server.closures.add(closing, value, _press: presses.new_id())
         await on.close()
       }
       on.outdated={await propose(closing)}

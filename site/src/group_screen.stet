@@ -6,6 +6,7 @@ import router
 import time
 import extra/data_table
 import widgets/dialog
+import ../../share/presses
 import ../../share/slots
 import ../../src/groups { GroupLabel, Member }
 import ../../src/sessions { SessionLabel }
@@ -116,7 +117,7 @@ view RenameDialog(group: GroupLabel, on.close) {
       edits={edit @draft}
       key={group.id}
       on.submit={
-        await Server.groups.rename(group.id, form)
+        await Server.groups.rename(group.id, form, _press: presses.new_id())
         on.close()
       }
     >

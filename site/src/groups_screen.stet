@@ -1,6 +1,7 @@
 // The teacher's list of groups.
 import locale
 import router
+import ../../share/presses
 import ../../src/groups { GroupDetails }
 import ./layout { Shell }
 
@@ -38,7 +39,7 @@ view NewGroupForm() {
   <form
     class="row"
     on.submit={
-      id = await Server.groups.add(form)
+      id = await Server.groups.add(form, _press: presses.new_id())
       form.reset()
       router.push("/groups/{id}")
     }

@@ -1,5 +1,6 @@
 // The form that mails someone an invitation.
 import widgets/dialog
+import ../../share/presses
 import ../../src/people
 import ../../src/roles { Role }
 import ./layout { Field }
@@ -8,7 +9,7 @@ pub view InviteDialog(is_admin: Bool, on.close) {
   <dialog.Dialog aria-label="New invitation" on.close={on.close()}>
     <form
       on.submit={
-        await Server.people.invite(form)
+        await Server.people.invite(form, _press: presses.new_id())
         on.close()
       }
     >

@@ -3,6 +3,7 @@ import calls
 import icons { Icon }
 import widgets/dialog
 import widgets/toasts
+import ../../share/presses
 import ../../src/account
 import ../../src/seats
 import ../../src/timetable { Plan, ReleasedSeat }
@@ -59,7 +60,7 @@ view SeatCard(person_id: Str, plan: Plan) {
       accept: "Cancel it",
       decline: "Keep it",
     ) {
-      await Server.seats.give_up(person_id, @decision.seen)
+      await Server.seats.give_up(person_id, @decision.seen, _press: presses.new_id())
     }
   }
 
@@ -77,7 +78,9 @@ view SeatCard(person_id: Str, plan: Plan) {
         "If you can't come, free it for a colleague."
         if not plan.is_borrowed { " You can take it back unless someone has taken it." }
       </p>
-      <button on.click={await Server.seats.give_up(person_id, @decision.seen)}>
+      <button
+        on.click={await Server.seats.give_up(person_id, @decision.seen, _press: presses.new_id())}
+      >
         "Give up my seat"
       </button>
     }
@@ -99,7 +102,7 @@ view ReleasedCard(person_id: Str, seat: ReleasedSeat, has_makeup: Bool) {
       </p>
       <button
         on.click={
-          await Server.seats.take_back(person_id, @decision.seen)
+          await Server.seats.take_back(person_id, @decision.seen, _press: presses.new_id())
           toasts.show("You have your seat back.", kind: :success)
         }
       >

@@ -3,6 +3,7 @@ import calls
 import icons { Icon }
 import widgets/dialog
 import widgets/toasts
+import ../../share/presses
 import ../../share/slots
 import ../../src/seats
 import ../../src/timetable { Choice, Plan, Timetable }
@@ -74,7 +75,7 @@ view ChoiceRow(person_id: Str, choice: Choice, is_own_group: Bool) {
       }
     }
 
-    await Server.seats.book_makeup(person_id, @decision.seen, forgone)
+    await Server.seats.book_makeup(person_id, @decision.seen, forgone, _press: presses.new_id())
     toasts.show(
       if is_own_group { "The chair is yours." } else { "The makeup is booked." },
       kind: :success,

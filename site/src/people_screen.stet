@@ -5,6 +5,7 @@ import icons { Icon }
 import extra/data_table { DataTable }
 import widgets/dialog
 import widgets/menus
+import ../../share/presses
 import ../../src/account
 import ../../src/groups { GroupLabel }
 import ../../src/people { Person }
@@ -74,7 +75,7 @@ view GroupPicker(person: Person, choices: List<GroupLabel>) {
       if not await dialog.confirm(question, detail: detail, accept: "Change group") { return }
     }
 
-    await Server.people.set_group(person.id, group?.id)
+    await Server.people.set_group(person.id, group?.id, _press: presses.new_id())
   }
 
   <menus.Select class="small" aria-label="{person.name}'s group" disabled={person.is_disabled}>
@@ -101,7 +102,7 @@ view AccountMenu(person: Person, is_admin: Bool) {
     question = "Disable {person.name}'s account?"
     detail = "They can no longer sign in, and come off the lists of all coming sessions."
     if await dialog.confirm(question, detail: detail, accept: "Disable", is_destructive: true) {
-      await Server.people.set_disabled(person.id, true)
+      await Server.people.set_disabled(person.id, true, _press: presses.new_id())
     }
   }
 
@@ -109,12 +110,16 @@ view AccountMenu(person: Person, is_admin: Bool) {
   <menus.Menu class="ghost icon" aria-label="Manage {person.email}">
     view label() { <Icon name={icons.ellipsis}/> }
     for role in Role.all.filter(it => is_admin and it != person.role) key role {
-      <menus.MenuItem on.click={await Server.people.set_role(person.id, role)}>
+      <menus.MenuItem
+        on.click={await Server.people.set_role(person.id, role, _press: presses.new_id())}
+      >
         "Make {role.name}"
       </menus.MenuItem>
     }
     if person.is_disabled {
-      <menus.MenuItem on.click={await Server.people.set_disabled(person.id, false)}>
+      <menus.MenuItem
+        on.click={await Server.people.set_disabled(person.id, false, _press: presses.new_id())}
+      >
         "Enable account"
       </menus.MenuItem>
     } else {

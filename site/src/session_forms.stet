@@ -5,6 +5,7 @@ import icons { Icon }
 import router
 import widgets/dialog
 import widgets/menus
+import ../../share/presses
 import ../../share/slots
 import ../../src/groups { GroupLabel }
 import ../../src/sessions { SessionLabel }
@@ -21,7 +22,7 @@ pub view AddSessionsDialog(group: GroupLabel, latest: SessionLabel?, on.close) {
     <form
       on.submit={
         // allow(unchecked-edit): The latest session is only a suggestion, and isn't replaced.
-        await Server.sessions.add(group.id, form)
+        await Server.sessions.add(group.id, form, _press: presses.new_id())
         on.close()
       }
     >
@@ -71,7 +72,7 @@ pub view SessionMenu(session: SessionLabel, has_started: Bool, is_before_today: 
 
   fn cancel() {
     if not await confirm_canceling("Cancel this session?") { return }
-    await Server.sessions.cancel(@decision.seen)
+    await Server.sessions.cancel(@decision.seen, _press: presses.new_id())
     router.replace("/groups/{session.group.id}")
   }
 
@@ -80,7 +81,7 @@ pub view SessionMenu(session: SessionLabel, has_started: Bool, is_before_today: 
       return
     }
 
-    await Server.sessions.cancel_from(@decision.seen)
+    await Server.sessions.cancel_from(@decision.seen, _press: presses.new_id())
     router.replace("/groups/{session.group.id}")
   }
 
@@ -107,7 +108,7 @@ pub view SessionMenu(session: SessionLabel, has_started: Bool, is_before_today: 
       question="Postpone lesson {session.lesson} with {session.group.name}?"
       accept="Postpone"
       preview={preview}
-      on.confirm={await Server.sessions.postpone(@decision.seen, value)}
+      on.confirm={await Server.sessions.postpone(@decision.seen, value, _press: presses.new_id())}
       on.outdated={await preview_postponing()}
       on.close={@postponement = none}
     />
@@ -134,7 +135,12 @@ view EditSessionDialog(session: SessionLabel, on.close) {
       edits={edit @draft}
       key="{session.group.id} {session.lesson}"
       on.submit={
-        await Server.sessions.change(session.group.id, session.lesson, form)
+        await Server.sessions.change(
+          session.group.id,
+          session.lesson,
+          form,
+          _press: presses.new_id(),
+        )
         on.close()
       }
     >

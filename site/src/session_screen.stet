@@ -2,6 +2,7 @@
 import avatar { Avatar }
 import calls
 import widgets/dialog
+import ../../share/presses
 import ../../src/rosters { Absentee, Attendee, Roster }
 import ./layout { GroupTag, Shell }
 import ./session_forms { SessionMenu }
@@ -81,7 +82,7 @@ view AttendeeRow(roster: Roster, attendee: Attendee) {
       }
     }
 
-    await Server.rosters.mark_absent(@member.id, @decision.seen)
+    await Server.rosters.mark_absent(@member.id, @decision.seen, _press: presses.new_id())
   }
 
   <li>
@@ -134,7 +135,9 @@ view AbsenteeRow(roster: Roster, absentee: Absentee) {
       <button
         class="ghost small no-print"
         aria-label="Mark {@member.name} present"
-        on.click={await Server.rosters.mark_present(@member.id, @decision.seen)}
+        on.click={
+          await Server.rosters.mark_present(@member.id, @decision.seen, _press: presses.new_id())
+        }
       >
         "Mark present"
       </button>

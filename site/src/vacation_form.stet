@@ -1,4 +1,5 @@
 // Being away for several days, or coming after all, and what a press changed.
+import ../../share/presses
 import ../../share/slots
 import ../../src/vacations { Change, Days, Outcome }
 import ./layout { Field }
@@ -11,8 +12,8 @@ pub view VacationForm(person_id: Str) {
 
   fn send(press: Press, days: Days) {
     @outcome = match press {
-      :away => await Server.vacations.go_away(person_id, days)
-      :back => await Server.vacations.come_back(person_id, days)
+      :away => await Server.vacations.go_away(person_id, days, _press: presses.new_id())
+      :back => await Server.vacations.come_back(person_id, days, _press: presses.new_id())
     }
   }
 
