@@ -1,9 +1,16 @@
 // The order of mail. school.tests has the schedule.
 import calls { Edit }
-import server/scenarios { Checkpoint, OutgoingCall, checkpoint, kill, set_peer, start, wait }
+import random
+import tasks
+import server/scenarios {
+  Behavior, Checkpoint, OutgoingCall, PeerResponse, checkpoint, kill, power_loss, set_peer,
+  set_peer_behavior, start, wait,
+}
 import ./main { play }
+import ./notices { notices_of }
 import ./school { School, open_school }
 import ./sessions { march }
+import ./vacations { in_march }
 
 with scenarios
 
@@ -18,16 +25,33 @@ fn mails_to(name: Str, since: Checkpoint) -> List<OutgoingCall> {
   since.outgoing_calls("MAIL {name}@example.com")
 }
 
+// A crash can have a mail sent twice in a row, with one id, which a mailbox shows once.
 fn first_lines(name: Str, since: Checkpoint) -> List<Text> {
-  mails_to(name, since).map(mail => Text(mail.body.lines()[0]))
+  var lines = List<Text>(), last_id = ""
+  for mail in mails_to(name, since) {
+    if mail.header("message-id") != last_id { lines.push(mail.body.lines()[0]) }
+    last_id = mail.header("message-id")
+  }
+
+  lines
+}
+
+// This waits for earlier mail to go.
+fn quiet_checkpoint() -> Checkpoint {
+  wait(1m)
+  checkpoint()
+}
+
+fn answer_for_ann(status: Int) {
+  behavior = Behavior { response: :status(status), path: "ann@example.com" }
+  set_peer_behavior("smtp", behavior, optional: true)
 }
 
 test "after an outage, the newest mail has the present date, even if the server restarted" {
   set_time_limit(2m)
   play(() => {
     school = open_school()
-    wait(1m)
-    since = checkpoint()
+    since = quiet_checkpoint()
     set_peer("smtp", :down)
     first = move_to(school, 11)
     wait(10m)
@@ -42,10 +66,110 @@ test "after an outage, the newest mail has the present date, even if the server 
     last = move_to(school, 9)
     wait(20m)
     for name in ["ann", "al"] {
-      expect first_lines(name, since) == [first, last]
+      expect first_lines(name, since) == [first, last] and mails_to(name, since).size == 2
 
       // As in "Mon, 01 Mar 2027 09:26:00 +0000", so within a day they compare as text.
       expect mails_to(name, since)[0].header("date") <= mails_to(name, since)[1].header("date")
     }
+  })
+}
+
+fn mend_relay() {
+  set_peer_behavior("smtp", Behavior { path: "ann@example.com" }, optional: true)
+  set_peer("smtp", :ok, optional: true)
+}
+
+// The first screen's notices are saved with their causes, so they say what the order should be.
+fn check_against_notices(school: School, since: Checkpoint) {
+  expect first_lines("ann", since) == notices_of(school.ann)
+  expect first_lines("al", since) == notices_of(school.al)
+}
+
+test "whatever the relay and the server go through, each person gets all their mail in order" (
+  seed: u32,
+) {
+  set_time_limit(5m)
+  play(() => {
+    school = open_school()
+    since = quiet_checkpoint()
+    var rng = random.new(seed)
+    for _ in 0..30 {
+      match rng.below(12) {
+        0 | 1 | 2 => _ = move_to(school, 2 + rng.below(13))
+        3 => _ = school.teacher.send(Server.vacations.go_away(school.ann.id, in_march(15)))
+        4 => _ = school.teacher.send(Server.vacations.come_back(school.ann.id, in_march(15)))
+        5 => set_peer(
+          "smtp",
+          [PeerResponse.down, :stall, :status(451)][rng.below(3)],
+          optional: true,
+        )
+        6 => answer_for_ann(450)
+        7 => mend_relay()
+        8 => {
+          if rng.chance(0.5) { kill() } else { power_loss() }
+          start([])
+        }
+        else => wait([1s, 10s, 70s][rng.below(3)])
+      }
+    }
+
+    mend_relay()
+    wait(30m)
+    check_against_notices(school, since)
+  })
+}
+
+test "changes that race are mailed in the order that they were saved, whatever fails" {
+  set_time_limit(5m)
+  play(() => {
+    school = open_school()
+    since = quiet_checkpoint()
+    presses = [
+      Server.vacations.go_away(school.ann.id, in_march(8)),
+      Server.vacations.go_away(school.ann.id, in_march(15)),
+    ]
+
+    simulate(() => {
+      _ = tasks.map_index(2, i => school.teacher.post_call(presses[i]))
+      wait(1s)
+    })
+
+    wait(30m, jumps: 30)
+    check_against_notices(school, since)
+  })
+}
+
+test "an outage of several days loses no mail, and word of a chair keeps its place" {
+  set_time_limit(2m)
+  play(() => {
+    school = open_school()
+    school.ann.give_up(school.session(school.oak, 3))
+    since = quiet_checkpoint()
+    set_peer("smtp", each(PeerResponse.down, :status(451)))
+    first = move_to(school, 11)
+    school.bo.give_up(school.session(school.elm, 3))
+    wait(24h * 5)
+    last = move_to(school, 9)
+    set_peer("smtp", :ok)
+    wait(30m)
+    expect first_lines("ann", since)
+      == [first, "You can make up lesson 3 with Elm on Wed, Mar 17.", last]
+  })
+}
+
+test "one person's stuck mail holds up nobody else's, and one that's refused isn't waited for" {
+  play(() => {
+    school = open_school()
+    since = quiet_checkpoint()
+    is_refused = each(false, true)
+    answer_for_ann(if is_refused { 550 } else { 450 })
+    var news = [11, 12].map(day => move_to(school, day))
+    wait(1s)
+    expect first_lines("al", since) == news and first_lines("ann", since) == []
+
+    mend_relay()
+    news.push(move_to(school, 9))
+    wait(30m)
+    expect first_lines("ann", since) == news[if is_refused { 2 } else { 0 }..]
   })
 }
