@@ -19,6 +19,7 @@
 12. A closure or a postponement loses no lesson, takes nobody out of a regular lesson of their present group, and cancels only the makeups that its preview named. It's done whole or not at all.
 13. Once "I'm away" is accepted, the person is on the list of no session on those days that has yet to start.
 14. What the screen says that a press changed is exactly what that press changed. A press does what it says now, or says that it did nothing, and takes effect only once.
+15. Each person's mails about lessons go out in the order of their causes, even across an outage or a restart. An outage loses none, and one person's stuck mail holds up nobody else's.
 
 ## Who may see and do what
 - **A visitor** can sign in or create an account, and sees nothing else.
@@ -48,6 +49,7 @@
 - Someone who joins a group late may make up a lesson that it has already had, if another group's session fits.
 - A group can be deleted only when it has no members and no sessions.
 - Employees are told on their first screen, and by mail, when a teacher changes their group, their sessions or their seat. Someone whose account is disabled gets no mail, and sees the notice if it's enabled again.
+- A mail waits for as long as the relay is down or puts it off, and that person's later mails wait behind it. It's dropped, and logged, only if the relay refuses it: at once for a bad address or message, and otherwise once it has been first in line for three days.
 - When a chair comes free in a session that was full, whatever freed it, everyone who has no seat for that lesson and could use it gets a mail, at most once an hour for each session. That includes their own group's session, so a seat's holder is mailed when a colleague leaves it. The person who freed the chair isn't. The chair isn't held for them.
 - A mail that the hourly limit holds back is sent once the hour is up, even after a restart, if they then still have no seat for that lesson and could take a chair in that session. Otherwise it's dropped. One is sent however many were held back, and the next hour counts from it.
 

@@ -43,6 +43,7 @@ Two rules are checked on every change, and not proved: only a teacher sets someo
 The rest is only tested, by `stet test --scripts`:
 - Random histories run on the real server, as employees and as teachers, and each answer, list, choice and warning is compared with a plain model, as is who gets mail and when. Busy ones show that the hourly limit delays word of a free chair, and doesn't lose it. Stormy ones close days and postpone lessons, often after a session has started, and compare each preview, and the dates and makeups in each notice. Those with vacations compare each reply, with a model that tries every set of lessons that could be put back. The histories cover which of a teacher's changes are accepted, that those leave everyone else's bookings alone, which free seat is lent, and that a leaver's chair goes. They don't disable accounts.
 - Pairs of scenes that differ in one secret show that no reply tells an employee who is away or who took their seat, or tells someone with no group when a session is, even if they guess right. They don't compare mail.
+- Under random outages, restarts and power cuts, each person's mails are compared with their notices, in order. A crash can have a mail sent twice in a row, with one Message-ID.
 - Each button whose work can be undone is pressed again after a press that was saved and never answered, and has to do its work or say that it didn't.
 - Examples cover races for a seat or with a closure, a vacation's lost reply, a held mail across a restart, a press from a screen with no warning yet or an old preview, a closure's limits, Quebec's clock, the wording of notices and mail, and all that the page shows.
 
@@ -50,6 +51,7 @@ The rest is only tested, by `stet test --scripts`:
 - src/state.stet has the saved data. In src/state/, rules.stet and validity.stet have the rules, rights.stet says what has to be granted, access.stet says who may see what, and the other files change the rows.
 - src/sliding.stet works out the slots, the preview and the messages for a closure or a postponement. src/state/rescheduling.stet makes the moves, and judges the makeups.
 - src/vacations.stet has the two buttons for a vacation and their reply, and src/state/time_away.stet changes the seats.
+- src/outbox.stet sends each person's mail about lessons, one at a time.
 - The other files in src/ export what the screens in site/src/ call. share/ is for both.
 - src/school.tests has the small program that most tests start from. src/histories.tests draws the random histories, and src/model.tests is their model.
 

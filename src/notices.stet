@@ -11,7 +11,7 @@ pub data Notice { key id: Text, text: Text }
 pub fn tell(edit db: State, edit tx: Tx, person_id: Str, text: Str) {
   if person_id == tx.user_id { return }
   db.notices.insert((person_id, tx.new_id()), Private(person_id, Text(text)))
-  outbox.send(edit tx, person_id, "A change to your French lessons", text)
+  outbox.send(edit db, edit tx, person_id, "A change to your French lessons", text)
 }
 
 // Tells the learner if they no longer have this session's lesson where it `was`. A press on an old

@@ -2,6 +2,7 @@
 import calls { Edit }
 import random
 import tasks
+import server/saved_state
 import server/scenarios {
   Behavior, Checkpoint, OutgoingCall, PeerResponse, checkpoint, kill, power_loss, set_peer,
   set_peer_behavior, start, wait,
@@ -10,6 +11,7 @@ import ./main { play }
 import ./notices { notices_of }
 import ./school { School, open_school }
 import ./sessions { march }
+import ./state { sample_state }
 import ./vacations { in_march }
 
 with scenarios
@@ -172,4 +174,33 @@ test "one person's stuck mail holds up nobody else's, and one that's refused isn
     wait(30m)
     expect first_lines("ann", since) == news[if is_refused { 2 } else { 0 }..]
   })
+}
+
+test "a mail that the relay goes on refusing holds up its reader's next for only three days" {
+  set_time_limit(2m)
+  play(() => {
+    school = open_school()
+    since = quiet_checkpoint()
+    answer_for_ann(554)
+    news = [11, 12].map(day => move_to(school, day))
+    (hours, given_up) = each((70, 0), (74, 1))
+    wait(1h * hours)
+    mend_relay()
+    wait(30m)
+    expect first_lines("ann", since) == news[given_up..]
+    expect since.was_logged("gave up on a mail") == (given_up == 1)
+  })
+}
+
+test "the jobs that an earlier release left are lined up, ahead of new mail" {
+  var db = sample_state(), tx = saved_state.fake_tx("", Moment.epoch(), 0)
+  db.names.put("ann", "Ann")
+  for text in ["1", "2", "3"] {
+    Letters {}.add(edit tx, "ann", Letter { person_id: "ann", subject: "", text })
+  }
+
+  line_up_old_jobs(edit db, edit tx)
+  send(edit db, edit tx, "ann", "", "4")
+  expect Letters {}.count_for(tx, "ann") == 1 and Letters {}.first_for(tx, "ann")?.value.text == "1"
+  expect db.waiting_letters.all().values().map(it => it.text) == ["2", "3", "4"]
 }

@@ -97,6 +97,9 @@ pub type State {
   pub closures: store.Table<Text, Closure> = store.Table(),  // by id
   pub notices: store.Table<(Text, Text), Private<Text>> = store.Table(),  // by user id and id
 
+  // By user id and place in line.
+  pub waiting_letters: store.Table<(Text, Int), outbox.Letter> = store.Table(),
+
   // When each person's group last changed, by user id.
   regrouped_at: store.Table<Text, Moment> = store.Table(),
 

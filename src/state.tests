@@ -11,7 +11,7 @@ fn session_on(number: Int) -> Session {
 
 // Ann is in Oak, Bo in Elm and Cy in Fir. Lessons 1 and 2 are on these days:
 // Oak 1 and 8, Elm 3 and 10, and Fir 9 and 16. Bo and Cy have given up their seats in lesson 1.
-fn sample_state() -> State {
+pub fn sample_state() -> State {
   var db = State {}
   for (person_id, group_id, first_day) in [("ann", "oak", 1), ("bo", "elm", 3), ("cy", "fir", 9)] {
     db.groups.put(group_id, Group { name: group_id, hue: 1 })

@@ -71,7 +71,8 @@ fn State.alert_if_waiting(edit self, edit tx: saved_state.Tx, key: AlertKey) {
 
   @held_alerts.remove(key)  // One that's overdue would otherwise follow this.
   @alerted_at.put(key, tx.now)
-  outbox.send(edit tx, id, "A chair is free for lesson {lesson}", @alert(id, group_id, lesson))
+  offer = @alert(id, group_id, lesson)
+  outbox.send(edit self, edit tx, id, "A chair is free for lesson {lesson}", offer)
 }
 
 // They have no seat for this lesson, and could take a chair in this session, which may be their

@@ -19,6 +19,7 @@ pub State is saved_state.Stored {
       regular_groups,
       closures,
       notices,
+      waiting_letters: _,
       regrouped_at: _,
       seats,
       bookings,
