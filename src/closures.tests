@@ -17,7 +17,7 @@ import ./overview
 with scenarios
 
 // Noon on a day in 2027.
-fn noon(month: Int, day: Int) -> Slot {
+pub fn noon(month: Int, day: Int) -> Slot {
   Slot { ..march(1), date: time.Date.of(2027, month, day) else panic("no such day") }
 }
 

@@ -1,13 +1,13 @@
 // Postponing. school.tests has the schedule.
 import calls { Edit, Seen }
 import test_tabs { css }
-import server/scenarios { wait }
+import server/scenarios { kill, start, wait }
 import ./main { play }
 import ./notices { notices_of }
 import ./people
 import ./school { Employee, School, enrolled, open_school }
 import ./sessions { march }
-import ./closures { close, closing }
+import ./closures { close, closing, noon }
 import ./groups
 import ./rosters
 
@@ -213,5 +213,40 @@ test "a newcomer whose makeup of that lesson is canceled starts out in their new
     _ = close(school, closing(1, 3))
     expect school.list(pine, 1) == ["Di"] and school.list(school.elm, 1) == ["Bea"]
     expect notices_of(di).map(it => it.ends_with("Your makeup of lesson 1 is canceled.")) == [true]
+  })
+}
+
+// It has nine lessons at noon, on Mondays and Thursdays from March 1.
+fn add_long_pine(school: School) -> Text {
+  pine = school.teacher.send(Server.groups.add("Pine"))
+  school.teacher.send(Server.sessions.add(pine, 1, 9, march(1), [4]))
+  pine
+}
+
+type Sequence = holiday_first | holiday_last | holiday_before_lessons
+
+test "a holiday on a group's last Monday doesn't cost it its Mondays, whenever it's entered" {
+  play(() => {
+    (school, sequence) = (open_school(), each(Sequence.all))
+    if sequence is :holiday_before_lessons { _ = close(school, closing(29)) }
+    pine = add_long_pine(school)
+    if sequence is :holiday_first { _ = close(school, closing(29)) }
+    _ = close(school, closing(8, 21))
+    if sequence is :holiday_last { _ = close(school, closing(29)) }
+    expect school.slots(pine)[2..]
+      == [march(22), march(25), noon(4, 1), noon(4, 5), noon(4, 8), noon(4, 12), noon(4, 15)]
+  })
+}
+
+test "a last lesson that's postponed twice gets its weekday back, even after a restart" {
+  play(() => {
+    school = open_school()
+    pine = add_long_pine(school)
+    school.postpone(pine, 9)
+    expect school.session(pine, 9).slot == noon(4, 1)
+    kill()
+    start([])
+    school.postpone(pine, 9)
+    expect school.session(pine, 9).slot == noon(4, 5)
   })
 }
