@@ -75,6 +75,7 @@ pub data Model {
   sessions: Map<(Int, Int), Span> = Map(),  // by group and lesson
   chairs: List<Chair> = [],                 // The one that was freed last is at the end.
   closures: List<(Int, Int)> = [],          // Each has its first and last day.
+  lost_slots: List<(Int, Span)> = [],       // Each has its group.
   mailed_at: Map<Interest, Int> = Map(),
   owed: Set<Interest> = Set(),  // A chair has come free, and they haven't heard yet.
 }
@@ -437,7 +438,7 @@ fn Model.add(edit self, step: Step) {
   if @sessions.has((group, lesson)) { fail Refusal.already_scheduled }
   if span.starts <= @now { fail Refusal.started }
   if @is_closed(span) { fail Refusal.closed }
-  @sessions[(group, lesson)] = span
+  @schedule(group, lesson, span)
   for person in @groups.keys().sorted() {
     if @groups.get(person) == group { @give_chair(person, group, lesson) }
   }
@@ -448,7 +449,7 @@ fn Model.add(edit self, step: Step) {
 fn Model.move(edit self, step: Step) {
   if @has_started(step.group, step.lesson) or step.span.starts <= @now { fail Refusal.started }
   if @is_closed(step.span) { fail Refusal.closed }
-  @sessions[(step.group, step.lesson)] = step.span
+  @schedule(step.group, step.lesson, step.span)
   @check_order(step.group)
 }
 
@@ -559,16 +560,34 @@ fn Model.slide(edit self, group: Int, lost: [Span]) {
   lessons = @sessions.keys().filter(key => key.0 == group).map(key => key.1).sorted()
   had = lessons.map(lesson => @span(group, lesson))
   last_day = had.map(day_of).max() else return
-  var slots = had.filter(it => not lost.has(it)), delay = 0
+  all_slots = had + @lost_slots.filter(it => it.0 == group).map(it => it.1)
+  week = all_slots.filter(it => last_day - 7 < day_of(it) <= last_day).sorted_by(it => it.starts)
+  var slots = had.filter(it => not lost.has(it)), skipped = List<Span>(), delay = 0
   while slots.size < lessons.size {
     delay += minutes_per_week
-    for span in had.filter(it => day_of(it) > last_day - 7) {
+    for span in week {
       repeat = Span { starts: span.starts + delay, ends: span.ends + delay }
-      if not @is_closed(repeat) { slots.push(repeat) }
+      if slots.size == lessons.size { break }
+      if @is_closed(repeat) { skipped.push(repeat) } else { slots.push(repeat) }
     }
   }
 
-  for at, lesson in lessons { @sessions[(group, lesson)] = slots[at] }
+  for span in lost + skipped {
+    @replace_lost_slots(group, span)
+    @lost_slots.push((group, span))
+  }
+
+  for at, lesson in lessons { @schedule(group, lesson, slots[at]) }
+}
+
+fn Model.schedule(edit self, group: Int, lesson: Int, span: Span) {
+  @replace_lost_slots(group, span)
+  @sessions[(group, lesson)] = span
+}
+
+// A group can't meet twice at once, so a newer slot takes the place of any that it overlaps.
+fn Model.replace_lost_slots(edit self, group: Int, span: Span) {
+  @lost_slots.retain(((own, it)) => own != group or it.ends <= span.starts or span.ends <= it.starts)
 }
 
 fn Model.cancel(edit self, group: Int, first_lesson: Int, last_lesson: Int) {

@@ -1,13 +1,15 @@
 // Postponing. school.tests has the schedule.
 import calls { Edit, Seen }
+import random
 import test_tabs { css }
+import time
 import server/scenarios { kill, start, wait }
 import ./main { play }
 import ./notices { notices_of }
 import ./people
 import ./school { Employee, School, enrolled, open_school }
 import ./sessions { march }
-import ./closures { close, closing, noon }
+import ./closures { Closing, close, closing, noon }
 import ./groups
 import ./rosters
 
@@ -248,5 +250,86 @@ test "a last lesson that's postponed twice gets its weekday back, even after a r
     start([])
     school.postpone(pine, 9)
     expect school.session(pine, 9).slot == noon(4, 5)
+  })
+}
+
+fn days_later(count: Int) -> time.Date { sessions.days_after(march(1).date, count) }
+
+// This knows nothing of last weeks or of repeats, only of what the group would expect.
+test "whatever is closed or postponed, a group meets on each of its weekdays that's left to it" (
+  seed: u32,
+) {
+  set_time_limit(5m)
+  play(() => {
+    school = open_school()
+    var rng = random.new(seed), called_off = Set<time.Date>()
+    weekdays: List<Int> = [1] + [2, 3, 4, 5, 6, 7].filter(_ => rng.chance(0.3))
+    lesson_count = weekdays.size + rng.below(8)
+    pine = school.teacher.send(Server.groups.add("Pine"))
+    entered_at = rng.below(3)
+    for turn in 0..12 {
+      if turn == entered_at {
+        also_on = weekdays.filter_map(it => sessions.Weekday.of(it))
+        school.teacher.send(Server.sessions.add(pine, 1, lesson_count, march(1), also_on))
+      } else if turn < entered_at or rng.chance(0.6) {
+        // It's usually near the end of the schedule, where the repeats come from.
+        end = school.slots(pine).last()?.date else days_later(10)
+        first = max(1, end.day_number() - march(1).date.day_number() + 4 - rng.below(14))
+        days = List.filled_by([1, 1, 2, 9][rng.below(4)], i => days_later(first + i))
+        _ = close(school, Closing { first_day: days[0], last_day: days.last(), reason: "Holiday" })
+        for day in days { _ = called_off.add(day) }
+      } else {
+        lesson = max(1, lesson_count - rng.below(4))
+        _ = called_off.add(school.session(pine, lesson).slot.date)
+        school.postpone(pine, lesson)
+      }
+
+      if turn < entered_at { continue }
+      left = List
+        .filled_by(365, i => days_later(i))
+        .filter(day => weekdays.has(day.weekday()) and not called_off.has(day))
+      expect school.slots(pine).map(it => it.date) == left[..lesson_count]
+    }
+  })
+}
+
+test "a session that's canceled or moved by hand leaves no slot behind" {
+  play(() => {
+    school = open_school()
+    pine = add_long_pine(school)
+    if each(false, true) {
+      // A slot that's given back is like any other.
+      school.postpone(pine, 8)
+      for (lesson, from, to) in [(8, march(29), march(25)), (9, noon(4, 1), march(29))] {
+        _ = school.teacher.send(Server.sessions.change(pine, lesson, Edit.of(from, to)))
+      }
+    }
+
+    is_canceled = each(false, true)
+    if is_canceled {
+      school.teacher.send(Server.sessions.cancel(Seen.of(school.session(pine, 8))))
+    } else {
+      _ = school.teacher.send(Server.sessions.change(pine, 8, Edit.of(march(25), march(26))))
+    }
+
+    school.postpone(pine, 9)
+    expect school.session(pine, 9).slot == if is_canceled { noon(4, 5) } else { noon(4, 2) }
+  })
+}
+
+test "a lost slot repeats with its own times and room, unless a session has overlapped it" {
+  play(() => {
+    school = open_school()
+    pine = add_pine(school)
+    school.postpone(pine, 4)
+    is_overlapped = each(false, true)
+    late = Slot { ..in_b(11), start: time.TimeOfDay.of(9, 30, 0) else panic("no such time") }
+    if is_overlapped {
+      _ = school.teacher.send(Server.sessions.change(pine, 3, Edit.of(in_a(8), late)))
+    }
+
+    school.postpone(pine, 4)
+    expect school.session(pine, 4).slot
+      == if is_overlapped { Slot { ..late, date: march(18).date } } else { in_b(18) }
   })
 }
