@@ -20,6 +20,7 @@
 13. Once "I'm away" is accepted, the person is on the list of no session on those days that has yet to start.
 14. What the screen says that a press changed is exactly what that press changed. A press does what it says now, or says that it did nothing, and takes effect only once.
 15. Each person's mails about lessons go out in the order of their causes, even across an outage or a restart. An outage loses none, and one person's stuck mail holds up nobody else's.
+16. Closures and postponements never cost a group one of its weekdays.
 
 ## Who may see and do what
 - **A visitor** can sign in or create an account, and sees nothing else.
@@ -65,6 +66,7 @@
 - A *closure* has a first and a last day, and a reason of up to 40 characters that isn't blank. It begins today or later, lasts at most 90 days, counting both ends, and may overlap another. Removing it moves nothing back. The teacher's week marks each closed day with its reasons.
 - A run of new sessions skips closed days. Starting a run on one, or moving a session to one, is refused with the reason.
 - A *slot* is a session's date, times and room. A closure takes every group's slots on its days, and a postponement takes one slot from one group. The group's lessons then take the slots that remain, in order. When those run out, the slots of the seven days that ended with the group's last session repeat, week after week, skipping closed days. The change is refused if the clocks skip a repeated slot's time, as a run of new sessions is.
+- Those seven days' slots include any that a closure or a postponement took, or that a run or a repeat skipped because its day was closed, even if the closure has been removed. A session that was canceled or moved by hand leaves no slot behind. A lost slot is forgotten once a newer slot of that group's overlaps it, as when a session is moved back into it.
 - Lists move with their lessons, so a seat that was given up stays given up, as does one whose holder was marked absent.
 - A session that started today moves too, and one from an earlier day never does. The whole change is refused if its group, or someone who is on its list before the change, has started a later lesson. So a day can't be closed once a group has started two lessons on it, unless the teacher first postpones the later one.
 - That session's list catches up with each change of group since it started. Whoever has left the group comes off it, and a colleague who has their seat keeps it. A visitor who has changed group loses that makeup, unless they joined this group. Whoever has joined gets a seat. Someone who comes off a former group's list takes their new group's seat back themselves.

@@ -6,6 +6,11 @@ A seat exchange for a workplace French program. Several groups follow the same n
 
 Open http://127.0.0.1:8081 and sign in with those. Add groups and their sessions under Groups. Under People, invite employees, or let them create their own accounts, and give each a group. Close days under Schedule, and postpone one session from its own page. Enter someone's vacation on their lessons, under People. `stet run` prints the mail that it would send. It needs Node 22.15 or later, as the tests do. Any admin can demote or disable another.
 
+When lessons slide past the end of a group's schedule, the slots of its last seven days repeat, including any that it lost to a closure or a postponement. That has limits, so read the preview's dates:
+- A one-off day in that last week repeats too.
+- Slots that were lost before the release that began to remember them may not count.
+- A closed day that the teacher stepped over by hand, between two runs of new sessions, doesn't count.
+
 NOTES.md has the rules, and who may do what. REVIEWS.md has the bugs that reviews have found.
 
 ## What's proved, and what's tested
@@ -43,6 +48,7 @@ Two rules are checked on every change, and not proved: only a teacher sets someo
 The rest is only tested, by `stet test --scripts`:
 - Random histories run on the real server, as employees and as teachers, and each answer, list, choice and warning is compared with a plain model, as is who gets mail and when. Busy ones show that the hourly limit delays word of a free chair, and doesn't lose it. Stormy ones close days and postpone lessons, often after a session has started, and compare each preview, and the dates and makeups in each notice. Those with vacations compare each reply, with a model that tries every set of lessons that could be put back. The histories cover which of a teacher's changes are accepted, that those leave everyone else's bookings alone, which free seat is lent, and that a leaver's chair goes. They don't disable accounts.
 - Pairs of scenes that differ in one secret show that no reply tells an employee who is away or who took their seat, or tells someone with no group when a session is, even if they guess right. They don't compare mail.
+- Groups with random weekdays go through random closures and postponements, and have to meet on each of those days that wasn't called off.
 - Under random outages, restarts and power cuts, each person's mails are compared with their notices, in order. A crash can have a mail sent twice in a row, with one Message-ID.
 - Each button whose work can be undone is pressed again after a press that was saved and never answered, and has to do its work or say that it didn't.
 - Examples cover races for a seat or with a closure, a vacation's lost reply, a held mail across a restart, a press from a screen with no warning yet or an old preview, a closure's limits, Quebec's clock, the wording of notices and mail, and all that the page shows.

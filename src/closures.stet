@@ -49,7 +49,7 @@ fn Closing.checked(self, now: Moment) -> Closure {
 }
 
 // Every group loses its slots on closed days.
-fn moves_off_closed_days(db: State) -> List<Move> {
+fn take_closed_slots(edit db: State) -> List<Move> {
   claim if succeeds {
     every key: (Text, Int) {
       db.is_on_open_day(key) or any move in result { move.key() == key }
@@ -66,7 +66,8 @@ fn moves_off_closed_days(db: State) -> List<Move> {
       }
     }
 
-    moves.append(sliding.moves_of(db, id, closed.filter(key => key.0 == id).map(key => key.1)))
+    lost = closed.filter(key => key.0 == id).map(key => key.1)
+    moves.append(sliding.take_slots(edit db, id, lost))
   }
 
   moves
@@ -77,7 +78,8 @@ export query preview(staff: Staff, now: Now, db: State, closing: Closing) -> Pre
 
   // allow(lost-edit): It's a dry run.
   trial.closures.insert("", closing.checked(now))
-  sliding.preview(trial, staff, moves_off_closed_days(trial), now)
+  moves = take_closed_slots(edit trial)
+  sliding.preview(trial, staff, moves, now)
 }
 
 export mutation add(
@@ -91,7 +93,7 @@ export mutation add(
   (id, closure) = (tx.new_id(), closing.checked(tx.now))
   db.closures.insert(id, closure)
   cause = "Closed {slots.days_text(closure.first_day, closure.last_day)} ({closure.reason})."
-  moves = moves_off_closed_days(db)
+  moves = take_closed_slots(edit db)
   sliding.confirm(edit db, edit tx, staff, moves, digest, cause)
   id
 }

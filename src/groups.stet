@@ -78,6 +78,7 @@ export mutation delete(_: Staff, edit db: State, id: Text) {
   }
 
   db.groups.remove(id)
+  _ = db.lost_slots.remove_range(:under(id))
 }
 
 fn check_name_is_free(db: State, id: Str, name: Str) {

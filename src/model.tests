@@ -587,7 +587,9 @@ fn Model.schedule(edit self, group: Int, lesson: Int, span: Span) {
 
 // A group can't meet twice at once, so a newer slot takes the place of any that it overlaps.
 fn Model.replace_lost_slots(edit self, group: Int, span: Span) {
-  @lost_slots.retain(((own, it)) => own != group or it.ends <= span.starts or span.ends <= it.starts)
+  @lost_slots.retain(
+    ((own, it)) => own != group or it.ends <= span.starts or span.ends <= it.starts
+  )
 }
 
 fn Model.cancel(edit self, group: Int, first_lesson: Int, last_lesson: Int) {

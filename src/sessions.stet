@@ -79,14 +79,16 @@ export mutation add(
     fail calls.invalid("The last lesson can't be before the first.", field: "last_lesson")
   }
 
-  var date = slot.date
+  var next = copy slot
   for lesson in first_lesson..=last {
     invariant db.only_fills_free_seats(old db)
     invariant db.only_seats_members(old db, tx.now)
     invariant db.seats_new_holders(old db, tx.now)
 
-    db.add_session(group_id, lesson, session_at(Slot { ..slot, date }, tx.now), tx.now)
-    date = next_meeting_day(db, date, slot.date.weekday(), also_on)
+    db.add_session(group_id, lesson, session_at(next, tx.now), tx.now)
+    if lesson < last {
+      next = next_meeting(edit db, group_id, next, slot.date.weekday(), also_on)
+    }
   }
 
   added = if last == first_lesson { "lesson {last}" } else { "lessons {first_lesson} to {last}" }
@@ -94,17 +96,19 @@ export mutation add(
   notices.tell_group(edit db, edit tx, staff, group_id, [], news)
 }
 
-fn next_meeting_day(
-  db: State,
-  after: time.Date,
+// The group loses any slot that this skips because its day is closed.
+fn next_meeting(
+  edit db: State,
+  group_id: Str,
+  take slot: Slot,
   weekday: Weekday,
   also_on: [Weekday],
-) -> time.Date {
-  var date = after
+) -> Slot {
   loop {
-    date = days_after(date, 1)
-    is_usual = date.weekday() == weekday or also_on.has(date.weekday())
-    if is_usual and not db.is_closed(date) { return date }
+    slot.date = days_after(slot.date, 1)
+    if slot.date.weekday() != weekday and not also_on.has(slot.date.weekday()) { continue }
+    if not db.is_closed(slot.date) { return slot }
+    db.lose_slot(group_id, slot)
   }
 }
 
@@ -135,9 +139,9 @@ export mutation change(
 }
 
 // The group loses this session's slot, so this lesson and its later ones slide.
-fn postponing(db: State, group_id: Str, lesson: Int) -> List<Move> {
+fn postponing(edit db: State, group_id: Str, lesson: Int) -> List<Move> {
   _ = db.session(group_id, lesson)
-  sliding.moves_of(db, group_id, [lesson])
+  sliding.take_slots(edit db, group_id, [lesson])
 }
 
 export query preview_postponing(
@@ -147,7 +151,11 @@ export query preview_postponing(
   group_id: Text,
   lesson: Int,
 ) -> Preview {
-  sliding.preview(db, staff, postponing(db, group_id, lesson), now)
+  var trial = copy db
+
+  // allow(lost-edit): It's a dry run.
+  moves = postponing(edit trial, group_id, lesson)
+  sliding.preview(trial, staff, moves, now)
 }
 
 export mutation postpone(
@@ -159,7 +167,7 @@ export mutation postpone(
   _press: PressId = none,
 ) {
   session = as_seen(db, seen)
-  moves = postponing(db, session.group.id, session.lesson)
+  moves = postponing(edit db, session.group.id, session.lesson)
   sliding.confirm(edit db, edit tx, staff, moves, digest, "Lesson {session.phrase()} is postponed.")
 }
 

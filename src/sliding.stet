@@ -11,8 +11,9 @@ import ./sessions { SessionLabel }
 import ./state { Loss, Move, State }
 
 // The group loses the slots of the lessons in `lost`. Its lessons take those that it keeps, in
-// order, and then repeats of its last week's.
-pub fn moves_of(db: State, group_id: Str, lost: [Int]) -> List<Move> {
+// order, and then repeats of its last week's. This saves what's lost, and returns the moves to
+// make.
+pub fn take_slots(edit db: State, group_id: Str, lost: [Int]) -> List<Move> {
   claim if succeeds {
     every lesson in lost {
       if db.sessions.has((group_id, lesson)) {
@@ -25,7 +26,10 @@ pub fn moves_of(db: State, group_id: Str, lost: [Int]) -> List<Move> {
   lessons = db.lessons_of(group_id)
   moving = lessons.filter(lesson => lesson >= first_lost)
   kept = slots_of(db, group_id, moving.filter(lesson => not lost.has(lesson)))
-  open = kept + repeats(db, slots_of(db, group_id, lessons), moving.size - kept.size)
+  week = last_week(db, group_id, slots_of(db, group_id, lessons))
+  open = kept + repeats(edit db, group_id, week, moving.size - kept.size)
+  for slot in slots_of(db, group_id, lost) { db.lose_slot(group_id, slot) }
+
   var moves = List<Move>()
   for at, lesson in moving {
     invariant moves.size == at and every i in 0..at { moves[i].key() == (group_id, moving[i]) }
@@ -40,16 +44,22 @@ fn slots_of(db: State, group_id: Str, lessons: [Int]) -> List<Slot> {
   lessons.map(lesson => sessions.slot_of(db.session(group_id, lesson)))
 }
 
-// The slots of the seven days that end the schedule, week after week, without the closed days.
-fn repeats(db: State, schedule: [Slot], count: Int) -> List<Slot> {
+// The slots of the seven days that end the schedule, including those that the group has lost.
+fn last_week(db: State, group_id: Str, schedule: [Slot]) -> List<Slot> {
   last = schedule.last() else panic("a group that loses a slot has one")
-  var week = schedule.filter(slot => last.date.day_number() - slot.date.day_number() < 7)
+  (schedule + db.lost_slots_of(group_id))
+    .filter(slot => 0 <= last.date.day_number() - slot.date.day_number() < 7)
+    .sorted_by(slot => (slot.date, slot.start))
+}
+
+// These slots again, week after week. Those on closed days are lost.
+fn repeats(edit db: State, group_id: Str, take week: List<Slot>, count: Int) -> List<Slot> {
   var found = List<Slot>()
   loop {
     for edit slot in week {
       if found.size == count { return found }
       slot.date = sessions.days_after(slot.date, 7)
-      if not db.is_closed(slot.date) { found.push(slot) }
+      if db.is_closed(slot.date) { db.lose_slot(group_id, slot) } else { found.push(slot) }
     }
   }
 }

@@ -7,6 +7,7 @@ part state/attendance
 part state/catching_up
 part state/closed_days
 part state/enrolment
+part state/lost_slots
 part state/makeups
 part state/openings
 part state/order
@@ -27,10 +28,11 @@ import server/members
 import server/private_rows { Private }
 import server/saved_state
 import server/store
-import ../share/slots { Room }
+import ../share/slots { Room, Slot }
 import ./outbox
 import ./quebec_time
 import ./roles { Role }
+import ./sessions { slot_of }
 
 // A form shows the message that follows each `where`.
 pub type UserName = Text
@@ -59,6 +61,11 @@ pub type Reason = Text
 
 // Days on which no group meets, by Quebec's calendar.
 pub data Closure { first_day: time.Date, last_day: time.Date, reason: Reason }
+
+// A group's id, and the date and start of a slot that it has lost.
+pub type LostSlotKey = (Text, time.Date, time.TimeOfDay)
+
+pub data LostSlot { end: time.TimeOfDay, room: Room }
 
 // A group's id, a lesson, and the id of the seat's regular holder.
 pub type SeatKey = (Text, Int, Text)
@@ -96,6 +103,9 @@ pub type State {
   pub regular_groups: store.Table<Text, Text> = store.Table(),  // a group's id, by user id
   pub closures: store.Table<Text, Closure> = store.Table(),  // by id
   pub notices: store.Table<(Text, Text), Private<Text>> = store.Table(),  // by user id and id
+
+  // None overlaps another of its group's, or one of its sessions.
+  pub lost_slots: store.Table<LostSlotKey, LostSlot> = store.Table(),
 
   // By user id and place in line.
   pub waiting_letters: store.Table<(Text, Int), outbox.Letter> = store.Table(),

@@ -72,6 +72,7 @@ test "only a teacher changes the program" {
   expect broken_rule("ann", role, db => db.sessions.put(("oak", 1), session_on(2))) == rule
   expect broken_rule("ann", role, db => db.regular_groups.put("ann", "elm")) == rule
   expect broken_rule("ann", role, db => db.closures.put("1", closure_of(4))) == rule
+  expect broken_rule("ann", role, db => db.lose_slot("oak", slot_of(session_on(4)))) == rule
 
   var joined = sample_state()
   joined.regular_groups.put("di", "elm")

@@ -16,6 +16,7 @@ pub fn State.add_session(edit self, group_id: Str, lesson: Int, session: Session
   @check_is_open(session.day())
   @check_fits_group(group_id, lesson, session)
   @sessions.insert((group_id, lesson), session)
+  @forget_lost_slots(group_id, slot_of(session))
   for person_id in @members_of(group_id) {
     invariant @seats_new_holders(old self, now)
 
@@ -41,6 +42,7 @@ fn State.reschedule(edit self, group_id: Str, lesson: Int, moved: Session) {
   @check_fits_group(group_id, lesson, moved)
   @check_fits_list(group_id, lesson, moved)
   @sessions.put((group_id, lesson), moved)
+  @forget_lost_slots(group_id, slot_of(moved))
 }
 
 // Makeups that its members have booked with other groups stay.

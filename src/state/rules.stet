@@ -19,6 +19,7 @@ pub State is saved_state.Stored {
       regular_groups,
       closures,
       notices,
+      lost_slots,
       waiting_letters: _,
       regrouped_at: _,
       seats,
@@ -40,6 +41,7 @@ pub State is saved_state.Stored {
       and sessions.all_changes(before.sessions, (_, _, _) => false)
       and regular_groups.all_changes(before.regular_groups, (_, _, _) => false)
       and closures.all_changes(before.closures, (_, _, _) => false)
+      and lost_slots.all_changes(before.lost_slots, (_, _, _) => false)
       and seats.all_changes(before.seats, (_, old_seat, _) => old_seat is not none)
     kept_program =
       tx.keeps_rule("only a teacher changes the program", is_same_program or is_teacher)
