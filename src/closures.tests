@@ -1,7 +1,7 @@
 // The numbered cases are those of the ticket that added closures. school.tests has the schedule.
 import calls { Edit, ExportCall, Seen }
 import tasks
-import test_tabs { css }
+import test_tabs { BrowserTab, css }
 import server/scenarios { Checkpoint, checkpoint, wait }
 import ../share/slots { Slot }
 import ./account { mailed_line }
@@ -350,5 +350,46 @@ test "an employee with a group sees the present and coming closures, and one wit
     wait(2h)
     tab.reload()
     expect tab.texts(css(".closures strong")) == ["Holiday"]
+  })
+}
+
+pub const oak_held_again = "Oak's lesson 1 started today, 12:00–13:00, and will be held again."
+
+fn preview_first_two_days(school: School) -> BrowserTab {
+  tab = school.teacher.open_tab("/week")
+  tab.click("Close days")
+  tab.type("First day", "2027-03-01")
+  tab.type("Last day (optional)", "2027-03-02")
+  tab.type("Reason", "Snowstorm")
+  tab.click("Preview")
+  tab
+}
+
+test "a preview says, above its table, that a lesson has been taught and will be held again"
+    with test_tabs {
+  play(() => {
+    school = open_school()
+    wait(14h)
+    tab = preview_first_two_days(school)
+    expect tab.texts(css("dialog.preview :is(li, h3)"))
+      == [oak_held_again, "3 sessions move", "No makeup is canceled"]
+    tab.click("Close these days")
+    expect school.slots(school.oak) == [march(8), march(15), march(22)]
+  })
+}
+
+test "a preview from before a lesson started can't be confirmed after it has" with test_tabs {
+  play(() => {
+    school = open_school()
+    wait(7h + 55m)
+    tab = preview_first_two_days(school)
+    expect not tab.screen().contains("held again")
+    wait(10m)
+    tab.click("Close these days")
+    expect school.slots(school.oak) == [march(1), march(8), march(15)]
+    expect tab.is_visible(outdated) and tab.is_visible(oak_held_again)
+    expect tab.count(css(".closed")) == 0
+    tab.click("Close these days")
+    expect school.slots(school.oak) == [march(8), march(15), march(22)]
   })
 }

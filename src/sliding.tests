@@ -9,7 +9,7 @@ import ./notices { notices_of }
 import ./people
 import ./school { Employee, School, enrolled, open_school }
 import ./sessions { march }
-import ./closures { Closing, close, closing, noon }
+import ./closures { Closing, close, closing, noon, oak_held_again }
 import ./groups
 import ./rosters
 
@@ -331,5 +331,23 @@ test "a lost slot repeats with its own times and room, unless a session has over
     school.postpone(pine, 4)
     expect school.session(pine, 4).slot
       == if is_overlapped { Slot { ..late, date: march(18).date } } else { in_b(18) }
+  })
+}
+
+test "a postponement that's confirmed after its lesson has started is shown again, with a warning"
+    with test_tabs {
+  play(() => {
+    school = open_school()
+    wait(7h + 55m)
+    tab = school.teacher.open_tab("/groups/{school.oak}/lessons/1")
+    tab.click("Change")
+    tab.click("Postpone this session")
+    expect not tab.screen().contains("held again")
+    wait(10m)
+    tab.click("Postpone")
+    expect school.slots(school.oak) == [march(1), march(8), march(15)]
+    expect tab.is_visible(outdated) and tab.is_visible(oak_held_again)
+    tab.click("Postpone")
+    expect school.slots(school.oak) == [march(8), march(15), march(22)]
   })
 }
