@@ -416,6 +416,8 @@ fn Cast.check_preview(self, school: Model, step: Step, preview: Preview) {
   next = school.after_trying(step)
   moved = next.sessions.keys().filter(key => next.sessions.get(key) != school.sessions.get(key))
   expect (step, preview.moved) == (step, moved.sorted().map(key => @label(next, key.0, key.1)))
+  started = moved.sorted().filter(key => school.has_started(key.0, key.1))
+  expect (step, preview.started) == (step, started.map(key => @label(school, key.0, key.1)))
   expect (step, preview.canceled.map(it => (it.member.name, it.lesson)))
     == (step, next.makeups_lost_since(school).map(it => (names[it.0], it.1)))
 }

@@ -68,10 +68,23 @@ pub data CanceledMakeup { member: Member, lesson: Int }
 
 // What the teacher sees first. They confirm it by its `digest`, since it may be too long to send
 // back.
-pub data Preview { moved: List<SessionLabel>, canceled: List<CanceledMakeup>, digest: Text }
+pub data Preview {
+  started: List<SessionLabel> = [],  // those that would be held again, at their present times
+  moved: List<SessionLabel>,
+  canceled: List<CanceledMakeup>,
+  digest: Text,
+}
 
 // This makes the moves on a copy, so that it can't differ from the real change.
 pub fn preview(db: State, staff: Staff, moves: [Move], now: Moment) -> Preview {
+  // It warns of each session that would move and has started, and of no other.
+  claim if succeeds {
+    every key: (Text, Int) {
+      result.started.any(it => (it.group.id, it.lesson) == key)
+        == (moves.any(it => it.key() == key) and db.sessions.row(key) is some(was) and was.starts <= now)
+    }
+  }
+
   var trial = copy db
 
   // allow(lost-edit): It's a dry run.
