@@ -72,5 +72,5 @@
 - That session's list catches up with each change of group since it started. Whoever has left the group comes off it, and a colleague who has their seat keeps it. A visitor who has changed group loses that makeup, unless they joined this group. Whoever has joined gets a seat. Someone who comes off a former group's list takes their new group's seat back themselves.
 - Makeups are judged once every session has moved. Each person keeps the lessons that have started, and those with their own group, even in a borrowed chair. Their other makeups are taken lowest lesson first, and each is kept if it's in order with all that's been kept. The rest are canceled, which doesn't take a seat back.
 - The exception is a lesson in which someone has just been given a seat by that catching up. Its makeup is judged before their others, and if it's canceled they start out in the new seat, as rule 9 says.
-- The teacher first sees each moved session's new slot, and each makeup that would be canceled, by person and lesson. If either list is different by the time that they confirm, nothing changes, and they're shown the new one.
+- The teacher first sees each moved session's new slot, and each makeup that would be canceled, by person and lesson. Above those, they're told of each session that would move and has started, with its group, lesson and present times, and that it will be held again. If any of those lists is different by the time that they confirm, nothing changes, and they're shown the new one.
 - The members of a group that moves, everyone on a moved session's list, and anyone who loses a makeup get one notice and one mail, apart from the teacher who made the change. It has the closure's reason, the new slot of the first moved lesson that they have a seat in, and each seat that they lost. If their group's first moved session is for an earlier lesson than that, it has that one too.

@@ -34,7 +34,7 @@ It also shows these of the functions that do a request's work:
 - "I can come after all" takes no lesson away, and only puts that person in their own group's sessions on those days that have yet to start. That it puts back every lesson that the rules allow, and what it says of the others, are only tested.
 - The server's reply to either button has each lesson whose booking changed and no other, with the group that they left and the one that they joined.
 - A closure or a postponement loses no session, moves none earlier, and takes nobody off a list of their present group. It takes someone off another group's list only if that lesson is then out of order with one that they keep, or its session had started and is to be held again. Which slot each lesson takes, which of two clashing makeups is kept, and how a list catches up with changes of group are only tested.
-- A preview names each makeup that its moves would cancel. That the teacher confirmed those same moves and makeups is checked on every call, and not proved.
+- A preview names each makeup that its moves would cancel, and just those of their sessions that have already started. That the teacher confirmed those same moves, makeups and started sessions is checked on every call, and not proved.
 
 All of those share these gaps:
 - **The page is only tested,** as are notices and mail.
@@ -61,7 +61,7 @@ The rest is only tested, by `stet test --scripts`:
 - The other files in src/ export what the screens in site/src/ call. share/ is for both.
 - src/school.tests has the small program that most tests start from. src/histories.tests draws the random histories, and src/model.tests is their model.
 
-The page uses Stet's look, data tables, dialogs, menus, toasts, avatars and icons. A group is picked from a select and not a combobox, since there are only a few. The week is a calendar of cards and not a data table, since it has no rows to sort. Closures, a preview's canceled makeups and the lessons that a vacation changed are plain lists, since each is a line of text.
+The page uses Stet's look, data tables, dialogs, menus, toasts, avatars and icons. A group is picked from a select and not a combobox, since there are only a few. The week is a calendar of cards and not a data table, since it has no rows to sort. Closures, a preview's started sessions and canceled makeups, and the lessons that a vacation changed are plain lists, since each is a line of text.
 
 ## Putting it online
 Stet's pages are experimental, and `stet doc KNOWN.pages` lists their known bugs.

@@ -14,7 +14,7 @@
 @media print { .no-print { display: none } }
 
 dialog.preview { width: 44rem }
-.preview .stack > h3, .canceled { margin-block: 0 }
+.preview .stack > h3, .canceled, .started { margin-block: 0 }
 .short-form { max-width: 28rem }
 .fields { display: grid; grid-template-columns: repeat(auto-fit, minmax(8rem, 1fr)); gap: 1rem }
 .weekdays { display: flex; flex-wrap: wrap; gap: .5rem .9rem; max-width: 22rem }

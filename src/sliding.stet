@@ -69,7 +69,7 @@ pub data CanceledMakeup { member: Member, lesson: Int }
 // What the teacher sees first. They confirm it by its `digest`, since it may be too long to send
 // back.
 pub data Preview {
-  started: List<SessionLabel> = [],  // those that would be held again, at their present times
+  started: List<SessionLabel>,  // those that would be held again, at their present times
   moved: List<SessionLabel>,
   canceled: List<CanceledMakeup>,
   digest: Text,
@@ -89,10 +89,16 @@ pub fn preview(db: State, staff: Staff, moves: [Move], now: Moment) -> Preview {
 
   // allow(lost-edit): It's a dry run.
   losses = trial.slide(staff, moves, now)
-  outcome(trial, moves, losses)
+  outcome(started_among(db, moves, now), trial, moves, losses)
 }
 
-fn outcome(after: State, moves: [Move], losses: [Loss]) -> Preview {
+fn started_among(before: State, moves: [Move], now: Moment) -> List<SessionLabel> {
+  moves
+    .filter(move => before.session(move.group_id, move.lesson).has_started(now))
+    .map(move => sessions.label(before, move.group_id, move.lesson))
+}
+
+fn outcome(started: [SessionLabel], after: State, moves: [Move], losses: [Loss]) -> Preview {
   claim if succeeds {
     every loss in losses {
       if loss.is_makeup {
@@ -108,7 +114,7 @@ fn outcome(after: State, moves: [Move], losses: [Loss]) -> Preview {
     .map(it => CanceledMakeup { member: groups.member(after, it.person_id), lesson: it.lesson })
 
   var hash = Sha256()
-  for session in moved {
+  for session in started + moved {
     Slot { date, start, end, room } = session.slot
     hash.add("{session.group.id} {session.lesson} {date} {start} {end} {room.size} {room}\n")
   }
@@ -116,6 +122,7 @@ fn outcome(after: State, moves: [Move], losses: [Loss]) -> Preview {
   for makeup in canceled { hash.add("{makeup.member.id} {makeup.lesson}\n") }
 
   Preview {
+    started,
     moved,
     canceled: canceled.sorted_by(it => it.member.sort_key()),
     digest: codec.hex(hash.digest()),
@@ -125,8 +132,9 @@ fn outcome(after: State, moves: [Move], losses: [Loss]) -> Preview {
 // Makes the moves, unless they'd do something other than the preview that has this `digest`. Each
 // person whom they touch gets one message, which begins with `cause`.
 pub fn confirm(edit db: State, edit tx: Tx, staff: Staff, moves: [Move], digest: Str, cause: Str) {
+  started = started_among(db, moves, tx.now)
   losses = db.slide(staff, moves, tx.now)
-  done = outcome(db, moves, losses)
+  done = outcome(started, db, moves, losses)
   if done.digest != digest {
     fail calls.invalid("Nothing was changed, since the preview was out of date. Check the new one.")
       .with_code("changed_elsewhere")

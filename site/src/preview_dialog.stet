@@ -29,6 +29,7 @@ pub view PreviewDialog(
   <dialog.Dialog class="preview" aria-label={question} on.close={on.close()}>
     <div class="stack">
       <h2>{question}</h2>
+      <StartedList started={preview.started}/>
       <MovedTable moved={preview.moved}/>
       <CanceledList canceled={preview.canceled}/>
     </div>
@@ -41,6 +42,21 @@ pub view PreviewDialog(
       </footer>
     </form>
   </dialog.Dialog>
+}
+
+// A session from an earlier day never moves, so each of these is today's.
+view StartedList(started: List<SessionLabel>) {
+  if started.is_empty() { return }
+  <div class="alert warning">
+    <ul class="started">
+      for session in started key "{session.group.id} {session.lesson}" {
+        <li>
+          "{session.group.name}'s lesson {session.lesson} started today, "
+          "{session.slot.hours_text()}, and will be held again."
+        </li>
+      }
+    </ul>
+  </div>
 }
 
 view CanceledList(canceled: List<CanceledMakeup>) {
