@@ -233,6 +233,47 @@ test "someone who is entered as away isn't also mailed that the chair they'd bor
   })
 }
 
+test "someone whose makeup a teacher cancels isn't offered that chair until it comes free again" {
+  play(() => {
+    school = open_school()
+    elm = school.session(school.elm, 2)
+    lend(school.bo, school.ann, elm)
+    school.al.give_up(school.session(school.oak, 2))
+    wait(2h)
+    since = checkpoint()
+    school.teacher.send(Server.seats.give_up(school.ann.id, Seen.of(elm)))
+    wait(2h)
+    expect subjects("ann", since) == ["A change to your French lessons"]
+    expect mailed_line("Ann", since)
+      == "The teacher has taken you off the list for lesson 2 with Elm on Wed, Mar 10."
+    for name in ["al", "bo"] {
+      expect subjects(name, since) == ["A chair is free for lesson 2"]
+    }
+
+    school.bo.take_back(elm)
+    school.bo.give_up(elm)
+    wait(1m)
+    expect subjects("ann", since)[1..] == ["A chair is free for lesson 2"]
+  })
+}
+
+test "a mail that's held for someone is dropped once they take a chair in that session" {
+  play(() => {
+    school = open_school()
+    elm = school.session(school.elm, 2)
+    school.ann.give_up(school.session(school.oak, 2))
+    school.bo.give_up(elm)
+    since = quiet_checkpoint()
+    school.bo.take_back(elm)
+    lend(school.bo, school.ann, elm)
+    _ = school.teacher.send(Server.vacations.go_away(school.ann.id, in_march(8, 15)))
+    wait(2h)
+    expect subjects("ann", since) == ["A change to your French lessons"]
+    expect mailed_line("Ann", since)
+      == "The teacher has taken you off the list for lesson 2 with Elm on Wed, Mar 10; lesson 3 with Oak on Mon, Mar 15."
+  })
+}
+
 test "a teacher's press to come after all names each lesson, and the makeup that it replaces" {
   play(() => {
     school = open_school()
