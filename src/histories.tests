@@ -676,6 +676,34 @@ test "the busy histories hold mail back, and then send some and drop some" {
   expect were_sent.count(it => it) >= 24 and were_sent.count(it => not it) >= 24
 }
 
+test "the histories have people leave a chair that they could be offered, at once or later" {
+  set_time_limit(2m)
+  var deeds = Set<Deed>(), held_count = 0
+  for seed in 0..12 {
+    for history in [draw_busy_history(seed), draw_vacation_history(seed)] {
+      var school = empty_school
+      for step in history {
+        next = school.after_trying(step)
+        for (group, lesson, _) in school.places_of(step.person) {
+          was_full = school.chairs_in(group, lesson).all(it => it.occupant is not none)
+          is_borrowed = school.chair_of(step.person, lesson)?.holder != step.person
+          if was_full
+              and is_borrowed
+              and step.caller != step.person
+              and next.could_use((step.person, group, lesson)) {
+            _ = deeds.add(step.deed)
+          }
+        }
+
+        held_count += school.owed.keys().count(it => next.chair_of(it.0, it.2)?.group == it.1)
+        school = next
+      }
+    }
+  }
+
+  expect deeds.has(:give_up) and deeds.has(:go_away) and held_count >= 24
+}
+
 test "the stormy histories cancel makeups, catch lists up, and meet each refusal" {
   set_time_limit(2m)
   var reached = Set<Case>()

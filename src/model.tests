@@ -152,24 +152,23 @@ pub fn Model.places_of(self, person: Int) -> Set<(Int, Int, Span)> {
 }
 
 // Whoever needs a chair that has come free in a full session is owed word of it, unless they freed
-// it, have just left their own seat there or are being entered as away. They get that as soon as an
-// hour has passed since the last, if they could still use it.
+// it or have just left it. They get that as soon as an hour has passed since the last, if they could
+// still use it, and haven't taken a chair there meanwhile.
 fn Model.send_word(edit self, earlier: Model, step: Step) {
   for (group, lesson) in earlier.sessions.keys() {
     if earlier.chairs_in(group, lesson).any(it => it.occupant is none) { continue }
     for person in @groups.keys() {
       interest = (person, group, lesson)
-      had_own_seat =
-        earlier.chairs_in(group, lesson).any(it => it.holder == person and it.occupant == person)
-      if step.deed is :go_away and person == step.person { continue }
-      if person != step.caller and not had_own_seat and @could_use(interest) {
+      was_there = earlier.chair_of(person, lesson)?.group == group
+      if person != step.caller and not was_there and @could_use(interest) {
         _ = @owed.add(interest)
       }
     }
   }
 
   for interest in @owed.keys() {
-    if @now < @quiet_until(interest) { continue }
+    is_there = @chair_of(interest.0, interest.2)?.group == interest.1
+    if @now < @quiet_until(interest) and not is_there { continue }
     _ = @owed.swap_remove(interest)
     if @could_use(interest) { @mailed_at[interest] = @now }
   }
@@ -180,7 +179,7 @@ pub fn Model.quiet_until(self, interest: Interest) -> Int {
   latest + 60
 }
 
-fn Model.could_use(self, interest: Interest) -> Bool {
+pub fn Model.could_use(self, interest: Interest) -> Bool {
   (person, group, lesson) = interest
   span = @sessions.get((group, lesson)) else return false
   if @chair_of(person, lesson) is not none { return false }

@@ -268,3 +268,19 @@ test "someone whose seat a teacher gives up isn't mailed that it's free" {
       == ["A change to your French lessons"]
   })
 }
+
+test "someone whose makeup ends with a change of group isn't offered that chair" {
+  play(() => {
+    school = open_school()
+    elm = school.session(school.elm, 1)
+    school.bo.give_up(elm)
+    school.cy.book(elm)
+    wait(24h)  // Oak has then had lesson 1, so he'll have no seat for it.
+    since = checkpoint()
+    school.teacher.send(Server.people.set_group(school.cy.id, school.oak))
+    wait(2h)
+    expect mailed_line("Cy", since).starts_with("Your regular group is now Oak.")
+    expect mail_times("Cy", since).size == 1 and mail_times("Bo", since).size == 1
+    school.cy.book(elm)
+  })
+}
