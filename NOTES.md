@@ -14,7 +14,7 @@
 7. Once a session has started, only a teacher can correct its list.
 8. Only a teacher changes groups, sessions, closures and who is in which group.
 9. A member starts out in their seat, unless they have that lesson elsewhere, or have already started a lesson that it would be out of order with.
-10. The hourly limit on mail delays word of a chair that's still free, and never loses it.
+10. The hourly limit on mail delays word of a chair that's still free, and never loses it, unless its reader takes a chair in that session meanwhile.
 11. No session is ever on a closed day.
 12. A closure or a postponement loses no lesson, takes nobody out of a regular lesson of their present group, and cancels only the makeups that its preview named. It's done whole or not at all.
 13. Once "I'm away" is accepted, the person is on the list of no session on those days that has yet to start.
@@ -51,8 +51,9 @@
 - A group can be deleted only when it has no members and no sessions.
 - Employees are told on their first screen, and by mail, when a teacher changes their group, their sessions or their seat. Someone whose account is disabled gets no mail, and sees the notice if it's enabled again.
 - A mail waits for as long as the relay is down or puts it off, and that person's later mails wait behind it. It's dropped, and logged, only if the relay refuses it: at once for a bad address or message, and otherwise once it has been first in line for three days.
-- When a chair comes free in a session that was full, whatever freed it, everyone who has no seat for that lesson and could use it gets a mail, at most once an hour for each session. That includes their own group's session, so a seat's holder is mailed when a colleague leaves it. The person who freed the chair isn't. The chair isn't held for them.
-- A mail that the hourly limit holds back is sent once the hour is up, even after a restart, if they then still have no seat for that lesson and could take a chair in that session. Otherwise it's dropped. One is sent however many were held back, and the next hour counts from it.
+- When a chair comes free in a session that was full, whatever freed it, everyone who has no seat for that lesson and could use it gets a mail, at most once an hour for each session. That includes their own group's session, so a seat's holder is mailed when a colleague leaves it. The chair isn't held for them.
+- Whoever has just come off that session's list isn't mailed, whichever button took them off, even a change of group. Nor is the person who pressed it. They hear as usual if the session fills and opens again.
+- A mail that the hourly limit holds back is sent once the hour is up, even after a restart, if they then still have no seat for that lesson and could take a chair in that session. Otherwise it's dropped, as it is once they take a chair in that session. One is sent however many were held back, and the next hour counts from it.
 
 ### Away for several days
 - An employee enters a first and a last day on their first screen, or a teacher does on that person's. Both days count, with no last day it's just the first, and a last day before the first is refused. The days aren't remembered. Both buttons pass over sessions that have started.
@@ -60,7 +61,6 @@
 - "I can come after all" puts them in each of their group's sessions on those days, in place of any makeup of that lesson, however the seat was given up. They get their own seat, or another free chair there if a colleague has it. Someone who is already on the list stays where they are. Order is judged with all the makeups that it replaces gone.
 - It leaves a lesson as it is, and still does the others, if a colleague has their seat and no chair is free, if it would be out of order with a lesson that they keep, if their makeup of it has started, or if that makeup is in the own seat of the teacher who presses. The screen lists those apart, each with its reason.
 - The screen names each lesson that changed, with its group and date, and any makeup that it replaced, or says that none did. After a teacher's press, the person gets one notice and one mail that name the same, or none if nothing changed.
-- So someone whom a teacher enters as away isn't also mailed that the chairs they've just left are free, even borrowed ones. Everyone else hears of those as usual.
 
 ### Closing days and postponing
 - A *closure* has a first and a last day, and a reason of up to 40 characters that isn't blank. It begins today or later, lasts at most 90 days, counting both ends, and may overlap another. Removing it moves nothing back. The teacher's week marks each closed day with its reasons.

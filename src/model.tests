@@ -152,8 +152,8 @@ pub fn Model.places_of(self, person: Int) -> Set<(Int, Int, Span)> {
 }
 
 // Whoever needs a chair that has come free in a full session is owed word of it, unless they freed
-// it or have just left it. They get that as soon as an hour has passed since the last, if they could
-// still use it, and haven't taken a chair there meanwhile.
+// it or have just left it. They get that as soon as an hour has passed since the last, if they
+// could still use it, and haven't taken a chair there meanwhile.
 fn Model.send_word(edit self, earlier: Model, step: Step) {
   for (group, lesson) in earlier.sessions.keys() {
     if earlier.chairs_in(group, lesson).any(it => it.occupant is none) { continue }

@@ -81,7 +81,9 @@ pub fn preview(db: State, staff: Staff, moves: [Move], now: Moment) -> Preview {
   claim if succeeds {
     every key: (Text, Int) {
       result.started.any(it => (it.group.id, it.lesson) == key)
-        == (moves.any(it => it.key() == key) and db.sessions.row(key) is some(was) and was.starts <= now)
+        == (moves.any(it => it.key() == key)
+          and db.sessions.row(key) is some(was)
+          and was.starts <= now)
     }
   }
 

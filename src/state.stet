@@ -121,8 +121,6 @@ pub type State {
   alerted_at: store.Table<AlertKey, Moment> = store.Table(),
   // When an announcement that the hourly limit has held back is due.
   held_alerts: store.Table<AlertKey, Moment, store.InMemory, HeldAlertIndexes> = store.Table(),
-  // Who is being entered as away, by user id. It's empty between changes.
-  going_away: store.Table<Text, Bool, store.Unsaved> = store.Table(),
 }
 
 pub State is store.Tables

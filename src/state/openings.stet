@@ -14,8 +14,18 @@ fn State.announce_openings(edit self, edit tx: saved_state.Tx, earlier: State) {
       }
     }
   }
+}
 
-  for id in @going_away.all().keys() { @going_away.remove(id) }
+// Someone who takes or leaves a chair needs no word of one that came free there before.
+fn State.drop_needless_alerts(edit self, earlier: State) {
+  var needless = List<AlertKey>()
+  _ = @bookings.all_changes(earlier.bookings, (key, ended, begun) => {
+    if ended is some(booking) { needless.push((key.0, booking.group_id, key.1)) }
+    if begun is some(booking) { needless.push((key.0, booking.group_id, key.1)) }
+    true
+  })
+
+  for key in needless { @held_alerts.remove(key) }
 }
 
 // Each is a group's id and a lesson.
@@ -44,8 +54,8 @@ fn State.is_full(self, group_id: Str, lesson: Int) -> Bool {
 
 fn State.announce(edit self, edit tx: saved_state.Tx, earlier: State, group_id: Str, lesson: Int) {
   for id in @regular_groups.all().keys() {
-    has_just_left_it = earlier.bookings.get((id, lesson)) == Booking { group_id, holder_id: id }
-    if id == tx.user_id or has_just_left_it or @going_away.has(id) { continue }
+    has_just_left = earlier.bookings.get((id, lesson))?.group_id == group_id
+    if id == tx.user_id or has_just_left { continue }
     @alert_if_waiting(edit tx, (id, group_id, lesson))
   }
 }

@@ -8,6 +8,7 @@ pub State is saved_state.Stored {
   staff_role = Role.teacher.rank()  // The lowest rank for an export that takes `Staff`.
 
   fn add_to_change(before: State, edit after: State, edit tx: saved_state.Tx) {
+    after.drop_needless_alerts(before)
     after.announce_openings(edit tx, before)
   }
 
@@ -26,7 +27,6 @@ pub State is saved_state.Stored {
       bookings,
       alerted_at: _,
       held_alerts: _,
-      going_away: _,
     } = after
 
     is_teacher = tx.role >= Role.teacher.rank()

@@ -21,7 +21,6 @@ pub fn State.go_away(edit self, learner: Learner, period: Period, now: Moment) {
 
   claim if learner.id == learner.caller_id { succeeds }
 
-  @going_away.put(learner.id, true)  // so that they aren't offered the chairs that this frees
   lessons = @booked_lessons(learner)
   for done, lesson in lessons {
     invariant every key: (Text, Int) {
