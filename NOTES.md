@@ -1,8 +1,7 @@
 # Notes
 
 ## Open questions
-- **Should "I can come after all" cancel the makeup of another lesson that's in its way?** Say Ann has lesson 1 on March 9 and lesson 2 on the 10th, both as makeups, and can come on the 8th after all. Her own lesson 2 would then be before her lesson 1, which rule 1 forbids. Today it leaves that lesson as it is and says why, since the ticket only replaces makeups of the lessons on those days.
-- **Should it ask before it borrows a chair that shuts out another lesson?** Today it doesn't, since the ticket wants one step, and taking back one's own seat in the same session gives no warning either. Taking that chair from the lesson's own screen still asks.
+- **Should canceling sessions also forget the slots that were lost among them?** Say a group is entered on Mondays by mistake, and skips a holiday on March 29. The teacher cancels every session, and enters Tuesdays up to March 30. Today that Monday still counts among its last seven days, since the ticket says that any skipped slot does, so the next closure puts a lesson on a Monday. The preview shows it.
 
 ## Rules that always hold
 1. A makeup falls after the employee's previous lesson and before their next one. So does a borrowed chair in their own group. Those lessons are the sessions that they actually attend, which may be makeups too, so a lesson with no seat sets no limit.
@@ -49,7 +48,7 @@
 - A lesson can be made up only while the employee's own group has a session for it.
 - Someone who joins a group late may make up a lesson that it has already had, if another group's session fits.
 - A group can be deleted only when it has no members and no sessions.
-- Employees are told on their first screen, and by mail, when a teacher changes their group, their sessions or their seat. Someone whose account is disabled gets no mail, and sees the notice if it's enabled again.
+- Employees are told on their first screen, and by mail, when a teacher changes their group, their sessions or their seat. A teacher who has no group hears by mail alone. Someone whose account is disabled gets no mail, and sees the notice if it's enabled again.
 - A mail waits for as long as the relay is down or puts it off, and that person's later mails wait behind it. It's dropped, and logged, only if the relay refuses it: at once for a bad address or message, and otherwise once it has been first in line for three days.
 - When a chair comes free in a session that was full, whatever freed it, everyone who has no seat for that lesson and could use it gets a mail, at most once an hour for each session. That includes their own group's session, so a seat's holder is mailed when a colleague leaves it. The chair isn't held for them.
 - Whoever has just come off that session's list isn't mailed, whichever button took them off, even a change of group. Nor is the person who pressed it. They hear as usual if the session fills and opens again.
@@ -60,6 +59,7 @@
 - "I'm away" gives up every seat that they have on those days, their own or borrowed. If one of those is the own seat of the teacher who presses, the whole press is refused, as rules 2 and 13 require.
 - "I can come after all" puts them in each of their group's sessions on those days, in place of any makeup of that lesson, however the seat was given up. They get their own seat, or another free chair there if a colleague has it. Someone who is already on the list stays where they are. Order is judged with all the makeups that it replaces gone.
 - It leaves a lesson as it is, and still does the others, if a colleague has their seat and no chair is free, if it would be out of order with a lesson that they keep, if their makeup of it has started, or if that makeup is in the own seat of the teacher who presses. The screen lists those apart, each with its reason.
+- It never cancels the makeup of another lesson that's in its way. Nor does it ask before it borrows a chair in their own group, even one that shuts out another lesson. Taking that chair from the lesson's own screen still asks.
 - The screen names each lesson that changed, with its group and date, and any makeup that it replaced, or says that none did. After a teacher's press, the person gets one notice and one mail that name the same, or none if nothing changed.
 
 ### Closing days and postponing

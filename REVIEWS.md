@@ -1,5 +1,7 @@
 # Reviews
 
+Bugs 1, 2 and 4 below have been fixed, and bug 3 is now a rule in NOTES.md. Of the questions for the owner, those about a lesson that has already been held and a group's pace have been acted on. The rest stay as they're described.
+
 ## January 8, 2027, after "Away for a vacation"
 One bug gives a wrong answer, though only after a rare network fault. Two are small. None is in the server's rules about seats or order.
 

@@ -3,7 +3,7 @@ import test_tabs { css }
 import server/scenarios { Checkpoint, checkpoint, kill, move_clock, now, start, stored_rows, wait }
 import ./account { mailed_line, signed_in }
 import ./main { play }
-import ./people
+import ./people { invited }
 import ./quebec_time
 import ./rosters
 import ./school { Employee, School, enrolled, open_school }
@@ -282,5 +282,17 @@ test "someone whose makeup ends with a change of group isn't offered that chair"
     expect mailed_line("Cy", since).starts_with("Your regular group is now Oak.")
     expect mail_times("Cy", since).size == 1 and mail_times("Bo", since).size == 1
     school.cy.book(elm)
+  })
+}
+
+test "a teacher who is taken out of their group hears of it by mail alone" with test_tabs {
+  play(() => {
+    (school, (tess, id)) = (open_school(), invited("tess", :teacher))
+    school.teacher.send(Server.people.set_group(id, school.elm))
+    wait(1m)
+    since = checkpoint()
+    school.teacher.send(Server.people.set_group(id, none))
+    expect mailed_line("Tess", since).starts_with("You're no longer in a group.")
+    expect tess.open_tab("/").address() == "/week"
   })
 }

@@ -344,6 +344,19 @@ test "a lesson isn't put back if a makeup that stays would then be out of order"
   })
 }
 
+test "coming after all borrows a chair without asking, even one that shuts out another lesson" {
+  play(() => {
+    school = open_school()
+    oak = school.session(school.oak, 2)
+    _ = away(school.ann, in_march(1, 8))
+    school.bo.book(oak)
+    school.al.give_up(oak)
+    wait(24h * 3)  // Only Fir's lesson 1 is then left, on the 9th.
+    expect school.ann.book(oak) fails e and e.message.contains("rule out lesson 1")
+    expect changed(back(school.ann, in_march(8))) == [(2, none, 8)]
+  })
+}
+
 test "coming after all passes over a session that has started, and a lesson that they've had" {
   play(() => {
     school = open_school()
