@@ -77,15 +77,7 @@ pub data Preview {
 
 // This makes the moves on a copy, so that it can't differ from the real change.
 pub fn preview(db: State, staff: Staff, moves: [Move], now: Moment) -> Preview {
-  // It warns of each session that would move and has started, and of no other.
-  claim if succeeds {
-    every key: (Text, Int) {
-      result.started.any(it => (it.group.id, it.lesson) == key)
-        == (moves.any(it => it.key() == key)
-          and db.sessions.row(key) is some(was)
-          and was.starts <= now)
-    }
-  }
+  claim if succeeds { names_just_the_started(result.started, db, moves, now) }
 
   var trial = copy db
 
@@ -94,10 +86,34 @@ pub fn preview(db: State, staff: Staff, moves: [Move], now: Moment) -> Preview {
   outcome(started_among(db, moves, now), trial, moves, losses)
 }
 
+// It has each session that would move and has started, and no other.
+spec fn names_just_the_started(
+  named: [SessionLabel],
+  before: State,
+  moves: [Move],
+  now: Moment,
+) -> Bool {
+  every key: (Text, Int) {
+    named.any(it => (it.group.id, it.lesson) == key)
+      == (moves.any(it => it.key() == key)
+        and before.sessions.row(key) is some(was)
+        and was.starts <= now)
+  }
+}
+
 fn started_among(before: State, moves: [Move], now: Moment) -> List<SessionLabel> {
-  moves
-    .filter(move => before.session(move.group_id, move.lesson).has_started(now))
-    .map(move => sessions.label(before, move.group_id, move.lesson))
+  claim if succeeds { names_just_the_started(result, before, moves, now) }
+
+  var found = List<SessionLabel>()
+  for done, move in moves {
+    invariant names_just_the_started(found, before, moves[..done], now)
+
+    if before.session(move.group_id, move.lesson).has_started(now) {
+      found.push(sessions.label(before, move.group_id, move.lesson))
+    }
+  }
+
+  found
 }
 
 fn outcome(started: [SessionLabel], after: State, moves: [Move], losses: [Loss]) -> Preview {
