@@ -4,14 +4,19 @@ A seat exchange for a workplace French program. Several groups follow the same n
 
     ADMIN_EMAIL=you@example.com ADMIN_PASSWORD=choose-a-password stet run --watch
 
-Open http://127.0.0.1:8081 and sign in with those. Add groups and their sessions under Groups. Under People, invite employees, or let them create their own accounts, and give each a group. Close days under Schedule, and postpone one session from its own page. Enter someone's vacation on their lessons, under People. `stet run` prints the mail that it would send. It needs Node 22.15 or later, as the tests do. Any admin can demote or disable another.
+Open http://127.0.0.1:8081 and sign in with those. Add groups and their sessions under Groups. Under People, invite employees, or let them create their own accounts, and give each a group. Close days under Schedule, and postpone one session from its own page. Enter someone's vacation on their lessons, under People. `stet run` prints the mail that it would send. It needs Node 22.15 or later, as the tests do. An admin is a teacher who also gives out roles, and can demote or disable any other admin.
 
-When lessons slide past the end of a group's schedule, the slots of its last seven days repeat, including any that it lost to a closure or a postponement. That has limits, so read the preview's dates:
+NOTES.md has the rules in full.
+
+## Limits
+- Lessons are numbered from 1 to 999.
+- A closure lasts at most 90 days, counting both ends. Removing it moves nothing back.
+
+When lessons slide past the end of a group's schedule, their new dates come from its last week, by rule 16 in NOTES.md. That isn't always what the teacher meant, so read the dates in the preview:
 - A one-off day in that last week repeats too.
+- Canceling sessions doesn't forget the slots that were lost among them. Say that a group is entered on Mondays by mistake, and skips a holiday on March 29. The teacher cancels those sessions, and enters Tuesdays up to March 30. Postponing the last lesson then puts it on Monday, April 5.
+- A closed day that the teacher stepped over by hand, between two runs of new sessions, doesn't count as a lost slot.
 - Slots that were lost before the release that began to remember them may not count.
-- A closed day that the teacher stepped over by hand, between two runs of new sessions, doesn't count.
-
-NOTES.md has the rules, and who may do what. REVIEWS.md has the bugs that reviews have found.
 
 ## What's proved, and what's tested
 `stet prove` shows these for every change that the server can make, taking Stet's store and sign-in on trust. Each is checked as the server runs, too.
