@@ -4,16 +4,17 @@ import server/scenarios { TestClient, anonymous, checkpoint, wait }
 import server/two_worlds
 import ./account { joined, signed_in }
 import ./closures { Closing }
+import ./dates { in_march, march }
 import ./groups
 import ./main { play }
 import ./people { invited }
 import ./quebec_time
+import ./reset
 import ./rosters
 import ./school { Employee, add_group, enrolled, open_school }
 import ./seats
-import ./sessions { SessionLabel, march }
-import ./reset
-import ./vacations { in_march }
+import ./sessions { SessionLabel }
+import ./vacations
 
 // This fails if a user can see or change what's another's, or use what's only for staff. It finds
 // each export by itself.

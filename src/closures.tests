@@ -3,33 +3,17 @@ import calls { Edit, ExportCall, Seen }
 import tasks
 import test_tabs { BrowserTab, css }
 import server/scenarios { Checkpoint, checkpoint, wait }
-import ../share/slots { Slot }
 import ./account { mailed_line }
+import ./dates { closing, in_a, in_b, march, noon }
 import ./main { play }
-import ./notices { notices_of }
-import ./school { School, add_group, enrolled, open_school }
-import ./sessions { march }
-import ./sliding { add_pine, in_a, in_b, outdated }
-import ./timetable
-import ./seats
 import ./overview
+import ./school { School, add_group, add_pine, enrolled, open_school }
+import ./screens { oak_held_again, outdated }
+import ./seats
+import ./timetable
+import ./sessions
 
 with scenarios
-
-// Noon on a day in 2027.
-pub fn noon(month: Int, day: Int) -> Slot {
-  Slot { ..march(1), date: time.Date.of(2027, month, day) else panic("no such day") }
-}
-
-pub fn closing(first_day: Int, last_day: Int? = none, reason: Reason = "Holiday") -> Closing {
-  Closing { first_day: march(first_day).date, last_day: last_day.map(it => march(it).date), reason }
-}
-
-// Previews the closure and confirms it. Returns its id.
-pub fn close(school: School, days: Closing) -> Text {
-  digest = school.teacher.send(Server.closures.preview(days)).digest
-  school.teacher.send(Server.closures.add(days, digest))
-}
 
 // This waits for earlier mail to go.
 fn quiet_checkpoint() -> Checkpoint {
@@ -46,7 +30,7 @@ fn message_counts(school: School, since: Checkpoint) -> List<(Int, Int)> {
     ("bo", school.bo),
     ("bea", school.bea),
     ("cy", school.cy),
-  ].map(((name, it)) => (notices_of(it).size, since.outgoing_calls("MAIL {name}@example.com").size))
+  ].map(((name, it)) => (it.notices().size, since.outgoing_calls("MAIL {name}@example.com").size))
 }
 
 fn canceled(shown: Preview) -> List<(Text, Int)> {
@@ -57,10 +41,10 @@ test "case 1: a closed day moves just its group, and stays empty until it's reop
   play(() => {
     school = open_school()
     since = quiet_checkpoint()
-    id = close(school, closing(8))
+    id = school.close(closing(8))
     expect school.slots(school.oak) == [march(1), march(15), march(22)]
     expect message_counts(school, since) == [(1, 1), (1, 1), (0, 0), (0, 0), (0, 0)]
-    expect notices_of(school.al) == [
+    expect school.al.notices() == [
       "Closed Mon, Mar 8, 2027 (Holiday). Your lesson 2 with Oak is now on Mon, Mar 15, 12:00–13:00. Check the dates of your later lessons too.",
     ]
     expect mailed_line("Al", since).starts_with("Closed Mon, Mar 8, 2027 (Holiday). Your lesson 2")
@@ -90,7 +74,7 @@ test "case 2: all groups move together, so a makeup that's still in order is kep
     expect school.slots(school.fir) == [march(16), march(23), march(30)]
     expect school.list(school.elm, 2) == ["Ann", "Bea"]
     expect message_counts(school, since) == [(1, 1), (1, 1), (1, 1), (1, 1), (1, 1)]
-    expect notices_of(school.ann) == [
+    expect school.ann.notices() == [
       "Closed Mon, Mar 8 to Fri, Mar 12, 2027 (Holiday). Your lesson 2 with Elm is now on Wed, Mar 17, 12:00–13:00. Check the dates of your later lessons too.",
     ]
   })
@@ -118,7 +102,7 @@ test "case 3: a makeup that's booked after the preview has to be shown before it
     _ = school.teacher.send(Server.closures.add(closing(10), second.digest))
     expect school.ann.client.send(Server.timetable.mine()).plans.map(it => it.status)
       == [:regular, :needs_makeup, :regular]
-    expect notices_of(school.ann)
+    expect school.ann.notices()
       == ["Closed Wed, Mar 10, 2027 (Holiday). Your makeup of lesson 2 is canceled."]
     expect message_counts(school, since) == [(1, 1), (0, 0), (1, 2), (1, 1), (0, 0)]
     expect since.outgoing_calls("MAIL bo@example.com")
@@ -136,10 +120,10 @@ test "case 4: of two makeups that no longer go together, the lower lesson's is k
     school.ann.book(elm)
     school.cy.give_up(fir)
     school.ann.book(fir)
-    _ = close(school, closing(16))
+    _ = school.close(closing(16))
     expect school.slots(school.fir) == [march(9), march(23), march(30)]
     expect school.list(school.fir, 2) == ["Ann"] and school.list(school.elm, 3) == ["Bea"]
-    expect notices_of(school.ann) == [
+    expect school.ann.notices() == [
       "Closed Tue, Mar 16, 2027 (Holiday). Your lesson 2 with Fir is now on Tue, Mar 23, 12:00–13:00. Check the dates of your later lessons too. Your makeup of lesson 3 is canceled.",
     ]
   })
@@ -149,7 +133,7 @@ test "case 5: each day of the week keeps its own times and room" {
   play(() => {
     school = open_school()
     pine = add_pine(school)
-    _ = close(school, closing(4))
+    _ = school.close(closing(4))
     expect school.slots(pine) == [in_a(1), in_a(8), in_b(11), in_a(15)]
     school.postpone(pine, 2)
     expect school.slots(pine) == [in_a(1), in_b(11), in_a(15), in_b(18)]
@@ -160,7 +144,7 @@ test "case 6: a postponement and a new run skip a closed day, and no run starts 
   play(() => {
     school = open_school()
     since = quiet_checkpoint()
-    _ = close(school, closing(22))
+    _ = school.close(closing(22))
     expect message_counts(school, since).all(it => it == (0, 0))
     expect school.slots(school.oak) == [march(1), march(8), march(15)]
     school.postpone(school.oak, 2)
@@ -175,7 +159,7 @@ test "case 7: a day can be closed after its sessions have started, until it's ov
   play(() => {
     school = open_school()
     wait(10h)
-    _ = close(school, closing(1, reason: "Snowstorm"))
+    _ = school.close(closing(1, reason: "Snowstorm"))
     expect school.slots(school.oak) == [march(8), march(15), march(22)]
     for lesson in 1..=3 { expect school.list(school.oak, lesson) == ["Al", "Ann"] }
     school.ann.give_up(school.session(school.oak, 1))
@@ -237,8 +221,8 @@ test "case 8: a closure lasts up to 90 days, has a reason, and is entered by a t
 test "a day that two closures cover has both reasons, and stays closed until both are removed" {
   play(() => {
     school = open_school()
-    holiday = close(school, closing(24, 26))
-    _ = close(school, closing(26, 29, "Repairs"))
+    holiday = school.close(closing(24, 26))
+    _ = school.close(closing(26, 29, "Repairs"))
     adding = Server.sessions.add(school.oak, 4, none, march(26), [])
     expect school.teacher.send(adding) fails e
       and e.message == "Fri, Mar 26 is closed (Holiday, Repairs)."
@@ -312,7 +296,7 @@ test "the week marks each closed day, even with no session, and a closure can be
     with test_tabs {
   play(() => {
     school = open_school()
-    _ = (close(school, closing(10, 10, "Snowstorm")), close(school, closing(8, 13)))
+    _ = (school.close(closing(10, 10, "Snowstorm")), school.close(closing(8, 13)))
     tab = school.teacher.open_tab("/week")
     expect tab.count(css(".closed")) == 0
     tab.click("Next week")
@@ -338,7 +322,7 @@ test "an employee with a group sees the present and coming closures, and one wit
     with test_tabs {
   play(() => {
     school = open_school()
-    _ = (close(school, closing(8)), close(school, closing(2, 4, "Repairs")))
+    _ = (school.close(closing(8)), school.close(closing(2, 4, "Repairs")))
     expect enrolled(school.teacher, "Mal", none).client.send(Server.timetable.mine()).closures == []
 
     wait(24h * 3 + 19h)  // until 23:00 on the 4th, which is already the 5th in UTC
@@ -352,8 +336,6 @@ test "an employee with a group sees the present and coming closures, and one wit
     expect tab.texts(css(".closures strong")) == ["Holiday"]
   })
 }
-
-pub const oak_held_again = "Oak's lesson 1 started today, 12:00–13:00, and will be held again."
 
 fn preview_first_two_days(school: School) -> BrowserTab {
   tab = school.teacher.open_tab("/week")

@@ -7,6 +7,7 @@ import server/scenarios { Checkpoint, checkpoint, wait }
 import ../share/slots { Slot }
 import ./account { signed_in }
 import ./closures { Closing }
+import ./dates { march }
 import ./groups { GroupLabel }
 import ./main { play }
 import ./model {
@@ -19,7 +20,7 @@ import ./quebec_time
 import ./rosters
 import ./school { Employee, enrolled }
 import ./seats
-import ./sessions { SessionLabel, march }
+import ./sessions { SessionLabel }
 import ./sliding { Preview }
 import ./timetable
 import ./vacations { Change, Days, Outcome }

@@ -2,20 +2,15 @@ import calls { Edit, Seen }
 import test_tabs { css }
 import server/scenarios { Checkpoint, checkpoint, kill, move_clock, now, start, stored_rows, wait }
 import ./account { mailed_line, signed_in }
+import ./dates { march }
 import ./main { play }
 import ./people { invited }
 import ./quebec_time
 import ./rosters
 import ./school { Employee, School, enrolled, open_school }
 import ./seats
-import ./sessions { march }
 
 with scenarios
-
-// Leaves out the first, which told them their group.
-pub fn notices_of(employee: Employee) -> List<Text> {
-  employee.client.send(Server.notices.mine())[1..].map(notice => notice.text)
-}
 
 test "a session's members and visitors are told when it changes, on the page and by mail"
     with test_tabs {
@@ -29,7 +24,7 @@ test "a session's members and visitors are told when it changes, on the page and
     _ = school.teacher.send(Server.sessions.change(school.elm, 1, Edit.of(march(3), march(4))))
 
     news = "Lesson 1 with Elm is now on Thu, Mar 4, 12:00–13:00."
-    expect notices_of(school.bo) == [news] and notices_of(school.al).is_empty()
+    expect school.bo.notices() == [news] and school.al.notices().is_empty()
     expect mailed_line("Ann", since).starts_with("Lesson 1 with Elm is now on Thu, Mar 4")
 
     tab = school.ann.client.open_tab("/")
@@ -48,9 +43,9 @@ test "each person is told once of a postponement, even a visitor to a later less
     cause = "Lesson 1 with Elm on Wed, Mar 3 is postponed."
     rest = "12:00–13:00. Check the dates of your later lessons too."
     canceled = "Lesson 3 with Elm on Wed, Mar 24 is canceled."
-    expect notices_of(school.ann)
+    expect school.ann.notices()
       == ["{cause} Your lesson 3 with Elm is now on Wed, Mar 24, {rest}", canceled]
-    expect notices_of(school.bea)
+    expect school.bea.notices()
       == ["{cause} Your lesson 1 with Elm is now on Wed, Mar 10, {rest}", canceled]
   })
 }
@@ -59,7 +54,7 @@ test "an employee is told what a teacher does with their seat" {
   play(() => {
     school = open_school()
     school.teacher.send(Server.seats.give_up(school.ann.id, Seen.of(school.session(school.oak, 1))))
-    expect notices_of(school.ann)
+    expect school.ann.notices()
       == ["The teacher has taken you off the list for lesson 1 with Oak on Mon, Mar 1."]
   })
 }
@@ -79,7 +74,7 @@ test "an employee isn't told of a teacher's press that changed nothing" {
       (school.al, Server.rosters.mark_present(school.al.id, Seen.of(oak))),
     )
     school.teacher.send(call)
-    expect notices_of(employee) == []
+    expect employee.notices() == []
   })
 }
 
@@ -93,7 +88,7 @@ test "someone who is taken out of their group is told that their makeups went to
       )
     )
     school.teacher.send(Server.people.set_disabled(school.ann.id, false))
-    expect notices_of(Employee { id: school.ann.id, client: signed_in("ann") })
+    expect Employee { id: school.ann.id, client: signed_in("ann") }.notices()
       == ["You're no longer in a group. Any makeups that you had booked are canceled."]
   })
 }

@@ -7,12 +7,12 @@ import server/scenarios {
   Behavior, Checkpoint, OutgoingCall, PeerResponse, checkpoint, kill, power_loss, set_peer,
   set_peer_behavior, start, wait,
 }
+import ./dates { in_march, march }
 import ./main { play }
-import ./notices { notices_of }
 import ./school { School, open_school }
-import ./sessions { march }
 import ./state { sample_state }
-import ./vacations { in_march }
+import ./sessions
+import ./vacations
 
 with scenarios
 
@@ -83,8 +83,8 @@ fn mend_relay() {
 
 // The first screen's notices are saved with their causes, so they say what the order should be.
 fn check_against_notices(school: School, since: Checkpoint) {
-  expect first_lines("ann", since) == notices_of(school.ann)
-  expect first_lines("al", since) == notices_of(school.al)
+  expect first_lines("ann", since) == school.ann.notices()
+  expect first_lines("al", since) == school.al.notices()
 }
 
 test "whatever the relay and the server go through, each person gets all their mail in order" (

@@ -3,15 +3,16 @@ import calls { Edit, Seen }
 import test_server
 import test_tabs { BrowserTab, css }
 import server/scenarios { wait }
-import ./closures { closing }
+import ./dates { in_march, march }
 import ./groups
 import ./main { play }
 import ./overview
 import ./people { Person }
 import ./rosters
 import ./school { School, open_school }
-import ./sessions { march }
-import ./vacations { away, in_march, press_for, report }
+import ./screens { press_for, report }
+import ./sessions
+import ./closures
 
 with scenarios, test_tabs
 
@@ -66,10 +67,10 @@ test "giving up a seat again, after an unanswered press that was taken back, giv
 test "coming back again, after an unanswered press, doesn't report a seat that has since gone" {
   play(() => {
     school = open_school()
-    _ = away(school.ann, in_march(8, 15))
+    _ = school.ann.go_away(in_march(8, 15))
     tab = school.ann.client.open_tab("/")
     unanswered(tab, () => press_for(tab, "I can come after all", "2027-03-08", "2027-03-15"))
-    _ = away(school.ann, in_march(8, 15))
+    _ = school.ann.go_away(in_march(8, 15))
     school.bo.book(school.session(school.oak, 2))
     wait(1m)
 

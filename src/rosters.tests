@@ -3,8 +3,8 @@ import test_tabs { css }
 import server/scenarios { wait }
 import ./main { play }
 import ./people
-import ./timetable
 import ./school { enrolled, open_school }
+import ./timetable
 
 with scenarios, test_tabs
 

@@ -8,11 +8,15 @@ import calls { Seen, ExportCall }
 import server/scenarios { TestClient }
 import ../share/slots { Slot }
 import ./account { joined, signed_in }
+import ./closures { Closing }
+import ./dates { in_a, in_b, march }
 import ./groups
+import ./notices
 import ./people
 import ./rosters
 import ./seats
-import ./sessions { SessionLabel, march }
+import ./sessions { SessionLabel }
+import ./vacations { Days, Outcome }
 
 pub data Employee { id: Text, client: TestClient }
 
@@ -45,6 +49,16 @@ pub fn add_group(teacher: TestClient, name: Str, first_day: Int) -> Text {
   id
 }
 
+// Pine meets on Mondays at 12:00 in A, and on Thursdays at 9:00 in B.
+pub fn add_pine(school: School) -> Text {
+  pine = school.teacher.send(Server.groups.add("Pine"))
+  for at, slot in [in_a(1), in_b(4), in_a(8), in_b(11)] {
+    school.teacher.send(Server.sessions.add(pine, at + 1, none, slot, []))
+  }
+
+  pine
+}
+
 pub fn enrolled(teacher: TestClient, name: Str, group_id: Text?) -> Employee {
   client = joined(name)
   id = client.send(Server.account.me()).id
@@ -71,6 +85,16 @@ pub fn School.postponing(self, group_id: Str, lesson: Int) -> ExportCall<()> {
   Server.sessions.postpone(Seen.of(@session(group_id, lesson)), preview.digest)
 }
 
+// Previews the closure and confirms it. Returns its id.
+pub fn School.close(self, days: Closing) -> Text {
+  digest = @teacher.send(Server.closures.preview(days)).digest
+  @teacher.send(Server.closures.add(days, digest))
+}
+
+pub fn School.set_group(self, employee: Employee, group_id: Text?) {
+  @teacher.send(Server.people.set_group(employee.id, group_id))
+}
+
 // The names on a session's list.
 pub fn School.list(self, group_id: Str, lesson: Int) -> List<Text> {
   @teacher.send(Server.rosters.one(group_id, lesson)).attending.map(it => it.member.name)
@@ -95,4 +119,23 @@ pub fn Employee.take_back(self, session: SessionLabel) {
 
 pub fn Employee.book(self, session: SessionLabel) {
   @client.send(Server.seats.book_makeup(@id, Seen.of(session)))
+}
+
+// The host gives up their seat in this session, and the visitor takes it.
+pub fn lend(host: Employee, visitor: Employee, session: SessionLabel) {
+  host.give_up(session)
+  visitor.book(session)
+}
+
+pub fn Employee.go_away(self, days: Days) -> Outcome {
+  @client.send(Server.vacations.go_away(@id, days))
+}
+
+pub fn Employee.come_back(self, days: Days) -> Outcome {
+  @client.send(Server.vacations.come_back(@id, days))
+}
+
+// Leaves out the first, which told them their group.
+pub fn Employee.notices(self) -> List<Text> {
+  @client.send(Server.notices.mine())[1..].map(notice => notice.text)
 }

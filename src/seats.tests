@@ -1,12 +1,12 @@
 // These call the server directly, as anyone could. school.tests has the schedule.
 import tasks
 import server/scenarios { anonymous, kill, start, wait }
-import ./main { play }
-import ./school { Employee, School, add_group, enrolled, open_school }
 import ./account
+import ./dates { march }
+import ./main { play }
 import ./people { invited }
 import ./rosters
-import ./sessions { march }
+import ./school { Employee, School, add_group, enrolled, open_school }
 import ./timetable
 
 with scenarios

@@ -1,19 +1,10 @@
-// A scene starts on Monday, March 1, 2027, at 4:00 in Quebec. The clocks go forward on March 14.
+// Entering, moving and canceling sessions. school.tests has the schedule.
 import test_tabs { css }
 import server/scenarios { wait }
 import ./account { signed_in }
+import ./dates { march }
 import ./main { play }
 import ./school { open_school }
-
-// An hour on a day in March 2027.
-pub fn march(day: Int, hour: Int = 12) -> Slot {
-  Slot {
-    date: time.Date.of(2027, 3, day) else panic("no such day"),
-    start: time.TimeOfDay.of(hour, 0, 0) else panic("no such hour"),
-    end: time.TimeOfDay.of(hour + 1, 0, 0) else panic("no such hour"),
-    room: "",
-  }
-}
 
 test "a run of lessons keeps its days and its hour when the clocks change"
     with scenarios, test_tabs {

@@ -4,31 +4,15 @@ import random
 import test_tabs { css }
 import time
 import server/scenarios { kill, start, wait }
-import ./main { play }
-import ./notices { notices_of }
-import ./people
-import ./school { Employee, School, enrolled, open_school }
-import ./sessions { march }
-import ./closures { Closing, close, closing, noon, oak_held_again }
+import ./closures { Closing }
+import ./dates { closing, in_a, in_b, march, noon }
 import ./groups
+import ./main { play }
 import ./rosters
+import ./school { Employee, School, add_pine, enrolled, open_school }
+import ./screens { oak_held_again, outdated }
 
 with scenarios
-
-pub const outdated = "Nothing was changed, since the preview was out of date. Check the new one."
-
-pub fn in_a(day: Int) -> Slot { Slot { ..march(day), room: "A" } }
-pub fn in_b(day: Int) -> Slot { Slot { ..march(day, hour: 9), room: "B" } }
-
-// Pine meets on Mondays at 12:00 in A, and on Thursdays at 9:00 in B.
-pub fn add_pine(school: School) -> Text {
-  pine = school.teacher.send(Server.groups.add("Pine"))
-  for at, slot in [in_a(1), in_b(4), in_a(8), in_b(11)] {
-    school.teacher.send(Server.sessions.add(pine, at + 1, none, slot, []))
-  }
-
-  pine
-}
 
 test "a postponed lesson takes its group's next slot, with that one's times and room" {
   play(() => {
@@ -58,7 +42,7 @@ test "a seat that was given up stays given up, and its holder is told of that se
     school.bo.give_up(school.session(school.elm, 2))
     school.postpone(school.elm, 2)
     expect school.list(school.elm, 2) == ["Bea"]
-    expect notices_of(school.bo) == [
+    expect school.bo.notices() == [
       "Lesson 2 with Elm on Wed, Mar 10 is postponed. Lesson 2 with Elm, which you're away from, is now on Wed, Mar 17, 12:00–13:00. Your lesson 3 with Elm is now on Wed, Mar 24, 12:00–13:00. Check the dates of your later lessons too.",
     ]
   })
@@ -103,7 +87,7 @@ test "a makeup that a postponement puts out of order is named first, and then ca
 
     tab.click("Postpone")
     expect school.list(school.elm, 2) == ["Bea"] and school.list(school.oak, 2) == ["Al"]
-    expect notices_of(school.ann)
+    expect school.ann.notices()
       == ["Lesson 2 with Elm on Wed, Mar 10 is postponed. Your makeup of lesson 2 is canceled."]
   })
 }
@@ -156,25 +140,21 @@ test "a session can't move once its group, or someone on its list, has started a
     who = if is_visiting { "Ann" } else { "Oak" }
     reason = "{who} has started lesson 2, so lesson 1 with Oak can't move."
     expect school.teacher.send(postponing) fails e and e.message == reason
-    expect close(school, closing(1)) fails e and e.message == reason
+    expect school.close(closing(1)) fails e and e.message == reason
     expect school.session(school.oak, 1).slot == march(1)
   })
-}
-
-fn set_group(school: School, employee: Employee, group_id: Text?) {
-  school.teacher.send(Server.people.set_group(employee.id, group_id))
 }
 
 test "a list that had started loses those who have left its group, and gains those who have joined" {
   play(() => {
     school = open_school()
     wait(10h)
-    set_group(school, school.ann, school.elm)
-    set_group(school, school.bo, school.oak)
+    school.set_group(school.ann, school.elm)
+    school.set_group(school.bo, school.oak)
     school.postpone(school.oak, 1)
     list = school.teacher.send(Server.rosters.one(school.oak, 1))
     expect school.list(school.oak, 1) == ["Al", "Bo"] and list.away == [] and list.free_chairs == 0
-    expect notices_of(school.ann)[1..] == [
+    expect school.ann.notices()[1..] == [
       "Lesson 1 with Oak on Mon, Mar 1 is postponed. You're no longer on your former group's list for lesson 1.",
     ]
     school.ann.take_back(school.session(school.elm, 1))
@@ -193,7 +173,7 @@ test "a visitor to it stays, unless they've changed group, and has their own sea
       (some(school.elm), false, 1),
       (none, false, 1),
     )
-    set_group(school, school.cy, group_id)
+    school.set_group(school.cy, group_id)
     preview = school.teacher.send(Server.sessions.preview_postponing(school.oak, 1))
     expect preview.canceled.is_empty() == stays
     school.postpone(school.oak, 1)
@@ -212,9 +192,9 @@ test "a newcomer whose makeup of that lesson is canceled starts out in their new
     di.book(school.session(school.elm, 1))
 
     // Her makeup moves to the 10th, and Pine's lesson 2 to the 8th.
-    _ = close(school, closing(1, 3))
+    _ = school.close(closing(1, 3))
     expect school.list(pine, 1) == ["Di"] and school.list(school.elm, 1) == ["Bea"]
-    expect notices_of(di).map(it => it.ends_with("Your makeup of lesson 1 is canceled.")) == [true]
+    expect di.notices().map(it => it.ends_with("Your makeup of lesson 1 is canceled.")) == [true]
   })
 }
 
@@ -230,11 +210,11 @@ type Sequence = holiday_first | holiday_last | holiday_before_lessons
 test "a holiday on a group's last Monday doesn't cost it its Mondays, whenever it's entered" {
   play(() => {
     (school, sequence) = (open_school(), each(Sequence.all))
-    if sequence is :holiday_before_lessons { _ = close(school, closing(29)) }
+    if sequence is :holiday_before_lessons { _ = school.close(closing(29)) }
     pine = add_long_pine(school)
-    if sequence is :holiday_first { _ = close(school, closing(29)) }
-    _ = close(school, closing(8, 21))
-    if sequence is :holiday_last { _ = close(school, closing(29)) }
+    if sequence is :holiday_first { _ = school.close(closing(29)) }
+    _ = school.close(closing(8, 21))
+    if sequence is :holiday_last { _ = school.close(closing(29)) }
     expect school.slots(pine)[2..]
       == [march(22), march(25), noon(4, 1), noon(4, 5), noon(4, 8), noon(4, 12), noon(4, 15)]
   })
@@ -276,7 +256,7 @@ test "whatever is closed or postponed, a group meets on each of its weekdays tha
         end = school.slots(pine).last()?.date else days_later(10)
         first = max(1, end.day_number() - march(1).date.day_number() + 4 - rng.below(14))
         days = List.filled_by([1, 1, 2, 9][rng.below(4)], i => days_later(first + i))
-        _ = close(school, Closing { first_day: days[0], last_day: days.last(), reason: "Holiday" })
+        _ = school.close(Closing { first_day: days[0], last_day: days.last(), reason: "Holiday" })
         for day in days { _ = called_off.add(day) }
       } else {
         lesson = max(1, lesson_count - rng.below(4))

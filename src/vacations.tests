@@ -5,28 +5,16 @@ import test_tabs { BrowserTab, css }
 import server/scenarios { Checkpoint, checkpoint, wait }
 import ../share/slots { Slot }
 import ./account { mailed_line }
+import ./dates { in_march, march }
 import ./main { play }
-import ./notices { notices_of }
 import ./people { invited }
 import ./rosters
-import ./school { Employee, School, enrolled, open_school }
+import ./school { Employee, School, enrolled, lend, open_school }
+import ./screens { press_for, report }
 import ./seats
-import ./sessions { march }
 import ./timetable
 
 with scenarios
-
-pub fn in_march(first_day: Int, last_day: Int? = none) -> Days {
-  Days { first_day: march(first_day).date, last_day: last_day.map(it => march(it).date) }
-}
-
-pub fn away(employee: Employee, days: Days) -> Outcome {
-  employee.client.send(Server.vacations.go_away(employee.id, days))
-}
-
-fn back(employee: Employee, days: Days) -> Outcome {
-  employee.client.send(Server.vacations.come_back(employee.id, days))
-}
 
 fn reasons(outcome: Outcome) -> List<(Int, Text)> {
   outcome.refusals.map(it => (it.session.lesson, it.reason))
@@ -50,12 +38,6 @@ fn free_chairs(school: School, group_id: Str, lesson: Int) -> Int {
   school.teacher.send(Server.rosters.one(group_id, lesson)).free_chairs
 }
 
-// The host gives up their seat in this session, and the visitor takes it.
-fn lend(host: Employee, visitor: Employee, session: SessionLabel) {
-  host.give_up(session)
-  visitor.book(session)
-}
-
 // This waits for earlier mail to go.
 fn quiet_checkpoint() -> Checkpoint {
   wait(1m)
@@ -70,24 +52,24 @@ test "case 1: being away gives up each seat on those days, both ends included" {
   play(() => {
     school = open_school()
     since = quiet_checkpoint()
-    expect changed(away(school.ann, in_march(8, 15))) == [(2, 8, none), (3, 15, none)]
+    expect changed(school.ann.go_away(in_march(8, 15))) == [(2, 8, none), (3, 15, none)]
     expect seated_on(school.ann) == [1, none, none]
     for lesson in [2, 3] {
       expect school.list(school.oak, lesson) == ["Al"]
       expect free_chairs(school, school.oak, lesson) == 1
     }
 
-    expect changed(away(school.ann, in_march(8, 15))) == []
+    expect changed(school.ann.go_away(in_march(8, 15))) == []
     wait(1m)
-    expect notices_of(school.ann) == [] and subjects("ann", since) == []
+    expect school.ann.notices() == [] and subjects("ann", since) == []
   })
 }
 
 test "case 2: coming after all takes back just the seats on those days" {
   play(() => {
     school = open_school()
-    _ = away(school.ann, in_march(8, 15))
-    outcome = back(school.ann, in_march(8, 14))
+    _ = school.ann.go_away(in_march(8, 15))
+    outcome = school.ann.come_back(in_march(8, 14))
     expect changed(outcome) == [(2, none, 8)] and reasons(outcome) == []
     expect school.list(school.oak, 2) == ["Al", "Ann"] and seated_on(school.ann) == [1, 8, none]
   })
@@ -97,8 +79,8 @@ test "case 3: being away goes by the day of the seat that they have, even a borr
   play(() => {
     school = open_school()
     lend(school.bo, school.ann, school.session(school.elm, 2))
-    expect changed(away(school.ann, in_march(8))) == []
-    expect changed(away(school.ann, in_march(9, 14))) == [(2, 10, none)]
+    expect changed(school.ann.go_away(in_march(8))) == []
+    expect changed(school.ann.go_away(in_march(9, 14))) == [(2, 10, none)]
     expect seated_on(school.ann) == [1, none, 15]
   })
 }
@@ -107,7 +89,7 @@ test "case 4: coming after all replaces a makeup" {
   play(() => {
     school = open_school()
     lend(school.bo, school.ann, school.session(school.elm, 2))
-    outcome = back(school.ann, in_march(1, 31))
+    outcome = school.ann.come_back(in_march(1, 31))
     expect changed(outcome) == [(2, 10, 8)] and reasons(outcome) == []
     expect school.list(school.oak, 2) == ["Al", "Ann"] and school.list(school.elm, 2) == ["Bea"]
     expect free_chairs(school, school.elm, 2) == 1
@@ -138,7 +120,7 @@ test "case 6: a teacher's press sends one notice and one mail, and freed chairs 
     _ = school.teacher.send(press)
     wait(1m)
     news = "The teacher has taken you off the list for lesson 2 with Oak on Mon, Mar 8; lesson 3 with Oak on Mon, Mar 15."
-    expect notices_of(school.ann) == [news]
+    expect school.ann.notices() == [news]
     expect subjects("ann", since) == ["A change to your French lessons"]
     expect mailed_line("Ann", since) == news
     expect mailed_line("Bo", since) == "You can make up lesson 2 with Oak on Mon, Mar 8."
@@ -146,14 +128,14 @@ test "case 6: a teacher's press sends one notice and one mail, and freed chairs 
 
     expect changed(school.teacher.send(press)) == []
     wait(2h)
-    expect notices_of(school.ann) == [news] and since.outgoing_calls("MAIL").size == 2
+    expect school.ann.notices() == [news] and since.outgoing_calls("MAIL").size == 2
   })
 }
 
 test "case 7: the days aren't remembered" {
   play(() => {
     school = open_school()
-    expect changed(away(school.ann, in_march(22))) == []
+    expect changed(school.ann.go_away(in_march(22))) == []
     school.postpone(school.oak, 3)
     expect seated_on(school.ann) == [1, 8, 22] and school.list(school.oak, 3) == ["Al", "Ann"]
   })
@@ -162,14 +144,14 @@ test "case 7: the days aren't remembered" {
 test "case 8: days that are backward are refused, and so is a colleague's press" {
   play(() => {
     school = open_school()
-    expect away(school.ann, in_march(15, 8)) fails e
+    expect school.ann.go_away(in_march(15, 8)) fails e
       and e.message == "The last day can't be before the first."
     expect school.al.client.send(Server.vacations.go_away(school.ann.id, in_march(8, 15))) fails e
       and e.kind is :not_found
     expect seated_on(school.ann) == [1, 8, 15]
 
-    _ = away(school.ann, in_march(8, 15))
-    expect back(school.ann, in_march(15, 8)) fails e and e.kind is :invalid
+    _ = school.ann.go_away(in_march(8, 15))
+    expect school.ann.come_back(in_march(15, 8)) fails e and e.kind is :invalid
     expect school.al.client.send(Server.vacations.come_back(school.ann.id, in_march(8, 15))) fails e
       and e.kind is :not_found
     expect seated_on(school.ann) == [1, none, none]
@@ -186,8 +168,8 @@ test "the days are Quebec's, though an evening session is on the next one in UTC
     }
 
     _ = school.teacher.send(Server.sessions.change(school.oak, 2, Edit.of(march(8), evening)))
-    expect changed(away(school.ann, in_march(9))) == []
-    expect changed(away(school.ann, in_march(8))) == [(2, 8, none)]
+    expect changed(school.ann.go_away(in_march(9))) == []
+    expect changed(school.ann.go_away(in_march(8))) == [(2, 8, none)]
   })
 }
 
@@ -207,7 +189,7 @@ test "a teacher can't enter someone as away from the teacher's own seat, so noth
     expect tess.client.send(press) fails e
       and e.message
         == "Nothing was changed, since they have your own seat for lesson 2. They or another teacher can give it up."
-    expect seated_on(school.ann) == [1, 10, 15] and notices_of(school.ann) == []
+    expect seated_on(school.ann) == [1, 10, 15] and school.ann.notices() == []
     expect changed(tess.client.send(Server.vacations.go_away(school.ann.id, in_march(11, 31))))
       == [(3, 15, none)]
     expect changed(school.teacher.send(press)) == [(1, 1, none), (2, 10, none)]
@@ -285,7 +267,7 @@ test "a teacher's press to come after all names each lesson, and the makeup that
     }
 
     wait(2h)
-    expect notices_of(school.ann) == [
+    expect school.ann.notices() == [
       "The teacher has put you on the list for lesson 2 with Oak on Mon, Mar 8, in place of lesson 2 with Elm on Wed, Mar 10; lesson 3 with Oak on Mon, Mar 15.",
     ]
     expect subjects("ann", since) == ["A change to your French lessons"]
@@ -297,19 +279,19 @@ test "a seat that a colleague has taken stays theirs, and another is borrowed if
   play(() => {
     school = open_school()
     oak = school.session(school.oak, 2)
-    _ = away(school.ann, in_march(8, 15))
+    _ = school.ann.go_away(in_march(8, 15))
     school.bo.book(oak)
-    outcome = back(school.ann, in_march(8, 15))
+    outcome = school.ann.come_back(in_march(8, 15))
     expect changed(outcome) == [(3, none, 15)]
     expect reasons(outcome) == [(2, "A colleague has taken this seat, so it can't be taken back.")]
 
     school.al.give_up(oak)
-    expect changed(back(school.ann, in_march(8, 15))) == [(2, none, 8)]
+    expect changed(school.ann.come_back(in_march(8, 15))) == [(2, none, 8)]
     expect school.list(school.oak, 2) == ["Ann", "Bo"]
 
     // She's on the list already, so she stays in Al's seat when hers comes free.
     school.bo.give_up(oak)
-    expect back(school.ann, in_march(8, 15)) == Outcome { changes: [] }
+    expect school.ann.come_back(in_march(8, 15)) == Outcome { changes: [] }
     expect school.al.take_back(oak) fails _
   })
 }
@@ -325,9 +307,9 @@ test "makeups that are in each other's way are replaced together, be they late o
 
     // Ann and Cy have each other's seats, so Cy borrows Di's.
     di = enrolled(school.teacher, "Di", school.fir)
-    _ = away(di, in_march(1, 31))
-    expect changed(back(school.cy, in_march(1, 31))) == [(1, 1, 9), (2, 8, 16), (3, 15, 23)]
-    expect changed(back(school.ann, in_march(1, 31))) == [(1, 9, 1), (2, 16, 8), (3, 23, 15)]
+    _ = di.go_away(in_march(1, 31))
+    expect changed(school.cy.come_back(in_march(1, 31))) == [(1, 1, 9), (2, 8, 16), (3, 15, 23)]
+    expect changed(school.ann.come_back(in_march(1, 31))) == [(1, 9, 1), (2, 16, 8), (3, 23, 15)]
   })
 }
 
@@ -337,7 +319,7 @@ test "a lesson isn't put back if a makeup that stays would then be out of order"
     lend(school.bo, school.ann, school.session(school.elm, 2))
     lend(school.cy, school.ann, school.session(school.fir, 1))
     school.ann.give_up(school.session(school.oak, 3))
-    outcome = back(school.ann, in_march(8, 15))
+    outcome = school.ann.come_back(in_march(8, 15))
     expect changed(outcome) == [(3, none, 15)]
     expect reasons(outcome) == [(2, "Lesson 2 has to come after lesson 1.")]
     expect seated_on(school.ann) == [9, 10, 15]
@@ -348,23 +330,23 @@ test "coming after all borrows a chair without asking, even one that shuts out a
   play(() => {
     school = open_school()
     oak = school.session(school.oak, 2)
-    _ = away(school.ann, in_march(1, 8))
+    _ = school.ann.go_away(in_march(1, 8))
     school.bo.book(oak)
     school.al.give_up(oak)
     wait(24h * 3)  // Only Fir's lesson 1 is then left, on the 9th.
     expect school.ann.book(oak) fails e and e.message.contains("rule out lesson 1")
-    expect changed(back(school.ann, in_march(8))) == [(2, none, 8)]
+    expect changed(school.ann.come_back(in_march(8))) == [(2, none, 8)]
   })
 }
 
 test "coming after all passes over a session that has started, and a lesson that they've had" {
   play(() => {
     school = open_school()
-    _ = away(school.ann, in_march(1, 8))
+    _ = school.ann.go_away(in_march(1, 8))
     school.bo.book(school.session(school.oak, 1))
     wait(8h + 30m)
-    expect changed(back(school.ann, in_march(1, 31))) == [(2, none, 8)]
-    outcome = back(school.bo, in_march(1, 31))
+    expect changed(school.ann.come_back(in_march(1, 31))) == [(2, none, 8)]
+    outcome = school.bo.come_back(in_march(1, 31))
     expect changed(outcome) == []
     expect reasons(outcome) == [(1, "The session booked for lesson 1 has already started.")]
   })
@@ -386,11 +368,11 @@ test "if a holder comes back just as a colleague books, one gets the seat and bo
   play(() => {
     school = open_school()
     oak = school.session(school.oak, 2)
-    _ = away(school.ann, in_march(8, 15))
+    _ = school.ann.go_away(in_march(8, 15))
     simulate(only: [], () => {
       were_seated = tasks.map_index(2, i => {
         if i == 0 {
-          return changed(back(school.ann, in_march(8, 15))).has((2, none, 8))
+          return changed(school.ann.come_back(in_march(8, 15))).has((2, none, 8))
         }
 
         school.bo.client.post_call(Server.seats.book_makeup(school.bo.id, Seen.of(oak))).status()
@@ -402,14 +384,6 @@ test "if a holder comes back just as a colleague books, one gets the seat and bo
     })
   })
 }
-
-pub fn press_for(tab: BrowserTab, button: Str, first_day: Str, last_day: Str = "") {
-  tab.type("First day", first_day)
-  tab.type("Last day (optional)", last_day)
-  tab.click(button)
-}
-
-pub fn report(tab: BrowserTab) -> List<Text> { tab.texts(css(".vacation :is(h3, li)")) }
 
 test "the first screen names each lesson that a press changed, or says that none did"
     with test_tabs {
@@ -450,7 +424,7 @@ test "a teacher presses on someone's own screen, and sees what was replaced and 
       "Couldn't be put back",
       "Lesson 3: Mon, Mar 15, 12:00–13:00 Oak A colleague has taken this seat, so it can't be taken back.",
     ]
-    expect seated_on(school.ann) == [1, 8, none] and notices_of(school.ann).size == 2
+    expect seated_on(school.ann) == [1, 8, none] and school.ann.notices().size == 2
   })
 }
 
