@@ -2,24 +2,18 @@
 import calls { Edit, ExportCall, Seen }
 import tasks
 import test_tabs { BrowserTab, css }
-import server/scenarios { Checkpoint, checkpoint, wait }
-import ./account { mailed_line }
+import server/scenarios { Checkpoint, wait }
 import ./dates { closing, in_a, in_b, march, noon }
+import ./mailboxes { mailbox, quiet_checkpoint }
 import ./main { play }
 import ./overview
 import ./school { School, add_group, add_pine, enrolled, open_school }
 import ./screens { oak_held_again, outdated }
 import ./seats
-import ./timetable
 import ./sessions
+import ./timetable
 
 with scenarios
-
-// This waits for earlier mail to go.
-fn quiet_checkpoint() -> Checkpoint {
-  wait(1m)
-  checkpoint()
-}
 
 // How many notices and mails Ann, Al, Bo, Bea and Cy have each had.
 fn message_counts(school: School, since: Checkpoint) -> List<(Int, Int)> {
@@ -30,7 +24,7 @@ fn message_counts(school: School, since: Checkpoint) -> List<(Int, Int)> {
     ("bo", school.bo),
     ("bea", school.bea),
     ("cy", school.cy),
-  ].map(((name, it)) => (it.notices().size, since.outgoing_calls("MAIL {name}@example.com").size))
+  ].map(((name, it)) => (it.notices().size, mailbox(name, since).mails().size))
 }
 
 fn canceled(shown: Preview) -> List<(Text, Int)> {
@@ -47,7 +41,9 @@ test "case 1: a closed day moves just its group, and stays empty until it's reop
     expect school.al.notices() == [
       "Closed Mon, Mar 8, 2027 (Holiday). Your lesson 2 with Oak is now on Mon, Mar 15, 12:00–13:00. Check the dates of your later lessons too.",
     ]
-    expect mailed_line("Al", since).starts_with("Closed Mon, Mar 8, 2027 (Holiday). Your lesson 2")
+    expect mailbox("al", since)
+      .newest_line()
+      .starts_with("Closed Mon, Mar 8, 2027 (Holiday). Your lesson 2")
 
     moving_elm = Server.sessions.change(school.elm, 2, Edit.of(march(10), march(8)))
     expect school.teacher.send(moving_elm) fails e
@@ -105,8 +101,7 @@ test "case 3: a makeup that's booked after the preview has to be shown before it
     expect school.ann.notices()
       == ["Closed Wed, Mar 10, 2027 (Holiday). Your makeup of lesson 2 is canceled."]
     expect message_counts(school, since) == [(1, 1), (0, 0), (1, 2), (1, 1), (0, 0)]
-    expect since.outgoing_calls("MAIL bo@example.com")
-      .any(mail => mail.header("subject") == "A chair is free for lesson 2")
+    expect mailbox("bo", since).subjects().has("A chair is free for lesson 2")
     school.ann.take_back(school.session(school.oak, 2))
     expect school.list(school.elm, 2) == ["Bea"]
   })

@@ -9,6 +9,7 @@ import ./account { signed_in }
 import ./closures { Closing }
 import ./dates { march }
 import ./groups { GroupLabel }
+import ./mailboxes { mailbox }
 import ./main { play }
 import ./model {
   Deed, Model, Refusal, Span, Step, minutes_per_day, minutes_per_week, teacher_count,
@@ -534,16 +535,12 @@ fn Cast.check_timetable(self, school: Model, step: Step) {
   }
 }
 
-fn mail_count(since: Checkpoint, person: Int, subject: Str) -> Int {
-  mails = since.outgoing_calls("MAIL {names[person].lower_ascii()}@example.com")
-  mails.count(mail => mail.header("subject") == subject)
-}
-
 // Each person is told once of a change that someone else has made to their lessons.
 fn check_notices(since: Checkpoint, before: Model, after: Model, step: Step) {
   for person in 0..names.size {
     has_news = person != step.caller and after.has_news_for(before, person)
-    expect (step, person, mail_count(since, person, "A change to your French lessons"))
+    subjects = mailbox(names[person], since).subjects()
+    expect (step, person, subjects.count(it => it == "A change to your French lessons"))
       == (step, person, Int(has_news))
   }
 }
@@ -570,8 +567,9 @@ fn Cast.check_wording(self, before: Model, after: Model, step: Step) {
 fn check_alerts(since: Checkpoint, before: Model, after: Model, step: Step) {
   mailed = after.mailed_since(before)
   for person in 0..names.size {
+    subjects = mailbox(names[person], since).subjects()
     for lesson in 1..=lesson_count {
-      expect (step, person, mail_count(since, person, "A chair is free for lesson {lesson}"))
+      expect (step, person, subjects.count(it => it == "A chair is free for lesson {lesson}"))
         == (step, person, mailed.count(it => it.0 == person and it.2 == lesson))
     }
   }

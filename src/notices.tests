@@ -1,11 +1,11 @@
 import calls { Edit, Seen }
 import test_tabs { css }
 import server/scenarios { Checkpoint, checkpoint, kill, move_clock, now, start, stored_rows, wait }
-import ./account { mailed_line, signed_in }
+import ./account { signed_in }
 import ./dates { march }
+import ./mailboxes { mailbox, quiet_checkpoint }
 import ./main { play }
 import ./people { invited }
-import ./quebec_time
 import ./rosters
 import ./school { Employee, School, enrolled, open_school }
 import ./seats
@@ -19,13 +19,12 @@ test "a session's members and visitors are told when it changes, on the page and
     elm = school.session(school.elm, 1)
     school.bo.give_up(elm)
     school.ann.book(elm)
-    wait(1m)
-    since = checkpoint()
+    since = quiet_checkpoint()
     _ = school.teacher.send(Server.sessions.change(school.elm, 1, Edit.of(march(3), march(4))))
 
     news = "Lesson 1 with Elm is now on Thu, Mar 4, 12:00–13:00."
     expect school.bo.notices() == [news] and school.al.notices().is_empty()
-    expect mailed_line("Ann", since).starts_with("Lesson 1 with Elm is now on Thu, Mar 4")
+    expect mailbox("ann", since).newest_line().starts_with("Lesson 1 with Elm is now on Thu, Mar 4")
 
     tab = school.ann.client.open_tab("/")
     tab.click("Dismiss: Your regular group is now Oak.")
@@ -98,8 +97,7 @@ test "a freed chair is announced at most hourly, to just those who need it and c
     school = open_school()
     (elm, fir) = (school.session(school.elm, 1), school.session(school.fir, 1))
     school.ann.give_up(school.session(school.oak, 1))
-    wait(1m)
-    since = checkpoint()
+    since = quiet_checkpoint()
     school.cy.give_up(fir)  // This is after Ann's lesson 2.
     school.cy.take_back(fir)
     school.bo.give_up(elm)
@@ -108,8 +106,9 @@ test "a freed chair is announced at most hourly, to just those who need it and c
     wait(2h, jumps: 240)
     school.bea.give_up(elm)
     wait(1m)
-    expect mailed_line("Ann", since) == "You can make up lesson 1 with Elm on Wed, Mar 3."
-    expect mail_times("Ann", since) == ["4:01", "5:01"] and since.outgoing_calls("MAIL").size == 2
+    expect mailbox("ann", since).newest_line() == "You can make up lesson 1 with Elm on Wed, Mar 3."
+    expect mailbox("ann", since).times() == ["4:01", "5:01"]
+      and since.outgoing_calls("MAIL").size == 2
   })
 }
 
@@ -130,17 +129,7 @@ test "a chair that comes free by a change of group is announced too" {
         Server.people.set_group(di.id, school.elm),  // Di has had lesson 1.
       )
     )
-    expect mailed_line("Ann", since) == "You can make up lesson 1 with Elm on Wed, Mar 3."
-  })
-}
-
-// When each mail was sent to them, by Quebec's clock. A long `wait` moves that in jumps, so for the
-// minute to be right, those have to be shorter than one.
-fn mail_times(name: Str, since: Checkpoint) -> List<Text> {
-  scene_began = Moment.epoch() + Duration.from_ms(checkpoint().at - now())
-  since.outgoing_calls("MAIL {name.lower_ascii()}@example.com").map(mail => {
-    clock = quebec_time.local(scene_began + Duration.from_ms(mail.at)).time
-    "{clock.hour}:{clock.minute.zero_pad(2)}"
+    expect mailbox("ann", since).newest_line() == "You can make up lesson 1 with Elm on Wed, Mar 3."
   })
 }
 
@@ -171,8 +160,9 @@ test "a mail that the hourly limit holds back is sent when the hour is up, even 
 
     wait(20m)
     wait(14h)
-    expect mail_times("Ann", since) == ["9:00"] and mail_times("Al", since) == ["9:00", "10:00"]
-    expect mailed_line("Al", since) == "You can make up lesson 1 with Elm on Wed, Mar 3."
+    expect mailbox("ann", since).times() == ["9:00"]
+      and mailbox("al", since).times() == ["9:00", "10:00"]
+    expect mailbox("al", since).newest_line() == "You can make up lesson 1 with Elm on Wed, Mar 3."
   })
 }
 
@@ -185,7 +175,7 @@ test "a held mail is dropped if the chair has gone, and the next chair is announ
     wait(25m)
     school.bea.give_up(elm)
     wait(2h)
-    expect mail_times("Al", since) == ["9:00", "10:10"]
+    expect mailbox("al", since).times() == ["9:00", "10:10"]
   })
 }
 
@@ -202,7 +192,7 @@ test "one mail stands for all that were held back, and the next hour counts from
     school.bea.take_back(elm)
     school.bea.give_up(elm)
     wait(5h, jumps: 600)
-    expect mail_times("Al", since) == ["9:00", "10:20", "11:20"]
+    expect mailbox("al", since).times() == ["9:00", "10:20", "11:20"]
   })
 }
 
@@ -217,7 +207,7 @@ test "a chair that comes free just as a held mail is due leads to one mail, and 
     wait(each(0s, 1s, 3s))  // The server notices what's due within 2 s, so either may come first.
     school.bea.give_up(elm)
     wait(3h)
-    expect mail_times("Al", since).size == 1
+    expect mailbox("al", since).times().size == 1
   })
 }
 
@@ -232,10 +222,9 @@ test "a held mail is dropped if its reader has a seat again, or no group, or its
         Server.sessions.cancel(Seen.of(school.session(school.elm, 1))),
       )
     )
-    wait(1m)
-    since = checkpoint()
+    since = quiet_checkpoint()
     wait(2h)
-    expect mail_times("Al", since) == [] and stored_rows("held_alerts").is_empty()
+    expect mailbox("al", since).times() == [] and stored_rows("held_alerts").is_empty()
   })
 }
 
@@ -245,18 +234,17 @@ test "someone whose seat is taken is mailed when any chair in their own group co
     elm = school.session(school.elm, 1)
     school.bo.give_up(elm)
     school.ann.book(elm)
-    wait(1m)
-    since = checkpoint()
+    since = quiet_checkpoint()
     each(school.bea, school.ann).give_up(elm)
-    expect mailed_line("Bo", since) == "You can have lesson 1 with your own group on Wed, Mar 3."
+    expect mailbox("bo", since).newest_line()
+      == "You can have lesson 1 with your own group on Wed, Mar 3."
   })
 }
 
 test "someone whose seat a teacher gives up isn't mailed that it's free" {
   play(() => {
     school = open_school()
-    wait(1m)
-    since = checkpoint()
+    since = quiet_checkpoint()
     school.teacher.send(Server.seats.give_up(school.bo.id, Seen.of(school.session(school.elm, 1))))
     wait(2h)
     expect since.outgoing_calls("MAIL").map(mail => Text(mail.header("subject")))
@@ -274,8 +262,8 @@ test "someone whose makeup ends with a change of group isn't offered that chair"
     since = checkpoint()
     school.teacher.send(Server.people.set_group(school.cy.id, school.oak))
     wait(2h)
-    expect mailed_line("Cy", since).starts_with("Your regular group is now Oak.")
-    expect mail_times("Cy", since).size == 1 and mail_times("Bo", since).size == 1
+    expect mailbox("cy", since).newest_line().starts_with("Your regular group is now Oak.")
+    expect mailbox("cy", since).times().size == 1 and mailbox("bo", since).times().size == 1
     school.cy.book(elm)
   })
 }
@@ -284,10 +272,9 @@ test "a teacher who is taken out of their group hears of it by mail alone" with 
   play(() => {
     (school, (tess, id)) = (open_school(), invited("tess", :teacher))
     school.teacher.send(Server.people.set_group(id, school.elm))
-    wait(1m)
-    since = checkpoint()
+    since = quiet_checkpoint()
     school.teacher.send(Server.people.set_group(id, none))
-    expect mailed_line("Tess", since).starts_with("You're no longer in a group.")
+    expect mailbox("tess", since).newest_line().starts_with("You're no longer in a group.")
     expect tess.open_tab("/").address() == "/week"
   })
 }

@@ -4,14 +4,14 @@ import random
 import tasks
 import server/saved_state
 import server/scenarios {
-  Behavior, Checkpoint, OutgoingCall, PeerResponse, checkpoint, kill, power_loss, set_peer,
-  set_peer_behavior, start, wait,
+  Behavior, Checkpoint, PeerResponse, kill, power_loss, set_peer, set_peer_behavior, start, wait,
 }
 import ./dates { in_march, march }
+import ./mailboxes { mailbox, quiet_checkpoint }
 import ./main { play }
 import ./school { School, open_school }
-import ./state { sample_state }
 import ./sessions
+import ./state { sample_state }
 import ./vacations
 
 with scenarios
@@ -21,27 +21,6 @@ fn move_to(school: School, day: Int) -> Text {
   slot = Edit.of(school.session(school.oak, 2).slot, march(day))
   saved = school.teacher.send(Server.sessions.change(school.oak, 2, slot))
   "Lesson 2 with Oak is now on {saved.when_text()}."
-}
-
-fn mails_to(name: Str, since: Checkpoint) -> List<OutgoingCall> {
-  since.outgoing_calls("MAIL {name}@example.com")
-}
-
-// A crash can have a mail sent twice in a row, with one id, which a mailbox shows once.
-fn first_lines(name: Str, since: Checkpoint) -> List<Text> {
-  var lines = List<Text>(), last_id = ""
-  for mail in mails_to(name, since) {
-    if mail.header("message-id") != last_id { lines.push(mail.body.lines()[0]) }
-    last_id = mail.header("message-id")
-  }
-
-  lines
-}
-
-// This waits for earlier mail to go.
-fn quiet_checkpoint() -> Checkpoint {
-  wait(1m)
-  checkpoint()
 }
 
 fn answer_for_ann(status: Int) {
@@ -68,10 +47,11 @@ test "after an outage, the newest mail has the present date, even if the server 
     last = move_to(school, 9)
     wait(20m)
     for name in ["ann", "al"] {
-      expect first_lines(name, since) == [first, last] and mails_to(name, since).size == 2
+      mails = mailbox(name, since).mails()
+      expect mailbox(name, since).first_lines() == [first, last] and mails.size == 2
 
       // As in "Mon, 01 Mar 2027 09:26:00 +0000", so within a day they compare as text.
-      expect mails_to(name, since)[0].header("date") <= mails_to(name, since)[1].header("date")
+      expect mails[0].header("date") <= mails[1].header("date")
     }
   })
 }
@@ -83,8 +63,8 @@ fn mend_relay() {
 
 // The first screen's notices are saved with their causes, so they say what the order should be.
 fn check_against_notices(school: School, since: Checkpoint) {
-  expect first_lines("ann", since) == school.ann.notices()
-  expect first_lines("al", since) == school.al.notices()
+  expect mailbox("ann", since).first_lines() == school.ann.notices()
+  expect mailbox("al", since).first_lines() == school.al.notices()
 }
 
 test "whatever the relay and the server go through, each person gets all their mail in order" (
@@ -154,7 +134,7 @@ test "an outage of several days loses no mail, and word of a chair keeps its pla
     last = move_to(school, 9)
     set_peer("smtp", :ok)
     wait(30m)
-    expect first_lines("ann", since)
+    expect mailbox("ann", since).first_lines()
       == [first, "You can make up lesson 3 with Elm on Wed, Mar 17.", last]
   })
 }
@@ -167,12 +147,12 @@ test "one person's stuck mail holds up nobody else's, and one that's refused isn
     answer_for_ann(if is_refused { 550 } else { 450 })
     var news = [11, 12].map(day => move_to(school, day))
     wait(1s)
-    expect first_lines("al", since) == news and first_lines("ann", since) == []
+    expect mailbox("al", since).first_lines() == news and mailbox("ann", since).first_lines() == []
 
     mend_relay()
     news.push(move_to(school, 9))
     wait(30m)
-    expect first_lines("ann", since) == news[if is_refused { 2 } else { 0 }..]
+    expect mailbox("ann", since).first_lines() == news[if is_refused { 2 } else { 0 }..]
   })
 }
 
@@ -187,7 +167,7 @@ test "a mail that the relay goes on refusing holds up its reader's next for only
     wait(1h * hours)
     mend_relay()
     wait(30m)
-    expect first_lines("ann", since) == news[given_up..]
+    expect mailbox("ann", since).first_lines() == news[given_up..]
     expect since.was_logged("gave up on a mail") == (given_up == 1)
   })
 }

@@ -9,7 +9,7 @@ import ./dates { closing, in_a, in_b, march, noon }
 import ./groups
 import ./main { play }
 import ./rosters
-import ./school { Employee, School, add_pine, enrolled, open_school }
+import ./school { School, add_pine, enrolled, open_school }
 import ./screens { oak_held_again, outdated }
 
 with scenarios

@@ -1,11 +1,11 @@
 // The numbered cases are those of the ticket that added vacations. school.tests has the schedule.
 import calls { Edit, Seen }
 import tasks
-import test_tabs { BrowserTab, css }
-import server/scenarios { Checkpoint, checkpoint, wait }
+import test_tabs { css }
+import server/scenarios { checkpoint, wait }
 import ../share/slots { Slot }
-import ./account { mailed_line }
 import ./dates { in_march, march }
+import ./mailboxes { mailbox, quiet_checkpoint }
 import ./main { play }
 import ./people { invited }
 import ./rosters
@@ -38,16 +38,6 @@ fn free_chairs(school: School, group_id: Str, lesson: Int) -> Int {
   school.teacher.send(Server.rosters.one(group_id, lesson)).free_chairs
 }
 
-// This waits for earlier mail to go.
-fn quiet_checkpoint() -> Checkpoint {
-  wait(1m)
-  checkpoint()
-}
-
-fn subjects(name: Str, since: Checkpoint) -> List<Text> {
-  since.outgoing_calls("MAIL {name}@example.com").map(mail => Text(mail.header("subject")))
-}
-
 test "case 1: being away gives up each seat on those days, both ends included" {
   play(() => {
     school = open_school()
@@ -61,7 +51,7 @@ test "case 1: being away gives up each seat on those days, both ends included" {
 
     expect changed(school.ann.go_away(in_march(8, 15))) == []
     wait(1m)
-    expect school.ann.notices() == [] and subjects("ann", since) == []
+    expect school.ann.notices() == [] and mailbox("ann", since).subjects() == []
   })
 }
 
@@ -121,9 +111,9 @@ test "case 6: a teacher's press sends one notice and one mail, and freed chairs 
     wait(1m)
     news = "The teacher has taken you off the list for lesson 2 with Oak on Mon, Mar 8; lesson 3 with Oak on Mon, Mar 15."
     expect school.ann.notices() == [news]
-    expect subjects("ann", since) == ["A change to your French lessons"]
-    expect mailed_line("Ann", since) == news
-    expect mailed_line("Bo", since) == "You can make up lesson 2 with Oak on Mon, Mar 8."
+    expect mailbox("ann", since).subjects() == ["A change to your French lessons"]
+    expect mailbox("ann", since).newest_line() == news
+    expect mailbox("bo", since).newest_line() == "You can make up lesson 2 with Oak on Mon, Mar 8."
     expect since.outgoing_calls("MAIL").size == 2
 
     expect changed(school.teacher.send(press)) == []
@@ -204,14 +194,14 @@ test "someone who is entered as away isn't also mailed that the chair they'd bor
     since = quiet_checkpoint()
     _ = school.teacher.send(Server.vacations.go_away(school.ann.id, in_march(8, 15)))
     wait(2h)
-    expect subjects("ann", since) == ["A change to your French lessons"]
-    expect subjects("bo", since) == ["A chair is free for lesson 2"]
+    expect mailbox("ann", since).subjects() == ["A change to your French lessons"]
+    expect mailbox("bo", since).subjects() == ["A chair is free for lesson 2"]
 
     // The days aren't remembered, so she hears of the next one.
     school.bo.take_back(elm)
     school.bea.give_up(elm)
     wait(1m)
-    expect subjects("ann", since)[1..] == ["A chair is free for lesson 2"]
+    expect mailbox("ann", since).subjects()[1..] == ["A chair is free for lesson 2"]
   })
 }
 
@@ -225,17 +215,17 @@ test "someone whose makeup a teacher cancels isn't offered that chair until it c
     since = checkpoint()
     school.teacher.send(Server.seats.give_up(school.ann.id, Seen.of(elm)))
     wait(2h)
-    expect subjects("ann", since) == ["A change to your French lessons"]
-    expect mailed_line("Ann", since)
+    expect mailbox("ann", since).subjects() == ["A change to your French lessons"]
+    expect mailbox("ann", since).newest_line()
       == "The teacher has taken you off the list for lesson 2 with Elm on Wed, Mar 10."
     for name in ["al", "bo"] {
-      expect subjects(name, since) == ["A chair is free for lesson 2"]
+      expect mailbox(name, since).subjects() == ["A chair is free for lesson 2"]
     }
 
     school.bo.take_back(elm)
     school.bo.give_up(elm)
     wait(1m)
-    expect subjects("ann", since)[1..] == ["A chair is free for lesson 2"]
+    expect mailbox("ann", since).subjects()[1..] == ["A chair is free for lesson 2"]
   })
 }
 
@@ -250,8 +240,8 @@ test "a mail that's held for someone is dropped once they take a chair in that s
     lend(school.bo, school.ann, elm)
     _ = school.teacher.send(Server.vacations.go_away(school.ann.id, in_march(8, 15)))
     wait(2h)
-    expect subjects("ann", since) == ["A change to your French lessons"]
-    expect mailed_line("Ann", since)
+    expect mailbox("ann", since).subjects() == ["A change to your French lessons"]
+    expect mailbox("ann", since).newest_line()
       == "The teacher has taken you off the list for lesson 2 with Elm on Wed, Mar 10; lesson 3 with Oak on Mon, Mar 15."
   })
 }
@@ -270,8 +260,8 @@ test "a teacher's press to come after all names each lesson, and the makeup that
     expect school.ann.notices() == [
       "The teacher has put you on the list for lesson 2 with Oak on Mon, Mar 8, in place of lesson 2 with Elm on Wed, Mar 10; lesson 3 with Oak on Mon, Mar 15.",
     ]
-    expect subjects("ann", since) == ["A change to your French lessons"]
-    expect subjects("bo", since) == ["A chair is free for lesson 2"]
+    expect mailbox("ann", since).subjects() == ["A change to your French lessons"]
+    expect mailbox("bo", since).subjects() == ["A chair is free for lesson 2"]
   })
 }
 
@@ -458,6 +448,6 @@ test "one mail names all of the most lessons that a group can have" {
     since = quiet_checkpoint()
     days = Days { ..in_march(1), last_day: time.Date.of(9999, 12, 31) }
     _ = school.teacher.send(Server.vacations.go_away(school.cy.id, days))
-    expect mailed_line("Cy", since).split(';').list().size == 999
+    expect mailbox("cy", since).newest_line().split(';').list().size == 999
   })
 }
