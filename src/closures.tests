@@ -1,4 +1,4 @@
-// The numbered cases are those of the ticket that added closures. school.tests has the schedule.
+// Closing days. school.tests has the schedule.
 import calls { Edit, ExportCall, Seen }
 import tasks
 import test_tabs { BrowserTab, css }
@@ -31,7 +31,7 @@ fn canceled(shown: Preview) -> List<(Text, Int)> {
   shown.canceled.map(it => (it.member.name, it.lesson))
 }
 
-test "case 1: a closed day moves just its group, and stays empty until it's reopened" {
+test "a closed day moves just its group, and stays empty until it's reopened" {
   play(() => {
     school = open_school()
     since = quiet_checkpoint()
@@ -55,7 +55,7 @@ test "case 1: a closed day moves just its group, and stays empty until it's reop
   })
 }
 
-test "case 2: all groups move together, so a makeup that's still in order is kept" {
+test "all groups move together, so a makeup that's still in order is kept" {
   play(() => {
     school = open_school()
     school.bo.give_up(school.session(school.elm, 2))
@@ -76,7 +76,7 @@ test "case 2: all groups move together, so a makeup that's still in order is kep
   })
 }
 
-test "case 3: a makeup that's booked after the preview has to be shown before it's canceled" {
+test "a makeup that's booked after the preview has to be shown before it's canceled" {
   play(() => {
     school = open_school()
     first = school.teacher.send(Server.closures.preview(closing(10)))
@@ -107,7 +107,7 @@ test "case 3: a makeup that's booked after the preview has to be shown before it
   })
 }
 
-test "case 4: of two makeups that no longer go together, the lower lesson's is kept" {
+test "of two makeups that no longer go together, the lower lesson's is kept" {
   play(() => {
     school = open_school()
     (elm, fir) = (school.session(school.elm, 3), school.session(school.fir, 2))
@@ -124,7 +124,7 @@ test "case 4: of two makeups that no longer go together, the lower lesson's is k
   })
 }
 
-test "case 5: each day of the week keeps its own times and room" {
+test "each day of the week keeps its own times and room" {
   play(() => {
     school = open_school()
     pine = add_pine(school)
@@ -135,7 +135,7 @@ test "case 5: each day of the week keeps its own times and room" {
   })
 }
 
-test "case 6: a postponement and a new run skip a closed day, and no run starts on one" {
+test "a postponement and a new run skip a closed day, and no run starts on one" {
   play(() => {
     school = open_school()
     since = quiet_checkpoint()
@@ -150,7 +150,7 @@ test "case 6: a postponement and a new run skip a closed day, and no run starts 
   })
 }
 
-test "case 7: a day can be closed after its sessions have started, until it's over" {
+test "a day can be closed after its sessions have started, until it's over" {
   play(() => {
     school = open_school()
     wait(10h)
@@ -162,7 +162,7 @@ test "case 7: a day can be closed after its sessions have started, until it's ov
   })
 }
 
-test "case 7: from midnight in Quebec, the day before can't be closed or its session postponed" {
+test "from midnight in Quebec, the day before can't be closed or its session postponed" {
   play(() => {
     school = open_school()
     wait(19h + 50m)
@@ -176,7 +176,7 @@ test "case 7: from midnight in Quebec, the day before can't be closed or its ses
   })
 }
 
-test "case 8: a closure lasts up to 90 days, has a reason, and is entered by a teacher" {
+test "a closure lasts up to 90 days, has a reason, and is entered by a teacher" {
   play(() => {
     school = open_school()
     longest = Closing { ..closing(8), last_day: noon(6, 5).date }
@@ -252,7 +252,7 @@ test "when a closure, a makeup that it would cancel and a postponement race, jus
   })
 }
 
-test "case 3 on the page: a press on an old preview changes nothing, and brings up the new one"
+test "a press on an old preview changes nothing, and brings up the new one"
     with test_tabs {
   play(() => {
     school = open_school()

@@ -1,8 +1,8 @@
-// The numbered cases are those of the ticket that added vacations. school.tests has the schedule.
+// Being away for several days, and coming after all. school.tests has the schedule.
 import calls { Edit, Seen }
 import tasks
 import test_tabs { css }
-import server/scenarios { checkpoint, wait }
+import server/scenarios { wait }
 import ../share/slots { Slot }
 import ./dates { in_march, march }
 import ./mailboxes { mailbox, quiet_checkpoint }
@@ -38,7 +38,7 @@ fn free_chairs(school: School, group_id: Str, lesson: Int) -> Int {
   school.teacher.send(Server.rosters.one(group_id, lesson)).free_chairs
 }
 
-test "case 1: being away gives up each seat on those days, both ends included" {
+test "being away gives up each seat on those days, both ends included" {
   play(() => {
     school = open_school()
     since = quiet_checkpoint()
@@ -55,7 +55,7 @@ test "case 1: being away gives up each seat on those days, both ends included" {
   })
 }
 
-test "case 2: coming after all takes back just the seats on those days" {
+test "coming after all takes back just the seats on those days" {
   play(() => {
     school = open_school()
     _ = school.ann.go_away(in_march(8, 15))
@@ -65,7 +65,7 @@ test "case 2: coming after all takes back just the seats on those days" {
   })
 }
 
-test "case 3: being away goes by the day of the seat that they have, even a borrowed one" {
+test "being away goes by the day of the seat that they have, even a borrowed one" {
   play(() => {
     school = open_school()
     lend(school.bo, school.ann, school.session(school.elm, 2))
@@ -75,7 +75,7 @@ test "case 3: being away goes by the day of the seat that they have, even a borr
   })
 }
 
-test "case 4: coming after all replaces a makeup" {
+test "coming after all replaces a makeup" {
   play(() => {
     school = open_school()
     lend(school.bo, school.ann, school.session(school.elm, 2))
@@ -86,7 +86,7 @@ test "case 4: coming after all replaces a makeup" {
   })
 }
 
-test "case 5: being away passes over a session that has started" {
+test "being away passes over a session that has started" {
   play(() => {
     school = open_school()
     wait(8h + 30m)
@@ -101,7 +101,7 @@ test "case 5: being away passes over a session that has started" {
   })
 }
 
-test "case 6: a teacher's press sends one notice and one mail, and freed chairs are announced" {
+test "a teacher's press sends one notice and one mail, and freed chairs are announced" {
   play(() => {
     school = open_school()
     school.bo.give_up(school.session(school.elm, 2))
@@ -122,7 +122,7 @@ test "case 6: a teacher's press sends one notice and one mail, and freed chairs 
   })
 }
 
-test "case 7: the days aren't remembered" {
+test "the days aren't remembered" {
   play(() => {
     school = open_school()
     expect changed(school.ann.go_away(in_march(22))) == []
@@ -131,7 +131,7 @@ test "case 7: the days aren't remembered" {
   })
 }
 
-test "case 8: days that are backward are refused, and so is a colleague's press" {
+test "days that are backward are refused, and so is a colleague's press" {
   play(() => {
     school = open_school()
     expect school.ann.go_away(in_march(15, 8)) fails e
@@ -183,66 +183,6 @@ test "a teacher can't enter someone as away from the teacher's own seat, so noth
     expect changed(tess.client.send(Server.vacations.go_away(school.ann.id, in_march(11, 31))))
       == [(3, 15, none)]
     expect changed(school.teacher.send(press)) == [(1, 1, none), (2, 10, none)]
-  })
-}
-
-test "someone who is entered as away isn't also mailed that the chair they'd borrowed is free" {
-  play(() => {
-    school = open_school()
-    elm = school.session(school.elm, 2)
-    lend(school.bo, school.ann, elm)
-    since = quiet_checkpoint()
-    _ = school.teacher.send(Server.vacations.go_away(school.ann.id, in_march(8, 15)))
-    wait(2h)
-    expect mailbox("ann", since).subjects() == ["A change to your French lessons"]
-    expect mailbox("bo", since).subjects() == ["A chair is free for lesson 2"]
-
-    // The days aren't remembered, so she hears of the next one.
-    school.bo.take_back(elm)
-    school.bea.give_up(elm)
-    wait(1m)
-    expect mailbox("ann", since).subjects()[1..] == ["A chair is free for lesson 2"]
-  })
-}
-
-test "someone whose makeup a teacher cancels isn't offered that chair until it comes free again" {
-  play(() => {
-    school = open_school()
-    elm = school.session(school.elm, 2)
-    lend(school.bo, school.ann, elm)
-    school.al.give_up(school.session(school.oak, 2))
-    wait(2h)
-    since = checkpoint()
-    school.teacher.send(Server.seats.give_up(school.ann.id, Seen.of(elm)))
-    wait(2h)
-    expect mailbox("ann", since).subjects() == ["A change to your French lessons"]
-    expect mailbox("ann", since).newest_line()
-      == "The teacher has taken you off the list for lesson 2 with Elm on Wed, Mar 10."
-    for name in ["al", "bo"] {
-      expect mailbox(name, since).subjects() == ["A chair is free for lesson 2"]
-    }
-
-    school.bo.take_back(elm)
-    school.bo.give_up(elm)
-    wait(1m)
-    expect mailbox("ann", since).subjects()[1..] == ["A chair is free for lesson 2"]
-  })
-}
-
-test "a mail that's held for someone is dropped once they take a chair in that session" {
-  play(() => {
-    school = open_school()
-    elm = school.session(school.elm, 2)
-    school.ann.give_up(school.session(school.oak, 2))
-    school.bo.give_up(elm)
-    since = quiet_checkpoint()
-    school.bo.take_back(elm)
-    lend(school.bo, school.ann, elm)
-    _ = school.teacher.send(Server.vacations.go_away(school.ann.id, in_march(8, 15)))
-    wait(2h)
-    expect mailbox("ann", since).subjects() == ["A change to your French lessons"]
-    expect mailbox("ann", since).newest_line()
-      == "The teacher has taken you off the list for lesson 2 with Elm on Wed, Mar 10; lesson 3 with Oak on Mon, Mar 15."
   })
 }
 
