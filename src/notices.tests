@@ -2,13 +2,14 @@
 import calls { Edit, Seen }
 import test_tabs { css }
 import server/scenarios { now, wait }
+import ../share/slots { Slot }
 import ./account { signed_in }
 import ./dates { march }
 import ./mailboxes { mailbox, quiet_checkpoint }
 import ./main { play }
 import ./people { invited }
 import ./rosters
-import ./school { Employee, open_school }
+import ./school { Employee, lend, open_school }
 import ./seats
 
 with scenarios
@@ -30,6 +31,28 @@ test "a session's members and visitors are told when it changes, on the page and
     tab = school.ann.client.open_tab("/")
     tab.click("Dismiss: Your regular group is now Oak.")
     expect tab.texts(css(".notice p")) == [news]
+  })
+}
+
+test "nobody is told of a session that's saved unchanged, but a new room is news" {
+  play(() => {
+    school = open_school()
+    lend(school.bo, school.ann, school.session(school.elm, 2))
+    since = quiet_checkpoint()
+    _ = school.teacher.send(Server.sessions.change(school.elm, 2, Edit.of(march(10), march(10))))
+    wait(1m)
+    expect since.outgoing_calls("MAIL").is_empty()
+    for employee in [school.ann, school.al, school.bo, school.bea] {
+      expect employee.notices() == []
+    }
+
+    in_room_b = Slot { ..march(10), room: "B" }
+    _ = school.teacher.send(Server.sessions.change(school.elm, 2, Edit.of(march(10), in_room_b)))
+    for employee in [school.ann, school.bo, school.bea] {
+      expect employee.notices() == ["Lesson 2 with Elm is now on Wed, Mar 10, 12:00–13:00 · B."]
+    }
+
+    expect school.al.notices() == []
   })
 }
 

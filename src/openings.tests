@@ -53,6 +53,23 @@ test "a chair that comes free by a change of group is announced too" {
   })
 }
 
+test "disabling a visitor frees the chair, which its holder is mailed about and they aren't" {
+  play(() => {
+    school = open_school()
+    lend(school.bo, school.ann, school.session(school.elm, 2))
+    wait(2h)
+    since = checkpoint()
+    school.teacher.send(Server.people.set_disabled(school.ann.id, true))
+    expect school.list(school.elm, 2) == ["Bea"] and school.free_chairs(school.elm, 2) == 1
+    wait(2h)
+    expect mailbox("bo", since).first_lines()
+      == ["You can have lesson 2 with your own group on Wed, Mar 10."]
+    expect mailbox("ann", since).subjects() == []
+    expect school.set_group(school.ann, school.elm) fails e
+      and e.message == "Enable their account before you put them in a group."
+  })
+}
+
 test "someone whose seat is taken is mailed when any chair in their own group comes free" {
   play(() => {
     school = open_school()

@@ -36,6 +36,18 @@ test "the week draws each session's chairs, and lists who still needs one" {
   })
 }
 
+test "someone waits for a chair until the last session that would fit has started" {
+  play(() => {
+    school = open_school()
+    school.cy.give_up(school.session(school.fir, 1))
+    (delay, badge) = each((0h, "Waiting for a chair"), (57h, "No session fits"))
+    wait(delay)  // The longer lasts until 13:00 on the 3rd.
+    tab = school.teacher.open_tab("/week")
+    expect tab.texts(css(".waiting a")) == ["Cy, lesson 1"]
+    expect tab.texts(css(".waiting .badge")) == [badge]
+  })
+}
+
 test "late on Sunday in Quebec it's still the same week, though it's Monday in UTC" {
   play(() => {
     wait(24h * 6 + 18h)

@@ -160,3 +160,31 @@ test "leaving a group and rejoining it doesn't get a taken seat back" {
       and school.list(school.elm, 2) == ["Bea", "Bo"]
   })
 }
+
+test "someone whose invitation is withdrawn stays on past lists, and their coming chairs go" {
+  play(() => {
+    school = open_school()
+    dee_id = school.invite_to(school.oak, "Dee", "dee@example.com")
+    wait(10h)
+    school.teacher.send(Server.people.withdraw(dee_id))
+    expect school.list(school.oak, 1) == ["Al", "Ann", "Dee"]
+    expect school.list(school.oak, 2) == ["Al", "Ann"] and school.free_chairs(school.oak, 2) == 0
+    expect school.teacher.open_tab("/people").texts(css("td a"))
+      == ["Admin", "Al", "Ann", "Bea", "Bo", "Cy"]
+  })
+}
+
+test "a list and a group's members are in the order of their names, whatever the case or accents" {
+  play(() => {
+    school = open_school()
+    for at, name in ["Fatima", "Émile", "eva"] {
+      _ = school.invite_to(school.fir, name, "newcomer{at}@example.com")
+    }
+
+    in_order: List<Text> = ["Cy", "Émile", "eva", "Fatima"]
+    tab = school.teacher.open_tab("/groups/{school.fir}")
+    expect tab.texts(css(".members a")) == in_order
+    tab.click("Lesson 1")
+    expect tab.texts(css(".attending a")) == in_order
+  })
+}

@@ -66,6 +66,15 @@ pub fn enrolled(teacher: TestClient, name: Str, group_id: Text?) -> Employee {
   Employee { id, client }
 }
 
+// Invites someone who never accepts, and puts them in a group. Returns their id.
+pub fn School.invite_to(self, group_id: Str, name: Str, email: Str) -> Text {
+  @teacher.send(Server.people.invite(name, email, :employee))
+  everyone = @teacher.send(Server.people.list())
+  person = everyone.first_where(it => it.email == email) else panic("not listed")
+  @teacher.send(Server.people.set_group(person.id, group_id))
+  copy person.id
+}
+
 pub fn School.session(self, group_id: Str, lesson: Int) -> SessionLabel {
   schedule = @teacher.send(Server.sessions.of_group(group_id))
   schedule.first_where(session => session.lesson == lesson) else panic("no such session")
@@ -98,6 +107,10 @@ pub fn School.set_group(self, employee: Employee, group_id: Text?) {
 // The names on a session's list.
 pub fn School.list(self, group_id: Str, lesson: Int) -> List<Text> {
   @teacher.send(Server.rosters.one(group_id, lesson)).attending.map(it => it.member.name)
+}
+
+pub fn School.free_chairs(self, group_id: Str, lesson: Int) -> Int {
+  @teacher.send(Server.rosters.one(group_id, lesson)).free_chairs
 }
 
 // Ann takes Bo's seat in Elm's lesson 1, and then Bea gives up hers. Returns that session.

@@ -297,6 +297,41 @@ test "a session that's canceled or moved by hand leaves no slot behind" {
   })
 }
 
+test "a closed day that a run skips repeats, and one that the teacher steps over by hand doesn't" {
+  play(() => {
+    school = open_school()
+    _ = school.close(closing(8))
+    pine = school.teacher.send(Server.groups.add("Pine"))
+    is_one_run = each(true, false)
+    if is_one_run {
+      school.teacher.send(Server.sessions.add(pine, 1, 3, march(1), [4]))
+    } else {
+      school.teacher.send(Server.sessions.add(pine, 1, 2, march(1), [4]))
+      school.teacher.send(Server.sessions.add(pine, 3, none, march(11), []))
+    }
+
+    expect school.slots(pine) == [march(1), march(4), march(11)]
+    school.postpone(pine, 3)
+    expect school.session(pine, 3).slot == if is_one_run { march(15) } else { march(18) }
+  })
+}
+
+test "canceling sessions doesn't forget the slots that were lost among them" {
+  play(() => {
+    school = open_school()
+    _ = school.close(closing(29))
+    pine = school.teacher.send(Server.groups.add("Pine"))
+    school.teacher.send(Server.sessions.add(pine, 1, 5, march(1), []))
+    school.teacher.send(Server.sessions.cancel_from(Seen.of(school.session(pine, 1))))
+    school.teacher.send(Server.sessions.add(pine, 1, 5, march(2), []))
+
+    shown = school.teacher.send(Server.sessions.preview_postponing(pine, 5))
+    expect shown.moved.map(it => (it.lesson, it.slot)) == [(5, noon(4, 5))]
+    school.teacher.send(Server.sessions.postpone(Seen.of(school.session(pine, 5)), shown.digest))
+    expect school.slots(pine) == [march(2), march(9), march(16), march(23), noon(4, 5)]
+  })
+}
+
 test "a lost slot repeats with its own times and room, unless a session has overlapped it" {
   play(() => {
     school = open_school()

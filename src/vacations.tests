@@ -34,10 +34,6 @@ fn seated_on(employee: Employee) -> List<Int?> {
   })
 }
 
-fn free_chairs(school: School, group_id: Str, lesson: Int) -> Int {
-  school.teacher.send(Server.rosters.one(group_id, lesson)).free_chairs
-}
-
 test "being away gives up each seat on those days, both ends included" {
   play(() => {
     school = open_school()
@@ -46,7 +42,7 @@ test "being away gives up each seat on those days, both ends included" {
     expect seated_on(school.ann) == [1, none, none]
     for lesson in [2, 3] {
       expect school.list(school.oak, lesson) == ["Al"]
-      expect free_chairs(school, school.oak, lesson) == 1
+      expect school.free_chairs(school.oak, lesson) == 1
     }
 
     expect changed(school.ann.go_away(in_march(8, 15))) == []
@@ -82,7 +78,7 @@ test "coming after all replaces a makeup" {
     outcome = school.ann.come_back(in_march(1, 31))
     expect changed(outcome) == [(2, 10, 8)] and reasons(outcome) == []
     expect school.list(school.oak, 2) == ["Al", "Ann"] and school.list(school.elm, 2) == ["Bea"]
-    expect free_chairs(school, school.elm, 2) == 1
+    expect school.free_chairs(school.elm, 2) == 1
   })
 }
 
