@@ -16,12 +16,6 @@ pub fn month_and_day_text(date: time.Date) -> Text {
 
 pub fn day_text(date: time.Date) -> Text { "{weekday_text(date)}, {month_and_day_text(date)}" }
 
-// As in "Mon, Mar 8, 2027", or "Mon, Mar 8 to Fri, Mar 12, 2027".
-pub fn days_text(first: time.Date, last: time.Date) -> Text {
-  end = "{day_text(last)}, {last.year}"
-  if first == last { end } else { "{day_text(first)} to {end}" }
-}
-
 fn clock_text(of_day: time.TimeOfDay) -> Text { "{of_day.hour}:{of_day.minute.zero_pad(2)}" }
 
 pub fn Slot.hours_text(self) -> Text { "{clock_text(@start)}–{clock_text(@end)}" }

@@ -2,8 +2,8 @@
 import calls
 import time
 import server/backend { Now, Staff, Tx }
+import ../share/periods { Period }
 import ../share/presses { PressId }
-import ../share/slots
 import ./quebec_time
 import ./sliding { Preview }
 import ./state { Closure, Move, State }
@@ -28,24 +28,20 @@ pub fn from_day(db: State, day: time.Date) -> List<ClosureLabel> {
   labels.sorted_by(it => it.first_day)
 }
 
-// What a teacher enters. With no last day, it's just the first.
+// A closure as it's entered.
 pub data Closing { first_day: time.Date, last_day: time.Date?, reason: Reason }
 
 fn Closing.checked(self, now: Moment) -> Closure {
-  last_day = @last_day else @first_day
   if @first_day < quebec_time.local(now).date {
     fail calls.invalid("A closure has to begin today or later.", field: "first_day")
   }
 
-  if last_day < @first_day {
-    fail calls.invalid("The last day can't be before the first.", field: "last_day")
-  }
-
-  if last_day.day_number() - @first_day.day_number() >= max_days {
+  period = Period.checked(@first_day, @last_day)
+  if period.day_count() > max_days {
     fail calls.invalid("A closure can last at most {max_days} days.", field: "last_day")
   }
 
-  Closure { first_day: @first_day, last_day, reason: @reason }
+  Closure { first_day: period.first_day, last_day: period.last_day, reason: @reason }
 }
 
 // Every group loses its slots on closed days.
@@ -92,7 +88,7 @@ export mutation add(
 ) -> Text {
   (id, closure) = (tx.new_id(), closing.checked(tx.now))
   db.closures.insert(id, closure)
-  cause = "Closed {slots.days_text(closure.first_day, closure.last_day)} ({closure.reason})."
+  cause = "Closed {closure.period().text()} ({closure.reason})."
   moves = take_closed_slots(edit db)
   sliding.confirm(edit db, edit tx, staff, moves, digest, cause)
   id

@@ -252,8 +252,7 @@ test "when a closure, a makeup that it would cancel and a postponement race, jus
   })
 }
 
-test "a press on an old preview changes nothing, and brings up the new one"
-    with test_tabs {
+test "a press on an old preview changes nothing, and brings up the new one" with test_tabs {
   play(() => {
     school = open_school()
     tab = school.teacher.open_tab("/week?day=2027-03-08")

@@ -24,7 +24,7 @@ export query week(staff: Staff, now: Now, db: State, day: time.Date?) -> Week {
   today = quebec_time.local(now).date
   monday = (day else today).monday()
   var found = db.sessions.all().to_list()
-  found.retain(((_, session)) => quebec_time.local(session.starts).date.monday() == monday)
+  found.retain(((_, session)) => session.day().monday() == monday)
   found.sort_by(((_, session)) => session.starts)
   Week {
     monday,

@@ -28,6 +28,7 @@ import server/members
 import server/private_rows { Private }
 import server/saved_state
 import server/store
+import ../share/periods { Period }
 import ../share/slots { Room, Slot }
 import ./outbox
 import ./quebec_time
@@ -52,6 +53,10 @@ pub fn Session.has_started(self, now: Moment) -> Bool { @starts <= now }
 
 pub fn Session.day(self) -> time.Date { quebec_time.local(@starts).date }
 
+fn Session.is_coming_in(self, period: Period, now: Moment) -> Bool {
+  not @has_started(now) and period.covers(@day())
+}
+
 pub fn Session.is_before_today(self, now: Moment) -> Bool {
   @has_started(now) and @day() != quebec_time.local(now).date
 }
@@ -61,6 +66,8 @@ pub type Reason = Text
 
 // Days on which no group meets, by Quebec's calendar.
 pub data Closure { first_day: time.Date, last_day: time.Date, reason: Reason }
+
+pub fn Closure.period(self) -> Period { Period(@first_day, @last_day) }
 
 // A group's id, and the date and start of a slot that it has lost.
 pub type LostSlotKey = (Text, time.Date, time.TimeOfDay)

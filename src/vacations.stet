@@ -1,23 +1,14 @@
 // What an employee does with all their seats on some days, or a teacher does for them.
-import calls
 import time
 import server/backend { Tx, User }
+import ../share/periods { Period }
 import ../share/presses { PressId }
 import ./notices
 import ./sessions { SessionLabel }
-import ./state { Learner, Period, State }
+import ./state { Learner, State }
 
-// What's entered. With no last day, it's just the first.
+// A period as it's entered.
 pub data Days { first_day: time.Date, last_day: time.Date? }
-
-fn Days.checked(self) -> Period {
-  last_day = @last_day else @first_day
-  if last_day < @first_day {
-    fail calls.invalid("The last day can't be before the first.", field: "last_day")
-  }
-
-  Period { first_day: @first_day, last_day }
-}
 
 // The list that someone has come off for a lesson, and the one that they've been put on.
 pub data Change { key lesson: Int, left: SessionLabel?, joined: SessionLabel? }
@@ -49,7 +40,7 @@ export mutation go_away(
 
   learner = db.learner(user, person_id)
   before = copy db
-  db.go_away(learner, days.checked(), tx.now)
+  db.go_away(learner, Period.checked(days.first_day, days.last_day), tx.now)
   changes = changes_between(before, db, learner)
   tell_of(edit db, edit tx, learner, "taken you off", changes)
   Outcome { changes }
@@ -69,10 +60,11 @@ export mutation come_back(
 
   learner = db.learner(user, person_id)
   before = copy db
-  refusals = db.come_back(learner, days.checked(), tx.now).map(it => Refusal {
-    session: sessions.label(db, it.group_id, it.lesson),
-    reason: it.obstacle.reason(it.lesson),
-  })
+  refusals = db.come_back(learner, Period.checked(days.first_day, days.last_day), tx.now)
+    .map(it => Refusal {
+      session: sessions.label(db, it.group_id, it.lesson),
+      reason: it.obstacle.reason(it.lesson),
+    })
 
   changes = changes_between(before, db, learner)
   tell_of(edit db, edit tx, learner, "put you on", changes)

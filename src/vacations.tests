@@ -8,7 +8,6 @@ import ./dates { in_march, march }
 import ./mailboxes { mailbox, quiet_checkpoint }
 import ./main { play }
 import ./people { invited }
-import ./rosters
 import ./school { Employee, School, enrolled, lend, open_school }
 import ./screens { press_for, report }
 import ./seats

@@ -1,11 +1,11 @@
 // Closed days: the form that enters them, and the list that shows them.
 import icons { Icon }
 import widgets/dialog
+import ../../share/periods { Period }
 import ../../share/presses
-import ../../share/slots
 import ../../src/closures { Closing, ClosureLabel }
 import ../../src/sliding { Preview }
-import ./layout { Field }
+import ./layout { Field, PeriodFields }
 import ./preview_dialog { PreviewDialog }
 
 pub view CloseDaysDialog(on.close) {
@@ -20,10 +20,7 @@ pub view CloseDaysDialog(on.close) {
     <form on.submit={await propose(form)}>
       <h2>"New closure"</h2>
       <p class="muted">"Every group's lessons slide past these days. You'll see how first."</p>
-      <div class="fields">
-        <Field label="First day" name="first_day" type="date" required/>
-        <Field label="Last day (optional)" name="last_day" type="date"/>
-      </div>
+      <PeriodFields/>
       <Field label="Reason" name="reason" required autocomplete="off"/>
       <footer>
         <button type="button" on.click={on.close()}>"Cancel"</button>
@@ -32,7 +29,7 @@ pub view CloseDaysDialog(on.close) {
     </form>
   </dialog.Dialog>
   if @proposal is some((closing, preview)) {
-    days = slots.days_text(closing.first_day, closing.last_day else closing.first_day)
+    days = Period(closing.first_day, closing.last_day).text()
     <PreviewDialog
       question="Close {days} ({closing.reason})?"
       accept="Close these days"
@@ -59,7 +56,7 @@ pub view ClosureList(closures: List<ClosureLabel>, can_remove: Bool = false) {
 }
 
 view ClosureRow(closure: ClosureLabel, can_remove: Bool) {
-  live days = slots.days_text(closure.first_day, closure.last_day)
+  live days = Period(closure.first_day, closure.last_day).text()
 
   fn remove() {
     question = "Remove the closure of {@days}?"

@@ -70,6 +70,14 @@ view TeacherNav() {
 // the div.
 pub view Field(label: Str, ...input) {<div><label>{label} <input .../></label></div>}
 
+// The days of a closure or a vacation.
+pub view PeriodFields() {
+  <div class="fields">
+    <Field label="First day" name="first_day" type="date" required/>
+    <Field label="Last day (optional)" name="last_day" type="date"/>
+  </div>
+}
+
 pub view GroupTag(group: GroupLabel) {
   <span class="group-tag tint-{group.hue}">{group.name}</span>
 }

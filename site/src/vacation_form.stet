@@ -2,7 +2,7 @@
 import ../../share/presses
 import ../../share/slots
 import ../../src/vacations { Change, Days, Outcome }
-import ./layout { Field }
+import ./layout { PeriodFields }
 import ./session_parts { SessionLine }
 
 type Press = away | back
@@ -29,10 +29,7 @@ pub view VacationForm(person_id: Str) {
     >
       // Enter presses a form's first button, and mustn't choose between the two.
       <button hidden disabled>"Neither"</button>
-      <div class="fields">
-        <Field label="First day" name="first_day" type="date" required/>
-        <Field label="Last day (optional)" name="last_day" type="date"/>
-      </div>
+      <PeriodFields/>
       <div class="row">
         <button name="press" value="away">"I'm away"</button>
         <button name="press" value="back">"I can come after all"</button>

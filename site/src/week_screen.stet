@@ -2,6 +2,7 @@
 import avatar { Avatar }
 import icons { Icon }
 import time
+import ../../share/periods { Period }
 import ../../share/slots
 import ../../src/overview { Waiting, Week }
 import ../../src/rosters { Roster }
@@ -13,7 +14,7 @@ view WeekScreen(day: time.Date? = none) at "/week" in Shell {
   live waiting = await Server.overview.waiting()
   var is_closing = false
   live has_closed_day =
-    @week.closures.any(it => it.first_day.monday() <= @week.monday <= it.last_day)
+    @week.closures.any(it => Period(it.first_day, it.last_day).touches_week_of(@week.monday))
 
   <title>"Schedule"</title>
   <header>
@@ -62,7 +63,7 @@ view Board(week: Week) {
     for offset in 0..7 {
       date = week.monday.plus_days(offset) else continue
       of_day = week.rosters.filter(roster => roster.session.slot.date == date)
-      closures = week.closures.filter(it => it.first_day <= date <= it.last_day)
+      closures = week.closures.filter(it => Period(it.first_day, it.last_day).covers(date))
       is_idle = of_day.is_empty() and closures.is_empty()
       is_weekend = date.weekday() > 5
       if is_weekend and is_idle { continue }

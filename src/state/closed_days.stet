@@ -1,12 +1,10 @@
 // Keeping closed days empty.
 part of state
 
-fn Closure.covers(self, day: time.Date) -> Bool { @first_day <= day <= @last_day }
-
 pub fn State.is_closed(self, day: time.Date) -> Bool {
   claim result == @has_closure_on(day)
 
-  @closures.all().values().any(closure => closure.covers(day))
+  @closures.all().values().any(closure => closure.period().covers(day))
 }
 
 // The group and lesson of each.
@@ -18,6 +16,7 @@ pub fn State.sessions_on_closed_days(self) -> List<(Text, Int)> {
 
 fn State.check_is_open(self, day: time.Date) {
   if not @is_closed(day) { return }
-  reasons = @closures.all().values().filter(it => it.covers(day)).map(it => Text(it.reason))
+  reasons =
+    @closures.all().values().filter(it => it.period().covers(day)).map(it => Text(it.reason))
   fail calls.invalid("{slots.day_text(day)} is closed ({reasons.join(", ")}).")
 }

@@ -95,7 +95,7 @@ fn State.is_waiting_for(self, id: Str, group_id: Str, lesson: Int, now: Moment) 
 }
 
 fn State.alert(self, id: Str, group_id: Str, lesson: Int) -> Text {
-  day = slots.day_text(quebec_time.local(@session(group_id, lesson).starts).date)
+  day = slots.day_text(@session(group_id, lesson).day())
   offer = if @regular_groups.get(id) == group_id {
     "have lesson {lesson} with your own group"
   } else {

@@ -168,7 +168,7 @@ pub State is saved_state.Stored {
     )
       and closures.all_changes(before.closures, (_, _, changed) => {
         closure = changed else return true
-        not sessions.all().values().any(session => closure.covers(session.day()))
+        not sessions.all().values().any(session => closure.period().covers(session.day()))
       })
 
     checks.guard_rule("no session is on a closed day", closed_days_empty)

@@ -1,13 +1,6 @@
 // Giving up every seat on some days, and coming on those days after all.
 part of state
 
-// By Quebec's calendar. Both ends count.
-pub data Period { first_day: time.Date, last_day: time.Date }
-
-fn Period.has_coming(self, session: Session, now: Moment) -> Bool {
-  not session.has_started(now) and @first_day <= session.day() <= @last_day
-}
-
 pub fn State.go_away(edit self, learner: Learner, period: Period, now: Moment) {
   claim if old @is_valid() { @is_valid() }
 
@@ -31,7 +24,7 @@ pub fn State.go_away(edit self, learner: Learner, period: Period, now: Moment) {
     }
 
     session = @attended(learner.id, lesson) else continue
-    if not period.has_coming(session, now) { continue }
+    if not session.is_coming_in(period, now) { continue }
 
     // Passing over this one would leave them on a list.
     if @is_in_callers_seat(learner, lesson) {
@@ -56,7 +49,7 @@ pub fn State.come_back(edit self, learner: Learner, period: Period, now: Moment)
   claim @keeps_members_seats(old self)
 
   group_id = @regular_groups.get(learner.id) else return []
-  lessons = @lessons_of(group_id).filter(it => period.has_coming(@session(group_id, it), now))
+  lessons = @lessons_of(group_id).filter(it => @session(group_id, it).is_coming_in(period, now))
 
   // A makeup that's yet to be replaced may be in another lesson's way. One that's later than its
   // own group's session only blocks later lessons, so going up clears those. One that's earlier
