@@ -6,7 +6,7 @@ import ../share/periods { Period }
 import ../share/presses { PressId }
 import ./quebec_time
 import ./sliding { Preview }
-import ./state { Closure, Move, State }
+import ./state { Closure, State }
 
 const max_days = 90
 
@@ -44,38 +44,9 @@ fn Closing.checked(self, now: Moment) -> Closure {
   Closure { first_day: period.first_day, last_day: period.last_day, reason: @reason }
 }
 
-// Every group loses its slots on closed days.
-fn take_closed_slots(edit db: State) -> List<Move> {
-  claim if succeeds {
-    every key: (Text, Int) {
-      db.is_on_open_day(key) or any move in result { move.key() == key }
-    }
-  }
-
-  closed = db.sessions_on_closed_days()
-  var moves = List<Move>()
-  group_ids = Set.of(closed.map(key => key.0)).keys()
-  for done, id in group_ids {
-    invariant every key in closed {
-      if group_ids[..done].has(key.0) {
-        any move in moves { move.key() == key }
-      }
-    }
-
-    lost = closed.filter(key => key.0 == id).map(key => key.1)
-    moves.append(sliding.take_slots(edit db, id, lost))
-  }
-
-  moves
-}
-
 export query preview(staff: Staff, now: Now, db: State, closing: Closing) -> Preview {
-  var trial = copy db
-
-  // allow(lost-edit): It's a dry run.
-  trial.closures.insert("", closing.checked(now))
-  moves = take_closed_slots(edit trial)
-  sliding.preview(trial, staff, moves, now)
+  plan = sliding.for_closure(db, closing.checked(now).period())
+  sliding.preview(db, staff, plan.moves, now)
 }
 
 export mutation add(
@@ -87,10 +58,10 @@ export mutation add(
   _press: PressId = none,
 ) -> Text {
   (id, closure) = (tx.new_id(), closing.checked(tx.now))
+  plan = sliding.for_closure(db, closure.period())
   db.closures.insert(id, closure)
   cause = "Closed {closure.period().text()} ({closure.reason})."
-  moves = take_closed_slots(edit db)
-  sliding.confirm(edit db, edit tx, staff, moves, digest, cause)
+  sliding.confirm(edit db, edit tx, staff, plan, digest, cause)
   id
 }
 

@@ -1,6 +1,5 @@
 // The teacher's schedule, which says when each group has each lesson.
 import calls { Edit, Seen }
-import time
 import server/backend { Now, Staff, Tx }
 import ../share/presses { PressId }
 import ../share/slots { Slot }
@@ -8,7 +7,8 @@ import ./groups { GroupLabel }
 import ./notices
 import ./quebec_time
 import ./sliding { Preview }
-import ./state { Move, Session, State }
+import ./state { Session, State }
+import ./weekly { Weekly }
 
 pub type Lesson = Int where 1 <= it <= 999, "Enter a lesson number from 1 to 999."
 
@@ -79,41 +79,21 @@ export mutation add(
     fail calls.invalid("The last lesson can't be before the first.", field: "last_lesson")
   }
 
-  var next = copy slot
+  var next = copy slot, run = Weekly.of_run(slot, also_on)
   for lesson in first_lesson..=last {
     invariant db.only_fills_free_seats(old db)
     invariant db.only_seats_members(old db, tx.now)
     invariant db.seats_new_holders(old db, tx.now)
 
     db.add_session(group_id, lesson, session_at(next, tx.now), tx.now)
-    if lesson < last {
-      next = next_meeting(edit db, group_id, next, slot.date.weekday(), also_on)
-    }
+    if lesson < last { next = run.next(db) }
   }
+
+  for skipped in run.skipped { db.lose_slot(group_id, skipped) }
 
   added = if last == first_lesson { "lesson {last}" } else { "lessons {first_lesson} to {last}" }
   news = "Your group now has {added}, starting {slots.day_text(slot.date)}."
   notices.tell_group(edit db, edit tx, staff, group_id, [], news)
-}
-
-// The group loses any slot that this skips because its day is closed.
-fn next_meeting(
-  edit db: State,
-  group_id: Str,
-  take slot: Slot,
-  weekday: Weekday,
-  also_on: [Weekday],
-) -> Slot {
-  loop {
-    slot.date = days_after(slot.date, 1)
-    if slot.date.weekday() != weekday and not also_on.has(slot.date.weekday()) { continue }
-    if not db.is_closed(slot.date) { return slot }
-    db.lose_slot(group_id, slot)
-  }
-}
-
-pub fn days_after(date: time.Date, count: Int) -> time.Date {
-  date.plus_days(count) else fail calls.invalid("That date is too far off.")
 }
 
 export mutation change(
@@ -138,12 +118,6 @@ export mutation change(
   saved
 }
 
-// The group loses this session's slot, so this lesson and its later ones slide.
-fn postponing(edit db: State, group_id: Str, lesson: Int) -> List<Move> {
-  _ = db.session(group_id, lesson)
-  sliding.take_slots(edit db, group_id, [lesson])
-}
-
 export query preview_postponing(
   staff: Staff,
   now: Now,
@@ -151,11 +125,8 @@ export query preview_postponing(
   group_id: Text,
   lesson: Int,
 ) -> Preview {
-  var trial = copy db
-
-  // allow(lost-edit): It's a dry run.
-  moves = postponing(edit trial, group_id, lesson)
-  sliding.preview(trial, staff, moves, now)
+  plan = sliding.for_postponement(db, group_id, lesson)
+  sliding.preview(db, staff, plan.moves, now)
 }
 
 export mutation postpone(
@@ -167,8 +138,8 @@ export mutation postpone(
   _press: PressId = none,
 ) {
   session = as_seen(db, seen)
-  moves = postponing(edit db, session.group.id, session.lesson)
-  sliding.confirm(edit db, edit tx, staff, moves, digest, "Lesson {session.phrase()} is postponed.")
+  plan = sliding.for_postponement(db, session.group.id, session.lesson)
+  sliding.confirm(edit db, edit tx, staff, plan, digest, "Lesson {session.phrase()} is postponed.")
 }
 
 // A session that has started can be canceled too, since it may not have taken place.

@@ -1,5 +1,6 @@
 // Entering, moving and canceling sessions. school.tests has the schedule.
 import test_tabs { css }
+import time
 import server/scenarios { wait }
 import ./account { signed_in }
 import ./dates { march }
@@ -51,6 +52,18 @@ fn dates_shown(group_id: Str) -> List<Text> {
   dates = tab.texts(css("td:nth-child(2)"))
   tab.close()
   dates
+}
+
+test "a run may end on the calendar's last day, but not go past it" with scenarios {
+  play(() => {
+    teacher = signed_in("admin")
+    oak = teacher.send(Server.groups.add("Oak"))
+    monday = Slot { ..march(1), date: time.Date.of(9999, 12, 27) else panic("no such day") }
+    expect teacher.send(Server.sessions.add(oak, 1, 4, monday, [5, 1, 3, 3])) fails e
+      and e.message == "That date is too far off."
+    teacher.send(Server.sessions.add(oak, 1, 3, monday, [5, 1, 3, 3]))
+    expect teacher.send(Server.sessions.of_group(oak)).map(it => it.slot.date.day) == [27, 29, 31]
+  })
 }
 
 test "sessions that don't fit are refused with the reason, and none is added" with scenarios {

@@ -4,31 +4,72 @@ import calls
 import codec
 import sha256 { Sha256 }
 import server/backend { Staff, Tx }
+import ../share/periods { Period }
 import ../share/slots { Slot }
 import ./groups { Member }
 import ./notices
 import ./sessions { SessionLabel }
 import ./state { Loss, Move, State }
+import ./weekly { Weekly }
 
-// The group loses the slots of the lessons in `lost`. Its lessons take those that it keeps, in
-// order, and then repeats of its last week's. This saves what's lost, and returns the moves to
-// make.
-pub fn take_slots(edit db: State, group_id: Str, lost: [Int]) -> List<Move> {
+// What a closure or a postponement would do. Working it out saves nothing.
+pub data SlidePlan {
+  moves: List<Move> = [],
+  lost_slots: List<(Text, Slot)> = [],  // Each has its group's id.
+}
+
+// Every group loses its slots in this period, which is about to be closed.
+pub fn for_closure(db: State, period: Period) -> SlidePlan {
   claim if succeeds {
-    every lesson in lost {
-      if db.sessions.has((group_id, lesson)) {
-        any move in result { move.key() == (group_id, lesson) }
+    every key: (Text, Int) {
+      if db.is_held_during(key, period) {
+        any move in result.moves { move.key() == key }
       }
     }
   }
 
-  first_lost = lost.min() else return []
+  closed = db.sessions_during(period)
+  var plan = SlidePlan {}
+  group_ids = Set.of(closed.map(key => key.0)).keys()
+  for done, id in group_ids {
+    invariant every key in closed {
+      if group_ids[..done].has(key.0) {
+        any move in plan.moves { move.key() == key }
+      }
+    }
+
+    lost = closed.filter(key => key.0 == id).map(key => key.1)
+    SlidePlan { moves, lost_slots } = for_group(db, id, lost, period)
+    plan.moves.append(moves)
+    plan.lost_slots.append(lost_slots)
+  }
+
+  plan
+}
+
+// The group loses this session's slot, so this lesson and its later ones slide.
+pub fn for_postponement(db: State, group_id: Str, lesson: Int) -> SlidePlan {
+  _ = db.session(group_id, lesson)
+  for_group(db, group_id, [lesson], none)
+}
+
+// The group loses the slots of the lessons in `lost`. Its lessons take those that it keeps, in
+// order, and then repeats of its last week's.
+fn for_group(db: State, group_id: Str, lost: [Int], closing: Period?) -> SlidePlan {
+  claim if succeeds {
+    every lesson in lost {
+      if db.sessions.has((group_id, lesson)) {
+        any move in result.moves { move.key() == (group_id, lesson) }
+      }
+    }
+  }
+
+  first_lost = lost.min() else return SlidePlan {}
   lessons = db.lessons_of(group_id)
   moving = lessons.filter(lesson => lesson >= first_lost)
-  kept = slots_of(db, group_id, moving.filter(lesson => not lost.has(lesson)))
-  week = last_week(db, group_id, slots_of(db, group_id, lessons))
-  open = kept + repeats(edit db, group_id, week, moving.size - kept.size)
-  for slot in slots_of(db, group_id, lost) { db.lose_slot(group_id, slot) }
+  var open = slots_of(db, group_id, moving.filter(lesson => not lost.has(lesson)))
+  var repeats = Weekly.after(last_week(db, group_id, slots_of(db, group_id, lessons)))
+  while open.size < moving.size { open.push(repeats.next(db, closing)) }
 
   var moves = List<Move>()
   for at, lesson in moving {
@@ -37,7 +78,8 @@ pub fn take_slots(edit db: State, group_id: Str, lost: [Int]) -> List<Move> {
     moves.push(Move { group_id, lesson, to: sessions.session_of(open[at]) })
   }
 
-  moves
+  lost_slots = repeats.skipped + slots_of(db, group_id, lost)
+  SlidePlan { moves, lost_slots: lost_slots.map(slot => (Text(group_id), slot)) }
 }
 
 fn slots_of(db: State, group_id: Str, lessons: [Int]) -> List<Slot> {
@@ -50,18 +92,6 @@ fn last_week(db: State, group_id: Str, schedule: [Slot]) -> List<Slot> {
   (schedule + db.lost_slots_of(group_id))
     .filter(slot => 0 <= last.date.day_number() - slot.date.day_number() < 7)
     .sorted_by(slot => (slot.date, slot.start))
-}
-
-// These slots again, week after week. Those on closed days are lost.
-fn repeats(edit db: State, group_id: Str, take week: List<Slot>, count: Int) -> List<Slot> {
-  var found = List<Slot>()
-  loop {
-    for edit slot in week {
-      if found.size == count { return found }
-      slot.date = sessions.days_after(slot.date, 7)
-      if db.is_closed(slot.date) { db.lose_slot(group_id, slot) } else { found.push(slot) }
-    }
-  }
 }
 
 pub data CanceledMakeup { member: Member, lesson: Int }
@@ -147,12 +177,20 @@ fn outcome(started: [SessionLabel], after: State, moves: [Move], losses: [Loss])
   }
 }
 
-// Makes the moves, unless they'd do something other than the preview that has this `digest`. Each
-// person whom they touch gets one message, which begins with `cause`.
-pub fn confirm(edit db: State, edit tx: Tx, staff: Staff, moves: [Move], digest: Str, cause: Str) {
-  started = started_among(db, moves, tx.now)
-  losses = db.slide(staff, moves, tx.now)
-  done = outcome(started, db, moves, losses)
+// Carries out the plan, unless it would do something other than the preview that has this `digest`.
+// Each person whom it touches gets one message, which begins with `cause`.
+pub fn confirm(
+  edit db: State,
+  edit tx: Tx,
+  staff: Staff,
+  plan: SlidePlan,
+  digest: Str,
+  cause: Str,
+) {
+  for (group_id, slot) in plan.lost_slots { db.lose_slot(group_id, slot) }
+  started = started_among(db, plan.moves, tx.now)
+  losses = db.slide(staff, plan.moves, tx.now)
+  done = outcome(started, db, plan.moves, losses)
   if done.digest != digest {
     fail calls.invalid("Nothing was changed, since the preview was out of date. Check the new one.")
       .with_code("changed_elsewhere")

@@ -233,7 +233,7 @@ test "a last lesson that's postponed twice gets its weekday back, even after a r
   })
 }
 
-fn days_later(count: Int) -> time.Date { sessions.days_after(march(1).date, count) }
+fn days_later(count: Int) -> time.Date { march(1).date.plus_days(count) else panic("no such day") }
 
 // This knows nothing of last weeks or of repeats, only of what the group would expect.
 test "whatever is closed or postponed, a group meets on each of its weekdays that's left to it" (

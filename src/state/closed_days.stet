@@ -7,11 +7,15 @@ pub fn State.is_closed(self, day: time.Date) -> Bool {
   @closures.all().values().any(closure => closure.period().covers(day))
 }
 
-// The group and lesson of each.
-pub fn State.sessions_on_closed_days(self) -> List<(Text, Int)> {
-  claim every key: (Text, Int) { result.has(key) != @is_on_open_day(key) }
+pub spec fn State.is_held_during(self, key: (Text, Int), period: Period) -> Bool {
+  @sessions.row(key) is some(session) and period.first_day <= session.day() <= period.last_day
+}
 
-  @sessions.all().keys().filter(key => @sessions.get(key) is some(it) and @is_closed(it.day()))
+// The group and lesson of each.
+pub fn State.sessions_during(self, period: Period) -> List<(Text, Int)> {
+  claim every key: (Text, Int) { result.has(key) == @is_held_during(key, period) }
+
+  @sessions.all().keys().filter(key => @sessions.get(key) is some(it) and period.covers(it.day()))
 }
 
 fn State.check_is_open(self, day: time.Date) {
