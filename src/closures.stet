@@ -4,8 +4,9 @@ import time
 import server/backend { Now, Staff, Tx }
 import ../share/periods { Period }
 import ../share/presses { PressId }
+import ./previews { Preview }
 import ./quebec_time
-import ./sliding { Preview }
+import ./sliding
 import ./state { Closure, State }
 
 const max_days = 90
@@ -46,7 +47,7 @@ fn Closing.checked(self, now: Moment) -> Closure {
 
 export query preview(staff: Staff, now: Now, db: State, closing: Closing) -> Preview {
   plan = sliding.for_closure(db, closing.checked(now).period())
-  sliding.preview(db, staff, plan.moves, now)
+  previews.preview(db, staff, plan.moves, now)
 }
 
 export mutation add(
@@ -61,7 +62,7 @@ export mutation add(
   plan = sliding.for_closure(db, closure.period())
   db.closures.insert(id, closure)
   cause = "Closed {closure.period().text()} ({closure.reason})."
-  sliding.confirm(edit db, edit tx, staff, plan, digest, cause)
+  previews.confirm(edit db, edit tx, staff, plan, digest, cause)
   id
 }
 

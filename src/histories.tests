@@ -17,12 +17,12 @@ import ./model {
 import ./notices
 import ./overview
 import ./people { invited }
+import ./previews { Preview }
 import ./quebec_time
 import ./rosters
 import ./school { Employee, enrolled }
 import ./seats
 import ./sessions { SessionLabel }
-import ./sliding { Preview }
 import ./timetable
 import ./vacations { Change, Days, Outcome }
 

@@ -5,8 +5,9 @@ import ../share/presses { PressId }
 import ../share/slots { Slot }
 import ./groups { GroupLabel }
 import ./notices
+import ./previews { Preview }
 import ./quebec_time
-import ./sliding { Preview }
+import ./sliding
 import ./state { Session, State }
 import ./weekly { Weekly }
 
@@ -126,7 +127,7 @@ export query preview_postponing(
   lesson: Int,
 ) -> Preview {
   plan = sliding.for_postponement(db, group_id, lesson)
-  sliding.preview(db, staff, plan.moves, now)
+  previews.preview(db, staff, plan.moves, now)
 }
 
 export mutation postpone(
@@ -139,7 +140,7 @@ export mutation postpone(
 ) {
   session = as_seen(db, seen)
   plan = sliding.for_postponement(db, session.group.id, session.lesson)
-  sliding.confirm(edit db, edit tx, staff, plan, digest, "Lesson {session.phrase()} is postponed.")
+  previews.confirm(edit db, edit tx, staff, plan, digest, "Lesson {session.phrase()} is postponed.")
 }
 
 // A session that has started can be canceled too, since it may not have taken place.

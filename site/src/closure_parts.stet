@@ -4,7 +4,7 @@ import widgets/dialog
 import ../../share/periods { Period }
 import ../../share/presses
 import ../../src/closures { Closing, ClosureLabel }
-import ../../src/sliding { Preview }
+import ../../src/previews { Preview }
 import ./layout { Field, PeriodFields }
 import ./preview_dialog { PreviewDialog }
 

@@ -4,8 +4,8 @@ import time
 import extra/data_table
 import widgets/dialog
 import ../../share/slots
+import ../../src/previews { CanceledMakeup, Preview }
 import ../../src/sessions { SessionLabel }
-import ../../src/sliding { CanceledMakeup, Preview }
 
 // The preview isn't live, so that it can't change unnoticed just before a press. If the server
 // finds it out of date, this sends `on.outdated`.

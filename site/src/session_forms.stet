@@ -8,8 +8,8 @@ import widgets/menus
 import ../../share/presses
 import ../../share/slots
 import ../../src/groups { GroupLabel }
+import ../../src/previews { Preview }
 import ../../src/sessions { SessionLabel }
-import ../../src/sliding { Preview }
 import ./layout { Field }
 import ./preview_dialog { PreviewDialog }
 
