@@ -2,8 +2,7 @@
 import server/backend { Staff, Tx, User }
 import server/private_rows { Private }
 import ./outbox
-import ./sessions { SessionLabel }
-import ./state { Learner, Place, State }
+import ./state { State }
 
 pub data Notice { key id: Text, text: Text }
 
@@ -14,20 +13,14 @@ pub fn tell(edit db: State, edit tx: Tx, person_id: Str, text: Str) {
   outbox.send(edit db, edit tx, person_id, "A change to your French lessons", text)
 }
 
-// Tells the learner if they no longer have this session's lesson where it `was`. A press on an old
-// screen may have changed nothing.
-pub fn tell_if_moved(
-  edit db: State,
-  edit tx: Tx,
-  learner: Learner,
-  session: SessionLabel,
-  was: Place?,
-) {
-  place = db.place(learner, session.lesson)
-  if place?.group_id == was?.group_id { return }
-  change = if place is none { "taken you off" } else { "put you on" }
-  news = "The teacher has {change} the list for lesson {session.phrase()}."
-  tell(edit db, edit tx, learner.id, news)
+pub table ListDeed | words: Str {
+  taken_off        | "taken you off"
+  put_on           | "put you on"
+}
+
+// `lessons` is as in "lesson 3 with Oak on Mon, Mar 15", and may name several.
+pub fn tell_of_list(edit db: State, edit tx: Tx, person_id: Str, deed: ListDeed, lessons: Str) {
+  tell(edit db, edit tx, person_id, "The teacher has {deed.words} the list for {lessons}.")
 }
 
 // Tells the group's members, and whoever has a makeup with it for one of these lessons.

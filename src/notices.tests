@@ -11,6 +11,7 @@ import ./people { invited }
 import ./rosters
 import ./school { Employee, lend, open_school }
 import ./seats
+import ./sessions
 
 with scenarios
 

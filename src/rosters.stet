@@ -4,7 +4,7 @@ import server/backend { Now, Staff, Tx, User }
 import ../share/presses { PressId }
 import ./account
 import ./groups { GroupLabel, Member }
-import ./notices
+import ./seat_changes
 import ./sessions { SessionLabel }
 import ./state { SeatUse, State }
 
@@ -113,11 +113,7 @@ export mutation mark_absent(
   seen: Seen<SessionLabel>,
   _press: PressId = none,
 ) {
-  learner = db.learner(User.of_staff(staff), person_id)
-  session = sessions.as_seen(db, seen)
-  was = db.place(learner, session.lesson)
-  db.mark_absent(staff, tx, person_id, session.group.id, session.lesson)
-  notices.tell_if_moved(edit db, edit tx, learner, session, was)
+  seat_changes.make(edit db, edit tx, User.of_staff(staff), person_id, seen, :mark_absent(staff))
 }
 
 export mutation mark_present(
@@ -128,9 +124,5 @@ export mutation mark_present(
   seen: Seen<SessionLabel>,
   _press: PressId = none,
 ) {
-  learner = db.learner(User.of_staff(staff), person_id)
-  session = sessions.as_seen(db, seen)
-  was = db.place(learner, session.lesson)
-  db.mark_present(staff, tx, person_id, session.group.id, session.lesson)
-  notices.tell_if_moved(edit db, edit tx, learner, session, was)
+  seat_changes.make(edit db, edit tx, User.of_staff(staff), person_id, seen, :mark_present(staff))
 }

@@ -3,7 +3,7 @@ import time
 import server/backend { Tx, User }
 import ../share/periods { Period }
 import ../share/presses { PressId }
-import ./notices
+import ./notices { ListDeed }
 import ./sessions { SessionLabel }
 import ./state { Learner, State }
 
@@ -42,7 +42,7 @@ export mutation go_away(
   before = copy db
   db.go_away(learner, Period.checked(days.first_day, days.last_day), tx.now)
   changes = changes_between(before, db, learner)
-  tell_of(edit db, edit tx, learner, "taken you off", changes)
+  tell_of(edit db, edit tx, learner, :taken_off, changes)
   Outcome { changes }
 }
 
@@ -67,7 +67,7 @@ export mutation come_back(
     })
 
   changes = changes_between(before, db, learner)
-  tell_of(edit db, edit tx, learner, "put you on", changes)
+  tell_of(edit db, edit tx, learner, :put_on, changes)
   Outcome { changes, refusals }
 }
 
@@ -123,10 +123,10 @@ fn session_of(db: State, learner: Learner, lesson: Int) -> SessionLabel? {
   sessions.label(db, place.group_id, lesson)
 }
 
-fn tell_of(edit db: State, edit tx: Tx, learner: Learner, deed: Str, changes: [Change]) {
+fn tell_of(edit db: State, edit tx: Tx, learner: Learner, deed: ListDeed, changes: [Change]) {
   if changes.is_empty() { return }
   lessons = changes.map(it => it.phrase()).join("; ")
-  notices.tell(edit db, edit tx, learner.id, "The teacher has {deed} the list for {lessons}.")
+  notices.tell_of_list(edit db, edit tx, learner.id, deed, lessons)
 }
 
 fn Change.phrase(self) -> Text {
