@@ -82,9 +82,9 @@ export mutation add(
 
   var next = copy slot, run = Weekly.of_run(slot, also_on)
   for lesson in first_lesson..=last {
-    invariant db.only_fills_free_seats(old db)
-    invariant db.only_seats_members(old db, tx.now)
-    invariant db.seats_new_holders(old db, tx.now)
+    invariant db.only_adds_bookings(old db)
+    invariant db.only_gives_seats_to_members(old db, tx.now)
+    invariant db.leaves_no_needed_seat_free(old db, tx.now)
 
     db.add_session(group_id, lesson, session_at(next, tx.now), tx.now)
     if lesson < last { next = run.next(db) }

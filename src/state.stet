@@ -18,6 +18,7 @@ part state/rules
 part state/seating
 part state/shutting_out
 part state/time_away
+part state/transitions
 part state/validity
 
 import calls

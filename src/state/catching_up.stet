@@ -117,7 +117,7 @@ fn State.missing_seats(self, started: [(Text, Int)]) -> List<SeatKey> {
 
 fn State.seat_newcomers(edit self, missing: [SeatKey], now: Moment) {
   claim if old @is_valid() { @is_valid() }
-  claim if succeeds { @books_new_holders(old self, now) }
+  claim if succeeds { @leaves_no_new_holder_unbooked(old self, now) }
   claim every key: SeatKey {
     if (old @seats).row(key)?.has_holder_left == false { @seats.row(key)?.has_holder_left == false }
   }
@@ -136,7 +136,7 @@ fn State.seat_newcomers(edit self, missing: [SeatKey], now: Moment) {
   }
 
   for (group_id, lesson, id) in missing {
-    invariant @books_new_holders(old self, now)
+    invariant @leaves_no_new_holder_unbooked(old self, now)
 
     @seat_newcomer(id, group_id, lesson, now)
   }
@@ -145,7 +145,7 @@ fn State.seat_newcomers(edit self, missing: [SeatKey], now: Moment) {
 // One who is on the list as a visitor moves to their own seat.
 fn State.seat_newcomer(edit self, person_id: Str, group_id: Str, lesson: Int, now: Moment) {
   claim if old @is_valid() { @is_valid() }
-  claim if succeeds { @books_new_holders(old self, now) }
+  claim if succeeds { @leaves_no_new_holder_unbooked(old self, now) }
   claim every key: SeatKey {
     if (old @seats).row(key)?.has_holder_left == false { @seats.row(key)?.has_holder_left == false }
   }
@@ -170,16 +170,5 @@ fn State.seat_newcomer(edit self, person_id: Str, group_id: Str, lesson: Int, no
   if is_visiting {
     @vacate(person_id, lesson, now)
     @bookings.put((person_id, lesson), Booking { group_id, holder_id: person_id })
-  }
-}
-
-// The holder of each seat that `earlier` didn't have is booked for its lesson, or it's too late.
-spec fn State.books_new_holders(self, earlier: State, now: Moment) -> Bool {
-  every key: SeatKey {
-    if earlier.seats.row(key) is none and @seats.row(key) is not none {
-      @bookings.row((key.2, key.1)) is not none
-        or (@sessions.row((key.0, key.1)) is some(session)
-          and @has_gone_past(key.2, key.1, session, now))
-    }
   }
 }

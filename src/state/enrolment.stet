@@ -4,7 +4,7 @@ part of state
 // Past sessions keep their lists. With no group, the person has no more lessons.
 pub fn State.set_group(edit self, person_id: Str, group_id: Text?, now: Moment) {
   claim if old @is_valid() { @is_valid() }
-  claim if succeeds { @seats_new_holders(old self, now) }
+  claim if succeeds { @leaves_no_needed_seat_free(old self, now) }
 
   // Leaving a group and rejoining it is no way to get a taken seat back.
   claim every key: (Text, Int) {
@@ -63,9 +63,9 @@ fn State.withdraw_seat(edit self, key: SeatKey) {
 
 fn State.join_group(edit self, person_id: Str, group_id: Str, now: Moment) {
   claim if old @is_valid() { @is_valid() }
-  claim @only_fills_free_seats(old self)
-  claim @only_seats_members(old self, now)
-  claim if succeeds { @seats_new_holders(old self, now) }
+  claim @only_adds_bookings(old self)
+  claim @only_gives_seats_to_members(old self, now)
+  claim if succeeds { @leaves_no_needed_seat_free(old self, now) }
   claim every key: (Text, Int) {
     key.0 == person_id or @bookings.row(key) == (old @bookings).row(key)
   }
@@ -73,7 +73,7 @@ fn State.join_group(edit self, person_id: Str, group_id: Str, now: Moment) {
   _ = @group(group_id)
   @regular_groups.put(person_id, group_id)
   for lesson in @coming_lessons(group_id, now) {
-    invariant @seats_new_holders(old self, now)
+    invariant @leaves_no_needed_seat_free(old self, now)
 
     @give_seat(person_id, group_id, lesson, now)
   }
@@ -92,8 +92,8 @@ fn State.coming_lessons(self, group_id: Str, now: Moment) -> List<Int> {
 // Fails if only a makeup that's still to come is in the way.
 fn State.give_seat(edit self, person_id: Str, group_id: Str, lesson: Int, now: Moment) {
   claim if old @is_valid() { @is_valid() }
-  claim @only_fills_free_seats(old self)
-  claim if succeeds { @seats_new_holders(old self, now) }
+  claim @only_adds_bookings(old self)
+  claim if succeeds { @leaves_no_needed_seat_free(old self, now) }
 
   session = @session(group_id, lesson)
   key: SeatKey = (group_id, lesson, person_id)
@@ -105,37 +105,4 @@ fn State.give_seat(edit self, person_id: Str, group_id: Str, lesson: Int, now: M
   }
 
   @bookings.put((person_id, lesson), Booking { group_id, holder_id: person_id })
-}
-
-// Every booking in `earlier` is still there, and each new one is for a seat that was free.
-pub spec fn State.only_fills_free_seats(self, earlier: State) -> Bool {
-  every key: (Text, Int) {
-    @bookings.row(key) == earlier.bookings.row(key)
-      or (earlier.bookings.row(key) is none and every other_id: Text {
-        earlier.bookings.row((other_id, key.1)) != @bookings.row(key)
-      })
-  }
-}
-
-// Every seat that isn't as it was in `earlier` is a member's, in a session that's still to come.
-pub spec fn State.only_seats_members(self, earlier: State, now: Moment) -> Bool {
-  every key: SeatKey {
-    @seats.row(key) == earlier.seats.row(key)
-      or (@seats.row(key)?.has_holder_left == false
-        and @regular_groups.row(key.2) == key.0
-        and @sessions.row((key.0, key.1)) is some(session)
-        and now < session.starts)
-  }
-}
-
-// A seat that `earlier` didn't have is free only if its holder has the lesson elsewhere, or it's
-// too late for them to have it.
-pub spec fn State.seats_new_holders(self, earlier: State, now: Moment) -> Bool {
-  every key: SeatKey {
-    if earlier.seats.row(key) is none and @is_free(key) {
-      @bookings.row((key.2, key.1)) is not none
-        or (@sessions.row((key.0, key.1)) is some(session)
-          and @has_gone_past(key.2, key.1, session, now))
-    }
-  }
 }

@@ -37,7 +37,7 @@ fn State.attended(self, person_id: Str, lesson: Int) -> Session? {
 
 // Returns the person's previous or next lesson, if `session` would be on the wrong side of it.
 fn State.clash(self, person_id: Str, lesson: Int, session: Session) -> Int? {
-  claim if result is not none { @has_lesson_in_the_way(person_id, lesson, session) }
+  claim if result is not none { @is_out_of_order_spec(person_id, lesson, session) }
 
   // Looking at those two is as good as looking at them all.
   claim if @is_valid() {
@@ -61,7 +61,7 @@ fn State.clash(self, person_id: Str, lesson: Int, session: Session) -> Int? {
 
 // The person has already started a lesson that this one would be out of order with. No change to
 // their plans can then make it fit.
-spec fn State.has_gone_past(
+spec fn State.is_too_late_for_spec(
   self,
   person_id: Str,
   lesson: Int,
@@ -78,7 +78,7 @@ spec fn State.has_gone_past(
 
 fn State.is_too_late_for(self, person_id: Str, lesson: Int, session: Session, now: Moment) -> Bool {
   // The rules and the code both call this, so only this claim would notice a mistake in it.
-  claim result == @has_gone_past(person_id, lesson, session, now)
+  claim result == @is_too_late_for_spec(person_id, lesson, session, now)
 
   @bookings.all().under(person_id).keys().any(((_, other_lesson)) => {
     had = @attended(person_id, other_lesson) else return false
@@ -87,7 +87,7 @@ fn State.is_too_late_for(self, person_id: Str, lesson: Int, session: Session, no
 }
 
 // The person has a seat in a lesson that this one would be out of order with.
-spec fn State.has_lesson_in_the_way(self, person_id: Str, lesson: Int, session: Session) -> Bool {
+spec fn State.is_out_of_order_spec(self, person_id: Str, lesson: Int, session: Session) -> Bool {
   any other_lesson: Int {
     @bookings.row((person_id, other_lesson)) is some(booking)
       and @sessions.row((booking.group_id, other_lesson)) is some(booked)
@@ -96,7 +96,7 @@ spec fn State.has_lesson_in_the_way(self, person_id: Str, lesson: Int, session: 
 }
 
 fn State.is_out_of_order(self, person_id: Str, lesson: Int, session: Session) -> Bool {
-  claim result == @has_lesson_in_the_way(person_id, lesson, session)
+  claim result == @is_out_of_order_spec(person_id, lesson, session)
 
   @bookings.all().under(person_id).keys().any(((_, other_lesson)) => {
     booked = @attended(person_id, other_lesson) else return false

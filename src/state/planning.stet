@@ -3,9 +3,9 @@ part of state
 
 pub fn State.add_session(edit self, group_id: Str, lesson: Int, session: Session, now: Moment) {
   claim if old @is_valid() { @is_valid() }
-  claim @only_fills_free_seats(old self)
-  claim if now < session.starts { @only_seats_members(old self, now) }
-  claim if succeeds { @seats_new_holders(old self, now) }
+  claim @only_adds_bookings(old self)
+  claim if now < session.starts { @only_gives_seats_to_members(old self, now) }
+  claim if succeeds { @leaves_no_needed_seat_free(old self, now) }
   claim if old @are_closed_days_empty() { @are_closed_days_empty() }
 
   group = @group(group_id)
@@ -18,7 +18,7 @@ pub fn State.add_session(edit self, group_id: Str, lesson: Int, session: Session
   @sessions.insert((group_id, lesson), session)
   @forget_lost_slots(group_id, slot_of(session))
   for person_id in @members_of(group_id) {
-    invariant @seats_new_holders(old self, now)
+    invariant @leaves_no_needed_seat_free(old self, now)
 
     @give_seat(person_id, group_id, lesson, now)
   }
@@ -70,24 +70,6 @@ fn State.remove_bookings_in(edit self, group_id: Str, lesson: Int) {
 
     @bookings.remove(key)
   }
-}
-
-// No session has been added since `earlier`, and every seat and booking is as it was, or has gone
-// with its session.
-pub spec fn State.only_cancels_sessions(self, earlier: State) -> Bool {
-  every key: (Text, Int) {
-    @sessions.row(key) == earlier.sessions.row(key) or @sessions.row(key) is none
-  }
-    and every key: SeatKey {
-      @seats.row(key) == earlier.seats.row(key)
-        or (@seats.row(key) is none and @sessions.row((key.0, key.1)) is none)
-    }
-    and every key: (Text, Int) {
-      @bookings.row(key) == earlier.bookings.row(key)
-        or (@bookings.row(key) is none
-          and earlier.bookings.row(key) is some(booking)
-          and @sessions.row((booking.group_id, key.1)) is none)
-    }
 }
 
 fn State.check_fits_list(self, group_id: Str, lesson: Int, moved: Session) {

@@ -17,10 +17,10 @@ type Makeup = ((Text, Int), Booking)
 // set aside meanwhile, so that they're judged only once every session has moved.
 pub fn State.slide(edit self, _staff: Staff, moves: [Move], now: Moment) -> List<Loss> {
   claim if succeeds and old @is_valid() { @is_valid() }
-  claim if succeeds { @only_moves_sessions(old self, now) }
-  claim if succeeds { @only_adds_members_seats(old self, now) }
-  claim if succeeds { @seats_new_holders(old self, now) }
-  claim if succeeds { @only_books_new_seats(old self) }
+  claim if succeeds { @only_moves_sessions_later(old self, now) }
+  claim if succeeds { @keeps_or_adds_members_seats(old self, now) }
+  claim if succeeds { @leaves_no_needed_seat_free(old self, now) }
+  claim if succeeds { @only_books_own_seats(old self) }
 
   // Nobody is taken out of a lesson with their present group.
   claim if succeeds {
@@ -48,16 +48,19 @@ pub fn State.slide(edit self, _staff: Staff, moves: [Move], now: Moment) -> List
           and @sessions.row((had.group_id, key.1)) is some(session) {
         ((old @sessions).row((had.group_id, key.1)) is some(was)
             and was.starts <= now < session.starts)
-          or @has_lesson_in_the_way(key.0, key.1, session)
+          or @is_out_of_order_spec(key.0, key.1, session)
       }
     }
   }
 
+  // A teacher may end a makeup in their own seat only in a change that moves a session, by
+  // `holders_cant_unseat_visitors`. So either nothing changes, or this names one that has moved.
+  // Any would do, and the first is sure to exist.
   claim if succeeds {
     if moves.is_empty() {
       identical(self, old self)
     } else {
-      @has_moved(old self, moves[0].key(), now)
+      @has_moved_later(old self, moves[0].key(), now)
     }
   }
 
@@ -158,12 +161,12 @@ fn State.set_makeups_aside(edit self, started: [(Text, Int)], now: Moment) -> Li
 fn State.move_all(edit self, moves: [Move], now: Moment) {
   claim if old @is_valid() { @is_valid() }
   claim if succeeds {
-    every move in moves { @has_moved(old self, move.key(), now) }
+    every move in moves { @has_moved_later(old self, move.key(), now) }
   }
 
   claim every key: (Text, Int) {
     @sessions.row(key) == (old @sessions).row(key)
-      or (@has_moved(old self, key, now) and any move in moves { move.key() == key })
+      or (@has_moved_later(old self, key, now) and any move in moves { move.key() == key })
   }
 
   claim if succeeds { @only_moves_to_open_days(old self, moves) }
@@ -193,7 +196,7 @@ fn State.keep_those_in_order(edit self, makeups: [Makeup], now: Moment) -> List<
     every (key, booking) in makeups {
       @bookings.row(key) == booking
         or (@sessions.row((booking.group_id, key.1)) is some(session)
-          and @has_lesson_in_the_way(key.0, key.1, session)
+          and @is_out_of_order_spec(key.0, key.1, session)
           and any loss in result { loss.key() == key and loss.is_makeup })
     }
   }
@@ -232,69 +235,4 @@ spec fn State.is_rightly_marked(self, loss: Loss) -> Bool {
   loss.is_makeup
     or (@bookings.row(loss.key()) is some(had)
       and @seats.row((had.group_id, loss.lesson, loss.person_id))?.has_holder_left == false)
-}
-
-// The session is later than it was in `earlier`, and is still to come.
-pub spec fn State.has_moved(self, earlier: State, key: (Text, Int), now: Moment) -> Bool {
-  earlier.sessions.row(key) is some(was)
-    and @sessions.row(key) is some(session)
-    and was.starts < session.starts
-    and now < session.starts
-}
-
-// No session has been lost or added since `earlier`, and none has moved from an earlier day.
-pub spec fn State.only_moves_sessions(self, earlier: State, now: Moment) -> Bool {
-  every key: (Text, Int) {
-    @sessions.row(key) == earlier.sessions.row(key)
-      or (@has_moved(earlier, key, now)
-        and earlier.sessions.row(key) is some(was)
-        and not was.is_before_today(now))
-  }
-}
-
-// Each of these sessions, and any other that has changed since `earlier`, is on an open day.
-pub spec fn State.only_moves_to_open_days(self, earlier: State, moves: [Move]) -> Bool {
-  every move in moves { @is_on_open_day(move.key()) } and every key: (Text, Int) {
-    @sessions.row(key) == earlier.sessions.row(key) or @is_on_open_day(key)
-  }
-}
-
-// No seat has been added since `earlier`, and no member has lost theirs.
-pub spec fn State.keeps_members_seats(self, earlier: State) -> Bool {
-  every key: SeatKey {
-    if earlier.seats.row(key) is some(seat) {
-      seat.has_holder_left
-        or @regular_groups.row(key.2) != key.0
-        or @seats.row(key)?.has_holder_left == false
-    } else {
-      @seats.row(key) is none
-    }
-  }
-}
-
-// The same, except that a member may have gained a seat in a session that's still to come.
-pub spec fn State.only_adds_members_seats(self, earlier: State, now: Moment) -> Bool {
-  every key: SeatKey {
-    if earlier.seats.row(key) is some(seat) {
-      seat.has_holder_left
-        or @regular_groups.row(key.2) != key.0
-        or @seats.row(key)?.has_holder_left == false
-    } else {
-      @seats.row(key) is none
-        or (@regular_groups.row(key.2) == key.0
-          and @sessions.row((key.0, key.1)) is some(session)
-          and now < session.starts)
-    }
-  }
-}
-
-// Each booking that `earlier` didn't have is of a member's own seat, which nobody had.
-pub spec fn State.only_books_new_seats(self, earlier: State) -> Bool {
-  every key: (Text, Int) {
-    if @bookings.row(key) is some(booking) and earlier.bookings.row(key) != booking {
-      booking.holder_id == key.0
-        and @regular_groups.row(key.0) == booking.group_id
-        and not earlier.has_occupant(booking.seat(key.1))
-    }
-  }
 }

@@ -44,8 +44,8 @@ pub data Blocked { group_id: Text, lesson: Int, obstacle: Obstacle }
 // returns the others.
 pub fn State.come_back(edit self, learner: Learner, period: Period, now: Moment) -> List<Blocked> {
   claim if old @is_valid() { @is_valid() }
-  claim if succeeds { @only_rejoins(old self, learner.id, period, now) }
-  claim if succeeds { @only_takes_free_seats(old self, learner, now) }
+  claim if succeeds { @only_rejoins_own_group(old self, learner.id, period, now) }
+  claim if succeeds { @only_rebooks_as_allowed(old self, learner, now) }
   claim @keeps_members_seats(old self)
 
   group_id = @regular_groups.get(learner.id) else return []
@@ -55,8 +55,8 @@ pub fn State.come_back(edit self, learner: Learner, period: Period, now: Moment)
   // own group's session only blocks later lessons, so going up clears those. One that's earlier
   // only blocks earlier lessons, so going down clears the rest.
   for lesson in lessons {
-    invariant @only_rejoins(old self, learner.id, period, now)
-    invariant @only_takes_free_seats(old self, learner, now)
+    invariant @only_rejoins_own_group(old self, learner.id, period, now)
+    invariant @only_rebooks_as_allowed(old self, learner, now)
     invariant @keeps_members_seats(old self)
 
     _ = @try_rejoining(learner, group_id, lesson, now)
@@ -64,8 +64,8 @@ pub fn State.come_back(edit self, learner: Learner, period: Period, now: Moment)
 
   var blocked = List<Blocked>()
   for lesson in reverse lessons {
-    invariant @only_rejoins(old self, learner.id, period, now)
-    invariant @only_takes_free_seats(old self, learner, now)
+    invariant @only_rejoins_own_group(old self, learner.id, period, now)
+    invariant @only_rebooks_as_allowed(old self, learner, now)
     invariant @keeps_members_seats(old self)
 
     obstacle = @try_rejoining(learner, group_id, lesson, now) else continue
@@ -94,7 +94,7 @@ fn State.try_rejoining(
     identical(self, old self)
   }
 
-  claim if succeeds { @only_takes_free_seats(old self, learner, now) }
+  claim if succeeds { @only_rebooks_as_allowed(old self, learner, now) }
   claim @keeps_members_seats(old self)
 
   if @bookings.get((learner.id, lesson))?.group_id == group_id { return none }
@@ -120,47 +120,6 @@ pub spec fn State.is_expected_during(self, key: (Text, Int), period: Period, now
     and period.first_day <= session.day() <= period.last_day
 }
 
-// Nobody has lost a lesson since `earlier`. All that's changed is that this person has joined
-// sessions of their own group in the period.
-pub spec fn State.only_rejoins(
-  self,
-  earlier: State,
-  person_id: Str,
-  period: Period,
-  now: Moment,
-) -> Bool {
-  every key: (Text, Int) {
-    @bookings.row(key) == earlier.bookings.row(key)
-      or (key.0 == person_id
-        and @bookings.row(key) is some(booking)
-        and @regular_groups.row(key.0) == booking.group_id
-        and earlier.bookings.row(key)?.group_id != booking.group_id
-        and @is_expected_during(key, period, now))
-  }
-}
-
-// Each booking that `earlier` didn't have is of a seat that was free, and replaces none that had
-// started or was in the caller's seat. It's borrowed only if a colleague has the person's own.
-pub spec fn State.only_takes_free_seats(
-  self,
-  earlier: State,
-  learner: Learner,
-  now: Moment,
-) -> Bool {
-  every key: (Text, Int) {
-    if @bookings.row(key) is some(booking) and earlier.bookings.row(key) != booking {
-      earlier.is_free(booking.seat(key.1))
-        and not earlier.has_begun(key.0, key.1, now)
-        and not earlier.is_callers_visitor(learner, key.1)
-        and (booking.holder_id == key.0 or @has_occupant((booking.group_id, key.1, key.0)))
-    }
-  }
-}
-
 pub spec fn State.booked_group(self, person_id: Str, lesson: Int) -> Text? {
   @bookings.row((person_id, lesson))?.group_id
-}
-
-pub spec fn State.has_rebooked(self, earlier: State, person_id: Str, lesson: Int) -> Bool {
-  @bookings.row((person_id, lesson)) != earlier.bookings.row((person_id, lesson))
 }
