@@ -1,7 +1,7 @@
 // What people are told of a teacher's changes. school.tests has the schedule.
 import calls { Edit, Seen }
 import test_tabs { css }
-import server/scenarios { now, wait }
+import server/scenarios { wait }
 import ../share/slots { Slot }
 import ./account { signed_in }
 import ./dates { march }
