@@ -86,7 +86,11 @@ export mutation add(
     invariant db.only_gives_seats_to_members(old db, tx.now)
     invariant db.leaves_no_needed_seat_free(old db, tx.now)
 
+    spec had = db.sessions
     db.add_session(group_id, lesson, session_at(next, tx.now), tx.now)
+
+    // The sessions of the seats that were given so far are still there.
+    prove every key: (Text, Int) { had.row(key) is none or db.sessions.row(key) == had.row(key) }
     if lesson < last { next = run.next(db) }
   }
 
